@@ -1,0 +1,92 @@
+// Reduces the ways of writing a name to one key, so that "Baile Beag", "an Bhaile Bheag" and
+// "mBAILE BEAG" can be compared. Keys are only for finding places, and are never saved or shown.
+import text_search
+import unicode
+
+// What separates a word from the one before it.
+pub type Gap = space | comma | stop
+
+pub data Word {
+  key: Text,             // in lower case, with no accents and no initial mutation
+  is_capitalized: Bool,  // as "Baile" and "mBaile" both are
+  gap: Gap,
+}
+
+// Each letter that can be eclipsed, with the prefix that eclipses it. "ts" isn't eclipsis, but the
+// t comes off in the same way. No English word in a place name begins with any of these.
+const eclipsed: List<Text> = ["mb", "gc", "nd", "bhf", "ng", "bp", "dt", "ts"]
+const lenitable = ascii_set("bcdfgmpst")
+
+const dot_above: Char = '\u{307}'
+
+// Returns "" for a name that has no letters or digits.
+pub fn key(name: Str) -> Text {
+  all = words(name)
+  key_of(if all.size > 1 and all[0].is_article() { all[1..] } else { all[..] })
+}
+
+pub fn key_of(name: [Word]) -> Text { name.map(word => word.key).join(" ") }
+
+pub fn Word.is_article(self) -> Bool { @key is "an" | "na" | "the" }
+
+pub fn words(text: Str) -> List<Word> {
+  var found = List<Word>(), letters = "", gap = Gap.stop
+  for c in unicode.nfd("{text} ").chars {
+    if c == dot_above {
+      letters.add("h")  // Gaelic script writes bh as ḃ.
+    } else if unicode.is_letter(c) or unicode.is_digit(c) {
+      if is_vowel_prefix(letters) and unicode.is_upper(c) { letters.clear() }  // as in "hInse"
+      letters.push_char(c)
+    } else if not is_ignored(c) {
+      if is_vowel_prefix(letters) and c == '-' { letters.clear() }
+      if not letters.is_empty() {
+        is_capitalized = letters.chars.any(letter => unicode.is_upper(letter))
+        found.push(Word { key: word_key(letters), is_capitalized, gap })
+        letters.clear()
+        gap = :space
+      }
+
+      gap = widen(gap, c, found.last()?.key else "")
+    }
+  }
+
+  found
+}
+
+fn is_vowel_prefix(letters: Str) -> Bool { letters is "h" | "n" | "t" }
+
+// Accents, and invisible characters such as a soft hyphen, are part of a word but not of its key.
+fn is_ignored(c: Char) -> Bool {
+  unicode.category(c) is :nonspacing_mark or unicode.is_default_ignorable(c)
+}
+
+// Returns the gap after `previous`, now that `c` is in it too.
+fn widen(gap: Gap, c: Char, previous: Str) -> Gap {
+  match c {
+    '.' if previous is "co" | "st" | "mt" => gap
+    '.' | ';' | ':' | '!' | '?' => :stop
+    ',' | '(' | ')' | '/' | '—' if gap is :space => :comma
+    else => gap
+  }
+}
+
+fn word_key(letters: Str) -> Text {
+  folded = text_search.fold(letters)
+  if folded == "the" { return folded }  // It has to stay an article.
+
+  if eclipsed.first_where(start => folded.starts_with(start)) is some(start) {
+    return without_lenition(folded[start.size - 1..])
+  }
+
+  without_lenition(folded)
+}
+
+// This takes the h from "Shanbally" too, which does no harm, since both sides of a comparison lose
+// it.
+fn without_lenition(word: Str) -> Text {
+  if word.size > 2 and lenitable.has(word[0]) and word[1] == 'h' {
+    "{word[..1]}{word[2..]}"
+  } else {
+    word
+  }
+}

@@ -1,0 +1,33 @@
+test "the ways of writing one name have one key" {
+  for spellings in [
+    "Baile Beag|An Baile Beag|BAILE BEAG|baile-beag|  Bhaile   Bheag |mBaile Beag|Ḃaile Ḃeag",
+    "Ciarraí|Ciarrai|Ciarrai\u{301}|Chiarraí|gCiarraí|Ciar\u{ad}raí",
+    "Fionntrá|bhFionntrá|Fhionntrá",
+    "Inbhear|An tInbhear|an t-inbhear|nInbhear",
+    "Inse|Na hInse|na h-Inse",
+    "Sráid|An tSráid|Shráid",
+    "St John's|St. John’s",
+    "Rower|The Rower",
+  ] {
+    keys = spellings.split('|').map(spelling => key(spelling))
+    expect keys.all(each_key => each_key == keys[0])
+  }
+}
+
+test "different names have different keys" {
+  names = ["Ballybeg", "Ballybeg East", "Ballybog", "Baile Beag", "Inch", "Hinch", "Anna", "Na"]
+  expect Set.of(names.map(name => key(name))).size == names.size
+}
+
+expect key("") == "" and key(" ?! ") == ""
+
+test "a word knows its capital and the punctuation before it" {
+  found = words("i mBaile Beag, Co. Kerry. na hInse")
+  expect found.map(word => word.key) == ["i", "baile", "beag", "co", "kerry", "na", "inse"]
+  expect found.map(word => word.is_capitalized) == [false, true, true, true, true, false, true]
+  expect found.map(word => word.gap) == [:stop, :space, :space, :comma, :space, :stop, :space]
+}
+
+test "a name's key doesn't depend on how its accents were typed" (name: Text) {
+  expect key(unicode.nfc(name)) == key(name)
+}
