@@ -1,8 +1,18 @@
 // Carries out the requests. Each returns its reply once any change is safely on disk.
 import server/rules
+import ./gazetteer { Gazetteer }
 import ./notes { Note, Written }
-import ./protocol { Publish, Published, Reply }
+import ./protocol { Find, Found, Publish, Published, Reply }
 import ./state { database }
+
+pub fn find(list: Gazetteer, request: Find) -> Reply {
+  meanings = list.meanings(request.name)
+  :found(Found {
+    places: list.places_called(request.name),
+    parishes: meanings.parishes.filter_map(id => list.parish(id)),
+    counties: meanings.counties.filter_map(id => list.county(id)),
+  })
+}
 
 pub fn publish(request: Publish) -> Reply {
   Publish { place, text, parish, county } = request

@@ -2,25 +2,36 @@
 // the researchers for that area. README.md describes the protocol.
 import cli
 import net
+import settings
 import system
 import tasks
+import server/config
 import server/listener
 import server/saved_state
+import ./gazetteer { Gazetteer, Listing }
 import ./state { database }
 import ./talk
 
 data Options is cli.Cli {
   listen: net.Address,  // where clients connect
+  places: cli.File,     // the list of counties, parishes and places, in JSON
   data: cli.File?,      // the folder that holds the notes (data by default)
 }
 
-fn serve(address: net.Address) {
+fn read_places(file: Path) -> Gazetteer {
+  listing = settings.json_file<Listing>(file)
+  Gazetteer(listing) catch e {
+    fail config.exit_error(2, "the list of places is wrong: {e}")
+  }
+}
+
+fn serve(address: net.Address, list: Gazetteer) {
   has_listened = listener.serve(
     address.host,
     address.port,
     talk.options,
     port => Console.line("listening on {address.line_with_port(port)}"),
-    connection => talk.handle_connection(edit connection),
+    connection => talk.handle_connection(edit connection, list),
     talk.send_goodbye,
   )
   if not has_listened { tasks.quit(1) }
@@ -31,8 +42,9 @@ fn serve(address: net.Address) {
 fn main() {
   system.private_file_modes()  // so that this machine's other users can't read the notes
   options = cli.read<Options>("ballybeg")
+  list = read_places(options.places.path())
   data: Path = options.data?.path() else "data"
   with saved_state.Store = database.open_in(data) {
-    database.upkeep().run(() => serve(options.listen))
+    database.upkeep().run(() => serve(options.listen, list))
   }
 }

@@ -1,18 +1,22 @@
 // What goes over the wire. Each line is one JSON object, in both directions.
 import json { Json }
-import ./notes { Name, NoteId, NoteText }
+import ./gazetteer { Parish }
+import ./notes { NoteId, NoteText }
+import ./places { Area, Name, Place }
 
 // A note of the largest size fits even if each of its bytes is written as a \u escape.
 pub const max_line_size = 128 << 10
 
-pub type Request = publish(Publish)
+pub type Request = find(Find) | publish(Publish)
 pub Request is Json { tag = :member("op") }
 
+pub data Find { name: Name }
 pub data Publish { place: Name, text: NoteText, parish: Name? = none, county: Name? = none }
 
-pub type Reply = published(Published) | error(Refusal)
+pub type Reply = found(Found) | published(Published) | error(Refusal)
 pub Reply is Json { tag = :member("type") }
 
+pub data Found { places: List<Place>, parishes: List<Parish>, counties: List<Area> }
 pub data Published { note: NoteId }
 
 pub data Refusal { code: Code, message: Text }

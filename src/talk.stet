@@ -3,6 +3,7 @@ import error
 import net
 import server/listener
 import ./commands
+import ./gazetteer { Gazetteer }
 import ./protocol { Refusal, Reply }
 
 pub const options: listener.Options = listener.Options {
@@ -13,17 +14,18 @@ pub const options: listener.Options = listener.Options {
   memory_per_connection: 4 * protocol.max_line_size,
 }
 
-pub fn handle_connection(edit connection: listener.Connection) {
+pub fn handle_connection(edit connection: listener.Connection, list: Gazetteer) {
   loop {
     connection.mark_idle()  // A shutdown doesn't wait for a connection that is between requests.
     line = connection.read_line(protocol.max_line_size)
-    connection.send(respond(line).line())
+    connection.send(respond(list, line).line())
   }
 }
 
-fn respond(line: [u8]) -> Reply {
+fn respond(list: Gazetteer, line: [u8]) -> Reply {
   {
     match protocol.parse(line) {
+      :find(request) => commands.find(list, request)
       :publish(request) => commands.publish(request)
     }
   } catch e {

@@ -1,0 +1,143 @@
+// The supplied list of counties, parishes and places, indexed by id and by name.
+import json { Json }
+import ./places { Area, Id, Name, Place }
+import ./spelling
+
+// ## The file
+
+// The first name is the one that's shown. The rest are other languages' forms, and variants.
+type Names = List<Name> where not it.is_empty(), "needs at least one name"
+
+pub data Listing is Json {
+  counties: List<ListedCounty>,
+  parishes: List<ListedParish>,
+  places: List<ListedPlace>,
+}
+
+pub data ListedCounty { id: Id, names: Names }
+pub data ListedParish { id: Id, names: Names, county: Id }
+
+pub data ListedPlace {
+  id: Id,
+  names: Names,
+  parish: Id,
+  county: Id? = none,  // only needed where the parish crosses into another county
+  neighbors: List<Id> = [],
+}
+
+pub type ListingError =
+  | repeated_id(Id)
+  | unknown_county(Id)
+  | unknown_parish(Id)
+  | unknown_neighbor(Id)
+  | blank_name(Id)
+
+pub ListingError is Shown {
+  fn text(self) -> Text {
+    match self {
+      :repeated_id(id) => "the id {id} is used twice"
+      :unknown_county(id) => "there's no county with the id {id}"
+      :unknown_parish(id) => "there's no parish with the id {id}"
+      :unknown_neighbor(id) => "the neighbor {id} isn't a place on the list"
+      :blank_name(id) => "a name of {id} has no letters"
+    }
+  }
+}
+
+// ## The index
+
+pub data Parish is Json { id: Id, name: Name, county: Area }
+
+// Everything that goes by one name.
+pub data Meanings { places: List<Id> = [], parishes: List<Id> = [], counties: List<Id> = [] }
+
+pub type Gazetteer {
+  counties: Map<Id, Area> = Map(),
+  parishes: Map<Id, Parish> = Map(),
+  places: Map<Id, Place> = Map(),
+  neighbors: Map<Id, Set<Id>> = Map(),
+  by_key: Map<Text, Meanings> = Map(),
+  pub readonly max_name_words: Int = 0,
+}
+
+pub fn Gazetteer.new(listing: Listing) -> Gazetteer {
+  var gazetteer = Gazetteer {}
+  for county in listing.counties { gazetteer.add_county(county) }
+  for parish in listing.parishes { gazetteer.add_parish(parish) }
+  for place in listing.places { gazetteer.add_place(place) }
+  for place in listing.places {
+    for neighbor in place.neighbors { gazetteer.add_neighbors(place.id, neighbor) }
+  }
+
+  gazetteer
+}
+
+fn Gazetteer.add_county(edit self, listed: ListedCounty) {
+  ListedCounty { id, names } = listed
+  @add_names(id, names, meanings => meanings.counties.push(id))
+  @counties[id] = Area { id, name: names[0] }
+}
+
+fn Gazetteer.add_parish(edit self, listed: ListedParish) {
+  ListedParish { id, names, .. } = listed
+  @add_names(id, names, meanings => meanings.parishes.push(id))
+  county = @counties.get(listed.county) else fail ListingError.unknown_county(listed.county)
+  @parishes[id] = Parish { id, name: names[0], county }
+}
+
+fn Gazetteer.add_place(edit self, listed: ListedPlace) {
+  ListedPlace { id, names, .. } = listed
+  @add_names(id, names, meanings => meanings.places.push(id))
+  parish = @parishes.get(listed.parish) else fail ListingError.unknown_parish(listed.parish)
+  county_id = listed.county else parish.county.id
+  county = @counties.get(county_id) else fail ListingError.unknown_county(county_id)
+  @places[id] = Place {
+    id,
+    name: names[0],
+    parish: Area { id: parish.id, name: parish.name },
+    county,
+  }
+}
+
+// Calls `add` once for each key, even if several of the names have it.
+fn Gazetteer.add_names(edit self, id: Id, names: [Name], add: fn(edit Meanings)) {
+  if @has(id) { fail ListingError.repeated_id(id) }
+
+  for key in Set.of(names.map(name => spelling.key(name))) {
+    if key.is_empty() { fail ListingError.blank_name(id) }
+    @max_name_words = max(@max_name_words, key.words().count())
+    edit meanings = @by_key.get_or_insert(key, Meanings {})
+    add(edit meanings)
+  }
+}
+
+// The list only has to give a pair of neighbors on one side.
+fn Gazetteer.add_neighbors(edit self, id: Id, neighbor: Id) {
+  if not @places.has(neighbor) { fail ListingError.unknown_neighbor(neighbor) }
+  @neighbors.get_or_insert(id, Set()).add(neighbor)
+  @neighbors.get_or_insert(neighbor, Set()).add(id)
+}
+
+// ## Looking things up
+
+pub fn Gazetteer.has(self, id: Id) -> Bool { @places.has(id) or @has_area(id) }
+
+pub fn Gazetteer.has_area(self, id: Id) -> Bool { @parishes.has(id) or @counties.has(id) }
+
+pub fn Gazetteer.county(self, id: Id) -> read Area? { @counties.get(id) }
+pub fn Gazetteer.parish(self, id: Id) -> read Parish? { @parishes.get(id) }
+pub fn Gazetteer.place(self, id: Id) -> read Place? { @places.get(id) }
+
+pub fn Gazetteer.are_neighbors(self, a: Id, b: Id) -> Bool {
+  @neighbors.get(a) is some(neighbors) and neighbors.has(b)
+}
+
+pub fn Gazetteer.meanings_of_key(self, key: Str) -> read Meanings? { @by_key.get(key) }
+
+pub fn Gazetteer.meanings(self, name: Str) -> Meanings {
+  @meanings_of_key(spelling.key(name)) else Meanings {}
+}
+
+pub fn Gazetteer.places_called(self, name: Str) -> List<Place> {
+  @meanings(name).places.map(id => @place(id) else panic("every indexed id is on the list"))
+}
