@@ -1,0 +1,118 @@
+// Chooses among the places that share a name, given what speaks for each. evidence.stet works out
+// what that is.
+import ./places { Id, Place }
+
+pub table Reason | is_certain: Bool {
+  only           | true   // No other place has the name.
+  named          | true   // Only this one is in the parish or county that the note names.
+  other_names    | true   // The other names in the note favor this one.
+  recent         | true   // The collector's recent locations favor this one.
+  researcher     | true   // A researcher chose it.
+  tie            | false  // Nothing separates these.
+  conflict       | false  // No place with the name is where the note says.
+}
+
+pub data Verdict {
+  reason: Reason,
+  places: List<Place>,
+  other_areas: List<Id> = [],  // In a conflict, the areas that the note names get it too.
+} where places.size >= 1 and (places.size == 1 or not reason.is_certain)
+
+// The areas that a note explicitly names. A list has several if the note names several, or if
+// several share a name.
+pub data Named { parishes: List<Id> = [], counties: List<Id> = [] }
+
+// The context that speaks for a place. Each field outweighs any amount of those after it.
+pub data Support {
+  areas: Int = 0,   // its parish or county, mentioned in passing
+  nearby: Int = 0,  // the names of places near it
+  recent: Int = 0,  // the collector's recent locations
+}
+
+pub Support is Ordered
+
+pub data Candidate { place: Place, support: Support }
+
+spec fn is_where_named(place: Place, named: Named) -> Bool {
+  (named.parishes.size == 0 or any id in named.parishes { id == place.parish.id })
+    and (named.counties.size == 0 or any id in named.counties { id == place.county.id })
+}
+
+spec fn is_best(candidate: Candidate, candidates: [Candidate], named: Named) -> Bool {
+  is_where_named(candidate.place, named) and every rival in candidates {
+    if is_where_named(rival.place, named) { rival.support <= candidate.support }
+  }
+}
+
+pub fn decide(candidates: [Candidate], named: Named) -> Verdict {
+  require candidates.size >= 1
+
+  // **Named areas.** No amount of context settles a note outside the parish and county that it
+  // names. It isn't even offered outside them, unless they have no such place.
+  claim if result.reason.is_certain { is_where_named(result.places[0], named) }
+  claim (result.reason is :conflict)
+    == every candidate in candidates { not is_where_named(candidate.place, named) }
+  claim if result.reason is not :conflict {
+    every place in result.places {
+      any candidate in candidates {
+        candidate.place == place and is_best(candidate, candidates, named)
+      }
+    }
+  }
+
+  // **Ties.** If two places are level at the top, the note is doubtful, and both are offered.
+  claim every candidate in candidates {
+    if is_best(candidate, candidates, named) { result.places.has(candidate.place) }
+  }
+
+  claim every a in candidates {
+    every b in candidates {
+      if a.place != b.place and is_best(a, candidates, named) and is_best(b, candidates, named) {
+        not result.reason.is_certain
+      }
+    }
+  }
+
+  // A place that's alone at the top is certain, and the broker never speaks for a researcher.
+  claim if result.reason is :tie { result.places.size >= 2 }
+  claim result.reason is not :researcher
+
+  allowed = candidates.filter(candidate => named.allows(candidate.place))
+  best = allowed.max_by(candidate => candidate.support) else return conflict(candidates, named)
+  leaders = allowed.filter(candidate => candidate.support == best.support)
+  reason: Reason = if leaders.size > 1 {
+    :tie
+  } else if candidates.size == 1 {
+    :only
+  } else if allowed.size == 1 {
+    :named
+  } else if allowed.count(candidate => candidate.support.has_same_names(best.support)) == 1 {
+    :other_names
+  } else {
+    :recent
+  }
+
+  Verdict { reason, places: leaders.map(candidate => candidate.place) }
+}
+
+fn Support.has_same_names(self, other: Support) -> Bool {
+  @areas == other.areas and @nearby == other.nearby
+}
+
+fn Named.allows(self, place: Place) -> Bool {
+  (@parishes.is_empty() or @parishes.has(place.parish.id))
+    and (@counties.is_empty() or @counties.has(place.county.id))
+}
+
+// Context plays no part here. It offers the places that match either the parish or the county, or
+// failing that, all of them.
+fn conflict(candidates: [Candidate], named: Named) -> Verdict {
+  all = candidates.map(candidate => candidate.place)
+  partial =
+    all.filter(place => named.parishes.has(place.parish.id) or named.counties.has(place.county.id))
+  Verdict {
+    reason: :conflict,
+    places: if partial.is_empty() { all } else { partial },
+    other_areas: named.parishes + named.counties,
+  }
+}
