@@ -64,7 +64,7 @@ fn is_ignored(c: Char) -> Bool {
 fn widen(gap: Gap, c: Char, previous: Str) -> Gap {
   match c {
     '.' if previous is "co" | "st" | "mt" => gap
-    '.' | ';' | ':' | '!' | '?' => :stop
+    '.' | ';' | '!' | '?' => :stop
     ',' | '(' | ')' | '/' | '—' if gap is :space => :comma
     else => gap
   }

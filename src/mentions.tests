@@ -1,0 +1,69 @@
+import ./sample
+
+fn about_ballybeg(text: Str) -> Mentions {
+  list = sample.places()
+  find(list, list.meanings("Ballybeg").places, text)
+}
+
+fn other_keys(text: Str) -> List<Text> { about_ballybeg(text).others.keys() }
+
+test "a county is named by a marker or in an address" {
+  text = each(
+    "A well in Co. Kerry.",
+    "a well in co kerry",
+    "County: Kerry",
+    "In Kerry county, a well.",
+    "Tobar i gContae Chiarraí",
+    "Ballybeg, Kerry",
+    "Ballybeg (Kerry)",
+    "Ballybeg in Kerry has a well.",
+    "Tobar sa Bhaile Beag i gCiarraí",
+  )
+  expect about_ballybeg(text) == Mentions { named: Named { counties: ["kerry"] } }
+}
+
+test "a parish and a county can both be named" {
+  text = each(
+    "Parish of Ventry, Co. Kerry",
+    "Ventry parish, Co. Kerry",
+    "Paróiste Fionntrá, Contae Chiarraí",
+    "Townland: Ballybeg\nParish: Ventry\nCounty: Kerry",
+    "Ballybeg, Ventry, Kerry",
+    "Ballybeg in the parish of Ventry, Kerry",
+  )
+  expect about_ballybeg(text).named == Named { parishes: ["ventry"], counties: ["kerry"] }
+}
+
+test "a marker may be followed by an article" {
+  expect about_ballybeg("Contae an Dúin").named.counties == ["down"]
+}
+
+test "an area that's mentioned in passing isn't named" {
+  text = each(
+    "Told by a Cork man.",
+    "He lived in Ballybeg. In Cork he was unknown.",
+    "He left the county. Cork, he said, was dearer.",
+    "The parish priest went to Cork.",
+  )
+  expect about_ballybeg(text).named == Named {}
+  expect other_keys(text) == ["cork"]
+}
+
+test "ordinary words aren't names" {
+  expect other_keys("Down by the glebe, and down the road. Cork floats.").is_empty()
+}
+
+test "the longest name wins, but not across punctuation" {
+  expect other_keys("Past Ballybeg East") == ["ballybeg east"]
+  expect other_keys("Past Ballybeg. East of it, Knockroe's fort") == ["knockroe"]
+}
+
+test "the note's own place isn't another name, in any of its forms" {
+  expect other_keys("Ballybeg, or An Baile Beag, once Ballybegg").is_empty()
+}
+
+test "any text can be read" (parts: List<u8>, noise: Text) {
+  pieces = ["Ballybeg", "Co.", "parish", "of", "in", "an", "Kerry", "Ventry", ",", ".", noise[..]]
+  named = about_ballybeg(parts.map(part => pieces[Int(part) % pieces.size]).join(" ")).named
+  expect named.counties.count(id => id == "kerry") <= 1
+}
