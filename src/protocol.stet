@@ -3,6 +3,7 @@ import json { Json }
 import ./gazetteer { Parish }
 import ./notes { NoteId, NoteText }
 import ./places { Area, Name, Place }
+import ./refusals { Refusal }
 
 // A note of the largest size fits even if each of its bytes is written as a \u escape.
 pub const max_line_size = 128 << 10
@@ -13,22 +14,16 @@ pub Request is Json { tag = :member("op") }
 pub data Find { name: Name }
 pub data Publish { place: Name, text: NoteText, parish: Name? = none, county: Name? = none }
 
-pub type Reply = found(Found) | published(Published) | error(Refusal)
+pub type Reply = found(Found) | published(Published) | error(Problem)
 pub Reply is Json { tag = :member("type") }
 
 pub data Found { places: List<Place>, parishes: List<Parish>, counties: List<Area> }
 pub data Published { note: NoteId }
 
-pub data Refusal { code: Code, message: Text }
+pub data Problem { code: Refusal, message: Text }
 
-pub type Code =
-  | bad_request      // The line isn't a request.
-  | too_long         // The line is over `max_line_size`.
-  | try_later        // Nothing was done.
-  | outcome_unknown  // The change may or may not have been saved.
+pub fn parse(line: [u8]) -> Request { json.decode_strict<Request>(line) }
 
-pub fn parse(line: [u8]) -> Request {
-  json.decode_strict<Request>(line) catch e { fail Refusal { code: :bad_request, message: "{e}" } }
-}
+pub fn refuse(code: Refusal) -> Reply { :error(Problem { code, message: code.message }) }
 
 pub fn Reply.line(self) -> Text { "{json.encode(self)}\n" }

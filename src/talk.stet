@@ -1,10 +1,11 @@
 // Handles one connection: it reads each request, and sends the reply.
 import error
+import json
 import net
 import server/listener
 import ./commands
 import ./gazetteer { Gazetteer }
-import ./protocol { Refusal, Reply }
+import ./protocol { Problem, Reply }
 
 pub const options: listener.Options = listener.Options {
   idle_timeout: 10m,
@@ -30,27 +31,21 @@ fn respond(list: Gazetteer, line: [u8]) -> Reply {
     }
   } catch e {
     match e {
-      Refusal(refusal) => :error(refusal)
-      error.Error(failure) => :error(refusal_for(failure))
+      json.Error(why) => :error(Problem { code: :bad_request, message: "{why}" })
+      error.Error(failure) => {
+        Log.line("can't save a change: {failure}")
+        protocol.refuse(if failure.had_no_effect() { :try_later } else { :outcome_unknown })
+      }
     }
   }
 }
 
-fn refusal_for(failure: error.Error) -> Refusal {
-  Log.line("can't save a change: {failure}")
-  if failure.had_no_effect() {
-    Refusal { code: :try_later, message: "the broker can't save that now" }
-  } else {
-    Refusal { code: :outcome_unknown, message: "that may not have been saved, so send it again" }
-  }
-}
-
 pub fn send_goodbye(socket: net.Conn, reason: listener.EndReason) {
-  refusal = match reason {
-    :full => Refusal { code: :try_later, message: "the broker has too many connections" }
-    :too_long => Refusal { code: :too_long, message: "that line is too long" }
+  reply = match reason {
+    :full => protocol.refuse(:try_later)
+    :too_long => protocol.refuse(:too_long)
     :draining | :idle | :stopped(_) | :closed | :aborted => return
   }
 
-  _ = Net.write(socket, Reply.error(refusal).line())
+  _ = Net.write(socket, reply.line())
 }

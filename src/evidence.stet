@@ -1,0 +1,150 @@
+// Works out what speaks for each place that a note could mean.
+import ./gazetteer { Gazetteer, Meanings }
+import ./mentions
+import ./notes { Written }
+import ./places { Id, Place }
+import ./refusals { Refusal }
+import ./verdicts { Candidate, Named, Support, Verdict }
+
+pub const max_recent_locations = 10
+
+// What the note itself says, before the collector's recent locations are counted.
+pub type Evidence { candidates: List<Candidate>, named: Named } where candidates.size >= 1
+
+table Closeness | points: Int {
+  far           | 0
+  same_county   | 1
+  same_parish   | 2
+  adjoining     | 3  // or the place itself
+}
+
+// Where something on the list lies. A county has no parish.
+data Position { id: Id, parish: Id?, county: Id }
+
+// One of the other names in a note.
+data Hint {
+  positions: List<Position>,  // everything that goes by the name
+  areas: List<Id>,  // the areas with the name, unless it's also a place that lies outside them
+  is_in_one_county: Bool,
+}
+
+pub fn gather(list: Gazetteer, written: Written) -> Evidence {
+  namesakes = list.places_called(written.place)
+  if namesakes.is_empty() { fail Refusal.unknown_place }
+
+  found = mentions.find(list, namesakes.map(place => place.id), written.text)
+  hints = found.others.map((_, meanings) => hint_from(list, meanings))
+  Evidence {
+    candidates: namesakes.map(place => Candidate {
+      place,
+      support: support_for(list, place, hints),
+    }),
+    named: named_areas(list, written, found.named),
+  }
+}
+
+// `recent` is where the collector has been, latest first.
+pub fn Evidence.verdict(self, list: Gazetteer, recent: [Id]) -> Verdict {
+  require recent.size <= max_recent_locations
+
+  // A location may have left the list since it was saved.
+  positions = recent.filter_map(id => position_of(list, id))
+  candidates = @candidates.map(candidate => Candidate {
+    place: candidate.place,
+    support: Support {
+      ..candidate.support,
+      recent: recent_points(list, candidate.place, positions),
+    },
+  })
+
+  verdicts.decide(candidates, @named)
+}
+
+// A field overrides the text, which may name an area for some other reason.
+fn named_areas(list: Gazetteer, written: Written, in_text: Named) -> Named {
+  var named = copy in_text
+  if written.parish is some(name) {
+    named.parishes = list.meanings(name).parishes
+    if named.parishes.is_empty() { fail Refusal.unknown_parish }
+  }
+
+  if written.county is some(name) {
+    named.counties = list.meanings(name).counties
+    if named.counties.is_empty() { fail Refusal.unknown_county }
+  }
+
+  named
+}
+
+// ## Other names
+
+fn hint_from(list: Gazetteer, meanings: Meanings) -> Hint {
+  areas = meanings.parishes + meanings.counties
+  positions = (meanings.places + areas).filter_map(id => position_of(list, id))
+  is_area = positions.all(position => areas.any(area => position.is_in(area)))
+  Hint {
+    positions,
+    areas: if is_area { areas } else { [] },
+    is_in_one_county: positions.all(position => position.county == positions[0].county),
+  }
+}
+
+// What a name refers to is counted by its id, so giving both its Irish and its English form adds
+// nothing.
+fn support_for(list: Gazetteer, place: Place, hints: [Hint]) -> Support {
+  var nearby = Map<Id, Int>()
+  for hint in hints {
+    nearest =
+      hint.positions.max_by(position => closeness(list, place, position).points) else continue
+    distance = closeness(list, place, nearest)
+
+    // Nearly every county has a Glebe, so a common name has to be closer than that to count.
+    if distance is :same_county and not hint.is_in_one_county { continue }
+    if distance is not :far { nearby[nearest.id] = distance.points }
+  }
+
+  Support {
+    areas: [place.parish.id, place.county.id].count(
+      area => hints.any(hint => hint.areas.has(area))
+    ),
+    nearby: nearby.values().sum(),
+  }
+}
+
+// ## Recent locations
+
+// Each location is one digit of the result, so a later one outweighs all those before it.
+fn recent_points(list: Gazetteer, place: Place, latest_first: [Position]) -> Int {
+  var points = 0
+  for position in latest_first {
+    points = points * Closeness.all.size + closeness(list, place, position).points
+  }
+
+  points
+}
+
+// ## Distance
+
+fn position_of(list: Gazetteer, id: Id) -> Position? {
+  if list.place(id) is some(place) {
+    Position { id, parish: place.parish.id, county: place.county.id }
+  } else if list.parish(id) is some(parish) {
+    Position { id, parish: id, county: parish.county.id }
+  } else {
+    Position { id, parish: none, county: (try list.county(id)).id }
+  }
+}
+
+fn Position.is_in(self, area: Id) -> Bool { @parish == area or @county == area }
+
+fn closeness(list: Gazetteer, place: Place, other: Position) -> Closeness {
+  if other.id == place.id or list.are_neighbors(place.id, other.id) {
+    :adjoining
+  } else if other.parish == place.parish.id {
+    :same_parish
+  } else if other.county == place.county.id {
+    :same_county
+  } else {
+    :far
+  }
+}

@@ -1,0 +1,82 @@
+import ./sample
+
+// Returns the reason, and then each place's parish.
+fn locate(written: Written, recent: [Id] = []) -> Text {
+  list = sample.places()
+  verdict = gather(list, written).verdict(list, recent)
+  "{verdict.reason.name} {verdict.places.map(place => place.parish.id).join(" ")}"
+}
+
+fn ballybeg(text: Str) -> Written { Written { place: "Ballybeg", text } }
+
+const all_four = "buttevant inishargy killarney ventry"
+
+test "with nothing to go on, every namesake ties" {
+  expect locate(ballybeg("A holy well.")) == "tie {all_four}"
+  expect locate(Written { place: "ballybegg", text: "" }) == "only ventry"
+}
+
+test "the nearer name wins" {
+  expect locate(ballybeg("Beside Knockroe.")) == "other_names ventry"
+  expect locate(ballybeg("In aice leis an gCnoc Rua.")) == "other_names ventry"
+  expect locate(ballybeg("Between Knockroe and Springfield.")) == "other_names buttevant"
+  expect locate(ballybeg("Seen from Fahan.")) == "other_names ventry"
+  expect locate(ballybeg("Seen from Coumeenoole.")) == "tie killarney ventry"
+}
+
+test "a name counts once, however often and in whichever language it's given" {
+  expect locate(ballybeg("Muckross (Mucros), Muckross, and Springfield."))
+    == "tie buttevant killarney"
+}
+
+test "a name that's found in several counties doesn't point to one" {
+  expect locate(ballybeg("Past the Glebe.")) == "tie {all_four}"
+}
+
+test "an area that's mentioned in passing outweighs neighbors, unless it has no such place" {
+  expect locate(ballybeg("It lies in Cork, near Muckross.")) == "other_names buttevant"
+  expect locate(ballybeg("It lies in Buttevant, near Muckross.")) == "other_names buttevant"
+  expect locate(ballybeg("A Mayo man saw it from Muckross.")) == "other_names killarney"
+}
+
+test "a named area outweighs every neighbor and every visit" {
+  context = "By Muckross, Knockroe and Fahan, said a Kerry man."
+  written = each(
+    Written { ..ballybeg(context), county: "Corcaigh" },
+    Written { ..ballybeg(context), parish: "Cill na Mallach" },
+    ballybeg("{context} Co. Cork."),
+    ballybeg("Ballybeg, Buttevant. {context}"),
+  )
+  expect locate(written, ["ballybeg-ventry"]) == "named buttevant"
+}
+
+test "context chooses within a named county" {
+  expect locate(ballybeg("Co. Kerry"), ["springfield"]) == "tie killarney ventry"
+  expect locate(ballybeg("Co. Kerry, by Springfield and Fahan")) == "other_names ventry"
+}
+
+test "a field overrides the text" {
+  expect locate(Written { ..ballybeg("He was born in Co. Cork."), county: "Down" })
+    == "named inishargy"
+}
+
+test "context can't settle a note whose named area has no such place" {
+  expect locate(ballybeg("Ballybeg, Mayo, by Muckross"), ["muckross"]) == "conflict {all_four}"
+  expect locate(ballybeg("Parish of Dunquin, Co. Kerry, by Fahan")) == "conflict killarney ventry"
+}
+
+test "the latest location counts most, and earlier ones break its ties" {
+  well = ballybeg("A holy well.")
+  expect locate(well, ["down", "ballybeg-ventry", "ballybeg-ventry"]) == "recent inishargy"
+  expect locate(well, ["dunquin"]) == "tie killarney ventry"
+  expect locate(well, ["dunquin", "springfield", "killarney"]) == "recent killarney"
+  expect locate(well, ["binghamstown", "no-longer-listed", "cork"]) == "recent buttevant"
+  expect locate(ballybeg("Beside Muckross."), ["ballybeg-ventry"]) == "other_names killarney"
+}
+
+test "a name that isn't on the list is refused" {
+  expect locate(Written { place: "Atlantis", text: "" }) fails Refusal.unknown_place
+  expect locate(Written { place: "Kerry", text: "" }) fails Refusal.unknown_place
+  expect locate(Written { ..ballybeg(""), parish: "Kerry" }) fails Refusal.unknown_parish
+  expect locate(Written { ..ballybeg(""), county: "Kery" }) fails Refusal.unknown_county
+}
