@@ -2,6 +2,7 @@
 import server/rules
 import ./gazetteer { Gazetteer }
 import ./notes { Note, Written }
+import ./people { Person }
 import ./protocol { Find, Found, Publish, Published, Reply }
 import ./state { database }
 
@@ -14,10 +15,11 @@ pub fn find(list: Gazetteer, request: Find) -> Reply {
   })
 }
 
-pub fn publish(request: Publish) -> Reply {
+pub fn publish(collector: Person, request: Publish) -> Reply {
   Publish { place, text, parish, county } = request
   written = Written { place, text, parish, county }
   note = database.change(rules.no_caller(), (state, tx) => state.add_note(Note {
+    collector: collector.name,
     published: tx.now,
     written,
   }))

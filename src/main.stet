@@ -9,12 +9,14 @@ import server/config
 import server/listener
 import server/saved_state
 import ./gazetteer { Gazetteer, Listing }
+import ./people { Roster }
 import ./state { database }
 import ./talk
 
 data Options is cli.Cli {
   listen: net.Address,  // where clients connect
   places: cli.File,     // the list of counties, parishes and places, in JSON
+  people: cli.File,     // each person's name, role and token
   data: cli.File?,      // the folder that holds the notes (data by default)
 }
 
@@ -25,13 +27,13 @@ fn read_places(file: Path) -> Gazetteer {
   }
 }
 
-fn serve(address: net.Address, list: Gazetteer) {
+fn serve(address: net.Address, list: Gazetteer, roster: Roster) {
   has_listened = listener.serve(
     address.host,
     address.port,
     talk.options,
     port => Console.line("listening on {address.line_with_port(port)}"),
-    connection => talk.handle_connection(edit connection, list),
+    connection => talk.handle_connection(edit connection, list, roster),
     talk.send_goodbye,
   )
   if not has_listened { tasks.quit(1) }
@@ -43,8 +45,9 @@ fn main() {
   system.private_file_modes()  // so that this machine's other users can't read the notes
   options = cli.read<Options>("ballybeg")
   list = read_places(options.places.path())
+  roster = people.read_roster(options.people.path())
   data: Path = options.data?.path() else "data"
   with saved_state.Store = database.open_in(data) {
-    database.upkeep().run(() => serve(options.listen, list))
+    database.upkeep().run(() => serve(options.listen, list, roster))
   }
 }

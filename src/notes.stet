@@ -16,4 +16,4 @@ pub data Written is Json {
   county: Name? = none,
 }
 
-pub data Note { published: Moment, written: Written }
+pub data Note { collector: Text, published: Moment, written: Written }

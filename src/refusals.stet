@@ -1,10 +1,13 @@
 // Why a request wasn't carried out. The client gets the case's name and its message.
-pub table Refusal | message: Str {
-  bad_request     | "that line isn't a request"
-  too_long        | "that line is too long"
-  unknown_place   | "the list has no such place"
-  unknown_parish  | "the list has no such parish"
-  unknown_county  | "the list has no such county"
-  try_later       | "the broker can't do that now"
-  outcome_unknown | "that may or may not have been saved"
+pub table Refusal   | message: Str {
+  bad_request       | "that line isn't a request"
+  too_long          | "that line is too long"
+  sign_in_first     | "the first line has to be a sign_in"
+  bad_token         | "that token isn't known"
+  signed_in_already | "this connection has already signed in"
+  unknown_place     | "the list has no such place"
+  unknown_parish    | "the list has no such parish"
+  unknown_county    | "the list has no such county"
+  try_later         | "the broker can't do that now"
+  outcome_unknown   | "that may or may not have been saved"
 }

@@ -5,29 +5,50 @@ import net
 import server/listener
 import ./commands
 import ./gazetteer { Gazetteer }
-import ./protocol { Problem, Reply }
+import ./people { Person, Roster }
+import ./protocol { Problem, Reply, SignIn, SignedIn }
+import ./refusals { Refusal }
+
+const max_sign_in_size = 1024
 
 pub const options: listener.Options = listener.Options {
-  idle_timeout: 10m,
+  idle_timeout: 60s,  // until the client signs in
   request_read_timeout: 60s,
   shutdown_timeout: 4s,
   files_per_connection: 0,
   memory_per_connection: 4 * protocol.max_line_size,
 }
 
-pub fn handle_connection(edit connection: listener.Connection, list: Gazetteer) {
+pub fn handle_connection(edit connection: listener.Connection, list: Gazetteer, roster: Roster) {
+  connection.mark_idle()  // A shutdown doesn't wait for a connection that is between requests.
+  first_line = connection.read_line(max_sign_in_size)
+
+  // Any other first line closes the connection, since the client may be speaking another protocol.
+  person = sign_in(roster, connection.socket, first_line) catch refusal {
+    return connection.send(protocol.refuse(refusal).line())
+  }
+
+  connection.send(Reply.signed_in(SignedIn { name: person.name, role: person.role }).line())
+  connection.idle_timeout = forever  // TCP keepalive drops a client that has gone.
   loop {
-    connection.mark_idle()  // A shutdown doesn't wait for a connection that is between requests.
+    connection.mark_idle()
     line = connection.read_line(protocol.max_line_size)
-    connection.send(respond(list, line).line())
+    connection.send(respond(list, person, line).line())
   }
 }
 
-fn respond(list: Gazetteer, line: [u8]) -> Reply {
+fn sign_in(roster: Roster, socket: net.Conn, line: [u8]) -> Person {
+  request = protocol.parse(line) catch _ { fail Refusal.sign_in_first }
+  :sign_in(SignIn { token }) = request else fail Refusal.sign_in_first
+  roster.sign_in(socket, token)
+}
+
+fn respond(list: Gazetteer, person: Person, line: [u8]) -> Reply {
   {
     match protocol.parse(line) {
+      :sign_in(_) => protocol.refuse(:signed_in_already)
       :find(request) => commands.find(list, request)
-      :publish(request) => commands.publish(request)
+      :publish(request) => commands.publish(person, request)
     }
   } catch e {
     match e {
