@@ -1,6 +1,6 @@
 // These tests run the real main on a simulated network, disk and clock.
 import json
-import server/scenarios { power_loss, run_command, start, write_bytes }
+import server/scenarios { day, move_clock, power_loss, run_command, start, write_bytes }
 import ./sample
 
 with scenarios
@@ -34,6 +34,26 @@ fn sign_in(connection: Str) {
   expect send(connection, request).contains("signed_in")
 }
 
+const ok = `{"type":"ok"}`
+const four_way_tie = "doubtful tie buttevant inishargy killarney ventry"
+
+// Shortens a line to its error code, or to its note and revision, status, reason and parishes.
+fn summary(line: Str) -> Text {
+  if line.is_empty() { return "no reply" }
+  reply = json.parse(line)
+  if reply.at("code").opt_text() is some(code) { return code }
+
+  parishes = reply.at("places").items().map(place => place.at("parish").at("id").text()).join(" ")
+  version = "{reply.at("note").int()}.{reply.at("revision").int()}"
+  "{version} {reply.at("status").text()} {reply.at("reason").text()} {parishes}"
+}
+
+// Publishes a note about Ballybeg, and returns the reply's summary.
+fn publish(connection: Str, text: Str) -> Text {
+  request = json.object().put("op", "publish").put("place", "Ballybeg").put("text", text).finish()
+  summary(send(connection, request))
+}
+
 test "nothing is done for a client that hasn't signed in" {
   with_server(() => {
     (line, code) = each(
@@ -56,15 +76,30 @@ test "a mistaken request is refused, and the connection stays open" {
   })
 }
 
-test "a confirmed note outlasts a power failure" {
+test "a confirmed note and its collector's whereabouts outlast a power failure" {
   with_server(() => {
-    note = `{"op":"publish","place":"Ballybeg","text":"A holy well."}`
     sign_in("nora")
-    expect send("nora", note) == `{"type":"published","note":1}`
+    expect send("nora", `{"op":"publish","place":"Baile Beag","text":"By Knockroe."}`)
+      == `{"type":"decided","note":1,"revision":1,"status":"certain","reason":"other_names","places":[{"id":"ballybeg-ventry","name":"Ballybeg","parish":{"id":"ventry","name":"Ventry"},"county":{"id":"kerry","name":"Kerry"}}]}`
     power_loss()
     start([])
     sign_in("nora/2")
-    expect send("nora/2", note) == `{"type":"published","note":2}`
+    expect publish("nora/2", "A well.") == "2.1 certain recent ventry"
+  })
+}
+
+test "a check-in guides that collector's notes for a week, and a guess doesn't renew it" {
+  with_server(() => {
+    for name in ["nora", "sean"] { sign_in(name) }
+    expect send("nora", `{"op":"check_in","at":"atlantis"}`).contains("unknown_place")
+    expect send("nora", `{"op":"check_in","at":"buttevant"}`) == ok
+    expect publish("sean", "A well.") == "1.1 {four_way_tie}"
+
+    move_clock(day * 6)
+    expect publish("nora", "A well.") == "2.1 certain recent buttevant"
+    move_clock(day * 2)
+    expect publish("nora", "A well.") == "3.1 {four_way_tie}"
+    expect publish("nora", "A doubtful note isn't a visit either.") == "4.1 {four_way_tie}"
   })
 }
 

@@ -1,6 +1,7 @@
-// A field note, as its collector wrote it.
+// A field note as its collector wrote it, and the decisions about which place it concerns.
 import json { Json }
 import ./places { Name }
+import ./verdicts { Verdict }
 
 const max_text_size = 16_000
 
@@ -17,3 +18,6 @@ pub data Written is Json {
 }
 
 pub data Note { collector: Text, published: Moment, written: Written }
+
+// One decision about a note. Revision 1 is the broker's own.
+pub data Revision { verdict: Verdict }

@@ -3,29 +3,50 @@ import json { Json }
 import ./gazetteer { Parish }
 import ./notes { NoteId, NoteText }
 import ./people { Role }
-import ./places { Area, Name, Place }
+import ./places { Area, Id, Name, Place }
 import ./refusals { Refusal }
+import ./verdicts { Reason, Verdict }
 
 // A note of the largest size fits even if each of its bytes is written as a \u escape.
 pub const max_line_size = 128 << 10
 
-pub type Request = sign_in(SignIn) | find(Find) | publish(Publish)
+pub type Request = sign_in(SignIn) | find(Find) | check_in(CheckIn) | publish(Publish)
 pub Request is Json { tag = :member("op") }
 
 pub data SignIn { token: Text }
 pub data Find { name: Name }
+pub data CheckIn { at: Id }
 pub data Publish { place: Name, text: NoteText, parish: Name? = none, county: Name? = none }
 
-pub type Reply = signed_in(SignedIn) | found(Found) | published(Published) | error(Problem)
+pub type Reply = signed_in(SignedIn) | found(Found) | ok | decided(Decision) | error(Problem)
 pub Reply is Json { tag = :member("type") }
 
 pub data SignedIn { name: Text, role: Role }
 pub data Found { places: List<Place>, parishes: List<Parish>, counties: List<Area> }
-pub data Published { note: NoteId }
+
+pub type Status = certain | doubtful
+
+pub data Decision {
+  note: NoteId,
+  revision: Int,
+  status: Status,
+  reason: Reason,
+  places: List<Place>,
+}
 
 pub data Problem { code: Refusal, message: Text }
 
 pub fn parse(line: [u8]) -> Request { json.decode_strict<Request>(line) }
+
+pub fn decision(note: NoteId, revision: Int, verdict: Verdict) -> Decision {
+  // A tie is never presented as certain, and a note that's presented as certain has one place.
+  claim (result.status is :doubtful) == (verdict.reason is :tie | :conflict)
+  claim result.places == verdict.places
+  claim if result.status is :certain { result.places.size == 1 }
+
+  status: Status = if verdict.reason.is_certain { :certain } else { :doubtful }
+  Decision { note, revision, status, reason: verdict.reason, places: verdict.places }
+}
 
 pub fn refuse(code: Refusal) -> Reply { :error(Problem { code, message: code.message }) }
 

@@ -1,9 +1,15 @@
 // The stored data, and the rules that every change to it has to follow.
 import server/saved_state
 import server/store
-import ./notes { Note, NoteId }
+import ./notes { Note, NoteId, Revision }
+import ./trails { Trail, Visit }
+import ./verdicts { Verdict }
 
-pub type State { notes: store.Table<NoteId, Note> = store.Table() }
+pub type State {
+  notes: store.Table<NoteId, Note> = store.Table(),
+  revisions: store.Table<(NoteId, Int), Revision> = store.Table(),
+  trails: store.Table<Text, Trail> = store.Table(),  // by collector
+}
 
 pub State is store.Tables
 
@@ -18,8 +24,31 @@ pub State is saved_state.Stored {
   }
 }
 
-pub fn State.add_note(edit self, take note: Note) -> NoteId {
+// ## Notes
+
+pub fn State.publish(edit self, note: Note, verdict: Verdict) -> NoteId {
   id = NoteId(@notes.size() + 1)
   @notes.insert(id, note)
+  @revisions.insert((id, 1), Revision { verdict })
+
+  // A note that was settled by earlier visits isn't one itself, or a guess would keep itself alive.
+  if verdict.reason.is_certain and verdict.reason is not :recent {
+    @add_visit(note.collector, Visit {
+      location: verdict.places[0].id,
+      time: note.published,
+      note: id,
+    })
+  }
+
   id
+}
+
+// ## Recent locations
+
+pub fn State.trail(self, collector: Str) -> Trail { @trails.get(collector) else Trail() }
+
+pub fn State.add_visit(edit self, collector: Str, visit: Visit) {
+  var trail = @trail(collector)
+  trail.add(visit)
+  @trails.put(collector, trail)
 }

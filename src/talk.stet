@@ -48,10 +48,12 @@ fn respond(list: Gazetteer, person: Person, line: [u8]) -> Reply {
     match protocol.parse(line) {
       :sign_in(_) => protocol.refuse(:signed_in_already)
       :find(request) => commands.find(list, request)
-      :publish(request) => commands.publish(person, request)
+      :check_in(request) => commands.check_in(list, person, request)
+      :publish(request) => commands.publish(list, person, request)
     }
   } catch e {
     match e {
+      Refusal(refusal) => protocol.refuse(refusal)
       json.Error(why) => :error(Problem { code: :bad_request, message: "{why}" })
       error.Error(failure) => {
         Log.line("can't save a change: {failure}")

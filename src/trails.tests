@@ -1,0 +1,17 @@
+fn hour(n: Int) -> Moment { Moment.epoch() + 1h * n }
+
+test "only the last ten visits of the last week count, latest first" {
+  var trail = Trail {}
+  for n in 1..=12 { trail.add(Visit { location: "{n}", time: hour(n) }) }
+
+  expect trail.recent_locations(hour(12)).join(" ") == "12 11 10 9 8 7 6 5 4 3"
+  expect trail.recent_locations(hour(11 + 7 * 24)) == ["12", "11"]
+}
+
+test "a note's visit is replaced where it stands" {
+  var trail = Trail {}
+  trail.add(Visit { location: "wrong", time: hour(1), note: NoteId(1) })
+  trail.add(Visit { location: "later", time: hour(2) })
+  trail.add(Visit { location: "right", time: hour(1), note: NoteId(1) })
+  expect trail.recent_locations(hour(3)) == ["later", "right"]
+}
