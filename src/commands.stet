@@ -1,13 +1,24 @@
 // Carries out the requests. Each returns its reply once any change is safely on disk.
 import server/rules
 import ./evidence
+import ./feed { Feed }
 import ./gazetteer { Gazetteer }
 import ./notes { Note, Written }
 import ./people { Person }
-import ./protocol { CheckIn, Find, Found, Publish, Reply }
+import ./protocol { CheckIn, Find, Follow, Found, Listen, Publish, Reply, SignedIn }
 import ./refusals { Refusal }
 import ./state { database }
 import ./trails { Visit }
+
+pub fn welcome(person: Person) -> Reply {
+  state = database.state()
+  :signed_in(SignedIn {
+    name: person.name,
+    role: person.role,
+    following: state.areas_followed(person.name),
+    last_seq: state.inboxes.size(person.name),
+  })
+}
 
 pub fn find(list: Gazetteer, request: Find) -> Reply {
   meanings = list.meanings(request.name)
@@ -37,4 +48,33 @@ pub fn publish(list: Gazetteer, collector: Person, request: Publish) -> Reply {
     id = state.publish(Note { collector: collector.name, published: tx.now, written }, verdict)
     Reply.decided(protocol.decision(id, 1, verdict))
   })
+}
+
+pub fn follow(list: Gazetteer, person: Person, request: Follow) -> Reply {
+  if person.role is not :researcher { fail Refusal.researchers_only }
+  if not list.has_area(request.area) { fail Refusal.unknown_area }
+
+  database.change(rules.no_caller(), (state, _) => state.follow(person.name, request.area))
+  :ok
+}
+
+// This works for an area that has left the list, too.
+pub fn unfollow(list: Gazetteer, person: Person, request: Follow) -> Reply {
+  database.change(rules.no_caller(), (state, _) => {
+    is_known = list.has_area(request.area) or state.areas_followed(person.name).has(request.area)
+    if not is_known { fail Refusal.unknown_area }
+    state.unfollow(person.name, request.area)
+  })
+
+  :ok
+}
+
+pub fn listen(person: Person, request: Listen, edit feed: Feed?) -> Reply {
+  // A client that started past the end would silently miss the messages up to there.
+  if not (0 <= request.after <= database.state().inboxes.size(person.name)) {
+    fail Refusal.unknown_seq
+  }
+
+  feed = Feed { person: person.name, sent: request.after }
+  :ok
 }

@@ -1,6 +1,8 @@
 // These tests run the real main on a simulated network, disk and clock.
 import json
-import server/scenarios { day, move_clock, power_loss, run_command, start, write_bytes }
+import server/scenarios {
+  checkpoint, day, move_clock, power_loss, run_command, send_sigterm, start, write_bytes,
+}
 import ./sample
 
 with scenarios
@@ -52,6 +54,37 @@ fn summary(line: Str) -> Text {
 fn publish(connection: Str, text: Str) -> Text {
   request = json.object().put("op", "publish").put("place", "Ballybeg").put("text", text).finish()
   summary(send(connection, request))
+}
+
+fn follow(connection: Str, area: Str) -> Text {
+  send(connection, json.object().put("op", "follow").put("area", area).finish())
+}
+
+// Starts listening, and returns the messages that were waiting.
+fn listen(connection: Str, after: Int = 0) -> List<Text> {
+  reply = send(connection, json.object().put("op", "listen").put("after", after).finish())
+  lines = reply.lines()
+  expect lines[0] == ok
+  lines[1..].map(line => "{line}")
+}
+
+fn summaries(lines: [Text]) -> List<Text> { lines.map(line => summary(line)) }
+
+// Returns the summaries of the messages that have come to a connection that's listening.
+fn news(connection: Str) -> List<Text> {
+  write_bytes(connection, "", 1s).bytes().utf8_lossy().lines().map(line => summary(line))
+}
+
+// Kate follows Kerry, Colm follows Cork and Dara follows Mayo. Nora and Seán collect.
+fn with_everyone(scenario: fn()) {
+  with_server(() => {
+    for name in ["nora", "sean", "kate", "colm", "dara"] { sign_in(name) }
+    for (name, area) in [("kate", "kerry"), ("colm", "cork"), ("dara", "mayo")] {
+      expect follow(name, area) == ok
+    }
+
+    scenario()
+  })
 }
 
 test "nothing is done for a client that hasn't signed in" {
@@ -132,5 +165,75 @@ test "the broker doesn't start if someone's role is unclear" {
   scenarios.run(main, autostart: false, files: [("places", sample.file), ("bad", bad)], () => {
     result = run_command("--listen 127.0.0.1:8090 --places places --people bad")
     expect result.exit_code == 2 and result.stderr.contains("nora")
+  })
+}
+
+test "a certain note reaches its own area, and a doubtful one reaches each candidate's" {
+  with_everyone(() => {
+    expect follow("kate", "ventry") == ok  // She still gets each note just once.
+    for name in ["kate", "colm", "dara"] { expect listen(name).is_empty() }
+
+    certain = publish("nora", "By Knockroe.")
+    doubtful = publish("sean", "A well.")
+    expect certain == "1.1 certain other_names ventry" and doubtful == "2.1 {four_way_tie}"
+    expect news("kate") == [certain, doubtful]
+    expect news("colm") == [doubtful]
+    expect news("dara").is_empty()
+    expect summaries(listen("nora")) == [certain]
+  })
+}
+
+test "a note also reaches the area that it names, if that has no such place" {
+  with_everyone(() => {
+    conflict = publish("nora", "Ballybeg, Co. Mayo")
+    expect conflict.starts_with("1.1 doubtful conflict")
+    expect summaries(listen("dara")) == [conflict]
+  })
+}
+
+test "a researcher who was away carries on from their last message" {
+  with_everyone(() => {
+    sent = ["Co. Cork", "By Springfield.", "A well."].map(text => publish("nora", text))
+    power_loss()
+    start([])
+    expect send("colm/2", `{"op":"sign_in","token":"colm-0123456789abcdef"}`)
+      == `{"type":"signed_in","name":"colm","role":"researcher","following":["cork"],"last_seq":3}`
+    expect summary(send("colm/2", `{"op":"listen","after":4}`)) == "unknown_seq"
+    expect summary(send("colm/2", `{"op":"listen","after":-1}`)) == "unknown_seq"
+    messages = listen("colm/2", after: 1)
+    expect summaries(messages) == sent[1..]
+    expect messages.map(line => json.parse(line).at("seq").int()) == [2, 3]
+  })
+}
+
+test "only a researcher follows, and only a parish or a county" {
+  with_everyone(() => {
+    expect summary(follow("nora", "kerry")) == "researchers_only"
+    expect summary(follow("kate", "muckross")) == "unknown_area"
+    expect summary(send("kate", `{"op":"unfollow","area":"kery"}`)) == "unknown_area"
+    expect send("kate", `{"op":"unfollow","area":"kerry"}`) == ok
+    _ = publish("nora", "By Knockroe.")
+    expect listen("kate").is_empty()
+  })
+}
+
+test "a researcher who stops reading holds nobody up, and misses nothing" {
+  with_everyone(() => {
+    expect listen("kate").is_empty() and listen("colm").is_empty()
+    for n in 1..=12 {
+      expect publish("nora", "x".repeat(16_000)) == "{n}.1 {four_way_tie}"
+      expect news("colm").size == 1
+    }
+
+    expect news("kate") == List.filled_by(12, i => "{i + 1}.1 {four_way_tie}")
+  })
+}
+
+test "a shutdown doesn't wait for a listener" {
+  with_everyone(() => {
+    expect listen("kate").is_empty()
+    since = checkpoint()
+    send_sigterm()
+    expect since.exit_codes() == [0] and checkpoint().at - since.at < 1000
   })
 }

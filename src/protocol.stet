@@ -1,7 +1,8 @@
 // What goes over the wire. Each line is one JSON object, in both directions.
+import format
 import json { Json }
 import ./gazetteer { Parish }
-import ./notes { NoteId, NoteText }
+import ./notes { NoteId, NoteText, Written }
 import ./people { Role }
 import ./places { Area, Id, Name, Place }
 import ./refusals { Refusal }
@@ -10,18 +11,36 @@ import ./verdicts { Reason, Verdict }
 // A note of the largest size fits even if each of its bytes is written as a \u escape.
 pub const max_line_size = 128 << 10
 
-pub type Request = sign_in(SignIn) | find(Find) | check_in(CheckIn) | publish(Publish)
+pub type Request =
+  | sign_in(SignIn)
+  | find(Find)
+  | check_in(CheckIn)
+  | publish(Publish)
+  | follow(Follow)
+  | unfollow(Follow)
+  | listen(Listen)
+
 pub Request is Json { tag = :member("op") }
 
 pub data SignIn { token: Text }
 pub data Find { name: Name }
 pub data CheckIn { at: Id }
 pub data Publish { place: Name, text: NoteText, parish: Name? = none, county: Name? = none }
+pub data Follow { area: Id }
+pub data Listen { after: Int = 0 }
 
-pub type Reply = signed_in(SignedIn) | found(Found) | ok | decided(Decision) | error(Problem)
+// Each request gets one reply, in order. A `note` isn't a reply to any, and may come between them.
+pub type Reply =
+  | signed_in(SignedIn)
+  | found(Found)
+  | ok
+  | decided(Decision)
+  | note(Message)
+  | error(Problem)
+
 pub Reply is Json { tag = :member("type") }
 
-pub data SignedIn { name: Text, role: Role }
+pub data SignedIn { name: Text, role: Role, following: List<Id>, last_seq: Int }
 pub data Found { places: List<Place>, parishes: List<Parish>, counties: List<Area> }
 
 pub type Status = certain | doubtful
@@ -32,6 +51,14 @@ pub data Decision {
   status: Status,
   reason: Reason,
   places: List<Place>,
+}
+
+pub data Message {
+  seq: Int,
+  decision: format.Flat<Decision>,
+  collector: Text,
+  published: Moment,
+  written: Written,
 }
 
 pub data Problem { code: Refusal, message: Text }

@@ -5,6 +5,9 @@ pub table Refusal   | message: Str {
   sign_in_first     | "the first line has to be a sign_in"
   bad_token         | "that token isn't known"
   signed_in_already | "this connection has already signed in"
+  researchers_only  | "only a researcher may do that"
+  unknown_seq       | "your inbox has no such message"
+  unknown_area      | "the list has no parish or county with that id"
   unknown_place     | "the list has no such place"
   unknown_parish    | "the list has no such parish"
   unknown_county    | "the list has no such county"

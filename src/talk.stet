@@ -4,9 +4,10 @@ import json
 import net
 import server/listener
 import ./commands
+import ./feed { Feed }
 import ./gazetteer { Gazetteer }
 import ./people { Person, Roster }
-import ./protocol { Problem, Reply, SignIn, SignedIn }
+import ./protocol { Problem, Reply, SignIn }
 import ./refusals { Refusal }
 
 const max_sign_in_size = 1024
@@ -28,12 +29,18 @@ pub fn handle_connection(edit connection: listener.Connection, list: Gazetteer, 
     return connection.send(protocol.refuse(refusal).line())
   }
 
-  connection.send(Reply.signed_in(SignedIn { name: person.name, role: person.role }).line())
+  connection.send(commands.welcome(person).line())
   connection.idle_timeout = forever  // TCP keepalive drops a client that has gone.
+  var feed: Feed? = none
   loop {
     connection.mark_idle()
-    line = connection.read_line(protocol.max_line_size)
-    connection.send(respond(list, person, line).line())
+    line = if edit feed is some(listening) {
+      listening.run_until_line(edit connection)
+    } else {
+      connection.read_line(protocol.max_line_size)
+    }
+
+    connection.send(respond(list, person, edit feed, line).line())
   }
 }
 
@@ -43,13 +50,16 @@ fn sign_in(roster: Roster, socket: net.Conn, line: [u8]) -> Person {
   roster.sign_in(socket, token)
 }
 
-fn respond(list: Gazetteer, person: Person, line: [u8]) -> Reply {
+fn respond(list: Gazetteer, person: Person, edit feed: Feed?, line: [u8]) -> Reply {
   {
     match protocol.parse(line) {
       :sign_in(_) => protocol.refuse(:signed_in_already)
       :find(request) => commands.find(list, request)
       :check_in(request) => commands.check_in(list, person, request)
       :publish(request) => commands.publish(list, person, request)
+      :follow(request) => commands.follow(list, person, request)
+      :unfollow(request) => commands.unfollow(list, person, request)
+      :listen(request) => commands.listen(person, request, edit feed)
     }
   } catch e {
     match e {

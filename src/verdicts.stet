@@ -18,6 +18,14 @@ pub data Verdict {
   other_areas: List<Id> = [],  // In a conflict, the areas that the note names get it too.
 } where places.size >= 1 and (places.size == 1 or not reason.is_certain)
 
+// Returns the areas whose researchers get a note with this verdict.
+pub fn Verdict.areas(self) -> List<Id> {
+  // A note reaches the parish and the county of every candidate.
+  claim every place in @places { result.has(place.parish.id) and result.has(place.county.id) }
+
+  @places.map(place => place.parish.id) + @places.map(place => place.county.id) + @other_areas
+}
+
 // The areas that a note explicitly names. A list has several if the note names several, or if
 // several share a name.
 pub data Named { parishes: List<Id> = [], counties: List<Id> = [] }

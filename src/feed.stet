@@ -1,0 +1,49 @@
+// Sends a person's inbox down a connection that has asked to listen. A slow client only falls
+// behind in its own inbox, so it holds nobody up, and nothing piles up in memory for it.
+import format
+import server/listener
+import ./protocol { Message, Reply }
+import ./state { database, State }
+
+const batch_size = 64 << 10
+
+// `sent` is the seq of the last message that the client has.
+pub data Feed { person: Text, sent: Int }
+
+// Sends messages as they come, until the client sends a line.
+pub fn Feed.run_until_line(edit self, edit connection: listener.Connection) -> List<u8> {
+  loop {
+    connection.send(@next_batch(database.state()))
+    news = database.watch(state => state.inboxes.size(@person) > @sent) catch _ {
+      fail listener.EndReason.aborted
+    }
+
+    connection.mark_idle()
+    return connection.read_line_or(protocol.max_line_size, news.key, () => news.is_due())
+      else continue
+  }
+}
+
+fn Feed.next_batch(edit self, state: State) -> Text {
+  var batch = ""
+  while batch.size < batch_size {
+    next = message(state, @person, @sent + 1) else break
+    batch.add(Reply.note(next).line())
+    @sent += 1
+  }
+
+  batch
+}
+
+fn message(state: State, person: Str, seq: Int) -> Message? {
+  (id, number) = try state.inboxes.get(person, seq)
+  note = state.note(id) else panic("a delivered note is never removed")
+  revision = state.revision(id, number) else panic("a delivered revision is never removed")
+  Message {
+    seq,
+    decision: format.Flat { value: protocol.decision(id, number, revision.verdict) },
+    collector: note.collector,
+    published: note.published,
+    written: note.written,
+  }
+}
