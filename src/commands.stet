@@ -5,7 +5,7 @@ import ./feed { Feed }
 import ./gazetteer { Gazetteer }
 import ./notes { Note, Written }
 import ./people { Person }
-import ./protocol { CheckIn, Find, Follow, Found, Listen, Publish, Reply, SignedIn }
+import ./protocol { CheckIn, Find, Follow, Found, Listen, Publish, Reply, Resolve, SignedIn }
 import ./refusals { Refusal }
 import ./state { database }
 import ./trails { Visit }
@@ -48,6 +48,18 @@ pub fn publish(list: Gazetteer, collector: Person, request: Publish) -> Reply {
     id = state.publish(Note { collector: collector.name, published: tx.now, written }, verdict)
     Reply.decided(protocol.decision(id, 1, verdict))
   })
+}
+
+// The place may be any on the list, since the collector may have had the name wrong.
+pub fn resolve(list: Gazetteer, person: Person, request: Resolve) -> Reply {
+  if person.role is not :researcher { fail Refusal.researchers_only }
+  place = list.place(request.place) else fail Refusal.unknown_place
+
+  verdict = database.change(
+    rules.no_caller(),
+    (state, _) => state.resolve(person.name, request.note, request.revision, place),
+  )
+  :decided(protocol.decision(request.note, request.revision + 1, verdict))
 }
 
 pub fn follow(list: Gazetteer, person: Person, request: Follow) -> Reply {

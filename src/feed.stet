@@ -2,8 +2,9 @@
 // behind in its own inbox, so it holds nobody up, and nothing piles up in memory for it.
 import format
 import server/listener
-import ./protocol { Message, Reply }
+import ./protocol { Event, Message, Reply }
 import ./state { database, State }
+import ./verdicts { Verdict }
 
 const batch_size = 64 << 10
 
@@ -39,11 +40,21 @@ fn message(state: State, person: Str, seq: Int) -> Message? {
   (id, number) = try state.inboxes.get(person, seq)
   note = state.note(id) else panic("a delivered note is never removed")
   revision = state.revision(id, number) else panic("a delivered revision is never removed")
+  previous = state.revision(id, number - 1)?.verdict
   Message {
     seq,
+    event: event_of(previous, revision.verdict),
     decision: format.Flat { value: protocol.decision(id, number, revision.verdict) },
+    was: previous?.places,
+    resolved_by: revision.resolved_by,
     collector: note.collector,
     published: note.published,
     written: note.written,
   }
+}
+
+fn event_of(previous: Verdict?, verdict: Verdict) -> Event {
+  was = previous else return :published
+  has_moved = was.reason.is_certain and was.places[0].id != verdict.places[0].id
+  if has_moved { :reassigned } else { :resolved }
 }

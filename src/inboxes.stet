@@ -39,3 +39,26 @@ pub fn Inboxes.get(self, person: Str, seq: Int) -> (NoteId, Int)? {
   ((note, revision, _), _) = try @deliveries.find(it => it.inbox, (person, seq))
   (note, revision)
 }
+
+pub fn Inboxes.has(self, note: NoteId, revision: Int, person: Str) -> Bool {
+  @deliveries.has((note, revision, person))
+}
+
+pub fn Inboxes.recipients(self, note: NoteId, revision: Int) -> List<Text> {
+  @deliveries.all().under((note, revision)).keys().map(key => key.2)
+}
+
+// ## For the store's rules
+
+pub fn Inboxes.keeps_messages_of(self, before: Inboxes) -> Bool {
+  @deliveries.all_old_rows(before.deliveries, _ => false)
+}
+
+// Returns whether everyone who has had any revision of the note has this one.
+pub fn Inboxes.has_told_everyone(self, note: NoteId, revision: Int) -> Bool {
+  @deliveries.all().under(note).keys().all(key => @deliveries.has((note, revision, key.2)))
+}
+
+pub fn Inboxes.all_new_deliveries(self, before: Inboxes, rule: fn(NoteId, Int) -> Bool) -> Bool {
+  @deliveries.all_changes(before.deliveries, (key, _, _) => rule(key.0, key.1))
+}

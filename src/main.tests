@@ -1,5 +1,6 @@
 // These tests run the real main on a simulated network, disk and clock.
 import json
+import tasks
 import server/scenarios {
   checkpoint, day, move_clock, power_loss, run_command, send_sigterm, start, write_bytes,
 }
@@ -53,6 +54,16 @@ fn summary(line: Str) -> Text {
 // Publishes a note about Ballybeg, and returns the reply's summary.
 fn publish(connection: Str, text: Str) -> Text {
   request = json.object().put("op", "publish").put("place", "Ballybeg").put("text", text).finish()
+  summary(send(connection, request))
+}
+
+fn resolve(connection: Str, note: Int, revision: Int, place: Str) -> Text {
+  request = json.object()
+    .put("op", "resolve")
+    .put("note", note)
+    .put("revision", revision)
+    .put("place", place)
+    .finish()
   summary(send(connection, request))
 }
 
@@ -235,5 +246,97 @@ test "a shutdown doesn't wait for a listener" {
     since = checkpoint()
     send_sigterm()
     expect since.exit_codes() == [0] and checkpoint().at - since.at < 1000
+  })
+}
+
+test "everyone who received a note is told when it moves, even if they've stopped following" {
+  with_everyone(() => {
+    doubtful = publish("nora", "A well.")
+    expect send("colm", `{"op":"unfollow","area":"cork"}`) == ok
+    resolved = resolve("kate", 1, 1, "ballybeg-ventry")
+    reassigned = resolve("colm", 1, 2, "binghamstown")
+    expect resolved == "1.2 certain researcher ventry"
+    expect reassigned == "1.3 certain researcher kilmore"
+
+    for name in ["nora", "kate", "colm"] {
+      messages = listen(name)
+      expect summaries(messages) == [doubtful, resolved, reassigned]
+      expect messages.map(line => "{json.parse(line).at("event").text()}")
+        == ["published", "resolved", "reassigned"]
+    }
+
+    [message] = listen("dara") else panic("Dara gets only the last revision")
+    expect json.parse(message).at("was").item(0).at("id").text() == "ballybeg-ventry"
+    expect json.parse(message).at("resolved_by").text() == "colm"
+    expect listen("sean").is_empty()
+  })
+}
+
+test "a note keeps its spelling through a reassignment and a restart" {
+  with_everyone(() => {
+    written =
+      `"place":" an BHAILE  ḃeag","text":"Fa\u0301n\r\n\t\"Fán\" \u0000 \\ ","county":"Chiarrai"`
+    expect summary(send("nora", "\{\"op\":\"publish\",{written}}"))
+      == "1.1 certain other_names ventry"
+    expect resolve("kate", 1, 1, "springfield") == "1.2 certain researcher buttevant"
+    start([])
+    sign_in("kate/2")
+    messages = listen("kate/2")
+    expect messages.size == 2
+    for line in messages {
+      expect json.normalize(json.parse(line).at("written").json()) == json.normalize("\{{written}}")
+    }
+  })
+}
+
+test "a note is resolved only by a researcher who has its latest revision" {
+  with_everyone(() => {
+    _ = publish("nora", "A well.")
+    expect resolve("nora", 1, 1, "ballybeg-ventry") == "researchers_only"
+    expect resolve("dara", 1, 1, "ballybeg-ventry") == "not_received"
+    expect resolve("kate", 2, 1, "ballybeg-ventry") == "not_received"
+    expect resolve("kate", 1, Int.max_value(), "ballybeg-ventry") == "not_received"
+    expect resolve("kate", 1, 1, "ventry") == "unknown_place"
+    expect resolve("kate", 1, 1, "ballybeg-ventry") == "1.2 certain researcher ventry"
+    expect resolve("colm", 1, 1, "ballybeg-buttevant") == "out_of_date"
+  })
+}
+
+test "a reassignment corrects the collector's recent locations" {
+  with_everyone(() => {
+    expect publish("nora", "By Knockroe.") == "1.1 certain other_names ventry"
+    _ = resolve("kate", 1, 1, "ballybeg-buttevant")
+    expect publish("nora", "A well.") == "2.1 certain recent buttevant"
+  })
+}
+
+test "of two researchers who resolve a note at once, one is told that it's out of date" {
+  with_everyone(() => {
+    doubtful = publish("nora", "A well.")
+    choices = [("kate", "ballybeg-ventry"), ("colm", "ballybeg-buttevant")]
+    replies = simulate(
+      only: [],
+      () => tasks.map(choices, ((name, place)) => resolve(name, 1, 1, place)),
+    ).sorted()
+    expect replies[0].starts_with("1.2 certain researcher") and replies[1] == "out_of_date"
+    for name in ["kate", "colm"] { expect summaries(listen(name)) == [doubtful, replies[0]] }
+  })
+}
+
+// This runs many times, with a crash, a power loss or a bad disk at each step in turn.
+test "whatever fails, a resolution reaches everyone or nobody, and a confirmed one is kept" {
+  with_everyone(() => {
+    doubtful = publish("nora", "A well.")
+    reply = simulate(() => resolve("kate", 1, 1, "ballybeg-ventry"))
+
+    resolved = "1.2 certain researcher ventry"
+    inboxes = ["nora/2", "kate/2", "colm/2"].map(connection => {
+      sign_in(connection)
+      summaries(listen(connection))
+    })
+
+    was_saved = inboxes.all(inbox => inbox == [doubtful, resolved])
+    was_dropped = inboxes.all(inbox => inbox == [doubtful])
+    expect was_saved or (was_dropped and reply != resolved)
   })
 }

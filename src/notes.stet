@@ -19,5 +19,5 @@ pub data Written is Json {
 
 pub data Note { collector: Text, published: Moment, written: Written }
 
-// One decision about a note. Revision 1 is the broker's own.
-pub data Revision { verdict: Verdict }
+// One decision about a note. Revision 1 is the broker's own, and each later one is a researcher's.
+pub data Revision { verdict: Verdict, resolved_by: Text? = none }

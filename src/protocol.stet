@@ -19,6 +19,7 @@ pub type Request =
   | follow(Follow)
   | unfollow(Follow)
   | listen(Listen)
+  | resolve(Resolve)
 
 pub Request is Json { tag = :member("op") }
 
@@ -28,6 +29,7 @@ pub data CheckIn { at: Id }
 pub data Publish { place: Name, text: NoteText, parish: Name? = none, county: Name? = none }
 pub data Follow { area: Id }
 pub data Listen { after: Int = 0 }
+pub data Resolve { note: NoteId, revision: Int, place: Id }
 
 // Each request gets one reply, in order. A `note` isn't a reply to any, and may come between them.
 pub type Reply =
@@ -53,9 +55,17 @@ pub data Decision {
   places: List<Place>,
 }
 
+pub type Event =
+  | published
+  | resolved    // A researcher settled a doubtful note, or confirmed a certain one.
+  | reassigned  // A researcher moved a certain note to another place.
+
 pub data Message {
   seq: Int,
+  event: Event,
   decision: format.Flat<Decision>,
+  was: List<Place>?,  // the places of the revision before
+  resolved_by: Text?,
   collector: Text,
   published: Moment,
   written: Written,

@@ -3,9 +3,12 @@ import server/saved_state
 import server/store
 import ./inboxes { Inboxes }
 import ./notes { Note, NoteId, Revision }
-import ./places { Id }
+import ./places { Id, Place }
+import ./refusals { Refusal }
 import ./trails { Trail, Visit }
 import ./verdicts { Verdict }
+
+const max_revisions = 1_000
 
 // An area, and a researcher who follows it.
 type FollowKey = (Id, Text)
@@ -35,6 +38,27 @@ pub State is saved_state.Stored {
     notes_are_fixed = after.notes.all_old_rows(before.notes, _ => false)
     kept_notes = tx.keeps_rule("a note stays exactly as it was written", notes_are_fixed)
     proved require kept_notes
+
+    history_is_fixed = after.revisions.all_old_rows(before.revisions, _ => false)
+      and after.inboxes.keeps_messages_of(before.inboxes)
+    tx.guard_rule("a decision or a message is never changed or removed", history_is_fixed)
+
+    by_researcher = after.revisions.all_changes(before.revisions, (key, _, revision) => {
+      key.1 == 1 or revision?.verdict.reason == :researcher
+    })
+
+    tx.guard_rule("only a researcher's resolution replaces a decision", by_researcher)
+
+    // This takes two rules, since it can be broken by a revision or by a delivery.
+    all_are_told = after.revisions.all_changes(before.revisions, (key, _, _) => {
+      after.inboxes.has_told_everyone(key.0, key.1)
+    })
+
+    tx.guard_rule("everyone who received a note is told of its next revision", all_are_told)
+
+    none_is_stale =
+      after.inboxes.all_new_deliveries(before.inboxes, (id, number) => after.is_latest(id, number))
+    tx.guard_rule("nobody is sent a decision that has been replaced", none_is_stale)
   }
 }
 
@@ -43,6 +67,10 @@ pub State is saved_state.Stored {
 pub fn State.note(self, id: NoteId) -> Note? { @notes.get(id) }
 
 pub fn State.revision(self, id: NoteId, number: Int) -> Revision? { @revisions.get((id, number)) }
+
+fn State.is_latest(self, id: NoteId, number: Int) -> Bool {
+  @revisions.has((id, number)) and not @revisions.has((id, number + 1))
+}
 
 pub fn State.publish(edit self, note: Note, verdict: Verdict) -> NoteId {
   id = NoteId(@notes.size() + 1)
@@ -59,6 +87,26 @@ pub fn State.publish(edit self, note: Note, verdict: Verdict) -> NoteId {
   }
 
   id
+}
+
+// `seen` is the revision that the researcher means to replace, so that of two who resolve a note at
+// once, the second can't overrule the first without knowing. Returns the new revision's verdict.
+pub fn State.resolve(edit self, researcher: Str, id: NoteId, seen: Int, place: Place) -> Verdict {
+  if not @inboxes.has(id, seen, researcher) { fail Refusal.not_received }
+  if seen >= max_revisions { fail Refusal.over_quota }
+  if not @is_latest(id, seen) { fail Refusal.out_of_date }
+
+  verdict = Verdict { reason: :researcher, places: [place] }
+  @add_revision(
+    id,
+    seen + 1,
+    Revision { verdict, resolved_by: researcher },
+    @inboxes.recipients(id, seen),
+  )
+
+  note = @notes.get(id) else panic("a delivered note is never removed")
+  @add_visit(note.collector, Visit { location: place.id, time: note.published, note: id })
+  verdict
 }
 
 // Saves a revision, and delivers it to `also_to` and to the researchers for its areas.

@@ -57,6 +57,7 @@ fn respond(list: Gazetteer, person: Person, edit feed: Feed?, line: [u8]) -> Rep
       :find(request) => commands.find(list, request)
       :check_in(request) => commands.check_in(list, person, request)
       :publish(request) => commands.publish(list, person, request)
+      :resolve(request) => commands.resolve(list, person, request)
       :follow(request) => commands.follow(list, person, request)
       :unfollow(request) => commands.unfollow(list, person, request)
       :listen(request) => commands.listen(person, request, edit feed)
