@@ -66,7 +66,16 @@ pub fn follow(list: Gazetteer, person: Person, request: Follow) -> Reply {
   if person.role is not :researcher { fail Refusal.researchers_only }
   if not list.has_area(request.area) { fail Refusal.unknown_area }
 
-  database.change(rules.no_caller(), (state, _) => state.follow(person.name, request.area))
+  // Each step is a change of its own, so that a county's whole history doesn't hold up other
+  // clients.
+  var next: Int? = 0
+  while next is some(after) {
+    next = database.change(
+      rules.no_caller(),
+      (state, _) => state.follow(person.name, request.area, after),
+    )
+  }
+
   :ok
 }
 

@@ -340,3 +340,23 @@ test "whatever fails, a resolution reaches everyone or nobody, and a confirmed o
     expect was_saved or (was_dropped and reply != resolved)
   })
 }
+
+test "a new follower gets the area's notes as they now stand, and no doubt that has been settled" {
+  with_everyone(() => {
+    (_, open) = (publish("nora", "Soon settled."), publish("nora", "Still open."))
+    _ = resolve("kate", 1, 1, "ballybeg-ventry")
+    certain = publish("nora", "Co. Down")
+    for _ in 0..2 { expect follow("dara", "down") == ok }
+    expect summaries(listen("dara")) == [open, certain]
+  })
+}
+
+test "a note that's published as someone starts to follow reaches them once" {
+  with_everyone(() => {
+    (_, note) = simulate(
+      only: [],
+      () => tasks.all(() => follow("dara", "down"), () => publish("nora", "Co. Down")),
+    )
+    expect summaries(listen("dara")) == [note]
+  })
+}

@@ -20,4 +20,8 @@ pub data Written is Json {
 pub data Note { collector: Text, published: Moment, written: Written }
 
 // One decision about a note. Revision 1 is the broker's own, and each later one is a researcher's.
-pub data Revision { verdict: Verdict, resolved_by: Text? = none }
+pub data Revision {
+  serial: Int,  // its position among all notes' revisions, in the order that they were saved
+  verdict: Verdict,
+  resolved_by: Text? = none,
+}

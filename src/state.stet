@@ -10,6 +10,17 @@ import ./verdicts { Verdict }
 
 const max_revisions = 1_000
 
+// A note, and the revision's number.
+type RevisionKey = (NoteId, Int)
+
+data RevisionIndexes { area: store.Index<(Id, Int)> }
+
+RevisionIndexes is store.Indexes<RevisionKey, Revision> {
+  fn add_keys(edit self, _key: RevisionKey, revision: Revision) {
+    for area in Set.of(revision.verdict.areas()) { @area.add((area, revision.serial)) }
+  }
+}
+
 // An area, and a researcher who follows it.
 type FollowKey = (Id, Text)
 
@@ -22,7 +33,7 @@ FollowIndexes is store.Indexes<FollowKey, Follow> {
 
 pub type State {
   notes: store.Table<NoteId, Note> = store.Table(),
-  revisions: store.Table<(NoteId, Int), Revision> = store.Table(),
+  revisions: store.Table<RevisionKey, Revision, store.InMemory, RevisionIndexes> = store.Table(),
   trails: store.Table<Text, Trail> = store.Table(),  // by collector
   follows: store.Table<FollowKey, Follow, store.InMemory, FollowIndexes> = store.Table(),
   pub readonly inboxes: Inboxes = Inboxes(),
@@ -75,7 +86,7 @@ fn State.is_latest(self, id: NoteId, number: Int) -> Bool {
 pub fn State.publish(edit self, note: Note, verdict: Verdict) -> NoteId {
   id = NoteId(@notes.size() + 1)
   @notes.insert(id, note)
-  @add_revision(id, 1, Revision { verdict }, [note.collector])
+  @add_revision(id, 1, verdict, none, also_to: [note.collector])
 
   // A note that was settled by earlier visits isn't one itself, or a guess would keep itself alive.
   if verdict.reason.is_certain and verdict.reason is not :recent {
@@ -97,12 +108,7 @@ pub fn State.resolve(edit self, researcher: Str, id: NoteId, seen: Int, place: P
   if not @is_latest(id, seen) { fail Refusal.out_of_date }
 
   verdict = Verdict { reason: :researcher, places: [place] }
-  @add_revision(
-    id,
-    seen + 1,
-    Revision { verdict, resolved_by: researcher },
-    @inboxes.recipients(id, seen),
-  )
+  @add_revision(id, seen + 1, verdict, researcher, also_to: @inboxes.recipients(id, seen))
 
   note = @notes.get(id) else panic("a delivered note is never removed")
   @add_visit(note.collector, Visit { location: place.id, time: note.published, note: id })
@@ -110,10 +116,17 @@ pub fn State.resolve(edit self, researcher: Str, id: NoteId, seen: Int, place: P
 }
 
 // Saves a revision, and delivers it to `also_to` and to the researchers for its areas.
-fn State.add_revision(edit self, id: NoteId, number: Int, revision: Revision, also_to: [Text]) {
-  @revisions.insert((id, number), revision)
+fn State.add_revision(
+  edit self,
+  id: NoteId,
+  number: Int,
+  verdict: Verdict,
+  resolved_by: Text?,
+  also_to: [Text],
+) {
+  @revisions.insert((id, number), Revision { serial: @revisions.size() + 1, verdict, resolved_by })
   for person in also_to { @inboxes.deliver(id, number, person) }
-  for area in Set.of(revision.verdict.areas()) {
+  for area in Set.of(verdict.areas()) {
     for (_, researcher) in @follows.all().under(area).keys() {
       @inboxes.deliver(id, number, researcher)
     }
@@ -122,8 +135,28 @@ fn State.add_revision(edit self, id: NoteId, number: Int, revision: Revision, al
 
 // ## Following
 
-pub fn State.follow(edit self, researcher: Str, area: Id) {
+// Takes one step toward following an area, by delivering the notes that are already there. It looks
+// at up to `batch_size` revisions after the serial `after`, and returns where to go on from, or
+// none once it's done. Only the last step saves the follow, so one that's cut off can't pass for
+// whole.
+pub fn State.follow(
+  edit self,
+  researcher: Str,
+  area: Id,
+  after: Int = 0,
+  batch_size: Int = 500,
+) -> Int? {
+  require batch_size >= 1
+
+  batch =
+    @revisions.all_by(it => it.area).under(area).after((area, after)).limit(batch_size).to_list()
+  for ((id, number), _) in batch {
+    if @is_latest(id, number) { @inboxes.deliver(id, number, researcher) }
+  }
+
+  if batch.size == batch_size { return batch[batch_size - 1].1.serial }
   @follows.put((area, researcher), Follow {})
+  none
 }
 
 pub fn State.unfollow(edit self, researcher: Str, area: Id) { @follows.remove((area, researcher)) }

@@ -1,4 +1,3 @@
-// These tests break each rule in `State.rules` on purpose, which the commands never do.
 import ./notes { Written }
 import ./sample
 
@@ -12,13 +11,16 @@ fn verdict_for(id: Id, reason: verdicts.Reason) -> Verdict {
 // Kate has been sent Nora's note, and has resolved it.
 fn state_with_note() -> State {
   var state = State {}
-  state.follow("kate", "kerry")
+  _ = state.follow("kate", "kerry")
   written = Written { place: "Fán", text: "" }
   verdict = verdict_for("fahan", :only)
   _ = state.publish(Note { collector: "nora", published: Moment.epoch(), written }, verdict)
   _ = state.resolve("kate", first, 1, verdict.places[0])
   state
 }
+
+// ## The rules
+// These tests break each rule in `State.rules` on purpose, which the commands never do.
 
 fn is_allowed(make_edit: fn(edit State)) -> Bool {
   before = state_with_note()
@@ -35,15 +37,18 @@ test "a note's spelling can't be corrected" {
 }
 
 test "a revision has to reach everyone who had the note" {
-  moved = Revision { verdict: verdict_for("springfield", :researcher), resolved_by: "kate" }
-  expect is_allowed(state => state.add_revision(first, 3, moved, ["nora", "kate"]))
-  expect not is_allowed(state => state.add_revision(first, 3, moved, ["nora"]))
+  moved = verdict_for("springfield", :researcher)
+  expect is_allowed(state => state.add_revision(first, 3, moved, "kate", ["nora", "kate"]))
+  expect not is_allowed(state => state.add_revision(first, 3, moved, "kate", ["nora"]))
 }
 
 test "the broker can't change its mind, or rewrite a decision" {
-  guess = Revision { verdict: verdict_for("springfield", :recent) }
-  expect not is_allowed(state => state.add_revision(first, 3, guess, ["nora", "kate"]))
-  expect not is_allowed(state => state.revisions.put((first, 1), guess))
+  guess = verdict_for("springfield", :recent)
+  expect not is_allowed(state => state.add_revision(first, 3, guess, none, ["nora", "kate"]))
+  expect not is_allowed(state => state.revisions.put((first, 1), Revision {
+    serial: 1,
+    verdict: guess,
+  }))
 }
 
 test "a replaced decision can't be delivered" {
@@ -51,9 +56,101 @@ test "a replaced decision can't be delivered" {
   expect not is_allowed(state => state.inboxes.deliver(first, 1, "colm"))
 }
 
+// ## Limits
+
 test "a note has 1,000 revisions at most" {
   var state = state_with_note()
   place = verdict_for("fahan", :only).places[0]
   for seen in 2..1_000 { _ = state.resolve("kate", first, seen, place) }
   expect state.resolve("kate", first, 1_000, place) fails Refusal.over_quota
+}
+
+// ## A plain model of delivery
+
+type Researcher = kate | colm
+type Area = kerry | ventry | cork
+type Spot = fahan | muckross | springfield
+
+table lies_in(spot: Spot, area: Area) -> Bool {
+  :fahan       | :kerry or :ventry => true
+  :muckross    | :kerry            => true
+  :springfield | :cork             => true
+  _            | _                 => false
+}
+
+type Step =
+  | publish(Spot, rival: Spot)  // It's doubtful if they differ.
+  | resolve(Researcher, note: u8, Spot)
+  | follow_step(Researcher, Area)  // Other steps may come between those of one follow.
+  | unfollow(Researcher, Area)
+
+// Each note's revisions, and each revision's places.
+type History = List<List<List<Spot>>>
+
+fn inbox_of(state: State, who: Researcher) -> List<(NoteId, Int)> {
+  List.filled_by(
+    state.inboxes.size(who.name),
+    i => state.inboxes.get(who.name, i + 1) else panic("a gap"),
+  )
+}
+
+test "a researcher has the latest word on each note that's in their areas, or that they ever had" (
+  steps: List<Step>,
+) {
+  place_of = Spot.all.map(spot => verdict_for(spot.name, :only).places[0])
+  note = Note {
+    collector: "nora",
+    published: Moment.epoch(),
+    written: Written { place: "X", text: "" },
+  }
+
+  var state = State {}, history = History(), following = List<(Researcher, Area)>()
+  var cursors = Map<(Researcher, Area), Int>()
+  for step in steps {
+    before = copy state
+    match step {
+      :publish(spot, rival) => {
+        spots: List<Spot> = if spot == rival { [spot] } else { [spot, rival] }
+        reason: verdicts.Reason = if spot == rival { :only } else { :tie }
+        _ = state.publish(note, Verdict { reason, places: spots.map(it => place_of[Int(it)]) })
+        history.push([spots])
+      }
+      :resolve(who, pick, spot) => {
+        if history.is_empty() { continue }
+        at = Int(pick) % history.size
+        (id, seen) = (NoteId(at + 1), history[at].size)
+        if inbox_of(state, who).any(message => message.0 == id) {
+          _ = state.resolve(who.name, id, seen, place_of[Int(spot)])
+          history[at].push([spot])
+        } else {
+          expect state.resolve(who.name, id, seen, place_of[Int(spot)]) fails Refusal.not_received
+        }
+      }
+      :follow_step(who, area) => {
+        after = cursors.swap_remove((who, area)) else 0
+        match state.follow(who.name, area.name, after, batch_size: 2) {
+          some(next) => cursors[(who, area)] = next
+          none => following.push((who, area))
+        }
+      }
+      :unfollow(who, area) => {
+        state.unfollow(who.name, area.name)
+        following.retain(pair => pair != (who, area))
+      }
+    }
+
+    for who in Researcher.all {
+      (had, has) = (inbox_of(before, who), inbox_of(state, who))
+      expect has[..had.size] == had and Set.of(has).size == has.size
+      for at, revisions in history {
+        latest = (NoteId(at + 1), revisions.size)
+        areas =
+          Area.all.filter(area => revisions[revisions.size - 1].any(spot => lies_in(spot, area)))
+        is_due =
+          had.any(message => message.0 == latest.0) or areas.any(area => following.has((who, area)))
+        is_catching_up = areas.any(area => step == :follow_step(who, area))
+        if is_due or not is_catching_up { expect has.has(latest) == is_due }
+      }
+    }
+  }
 }
