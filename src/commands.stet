@@ -3,11 +3,11 @@ import server/rules
 import ./evidence
 import ./feed { Feed }
 import ./gazetteer { Gazetteer }
-import ./notes { Note, Written }
+import ./notes { Note, NoteId, Written }
 import ./people { Person }
 import ./protocol { CheckIn, Find, Follow, Found, Listen, Publish, Reply, Resolve, SignedIn }
 import ./refusals { Refusal }
-import ./state { database }
+import ./state { database, State }
 import ./trails { Visit }
 
 pub fn welcome(person: Person) -> Reply {
@@ -40,14 +40,27 @@ pub fn check_in(list: Gazetteer, collector: Person, request: CheckIn) -> Reply {
 }
 
 pub fn publish(list: Gazetteer, collector: Person, request: Publish) -> Reply {
-  Publish { place, text, parish, county } = request
+  Publish { place, text, parish, county, ref } = request
   written = Written { place, text, parish, county }
+
+  // A repeat is answered even if the list has changed since, and would refuse the note now.
+  saved = database.state()
+  if saved.find_repeat(collector.name, ref, written) is some(id) { return standing(saved, id) }
+
   clues = evidence.gather(list, written)
   database.change(rules.no_caller(), (state, tx) => {
+    if state.find_repeat(collector.name, ref, written) is some(id) { return standing(state, id) }
+
     verdict = clues.verdict(list, state.trail(collector.name).recent_locations(tx.now))
-    id = state.publish(Note { collector: collector.name, published: tx.now, written }, verdict)
-    Reply.decided(protocol.decision(id, 1, verdict))
+    id = state.publish(Note { collector: collector.name, published: tx.now, written, ref }, verdict)
+    standing(state, id)
   })
+}
+
+fn standing(state: State, id: NoteId) -> Reply {
+  number = state.revision_count(id)
+  latest = state.revision(id, number) else panic("a note's revisions are numbered from 1")
+  :decided(protocol.decision(id, number, latest.verdict))
 }
 
 // The place may be any on the list, since the collector may have had the name wrong.
@@ -55,11 +68,10 @@ pub fn resolve(list: Gazetteer, person: Person, request: Resolve) -> Reply {
   if person.role is not :researcher { fail Refusal.researchers_only }
   place = list.place(request.place) else fail Refusal.unknown_place
 
-  verdict = database.change(
-    rules.no_caller(),
-    (state, _) => state.resolve(person.name, request.note, request.revision, place),
-  )
-  :decided(protocol.decision(request.note, request.revision + 1, verdict))
+  database.change(rules.no_caller(), (state, _) => {
+    state.resolve(person.name, request.note, request.revision, place)
+    standing(state, request.note)
+  })
 }
 
 pub fn follow(list: Gazetteer, person: Person, request: Follow) -> Reply {

@@ -2,7 +2,8 @@
 import json
 import tasks
 import server/scenarios {
-  checkpoint, day, move_clock, power_loss, run_command, send_sigterm, start, write_bytes,
+  checkpoint, day, move_clock, power_loss, run_command, send_sigterm, set_disk_fault, start,
+  write_bytes,
 }
 import ./sample
 
@@ -16,11 +17,13 @@ const roster = """
   dara 2 dara-0123456789abcdef
   """
 
+const empty_list = `{"counties":[],"parishes":[],"places":[]}`
+
 fn with_server(scenario: fn()) {
   scenarios.run(
     main,
     settings: ["--listen", "127.0.0.1:8090", "--places", "places.json", "--people", "people"],
-    files: [("places.json", sample.file), ("people", roster)],
+    files: [("places.json", sample.file), ("empty.json", empty_list), ("people", roster)],
     scenario,
   )
 }
@@ -358,5 +361,57 @@ test "a note that's published as someone starts to follow reaches them once" {
       () => tasks.all(() => follow("dara", "down"), () => publish("nora", "Co. Down")),
     )
     expect summaries(listen("dara")) == [note]
+  })
+}
+
+const note_with_ref = `{"op":"publish","place":"Ballybeg","text":"A well.","ref":"book 1, page 4"}`
+
+test "a note that's sent again with its ref isn't published twice" {
+  with_everyone(() => {
+    sign_in("nora/2")
+    replies = simulate(
+      only: [],
+      () => tasks.map(["nora", "nora/2"], name => summary(send(name, note_with_ref))),
+    )
+    expect replies == ["1.1 {four_way_tie}", "1.1 {four_way_tie}"]
+
+    resolved = resolve("kate", 1, 1, "ballybeg-ventry")
+    expect summary(send("nora", note_with_ref)) == resolved
+    expect summary(send("nora", note_with_ref.replace("well", "fort"))) == "ref_reused"
+    expect summary(send("sean", note_with_ref)) == "2.1 {four_way_tie}"
+  })
+}
+
+test "whatever fails, a confirmed note is kept, and one that's sent again arrives once" {
+  with_everyone(() => {
+    reply = simulate(() => summary(send("nora", note_with_ref)))
+
+    for connection in ["nora/2", "kate/2"] { sign_in(connection) }
+    note = "1.1 {four_way_tie}"
+    inbox = summaries(listen("kate/2"))
+    expect inbox == [note] or (inbox.is_empty() and reply != note)
+    expect summary(send("nora/2", note_with_ref)) == note
+    expect inbox + news("kate/2") == [note]
+  })
+}
+
+test "notes outlast their places, when the broker starts with another list" {
+  with_everyone(() => {
+    note = summary(send("nora", note_with_ref))
+    start(["--listen", "127.0.0.1:8090", "--places", "empty.json", "--people", "people"])
+    for connection in ["nora/2", "kate/2"] { sign_in(connection) }
+    expect summaries(listen("kate/2")) == [note]
+    expect summary(send("nora/2", note_with_ref)) == note
+    expect publish("nora/2", "A new note.") == "unknown_place"
+    expect send("kate/2", `{"op":"unfollow","area":"kerry"}`) == ok
+  })
+}
+
+test "a full disk refuses a note, and nobody is sent it" {
+  with_everyone(() => {
+    expect listen("kate").is_empty()
+    set_disk_fault(:full)
+    expect publish("nora", "A well.") == "try_later"
+    expect news("kate").is_empty()
   })
 }

@@ -4,10 +4,14 @@ import ./places { Name }
 import ./verdicts { Verdict }
 
 const max_text_size = 16_000
+const max_ref_size = 100
 
 pub type NoteId = distinct Int  // Counts from 1.
 
 pub type NoteText = Text where it.size <= max_text_size
+
+// The collector's own name for a note, which makes it safe to send again.
+pub type Ref = Text where 1 <= it.size <= max_ref_size
 
 // Nothing here is ever trimmed, normalized or corrected.
 pub data Written is Json {
@@ -17,7 +21,7 @@ pub data Written is Json {
   county: Name? = none,
 }
 
-pub data Note { collector: Text, published: Moment, written: Written }
+pub data Note { collector: Text, published: Moment, written: Written, ref: Ref? = none }
 
 // One decision about a note. Revision 1 is the broker's own, and each later one is a researcher's.
 pub data Revision {

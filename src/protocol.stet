@@ -2,7 +2,7 @@
 import format
 import json { Json }
 import ./gazetteer { Parish }
-import ./notes { NoteId, NoteText, Written }
+import ./notes { NoteId, NoteText, Ref, Written }
 import ./people { Role }
 import ./places { Area, Id, Name, Place }
 import ./refusals { Refusal }
@@ -26,7 +26,15 @@ pub Request is Json { tag = :member("op") }
 pub data SignIn { token: Text }
 pub data Find { name: Name }
 pub data CheckIn { at: Id }
-pub data Publish { place: Name, text: NoteText, parish: Name? = none, county: Name? = none }
+
+pub data Publish {
+  place: Name,
+  text: NoteText,
+  parish: Name? = none,
+  county: Name? = none,
+  ref: Ref? = none,
+}
+
 pub data Follow { area: Id }
 pub data Listen { after: Int = 0 }
 pub data Resolve { note: NoteId, revision: Int, place: Id }

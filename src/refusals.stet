@@ -11,6 +11,7 @@ pub table Refusal   | message: Str {
   unknown_place     | "the list has no such place"
   unknown_parish    | "the list has no such parish"
   unknown_county    | "the list has no such county"
+  ref_reused        | "you've published a different note with that ref"
   not_received      | "you haven't been sent that revision of that note"
   out_of_date       | "the note has a later revision, which is in your inbox"
   over_quota        | "that would be too many notes or revisions"

@@ -2,13 +2,24 @@
 import server/saved_state
 import server/store
 import ./inboxes { Inboxes }
-import ./notes { Note, NoteId, Revision }
+import ./notes { Note, NoteId, Ref, Revision, Written }
 import ./places { Id, Place }
 import ./refusals { Refusal }
 import ./trails { Trail, Visit }
 import ./verdicts { Verdict }
 
+// These quotas are this broker's choices.
+const max_notes_per_collector = 100_000
 const max_revisions = 1_000
+
+data NoteIndexes { collector: store.Index<Text>, ref: store.Index<(Text, Text)> }
+
+NoteIndexes is store.Indexes<NoteId, Note> {
+  fn add_keys(edit self, _id: NoteId, note: Note) {
+    @collector.add(note.collector)
+    if note.ref is some(ref) { @ref.add_unique((note.collector, ref)) }
+  }
+}
 
 // A note, and the revision's number.
 type RevisionKey = (NoteId, Int)
@@ -32,7 +43,7 @@ FollowIndexes is store.Indexes<FollowKey, Follow> {
 }
 
 pub type State {
-  notes: store.Table<NoteId, Note> = store.Table(),
+  notes: store.Table<NoteId, Note, store.InMemory, NoteIndexes> = store.Table(),
   revisions: store.Table<RevisionKey, Revision, store.InMemory, RevisionIndexes> = store.Table(),
   trails: store.Table<Text, Trail> = store.Table(),  // by collector
   follows: store.Table<FollowKey, Follow, store.InMemory, FollowIndexes> = store.Table(),
@@ -79,11 +90,24 @@ pub fn State.note(self, id: NoteId) -> Note? { @notes.get(id) }
 
 pub fn State.revision(self, id: NoteId, number: Int) -> Revision? { @revisions.get((id, number)) }
 
+pub fn State.revision_count(self, id: NoteId) -> Int { @revisions.count_under(id) }
+
 fn State.is_latest(self, id: NoteId, number: Int) -> Bool {
   @revisions.has((id, number)) and not @revisions.has((id, number + 1))
 }
 
+// Returns the note's id, if the collector has already published it under this ref.
+pub fn State.find_repeat(self, collector: Str, ref: Ref?, written: Written) -> NoteId? {
+  (id, note) = try @notes.find(it => it.ref, (collector, try ref))
+  if note.written != written { fail Refusal.ref_reused }
+  id
+}
+
 pub fn State.publish(edit self, note: Note, verdict: Verdict) -> NoteId {
+  if @notes.count_by(it => it.collector, note.collector) >= max_notes_per_collector {
+    fail Refusal.over_quota
+  }
+
   id = NoteId(@notes.size() + 1)
   @notes.insert(id, note)
   @add_revision(id, 1, verdict, none, also_to: [note.collector])
@@ -101,8 +125,8 @@ pub fn State.publish(edit self, note: Note, verdict: Verdict) -> NoteId {
 }
 
 // `seen` is the revision that the researcher means to replace, so that of two who resolve a note at
-// once, the second can't overrule the first without knowing. Returns the new revision's verdict.
-pub fn State.resolve(edit self, researcher: Str, id: NoteId, seen: Int, place: Place) -> Verdict {
+// once, the second can't overrule the first without knowing.
+pub fn State.resolve(edit self, researcher: Str, id: NoteId, seen: Int, place: Place) {
   if not @inboxes.has(id, seen, researcher) { fail Refusal.not_received }
   if seen >= max_revisions { fail Refusal.over_quota }
   if not @is_latest(id, seen) { fail Refusal.out_of_date }
@@ -112,7 +136,6 @@ pub fn State.resolve(edit self, researcher: Str, id: NoteId, seen: Int, place: P
 
   note = @notes.get(id) else panic("a delivered note is never removed")
   @add_visit(note.collector, Visit { location: place.id, time: note.published, note: id })
-  verdict
 }
 
 // Saves a revision, and delivers it to `also_to` and to the researchers for its areas.

@@ -15,7 +15,7 @@ fn state_with_note() -> State {
   written = Written { place: "Fán", text: "" }
   verdict = verdict_for("fahan", :only)
   _ = state.publish(Note { collector: "nora", published: Moment.epoch(), written }, verdict)
-  _ = state.resolve("kate", first, 1, verdict.places[0])
+  state.resolve("kate", first, 1, verdict.places[0])
   state
 }
 
@@ -61,7 +61,7 @@ test "a replaced decision can't be delivered" {
 test "a note has 1,000 revisions at most" {
   var state = state_with_note()
   place = verdict_for("fahan", :only).places[0]
-  for seen in 2..1_000 { _ = state.resolve("kate", first, seen, place) }
+  for seen in 2..1_000 { state.resolve("kate", first, seen, place) }
   expect state.resolve("kate", first, 1_000, place) fails Refusal.over_quota
 }
 
@@ -120,7 +120,7 @@ test "a researcher has the latest word on each note that's in their areas, or th
         at = Int(pick) % history.size
         (id, seen) = (NoteId(at + 1), history[at].size)
         if inbox_of(state, who).any(message => message.0 == id) {
-          _ = state.resolve(who.name, id, seen, place_of[Int(spot)])
+          state.resolve(who.name, id, seen, place_of[Int(spot)])
           history[at].push([spot])
         } else {
           expect state.resolve(who.name, id, seen, place_of[Int(spot)]) fails Refusal.not_received
