@@ -1,4 +1,5 @@
 // Carries out the requests. Each returns its reply once any change is safely on disk.
+import cores
 import server/rules
 import ./evidence
 import ./feed { Feed }
@@ -47,7 +48,8 @@ pub fn publish(list: Gazetteer, collector: Person, request: Publish) -> Reply {
   saved = database.state()
   if saved.find_repeat(collector.name, ref, written) is some(id) { return standing(saved, id) }
 
-  clues = evidence.gather(list, written)
+  // A long note about a common name can take a second to weigh, and other clients shouldn't wait.
+  clues = cores.compute(() => evidence.gather(list, written)) else fail Refusal.try_later
   database.change(rules.no_caller(), (state, tx) => {
     if state.find_repeat(collector.name, ref, written) is some(id) { return standing(state, id) }
 
