@@ -32,6 +32,16 @@ pub fn Inboxes.deliver(edit self, note: NoteId, revision: Int, person: Str) {
   @sizes.put(person, seq)
 }
 
+pub fn Inboxes.deliver_to_all(edit self, note: NoteId, revision: Int, people: [Text]) {
+  claim every person in people { @has(note, revision, person) }
+
+  for done, person in people {
+    invariant every i in 0..done { @has(note, revision, people[i]) }
+
+    @deliver(note, revision, person)
+  }
+}
+
 pub fn Inboxes.size(self, person: Str) -> Int { @sizes.get(person) else 0 }
 
 // Returns the note and the revision at that position in the person's inbox.
@@ -45,6 +55,10 @@ pub fn Inboxes.has(self, note: NoteId, revision: Int, person: Str) -> Bool {
 }
 
 pub fn Inboxes.recipients(self, note: NoteId, revision: Int) -> List<Text> {
+  claim every person: Text {
+    if @has(note, revision, person) { result.has(person) }
+  }
+
   @deliveries.all().under((note, revision)).keys().map(key => key.2)
 }
 

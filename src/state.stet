@@ -63,13 +63,17 @@ pub State is saved_state.Stored {
 
     history_is_fixed = after.revisions.all_old_rows(before.revisions, _ => false)
       and after.inboxes.keeps_messages_of(before.inboxes)
-    tx.guard_rule("a decision or a message is never changed or removed", history_is_fixed)
+    kept_history =
+      tx.keeps_rule("a decision or a message is never changed or removed", history_is_fixed)
+    proved require kept_history
 
     by_researcher = after.revisions.all_changes(before.revisions, (key, _, revision) => {
       key.1 == 1 or revision?.verdict.reason == :researcher
     })
 
-    tx.guard_rule("only a researcher's resolution replaces a decision", by_researcher)
+    kept_by_researcher =
+      tx.keeps_rule("only a researcher's resolution replaces a decision", by_researcher)
+    proved require kept_by_researcher
 
     // This takes two rules, since it can be broken by a revision or by a delivery.
     all_are_told = after.revisions.all_changes(before.revisions, (key, _, _) => {
@@ -104,6 +108,8 @@ pub fn State.find_repeat(self, collector: Str, ref: Ref?, written: Written) -> N
 }
 
 pub fn State.publish(edit self, note: Note, verdict: Verdict) -> NoteId {
+  claim if succeeds { @notes.row(result) == note }
+
   if @notes.count_by(it => it.collector, note.collector) >= max_notes_per_collector {
     fail Refusal.over_quota
   }
@@ -127,6 +133,13 @@ pub fn State.publish(edit self, note: Note, verdict: Verdict) -> NoteId {
 // `seen` is the revision that the researcher means to replace, so that of two who resolve a note at
 // once, the second can't overrule the first without knowing.
 pub fn State.resolve(edit self, researcher: Str, id: NoteId, seen: Int, place: Place) {
+  // Everyone who had the revision that's replaced gets the new one.
+  claim if succeeds {
+    every person: Text {
+      if (old @inboxes).has(id, seen, person) { @inboxes.has(id, seen + 1, person) }
+    }
+  }
+
   if not @inboxes.has(id, seen, researcher) { fail Refusal.not_received }
   if seen >= max_revisions { fail Refusal.over_quota }
   if not @is_latest(id, seen) { fail Refusal.out_of_date }
@@ -147,16 +160,44 @@ fn State.add_revision(
   resolved_by: Text?,
   also_to: [Text],
 ) {
-  @revisions.insert((id, number), Revision { serial: @revisions.size() + 1, verdict, resolved_by })
-  for person in also_to { @inboxes.deliver(id, number, person) }
-  for area in Set.of(verdict.areas()) {
-    for (_, researcher) in @follows.all().under(area).keys() {
-      @inboxes.deliver(id, number, researcher)
+  claim every person in also_to { @inboxes.has(id, number, person) }
+
+  // A note reaches everyone who follows the parish or the county of any of its candidates.
+  claim every place in verdict.places {
+    every researcher: Text {
+      if (old self).follows_place(researcher, place) { @inboxes.has(id, number, researcher) }
     }
   }
+
+  people = also_to + @followers(verdict.areas())
+  @revisions.insert((id, number), Revision { serial: @revisions.size() + 1, verdict, resolved_by })
+  @inboxes.deliver_to_all(id, number, people)
 }
 
 // ## Following
+
+spec fn State.follows_place(self, researcher: Text, place: Place) -> Bool {
+  @follows.has((place.parish.id, researcher)) or @follows.has((place.county.id, researcher))
+}
+
+// Someone who follows several of the areas is listed several times.
+fn State.followers(self, areas: [Id]) -> List<Text> {
+  claim every area in areas {
+    every researcher: Text {
+      if @follows.has((area, researcher)) { result.has(researcher) }
+    }
+  }
+
+  areas.flat_map(area => @followers_of(area))
+}
+
+fn State.followers_of(self, area: Id) -> List<Text> {
+  claim every researcher: Text {
+    if @follows.has((area, researcher)) { result.has(researcher) }
+  }
+
+  @follows.all().under(area).keys().map(key => key.1)
+}
 
 // Takes one step toward following an area, by delivering the notes that are already there. It looks
 // at up to `batch_size` revisions after the serial `after`, and returns where to go on from, or
