@@ -64,13 +64,15 @@ pub fn Evidence.verdict(self, list: Gazetteer, recent: [Id]) -> Verdict {
 fn named_areas(list: Gazetteer, written: Written, in_text: Named) -> Named {
   var named = copy in_text
   if written.parish is some(name) {
-    named.parishes = list.meanings(name).parishes
-    if named.parishes.is_empty() { fail Refusal.unknown_parish }
+    parishes = list.meanings(name).parishes
+    if parishes.is_empty() { fail Refusal.unknown_parish }
+    named.parishes = parishes
   }
 
   if written.county is some(name) {
-    named.counties = list.meanings(name).counties
-    if named.counties.is_empty() { fail Refusal.unknown_county }
+    counties = list.meanings(name).counties
+    if counties.is_empty() { fail Refusal.unknown_county }
+    named.counties = counties
   }
 
   named

@@ -62,6 +62,7 @@ test "a field overrides the text" {
 
 test "context can't settle a note whose named area has no such place" {
   expect locate(ballybeg("Ballybeg, Mayo, by Muckross"), ["muckross"]) == "conflict {all_four}"
+  expect locate(ballybeg("Co. Galway, by Muckross"), ["muckross"]) == "conflict {all_four}"
   expect locate(ballybeg("Parish of Dunquin, Co. Kerry, by Fahan")) == "conflict killarney ventry"
 }
 

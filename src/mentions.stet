@@ -12,6 +12,10 @@ pub data Mentions {
 
 type AreaKind = parish | county
 
+// These follow "Parish" or "County" with a capital, but aren't the names of areas.
+const institutions: List<Text> =
+  spelling.words("Priest Church Chapel Hall School Council Home").map(word => word.key)
+
 // A name in the text. `end` is the position of the word after it.
 data Span { end: Int, key: Text, meanings: Meanings }
 
@@ -35,6 +39,7 @@ pub fn find(list: Gazetteer, subject: [Id], text: Str) -> Mentions {
 
       at = span.end
     } else {
+      if unlisted_area(words, at) is some(kind) { mentions.add_named(kind, Meanings {}) }
       at += 1
     }
   }
@@ -43,8 +48,10 @@ pub fn find(list: Gazetteer, subject: [Id], text: Str) -> Mentions {
 }
 
 fn Mentions.add_named(edit self, kind: AreaKind, meanings: Meanings) {
-  edit ids = if kind is :parish { @named.parishes } else { @named.counties }
+  edit named = if kind is :parish { @named.parishes } else { @named.counties }
+  var ids = named.take() else []
   for id in areas(meanings, kind) { ids.push_unique(id) }
+  named = ids
 }
 
 fn areas(meanings: Meanings, kind: AreaKind) -> [Id] {
@@ -82,11 +89,25 @@ fn marker_then_name(list: Gazetteer, words: [Word], at: Int) -> (AreaKind, Span)
     if words[start].gap is not :space { break }
     span = longest_name(list, words, start, meanings => not areas(meanings, kind).is_empty())
     if span is some(name) { return (kind, name) }
-    if not (words[start].key == "of" or words[start].is_article()) { break }
+    if not is_filler(words[start]) { break }
   }
 
   none
 }
+
+// Reads "Co. Galway" where the list has no Galway, so that context can't put the note in Kerry.
+fn unlisted_area(words: [Word], at: Int) -> AreaKind? {
+  kind = try marker(words[at].key)
+  for word in words[at + 1..] {
+    if word.gap is not :space or institutions.has(word.key) { break }
+    if is_filler(word) { continue }
+    return if word.is_capitalized { kind } else { none }
+  }
+
+  none
+}
+
+fn is_filler(word: Word) -> Bool { word.key == "of" or word.is_article() }
 
 // A marker that has a name after it belongs to that one.
 fn marker_after(list: Gazetteer, words: [Word], span: Span) -> AreaKind? {

@@ -49,6 +49,13 @@ test "an area that's mentioned in passing isn't named" {
   expect other_keys(text) == ["cork"]
 }
 
+test "an area that isn't on the list still counts as named, but an institution doesn't" {
+  expect about_ballybeg("Ballybeg, Co. Galway").named == Named { counties: [] }
+  expect about_ballybeg("In the parish of the Rower").named == Named { parishes: [] }
+  expect about_ballybeg("Co. Galway or Co. Kerry").named == Named { counties: ["kerry"] }
+  expect about_ballybeg("The Parish Priest told the County Council.").named == Named {}
+}
+
 test "ordinary words aren't names" {
   expect other_keys("Down by the glebe, and down the road. Cork floats.").is_empty()
 }
@@ -65,5 +72,5 @@ test "the note's own place isn't another name, in any of its forms" {
 test "any text can be read" (parts: List<u8>, noise: Text) {
   pieces = ["Ballybeg", "Co.", "parish", "of", "in", "an", "Kerry", "Ventry", ",", ".", noise[..]]
   named = about_ballybeg(parts.map(part => pieces[Int(part) % pieces.size]).join(" ")).named
-  expect named.counties.count(id => id == "kerry") <= 1
+  expect (named.counties else []).count(id => id == "kerry") <= 1
 }

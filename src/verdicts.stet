@@ -26,9 +26,10 @@ pub fn Verdict.areas(self) -> List<Id> {
   @places.map(place => place.parish.id) + @places.map(place => place.county.id) + @other_areas
 }
 
-// The areas that a note explicitly names. A list has several if the note names several, or if
+// The areas that a note explicitly names. A field is none if it names no area of that kind, and
+// empty if it names one that isn't on the list. It has several ids if the note names several, or if
 // several share a name.
-pub data Named { parishes: List<Id> = [], counties: List<Id> = [] }
+pub data Named { parishes: List<Id>? = none, counties: List<Id>? = none }
 
 // The context that speaks for a place. Each field outweighs any amount of those after it.
 pub data Support {
@@ -42,8 +43,16 @@ pub Support is Ordered
 pub data Candidate { place: Place, support: Support }
 
 spec fn is_where_named(place: Place, named: Named) -> Bool {
-  (named.parishes.size == 0 or any id in named.parishes { id == place.parish.id })
-    and (named.counties.size == 0 or any id in named.counties { id == place.county.id })
+  (if named.parishes is some(ids) {
+    any id in ids { id == place.parish.id }
+  } else {
+    true
+  })
+    and (if named.counties is some(ids) {
+      any id in ids { id == place.county.id }
+    } else {
+      true
+    })
 }
 
 spec fn is_best(candidate: Candidate, candidates: [Candidate], named: Named) -> Bool {
@@ -108,19 +117,18 @@ fn Support.has_same_names(self, other: Support) -> Bool {
 }
 
 fn Named.allows(self, place: Place) -> Bool {
-  (@parishes.is_empty() or @parishes.has(place.parish.id))
-    and (@counties.is_empty() or @counties.has(place.county.id))
+  (@parishes?.has(place.parish.id) else true) and (@counties?.has(place.county.id) else true)
 }
 
 // Context plays no part here. It offers the places that match either the parish or the county, or
 // failing that, all of them.
 fn conflict(candidates: [Candidate], named: Named) -> Verdict {
+  areas = (named.parishes else []) + (named.counties else [])
   all = candidates.map(candidate => candidate.place)
-  partial =
-    all.filter(place => named.parishes.has(place.parish.id) or named.counties.has(place.county.id))
+  partial = all.filter(place => areas.has(place.parish.id) or areas.has(place.county.id))
   Verdict {
     reason: :conflict,
     places: if partial.is_empty() { all } else { partial },
-    other_areas: named.parishes + named.counties,
+    other_areas: areas,
   }
 }
