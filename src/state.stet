@@ -107,12 +107,15 @@ pub fn State.find_repeat(self, collector: Str, ref: Ref?, written: Written) -> N
   id
 }
 
-pub fn State.publish(edit self, note: Note, verdict: Verdict) -> NoteId {
+pub fn State.publish(
+  edit self,
+  note: Note,
+  verdict: Verdict,
+  quota: Int = max_notes_per_collector,
+) -> NoteId {
   claim if succeeds { @notes.row(result) == note }
 
-  if @notes.count_by(it => it.collector, note.collector) >= max_notes_per_collector {
-    fail Refusal.over_quota
-  }
+  if @notes.count_by(it => it.collector, note.collector) >= quota { fail Refusal.over_quota }
 
   id = NoteId(@notes.size() + 1)
   @notes.insert(id, note)

@@ -58,6 +58,14 @@ test "a replaced decision can't be delivered" {
 
 // ## Limits
 
+test "one collector's quota doesn't limit another" {
+  var state = state_with_note()
+  note = state.note(first) else panic("Nora has published it")
+  verdict = verdict_for("fahan", :only)
+  expect state.publish(note, verdict, quota: 1) fails Refusal.over_quota
+  expect state.publish(Note { ..note, collector: "sean" }, verdict, quota: 1) == NoteId(2)
+}
+
 test "a note has 1,000 revisions at most" {
   var state = state_with_note()
   place = verdict_for("fahan", :only).places[0]
