@@ -35,11 +35,7 @@ pub fn Inboxes.deliver(edit self, note: NoteId, revision: Int, person: Str) {
 pub fn Inboxes.deliver_to_all(edit self, note: NoteId, revision: Int, people: [Text]) {
   claim every person in people { @has(note, revision, person) }
 
-  for done, person in people {
-    invariant every i in 0..done { @has(note, revision, people[i]) }
-
-    @deliver(note, revision, person)
-  }
+  for person in people { @deliver(note, revision, person) }
 }
 
 pub fn Inboxes.size(self, person: Str) -> Int { @sizes.get(person) else 0 }
