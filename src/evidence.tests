@@ -81,3 +81,28 @@ test "a name that isn't on the list is refused" {
   expect locate(Written { ..ballybeg(""), parish: "Kerry" }) fails Refusal.unknown_parish
   expect locate(Written { ..ballybeg(""), county: "Kery" }) fails Refusal.unknown_county
 }
+
+// ## What the text says, against a collector who has just been in Cork
+
+fn from_cork(text: Str) -> Text { locate(ballybeg(text), ["ballybeg-buttevant"]) }
+
+const kerry_tie = "tie killarney ventry"
+
+test "an address overrides the areas that are named elsewhere, and a field overrides it" {
+  born_in_cork = "Ballybeg, Co. Kerry. Informant born in Co. Cork."
+  expect from_cork(born_in_cork) == kerry_tie
+  expect locate(Written { ..ballybeg(born_in_cork), county: "Down" }, ["ballybeg-buttevant"])
+    == "named inishargy"
+  expect from_cork(
+    "Ballybeg in the parish of Ventry. The informant is from the parish of Buttevant."
+  ) == "named ventry"
+}
+
+test "an address overrides even if its area has no such place, or isn't on the list" {
+  county = each("Mayo", "Galway")
+  expect from_cork("Informant born in Co. Cork. Ballybeg, Co. {county}.") == "conflict {all_four}"
+}
+
+test "with no address, the place may be in any area that's named" {
+  expect from_cork("A well near the border of Co. Cork and Co. Kerry.") == "recent buttevant"
+}

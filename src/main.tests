@@ -205,6 +205,25 @@ test "a note also reaches the area that it names, if that has no such place" {
   })
 }
 
+test "a note goes to its address, and not to its informant's county" {
+  with_everyone(() => {
+    for name in ["nora", "sean"] {
+      expect send(name, `{"op":"check_in","at":"ballybeg-buttevant"}`) == ok
+    }
+
+    text = "Ballybeg, Co. Kerry. Informant born in Co. Cork."
+    tie = publish("nora", text)
+    expect tie == "1.1 doubtful tie killarney ventry"
+    [message] = listen("kate") else panic("Kate gets just this note")
+    expect summary(message) == tie and json.parse(message).at("written").at("text").text() == text
+    expect listen("colm").is_empty()
+
+    conflict = publish("sean", "Informant born in Co. Cork. Ballybeg, Co. Mayo.")
+    expect conflict == "2.1 doubtful conflict buttevant inishargy killarney ventry"
+    expect summaries(listen("dara")) == [conflict]
+  })
+}
+
 test "a researcher who was away carries on from their last message" {
   with_everyone(() => {
     sent = ["Co. Cork", "By Springfield.", "A well."].map(text => publish("nora", text))
