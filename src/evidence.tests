@@ -1,3 +1,4 @@
+import sim
 import ./sample
 
 // Returns the reason, and then each place's parish.
@@ -105,4 +106,88 @@ test "an address overrides even if its area has no such place, or isn't on the l
 
 test "with no address, the place may be in any area that's named" {
   expect from_cork("A well near the border of Co. Cork and Co. Kerry.") == "recent buttevant"
+}
+
+// ## Drawn notes
+
+// The id of an area of the sample list, its names, and the parishes of its Ballybegs.
+table Home  | names: List<Text>                | is_county: Bool | ballybegs: Text {
+  cork      | ["Cork", "Corcaigh"]             | true            | "buttevant"
+  down      | ["Down", "An Dún"]               | true            | "inishargy"
+  kerry     | ["Kerry", "Ciarraí"]             | true            | "killarney ventry"
+  mayo      | ["Mayo", "Maigh Eo"]             | true            | ""
+  buttevant | ["Buttevant", "Cill na Mallach"] | false           | "buttevant"
+  killarney | ["Killarney", "Cill Airne"]      | false           | "killarney"
+  ventry    | ["Ventry", "Fionntrá"]           | false           | "ventry"
+  dunquin   | ["Dunquin", "Dún Chaoin"]        | false           | ""
+}
+
+fn pick(choices: [Text]) -> Text { sim.one_of(choices) }
+
+fn Home.marked(self) -> Text {
+  name = pick(@names)
+  if @is_county {
+    pick(["Co. {name}", "County {name}", "the county of {name}", "{name} county", "Contae {name}"])
+  } else {
+    pick(["the parish of {name}", "Parish: {name}", "{name} parish", "Paróiste {name}"])
+  }
+}
+
+fn Home.address(self) -> Text {
+  place = pick(["Ballybeg", "A well at Ballybeg", "An Baile Beag"])
+  link = pick([", ", " in ", ", in ", " (", " ", " - ", ": ", "\n", ",\r\n"])
+  "{place}{link}{pick([@marked(), pick(@names)])}"
+}
+
+// Something else that a note might say about an area.
+fn Home.remark(self) -> Text {
+  pick([
+    "Informant born in {@marked()}",
+    "{@marked()} has one too",
+    "{pick(@names)} people came",
+    "Seen from Springfield, Muckross and Fahan by a {pick(@names)} man",
+  ])
+}
+
+// Puts `address` among remarks about `others`.
+fn note_around(address: Str, others: [Home]) -> Text {
+  var text: Text = address
+  for other in others {
+    gap = pick([". ", "; ", ", ", "\n"])
+    text = pick(["{text}{gap}{other.remark()}", "{other.remark()}{gap}{text}"])
+  }
+
+  text
+}
+
+type Homes = List<Home> where it.size <= 4
+
+// Each drawn case is written in this many ways.
+const wordings = 20
+
+// Returns the texts that, with `home` as their address, miss it or are placed outside it.
+fn misplaced(texts: [Text], home: Home, others: Homes, visits: Homes) -> List<Text> {
+  list = sample.places()
+
+  // Only an area of the other kind can contradict an address.
+  may_clash = others.any(other => other.is_county != home.is_county)
+  texts.filter(text => {
+    verdict = gather(list, ballybeg(text)).verdict(list, visits.map(visit => "{visit.name}"))
+    is_right = if verdict.reason is :conflict {
+      may_clash or home.ballybegs.is_empty()
+    } else {
+      verdict.places.all(place => home.ballybegs.contains(place.parish.id))
+    }
+
+    not (is_right and verdict.areas().has(home.name))
+  })
+}
+
+test "a note reaches its one address, and is never settled anywhere else" (
+  home: Home,
+  others: Homes,
+  visits: Homes,
+) {
+  texts = List.filled_by(wordings, _ => note_around(home.address(), others))
+  expect misplaced(texts, home, others, visits).join(" | ") == ""
 }
