@@ -19,39 +19,49 @@ const institutions: List<Text> =
 // A name in the text. `end` is the position of the word after it.
 data Span { end: Int, key: Text, meanings: Meanings }
 
+// An address or a part of one, and the position of the word after it.
+data Address { end: Int, named: Named }
+
 // `subject` is the places that the note's own place name could mean.
 pub fn find(list: Gazetteer, subject: [Id], text: Str) -> Mentions {
   words = spelling.words(text)
-  var mentions = Mentions {}, at = 0
-  var address_end: Int? = none  // where "Ballybeg", or "Ballybeg, Ventry", last ended
+  var addressed = Named {}, elsewhere = Named {}, others = Map<Text, Meanings>(), at = 0
   while at < words.size {
-    is_address = address_end is some(end) and is_linked(words, end, at)
-    if explicit_area(list, words, at, is_address) is some((kind, span)) {
-      mentions.add_named(kind, span.meanings)
-      if is_address { address_end = span.end }
+    if marked_area(list, words, at) is some((kind, span)) {
+      add_named(edit elsewhere, kind, areas(span.meanings, kind))
       at = span.end
     } else if capitalized_name(list, words, at) is some(span) {
-      if span.meanings.places.any(id => subject.has(id)) {
-        address_end = span.end
-      } else if not may_be_ordinary_word(words, at, span) {
-        mentions.others[span.key] = span.meanings
+      if not span.is_any_of(subject) {
+        if not may_be_ordinary_word(words, at, span) { others[span.key] = span.meanings }
+        at = span.end
+      } else if address_after(list, subject, words, span.end) is some(address) {
+        if address.named.parishes is some(ids) { add_named(edit addressed, :parish, ids) }
+        if address.named.counties is some(ids) { add_named(edit addressed, :county, ids) }
+        at = address.end
+      } else {
+        at = span.end
       }
-
-      at = span.end
     } else {
-      if unlisted_area(words, at) is some(kind) { mentions.add_named(kind, Meanings {}) }
+      if unlisted_area(words, at) is some((kind, _)) { add_named(edit elsewhere, kind, []) }
       at += 1
     }
   }
 
-  mentions
+  named = Named {
+    parishes: addressed.parishes else elsewhere.parishes,
+    counties: addressed.counties else elsewhere.counties,
+  }
+
+  Mentions { named, others }
 }
 
-fn Mentions.add_named(edit self, kind: AreaKind, meanings: Meanings) {
-  edit named = if kind is :parish { @named.parishes } else { @named.counties }
-  var ids = named.take() else []
-  for id in areas(meanings, kind) { ids.push_unique(id) }
-  named = ids
+fn Span.is_any_of(self, places: [Id]) -> Bool { @meanings.places.any(id => places.has(id)) }
+
+fn add_named(edit named: Named, kind: AreaKind, ids: [Id]) {
+  edit of_kind = if kind is :parish { named.parishes } else { named.counties }
+  var all = of_kind.take() else []
+  for id in ids { all.push_unique(id) }
+  of_kind = all
 }
 
 fn areas(meanings: Meanings, kind: AreaKind) -> [Id] {
@@ -61,20 +71,98 @@ fn areas(meanings: Meanings, kind: AreaKind) -> [Id] {
   }
 }
 
-// ## Explicit names
+// ## Addresses
 
-// Reads "Co. Kerry" or "Ventry parish", or in an address, plain "Kerry".
-fn explicit_area(list: Gazetteer, words: [Word], at: Int, is_address: Bool) -> (AreaKind, Span)? {
-  if marker_then_name(list, words, at) is some(found) { return found }
-
-  span = try capitalized_name(list, words, at)
-  if marker_after(list, words, span) is some(kind) {
-    return (kind, Span { ..span, end: span.end + 1 })
+// Reads the address of the place whose name ends at `end`. It has at most one parish and one
+// county, so that in "Ballybeg, Kerry, Cork people say" it stops at Kerry.
+fn address_after(list: Gazetteer, subject: [Id], words: [Word], end: Int) -> Address? {
+  first = try address_part(list, subject, words, end)
+  if address_part(list, subject, words, first.end) is some(second) {
+    for (parish, county) in [(first.named, second.named), (second.named, first.named)] {
+      if parish.parishes is not none and county.counties is not none {
+        named = Named { parishes: parish.parishes, counties: county.counties }
+        return Address { end: second.end, named }
+      }
+    }
   }
 
-  if not is_address { return none }
-  if not span.meanings.counties.is_empty() { return (:county, span) }
-  if span.meanings.parishes.is_empty() { none } else { (:parish, span) }
+  // On its own, a name that a county and a parish share is taken for the county.
+  if first.named.counties is none { return first }
+  Address { end: first.end, named: Named { counties: first.named.counties } }
+}
+
+// Reads an area that follows `end`, with at most "in" and an article before it, in either language.
+fn address_part(list: Gazetteer, subject: [Id], words: [Word], end: Int) -> Address? {
+  for at in end..min(end + 3, words.size) {
+    if words[at].gap is :stop { break }
+    if marked_area(list, words, at) is some((kind, span)) {
+      return one_area(kind, areas(span.meanings, kind), span.end)
+    }
+
+    if unmarked_part(list, subject, words, end, at) is some(part) { return part }
+    if unlisted_part(list, words, end, at) is some(part) { return part }
+    if not (is_in(words[at]) or words[at].is_article()) { break }
+  }
+
+  none
+}
+
+fn one_area(kind: AreaKind, ids: [Id], end: Int) -> Address {
+  var named = Named {}
+  add_named(edit named, kind, ids)
+  Address { end, named }
+}
+
+// Reads plain "Kerry". If a county and a parish share the name, it gives both.
+fn unmarked_part(list: Gazetteer, subject: [Id], words: [Word], end: Int, at: Int) -> Address? {
+  span = try capitalized_name(list, words, at)
+  Meanings { parishes, counties, .. } = span.meanings
+  if parishes.is_empty() and counties.is_empty() { return none }
+
+  // With no link, "In Ballybeg Cork men were rare" has no address, and nor has a place's name that
+  // heads a note and then opens it.
+  ends_phrase = words[span.end - 1].ending is not :runs_on
+  if not is_linked(words, end, at) and (not ends_phrase or span.is_any_of(subject)) { return none }
+
+  named = Named {
+    parishes: if parishes.is_empty() { none } else { parishes },
+    counties: if counties.is_empty() { none } else { counties },
+  }
+
+  Address { end: span.end, named }
+}
+
+// Reads "Co. Galway" or "Kilcrohane parish", where the list has neither.
+fn unlisted_part(list: Gazetteer, words: [Word], end: Int, at: Int) -> Address? {
+  if unlisted_area(words, at) is some((kind, name)) {
+    is_place = capitalized_name(list, words, at) is some(span) and span.end > name  // County Bridge
+    return if is_place { none } else { one_area(kind, [], name + 1) }
+  }
+
+  kind = try marker((try words.get(at + 1)).key)
+  is_marked = words[at].is_capitalized
+    and words[at].ending is :runs_on
+    and is_linked(words, end, at)
+    and marker_then_name(list, words, at + 1) is none
+    and unlisted_area(words, at + 1) is none
+    and not is_institution(words, at + 2)
+  if is_marked { one_area(kind, [], at + 2) } else { none }
+}
+
+fn is_in(word: Word) -> Bool { word.key is "in" | "i" | "sa" | "san" }
+
+// Returns whether a comma or "in" leads from the name that ends at `end` to the one at `start`. A
+// "the" with no "in" begins something else, as in "At Ballybeg, the Cork road bends".
+fn is_linked(words: [Word], end: Int, start: Int) -> Bool {
+  words[end..start].any(word => is_in(word))
+    or (words[end].gap is :comma and words[end].key != "the")
+}
+
+// ## Marked areas
+
+// Reads "Co. Kerry" or "Ventry parish".
+fn marked_area(list: Gazetteer, words: [Word], at: Int) -> (AreaKind, Span)? {
+  marker_then_name(list, words, at) else name_then_marker(list, words, at)
 }
 
 table marker(key: Str) -> AreaKind? {
@@ -95,13 +183,30 @@ fn marker_then_name(list: Gazetteer, words: [Word], at: Int) -> (AreaKind, Span)
   none
 }
 
+fn name_then_marker(list: Gazetteer, words: [Word], at: Int) -> (AreaKind, Span)? {
+  span = try capitalized_name(list, words, at)
+  next = try words.get(span.end)
+  kind = try marker(next.key)
+  if next.gap is not :space or areas(span.meanings, kind).is_empty() { return none }
+  if marker_then_name(list, words, span.end) is none {
+    return (kind, Span { ..span, end: span.end + 1 })
+  }
+
+  // A marker that has a name after it belongs to that one. But if it ends a phrase with this name,
+  // it may belong to either, so it's left to be read again.
+  is_shared = words[span.end - 1].ending is :runs_on and next.ending is :colon_or_line_break
+  if is_shared { (kind, span) } else { none }
+}
+
 // Reads "Co. Galway" where the list has no Galway, so that context can't put the note in Kerry.
-fn unlisted_area(words: [Word], at: Int) -> AreaKind? {
+// Returns the position of the name too.
+fn unlisted_area(words: [Word], at: Int) -> (AreaKind, Int)? {
   kind = try marker(words[at].key)
-  for word in words[at + 1..] {
-    if word.gap is not :space or institutions.has(word.key) { break }
+  for name in at + 1..words.size {
+    word = words[name]
+    if word.gap is not :space or is_institution(words, name) { break }
     if is_filler(word) { continue }
-    return if word.is_capitalized { kind } else { none }
+    return if word.is_capitalized { (kind, name) } else { none }
   }
 
   none
@@ -109,23 +214,8 @@ fn unlisted_area(words: [Word], at: Int) -> AreaKind? {
 
 fn is_filler(word: Word) -> Bool { word.key == "of" or word.is_article() }
 
-// A marker that has a name after it belongs to that one.
-fn marker_after(list: Gazetteer, words: [Word], span: Span) -> AreaKind? {
-  next = try words.get(span.end)
-  kind = try marker(next.key)
-  is_marked = next.gap is :space
-    and not areas(span.meanings, kind).is_empty()
-    and marker_then_name(list, words, span.end) is none
-  if is_marked { kind } else { none }
-}
-
-// Returns whether just a comma, or "in" in either language, lies between two names.
-fn is_linked(words: [Word], end: Int, start: Int) -> Bool {
-  if start == end { return words[start].gap is :comma }
-
-  start - end <= 2
-    and words[end..start].all(word => word.key is "in" | "i" | "sa" | "san" or word.is_article())
-    and words[end..=start].all(word => word.gap is not :stop)
+fn is_institution(words: [Word], at: Int) -> Bool {
+  words.get(at) is some(word) and word.gap is :space and institutions.has(word.key)
 }
 
 // ## Any names

@@ -1,3 +1,5 @@
+import json
+import ./gazetteer { Listing }
 import ./sample
 
 fn about_ballybeg(text: Str) -> Mentions {
@@ -32,6 +34,51 @@ test "a parish and a county can both be named" {
     "Ballybeg in the parish of Ventry, Kerry",
   )
   expect about_ballybeg(text).named == Named { parishes: ["ventry"], counties: ["kerry"] }
+}
+
+test "an address has one parish and one county, in either order" {
+  text = each(
+    "Ballybeg, Ventry, Kerry, Cork people say",
+    "Ballybeg, Co. Kerry, parish of Ventry, parish of Buttevant",
+    "Ballybeg\nVentry\nKerry\nInformant from the parish of Buttevant, Co. Cork",
+  )
+  expect about_ballybeg(text).named == Named { parishes: ["ventry"], counties: ["kerry"] }
+}
+
+test "an area that's near the note's own place isn't always its address" {
+  remark = each(
+    "In Ballybeg Cork men were rare.",
+    "At Ballybeg, the Cork road bends.",
+    "He left Ballybeg. Cork, he said, was dearer.",
+    "Ballybeg East, Co. Cork, has one too.",
+  )
+  expect about_ballybeg("Ballybeg, Co. Kerry. {remark}").named == Named { counties: ["kerry"] }
+}
+
+test "an address goes on past a parish that isn't on the list" {
+  parish = each("parish of Kilcrohane", "Kilcrohane parish")
+  expect about_ballybeg("Ballybeg, {parish}, Kerry. Born in Ventry parish, Co. Cork.").named
+    == Named { parishes: [], counties: ["kerry"] }
+}
+
+test "a name that a county and a parish share is the parish if a county follows" {
+  listing = sample.file.replace(`["Ventry", `, `["Ventry", "Down", `)
+  list = Gazetteer(json.decode_strict<Listing>(listing))
+  subject = list.meanings("Ballybeg").places
+  expect find(list, subject, "Ballybeg, Down, Co. Kerry").named
+    == Named { parishes: ["ventry"], counties: ["kerry"] }
+  expect find(list, subject, "Ballybeg, Down").named == Named { counties: ["down"] }
+}
+
+test "a place whose name begins with a marker isn't an address" {
+  list = Gazetteer(json.decode_strict<Listing>(sample.file.replace("Fahan", "County Bridge")))
+  expect find(list, list.meanings("Ballybeg").places, "Ballybeg, County Bridge").named == Named {}
+}
+
+test "a place that's repeated under its heading isn't taken for its parish" {
+  list = sample.places()
+  expect find(list, ["buttevant-townland"], "Buttevant\nButtevant, Co. Cork").named
+    == Named { counties: ["cork"] }
 }
 
 test "a marker may be followed by an article" {

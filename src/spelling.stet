@@ -6,10 +6,15 @@ import unicode
 // What separates a word from the one before it.
 pub type Gap = space | comma | stop
 
+// What follows a word. A line break or a dash ends a phrase, though as a gap it's only a space.
+// The end of the text counts as a line break.
+pub type Ending = runs_on | punctuation | colon_or_line_break
+
 pub data Word {
   key: Text,             // in lower case, with no accents and no initial mutation
   is_capitalized: Bool,  // as "Baile" and "mBaile" both are
   gap: Gap,
+  ending: Ending,
 }
 
 // Each letter that can be eclipsed, with the prefix that eclipses it. "ts" isn't eclipsis, but the
@@ -31,17 +36,24 @@ pub fn Word.is_article(self) -> Bool { @key is "an" | "na" | "the" }
 
 pub fn words(text: Str) -> List<Word> {
   var found = List<Word>(), letters = "", gap = Gap.stop
-  for c in unicode.nfd("{text} ").chars {
+  chars = unicode.nfd("{text}\n").char_list()
+  for at, c in chars {
     if c == dot_above {
       letters.add("h")  // Gaelic script writes bh as ḃ.
-    } else if unicode.is_letter(c) or unicode.is_digit(c) {
+    } else if is_in_word(c) {
       if is_vowel_prefix(letters) and unicode.is_upper(c) { letters.clear() }  // as in "hInse"
       letters.push_char(c)
     } else if not is_ignored(c) {
       if is_vowel_prefix(letters) and c == '-' { letters.clear() }
       if not letters.is_empty() {
         is_capitalized = letters.chars.any(letter => unicode.is_upper(letter))
-        found.push(Word { key: word_key(letters), is_capitalized, gap })
+        found.push(Word {
+          key: word_key(letters),
+          is_capitalized,
+          gap,
+          ending: ending(chars[at..]),
+        })
+
         letters.clear()
         gap = :space
       }
@@ -52,6 +64,8 @@ pub fn words(text: Str) -> List<Word> {
 
   found
 }
+
+fn is_in_word(c: Char) -> Bool { unicode.is_letter(c) or unicode.is_digit(c) }
 
 fn is_vowel_prefix(letters: Str) -> Bool { letters is "h" | "n" | "t" }
 
@@ -67,6 +81,20 @@ fn widen(gap: Gap, c: Char, previous: Str) -> Gap {
     '.' | ';' | '!' | '?' => :stop
     ',' | '(' | ')' | '/' | '—' if gap is :space => :comma
     else => gap
+  }
+}
+
+// `rest` is all the text after a word.
+fn ending(rest: [Char]) -> Ending {
+  between = rest[..rest.find_where(c => is_in_word(c)) else rest.size]
+  if between.any(c => c is ':' | '\n'..='\r' | '\u{85}' | '\u{2028}' | '\u{2029}') {
+    :colon_or_line_break
+  } else if between is ['-' | '‐' | '‑' | '\'' | '’'] {
+    :runs_on  // as in "down-river" or "Kerry's"
+  } else if between.any(c => unicode.is_punctuation_or_symbol(c)) {
+    :punctuation
+  } else {
+    :runs_on
   }
 }
 

@@ -28,6 +28,23 @@ test "a word knows its capital and the punctuation before it" {
   expect found.map(word => word.gap) == [:stop, :space, :space, :comma, :space, :stop, :space]
 }
 
+test "a word knows whether it runs on into the next" {
+  (text, expected) = each(
+    ("down by", Ending.runs_on),
+    ("down-river", :runs_on),
+    ("Kerry’s", :runs_on),
+    ("Ciarraí\u{a0}Thiar", :runs_on),
+    ("Kerry, by", :punctuation),
+    ("Kerry - by", :punctuation),
+    ("Kerry” by", :punctuation),
+    ("Kerry: by", :colon_or_line_break),
+    ("Kerry \r\nby", :colon_or_line_break),
+    ("Kerry\u{2028}by", :colon_or_line_break),
+    ("Kerry", :colon_or_line_break),
+  )
+  expect words(text)[0].ending == expected
+}
+
 test "a name's key doesn't depend on how its accents were typed" (name: Text) {
   expect key(unicode.nfc(name)) == key(name)
 }
