@@ -104,6 +104,16 @@ test "an address overrides even if its area has no such place, or isn't on the l
   expect from_cork("Informant born in Co. Cork. Ballybeg, Co. {county}.") == "conflict {all_four}"
 }
 
+test "with several addresses, the place may be in any of them" {
+  expect from_cork("Ballybeg, Ventry, Kerry, or else Ballybeg, Co. Down. Born in Co. Cork.")
+    == "tie inishargy ventry"
+  expect from_cork("Ballybeg, Ventry, or else Ballybeg, Co. Cork.") == "recent buttevant"
+  expect from_cork("Ballybeg, Ventry, Cork. Ballybeg, Buttevant, Kerry.")
+    == "conflict buttevant killarney ventry"
+  expect locate(Written { ..ballybeg("Ballybeg, Ventry. Ballybeg, Co. Down."), county: "Down" })
+    == "named inishargy"
+}
+
 test "with no address, the place may be in any area that's named" {
   expect from_cork("A well near the border of Co. Cork and Co. Kerry.") == "recent buttevant"
 }
