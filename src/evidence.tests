@@ -201,3 +201,10 @@ test "a note reaches its one address, and is never settled anywhere else" (
   texts = List.filled_by(wordings, _ => note_around(home.address(), others))
   expect misplaced(texts, home, others, visits).join(" | ") == ""
 }
+
+test "with nothing else to go on, a note is offered to each of its addresses" (homes: Homes) {
+  expected = all_four.words().filter(parish => homes.any(home => home.ballybegs.contains(parish)))
+  text = homes.map(home => home.address()).join(". ")
+  places = locate(ballybeg(text)).cut(' ').1
+  expect places == if expected.is_empty() { all_four } else { expected.join(" ") }
+}
