@@ -9,7 +9,7 @@ import ./verdicts { Candidate, Named, Support, Verdict }
 pub const max_recent_locations = 10
 
 // What the note itself says, before the collector's recent locations are counted.
-pub type Evidence { candidates: List<Candidate>, named: Named } where candidates.size >= 1
+pub type Evidence { candidates: List<Candidate>, named: List<Named> } where candidates.size >= 1
 
 table Closeness | points: Int {
   far           | 0
@@ -39,7 +39,7 @@ pub fn gather(list: Gazetteer, written: Written) -> Evidence {
       place,
       support: support_for(list, place, hints),
     }),
-    named: named_areas(list, written, found.named),
+    named: found.named.map(in_text => named_areas(list, written, in_text)),
   }
 }
 

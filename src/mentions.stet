@@ -6,9 +6,9 @@ import ./spelling { Word }
 import ./verdicts { Named }
 
 pub data Mentions {
-  named: Named = Named {},
+  named: List<Named> = [Named {}],      // one for each address, or just one if there's none
   others: Map<Text, Meanings> = Map(),  // by key, so a name counts once however often it's used
-}
+} where named.size >= 1
 
 type AreaKind = parish | county
 
@@ -25,7 +25,7 @@ data Address { end: Int, named: Named }
 // `subject` is the places that the note's own place name could mean.
 pub fn find(list: Gazetteer, subject: [Id], text: Str) -> Mentions {
   words = spelling.words(text)
-  var addressed = Named {}, elsewhere = Named {}, others = Map<Text, Meanings>(), at = 0
+  var addresses = List<Named>(), elsewhere = Named {}, others = Map<Text, Meanings>(), at = 0
   while at < words.size {
     if marked_area(list, words, at) is some((kind, span)) {
       add_named(edit elsewhere, kind, areas(span.meanings, kind))
@@ -35,8 +35,7 @@ pub fn find(list: Gazetteer, subject: [Id], text: Str) -> Mentions {
         if not may_be_ordinary_word(words, at, span) { others[span.key] = span.meanings }
         at = span.end
       } else if address_after(list, subject, words, span.end) is some(address) {
-        if address.named.parishes is some(ids) { add_named(edit addressed, :parish, ids) }
-        if address.named.counties is some(ids) { add_named(edit addressed, :county, ids) }
+        addresses.push_unique(address.named)
         at = address.end
       } else {
         at = span.end
@@ -47,12 +46,19 @@ pub fn find(list: Gazetteer, subject: [Id], text: Str) -> Mentions {
     }
   }
 
-  named = Named {
-    parishes: addressed.parishes else elsewhere.parishes,
-    counties: addressed.counties else elsewhere.counties,
-  }
+  Mentions { named: combine(addresses, elsewhere), others }
+}
 
-  Mentions { named, others }
+// The parishes that are named elsewhere count only if no address has one, and so do the counties.
+fn combine(addresses: [Named], elsewhere: Named) -> List<Named> {
+  if addresses.is_empty() { return [elsewhere] }
+
+  has_parish = addresses.any(address => address.parishes is not none)
+  has_county = addresses.any(address => address.counties is not none)
+  addresses.map(address => Named {
+    parishes: if has_parish { address.parishes } else { elsewhere.parishes },
+    counties: if has_county { address.counties } else { elsewhere.counties },
+  })
 }
 
 fn Span.is_any_of(self, places: [Id]) -> Bool { @meanings.places.any(id => places.has(id)) }

@@ -28,7 +28,8 @@ pub fn Verdict.areas(self) -> List<Id> {
 
 // The areas that a note explicitly names. A field is none if it names no area of that kind, and
 // empty if it names one that isn't on the list. It has several ids if the note names several, or if
-// several share a name.
+// several share a name. A note with several addresses has one of these for each, and its place may
+// be in any of them.
 pub data Named { parishes: List<Id>? = none, counties: List<Id>? = none }
 
 // The context that speaks for a place. Each field outweighs any amount of those after it.
@@ -42,7 +43,7 @@ pub Support is Ordered
 
 pub data Candidate { place: Place, support: Support }
 
-spec fn is_where_named(place: Place, named: Named) -> Bool {
+spec fn is_inside(place: Place, named: Named) -> Bool {
   (if named.parishes is some(ids) {
     any id in ids { id == place.parish.id }
   } else {
@@ -55,13 +56,18 @@ spec fn is_where_named(place: Place, named: Named) -> Bool {
     })
 }
 
-spec fn is_best(candidate: Candidate, candidates: [Candidate], named: Named) -> Bool {
+spec fn is_where_named(place: Place, named: [Named]) -> Bool {
+  opaque
+  any areas in named { is_inside(place, areas) }
+}
+
+spec fn is_best(candidate: Candidate, candidates: [Candidate], named: [Named]) -> Bool {
   is_where_named(candidate.place, named) and every rival in candidates {
     if is_where_named(rival.place, named) { rival.support <= candidate.support }
   }
 }
 
-pub fn decide(candidates: [Candidate], named: Named) -> Verdict {
+pub fn decide(candidates: [Candidate], named: [Named]) -> Verdict {
   require candidates.size >= 1
 
   // **Named areas.** No amount of context settles a note outside the parish and county that it
@@ -94,9 +100,17 @@ pub fn decide(candidates: [Candidate], named: Named) -> Verdict {
   claim if result.reason is :tie { result.places.size >= 2 }
   claim result.reason is not :researcher
 
-  allowed = candidates.filter(candidate => named.allows(candidate.place))
+  allowed = candidates.filter(candidate => is_allowed(candidate.place, named))
   best = allowed.max_by(candidate => candidate.support) else return conflict(candidates, named)
   leaders = allowed.filter(candidate => candidate.support == best.support)
+  prove every rival in candidates {
+    if is_where_named(rival.place, named) { rival.support <= best.support }
+  }
+
+  prove every leader in leaders {
+    candidates.has(leader) and is_best(leader, candidates, named)
+  }
+
   reason: Reason = if leaders.size > 1 {
     :tie
   } else if candidates.size == 1 {
@@ -116,19 +130,30 @@ fn Support.has_same_names(self, other: Support) -> Bool {
   @areas == other.areas and @nearby == other.nearby
 }
 
+fn is_allowed(place: Place, named: [Named]) -> Bool {
+  claim result == is_where_named(place, named)
+
+  named.any(areas => areas.allows(place))
+}
+
 fn Named.allows(self, place: Place) -> Bool {
   (@parishes?.has(place.parish.id) else true) and (@counties?.has(place.county.id) else true)
 }
 
 // Context plays no part here. It offers the places that match either the parish or the county, or
 // failing that, all of them.
-fn conflict(candidates: [Candidate], named: Named) -> Verdict {
-  areas = (named.parishes else []) + (named.counties else [])
+fn conflict(candidates: [Candidate], named: [Named]) -> Verdict {
+  var areas = Set<Id>()
+  for each_named in named {
+    areas.extend(each_named.parishes else [])
+    areas.extend(each_named.counties else [])
+  }
+
   all = candidates.map(candidate => candidate.place)
   partial = all.filter(place => areas.has(place.parish.id) or areas.has(place.county.id))
   Verdict {
     reason: :conflict,
     places: if partial.is_empty() { all } else { partial },
-    other_areas: areas,
+    other_areas: areas.keys(),
   }
 }

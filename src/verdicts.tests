@@ -13,7 +13,7 @@ fn candidate(parish: Id, county: Id, support: Support = Support {}) -> Candidate
 
 // Returns the reason, and then each place's parish.
 fn outcome(candidates: [Candidate], named: Named = Named {}) -> Text {
-  verdict = decide(candidates, named)
+  verdict = decide(candidates, [named])
   "{verdict.reason.name} {verdict.places.map(place => place.parish.id).join(" ")}"
 }
 
@@ -47,5 +47,5 @@ test "a note is doubtful if no such place is where it says" {
   expect outcome(all[..1], Named { counties: ["mayo"] }) == "conflict a"
   expect outcome(all, Named { parishes: ["z"], counties: ["kerry"] }) == "conflict b"
   expect outcome(all, Named { parishes: ["a"], counties: ["kerry"] }) == "conflict a b"
-  expect decide(all, Named { counties: ["mayo"] }).other_areas == ["mayo"]
+  expect decide(all, [Named { counties: ["mayo"] }]).other_areas == ["mayo"]
 }
