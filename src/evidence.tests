@@ -118,6 +118,17 @@ test "with no address, the place may be in any area that's named" {
   expect from_cork("A well near the border of Co. Cork and Co. Kerry.") == "recent buttevant"
 }
 
+test "an address, or a name before a marker, counts in any case" {
+  expect from_cork("ballybeg, kerry") == kerry_tie
+  expect from_cork("ballybeg, ventry parish") == "named ventry"
+  expect from_cork("a well in ventry parish") == "named ventry"
+  expect from_cork("ballybeg, co. galway. informant born in co. cork") == "conflict {all_four}"
+}
+
+test "an unmarked word in lower case isn't an address if it runs on" {
+  expect from_cork("Ballybeg, down by the river, beside Springfield.") == "other_names buttevant"
+}
+
 // ## Drawn notes
 
 // The id of an area of the sample list, its names, and the parishes of its Ballybegs.
