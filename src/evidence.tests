@@ -1,4 +1,5 @@
 import sim
+import unicode
 import ./sample
 
 // Returns the reason, and then each place's parish.
@@ -211,6 +212,24 @@ test "a note reaches its one address, and is never settled anywhere else" (
 ) {
   texts = List.filled_by(wordings, _ => note_around(home.address(), others))
   expect misplaced(texts, home, others, visits).join(" | ") == ""
+}
+
+test "an address holds in lower case and in capitals too" (
+  home: Home,
+  others: Homes,
+  visits: Homes,
+) {
+  texts = List.filled_by(wordings, _ => {
+    text = note_around(home.address(), others)
+    pick([unicode.lower(text), unicode.upper(text)])
+  })
+
+  expect misplaced(texts, home, others, visits).join(" | ") == ""
+}
+
+test "a marked area gives the same in any case" (home: Home) {
+  text = "A well in {home.marked()}{pick(["", ".", " by the sea"])}"
+  expect from_cork(each(unicode.lower(text), unicode.upper(text))) == from_cork(text)
 }
 
 test "with nothing else to go on, a note is offered to each of its addresses" (homes: Homes) {
