@@ -12,9 +12,9 @@ pub data Mentions {
 
 type AreaKind = parish | county
 
-// These follow "Parish" or "County" with a capital, but aren't the names of areas.
+// These follow "Parish", "County" or "Co-" with a capital, but aren't the names of areas.
 const institutions: List<Text> =
-  spelling.words("Priest Church Chapel Hall School Council Home").map(word => word.key)
+  spelling.words("Priest Church Chapel Hall School Council Home Op Operative").map(word => word.key)
 
 // A name in the text. `end` is the position of the word after it.
 data Span { end: Int, key: Text, meanings: Meanings }
@@ -27,22 +27,26 @@ pub fn find(list: Gazetteer, subject: [Id], text: Str) -> Mentions {
   words = spelling.words(text)
   var addresses = List<Named>(), elsewhere = Named {}, others = Map<Text, Meanings>(), at = 0
   while at < words.size {
+    name = any_name(list, words, at)
     if marked_area(list, words, at) is some((kind, span)) {
       add_named(edit elsewhere, kind, areas(span.meanings, kind))
       at = span.end
-    } else if capitalized_name(list, words, at) is some(span) {
-      if not span.is_any_of(subject) {
-        if not may_be_ordinary_word(words, at, span) { others[span.key] = span.meanings }
-        at = span.end
-      } else if address_after(list, subject, words, span.end) is some(address) {
-        addresses.push_unique(address.named)
-        at = address.end
-      } else {
-        at = span.end
-      }
+    } else if name is some(span) and span.is_any_of(subject) {
+      address = address_after(list, subject, words, span.end)
+      if address is some(found) { addresses.push_unique(found.named) }
+      at = address?.end else span.end
+    } else if name is some(span) and words[at].is_capitalized {
+      // Many places have names such as Hill or Glebe, so a passing name needs its capital.
+      if not may_be_ordinary_word(words, at, span) { others[span.key] = span.meanings }
+      at = span.end
     } else {
-      if unlisted_area(words, at) is some((kind, _)) { add_named(edit elsewhere, kind, []) }
-      at += 1
+      if marker_then_word(words, at) is some((kind, word)) and words[word].is_capitalized {
+        add_named(edit elsewhere, kind, [])  // It isn't on the list, but context can't overrule it.
+      }
+
+      // A name in lower case is passed whole, so that "little ballybeg" isn't read as "ballybeg".
+      end = name?.end else (at + 1)
+      at = if words[at..end].any(word => word.is_capitalized) { at + 1 } else { end }
     }
   }
 
@@ -62,6 +66,8 @@ fn combine(addresses: [Named], elsewhere: Named) -> List<Named> {
 }
 
 fn Span.is_any_of(self, places: [Id]) -> Bool { @meanings.places.any(id => places.has(id)) }
+
+fn Span.runs_on(self, words: [Word]) -> Bool { words[@end - 1].ending is :runs_on }
 
 fn add_named(edit named: Named, kind: AreaKind, ids: [Id]) {
   edit of_kind = if kind is :parish { named.parishes } else { named.counties }
@@ -121,14 +127,17 @@ fn one_area(kind: AreaKind, ids: [Id], end: Int) -> Address {
 
 // Reads plain "Kerry". If a county and a parish share the name, it gives both.
 fn unmarked_part(list: Gazetteer, subject: [Id], words: [Word], end: Int, at: Int) -> Address? {
-  span = try capitalized_name(list, words, at)
+  span = try any_name(list, words, at)
   Meanings { parishes, counties, .. } = span.meanings
   if parishes.is_empty() and counties.is_empty() { return none }
 
-  // With no link, "In Ballybeg Cork men were rare" has no address, and nor has a place's name that
-  // heads a note and then opens it.
-  ends_phrase = words[span.end - 1].ending is not :runs_on
-  if not is_linked(words, end, at) and (not ends_phrase or span.is_any_of(subject)) { return none }
+  // A name that runs on needs both its capital and a link, which rules out "Ballybeg, down by the
+  // river" and "In Ballybeg Cork men were rare".
+  has_link = is_linked(words, end, at)
+  if span.runs_on(words) and not (has_link and words[at].is_capitalized) { return none }
+
+  // A place's name may head a note and then open it, and also be the name of a parish.
+  if span.is_any_of(subject) and not has_link { return none }
 
   named = Named {
     parishes: if parishes.is_empty() { none } else { parishes },
@@ -140,9 +149,10 @@ fn unmarked_part(list: Gazetteer, subject: [Id], words: [Word], end: Int, at: In
 
 // Reads "Co. Galway" or "Kilcrohane parish", where the list has neither.
 fn unlisted_part(list: Gazetteer, words: [Word], end: Int, at: Int) -> Address? {
-  if unlisted_area(words, at) is some((kind, name)) {
-    is_place = capitalized_name(list, words, at) is some(span) and span.end > name  // County Bridge
-    return if is_place { none } else { one_area(kind, [], name + 1) }
+  if marker_then_word(words, at) is some((kind, name)) {
+    is_place = any_name(list, words, at) is some(span) and span.end > name  // County Bridge
+    is_name = words[name].is_capitalized or not may_be_plain_nouns(words, at, name)
+    return if is_name and not is_place { one_area(kind, [], name + 1) } else { none }
   }
 
   kind = try marker((try words.get(at + 1)).key)
@@ -150,9 +160,19 @@ fn unlisted_part(list: Gazetteer, words: [Word], end: Int, at: Int) -> Address? 
     and words[at].ending is :runs_on
     and is_linked(words, end, at)
     and marker_then_name(list, words, at + 1) is none
-    and unlisted_area(words, at + 1) is none
+    and not (marker_then_word(words, at + 1) is some((_, name)) and words[name].is_capitalized)
     and not is_institution(words, at + 2)
   if is_marked { one_area(kind, [], at + 2) } else { none }
+}
+
+// Tells "in the parish graveyard" and "parish records say" from "co. galway" and "parish of
+// kilcrohane". The marker is at `at`, and the word at `name` has no capital.
+fn may_be_plain_nouns(words: [Word], at: Int, name: Int) -> Bool {
+  if name > at + 1 { return false }
+  if words[at - 1].is_article() { return true }
+
+  words[name].ending is :runs_on
+    and (words[at].key == "parish" or (words[at].key == "county" and words[at].is_capitalized))
 }
 
 fn is_in(word: Word) -> Bool { word.key is "in" | "i" | "sa" | "san" }
@@ -190,29 +210,41 @@ fn marker_then_name(list: Gazetteer, words: [Word], at: Int) -> (AreaKind, Span)
 }
 
 fn name_then_marker(list: Gazetteer, words: [Word], at: Int) -> (AreaKind, Span)? {
-  span = try capitalized_name(list, words, at)
+  span = try any_name(list, words, at)
   next = try words.get(span.end)
   kind = try marker(next.key)
   if next.gap is not :space or areas(span.meanings, kind).is_empty() { return none }
-  if marker_then_name(list, words, span.end) is none {
-    return (kind, Span { ..span, end: span.end + 1 })
-  }
 
-  // A marker that has a name after it belongs to that one. But if it ends a phrase with this name,
-  // it may belong to either, so it's left to be read again.
-  is_shared = words[span.end - 1].ending is :runs_on and next.ending is :colon_or_line_break
-  if is_shared { (kind, span) } else { none }
+  may_be_ordinary = not span.runs_on(words) or begins_title(words, span.end)
+  if may_be_ordinary and not words[at].is_capitalized { return none }
+
+  (_, later) =
+    marker_then_name(list, words, span.end) else return (kind, Span { ..span, end: span.end + 1 })
+
+  // A marker that has a name after it belongs to that one. But if that may begin something else, as
+  // in "Kerry county down by the river", it may belong to either, so it's left to be read again.
+  after = words[span.end + 1]
+  is_loose = next.ending is not :runs_on
+    or (later.runs_on(words) and not after.is_capitalized and not is_filler(after))
+  if is_loose and not may_be_ordinary { (kind, span) } else { none }
 }
 
-// Reads "Co. Galway" where the list has no Galway, so that context can't put the note in Kerry.
-// Returns the position of the name too.
-fn unlisted_area(words: [Word], at: Int) -> (AreaKind, Int)? {
+// Returns whether the marker at `at` goes with what follows it, as in "down County Galway way" or
+// "closed down co-op".
+fn begins_title(words: [Word], at: Int) -> Bool {
+  next = words.get(at + 1) else return false
+  next.gap is :space
+    and words[at].ending is not :colon_or_line_break
+    and (words[at].key == "co" or (words[at].is_capitalized and next.is_capitalized))
+}
+
+// Finds the word that a marker may introduce, such as Galway in "Co. Galway", and gives its
+// position.
+fn marker_then_word(words: [Word], at: Int) -> (AreaKind, Int)? {
   kind = try marker(words[at].key)
   for name in at + 1..words.size {
-    word = words[name]
-    if word.gap is not :space or is_institution(words, name) { break }
-    if is_filler(word) { continue }
-    return if word.is_capitalized { (kind, name) } else { none }
+    if words[name].gap is not :space or is_institution(words, name) { break }
+    if not is_filler(words[name]) { return (kind, name) }
   }
 
   none
@@ -226,9 +258,8 @@ fn is_institution(words: [Word], at: Int) -> Bool {
 
 // ## Any names
 
-// Many places have names such as Hill or Glebe, so a name needs its capital to count.
-fn capitalized_name(list: Gazetteer, words: [Word], at: Int) -> Span? {
-  if words[at].is_capitalized { longest_name(list, words, at, _ => true) } else { none }
+fn any_name(list: Gazetteer, words: [Word], at: Int) -> Span? {
+  longest_name(list, words, at, _ => true)
 }
 
 // Returns the longest name that starts at `at`, so that "Ballybeg East" isn't read as "Ballybeg".

@@ -81,6 +81,53 @@ test "a place that's repeated under its heading isn't taken for its parish" {
     == [Named { counties: ["cork"] }]
 }
 
+test "a name in lower case is marked by the word after it" {
+  text = each(
+    "a well in kerry county",
+    "a well in kerry County, by the sea",
+    "ballybeg, kerry co.",
+    "ballybeg, kerry county down by the river",
+    "ballybeg, kerry county - Cork people say",
+  )
+  expect about_ballybeg(text).named == [Named { counties: ["kerry"] }]
+}
+
+test "the word down isn't marked by a marker that belongs to something else" {
+  text = each(
+    "Ballybeg, down County Kerry way",
+    "Ballybeg, down co. kerry way",
+    "he went down county kerry.",
+    "Co. Kerry. They pulled down County Council houses.",
+    "Co. Kerry. It's by the closed down co-op.",
+    "The wall fell down\nCounty: Kerry",
+  )
+  expect about_ballybeg(text).named == [Named { counties: ["kerry"] }]
+}
+
+test "an address that isn't on the list needs no capital" {
+  county = each("co galway", "co. galway has a well", "county galway by the sea")
+  expect about_ballybeg("ballybeg, {county}").named == [Named { counties: [] }]
+  expect about_ballybeg("ballybeg in the parish of kilcrohane").named == [Named { parishes: [] }]
+}
+
+test "ordinary words after the note's own place aren't an address" {
+  text = each(
+    "Ballybeg, down-river from the mill",
+    "Ballybeg, parish records say, had a well",
+    "Buried at Ballybeg in the parish graveyard.",
+    "Ballybeg\nCounty maps show a well",
+    "Ballybeg in this parish",
+    "Ballybeg co-op.",
+    "ballybeg east, cork",
+  )
+  expect about_ballybeg(text).named == [Named {}]
+}
+
+test "the end of a longer name in lower case isn't the note's own place" {
+  list = Gazetteer(json.decode_strict<Listing>(sample.file.replace("Fahan", "Little Ballybeg")))
+  expect find(list, list.meanings("Ballybeg").places, "little ballybeg, cork").named == [Named {}]
+}
+
 test "a marker may be followed by an article" {
   expect about_ballybeg("Contae an Dúin").named == [Named { counties: ["down"] }]
 }
