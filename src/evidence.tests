@@ -130,6 +130,12 @@ test "an unmarked word in lower case isn't an address if it runs on" {
   expect from_cork("Ballybeg, down by the river, beside Springfield.") == "other_names buttevant"
 }
 
+test "a county that heads a note is mentioned in passing" {
+  expect from_cork("Kerry: a holy well.") == kerry_tie
+  expect from_cork("Kerry\nA holy well.") == kerry_tie
+  expect from_cork("Down by the well.") == "recent buttevant"
+}
+
 // ## Drawn notes
 
 // The id of an area of the sample list, its names, and the parishes of its Ballybegs.
