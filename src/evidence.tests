@@ -244,3 +244,14 @@ test "with nothing else to go on, a note is offered to each of its addresses" (h
   places = locate(ballybeg(text)).cut(' ').1
   expect places == if expected.is_empty() { all_four } else { expected.join(" ") }
 }
+
+test "an area that stands by itself outweighs wherever the collector has been" (
+  home: Home,
+  visits: Homes,
+) {
+  before = pick(["", "Notebook 4. ", "Notebook 4\n"])
+  after = pick([": ", " : ", ":\n", "\n", "\r\n", " \n\n", "\r", "\u{2028}", ". ", ", "])
+  text = "{before}{pick(home.names)}{after}{pick(["a", "A"])} holy well."
+  places = locate(ballybeg(text), visits.map(visit => "{visit.name}")).words().list()[1..]
+  expect home.ballybegs.is_empty() or places.all(parish => home.ballybegs.contains(parish))
+}
