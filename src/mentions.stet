@@ -277,9 +277,11 @@ fn longest_name(list: Gazetteer, words: [Word], at: Int, is_wanted: fn(Meanings)
 }
 
 // At the start of a sentence a capital says nothing, and "Down by the well" isn't about a county.
+// A heading, as in "Kerry: a holy well", doesn't run on into a sentence.
 fn may_be_ordinary_word(words: [Word], at: Int, span: Span) -> Bool {
   not span.meanings.counties.is_empty()
     and span.end == at + 1
     and words[at].gap is :stop
     and words.get(span.end)?.gap == :space
+    and words[at].ending is not :colon_or_line_break
 }
