@@ -136,6 +136,12 @@ test "a county that heads a note is mentioned in passing" {
   expect from_cork("Down by the well.") == "recent buttevant"
 }
 
+test "the word I isn't an area that's missing from the list" {
+  expect from_cork("By Springfield. In this parish I was told of a well.")
+    == "other_names buttevant"
+  expect from_cork("By Springfield, Co. Galway.") == "conflict {all_four}"
+}
+
 // ## Drawn notes
 
 // The id of an area of the sample list, its names, and the parishes of its Ballybegs.
