@@ -261,3 +261,11 @@ test "an area that stands by itself outweighs wherever the collector has been" (
   places = locate(ballybeg(text), visits.map(visit => "{visit.name}")).words().list()[1..]
   expect home.ballybegs.is_empty() or places.all(parish => home.ballybegs.contains(parish))
 }
+
+test "a note means the same in the first person as in the third" {
+  lead = each("In this", "Ballybeg, in this", "At Ballybeg, in the", "In Ventry", "in ventry")
+  marker = each("parish", "Parish", "county", "County")
+  (first, third) = each((" I was", " he was"), (" I'm", " he's"), ("\nI was", "\nhe was"))
+  expect from_cork("By Springfield. {lead} {marker}{first} told of a well.")
+    == from_cork("By Springfield. {lead} {marker}{third} told of a well.")
+}
