@@ -235,7 +235,8 @@ fn begins_title(words: [Word], at: Int) -> Bool {
   next = words.get(at + 1) else return false
   next.gap is :space
     and words[at].ending is not :colon_or_line_break
-    and (words[at].key == "co" or (words[at].is_capitalized and next.is_capitalized))
+    and (words[at].key == "co"
+      or (words[at].is_capitalized and next.is_capitalized and not is_i(next)))
 }
 
 // Finds the word that a marker may introduce, such as Galway in "Co. Galway", and gives its
@@ -243,14 +244,18 @@ fn begins_title(words: [Word], at: Int) -> Bool {
 fn marker_then_word(words: [Word], at: Int) -> (AreaKind, Int)? {
   kind = try marker(words[at].key)
   for name in at + 1..words.size {
-    if words[name].gap is not :space or is_institution(words, name) { break }
-    if not is_filler(words[name]) { return (kind, name) }
+    word = words[name]
+    if word.gap is not :space or is_i(word) or is_institution(words, name) { break }
+    if not is_filler(word) { return (kind, name) }
   }
 
   none
 }
 
 fn is_filler(word: Word) -> Bool { word.key == "of" or word.is_article() }
+
+// The word "I" has a capital, but isn't a name.
+fn is_i(word: Word) -> Bool { word.key == "i" }
 
 fn is_institution(words: [Word], at: Int) -> Bool {
   words.get(at) is some(word) and word.gap is :space and institutions.has(word.key)
