@@ -13,8 +13,12 @@ pub data Mentions {
 type AreaKind = parish | county
 
 // These follow "Parish", "County" or "Co-" with a capital, but aren't the names of areas.
-const institutions: List<Text> =
-  spelling.words("Priest Church Chapel Hall School Council Home Op Operative").map(word => word.key)
+const institutions: List<Text> = keys("Priest Church Chapel Hall School Council Home Op Operative")
+
+// These come before "parish" or "county", but aren't the names of areas either.
+const determiners: List<Text> = keys("a an the this that my our your his her their same another")
+
+fn keys(text: Str) -> List<Text> { spelling.words(text).map(word => word.key) }
 
 // A name in the text. `end` is the position of the word after it.
 data Span { end: Int, key: Text, meanings: Meanings }
@@ -155,8 +159,12 @@ fn unlisted_part(list: Gazetteer, words: [Word], end: Int, at: Int) -> Address? 
     return if is_name and not is_place { one_area(kind, [], name + 1) } else { none }
   }
 
-  kind = try marker((try words.get(at + 1)).key)
-  is_marked = words[at].is_capitalized
+  next = try words.get(at + 1)
+  kind = try marker(next.key)
+  is_name = not determiners.has(words[at].key)
+    and (words[at].is_capitalized
+      or (next.ending is not :runs_on and not words[at - 1].is_article()))
+  is_marked = is_name
     and words[at].ending is :runs_on
     and is_linked(words, end, at)
     and marker_then_name(list, words, at + 1) is none

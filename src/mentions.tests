@@ -105,9 +105,10 @@ test "the word down isn't marked by a marker that belongs to something else" {
 }
 
 test "an address that isn't on the list needs no capital" {
-  county = each("co galway", "co. galway has a well", "county galway by the sea")
+  county = each("co galway", "galway county", "co. galway has a well", "county galway by the sea")
   expect about_ballybeg("ballybeg, {county}").named == [Named { counties: [] }]
-  expect about_ballybeg("ballybeg in the parish of kilcrohane").named == [Named { parishes: [] }]
+  parish = each("the parish of kilcrohane", "kilcrohane parish")
+  expect about_ballybeg("ballybeg in {parish}").named == [Named { parishes: [] }]
 }
 
 test "ordinary words after the note's own place aren't an address" {
@@ -117,6 +118,9 @@ test "ordinary words after the note's own place aren't an address" {
     "Buried at Ballybeg in the parish graveyard.",
     "Ballybeg\nCounty maps show a well",
     "Ballybeg in this parish",
+    "BALLYBEG IN THIS PARISH",
+    "Ballybeg in the next parish",
+    "Ballybeg, on county maps",
     "Ballybeg co-op.",
     "ballybeg east, cork",
   )
