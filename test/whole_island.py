@@ -95,6 +95,16 @@ def publish_largest_notes(researchers):
     assert researchers[0].receive()["written"]["text"] == names
 
 
+def publish_most_addresses(researchers):
+    """As many different addresses as fit, in lower case. Only the first parish has a Glebe."""
+    collector = Client(f"collector{COLLECTORS}")
+    parishes = [0] + [n for n in range(PARISHES) if n % (PARISHES // NAMESAKES) != 0]
+    text = "".join(f"glebe,p{n}." for n in parishes)[:MAX_TEXT_SIZE].rpartition(".")[0]
+    reply = collector.ask("publish", place="Glebe", text=text)
+    assert reply["reason"] == "named" and reply["places"][0]["id"] == "t0", reply
+    assert researchers[0].receive()["written"]["text"] == text
+
+
 def publish_together(researchers):
     """Each collector works in a county of their own, and each note names a neighbor."""
     first_place = lambda county: county * PLACES // COUNTIES
@@ -121,7 +131,7 @@ def catch_up():
     for n in range(COUNTIES):
         assert newcomer.ask("follow", area=f"c{n}") == {"type": "ok"}
     assert newcomer.ask("listen") == {"type": "ok"}
-    count = COLLECTORS * NOTES_EACH + 2
+    count = COLLECTORS * NOTES_EACH + 3
     assert sorted(newcomer.receive()["note"] for _ in range(count)) == list(range(1, count + 1))
 
 
@@ -130,6 +140,7 @@ server = timed(start)
 try:
     researchers = follow_counties()
     timed(publish_largest_notes, researchers)
+    timed(publish_most_addresses, researchers)
     timed(publish_together, researchers)
     server.kill()
     server.wait()
