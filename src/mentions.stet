@@ -140,6 +140,11 @@ fn unmarked_part(list: Gazetteer, subject: [Id], words: [Word], end: Int, at: In
   has_link = is_linked(words, end, at)
   if span.runs_on(words) and not (has_link and words[at].is_capitalized) { return none }
 
+  // Someone who writes "They burned Ballybeg down" would have given the county its capital.
+  follows_capital = words[end - 1].is_capitalized and words[end - 1].ending is :runs_on
+  is_adverb = span.key == "down" and not words[at].is_capitalized and follows_capital
+  if is_adverb and not has_link { return none }
+
   // A place's name may head a note and then open it, and also be the name of a parish.
   if span.is_any_of(subject) and not has_link { return none }
 

@@ -122,6 +122,7 @@ test "ordinary words after the note's own place aren't an address" {
     "Ballybeg in the next parish",
     "Ballybeg, on county maps",
     "Ballybeg co-op.",
+    "They burned Ballybeg down.",
     "ballybeg east, cork",
   )
   expect about_ballybeg(text).named == [Named {}]
