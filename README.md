@@ -28,12 +28,29 @@ Both files are read when the broker starts.
 ## How a place is chosen
 The candidates are the places that have the note's `place` among their names. Case, fadas, hyphens, a leading article, Irish initial mutations and the dots of Gaelic script make no difference. Each step below only chooses among those that the steps before it left level.
 
-1. **The parish and county that the note names,** in its `parish` and `county` fields, or else in its text: "Co. Kerry", "Contae Chiarraí", "parish of Ventry", "Ventry parish", "Ballybeg, Kerry" or "Ballybeg in Kerry".
-2. **A parish or county that's mentioned in passing.**
+1. **The parish and county that the note names,** in its `parish` and `county` fields, or else in its text, as described below.
+2. **A parish or county that's mentioned in passing,** as in "a Kerry man". It's ignored if it has no candidate.
 3. **The other names in the text,** which need their capitals. A neighbor scores 3, a name in the same parish 2, and a name that's found only in the same county 1.
 4. **The collector's last ten locations in the past week,** latest first, by the same three degrees of nearness. Those are their check-ins, and the places of their notes that were settled by anything but this step.
 
 If one place is left, the note is `certain`, and its `reason` is `only`, `named`, `other_names` or `recent`. If several are, it's `doubtful` with the reason `tie`. If no candidate is where the note says, it's `doubtful` with the reason `conflict`, and the area that it names gets it too. A resolved note is `certain` with the reason `researcher`.
+
+## Saying where a place is
+**Collectors: the `parish` and `county` fields are the sure way.** Each overrides whatever the text names of its kind. The broker doesn't understand sentences, and reads the text only by these rules.
+
+- **An address** is the parish or county, or one of each, written straight after the note's own place: "Ballybeg, Co. Kerry", "Ballybeg, Ventry, Kerry" or "Ballybeg in the parish of Ventry". It may be on the next line. Its county overrides every county that's named elsewhere in the text, and its parish every parish. That's so even if the area has no such place, or is marked but isn't on the list. With several addresses, the place may be in any of them.
+- **A marked area** is named wherever it stands: "Co. Kerry", "Contae Chiarraí", "parish of Ventry" or "Ventry parish". With no address, the place may be in any county that's named, and in any parish that's named.
+- **Capitals** aren't needed in an address, or for a listed area that's marked. But an unmarked area in lower case counts only if punctuation, a line break or the end of the text follows it, so "ballybeg, kerry" is an address and "Ballybeg, down by the river" isn't. Other names need their capitals.
+- **A heading,** which is a county followed by a colon or a line break, is mentioned in passing: "Kerry: a holy well". A one-word county that opens a sentence and runs on into it is ignored, as in "Down by the well".
+- **An area that isn't on the list** is a word with a capital after a marker, as in "Co. Galway" on the sample list. It's never the word "I". In an address it needs no capital, and may come before its marker.
+
+These rules have limits:
+- With no address, "born in Co. Cork" and "not in Co. Cork" name Cork.
+- A full stop, a semicolon or another word keeps an area from being an address, as in "Ballybeg. Co. Kerry", "Ballybeg is in Co. Kerry" or "Ballybeg, West Kerry". "Ballybeg, Co. Cork or Co. Kerry" has the address Cork.
+- With no comma or "in" before it, an unmarked area is an address only if punctuation, a line break or the end of the text follows it, even with its capital. "They burned Ballybeg down" has none.
+- An address overrides only its own kind, so "Ballybeg, Co. Kerry. Informant from the parish of Buttevant" is a conflict.
+- Ordinary words can be taken for an area. "Ballybeg, Cork people say" has the address Cork, and "In this parish Tom told me" and "Ballybeg, county roads are bad" are conflicts.
+- "Kerry - a holy well" and "kerry: a holy well" have no heading.
 
 ## The protocol
 Each line is one JSON object. A request has an `op`, and gets one reply, which has a `type`.
@@ -60,7 +77,7 @@ An `error` has a `code` and a `message`, and [src/refusals.stet](src/refusals.st
 A note's text may have 16,000 bytes, a name 200, a ref 100, an id 64 and a line 128 KB. A collector may publish 100,000 notes, and a note may have 1,000 revisions.
 
 ## What's proved
-- Given the areas that a note names, no amount of context settles it outside them. Finding those areas in the note, and scoring the context, are only tested.
+- Given the areas that a note names, no amount of context settles it outside them. With several addresses, it's settled only inside one of them. Finding those areas in the note, letting an address or a field override the others, and scoring the context are only tested.
 - If two places are level at the top, the note is doubtful and both are offered. A doubtful decision is never given the status `certain`.
 - Saving a decision puts it in the inbox of everyone who follows the parish or county of any of its places.
 - Resolving a note puts the new revision in the inbox of everyone who had the one that it replaces.
