@@ -107,10 +107,6 @@ pub fn decide(candidates: [Candidate], named: [Named]) -> Verdict {
     if is_where_named(rival.place, named) { rival.support <= best.support }
   }
 
-  prove every leader in leaders {
-    candidates.has(leader) and is_best(leader, candidates, named)
-  }
-
   reason: Reason = if leaders.size > 1 {
     :tie
   } else if candidates.size == 1 {
