@@ -115,6 +115,13 @@ pub fn State.publish(
 ) -> NoteId {
   claim if succeeds { @notes.row(result) == note }
 
+  // The verdict is saved as it is, and reaches the collector and everyone who follows its areas.
+  claim if succeeds {
+    @revisions.row((result, 1))?.verdict == verdict
+      and @inboxes.has(result, 1, note.collector)
+      and @has_told_followers(result, 1, verdict)
+  }
+
   if @notes.count_by(it => it.collector, note.collector) >= quota { fail Refusal.over_quota }
 
   id = NoteId(@notes.size() + 1)
@@ -141,6 +148,13 @@ pub fn State.resolve(edit self, researcher: Str, id: NoteId, seen: Int, place: P
     every person: Text {
       if (old @inboxes).has(id, seen, person) { @inboxes.has(id, seen + 1, person) }
     }
+  }
+
+  // It's settled at that place alone, and reaches everyone who follows the place's areas.
+  claim if succeeds {
+    @revisions.row((id, seen + 1)) is some(revision)
+      and revision.verdict.places == [place]
+      and @has_told_followers(id, seen + 1, revision.verdict)
   }
 
   if not @inboxes.has(id, seen, researcher) { fail Refusal.not_received }
@@ -172,6 +186,9 @@ fn State.add_revision(
     }
   }
 
+  // That includes the area that a conflict names.
+  claim @has_told_followers(id, number, verdict)
+
   people = also_to + @followers(verdict.areas())
   @revisions.insert((id, number), Revision { serial: @revisions.size() + 1, verdict, resolved_by })
   @inboxes.deliver_to_all(id, number, people)
@@ -181,6 +198,14 @@ fn State.add_revision(
 
 spec fn State.follows_place(self, researcher: Text, place: Place) -> Bool {
   @follows.has((place.parish.id, researcher)) or @follows.has((place.county.id, researcher))
+}
+
+spec fn State.has_told_followers(self, id: NoteId, number: Int, verdict: Verdict) -> Bool {
+  every area: Id, researcher: Text {
+    if verdict.is_for(area) and @follows.has((area, researcher)) {
+      @inboxes.has(id, number, researcher)
+    }
+  }
 }
 
 // Someone who follows several of the areas is listed several times.

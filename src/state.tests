@@ -88,12 +88,17 @@ table lies_in(spot: Spot, area: Area) -> Bool {
 
 type Step =
   | publish(Spot, rival: Spot)  // It's doubtful if they differ.
+  | publish_conflict(Spot, names: Area)
   | resolve(Researcher, note: u8, Spot)
   | follow_step(Researcher, Area)  // Other steps may come between those of one follow.
   | unfollow(Researcher, Area)
 
-// Each note's revisions, and each revision's places.
-type History = List<List<List<Spot>>>
+// Each note's revisions, and the areas that each revision is for.
+type History = List<List<List<Area>>>
+
+fn areas_of(spots: [Spot]) -> List<Area> {
+  Area.all.filter(area => spots.any(spot => lies_in(spot, area)))
+}
 
 fn inbox_of(state: State, who: Researcher) -> List<(NoteId, Int)> {
   List.filled_by(
@@ -121,7 +126,12 @@ test "a researcher has the latest word on each note that's in their areas, or th
         spots: List<Spot> = if spot == rival { [spot] } else { [spot, rival] }
         reason: verdicts.Reason = if spot == rival { :only } else { :tie }
         _ = state.publish(note, Verdict { reason, places: spots.map(it => place_of[Int(it)]) })
-        history.push([spots])
+        history.push([areas_of(spots)])
+      }
+      :publish_conflict(spot, named) => {
+        places: List<Place> = [place_of[Int(spot)]]
+        _ = state.publish(note, Verdict { reason: :conflict, places, other_areas: [named.name] })
+        history.push([areas_of([spot]) + [named]])
       }
       :resolve(who, pick, spot) => {
         if history.is_empty() { continue }
@@ -129,7 +139,7 @@ test "a researcher has the latest word on each note that's in their areas, or th
         (id, seen) = (NoteId(at + 1), history[at].size)
         if inbox_of(state, who).any(message => message.0 == id) {
           state.resolve(who.name, id, seen, place_of[Int(spot)])
-          history[at].push([spot])
+          history[at].push(areas_of([spot]))
         } else {
           expect state.resolve(who.name, id, seen, place_of[Int(spot)]) fails Refusal.not_received
         }
@@ -152,8 +162,7 @@ test "a researcher has the latest word on each note that's in their areas, or th
       expect has[..had.size] == had and Set.of(has).size == has.size
       for at, revisions in history {
         latest = (NoteId(at + 1), revisions.size)
-        areas =
-          Area.all.filter(area => revisions[revisions.size - 1].any(spot => lies_in(spot, area)))
+        areas = revisions[revisions.size - 1]
         is_due =
           had.any(message => message.0 == latest.0) or areas.any(area => following.has((who, area)))
         is_catching_up = areas.any(area => step == :follow_step(who, area))

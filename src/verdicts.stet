@@ -18,10 +18,17 @@ pub data Verdict {
   other_areas: List<Id> = [],  // In a conflict, the areas that the note names get it too.
 } where places.size >= 1 and (places.size == 1 or not reason.is_certain)
 
+// A note is for the parish and the county of every candidate, and for its other areas.
+pub spec fn Verdict.is_for(self, area: Id) -> Bool {
+  @other_areas.has(area)
+    or any place in @places { area == place.parish.id or area == place.county.id }
+}
+
 // Returns the areas whose researchers get a note with this verdict.
 pub fn Verdict.areas(self) -> List<Id> {
   // A note reaches the parish and the county of every candidate.
   claim every place in @places { result.has(place.parish.id) and result.has(place.county.id) }
+  claim every area: Id { result.has(area) == @is_for(area) }
 
   @places.map(place => place.parish.id) + @places.map(place => place.county.id) + @other_areas
 }
@@ -42,6 +49,11 @@ pub data Support {
 pub Support is Ordered
 
 pub data Candidate { place: Place, support: Support }
+
+pub spec fn Named.has(self, area: Id) -> Bool {
+  (@parishes is some(parishes) and parishes.has(area))
+    or (@counties is some(counties) and counties.has(area))
+}
 
 spec fn is_inside(place: Place, named: Named) -> Bool {
   (if named.parishes is some(ids) {
@@ -81,6 +93,12 @@ pub fn decide(candidates: [Candidate], named: [Named]) -> Verdict {
         candidate.place == place and is_best(candidate, candidates, named)
       }
     }
+  }
+
+  // **Conflicts.** The note is also for every area that it names, and for no other.
+  claim every area: Id {
+    result.other_areas.has(area)
+      == (result.reason is :conflict and any areas in named { areas.has(area) })
   }
 
   // **Ties.** If two places are level at the top, the note is doubtful, and both are offered.
@@ -139,6 +157,10 @@ fn Named.allows(self, place: Place) -> Bool {
 // Context plays no part here. It offers the places that match either the parish or the county, or
 // failing that, all of them.
 fn conflict(candidates: [Candidate], named: [Named]) -> Verdict {
+  claim every area: Id {
+    result.other_areas.has(area) == any areas in named { areas.has(area) }
+  }
+
   var areas = Set<Id>()
   for each_named in named {
     areas.extend(each_named.parishes else [])
