@@ -1,10 +1,12 @@
 // Works out what speaks for each place that a note could mean.
+part placing
+
 import ./gazetteer { Gazetteer, Meanings }
 import ./mentions
 import ./notes { Written }
 import ./places { Id, Place }
 import ./refusals { Refusal }
-import ./verdicts { Candidate, Named, Support, Verdict }
+import ./verdicts { Candidate, is_where_named, Named, Support, Verdict }
 
 pub const max_recent_locations = 10
 
@@ -29,9 +31,29 @@ data Hint {
 }
 
 pub fn gather(list: Gazetteer, written: Written) -> Evidence {
+  // A note is refused only for a name that isn't on the list.
+  claim fails
+    == (list.places_called(written.place).is_empty()
+      or (written.parish is some(parish) and list.meanings(parish).parishes.is_empty())
+      or (written.county is some(county) and list.meanings(county).counties.is_empty()))
+
+  // Every place with the name is a candidate.
+  claim if succeeds { result.places() == list.places_called(written.place) }
+
+  // A field holds for each of the note's addresses.
+  claim if succeeds { result.named.size >= 1 }
+  claim if succeeds and written.parish is some(name) {
+    every areas in result.named { areas.parishes == list.meanings(name).parishes }
+  }
+
+  claim if succeeds and written.county is some(name) {
+    every areas in result.named { areas.counties == list.meanings(name).counties }
+  }
+
   namesakes = list.places_called(written.place)
   if namesakes.is_empty() { fail Refusal.unknown_place }
 
+  fields = named_in_fields(list, written)
   found = mentions.find(list, namesakes.map(place => place.id), written.text)
   hints = found.others.map((_, meanings) => hint_from(list, meanings))
   Evidence {
@@ -39,13 +61,30 @@ pub fn gather(list: Gazetteer, written: Written) -> Evidence {
       place,
       support: support_for(list, place, hints),
     }),
-    named: found.named.map(in_text => named_areas(list, written, in_text)),
+    named: found.named.map(in_text => named_areas(fields, in_text)),
   }
 }
+
+spec fn Evidence.places(self) -> [Place] { @candidates.map(candidate => candidate.place) }
 
 // `recent` is where the collector has been, latest first.
 pub fn Evidence.verdict(self, list: Gazetteer, recent: [Id]) -> Verdict {
   require recent.size <= max_recent_locations
+
+  // Wherever the collector has been, the note is offered only where it says, unless that has no
+  // such place. Then it's a conflict, which is for the areas that it names too.
+  claim every place in result.places { @places().has(place) }
+  claim if result.reason is not :conflict {
+    every place in result.places { is_where_named(place, @named) }
+  }
+
+  claim (result.reason is :conflict)
+    == every place in @places() { not is_where_named(place, @named) }
+  claim if result.reason is :conflict {
+    every area: Id {
+      if any areas in @named { areas.has(area) } { result.is_for(area) }
+    }
+  }
 
   // A location may have left the list since it was saved.
   positions = recent.filter_map(id => position_of(list, id))
@@ -60,9 +99,8 @@ pub fn Evidence.verdict(self, list: Gazetteer, recent: [Id]) -> Verdict {
   verdicts.decide(candidates, @named)
 }
 
-// A field overrides the text, which may name an area for some other reason.
-fn named_areas(list: Gazetteer, written: Written, in_text: Named) -> Named {
-  var named = copy in_text
+fn named_in_fields(list: Gazetteer, written: Written) -> Named {
+  var named = Named {}
   if written.parish is some(name) {
     parishes = list.meanings(name).parishes
     if parishes.is_empty() { fail Refusal.unknown_parish }
@@ -76,6 +114,14 @@ fn named_areas(list: Gazetteer, written: Written, in_text: Named) -> Named {
   }
 
   named
+}
+
+// A field overrides the text, which may name an area for some other reason.
+fn named_areas(fields: Named, in_text: Named) -> Named {
+  Named {
+    parishes: fields.parishes else in_text.parishes,
+    counties: fields.counties else in_text.counties,
+  }
 }
 
 // ## Other names

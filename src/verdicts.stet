@@ -55,7 +55,7 @@ pub spec fn Named.has(self, area: Id) -> Bool {
     or (@counties is some(counties) and counties.has(area))
 }
 
-spec fn is_inside(place: Place, named: Named) -> Bool {
+pub spec fn is_inside(place: Place, named: Named) -> Bool {
   (if named.parishes is some(ids) {
     any id in ids { id == place.parish.id }
   } else {
@@ -68,7 +68,7 @@ spec fn is_inside(place: Place, named: Named) -> Bool {
     })
 }
 
-spec fn is_where_named(place: Place, named: [Named]) -> Bool {
+pub spec fn is_where_named(place: Place, named: [Named]) -> Bool {
   opaque
   any areas in named { is_inside(place, areas) }
 }
