@@ -2,7 +2,7 @@
 part placing
 
 import ./gazetteer { Gazetteer, Meanings }
-import ./mentions
+import ./mentions { Mentions }
 import ./notes { Written }
 import ./places { Id, Place }
 import ./refusals { Refusal }
@@ -50,19 +50,45 @@ pub fn gather(list: Gazetteer, written: Written) -> Evidence {
     every areas in result.named { areas.counties == list.meanings(name).counties }
   }
 
+  // Otherwise an address holds, or failing that, what the rest of the text names.
+  claim if succeeds
+      and named_in_fields(list, written) returns fields
+      and mentions_in(list, list.places_called(written.place), written.text) returns found {
+    result.named.size == max(found.addresses.size, 1) and every at, areas in result.named {
+      areas == named_for(found.addresses.get(at) else Named {}, fields, found)
+    }
+  }
+
   namesakes = list.places_called(written.place)
   if namesakes.is_empty() { fail Refusal.unknown_place }
 
   fields = named_in_fields(list, written)
-  found = mentions.find(list, namesakes.map(place => place.id), written.text)
+  found = mentions_in(list, namesakes, written.text)
   hints = found.others.map((_, meanings) => hint_from(list, meanings))
   Evidence {
     candidates: namesakes.map(place => Candidate {
       place,
       support: support_for(list, place, hints),
     }),
-    named: found.named.map(in_text => named_areas(fields, in_text)),
+    named: found.named().map(in_text => named_areas(fields, in_text)),
   }
+}
+
+// The areas that hold for one of a note's addresses. Of each kind, a field comes first, then the
+// addresses, and then the rest of the text.
+spec fn named_for(address: Named, fields: Named, found: Mentions) -> Named {
+  no_parish = every other in found.addresses { other.parishes is none }
+  no_county = every other in found.addresses { other.counties is none }
+  Named {
+    parishes: fields.parishes
+      else if no_parish { found.elsewhere.parishes } else { address.parishes },
+    counties: fields.counties
+      else if no_county { found.elsewhere.counties } else { address.counties },
+  }
+}
+
+fn mentions_in(list: Gazetteer, namesakes: [Place], text: Str) -> Mentions {
+  mentions.find(list, namesakes.map(place => place.id), text)
 }
 
 spec fn Evidence.places(self) -> [Place] { @candidates.map(candidate => candidate.place) }

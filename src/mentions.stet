@@ -6,9 +6,10 @@ import ./spelling { Word }
 import ./verdicts { Named }
 
 pub data Mentions {
-  named: List<Named> = [Named {}],      // one for each address, or just one if there's none
-  others: Map<Text, Meanings> = Map(),  // by key, so a name counts once however often it's used
-} where named.size >= 1
+  addresses: List<Named>,
+  elsewhere: Named,             // the marked areas that aren't in any address
+  others: Map<Text, Meanings>,  // by key, so a name counts once however often it's used
+}
 
 type AreaKind = parish | county
 
@@ -28,6 +29,11 @@ data Address { end: Int, named: Named }
 
 // `subject` is the places that the note's own place name could mean.
 pub fn find(list: Gazetteer, subject: [Id], text: Str) -> Mentions {
+  // An address that has been read is never dropped.
+  claim every address_after(_, _, _, _) returned address {
+    if address is some(found) { result.addresses.has(found.named) }
+  }
+
   words = spelling.words(text)
   var addresses = List<Named>(), elsewhere = Named {}, others = Map<Text, Meanings>(), at = 0
   while at < words.size {
@@ -54,18 +60,20 @@ pub fn find(list: Gazetteer, subject: [Id], text: Str) -> Mentions {
     }
   }
 
-  Mentions { named: combine(addresses, elsewhere), others }
+  Mentions { addresses, elsewhere, others }
 }
 
-// The parishes that are named elsewhere count only if no address has one, and so do the counties.
-fn combine(addresses: [Named], elsewhere: Named) -> List<Named> {
-  if addresses.is_empty() { return [elsewhere] }
+// Returns the areas that the text names for its place, once for each address, or just once if
+// there's none. The parishes that are named elsewhere count only if no address has one, and so do
+// the counties.
+pub fn Mentions.named(self) -> List<Named> {
+  if @addresses.is_empty() { return [@elsewhere] }
 
-  has_parish = addresses.any(address => address.parishes is not none)
-  has_county = addresses.any(address => address.counties is not none)
-  addresses.map(address => Named {
-    parishes: if has_parish { address.parishes } else { elsewhere.parishes },
-    counties: if has_county { address.counties } else { elsewhere.counties },
+  has_parish = @addresses.any(address => address.parishes is not none)
+  has_county = @addresses.any(address => address.counties is not none)
+  @addresses.map(address => Named {
+    parishes: if has_parish { address.parishes } else { @elsewhere.parishes },
+    counties: if has_county { address.counties } else { @elsewhere.counties },
   })
 }
 

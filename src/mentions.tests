@@ -21,7 +21,8 @@ test "a county is named by a marker or in an address" {
     "Ballybeg in Kerry has a well.",
     "Tobar sa Bhaile Beag i gCiarraí",
   )
-  expect about_ballybeg(text) == Mentions { named: [Named { counties: ["kerry"] }] }
+  expect about_ballybeg(text).named() == [Named { counties: ["kerry"] }]
+  expect other_keys(text).is_empty()
 }
 
 test "a parish and a county can both be named" {
@@ -33,7 +34,7 @@ test "a parish and a county can both be named" {
     "Ballybeg, Ventry, Kerry",
     "Ballybeg in the parish of Ventry, Kerry",
   )
-  expect about_ballybeg(text).named == [Named { parishes: ["ventry"], counties: ["kerry"] }]
+  expect about_ballybeg(text).named() == [Named { parishes: ["ventry"], counties: ["kerry"] }]
 }
 
 test "an address has one parish and one county, in either order" {
@@ -42,7 +43,7 @@ test "an address has one parish and one county, in either order" {
     "Ballybeg, Co. Kerry, parish of Ventry, parish of Buttevant",
     "Ballybeg\nVentry\nKerry\nInformant from the parish of Buttevant, Co. Cork",
   )
-  expect about_ballybeg(text).named == [Named { parishes: ["ventry"], counties: ["kerry"] }]
+  expect about_ballybeg(text).named() == [Named { parishes: ["ventry"], counties: ["kerry"] }]
 }
 
 test "an area that's near the note's own place isn't always its address" {
@@ -52,12 +53,12 @@ test "an area that's near the note's own place isn't always its address" {
     "He left Ballybeg. Cork, he said, was dearer.",
     "Ballybeg East, Co. Cork, has one too.",
   )
-  expect about_ballybeg("Ballybeg, Co. Kerry. {remark}").named == [Named { counties: ["kerry"] }]
+  expect about_ballybeg("Ballybeg, Co. Kerry. {remark}").named() == [Named { counties: ["kerry"] }]
 }
 
 test "an address goes on past a parish that isn't on the list" {
   parish = each("parish of Kilcrohane", "Kilcrohane parish")
-  expect about_ballybeg("Ballybeg, {parish}, Kerry. Born in Ventry parish, Co. Cork.").named
+  expect about_ballybeg("Ballybeg, {parish}, Kerry. Born in Ventry parish, Co. Cork.").named()
     == [Named { parishes: [], counties: ["kerry"] }]
 }
 
@@ -65,19 +66,20 @@ test "a name that a county and a parish share is the parish if a county follows"
   listing = sample.file.replace(`["Ventry", `, `["Ventry", "Down", `)
   list = Gazetteer(json.decode_strict<Listing>(listing))
   subject = list.meanings("Ballybeg").places
-  expect find(list, subject, "Ballybeg, Down, Co. Kerry").named
+  expect find(list, subject, "Ballybeg, Down, Co. Kerry").named()
     == [Named { parishes: ["ventry"], counties: ["kerry"] }]
-  expect find(list, subject, "Ballybeg, Down").named == [Named { counties: ["down"] }]
+  expect find(list, subject, "Ballybeg, Down").named() == [Named { counties: ["down"] }]
 }
 
 test "a place whose name begins with a marker isn't an address" {
   list = Gazetteer(json.decode_strict<Listing>(sample.file.replace("Fahan", "County Bridge")))
-  expect find(list, list.meanings("Ballybeg").places, "Ballybeg, County Bridge").named == [Named {}]
+  expect find(list, list.meanings("Ballybeg").places, "Ballybeg, County Bridge").named()
+    == [Named {}]
 }
 
 test "a place that's repeated under its heading isn't taken for its parish" {
   list = sample.places()
-  expect find(list, ["buttevant-townland"], "Buttevant\nButtevant, Co. Cork").named
+  expect find(list, ["buttevant-townland"], "Buttevant\nButtevant, Co. Cork").named()
     == [Named { counties: ["cork"] }]
 }
 
@@ -89,7 +91,7 @@ test "a name in lower case is marked by the word after it" {
     "ballybeg, kerry county down by the river",
     "ballybeg, kerry county - Cork people say",
   )
-  expect about_ballybeg(text).named == [Named { counties: ["kerry"] }]
+  expect about_ballybeg(text).named() == [Named { counties: ["kerry"] }]
 }
 
 test "the word down isn't marked by a marker that belongs to something else" {
@@ -101,14 +103,14 @@ test "the word down isn't marked by a marker that belongs to something else" {
     "Co. Kerry. It's by the closed down co-op.",
     "The wall fell down\nCounty: Kerry",
   )
-  expect about_ballybeg(text).named == [Named { counties: ["kerry"] }]
+  expect about_ballybeg(text).named() == [Named { counties: ["kerry"] }]
 }
 
 test "an address that isn't on the list needs no capital" {
   county = each("co galway", "galway county", "co. galway has a well", "county galway by the sea")
-  expect about_ballybeg("ballybeg, {county}").named == [Named { counties: [] }]
+  expect about_ballybeg("ballybeg, {county}").named() == [Named { counties: [] }]
   parish = each("the parish of kilcrohane", "kilcrohane parish")
-  expect about_ballybeg("ballybeg in {parish}").named == [Named { parishes: [] }]
+  expect about_ballybeg("ballybeg in {parish}").named() == [Named { parishes: [] }]
 }
 
 test "ordinary words after the note's own place aren't an address" {
@@ -125,16 +127,16 @@ test "ordinary words after the note's own place aren't an address" {
     "They burned Ballybeg down.",
     "ballybeg east, cork",
   )
-  expect about_ballybeg(text).named == [Named {}]
+  expect about_ballybeg(text).named() == [Named {}]
 }
 
 test "the end of a longer name in lower case isn't the note's own place" {
   list = Gazetteer(json.decode_strict<Listing>(sample.file.replace("Fahan", "Little Ballybeg")))
-  expect find(list, list.meanings("Ballybeg").places, "little ballybeg, cork").named == [Named {}]
+  expect find(list, list.meanings("Ballybeg").places, "little ballybeg, cork").named() == [Named {}]
 }
 
 test "a marker may be followed by an article" {
-  expect about_ballybeg("Contae an Dúin").named == [Named { counties: ["down"] }]
+  expect about_ballybeg("Contae an Dúin").named() == [Named { counties: ["down"] }]
 }
 
 test "an area that's mentioned in passing isn't named" {
@@ -144,15 +146,15 @@ test "an area that's mentioned in passing isn't named" {
     "He left the county. Cork, he said, was dearer.",
     "The parish priest went to Cork.",
   )
-  expect about_ballybeg(text).named == [Named {}]
+  expect about_ballybeg(text).named() == [Named {}]
   expect other_keys(text) == ["cork"]
 }
 
 test "an area that isn't on the list still counts as named, but an institution doesn't" {
-  expect about_ballybeg("Ballybeg, Co. Galway").named == [Named { counties: [] }]
-  expect about_ballybeg("In the parish of the Rower").named == [Named { parishes: [] }]
-  expect about_ballybeg("Co. Galway or Co. Kerry").named == [Named { counties: ["kerry"] }]
-  expect about_ballybeg("The Parish Priest told the County Council.").named == [Named {}]
+  expect about_ballybeg("Ballybeg, Co. Galway").named() == [Named { counties: [] }]
+  expect about_ballybeg("In the parish of the Rower").named() == [Named { parishes: [] }]
+  expect about_ballybeg("Co. Galway or Co. Kerry").named() == [Named { counties: ["kerry"] }]
+  expect about_ballybeg("The Parish Priest told the County Council.").named() == [Named {}]
 }
 
 test "ordinary words aren't names" {
@@ -170,6 +172,6 @@ test "the note's own place isn't another name, in any of its forms" {
 
 test "any text can be read" (parts: List<u8>, noise: Text) {
   pieces = ["Ballybeg", "Co.", "parish", "of", "in", "an", "Kerry", "Ventry", ",", ".", noise[..]]
-  named = about_ballybeg(parts.map(part => pieces[Int(part) % pieces.size]).join(" ")).named
+  named = about_ballybeg(parts.map(part => pieces[Int(part) % pieces.size]).join(" ")).named()
   expect named.all(areas => (areas.counties else []).count(id => id == "kerry") <= 1)
 }

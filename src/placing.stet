@@ -56,3 +56,68 @@ pub proof fn fields_override_the_text(
     prove clues.places().has(place)
   }
 }
+
+// **Addresses.** With no fields, a note is never settled or offered outside all of its addresses,
+// whatever else the text names, unless it's a conflict. That goes to the areas of every address.
+pub proof fn addresses_hold(list: Gazetteer, written: Written, recent: [Id]) {
+  require recent.size <= max_recent_locations
+  require written.parish is none and written.county is none
+
+  claim if gather(list, written) returns clues
+      and mentions_in(list, list.places_called(written.place), written.text) returns found
+      and not found.addresses.is_empty() {
+    verdict = clues.verdict(list, recent)
+    if verdict.reason is :conflict {
+      every address in found.addresses {
+        every area: Id {
+          if address.has(area) { verdict.is_for(area) }
+        }
+      }
+    } else {
+      every place in verdict.places { is_where_named(place, found.addresses) }
+    }
+  }
+}
+
+// Nothing that's named elsewhere can make a conflict of a note whose place is at one of its
+// addresses, except an area of a kind that the address lacks (see NOTES.md).
+pub proof fn address_overrides_its_kind(
+  list: Gazetteer,
+  written: Written,
+  recent: [Id],
+  place: Place,
+  at: Size,
+) {
+  require recent.size <= max_recent_locations
+  require written.parish is none and written.county is none
+  require list.places_called(written.place).has(place)
+
+  claim if gather(list, written) returns clues
+      and mentions_in(list, list.places_called(written.place), written.text) returns found
+      and found.addresses.get(at) is some(address)
+      and verdicts.is_inside(place, address)
+      and (address.parishes is not none or found.elsewhere.parishes is none)
+      and (address.counties is not none or found.elsewhere.counties is none) {
+    clues.verdict(list, recent).reason is not :conflict
+  }
+}
+
+// **Marked areas.** With no fields and no address, the areas that the text names hold in the same
+// way.
+pub proof fn marked_areas_hold(list: Gazetteer, written: Written, recent: [Id]) {
+  require recent.size <= max_recent_locations
+  require written.parish is none and written.county is none
+
+  claim if gather(list, written) returns clues
+      and mentions_in(list, list.places_called(written.place), written.text) returns found
+      and found.addresses.is_empty() {
+    verdict = clues.verdict(list, recent)
+    if verdict.reason is :conflict {
+      every area: Id {
+        if found.elsewhere.has(area) { verdict.is_for(area) }
+      }
+    } else {
+      every place in verdict.places { verdicts.is_inside(place, found.elsewhere) }
+    }
+  }
+}
