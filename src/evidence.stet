@@ -59,6 +59,13 @@ pub fn gather(list: Gazetteer, written: Written) -> Evidence {
     }
   }
 
+  // Only the other names in the text speak for a place.
+  claim if succeeds
+      and mentions_in(list, list.places_called(written.place), written.text) returns found
+      and found.others.is_empty() {
+    every candidate in result.candidates { candidate.support == Support {} }
+  }
+
   namesakes = list.places_called(written.place)
   if namesakes.is_empty() { fail Refusal.unknown_place }
 
@@ -112,17 +119,42 @@ pub fn Evidence.verdict(self, list: Gazetteer, recent: [Id]) -> Verdict {
     }
   }
 
+  // Every place that's level at the top is offered, so a tie is never certain.
+  claim if @scores(list, recent) returns scores {
+    every candidate in scores {
+      if verdicts.is_best(candidate, scores, @named) {
+        result.places.has(candidate.place)
+          and (not result.reason.is_certain or result.places == [candidate.place])
+      }
+    }
+  }
+
+  verdicts.decide(@scores(list, recent), @named)
+}
+
+fn Evidence.scores(self, list: Gazetteer, recent: [Id]) -> List<Candidate> {
+  require recent.size <= max_recent_locations
+
+  // No candidate is left out, and recent locations add only to the part of the score that counts
+  // least.
+  claim result.size == @candidates.size and every at, candidate in @candidates {
+    result[at].place == candidate.place
+      and result[at].support == Support { ..candidate.support, recent: result[at].support.recent }
+  }
+
+  claim if recent.is_empty() {
+    every candidate in result { candidate.support.recent == 0 }
+  }
+
   // A location may have left the list since it was saved.
   positions = recent.filter_map(id => position_of(list, id))
-  candidates = @candidates.map(candidate => Candidate {
+  @candidates.map(candidate => Candidate {
     place: candidate.place,
     support: Support {
       ..candidate.support,
       recent: recent_points(list, candidate.place, positions),
     },
   })
-
-  verdicts.decide(candidates, @named)
 }
 
 fn named_in_fields(list: Gazetteer, written: Written) -> Named {
@@ -166,6 +198,8 @@ fn hint_from(list: Gazetteer, meanings: Meanings) -> Hint {
 // What a name refers to is counted by its id, so giving both its Irish and its English form adds
 // nothing.
 fn support_for(list: Gazetteer, place: Place, hints: [Hint]) -> Support {
+  claim if hints.is_empty() { result == Support {} }
+
   var nearby = Map<Id, Int>()
   for hint in hints {
     nearest =

@@ -121,3 +121,19 @@ pub proof fn marked_areas_hold(list: Gazetteer, written: Written, recent: [Id]) 
     }
   }
 }
+
+// **Ties.** With no other name in the text and no recent location, nothing may separate two
+// namesakes that are both where the note says. It's a tie, and both are offered.
+pub proof fn nothing_to_go_on_is_a_tie(list: Gazetteer, written: Written, a: Place, b: Place) {
+  require a != b
+  require list.places_called(written.place).has(a) and list.places_called(written.place).has(b)
+
+  claim if gather(list, written) returns clues
+      and mentions_in(list, list.places_called(written.place), written.text) returns found
+      and found.others.is_empty()
+      and is_where_named(a, clues.named)
+      and is_where_named(b, clues.named) {
+    verdict = clues.verdict(list, [])
+    verdict.reason is :tie and verdict.places.has(a) and verdict.places.has(b)
+  }
+}

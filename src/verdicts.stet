@@ -73,7 +73,7 @@ pub spec fn is_where_named(place: Place, named: [Named]) -> Bool {
   any areas in named { is_inside(place, areas) }
 }
 
-spec fn is_best(candidate: Candidate, candidates: [Candidate], named: [Named]) -> Bool {
+pub spec fn is_best(candidate: Candidate, candidates: [Candidate], named: [Named]) -> Bool {
   is_where_named(candidate.place, named) and every rival in candidates {
     if is_where_named(rival.place, named) { rival.support <= candidate.support }
   }
