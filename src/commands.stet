@@ -41,6 +41,22 @@ pub fn check_in(list: Gazetteer, collector: Person, request: CheckIn) -> Reply {
 }
 
 pub fn publish(list: Gazetteer, collector: Person, request: Publish) -> Reply {
+  // What's saved is what this collector sent, letter for letter.
+  claim before State.publish(_, note, _, _) {
+    note.collector == collector.name
+      and note.written.place == request.place
+      and note.written.text == request.text
+      and note.written.parish == request.parish
+      and note.written.county == request.county
+  }
+
+  // Its verdict is the one that placing.stet describes.
+  claim before State.publish(state, note, verdict, _) {
+    if evidence.gather(list, note.written) returns clues {
+      verdict == clues.verdict(list, state.trail(note.collector).recent_locations(note.published))
+    }
+  }
+
   Publish { place, text, parish, county, ref } = request
   written = Written { place, text, parish, county }
 

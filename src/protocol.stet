@@ -81,7 +81,11 @@ pub data Message {
 
 pub data Problem { code: Refusal, message: Text }
 
-pub fn parse(line: [u8]) -> Request { json.decode_strict<Request>(line) }
+pub fn parse(line: [u8]) -> Request {
+  claim if succeeds { json.means_strictly(json.unmarked(line), result) }
+
+  json.decode_strict<Request>(line)
+}
 
 pub fn decision(note: NoteId, revision: Int, verdict: Verdict) -> Decision {
   // A tie is never presented as certain, and a note that's presented as certain has one place.
