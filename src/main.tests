@@ -311,6 +311,29 @@ test "a note keeps its spelling through a reassignment and a restart" {
   })
 }
 
+test "a message has exactly these fields" {
+  with_everyone(() => {
+    _ = send("nora", `{"op":"publish","place":"fán","text":"A well.","parish":"Ventry","ref":"1"}`)
+    _ = resolve("kate", 1, 1, "muckross")
+    kerry = `"county":{"id":"kerry","name":"Kerry"}`
+    fahan = `[{"id":"fahan","name":"Fahan","parish":{"id":"ventry","name":"Ventry"},` + kerry + "}]"
+    muckross = `[{"id":"muckross","name":"Muckross","parish":{"id":"killarney","name":"Killarney"},`
+      + kerry
+      + "}]"
+    messages = listen("kate")
+    published = json.parse(messages[0]).at("published").json()
+    note = `"collector":"nora","published":`
+      + published
+      + `,"written":{"place":"fán","text":"A well.","parish":"Ventry"}}`
+    expect messages == [
+      `{"type":"note","seq":1,"event":"published","note":1,"revision":1,"status":"certain","reason":"only","places":`
+        + "{fahan},{note}",
+      `{"type":"note","seq":2,"event":"reassigned","note":1,"revision":2,"status":"certain","reason":"researcher","places":`
+        + "{muckross},\"was\":{fahan},\"resolved_by\":\"kate\",{note}",
+    ]
+  })
+}
+
 test "a note is resolved only by a researcher who has its latest revision" {
   with_everyone(() => {
     _ = publish("nora", "A well.")
