@@ -1,6 +1,5 @@
 // Sends a person's inbox down a connection that has asked to listen. A slow client only falls
 // behind in its own inbox, so it holds nobody up, and nothing piles up in memory for it.
-import format
 import server/listener
 import ./protocol { Event, Message, Reply }
 import ./state { database, State }
@@ -13,6 +12,10 @@ pub data Feed { person: Text, sent: Int }
 
 // Sends messages as they come, until the client sends a line.
 pub fn Feed.run_until_line(edit self, edit connection: listener.Connection) -> List<u8> {
+  claim before listener.Connection.send(_, bytes) {
+    last Feed.next_batch returned batch and bytes == batch.bytes
+  }
+
   loop {
     connection.send(@next_batch(database.state()))
     news = database.watch(state => state.inboxes.size(@person) > @sent) catch _ {
@@ -26,25 +29,84 @@ pub fn Feed.run_until_line(edit self, edit connection: listener.Connection) -> L
 }
 
 fn Feed.next_batch(edit self, state: State) -> Text {
+  // No message is skipped, repeated or changed, and each has its note exactly as it was saved.
+  claim @person == old @person and is_inbox_between(result, state, @person, old @sent, @sent)
+  claim if state.inboxes.get(@person, old @sent + 1) is not none { @sent > old @sent }
+
   var batch = ""
   while batch.size < batch_size {
+    invariant @sent >= old @sent and is_inbox_between(batch, state, @person, old @sent, @sent)
+
     next = message(state, @person, @sent + 1) else break
-    batch.add(Reply.note(next).line())
+    line = Reply.note(next).line()
+    prove is_line_at(line, state, @person, @sent + 1)
+    spec earlier = batch
+    batch.add(line)
     @sent += 1
+    prove batch.bytes[..earlier.size] == earlier.bytes and batch.bytes[earlier.size..] == line.bytes
   }
 
   batch
 }
 
+// Whether this is the message for that position in the person's inbox.
+spec fn is_message_at(message: Message, state: State, person: Str, seq: Int) -> Bool {
+  message.seq == seq
+    and state.inboxes.get(person, seq) == (message.note, message.revision)
+    and state.note(message.note) is some(note)
+    and message.written == note.written
+    and message.collector == note.collector
+    and state.revision(message.note, message.revision) is some(revision)
+    and message.places == revision.verdict.places
+    and message.reason == revision.verdict.reason
+    and (message.status is :doubtful) == (revision.verdict.reason is :tie | :conflict)
+    and message.resolved_by == revision.resolved_by
+}
+
+// Whether the bytes are the lines for the person's messages after `from` and up to `to`, in order.
+spec fn is_inbox_between(bytes: [u8], state: State, person: Str, from: Int, to: Int) -> Bool {
+  decreases to - from
+
+  if to <= from { return bytes.is_empty() }
+
+  any start in 0..bytes.size {
+    is_inbox_between(bytes[..start], state, person, from, to - 1)
+      and is_line_at(bytes[start..], state, person, to)
+  }
+}
+
+spec fn is_line_at(line: [u8], state: State, person: Str, seq: Int) -> Bool {
+  opaque
+  any message: Message {
+    is_message_at(message, state, person, seq) and Reply.note(message).is_written_as(line)
+  }
+}
+
 fn message(state: State, person: Str, seq: Int) -> Message? {
+  claim (result is none) == (state.inboxes.get(person, seq) is none)
+  claim if result is some(found) { is_message_at(found, state, person, seq) }
+
+  // A message says where the note was, and a certain note that moves is always called reassigned.
+  claim if result is some(found)
+      and state.revision(found.note, found.revision - 1) is some(before) {
+    found.was == before.verdict.places
+      and (found.event is :reassigned)
+        == (before.verdict.reason.is_certain and before.verdict.places[0].id != found.places[0].id)
+  }
+
   (id, number) = try state.inboxes.get(person, seq)
   note = state.note(id) else panic("a delivered note is never removed")
   revision = state.revision(id, number) else panic("a delivered revision is never removed")
   previous = state.revision(id, number - 1)?.verdict
+  decision = protocol.decision(id, number, revision.verdict)
   Message {
     seq,
     event: event_of(previous, revision.verdict),
-    decision: format.Flat { value: protocol.decision(id, number, revision.verdict) },
+    note: decision.note,
+    revision: decision.revision,
+    status: decision.status,
+    reason: decision.reason,
+    places: decision.places,
     was: previous?.places,
     resolved_by: revision.resolved_by,
     collector: note.collector,

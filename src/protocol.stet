@@ -1,5 +1,4 @@
 // What goes over the wire. Each line is one JSON object, in both directions.
-import format
 import json { Json }
 import ./gazetteer { Parish }
 import ./notes { NoteId, NoteText, Ref, Written }
@@ -68,10 +67,16 @@ pub type Event =
   | resolved    // A researcher settled a doubtful note, or confirmed a certain one.
   | reassigned  // A researcher moved a certain note to another place.
 
+// This repeats a Decision's fields, since JSON's proofs don't cover a type that has a
+// `format.Flat`.
 pub data Message {
   seq: Int,
   event: Event,
-  decision: format.Flat<Decision>,
+  note: NoteId,
+  revision: Int,
+  status: Status,
+  reason: Reason,
+  places: List<Place>,
   was: List<Place>?,  // the places of the revision before
   resolved_by: Text?,
   collector: Text,
@@ -99,4 +104,13 @@ pub fn decision(note: NoteId, revision: Int, verdict: Verdict) -> Decision {
 
 pub fn refuse(code: Refusal) -> Reply { :error(Problem { code, message: code.message }) }
 
-pub fn Reply.line(self) -> Text { "{json.encode(self)}\n" }
+pub spec fn Reply.is_written_as(self, line: [u8]) -> Bool {
+  line.last() == '\n' and json.spells(line[..line.size - 1], self)
+}
+
+pub fn Reply.line(self) -> Text {
+  // Whatever a note holds, its message is one line, which any reader of JSON takes for just that.
+  claim @is_written_as(result)
+
+  "{json.encode(self)}\n"
+}
