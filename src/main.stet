@@ -8,10 +8,18 @@ import tasks
 import server/config
 import server/listener
 import server/saved_state
+import ./commands
 import ./gazetteer { Gazetteer, Listing }
 import ./people { Roster }
-import ./state { database }
+import ./state { database, State }
 import ./talk
+
+// The claims on these functions say who may publish or resolve a note, and what's saved. These rule
+// out any way around them.
+claim never uses State.resolve except [talk.handle_connection]
+claim never uses State.publish except [commands.publish]
+claim never uses commands.publish except [talk.handle_connection]
+claim never uses State.add_revision except [State.publish, State.resolve]
 
 data Options is cli.Cli {
   listen: net.Address,  // where clients connect

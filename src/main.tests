@@ -23,7 +23,12 @@ fn with_server(scenario: fn()) {
   scenarios.run(
     main,
     settings: ["--listen", "127.0.0.1:8090", "--places", "places.json", "--people", "people"],
-    files: [("places.json", sample.file), ("empty.json", empty_list), ("people", roster)],
+    files: [
+      ("places.json", sample.file),
+      ("empty.json", empty_list),
+      ("people", roster),
+      ("demoted", roster.replace("kate 2", "kate 1")),
+    ],
     scenario,
   )
 }
@@ -344,6 +349,16 @@ test "a note is resolved only by a researcher who has its latest revision" {
     expect resolve("kate", 1, 1, "ventry") == "unknown_place"
     expect resolve("kate", 1, 1, "ballybeg-ventry") == "1.2 certain researcher ventry"
     expect resolve("colm", 1, 1, "ballybeg-buttevant") == "out_of_date"
+  })
+}
+
+test "someone who's no longer a researcher still gets their areas' notes, but can't resolve them" {
+  with_everyone(() => {
+    start(["--listen", "127.0.0.1:8090", "--places", "places.json", "--people", "demoted"])
+    for connection in ["nora/2", "kate/2"] { sign_in(connection) }
+    doubtful = publish("nora/2", "A well.")
+    expect resolve("kate/2", 1, 1, "ballybeg-ventry") == "researchers_only"
+    expect summaries(listen("kate/2")) == [doubtful]
   })
 }
 

@@ -38,6 +38,12 @@ pub fn read_roster(file: Path) -> Roster {
 }
 
 pub fn Roster.sign_in(self, socket: net.Conn, token: Str) -> Person {
+  // It's the token's owner, with the role that the roster gives them.
+  claim if succeeds {
+    @roles.get(result.name) == result.role
+      and auth_throttle.verify_token_text(_, token, @tokens) returned :valid(result.name)
+  }
+
   match auth_throttle.verify_token_text(socket, token, @tokens) {
     :valid(name) => Person { name, role: @roles.get(name) else panic("every name has a role") }
     :invalid => fail Refusal.bad_token

@@ -68,7 +68,10 @@ pub State is saved_state.Stored {
     proved require kept_history
 
     by_researcher = after.revisions.all_changes(before.revisions, (key, _, revision) => {
-      key.1 == 1 or revision?.verdict.reason == :researcher
+      key.1 == 1
+        or (revision?.verdict.reason == :researcher
+          and revision?.resolved_by is some(name)
+          and before.inboxes.has(key.0, key.1 - 1, name))
     })
 
     kept_by_researcher =
@@ -143,6 +146,13 @@ pub fn State.publish(
 // `seen` is the revision that the researcher means to replace, so that of two who resolve a note at
 // once, the second can't overrule the first without knowing.
 pub fn State.resolve(edit self, researcher: Str, id: NoteId, seen: Int, place: Place) {
+  // It's accepted just when they've received the note's latest revision, and there's room for more.
+  claim succeeds
+    == (seen < 1_000
+      and (old @inboxes).has(id, seen, researcher)
+      and (old @revisions).has((id, seen))
+      and not (old @revisions).has((id, seen + 1)))
+
   // Everyone who had the revision that's replaced gets the new one.
   claim if succeeds {
     every person: Text {
@@ -154,6 +164,7 @@ pub fn State.resolve(edit self, researcher: Str, id: NoteId, seen: Int, place: P
   claim if succeeds {
     @revisions.row((id, seen + 1)) is some(revision)
       and revision.verdict.places == [place]
+      and revision.resolved_by == researcher
       and @has_told_followers(id, seen + 1, revision.verdict)
   }
 

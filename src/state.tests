@@ -45,10 +45,17 @@ test "a revision has to reach everyone who had the note" {
 test "the broker can't change its mind, or rewrite a decision" {
   guess = verdict_for("springfield", :recent)
   expect not is_allowed(state => state.add_revision(first, 3, guess, none, ["nora", "kate"]))
+  expect not is_allowed(state => state.add_revision(first, 3, guess, "kate", ["nora", "kate"]))
   expect not is_allowed(state => state.revisions.put((first, 1), Revision {
     serial: 1,
     verdict: guess,
   }))
+}
+
+test "a resolution has to be in the name of someone who had the note" {
+  moved = verdict_for("springfield", :researcher)
+  expect not is_allowed(state => state.add_revision(first, 3, moved, none, ["nora", "kate"]))
+  expect not is_allowed(state => state.add_revision(first, 3, moved, "colm", ["nora", "kate"]))
 }
 
 test "a replaced decision can't be delivered" {

@@ -9,6 +9,7 @@ import ./gazetteer { Gazetteer }
 import ./people { Person, Roster }
 import ./protocol { Problem, Reply, SignIn }
 import ./refusals { Refusal }
+import ./state { State }
 
 const max_sign_in_size = 1024
 
@@ -21,6 +22,28 @@ pub const options: listener.Options = listener.Options {
 }
 
 pub fn handle_connection(edit connection: listener.Connection, list: Gazetteer, roster: Roster) {
+  // A note is resolved only in the name of the person who signed in here, and only if they're a
+  // researcher. main.stet rules out other ways to replace a decision.
+  claim before State.resolve(_, name, _, _, _) {
+    any Roster.sign_in(_, _, _) returned person {
+      person.name == name and person.role is :researcher
+    }
+  }
+
+  claim before State.follow(_, name, _, _, _) {
+    any Roster.sign_in(_, _, _) returned person {
+      person.name == name and person.role is :researcher
+    }
+  }
+
+  // What's published is the latest request, as the person who signed in here.
+  claim before commands.publish(_, collector, request) {
+    last Roster.sign_in returned person
+      and person == collector
+      and last protocol.parse returned :publish(sent)
+      and sent == request
+  }
+
   connection.mark_idle()  // A shutdown doesn't wait for a connection that is between requests.
   first_line = connection.read_line(max_sign_in_size)
 
