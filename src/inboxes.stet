@@ -34,6 +34,11 @@ pub fn Inboxes.deliver(edit self, note: NoteId, revision: Int, person: Str) {
 
 pub fn Inboxes.deliver_to_all(edit self, note: NoteId, revision: Int, people: [Text]) {
   claim every person in people { @has(note, revision, person) }
+  claim every id: NoteId, number: Int, person: Text {
+    @has(id, number, person)
+      == ((old self).has(id, number, person)
+        or (id == note and number == revision and people.has(person)))
+  }
 
   for person in people { @deliver(note, revision, person) }
 }
@@ -66,7 +71,13 @@ pub fn Inboxes.keeps_messages_of(self, before: Inboxes) -> Bool {
 
 // Returns whether everyone who has had any revision of the note has this one.
 pub fn Inboxes.has_told_everyone(self, note: NoteId, revision: Int) -> Bool {
-  @deliveries.all().under(note).keys().all(key => @deliveries.has((note, revision, key.2)))
+  claim result == every number: Int, person: Text {
+    if @has(note, number, person) { @has(note, revision, person) }
+  }
+
+  keys = @deliveries.all().under(note).keys()
+  prove every key in keys { @has(note, key.1, key.2) }
+  keys.all(key => @deliveries.has((note, revision, key.2)))
 }
 
 pub fn Inboxes.all_new_deliveries(self, before: Inboxes, rule: fn(NoteId, Int) -> Bool) -> Bool {

@@ -88,8 +88,41 @@ pub State is saved_state.Stored {
     none_is_stale =
       after.inboxes.all_new_deliveries(before.inboxes, (id, number) => after.is_latest(id, number))
     tx.guard_rule("nobody is sent a decision that has been replaced", none_is_stale)
+
+    // Those two depend on what earlier changes saved. The tests that break them skip the proof.
+    if not tx.skips_proof {
+      proved require if before.is_valid() { after.is_valid() }
+      proved require if before.is_valid() { all_are_told }
+      proved require if before.is_valid() { none_is_stale }
+    }
   }
 }
+
+spec fn State.is_valid(self) -> Bool { @has_whole_histories() and @has_told_of_every_revision() }
+
+// Each revision belongs to a note, and a note's revisions are numbered from 1 with no gap.
+spec fn State.has_whole_histories(self) -> Bool {
+  every id: NoteId, number: Int {
+    if @revisions.has((id, number)) {
+      @notes.has(id)
+        and number >= 1
+        and every earlier in 1..number { @revisions.has((id, earlier)) }
+    }
+  }
+}
+
+// Anyone who has been sent a revision of a note has been sent each later one.
+spec fn State.has_told_of_every_revision(self) -> Bool {
+  every id: NoteId, number: Int, person: Text {
+    if @inboxes.has(id, number, person) {
+      @revisions.has((id, number)) and every later: Int {
+        if later > number and @revisions.has((id, later)) { @inboxes.has(id, later, person) }
+      }
+    }
+  }
+}
+
+pub proof fn new_state_is_valid() { claim State {}.is_valid() }
 
 // ## Notes
 
