@@ -23,8 +23,42 @@ pub Inboxes is store.Tables
 
 pub fn Inboxes.new() -> Inboxes { Inboxes {} }
 
+// Each person's messages are numbered from 1 up to their inbox's size, with no gap and no repeat.
+pub spec fn Inboxes.is_numbered(self) -> Bool {
+  (every person: Text { @size(person) >= 0 })
+    and (every key: DeliveryKey {
+      if @deliveries.row(key) is some(delivery) { 1 <= delivery.seq <= @size(key.2) }
+    })
+    and (every a: DeliveryKey, b: DeliveryKey {
+      if a.2 == b.2 and @deliveries.has(a) and @deliveries.row(a) == @deliveries.row(b) { a == b }
+    })
+    and every person: Text, seq: Int {
+      if 1 <= seq <= @size(person) { @is_filled(person, seq) }
+    }
+}
+
+spec fn Inboxes.is_filled(self, person: Text, seq: Int) -> Bool {
+  any key: DeliveryKey { key.2 == person and @deliveries.row(key)?.seq == seq }
+}
+
+// So a listener who reads on from 1 is never stopped by a gap, and comes to all that's been
+// delivered.
+pub proof fn every_message_can_be_read(inboxes: Inboxes, person: Text) {
+  require inboxes.is_numbered()
+
+  claim every seq in 1..=inboxes.size(person) { inboxes.get(person, seq) is not none }
+  claim every note: NoteId, revision: Int {
+    if inboxes.deliveries.row((note, revision, person)) is some(delivery) {
+      1 <= delivery.seq <= inboxes.size(person)
+        and inboxes.get(person, delivery.seq) == (note, revision)
+    }
+  }
+}
+
 // Does nothing if the person already has that revision.
 pub fn Inboxes.deliver(edit self, note: NoteId, revision: Int, person: Str) {
+  claim if (old self).is_numbered() { @is_numbered() }
+
   if @deliveries.has((note, revision, person)) { return }
 
   seq = @size(person) + 1
@@ -40,6 +74,8 @@ pub fn Inboxes.deliver_to_all(edit self, note: NoteId, revision: Int, people: [T
         or (id == note and number == revision and people.has(person)))
   }
 
+  claim if (old self).is_numbered() { @is_numbered() }
+
   for person in people { @deliver(note, revision, person) }
 }
 
@@ -47,6 +83,14 @@ pub fn Inboxes.size(self, person: Str) -> Int { @sizes.get(person) else 0 }
 
 // Returns the note and the revision at that position in the person's inbox.
 pub fn Inboxes.get(self, person: Str, seq: Int) -> (NoteId, Int)? {
+  claim if result is some((note, revision)) {
+    @deliveries.row((note, revision, person))?.seq == seq
+  }
+
+  claim every key: DeliveryKey {
+    if key.2 == person and @deliveries.row(key)?.seq == seq { result is not none }
+  }
+
   ((note, revision, _), _) = try @deliveries.find(it => it.inbox, (person, seq))
   (note, revision)
 }

@@ -98,7 +98,9 @@ pub State is saved_state.Stored {
   }
 }
 
-spec fn State.is_valid(self) -> Bool { @has_whole_histories() and @has_told_of_every_revision() }
+spec fn State.is_valid(self) -> Bool {
+  @has_whole_histories() and @has_told_of_every_revision() and @inboxes.is_numbered()
+}
 
 // Each revision belongs to a note, and a note's revisions are numbered from 1 with no gap.
 spec fn State.has_whole_histories(self) -> Bool {
