@@ -1,6 +1,7 @@
 // Carries out the requests. Each returns its reply once any change is safely on disk.
 import cores
 import server/rules
+import server/saved_state
 import ./evidence
 import ./feed { Feed }
 import ./gazetteer { Gazetteer }
@@ -57,6 +58,9 @@ pub fn publish(list: Gazetteer, collector: Person, request: Publish) -> Reply {
     }
   }
 
+  // It's confirmed only once its change has been saved, or if it was saved before.
+  claim if succeeds { was_saved(result) or State.find_repeat returned some(_) }
+
   Publish { place, text, parish, county, ref } = request
   written = Written { place, text, parish, county }
 
@@ -75,7 +79,19 @@ pub fn publish(list: Gazetteer, collector: Person, request: Publish) -> Reply {
   })
 }
 
+// Whether the reply came from a change that's on disk.
+spec fn was_saved(reply: Reply) -> Bool {
+  any saved_state.Database<State>.change<Reply>(_, _, _) returned saved { identical(saved, reply) }
+}
+
 fn standing(state: State, id: NoteId) -> Reply {
+  // The reply shows a decision as it was saved, so a tie is never called certain.
+  claim result is :decided(decision)
+    and decision.note == id
+    and state.revision(id, decision.revision) is some(revision)
+    and decision.places == revision.verdict.places
+    and (decision.status is :doubtful) == (revision.verdict.reason is :tie | :conflict)
+
   number = state.revision_count(id)
   latest = state.revision(id, number) else panic("a note's revisions are numbered from 1")
   :decided(protocol.decision(id, number, latest.verdict))
@@ -83,6 +99,17 @@ fn standing(state: State, id: NoteId) -> Reply {
 
 // The place may be any on the list, since the collector may have had the name wrong.
 pub fn resolve(list: Gazetteer, person: Person, request: Resolve) -> Reply {
+  claim before State.resolve(_, name, _, _, _) {
+    name == person.name and person.role is :researcher
+  }
+
+  // It resolves just what was asked, and confirms that only once it has been saved.
+  claim before State.resolve(_, _, id, seen, place) {
+    id == request.note and seen == request.revision and list.place(request.place) == place
+  }
+
+  claim if succeeds { State.resolve returned _ and was_saved(result) }
+
   if person.role is not :researcher { fail Refusal.researchers_only }
   place = list.place(request.place) else fail Refusal.unknown_place
 
