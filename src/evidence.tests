@@ -1,5 +1,7 @@
+import json
 import sim
 import unicode
+import ./gazetteer { Listing }
 import ./sample
 
 // Returns the reason, and then each place's parish.
@@ -39,6 +41,15 @@ test "an area that's mentioned in passing outweighs neighbors, unless it has no 
   expect locate(ballybeg("It lies in Cork, near Muckross.")) == "other_names buttevant"
   expect locate(ballybeg("It lies in Buttevant, near Muckross.")) == "other_names buttevant"
   expect locate(ballybeg("A Mayo man saw it from Muckross.")) == "other_names killarney"
+}
+
+test "a passing name isn't taken for a parish if a place outside it has that name too" {
+  listing = sample.file.replace(`"Binghamstown"`, `"Ventry"`)
+  list = Gazetteer(json.decode_strict<Listing>(listing))
+  text = "Seen from Ventry and Springfield."
+  expect gather(list, ballybeg(text)).verdict(list, []).places.map(place => place.id)
+    == ["ballybeg-buttevant"]
+  expect locate(ballybeg(text)) == "other_names ventry"
 }
 
 test "a named area outweighs every neighbor and every visit" {

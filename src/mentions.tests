@@ -20,6 +20,8 @@ test "a county is named by a marker or in an address" {
     "Ballybeg (Kerry)",
     "Ballybeg in Kerry has a well.",
     "Tobar sa Bhaile Beag i gCiarraí",
+    "Condae Chiarraí",
+    "Conndae Ċiarraí",
   )
   expect about_ballybeg(text).named() == [Named { counties: ["kerry"] }]
   expect other_keys(text).is_empty()
@@ -30,6 +32,7 @@ test "a parish and a county can both be named" {
     "Parish of Ventry, Co. Kerry",
     "Ventry parish, Co. Kerry",
     "Paróiste Fionntrá, Contae Chiarraí",
+    "Paróisde Fionntrá, Condae Chiarraí",
     "Townland: Ballybeg\nParish: Ventry\nCounty: Kerry",
     "Ballybeg, Ventry, Kerry",
     "Ballybeg in the parish of Ventry, Kerry",
@@ -44,6 +47,17 @@ test "an address has one parish and one county, in either order" {
     "Ballybeg\nVentry\nKerry\nInformant from the parish of Buttevant, Co. Cork",
   )
   expect about_ballybeg(text).named() == [Named { parishes: ["ventry"], counties: ["kerry"] }]
+}
+
+test "an address may follow any form of the Irish word for in" {
+  link = each("i", "in", "sa", "san")
+  expect about_ballybeg("Baile Beag {link} Dún atá sé. Co. Cork.").named()
+    == [Named { counties: ["down"] }]
+}
+
+test "the end of a sentence keeps an area from being an address" {
+  found = about_ballybeg("Ballybeg{each(".", ";", "!", "?")} Co. Kerry")
+  expect found.addresses.is_empty() and found.elsewhere == Named { counties: ["kerry"] }
 }
 
 test "an area that's near the note's own place isn't always its address" {

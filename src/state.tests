@@ -63,6 +63,17 @@ test "a replaced decision can't be delivered" {
   expect not is_allowed(state => state.inboxes.deliver(first, 1, "colm"))
 }
 
+// ## Recent locations
+
+test "a resolution takes the note's earlier place out of its collector's recent locations" {
+  var state = state_with_note()
+  expect state.trail("nora").recent_locations(Moment.epoch()) == ["fahan"]
+
+  state.resolve("kate", first, 2, verdict_for("springfield", :only).places[0])
+  expect state.trail("nora").recent_locations(Moment.epoch()) == ["springfield"]
+  expect state.trail("kate").recent_locations(Moment.epoch()).is_empty()
+}
+
 // ## Limits
 
 test "one collector's quota doesn't limit another" {

@@ -15,3 +15,10 @@ test "a note's visit is replaced where it stands" {
   trail.add(Visit { location: "right", time: hour(1), note: NoteId(1) })
   expect trail.recent_locations(hour(3)) == ["later", "right"]
 }
+
+test "of two visits at the same time, the one that was added later comes first" {
+  var trail = Trail {}
+  for location in ["first", "second"] { trail.add(Visit { location, time: hour(1) }) }
+
+  expect trail.recent_locations(hour(1)) == ["second", "first"]
+}
