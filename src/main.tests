@@ -2,7 +2,7 @@
 import json
 import tasks
 import server/scenarios {
-  checkpoint, day, move_clock, power_loss, run_command, send_sigterm, set_disk_fault, start,
+  checkpoint, day, move_clock, power_loss, run_command, send_sigterm, set_disk_fault, start, wait,
   write_bytes,
 }
 import ./sample
@@ -267,6 +267,24 @@ test "a researcher who stops reading holds nobody up, and misses nothing" {
   })
 }
 
+test "a researcher who only listens is still told a month later" {
+  with_everyone(() => {
+    expect listen("kate").is_empty()
+    wait(day * 30)
+    note = publish("nora", "A well.")
+    expect news("kate") == [note]
+  })
+}
+
+test "unfollowing one area leaves the others, and other people's" {
+  with_everyone(() => {
+    expect follow("kate", "cork") == ok
+    expect send("kate", `{"op":"unfollow","area":"cork"}`) == ok
+    (in_cork, in_kerry) = (publish("nora", "Co. Cork"), publish("nora", "Co. Kerry"))
+    expect summaries(listen("kate")) == [in_kerry] and summaries(listen("colm")) == [in_cork]
+  })
+}
+
 test "a shutdown doesn't wait for a listener" {
   with_everyone(() => {
     expect listen("kate").is_empty()
@@ -339,6 +357,17 @@ test "a message has exactly these fields" {
   })
 }
 
+test "a note keeps its date when it's resolved later" {
+  with_everyone(() => {
+    _ = publish("nora", "A well.")
+    move_clock(day * 3)
+    _ = resolve("kate", 1, 1, "ballybeg-ventry")
+    _ = publish("nora", "Another well.")
+    dates = listen("kate").map(line => "{json.parse(line).at("published").text()[..10]}")
+    expect dates == ["2027-03-01", "2027-03-01", "2027-03-04"]
+  })
+}
+
 test "a note is resolved only by a researcher who has its latest revision" {
   with_everyone(() => {
     _ = publish("nora", "A well.")
@@ -383,6 +412,9 @@ test "of two researchers who resolve a note at once, one is told that it's out o
   })
 }
 
+// A change that was saved is never said to have been refused.
+fn is_unsure(reply: Str) -> Bool { reply is "outcome_unknown" | "no reply" }
+
 // This runs many times, with a crash, a power loss or a bad disk at each step in turn.
 test "whatever fails, a resolution reaches everyone or nobody, and a confirmed one is kept" {
   with_everyone(() => {
@@ -398,6 +430,7 @@ test "whatever fails, a resolution reaches everyone or nobody, and a confirmed o
     was_saved = inboxes.all(inbox => inbox == [doubtful, resolved])
     was_dropped = inboxes.all(inbox => inbox == [doubtful])
     expect was_saved or (was_dropped and reply != resolved)
+    expect was_dropped or reply == resolved or is_unsure(reply)
   })
 }
 
@@ -421,6 +454,32 @@ test "a note that's published as someone starts to follow reaches them once" {
   })
 }
 
+test "someone who starts to follow as a note is resolved has its doubt settled, or never gets it" {
+  with_everyone(() => {
+    doubtful = publish("nora", "A well.")
+    (followed, resolved) = simulate(
+      only: [],
+      () => tasks.all(() => follow("dara", "down"), () => resolve("kate", 1, 1, "ballybeg-ventry")),
+    )
+    expect followed == ok and resolved == "1.2 certain researcher ventry"
+    inbox = summaries(listen("dara"))
+    expect inbox.is_empty() or inbox == [doubtful, resolved]
+  })
+}
+
+test "whatever fails, a confirmed follow is kept, and one that's kept has the earlier notes" {
+  with_everyone(() => {
+    earlier = publish("nora", "Co. Down")
+    reply = simulate(() => follow("dara", "down"))
+
+    welcome = send("dara/2", `{"op":"sign_in","token":"dara-0123456789abcdef"}`)
+    is_following = json.parse(welcome).at("following").items().any(area => area.text() == "down")
+    expect is_following or reply != ok
+    inbox = summaries(listen("dara/2"))
+    expect inbox == [earlier] or (inbox.is_empty() and not is_following)
+  })
+}
+
 const note_with_ref = `{"op":"publish","place":"Ballybeg","text":"A well.","ref":"book 1, page 4"}`
 
 test "a note that's sent again with its ref isn't published twice" {
@@ -439,6 +498,31 @@ test "a note that's sent again with its ref isn't published twice" {
   })
 }
 
+test "a ref isn't answered for a note that differs in any way, even in its spelling" {
+  with_everyone(() => {
+    expect summary(send("nora", note_with_ref)) == "1.1 {four_way_tie}"
+    (was, now) = each(
+      ("Ballybeg", "ballybeg"),
+      ("A well.", "A well. "),
+      (`"ref"`, `"parish":"Ventry","ref"`),
+      (`"ref"`, `"county":"Kerry","ref"`),
+    )
+    expect summary(send("nora", note_with_ref.replace(was, now))) == "ref_reused"
+  })
+}
+
+test "a name, an id and a ref may be as long as README.md says, and no longer" {
+  with_everyone(() => {
+    (request, limit, at_limit) = each(
+      (`{"op":"publish","place":"#","text":""}`, 200, "unknown_place"),
+      (`{"op":"check_in","at":"#"}`, 64, "unknown_place"),
+      (`{"op":"publish","place":"Fahan","text":"","ref":"#"}`, 100, "1.1 certain only ventry"),
+    )
+    expect summary(send("nora", request.replace("#", "x".repeat(limit + 1)))) == "bad_request"
+    expect summary(send("nora", request.replace("#", "x".repeat(limit)))) == at_limit
+  })
+}
+
 test "whatever fails, a confirmed note is kept, and one that's sent again arrives once" {
   with_everyone(() => {
     reply = simulate(() => summary(send("nora", note_with_ref)))
@@ -447,6 +531,7 @@ test "whatever fails, a confirmed note is kept, and one that's sent again arrive
     note = "1.1 {four_way_tie}"
     inbox = summaries(listen("kate/2"))
     expect inbox == [note] or (inbox.is_empty() and reply != note)
+    expect inbox.is_empty() or reply == note or is_unsure(reply)
     expect summary(send("nora/2", note_with_ref)) == note
     expect inbox + news("kate/2") == [note]
   })
