@@ -557,3 +557,12 @@ test "a full disk refuses a note, and nobody is sent it" {
     expect news("kate").is_empty()
   })
 }
+
+test "a note whose save fails partway isn't said to be refused, and nobody is sent it meanwhile" {
+  with_everyone(() => {
+    expect listen("kate").is_empty()
+    set_disk_fault(:error)
+    expect publish("nora", "A well.") == "outcome_unknown"
+    expect news("kate").is_empty()
+  })
+}
