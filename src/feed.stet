@@ -35,15 +35,14 @@ fn Feed.next_batch(edit self, state: State) -> Text {
 
   var batch = ""
   while batch.size < batch_size {
+    // The batch always holds exactly the messages that have been counted as sent.
     invariant @sent >= old @sent and is_inbox_between(batch, state, @person, old @sent, @sent)
 
     next = message(state, @person, @sent + 1) else break
     line = Reply.note(next).line()
     prove is_line_at(line, state, @person, @sent + 1)
-    spec earlier = batch
     batch.add(line)
     @sent += 1
-    prove batch.bytes[..earlier.size] == earlier.bytes and batch.bytes[earlier.size..] == line.bytes
   }
 
   batch

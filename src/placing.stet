@@ -53,7 +53,6 @@ pub proof fn fields_override_the_text(
   if gather(list, written) returns clues {
     prove verdicts.is_inside(place, clues.named[0])
     prove is_where_named(place, clues.named)
-    prove clues.places().has(place)
   }
 }
 
