@@ -23,6 +23,7 @@
 - A name counts once, however often and in however many forms it's given. The longest name wins, so "Ballybeg East" isn't "Ballybeg".
 - A passing name isn't taken for a parish or a county if a place outside that area has it too.
 - "Parish Priest", "County Council" and a few like them don't name an area by themselves, though "Cork County Council" names Cork.
+- A parish or county that's mentioned in passing also scores as one of the other names. A place whose parish and county are both mentioned is ahead of one that has only one of them.
 - A resolution corrects the collector's recent locations for later notes. It doesn't reopen other notes.
 - Sending a `ref` again with the same note gives that note's latest decision. With a different note it's refused.
 - A `follow` that fails or gets no reply may have delivered only some of the earlier notes. If so, the area isn't yet listed in `following`.

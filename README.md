@@ -77,12 +77,26 @@ An `error` has a `code` and a `message`, and [src/refusals.stet](src/refusals.st
 A note's text may have 16,000 bytes, a name 200, a ref 100, an id 64 and a line 128 KB. A collector may publish 100,000 notes, and a note may have 1,000 revisions.
 
 ## What's proved
-- Given the areas that a note names, no amount of context settles it outside them. With several addresses, it's settled only inside one of them. Finding those areas in the note, letting an address or a field override the others, and scoring the context are only tested.
-- If two places are level at the top, the note is doubtful and both are offered. A doubtful decision is never given the status `certain`.
-- Saving a decision puts it in the inbox of everyone who follows the parish or county of any of its places.
-- Resolving a note puts the new revision in the inbox of everyone who had the one that it replaces.
-- A saved note, decision or inbox entry is never changed or removed, and any decision after a note's first has the reason `researcher`.
+**Named areas** ([src/placing.stet](src/placing.stet)). These hold for any text and wherever the collector has been, from the note that's published to the decision that's saved.
+- A note is never settled or offered outside the area in its `parish` or `county` field, unless it's a conflict. With both fields, and a place of that name in both, it's never a conflict.
+- With no field, the same holds of the addresses that were read: the place is in one of them, or the note is a conflict. An area that's named elsewhere can't cause that conflict if the address has one of the same kind. With no address, the marked areas hold in the same way.
+- A note is a conflict just when no place with its name is where it says. It then goes to the followers of the listed areas that it's held to: of each kind, its field, or else its addresses, or else its marked areas.
 
-Two rules are checked on every change, and nothing is saved if one is broken: everyone who has had any revision of a note gets the next, and nobody's inbox is given a decision that has been replaced.
+Finding addresses and marked areas in the text is only tested, and so are matching spellings and looking a name up in the list.
 
-The rest is only tested. That includes matching spellings, who may do what, sending a new follower the earlier notes, sending an inbox over the connection, that a note's spelling is the same going out as coming in, and that confirmed changes survive a crash or a power failure. test/whole_island.py runs the built broker on 64,000 places.
+**Ties.** Every place that's level at the top is offered, and then the note isn't certain. With no other name in the text and no recent location, two namesakes that are both where the note says always tie. No reply or message calls a tie or a conflict `certain`. The scores are only tested, against a plain model on drawn lists.
+
+**Who is told.**
+- Saving a decision puts it in the inbox of everyone who follows the parish or county of any of its places. The first goes to its collector too.
+- Everyone who has had any revision of a note gets the next, and nobody's inbox is given a decision that has been replaced. These two are also checked on every change, and nothing is saved if one is broken.
+- An inbox is numbered with no gaps, and a listener is sent its messages in order, with none skipped or repeated. A message says where the note was before, and is `reassigned` just when a certain note has moved.
+
+The second of those, and the numbering, are proved for data that began empty and was changed only by this code. Sending a new follower the earlier notes, waking a listener, and starting it at the right place in the right inbox are only tested. So is that nobody else gets a note.
+
+**Spelling.** A note's place, text, parish and county are saved exactly as the request's JSON gives them. A saved note, decision or inbox entry is never changed or removed. The bytes that are handed to a listener's connection are JSON for exactly the saved note. Reading a request's line from the socket is only tested.
+
+**Who may resolve.** A note is resolved, or an area followed, only in the name of a researcher who signed in on that connection. It has to replace the note's latest revision, which they must have received. Whatever code saves it, a decision after a note's first has the reason `researcher`, and names someone who had the one before. The role is proved only for the existing ways to save a decision, so new code that wrote to that table directly would need a claim of its own. Checking a token is left to the library, and reading roles from the people file is only tested.
+
+**Confirmations.** A note or a resolution is confirmed only after the store has reported it saved. That the store then keeps it through a crash or a power failure is only tested.
+
+The proofs assume that Stet's store and other libraries work as they say, and they don't rule out a panic. The rest is only tested, including the limits, `ref`s, recent locations, and that a valid request is saved and answered. test/whole_island.py runs the built broker on 64,000 places.

@@ -14,8 +14,8 @@ import ./people { Roster }
 import ./state { database, State }
 import ./talk
 
-// The claims on these functions say who may publish or resolve a note, and what's saved. These rule
-// out any way around them.
+// The claims on the functions after `except` say who may publish or resolve a note, and what's
+// saved. A new caller would escape those claims.
 claim never uses State.resolve except [talk.handle_connection]
 claim never uses State.publish except [commands.publish]
 claim never uses commands.publish except [talk.handle_connection]

@@ -23,7 +23,7 @@ pub const options: listener.Options = listener.Options {
 
 pub fn handle_connection(edit connection: listener.Connection, list: Gazetteer, roster: Roster) {
   // A note is resolved only in the name of the person who signed in here, and only if they're a
-  // researcher. main.stet rules out other ways to replace a decision.
+  // researcher. main.stet rules out other callers.
   claim before State.resolve(_, name, _, _, _) {
     any Roster.sign_in(_, _, _) returned person {
       person.name == name and person.role is :researcher
