@@ -39,3 +39,44 @@ test "a name is read with the punctuation that the list gives it" {
   expect locate(list_with("Ventry", "St. Mary's, Dingle"), "Ballybeg, St. Mary's, Dingle")
     == "named ventry"
 }
+
+fn any_punctuation() -> Text {
+  each(", ", " (", "/", ". ", "; ", ": ", " - ", " – ", "—", " & ", " [", "” ", "… ")
+}
+
+// Each note has a # in place of the name, and depends on that name being read.
+fn any_use_of_a_name() -> (Text, Text) {
+  each(
+    ("Ballybeg", "#, Co. Kerry. Informant born in Co. Cork."),
+    ("Ventry", "Ballybeg, #. Informant from the parish of Buttevant."),
+    ("Ventry", "A well in the parish of #."),
+    ("Kerry", "Ballybeg in #, near Springfield."),
+    ("Muckross", "Seen from #."),
+  )
+}
+
+test "a listed name means the same whatever punctuation it has" {
+  (name, note) = any_use_of_a_name()
+  other = "Old Quarter{any_punctuation()}Mason"
+  expect locate(list_with(name, other), note.replace("#", other))
+    == locate(sample.places(), note.replace("#", name))
+}
+
+test "a listed name means the same when it's hyphenated or wrapped" {
+  (name, note) = any_use_of_a_name()
+  typed = each("St. John's Mason", "St John’s-Mason", "St John's\nMason", "St John's-\r\nMason")
+  expect locate(list_with(name, "St John's Mason"), note.replace("#", typed))
+    == locate(sample.places(), note.replace("#", name))
+}
+
+test "a longer name on the list changes nothing for a note that has a break in the middle of it" {
+  (name, note) = any_use_of_a_name()
+  gap = if each(true, false) { any_punctuation() } else { each("\n", "\r\n\r\n", "\n- ") }
+  text = note.replace("#", "{name}{gap}Upper fields")
+  expect locate(list_with("Binghamstown", "{name} Upper"), text) == locate(sample.places(), text)
+}
+
+test "an address is read even if the list has it as part of a name" {
+  name = "Ballybeg{each(", ", " (", " - ", ": ", "\n")}Ventry"
+  expect locate(list_with(each("Ballybeg", "Binghamstown"), name), name) == "named ventry"
+}
