@@ -21,6 +21,8 @@
 - A marker between two listed names belongs to the second, as in "down County Kerry way". If the second may begin something else, as in "Kerry county down by the river", both are named, though only the first can be an address.
 - In an address, an unlisted name in lower case is passed over if it reads as ordinary words, as in "Ballybeg, parish records say" or "Ballybeg in the next parish".
 - A name counts once, however often and in however many forms it's given. The longest name wins, so "Ballybeg East" isn't "Ballybeg".
+- In the text, a name has no punctuation inside it, or just what the list gives it, as in "Knockroe (Mason)". Hyphens, apostrophes and the dot of "St." don't count. But the note's own place followed by punctuation and an area is always an address.
+- A name may be wrapped over a line break. If the part before the break is a name too, the whole counts only if it ends its phrase, so "Ballybeg", a line break and "East of the church" isn't "Ballybeg East".
 - A passing name isn't taken for a parish or a county if a place outside that area has it too.
 - "Parish Priest", "County Council" and a few like them don't name an area by themselves, though "Cork County Council" names Cork.
 - A parish or county that's mentioned in passing also scores as one of the other names. A place whose parish and county are both mentioned is ahead of one that has only one of them.

@@ -1,7 +1,7 @@
 // The supplied list of counties, parishes and places, indexed by id and by name.
 import json { Json }
 import ./places { Area, Id, Name, Place }
-import ./spelling
+import ./spelling { Word }
 
 // ## The file
 
@@ -57,6 +57,7 @@ pub type Gazetteer {
   places: Map<Id, Place> = Map(),
   neighbors: Map<Id, Set<Id>> = Map(),
   by_key: Map<Text, Meanings> = Map(),
+  punctuated: Set<(Text, Text)> = Set(),  // the key and the punctuation of each name that has any
   pub readonly max_name_words: Int = 0,
 }
 
@@ -103,9 +104,17 @@ fn Gazetteer.add_place(edit self, listed: ListedPlace) {
 fn Gazetteer.add_names(edit self, id: Id, names: [Name], add: fn(edit Meanings)) {
   if @has(id) { fail ListingError.repeated_id(id) }
 
-  for key in Set.of(names.map(name => spelling.key(name))) {
+  var keys = Set<Text>()
+  for name in names {
+    words = spelling.name_words(name)
+    key = spelling.key_of(words)
     if key.is_empty() { fail ListingError.blank_name(id) }
-    @max_name_words = max(@max_name_words, key.words().count())
+    @max_name_words = max(@max_name_words, words.size)
+    keys.add(key)
+    if spelling.punctuation_of(words) is some(marks) { @punctuated.add((key, marks)) }
+  }
+
+  for key in keys {
     edit meanings = @by_key.get_or_insert(key, Meanings {})
     add(edit meanings)
   }
@@ -133,6 +142,13 @@ pub fn Gazetteer.are_neighbors(self, a: Id, b: Id) -> Bool {
 }
 
 pub fn Gazetteer.meanings_of_key(self, key: Str) -> read Meanings? { @by_key.get(key) }
+
+// Whether these words of a text can be one name. They can't if punctuation comes between them,
+// unless the list has that name with the same punctuation.
+pub fn Gazetteer.may_join(self, words: [Word]) -> Bool {
+  marks = spelling.punctuation_of(words) else return true
+  @punctuated.has((spelling.key_of(words), marks))
+}
 
 pub fn Gazetteer.meanings(self, name: Str) -> Meanings {
   @meanings_of_key(spelling.key(name)) else Meanings {}

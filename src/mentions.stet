@@ -37,7 +37,7 @@ pub fn find(list: Gazetteer, subject: [Id], text: Str) -> Mentions {
   words = spelling.words(text)
   var addresses = List<Named>(), elsewhere = Named {}, others = Map<Text, Meanings>(), at = 0
   while at < words.size {
-    name = any_name(list, words, at)
+    name = own_name_before_address(list, subject, words, at) else any_name(list, words, at)
     if marked_area(list, words, at) is some((kind, span)) {
       add_named(edit elsewhere, kind, areas(span.meanings, kind))
       at = span.end
@@ -96,6 +96,15 @@ fn areas(meanings: Meanings, kind: AreaKind) -> [Id] {
 }
 
 // ## Addresses
+
+// "Ballybeg (Ventry)" is the note's own place and its address, even if it's a name on the list too.
+fn own_name_before_address(list: Gazetteer, subject: [Id], words: [Word], at: Int) -> Span? {
+  longest_name(list, words, at, span => {
+    span.is_any_of(subject)
+      and not span.runs_on(words)
+      and address_part(list, subject, words, span.end) is not none
+  })
+}
 
 // Reads the address of the place whose name ends at `end`. It has at most one parish and one
 // county, so that in "Ballybeg, Kerry, Cork people say" it stops at Kerry.
@@ -222,7 +231,7 @@ fn marker_then_name(list: Gazetteer, words: [Word], at: Int) -> (AreaKind, Span)
   kind = try marker(words[at].key)
   for start in at + 1..words.size {
     if words[start].gap is not :space { break }
-    span = longest_name(list, words, start, meanings => not areas(meanings, kind).is_empty())
+    span = longest_name(list, words, start, name => not areas(name.meanings, kind).is_empty())
     if span is some(name) { return (kind, name) }
     if not is_filler(words[start]) { break }
   }
@@ -289,14 +298,17 @@ fn any_name(list: Gazetteer, words: [Word], at: Int) -> Span? {
 }
 
 // Returns the longest name that starts at `at`, so that "Ballybeg East" isn't read as "Ballybeg".
-fn longest_name(list: Gazetteer, words: [Word], at: Int, is_wanted: fn(Meanings) -> Bool) -> Span? {
+fn longest_name(list: Gazetteer, words: [Word], at: Int, is_wanted: fn(Span) -> Bool) -> Span? {
   var longest: Span? = none
   for end in at + 1..=min(at + list.max_name_words, words.size) {
-    if end > at + 1 and words[end - 1].gap is not :space { break }
     key = spelling.key_of(words[at..end])
-    if list.meanings_of_key(key) is some(meanings) and is_wanted(meanings) {
-      longest = Span { end, key, meanings }
-    }
+    meanings = list.meanings_of_key(key) else continue
+    span = Span { end, key, meanings }
+
+    // After "Ballybeg" and a line break, "East of the church" is a new phrase.
+    is_new_phrase =
+      longest is some(shorter) and words[shorter.end - 1].may_wrap() and span.runs_on(words)
+    if list.may_join(words[at..end]) and not is_new_phrase and is_wanted(span) { longest = span }
   }
 
   longest

@@ -15,6 +15,7 @@ pub data Word {
   is_capitalized: Bool,  // as "Baile" and "mBaile" both are
   gap: Gap,
   ending: Ending,
+  marks: Text,  // the punctuation after it, apart from any that a name may be written without
 }
 
 // Each letter that can be eclipsed, with the prefix that eclipses it. "ts" isn't eclipsis, but the
@@ -25,12 +26,28 @@ const lenitable = ascii_set("bcdfgmpst")
 const dot_above: Char = '\u{307}'
 
 // Returns "" for a name that has no letters or digits.
-pub fn key(name: Str) -> Text {
-  all = words(name)
-  key_of(if all.size > 1 and all[0].is_article() { all[1..] } else { all[..] })
+pub fn key(name: Str) -> Text { key_of(name_words(name)) }
+
+// Leaves out a leading article.
+pub fn name_words(name: Str) -> List<Word> {
+  var all = words(name)
+  if all.size > 1 and all[0].is_article() { _ = all.remove(0) }
+  all
 }
 
 pub fn key_of(name: [Word]) -> Text { name.map(word => word.key).join(" ") }
+
+// Returns the punctuation inside a name, with a space for each word, or none if it has none.
+pub fn punctuation_of(name: [Word]) -> Text? {
+  require name.size >= 1
+
+  inner = name[..name.size - 1]
+  if inner.all(word => word.marks.is_empty()) { return none }
+  inner.map(word => word.marks).join(" ")
+}
+
+// Whether a line break follows it with no punctuation, as it does where a line has been wrapped.
+pub fn Word.may_wrap(self) -> Bool { @ending is :colon_or_line_break and @marks.is_empty() }
 
 pub fn Word.is_article(self) -> Bool { @key is "an" | "na" | "the" }
 
@@ -46,14 +63,7 @@ pub fn words(text: Str) -> List<Word> {
     } else if not is_ignored(c) {
       if is_vowel_prefix(letters) and c == '-' { letters.clear() }
       if not letters.is_empty() {
-        is_capitalized = letters.chars.any(letter => unicode.is_upper(letter))
-        found.push(Word {
-          key: word_key(letters),
-          is_capitalized,
-          gap,
-          ending: ending(chars[at..]),
-        })
-
+        found.push(new_word(letters, gap, chars[at..]))
         letters.clear()
         gap = :space
       }
@@ -64,6 +74,27 @@ pub fn words(text: Str) -> List<Word> {
 
   found
 }
+
+// `rest` is all the text after the word.
+fn new_word(letters: Str, gap: Gap, rest: [Char]) -> Word {
+  folded = word_key(letters)
+  between = rest[..rest.find_where(c => is_in_word(c)) else rest.size]
+  Word {
+    key: folded,
+    is_capitalized: letters.chars.any(letter => unicode.is_upper(letter)),
+    gap,
+    ending: ending(between),
+    marks: marks_after(folded, between),
+  }
+}
+
+fn is_hyphen(c: Char) -> Bool { c is '-' | '‐' | '‑' }
+
+fn is_apostrophe(c: Char) -> Bool { c is '\'' | '’' }
+
+fn is_line_break(c: Char) -> Bool { c is '\n'..='\r' | '\u{85}' | '\u{2028}' | '\u{2029}' }
+
+fn is_abbreviation(word: Str) -> Bool { word is "co" | "st" | "mt" }
 
 fn is_in_word(c: Char) -> Bool { unicode.is_letter(c) or unicode.is_digit(c) }
 
@@ -77,25 +108,37 @@ fn is_ignored(c: Char) -> Bool {
 // Returns the gap after `previous`, now that `c` is in it too.
 fn widen(gap: Gap, c: Char, previous: Str) -> Gap {
   match c {
-    '.' if previous is "co" | "st" | "mt" => gap
+    '.' if is_abbreviation(previous) => gap
     '.' | ';' | '!' | '?' => :stop
     ',' | '(' | ')' | '/' | '—' if gap is :space => :comma
     else => gap
   }
 }
 
-// `rest` is all the text after a word.
-fn ending(rest: [Char]) -> Ending {
-  between = rest[..rest.find_where(c => is_in_word(c)) else rest.size]
-  if between.any(c => c is ':' | '\n'..='\r' | '\u{85}' | '\u{2028}' | '\u{2029}') {
+// `between` is what separates a word from the next.
+fn ending(between: [Char]) -> Ending {
+  if between.any(c => c == ':' or is_line_break(c)) {
     :colon_or_line_break
-  } else if between is ['-' | '‐' | '‑' | '\'' | '’'] {
+  } else if between is [c] and (is_hyphen(c) or is_apostrophe(c)) {
     :runs_on  // as in "down-river" or "Kerry's"
   } else if between.any(c => unicode.is_punctuation_or_symbol(c)) {
     :punctuation
   } else {
     :runs_on
   }
+}
+
+// A hyphen, an apostrophe or the dot of "St." makes no difference to a name, but a dash does.
+fn marks_after(word: Str, between: [Char]) -> Text {
+  if between.filter(c => not is_line_break(c)) is [c] and is_hyphen(c) { return "" }
+
+  var marks = ""
+  for c in between {
+    is_optional = is_apostrophe(c) or (c == '.' and is_abbreviation(word))
+    if unicode.is_punctuation_or_symbol(c) and not is_optional { marks.push_char(c) }
+  }
+
+  marks
 }
 
 fn word_key(letters: Str) -> Text {
