@@ -80,3 +80,14 @@ test "an address is read even if the list has it as part of a name" {
   name = "Ballybeg{each(", ", " (", " - ", ": ", "\n")}Ventry"
   expect locate(list_with(each("Ballybeg", "Binghamstown"), name), name) == "named ventry"
 }
+
+// ## Markers
+
+test "a marker doesn't take the name on the line above it, or the note's place below it" {
+  expect locate(sample.places(), "Informant from Cork\nCounty: Galway").starts_with("conflict")
+
+  // Many a townland has given its name to a parish.
+  list = list_with("Killarney", "Ballybeg")
+  expect locate(list, "Townland: Ballybeg\nParish: Ventrey").starts_with("conflict")
+  expect locate(list, "Notes on the parish\nBallybeg, Ventry") == "named ventry"
+}
