@@ -91,3 +91,48 @@ test "a marker doesn't take the name on the line above it, or the note's place b
   expect locate(list, "Townland: Ballybeg\nParish: Ventrey").starts_with("conflict")
   expect locate(list, "Notes on the parish\nBallybeg, Ventry") == "named ventry"
 }
+
+// The tests below try each of these, with a listed area and one that isn't.
+fn any_marked_area() -> Text {
+  (form, names) = each(
+    ("Parish: #", ["Ventry", "Ventrey"]),
+    ("parish: #", ["Ventry", "Ventrey"]),
+    ("Parish of #", ["Ventry", "Ventrey"]),
+    ("parish of #", ["Ventry", "Ventrey"]),
+    ("Paróiste #", ["Ventry", "Ventrey"]),
+    ("County: #", ["Kerry", "Kery"]),
+    ("county #", ["Kerry", "Kery"]),
+    ("Co. #", ["Kerry", "Kery"]),
+  )
+  form.replace("#", names[each(0, 1)])
+}
+
+test "an address means the same when the note's place shares its name with an area" {
+  above = each("", "Notes on the parish\n", "The best in the County\n", "Born in Ventry parish\n")
+  area = any_marked_area()
+  link = each(", ", "\n", ": ", " - ", if area.contains(" of ") { " " } else { " in " })
+  text = "{above}Ballybeg{link}{area}"
+  expect locate(list_with(each("Killarney", "Cork"), "Ballybeg"), text)
+    == locate(sample.places(), text)
+}
+
+test "a line that begins with a marker means the same with or without a full stop above it" {
+  above = "Informant from {each("Cork", "Buttevant")}"
+  line = if each(true, false) { any_marked_area() } else { each("Parish maps", "County Council") }
+  expect locate(sample.places(), "{above}\n{line}") == locate(sample.places(), "{above}.\n{line}")
+}
+
+test "a marked area may be wrapped, or have its marker as a label above it" {
+  text = each(
+    "Ballybeg, Ventry\nparish, has a well",
+    "A well in Ventry\nparish is dry",
+    "A well in “Ventry” Parish.",
+    "A well in the parish of\nVentry",
+    "Parish\nVentry\nCounty\nKerry",
+  )
+  expect locate(sample.places(), text) == "named ventry"
+
+  // Here the parish has the place's own name.
+  list = list_with("Ventry", "Ballybeg")
+  expect locate(list, text.replace("Ventry", "Ballybeg")) == "named ventry"
+}
