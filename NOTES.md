@@ -19,6 +19,7 @@
 - Any researcher who has received a note may resolve it, even after it has left their area. They may choose any place on the list, even one with another name or outside the area that the note names.
 - In an address, a name that a county and a parish share is the parish if a county follows, and otherwise the county.
 - A marker between two listed names belongs to the second, as in "down County Kerry way". If the second may begin something else, as in "Kerry county down by the river", both are named, though only the first can be an address.
+- A marker that begins a new phrase, as "Parish: Ventry" does on a line of its own, doesn't mark the name before it. One that ends a line of words doesn't mark the note's own place on the next, if that has an address.
 - In an address, an unlisted name in lower case is passed over if it reads as ordinary words, as in "Ballybeg, parish records say" or "Ballybeg in the next parish".
 - A name counts once, however often and in however many forms it's given. The longest name wins, so "Ballybeg East" isn't "Ballybeg".
 - In the text, a name has no punctuation inside it, or just what the list gives it, as in "Knockroe (Mason)". Hyphens, apostrophes and the dot of "St." don't count. But the note's own place followed by punctuation and an area is always an address.

@@ -37,8 +37,11 @@ pub fn find(list: Gazetteer, subject: [Id], text: Str) -> Mentions {
   words = spelling.words(text)
   var addresses = List<Named>(), elsewhere = Named {}, others = Map<Text, Meanings>(), at = 0
   while at < words.size {
-    name = own_name_before_address(list, subject, words, at) else any_name(list, words, at)
-    if marked_area(list, words, at) is some((kind, span)) {
+    own_name = own_name_before_address(list, subject, words, at)
+    name = own_name else any_name(list, words, at)
+    if is_marker_above_address(list, subject, words, at) {
+      at += 1
+    } else if own_name is none and marked_area(list, words, at) is some((kind, span)) {
       add_named(edit elsewhere, kind, areas(span.meanings, kind))
       at = span.end
     } else if name is some(span) and span.is_any_of(subject) {
@@ -97,13 +100,26 @@ fn areas(meanings: Meanings, kind: AreaKind) -> [Id] {
 
 // ## Addresses
 
-// "Ballybeg (Ventry)" is the note's own place and its address, even if it's a name on the list too.
+fn Span.has_address(self, list: Gazetteer, subject: [Id], words: [Word]) -> Bool {
+  @is_any_of(subject) and address_part(list, subject, words, @end) is not none
+}
+
+// Finds the note's own place where it's plainly followed by its address. So "Ballybeg (Ventry)"
+// isn't read as a longer name, or "Kilmore parish of Ventry" as "Kilmore parish".
 fn own_name_before_address(list: Gazetteer, subject: [Id], words: [Word], at: Int) -> Span? {
   longest_name(list, words, at, span => {
-    span.is_any_of(subject)
-      and not span.runs_on(words)
-      and address_part(list, subject, words, span.end) is not none
+    is_set_off = not span.runs_on(words) or words.get(span.end + 1)?.key == "of"
+    is_set_off and span.has_address(list, subject, words)
   })
+}
+
+// In "Notes on the parish" above "Kilmore, Ventry", the marker only ends its own line.
+fn is_marker_above_address(list: Gazetteer, subject: [Id], words: [Word], at: Int) -> Bool {
+  marker(words[at].key) is not none
+    and words[at].may_wrap()
+    and words.get(at - 1)?.ending == :runs_on
+    and longest_name(list, words, at + 1, span => span.has_address(list, subject, words))
+      is not none
 }
 
 // Reads the address of the place whose name ends at `end`. It has at most one parish and one
@@ -244,6 +260,7 @@ fn name_then_marker(list: Gazetteer, words: [Word], at: Int) -> (AreaKind, Span)
   next = try words.get(span.end)
   kind = try marker(next.key)
   if next.gap is not :space or areas(span.meanings, kind).is_empty() { return none }
+  if not span.runs_on(words) and may_begin_phrase(words, span.end) { return none }
 
   may_be_ordinary = not span.runs_on(words) or begins_title(words, span.end)
   if may_be_ordinary and not words[at].is_capitalized { return none }
@@ -257,6 +274,17 @@ fn name_then_marker(list: Gazetteer, words: [Word], at: Int) -> (AreaKind, Span)
   is_loose = next.ending is not :runs_on
     or (later.runs_on(words) and not after.is_capitalized and not is_filler(after))
   if is_loose and not may_be_ordinary { (kind, span) } else { none }
+}
+
+// Tells "Parish: Ventry" or "Parish maps show" from the rest of a line that was wrapped before the
+// marker at `at`.
+fn may_begin_phrase(words: [Word], at: Int) -> Bool {
+  next = words.get(at + 1) else return false
+  next.gap is :space
+    and (words[at].is_capitalized
+      or words[at].marks == ":"
+      or next.key == "of"
+      or (next.is_capitalized and not is_i(next)))
 }
 
 // Returns whether the marker at `at` goes with what follows it, as in "down County Galway way" or
