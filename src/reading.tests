@@ -136,3 +136,13 @@ test "a marked area may be wrapped, or have its marker as a label above it" {
   list = list_with("Ventry", "Ballybeg")
   expect locate(list, text.replace("Ventry", "Ballybeg")) == "named ventry"
 }
+
+// ## Irish prefixes
+
+test "a prefix makes no difference when it's in another case, or has a hyphen" {
+  list = list_with("Ventry", "Baile na hAbha")
+  expect locate(list, each("ballybeg, baile na habha", "BALLYBEG, BAILE NA HABHA"))
+    == "named ventry"
+  expect locate(sample.places(), "Baile Beag i g-Ciarraí. Born in Co. Cork.") == kerry_tie
+  expect locate(list_with("Fahan", "An tInbhear"), "", "An T-Inbhear") == "only ventry"
+}
