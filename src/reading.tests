@@ -1,8 +1,10 @@
 // Reads notes against lists with awkward names, from a collector who has just been in Cork.
 import json
+import unicode
 import ./evidence
 import ./gazetteer { Gazetteer, Listing }
 import ./notes { Written }
+import ./refusals { Refusal }
 import ./sample
 
 // The sample list, in which everything that's called `name` is also called `other`.
@@ -145,4 +147,43 @@ test "a prefix makes no difference when it's in another case, or has a hyphen" {
     == "named ventry"
   expect locate(sample.places(), "Baile Beag i g-Ciarraí. Born in Co. Cork.") == kerry_tie
   expect locate(list_with("Fahan", "An tInbhear"), "", "An T-Inbhear") == "only ventry"
+}
+
+// Every prefix, on a first word and on a later one. The + is where a hyphen may go.
+fn any_prefixed_name() -> Text {
+  word = each(
+    "h+Abha",
+    "h+Inse",
+    "n+Éan",
+    "t+Oileán",
+    "t+Úr",
+    "t+Sráid",
+    "m+Bó",
+    "g+Cloch",
+    "n+Doirí",
+    "bh+Fiach",
+    "ḃ+Fiach",
+    "n+Gall",
+    "b+Poll",
+    "d+Tor",
+  )
+  "{each("Na", "Baile na")} {word}"
+}
+
+test "a listed name is found in any case, with or without a hyphen after its prefix" {
+  name = any_prefixed_name()
+  listed = name.replace("+", each("", "-"))
+  (of_place, of_parish) = (list_with("Fahan", listed), list_with("Ventry", listed))
+  for hyphen in ["", "-", "‐", "‑"] {
+    typed = name.replace("+", hyphen)
+    for cased in [unicode.lower(typed), unicode.upper(typed), typed] {
+      expect locate(of_place, "", cased) == "only ventry"
+      expect locate(of_parish, "Ballybeg, {cased}") == "named ventry"
+    }
+  }
+}
+
+test "a name that only begins like a prefix keeps its first letter" {
+  (listed, typed) = each(("Inch", "Hinch"), ("An Tobar", "Obar"), ("M-Road", "Road"))
+  expect locate(list_with("Fahan", listed), "", typed) fails Refusal.unknown_place
 }
