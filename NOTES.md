@@ -22,6 +22,7 @@
 - A marker that begins a new phrase, as "Parish: Ventry" does on a line of its own, doesn't mark the name before it. One that ends a line of words doesn't mark the note's own place on the next, if that has an address.
 - In an address, an unlisted name in lower case is passed over if it reads as ordinary words, as in "Ballybeg, parish records say" or "Ballybeg in the next parish".
 - A name counts once, however often and in however many forms it's given. The longest name wins, so "Ballybeg East" isn't "Ballybeg".
+- Since case makes no difference, "An Túr" may mean a place that's listed as "An tÚr".
 - In the text, a name has no punctuation inside it, or just what the list gives it, as in "Knockroe (Mason)". Hyphens, apostrophes and the dot of "St." don't count. But the note's own place followed by punctuation and an area is always an address.
 - A name may be wrapped over a line break. If the part before the break is a name too, the whole counts only if it ends its phrase, so "Ballybeg", a line break and "East of the church" isn't "Ballybeg East".
 - A passing name isn't taken for a parish or a county if a place outside that area has it too.

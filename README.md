@@ -26,7 +26,9 @@ Nora publishes a note, and Kate follows Kerry, reads it and resolves it:
 Both files are read when the broker starts.
 
 ## How a place is chosen
-The candidates are the places that have the note's `place` among their names. Case, fadas, hyphens, a leading article, Irish initial mutations and the dots of Gaelic script make no difference. Each step below only chooses among those that the steps before it left level.
+The candidates are the places that have the note's `place` among their names. Case, fadas, hyphens, a leading article, Irish initial mutations and the dots of Gaelic script make no difference. A hyphen counts as a space, except after a mutation. An h, n or t before a vowel has to stand out on the list, as in "Na hInse" or "An t-Inbhear", and so it does in a note if the list doesn't have it.
+
+Each step below only chooses among those that the steps before it left level.
 
 1. **The parish and county that the note names,** in its `parish` and `county` fields, or else in its text, as described below.
 2. **A parish or county that's mentioned in passing,** as in "a Kerry man". It's ignored if it has no candidate.

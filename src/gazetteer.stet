@@ -107,11 +107,12 @@ fn Gazetteer.add_names(edit self, id: Id, names: [Name], add: fn(edit Meanings))
   var keys = Set<Text>()
   for name in names {
     words = spelling.name_words(name)
-    key = spelling.key_of(words)
-    if key.is_empty() { fail ListingError.blank_name(id) }
     @max_name_words = max(@max_name_words, words.size)
-    keys.add(key)
-    if spelling.punctuation_of(words) is some(marks) { @punctuated.add((key, marks)) }
+    for key in [spelling.key_of(words), spelling.key_with_prefixes(words)] {
+      if key.is_empty() { fail ListingError.blank_name(id) }
+      keys.add(key)
+      if spelling.punctuation_of(words) is some(marks) { @punctuated.add((key, marks)) }
+    }
   }
 
   for key in keys {

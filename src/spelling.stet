@@ -12,6 +12,7 @@ pub type Ending = runs_on | punctuation | colon_or_line_break
 
 pub data Word {
   key: Text,             // in lower case, with no accents and no initial mutation
+  prefix: Text,          // the h, n or t that was taken from before a vowel, if any
   is_capitalized: Bool,  // as "Baile" and "mBaile" both are
   gap: Gap,
   ending: Ending,
@@ -37,6 +38,12 @@ pub fn name_words(name: Str) -> List<Word> {
 
 pub fn key_of(name: [Word]) -> Text { name.map(word => word.key).join(" ") }
 
+// Once "Na hInse" is typed all in one case, nothing shows that its h is a prefix. So a listed name
+// also has this key, which keeps it.
+pub fn key_with_prefixes(name: [Word]) -> Text {
+  name.map(word => word.prefix + word.key).join(" ")
+}
+
 // Returns the punctuation inside a name, with a space for each word, or none if it has none.
 pub fn punctuation_of(name: [Word]) -> Text? {
   require name.size >= 1
@@ -58,10 +65,12 @@ pub fn words(text: Str) -> List<Word> {
     if c == dot_above {
       letters.add("h")  // Gaelic script writes bh as ḃ.
     } else if is_in_word(c) {
-      if is_vowel_prefix(letters) and unicode.is_upper(c) { letters.clear() }  // as in "hInse"
       letters.push_char(c)
+    } else if is_hyphen(c) and is_prefix(letters, chars[at + 1]) {
+      letters.push('-')
+    } else if c == '-' and letters is "h" | "n" | "t" {
+      letters.clear()  // It's a prefix still, if a space or a line break has come after it.
     } else if not is_ignored(c) {
-      if is_vowel_prefix(letters) and c == '-' { letters.clear() }
       if not letters.is_empty() {
         found.push(new_word(letters, gap, chars[at..]))
         letters.clear()
@@ -77,10 +86,12 @@ pub fn words(text: Str) -> List<Word> {
 
 // `rest` is all the text after the word.
 fn new_word(letters: Str, gap: Gap, rest: [Char]) -> Word {
-  folded = word_key(letters)
+  (prefix, stem) = split_prefix(letters)
+  folded = word_key(stem)
   between = rest[..rest.find_where(c => is_in_word(c)) else rest.size]
   Word {
     key: folded,
+    prefix,
     is_capitalized: letters.chars.any(letter => unicode.is_upper(letter)),
     gap,
     ending: ending(between),
@@ -98,7 +109,25 @@ fn is_abbreviation(word: Str) -> Bool { word is "co" | "st" | "mt" }
 
 fn is_in_word(c: Char) -> Bool { unicode.is_letter(c) or unicode.is_digit(c) }
 
-fn is_vowel_prefix(letters: Str) -> Bool { letters is "h" | "n" | "t" }
+// Whether Irish puts these letters before that one, as in "t-Inbhear" or "g-Ciarraí".
+fn is_prefix(letters: Str, next: Char) -> Bool {
+  start = "{letters}{next}".lower_ascii()
+  eclipsed.has(start) or is_vowel_prefix(start)
+}
+
+fn is_vowel_prefix(start: Str) -> Bool {
+  start.bytes is ['h' | 'n' | 't', 'a' | 'e' | 'i' | 'o' | 'u']
+}
+
+// Takes off an h, n or t that a hyphen or a capital shows to be a prefix, as in "n-éan" or "hInse".
+// An eclipsis is always plain from its letters, so that only loses its hyphen.
+fn split_prefix(letters: Str) -> (Text, Text) {
+  joined = letters.replace("-", "")
+  start = joined.first_bytes(2).lower_ascii()
+  is_shown = is_vowel_prefix(start)
+    and (letters.has('-') or (letters[0] is 'a'..='z' and letters[1] is 'A'..='Z'))
+  if is_shown { (start[..1], joined[1..]) } else { ("", joined) }
+}
 
 // Accents, and invisible characters such as a soft hyphen, are part of a word but not of its key.
 fn is_ignored(c: Char) -> Bool {

@@ -4,7 +4,7 @@ test "the ways of writing one name have one key" {
     "Ciarraí|Ciarrai|Ciarrai\u{301}|Chiarraí|gCiarraí|Ciar\u{ad}raí",
     "Fionntrá|bhFionntrá|Fhionntrá",
     "Inbhear|An tInbhear|an t-inbhear|nInbhear",
-    "Inse|Na hInse|na h-Inse",
+    "Inse|Na hInse|na h-Inse|NA H-INSE|na h-\nInse",
     "Sráid|An tSráid|Shráid",
     "St John's|St. John’s",
     "Rower|The Rower",
