@@ -187,3 +187,14 @@ test "a name that only begins like a prefix keeps its first letter" {
   (listed, typed) = each(("Inch", "Hinch"), ("An Tobar", "Obar"), ("M-Road", "Road"))
   expect locate(list_with("Fahan", listed), "", typed) fails Refusal.unknown_place
 }
+
+// ## Two forms of one name
+
+test "a place's Irish form adds nothing, when its English one is shared with another nearby" {
+  listing = sample.file
+    .replace(`["Fahan", "Fán"]`, `["Newtown", "An Baile Úr"]`)
+    .replace(`"ventry", "names": ["Knockroe"`, `"ventry", "names": ["Newtown"`)
+  list = Gazetteer(json.decode_strict<Listing>(listing))
+  expect locate(list, "Between Muckross and Newtown.") == kerry_tie
+  expect locate(list, "Between Muckross and Newtown (Baile Úr).") == kerry_tie
+}
