@@ -1,7 +1,7 @@
 import json
 import sim
 import unicode
-import ./gazetteer { Listing }
+import ./gazetteer { ListedPlace, Listing }
 import ./sample
 
 // Returns the reason, and then each place's parish.
@@ -279,4 +279,35 @@ test "a note means the same in the first person as in the third" {
   (first, third) = each((" I was", " he was"), (" I'm", " he's"), ("\nI was", "\nhe was"))
   expect from_cork("By Springfield. {lead} {marker}{first} told of a well.")
     == from_cork("By Springfield. {lead} {marker}{third} told of a well.")
+}
+
+// Adds places to Kerry whose English and Irish forms are drawn apart, so that two may share just
+// one. Some are called after a parish.
+fn draw_listing() -> (Listing, List<ListedPlace>) {
+  added = List.filled_by(5, n => ListedPlace {
+    id: "t{n}",
+    names: [pick(["Newtown", "Milltown", "Ventry"]), pick(["Baile Nua", "Baile Úr", "Fionntrá"])],
+    parish: pick(["ventry", "killarney", "dunquin"]),
+    neighbors: [pick(["ballybeg-ventry", "ballybeg-killarney", "fahan", "muckross"])],
+  })
+
+  var listing = json.decode_strict<Listing>(sample.file)
+  listing.places.extend(added)
+  (listing, added)
+}
+
+fn points_for(list: Gazetteer, text: Str) -> List<Int> {
+  gather(list, ballybeg(text)).candidates.map(candidate => candidate.support.nearby)
+}
+
+test "both forms of a nearby place's name score what the better one does alone" (_seed: Int) {
+  (listing, added) = draw_listing()
+  list = Gazetteer(listing)
+  for place in added {
+    [english, irish] = place.names else panic("each has two")
+    (first, second) = (points_for(list, "By {english}"), points_for(list, "By {irish}"))
+    better = List.filled_by(first.size, at => max(first[at], second[at]))
+    expect points_for(list, "By {english} ({irish})") == better
+    expect points_for(list, "By {irish}, or {english}") == better
+  }
 }
