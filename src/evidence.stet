@@ -30,6 +30,9 @@ data Hint {
   is_in_one_county: Bool,
 }
 
+// What one of those names is worth to a candidate, and everything near it that has the name.
+data Score { points: Int, near: List<Id> }
+
 pub fn gather(list: Gazetteer, written: Written) -> Evidence {
   // A note is refused only for a name that isn't on the list.
   claim fails
@@ -195,28 +198,41 @@ fn hint_from(list: Gazetteer, meanings: Meanings) -> Hint {
   }
 }
 
-// What a name refers to is counted by its id, so giving both its Irish and its English form adds
-// nothing.
 fn support_for(list: Gazetteer, place: Place, hints: [Hint]) -> Support {
   claim if hints.is_empty() { result == Support {} }
-
-  var nearby = Map<Id, Int>()
-  for hint in hints {
-    nearest =
-      hint.positions.max_by(position => closeness(list, place, position).points) else continue
-    distance = closeness(list, place, nearest)
-
-    // Nearly every county has a Glebe, so a common name has to be closer than that to count.
-    if distance is :same_county and not hint.is_in_one_county { continue }
-    if distance is not :far { nearby[nearest.id] = distance.points }
-  }
 
   Support {
     areas: [place.parish.id, place.county.id].count(
       area => hints.any(hint => hint.areas.has(area))
     ),
-    nearby: nearby.values().sum(),
+    nearby: total(hints.filter_map(hint => score_for(list, place, hint))),
   }
+}
+
+fn score_for(list: Gazetteer, place: Place, hint: Hint) -> Score? {
+  nearest = try hint.positions.max_by(position => closeness(list, place, position).points)
+  distance = closeness(list, place, nearest)
+
+  // Nearly every county has a Glebe, so a common name has to be closer than that to count.
+  if distance is :far or (distance is :same_county and not hint.is_in_one_county) { return none }
+
+  near = hint.positions.filter(position => closeness(list, place, position) is not :far)
+  Score { points: distance.points, near: near.map(position => position.id) }
+}
+
+// Two names that could be the Irish and the English for one nearby place count as the better of
+// them. Of equals, the less ambiguous goes first, so that a common name can't displace two others.
+fn total(scores: [Score]) -> Int {
+  claim if scores.is_empty() { result == 0 }
+
+  var counted = Set<Id>(), points = 0
+  for score in scores.sorted_by(score => (-score.points, score.near.size)) {
+    if score.near.any(id => counted.has(id)) { continue }
+    counted.extend(score.near)
+    points += score.points
+  }
+
+  points
 }
 
 // ## Recent locations
