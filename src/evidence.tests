@@ -144,6 +144,7 @@ test "an unmarked word in lower case isn't an address if it runs on" {
 test "a county that heads a note is mentioned in passing" {
   expect from_cork("Kerry: a holy well.") == kerry_tie
   expect from_cork("Kerry\nA holy well.") == kerry_tie
+  expect from_cork("Kerry - a holy well.") == kerry_tie
   expect from_cork("Down by the well.") == "recent buttevant"
 }
 
