@@ -198,3 +198,10 @@ test "a place's Irish form adds nothing, when its English one is shared with ano
   expect locate(list, "Between Muckross and Newtown.") == kerry_tie
   expect locate(list, "Between Muckross and Newtown (Baile Úr).") == kerry_tie
 }
+
+// ## Headings
+
+test "a county that opens a note is mentioned, whatever punctuation follows it" {
+  text = "{each("Kerry", "Ciarraí")}{any_punctuation()}a holy well."
+  expect locate(sample.places(), text) == kerry_tie
+}
