@@ -43,7 +43,7 @@ If one place is left, the note is `certain`, and its `reason` is `only`, `named`
 - **An address** is the parish or county, or one of each, written straight after the note's own place: "Ballybeg, Co. Kerry", "Ballybeg, Ventry, Kerry" or "Ballybeg in the parish of Ventry". It may be on the next line. Its county overrides every county that's named elsewhere in the text, and its parish every parish. That's so even if the area has no such place, or is marked but isn't on the list. With several addresses, the place may be in any of them.
 - **A marked area** is named wherever it stands: "Co. Kerry", "Contae Chiarraí", "parish of Ventry" or "Ventry parish". With no address, the place may be in any county that's named, and in any parish that's named.
 - **Capitals** aren't needed in an address, or for a listed area that's marked. But an unmarked area in lower case counts only if punctuation, a line break or the end of the text follows it, so "ballybeg, kerry" is an address and "Ballybeg, down by the river" isn't. Other names need their capitals.
-- **A heading,** which is a county followed by a colon or a line break, is mentioned in passing: "Kerry: a holy well". A one-word county that opens a sentence and runs on into it is ignored, as in "Down by the well".
+- **A heading,** which is a county followed by punctuation or a line break, is mentioned in passing: "Kerry: a holy well". A one-word county that opens a sentence and runs on into it is ignored, as in "Down by the well".
 - **An area that isn't on the list** is a word with a capital after a marker, as in "Co. Galway" on the sample list. It's never the word "I". In an address it needs no capital, and may come before its marker.
 
 These rules have limits:
@@ -52,7 +52,7 @@ These rules have limits:
 - With no comma or "in" before it, an unmarked area is an address only if punctuation, a line break or the end of the text follows it, even with its capital. "They burned Ballybeg down" has none.
 - An address overrides only its own kind, so "Ballybeg, Co. Kerry. Informant from the parish of Buttevant" is a conflict.
 - Ordinary words can be taken for an area. "Ballybeg, Cork people say" has the address Cork, and "In this parish Tom told me" and "Ballybeg, county roads are bad" are conflicts.
-- "Kerry - a holy well" and "kerry: a holy well" have no heading.
+- "kerry: a holy well" has no heading, since it has no capital.
 
 ## The protocol
 Each line is one JSON object. A request has an `op`, and gets one reply, which has a `type`.

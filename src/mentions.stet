@@ -348,6 +348,5 @@ fn may_be_ordinary_word(words: [Word], at: Int, span: Span) -> Bool {
   not span.meanings.counties.is_empty()
     and span.end == at + 1
     and words[at].gap is :stop
-    and words.get(span.end)?.gap == :space
-    and words[at].ending is not :colon_or_line_break
+    and span.runs_on(words)
 }
