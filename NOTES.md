@@ -24,7 +24,7 @@
 - A name counts once, however often and in however many forms it's given. So for each candidate, two names count as the better of them if something near it has both.
 - The longest name wins, so "Ballybeg East" isn't "Ballybeg".
 - Since case makes no difference, "An Túr" may mean a place that's listed as "An tÚr".
-- In the text, a name has no punctuation inside it, or just what the list gives it, as in "Knockroe (Mason)". Hyphens, apostrophes and the dot of "St." don't count. But the note's own place followed by punctuation and an area is always an address.
+- In the text, a name has no punctuation inside it, or just what the list gives it, as in "Knockroe (Mason)". Hyphens, apostrophes and the dot of "St." don't count. An address comes first, so "Ballybeg (Ventry)" has one even if it's a name on the list.
 - A name may be wrapped over a line break. If the part before the break is a name too, the whole counts only if it ends its phrase, so "Ballybeg", a line break and "East of the church" isn't "Ballybeg East".
 - A passing name isn't taken for a parish or a county if a place outside that area has it too.
 - "Parish Priest", "County Council" and a few like them don't name an area by themselves, though "Cork County Council" names Cork.

@@ -82,6 +82,8 @@ pub fn Mentions.named(self) -> List<Named> {
 
 fn Span.is_any_of(self, places: [Id]) -> Bool { @meanings.places.any(id => places.has(id)) }
 
+fn Span.is_area(self) -> Bool { @meanings.parishes.size + @meanings.counties.size > 0 }
+
 fn Span.runs_on(self, words: [Word]) -> Bool { words[@end - 1].ending is :runs_on }
 
 fn add_named(edit named: Named, kind: AreaKind, ids: [Id]) {
@@ -164,9 +166,11 @@ fn one_area(kind: AreaKind, ids: [Id], end: Int) -> Address {
 
 // Reads plain "Kerry". If a county and a parish share the name, it gives both.
 fn unmarked_part(list: Gazetteer, subject: [Id], words: [Word], end: Int, at: Int) -> Address? {
-  span = try any_name(list, words, at)
-  Meanings { parishes, counties, .. } = span.meanings
-  if parishes.is_empty() and counties.is_empty() { return none }
+  var span = try any_name(list, words, at)
+  if not span.is_area() {
+    // "Kerry Head" has no area in it, but a place that's listed as "Ventry (Kerry)" does.
+    span = try longest_name(list, words, at, name => name.is_area() and not name.runs_on(words))
+  }
 
   // A name that runs on needs both its capital and a link, which rules out "Ballybeg, down by the
   // river" and "In Ballybeg Cork men were rare".
@@ -181,6 +185,7 @@ fn unmarked_part(list: Gazetteer, subject: [Id], words: [Word], end: Int, at: In
   // A place's name may head a note and then open it, and also be the name of a parish.
   if span.is_any_of(subject) and not has_link { return none }
 
+  Meanings { parishes, counties, .. } = span.meanings
   named = Named {
     parishes: if parishes.is_empty() { none } else { parishes },
     counties: if counties.is_empty() { none } else { counties },

@@ -83,6 +83,11 @@ test "an address is read even if the list has it as part of a name" {
   expect locate(list_with(each("Ballybeg", "Binghamstown"), name), name) == "named ventry"
 }
 
+test "a parish and a county are read even if the list has them as another place's name" {
+  name = "Ventry{each(", ", " (", " - ", ": ", "\n")}Kerry"
+  expect locate(list_with("Binghamstown", name), "Ballybeg, {name}") == "named ventry"
+}
+
 // ## Markers
 
 test "a marker doesn't take the name on the line above it, or the note's place below it" {
