@@ -66,7 +66,7 @@ pub fn words(text: Str) -> List<Word> {
       letters.add("h")  // Gaelic script writes bh as ḃ.
     } else if is_in_word(c) {
       letters.push_char(c)
-    } else if is_hyphen(c) and is_prefix(letters, chars[at + 1]) {
+    } else if is_hyphen(c) and chars.get(at + 1) is some(next) and is_prefix(letters, next) {
       letters.push('-')
     } else if c == '-' and letters is "h" | "n" | "t" {
       letters.clear()  // It's a prefix still, if a space or a line break has come after it.
@@ -123,10 +123,12 @@ fn is_vowel_prefix(start: Str) -> Bool {
 // An eclipsis is always plain from its letters, so that only loses its hyphen.
 fn split_prefix(letters: Str) -> (Text, Text) {
   joined = letters.replace("-", "")
-  start = joined.first_bytes(2).lower_ascii()
-  is_shown = is_vowel_prefix(start)
-    and (letters.has('-') or (letters[0] is 'a'..='z' and letters[1] is 'A'..='Z'))
-  if is_shown { (start[..1], joined[1..]) } else { ("", joined) }
+  is_shown = is_vowel_prefix(joined.first_bytes(2).lower_ascii())
+    and (letters.has('-') or letters.bytes is ['a'..='z', 'A'..='Z', ..])
+  if not is_shown { return ("", joined) }
+
+  prefix = joined.first_bytes(1)
+  (prefix.lower_ascii(), joined.trim_prefix(prefix))
 }
 
 // Accents, and invisible characters such as a soft hyphen, are part of a word but not of its key.
