@@ -60,6 +60,19 @@ spec fn is_message_at(message: Message, state: State, person: Str, seq: Int) -> 
     and message.reason == revision.verdict.reason
     and (message.status is :doubtful) == (revision.verdict.reason is :tie | :conflict)
     and message.resolved_by == revision.resolved_by
+    and says_where_it_was(message, state)
+}
+
+// A message says where the note was, and a certain note that moves is always called reassigned.
+spec fn says_where_it_was(message: Message, state: State) -> Bool {
+  every number: Int {
+    if number + 1 == message.revision
+        and state.revision(message.note, number)?.verdict is some(was) {
+      message.was == was.places
+        and (message.event is :reassigned)
+          == (was.reason.is_certain and message.places.first()?.id != was.places[0].id)
+    }
+  }
 }
 
 // Whether the bytes are the lines for the person's messages after `from` and up to `to`, in order.
@@ -84,14 +97,6 @@ spec fn is_line_at(line: [u8], state: State, person: Str, seq: Int) -> Bool {
 fn message(state: State, person: Str, seq: Int) -> Message? {
   claim (result is none) == (state.inboxes.get(person, seq) is none)
   claim if result is some(found) { is_message_at(found, state, person, seq) }
-
-  // A message says where the note was, and a certain note that moves is always called reassigned.
-  claim if result is some(found)
-      and state.revision(found.note, found.revision - 1) is some(before) {
-    found.was == before.verdict.places
-      and (found.event is :reassigned)
-        == (before.verdict.reason.is_certain and before.verdict.places[0].id != found.places[0].id)
-  }
 
   (id, number) = try state.inboxes.get(person, seq)
   note = state.note(id) else panic("a delivered note is never removed")
