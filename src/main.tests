@@ -422,10 +422,15 @@ test "whatever fails, a resolution reaches everyone or nobody, and a confirmed o
     reply = simulate(() => resolve("kate", 1, 1, "ballybeg-ventry"))
 
     resolved = "1.2 certain researcher ventry"
-    inboxes = ["nora/2", "kate/2", "colm/2"].map(connection => {
+    connections = ["nora/2", "kate/2", "colm/2"]
+    var inboxes = connections.map(connection => {
       sign_in(connection)
       summaries(listen(connection))
     })
+
+    // A slow save may outlast its connection, and end between one listen and the next.
+    wait(1m)
+    for at, connection in connections { inboxes[at].extend(news(connection)) }
 
     was_saved = inboxes.all(inbox => inbox == [doubtful, resolved])
     was_dropped = inboxes.all(inbox => inbox == [doubtful])
