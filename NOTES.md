@@ -1,7 +1,12 @@
 # Notes
 
 ## Open questions
-- **Should a parish that's named elsewhere count against an address that has only a county, or the other way around?** For now it does, since each overrides only its own kind. So "Ballybeg, Co. Kerry. Informant from the parish of Buttevant" is a conflict, which goes to both.
+- **Should a parish that's named elsewhere count against an address that has only a county, or the other way around?** For now it does, since each overrides only its own kind. So "Ballybeg, Co. Kerry. Informant from the parish of Buttevant" is a conflict, which goes to both. A lone `parish` or `county` field is treated in the same way.
+- **Should a note be doubtful when it has no address, and marks several counties or parishes?** For now context chooses among them. So "Ballybeg townland, Co. Kerry. Born in Co. Cork" can be certain in Cork, and Kerry never sees it. With "Ballybeg, West Kerry" or an unlisted "Co. Galway" in place of the first sentence, it always is. Offering it to each would be safer, but leave more to resolve.
+- **Should a conflict that names a parish reach the followers of that parish's county?** For now it doesn't. So Mayo's researcher never sees "Ballybeg, parish of Kilmore", unless they follow Kilmore too.
+- **Should an address with just a county widen one with a parish in that county?** For now the place may be in either. So "Ballybeg, Ventry. There is no finer Ballybeg in Kerry" can be settled in Killarney.
+- **Should a form of the note's own name choose among its candidates?** For now it doesn't, even if only one has it. So "Ballybeg (Ballybegg)" can be settled in Cork, though only Ventry's is called Ballybegg.
+- **Should a collector's quota be in bytes?** For now it's 100,000 notes. A tie among 320 places keeps about 75 KB in memory, so one collector could use over 7 GB.
 
 ## Rules that must always hold
 1. If I name a parish or a county, context never settles my note anywhere else.

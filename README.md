@@ -52,6 +52,9 @@ These rules have limits:
 - With no comma or "in" before it, an unmarked area is an address only if punctuation, a line break or the end of the text follows it, even with its capital. "They burned Ballybeg down" has none.
 - An address overrides only its own kind, so "Ballybeg, Co. Kerry. Informant from the parish of Buttevant" is a conflict.
 - Ordinary words can be taken for an area. "Ballybeg, Cork people say" has the address Cork, and "In this parish Tom told me" and "Ballybeg, county roads are bad" are conflicts.
+- So can ordinary words beside a marker or a name. "In the county down by the shore" names Down, "Dún Beag fort" mentions it, and "in Ballybeg east of the church" mentions Ballybeg East.
+- An area that's misspelled or isn't on the list is missed unless it's marked as above, as in "Ballybeg, Kery", "A well in Kilcrohane parish" or "Ballybeg, St. Mary's parish".
+- A comma or an em dash cuts a marker off from its area, as in "County — Kerry".
 - "kerry: a holy well" has no heading, since it has no capital.
 
 ## The protocol
@@ -74,7 +77,9 @@ Each line is one JSON object. A request has an `op`, and gets one reply, which h
 
 Your inbox gets the notes in your areas, the notes that you publish, and every later revision of any of them, whether or not you're connected or still follow the area.
 
-An `error` has a `code` and a `message`, and [src/refusals.stet](src/refusals.stet) lists them. After `try_later`, `outcome_unknown` or no reply, send the request again. Any other code means that it was refused, and nothing changed.
+An `error` has a `code` and a `message`, and [src/refusals.stet](src/refusals.stet) lists them. After `try_later`, `outcome_unknown` or no reply, send the request again. Any other code means that it was refused, and nothing changed. If the first try had been saved after all, a `publish` with no `ref` makes a second note, and a `resolve` gets `out_of_date`.
+
+Keep your side of the connection open while you listen. Closing it, as `nc -N` does, ends the session, even with messages still to come.
 
 A note's text may have 16,000 bytes, a name 200, a ref 100, an id 64 and a line 128 KB. A collector may publish 100,000 notes, and a note may have 1,000 revisions.
 
@@ -84,9 +89,9 @@ A note's text may have 16,000 bytes, a name 200, a ref 100, an id 64 and a line 
 - With no field, the same holds of the addresses that were read: the place is in one of them, or the note is a conflict. An area that's named elsewhere can't cause that conflict if the address has one of the same kind. With no address, the marked areas hold in the same way.
 - A note is a conflict just when no place with its name is where it says. It then goes to the followers of the listed areas that it's held to: of each kind, its field, or else its addresses, or else its marked areas.
 
-Finding addresses and marked areas in the text is only tested, and so are matching spellings and looking a name up in the list.
+Finding addresses, marked areas and other names in the text is only tested, and so are matching spellings and looking a name up in the list.
 
-**Ties.** Every place that's level at the top is offered, and then the note isn't certain. With no other name in the text and no recent location, two namesakes that are both where the note says always tie. No reply or message calls a tie or a conflict `certain`. The scores are only tested, against a plain model on drawn lists.
+**Ties.** Every place that's level at the top is offered, and then the note isn't certain. If no other name is found in the text and there's no recent location, two namesakes that are both where the note says always tie. No reply or message calls a tie or a conflict `certain`. The scores are only tested, against a plain model on drawn lists.
 
 **Who is told.**
 - Saving a decision puts it in the inbox of everyone who follows the parish or county of any of its places. The first goes to its collector too.
