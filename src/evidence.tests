@@ -154,6 +154,45 @@ test "the word I isn't an area that's missing from the list" {
   expect from_cork("By Springfield, Co. Galway.") == "conflict {all_four}"
 }
 
+// ## Several areas
+
+const border_conflict = "conflict buttevant killarney ventry"
+
+test "areas that disagree are a conflict, wherever the collector has been" {
+  text = each(
+    "Ballybeg townland, Co. Kerry. Born in Co. Cork.",
+    "A well near the border of Co. Cork and Co. Kerry.",
+    "Ballybeg, Co. Kerry, not Ballybeg, Co. Cork.",
+  )
+  expect from_cork(text) == border_conflict
+}
+
+test "an area that has no such place, or isn't on the list, disagrees with one that has" {
+  expect from_cork("A well in Co. {each("Galway", "Mayo")}. Born in Co. Cork.")
+    == "conflict buttevant"
+}
+
+test "a field overrides addresses that disagree" {
+  written = Written { ..ballybeg("Ballybeg, Co. Kerry, not Ballybeg, Co. Cork."), county: "Kerry" }
+  expect locate(written, ["ballybeg-buttevant"]) == kerry_tie
+}
+
+test "a county doesn't widen a parish, or excuse two that disagree" {
+  recent: List<Id> = ["ballybeg-killarney"]
+  expect locate(ballybeg("Ballybeg, Ventry. There is no finer Ballybeg in Kerry."), recent)
+    == "named ventry"
+  expect locate(
+    ballybeg("Ballybeg, Co. Kerry. In Ventry parish. Born in Killarney parish."),
+    recent,
+  ) == "conflict killarney ventry"
+}
+
+test "areas that agree settle a note, and one that's mentioned in passing can't disagree" {
+  expect from_cork("A well in Ventry parish, Co. Kerry, or Contae Chiarraí. Told by a Cork man.")
+    == "named ventry"
+  expect from_cork("Ballybeg, Ventry. Informant born in Co. Cork.") == "conflict buttevant ventry"
+}
+
 // ## Drawn notes
 
 // The id of an area of the sample list, its names, and the parishes of its Ballybegs.

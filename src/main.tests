@@ -229,6 +229,28 @@ test "a note goes to its address, and not to its informant's county" {
   })
 }
 
+test "a note whose counties disagree reaches each that counts, and no other" {
+  with_everyone(() => {
+    expect follow("dara", "down") == ok
+    expect send("nora", `{"op":"check_in","at":"ballybeg-buttevant"}`) == ok
+    border = publish("nora", "Ballybeg townland, Co. Kerry. Born in Co. Cork.")
+    expect border == "1.1 doubtful conflict buttevant killarney ventry"
+    in_mayo = publish("nora", "A well in Co. Mayo. Born in Co. Cork.")
+    expect in_mayo == "2.1 doubtful conflict buttevant"
+    overridden = summary(
+      send(
+        "nora",
+        `{"op":"publish","place":"Ballybeg","text":"Ballybeg, Co. Kerry, not Ballybeg, Co. Cork.","county":"Kerry"}`,
+      )
+    )
+    expect overridden == "3.1 doubtful tie killarney ventry"
+
+    expect summaries(listen("kate")) == [border, overridden]
+    expect summaries(listen("colm")) == [border, in_mayo]
+    expect summaries(listen("dara")) == [in_mayo]
+  })
+}
+
 test "a researcher who was away carries on from their last message" {
   with_everyone(() => {
     sent = ["Co. Cork", "By Springfield.", "A well."].map(text => publish("nora", text))
