@@ -17,6 +17,18 @@ table Parish | title: Text | county: County {
   ventry     | "Ventry"    | :kerry
 }
 
+// An area that a note may name, and what the list has by that name.
+table Area   | title: Text  | is_county: Bool | spots: List<Spot> {
+  cork       | "Cork"       | true            | [:county(:cork)]
+  kerry      | "Kerry"      | true            | [:county(:kerry)]
+  galway     | "Galway"     | true            | []
+  buttevant  | "Buttevant"  | false           | [:parish(:buttevant)]
+  dunquin    | "Dunquin"    | false           | [:parish(:dunquin)]
+  ventry     | "Ventry"     | false           | [:parish(:ventry)]
+  kilbride   | "Kilbride"   | false           | [:parish(:buttevant), :parish(:ventry)]
+  kilcrohane | "Kilcrohane" | false           | []
+}
+
 table Title | english: Text | irish: Text {
   ballybeg  | "Ballybeg"    | "Baile Beag"
   glebe     | "Glebe"       | "Gléib"
@@ -50,8 +62,9 @@ data Mention { forms: Text, spots: List<Spot> }
 
 data World {
   townlands: List<Townland>,
-  parish: Parish?,  // the note's fields
-  county: County?,
+  fields: List<Area>,           // at most one of each kind
+  addresses: List<List<Area>>,  // and so is each of these
+  marked: List<Area>,
   mentions: List<Mention>,
   visits: List<Spot>,  // latest first
 }
@@ -77,23 +90,40 @@ fn Mention.is_area_of(self, place: Townland) -> Bool {
   @spots.has(:parish(place.parish)) or @spots.has(:county(place.county))
 }
 
+fn Area.holds(self, place: Townland) -> Bool {
+  @spots.has(:parish(place.parish)) or @spots.has(:county(place.county))
+}
+
+fn World.areas_that_count(self) -> List<Area> {
+  parts = @addresses.flat_map(address => address)
+  @fields
+    + parts.filter(part => not is_overridden(part, @fields))
+    + @marked.filter(area => not is_overridden(area, @fields + parts))
+}
+
+fn is_overridden(area: Area, by_any_of: [Area]) -> Bool {
+  by_any_of.any(other => other.is_county == area.is_county)
+}
+
 fn leaders(places: [Townland], points: fn(Townland) -> Int) -> List<Townland> {
   places.filter(place => places.all(rival => points(rival) <= points(place)))
 }
 
-fn outcome(reason: Str, places: [Townland]) -> Text {
-  "{reason} {places.map(place => place.id).join(" ")}"
+// The reason, the places that are offered, and the areas whose researchers get the note.
+fn outcome(reason: Str, places: [Townland], also_for: [Spot] = []) -> Text {
+  homes = places.flat_map(place => [Spot.parish(place.parish), Spot.county(place.county)])
+  areas = Set.of((homes + also_for).map(spot => spot.id())).keys().sorted()
+  "{reason} {places.map(place => place.id).join(" ")}, for {areas.join(" ")}"
 }
 
 fn World.expected(self) -> Text {
   all = @townlands.filter(place => place.title is :ballybeg)
-  var left = all.filter(place => {
-    (@parish is none or @parish == place.parish) and (@county is none or @county == place.county)
-  })
-
+  areas = @areas_that_count()
+  var left = all.filter(place => areas.all(area => area.holds(place)))
   if left.is_empty() {
-    partly = all.filter(place => @parish == place.parish or @county == place.county)
-    return outcome("conflict", if partly.is_empty() { all } else { partly })
+    partly = all.filter(place => areas.any(area => area.holds(place)))
+    named = areas.flat_map(area => area.spots)
+    return outcome("conflict", if partly.is_empty() { all } else { partly }, named)
   }
 
   if left.size == 1 {
@@ -110,12 +140,36 @@ fn World.expected(self) -> Text {
 
 // ## The broker
 
+fn one_in(n: Int) -> Bool { Sim.below(n) == 0 }
+
+fn Area.with_marker(self) -> Text {
+  if @is_county { "Co. {@title}" } else { "the parish of {@title}" }
+}
+
+fn Area.in_address(self) -> Text {
+  if @spots.is_empty() or one_in(2) { @with_marker() } else { @title }
+}
+
+// Its sentences come in any order.
+fn World.text(self) -> Text {
+  var sentences: List<Text> = [
+    "Seen from {@mentions.map(mention => mention.forms).join(" and ")} today.",
+  ]
+  addresses =
+    @addresses.map(parts => "Ballybeg, {parts.map(part => part.in_address()).join(", ")}.")
+  for sentence in addresses + @marked.map(area => "Born in {area.with_marker()}.") {
+    sentences.insert(Sim.below(sentences.size + 1), sentence)
+  }
+
+  sentences.join(" ")
+}
+
 fn World.actual(self) -> Text {
   list = Gazetteer(Listing {
     counties: County.all.map(county => ListedCounty { id: county.name, names: [county.title] }),
     parishes: Parish.all.map(parish => ListedParish {
       id: parish.name,
-      names: [parish.title],
+      names: Area.all.filter(area => area.spots.has(:parish(parish))).map(area => area.title),
       county: parish.county.name,
     }),
     places: @townlands.map(place => ListedPlace {
@@ -129,18 +183,17 @@ fn World.actual(self) -> Text {
 
   written = Written {
     place: "Ballybeg",
-    text: "Seen from {@mentions.map(mention => mention.forms).join(" and ")} today.",
-    parish: @parish?.title,
-    county: @county?.title,
+    text: @text(),
+    parish: @fields.first_where(area => not area.is_county)?.title,
+    county: @fields.first_where(area => area.is_county)?.title,
   }
 
   verdict = evidence.gather(list, written).verdict(list, @visits.map(visit => visit.id()))
-  "{verdict.reason.name} {verdict.places.map(place => place.id).join(" ")}"
+  areas = Set.of(verdict.areas()).keys().sorted()
+  "{verdict.reason.name} {verdict.places.map(place => place.id).join(" ")}, for {areas.join(" ")}"
 }
 
 // ## Drawn worlds
-
-fn one_in(n: Int) -> Bool { Sim.below(n) == 0 }
 
 fn draw_townlands(namesakes: Int, others: Int) -> List<Townland> {
   var townlands = List<Townland>()
@@ -181,21 +234,52 @@ fn draw_mentions(townlands: [Townland]) -> List<Mention> {
   mentions
 }
 
+// Draws a parish, a county, or one of each in either order.
+fn draw_address(areas: [Area]) -> List<Area> {
+  first = sim.one_of(areas)
+  if one_in(3) {
+    [first, sim.one_of(areas.filter(area => area.is_county != first.is_county))]
+  } else {
+    [first]
+  }
+}
+
 type Namesakes = Int where 1 <= it <= 5
 type Others = Int where 0 <= it <= 6
 
+// The note's text names no areas, except in passing.
+fn draw_world(namesakes: Namesakes, others: Others) -> World {
+  townlands = draw_townlands(namesakes, others)
+  spots = townlands.map(place => Spot.townland(place))
+    + Parish.all.map(parish => Spot.parish(parish))
+    + County.all.map(county => Spot.county(county))
+  listed = Area.all.filter(area => not area.spots.is_empty())
+  World {
+    townlands,
+    fields: if one_in(2) { draw_address(listed) } else { [] },
+    addresses: [],
+    marked: [],
+    mentions: draw_mentions(townlands),
+    visits: List.filled_by(sim.one_of([0, 1, 2, 3, 10]), _ => sim.one_of(spots)),
+  }
+}
+
 test "the broker chooses as README.md says, on any list" (namesakes: Namesakes, others: Others) {
   for _ in 0..10 {
-    townlands = draw_townlands(namesakes, others)
-    spots = townlands.map(place => Spot.townland(place))
-      + Parish.all.map(parish => Spot.parish(parish))
-      + County.all.map(county => Spot.county(county))
+    world = draw_world(namesakes, others)
+    expect world.actual() == world.expected()
+  }
+}
+
+test "a note is held to all the areas that count, and a conflict reaches each" (
+  namesakes: Namesakes,
+  others: Others,
+) {
+  for _ in 0..10 {
     world = World {
-      townlands,
-      parish: if one_in(4) { sim.one_of(Parish.all) } else { none },
-      county: if one_in(4) { sim.one_of(County.all) } else { none },
-      mentions: draw_mentions(townlands),
-      visits: List.filled_by(sim.one_of([0, 1, 2, 3, 10]), _ => sim.one_of(spots)),
+      ..draw_world(namesakes, others),
+      addresses: List.filled_by(Sim.below(3), _ => draw_address(Area.all)),
+      marked: List.filled_by(Sim.below(4), _ => sim.one_of(Area.all)),
     }
 
     expect world.actual() == world.expected()
