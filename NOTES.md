@@ -2,9 +2,7 @@
 
 ## Open questions
 - **Should a parish that's named elsewhere count against an address that has only a county, or the other way around?** For now it does, since each overrides only its own kind. So "Ballybeg, Co. Kerry. Informant from the parish of Buttevant" is a conflict, which goes to both. A lone `parish` or `county` field is treated in the same way.
-- **Should a note be doubtful when it has no address, and marks several counties or parishes?** For now context chooses among them. So "Ballybeg townland, Co. Kerry. Born in Co. Cork" can be certain in Cork, and Kerry never sees it. With "Ballybeg, West Kerry" or an unlisted "Co. Galway" in place of the first sentence, it always is. Offering it to each would be safer, but leave more to resolve.
 - **Should a conflict that names a parish reach the followers of that parish's county?** For now it doesn't. So Mayo's researcher never sees "Ballybeg, parish of Kilmore", unless they follow Kilmore too.
-- **Should an address with just a county widen one with a parish in that county?** For now the place may be in either. So "Ballybeg, Ventry. There is no finer Ballybeg in Kerry" can be settled in Killarney.
 - **Should a form of the note's own name choose among its candidates?** For now it doesn't, even if only one has it. So "Ballybeg (Ballybegg)" can be settled in Cork, though only Ventry's is called Ballybegg.
 - **Should a collector's quota be in bytes?** For now it's 100,000 notes. A tie among 320 places keeps about 75 KB in memory, so one collector could use over 7 GB.
 
@@ -16,14 +14,14 @@
 5. My note's spelling stays exactly as I wrote it.
 6. Once the broker has confirmed a note or a resolution, it isn't lost.
 7. If I write my place's county or parish as its one address, and give no field, the broker never settles the note anywhere else by itself, whatever other areas I mention and wherever I've been.
+8. If no place of that name is in all the areas that count in my note, the broker never calls it certain by itself, wherever I've been.
 
 ## Other rules
 - A tie's candidates are the places that are level at the top. The areas of those behind them don't get the note.
-- If the named area has no such place, or isn't on the list, the note is doubtful, and context isn't used. It offers the places that match either the parish or the county, or failing that, all of them.
 - A note is refused if its place's name isn't on the list, or if a field names an area that isn't.
 - Any researcher who has received a note may resolve it, even after it has left their area. They may choose any place on the list, even one with another name or outside the area that the note names.
 - In an address, a name that a county and a parish share is the parish if a county follows, and otherwise the county.
-- A marker between two listed names belongs to the second, as in "down County Kerry way". If the second may begin something else, as in "Kerry county down by the river", both are named, though only the first can be an address.
+- A marker between two listed names belongs to the second, as in "down County Kerry way". If the second may begin something else, as in "Kerry county down by the river", both are named, though only the first can be an address. With no address or field to override them, that's a conflict.
 - A marker that begins a new phrase, as "Parish: Ventry" does on a line of its own, doesn't mark the name before it. One that ends a line of words doesn't mark the note's own place on the next, if that has an address.
 - In an address, an unlisted name in lower case is passed over if it reads as ordinary words, as in "Ballybeg, parish records say" or "Ballybeg in the next parish".
 - A name counts once, however often and in however many forms it's given. So for each candidate, two names count as the better of them if something near it has both.

@@ -30,21 +30,23 @@ The candidates are the places that have the note's `place` among their names. Ca
 
 Each step below only chooses among those that the steps before it left level.
 
-1. **The parish and county that the note names,** in its `parish` and `county` fields, or else in its text, as described below.
+1. **The parishes and counties that the note names.** The place has to be in all the areas that count, as described below.
 2. **A parish or county that's mentioned in passing,** as in "a Kerry man". It's ignored if it has no candidate.
 3. **The other names in the text,** which need their capitals. A neighbor scores 3, a name in the same parish 2, and a name that's found only in the same county 1.
 4. **The collector's last ten locations in the past week,** latest first, by the same three degrees of nearness. Those are their check-ins, and the places of their notes that were settled by anything but this step.
 
-If one place is left, the note is `certain`, and its `reason` is `only`, `named`, `other_names` or `recent`. If several are, it's `doubtful` with the reason `tie`. If no candidate is where the note says, it's `doubtful` with the reason `conflict`, and the area that it names gets it too. A resolved note is `certain` with the reason `researcher`.
+If one place is left, the note is `certain`, and its `reason` is `only`, `named`, `other_names` or `recent`. If several are, it's `doubtful` with the reason `tie`. If no candidate is in all the areas that count, it's `doubtful` with the reason `conflict`, and context isn't used. It offers the candidates that are in any of those areas, or failing that, all of them. Each of those areas that's on the list gets it too. A resolved note is `certain` with the reason `researcher`.
 
 ## Saying where a place is
-**Collectors: the `parish` and `county` fields are the sure way.** Each overrides whatever the text names of its kind. The broker doesn't understand sentences, and reads the text only by these rules.
+**Collectors: the `parish` and `county` fields are the sure way.** Each overrides whatever the text names of its kind. The areas that count are each field, each part of an address that no field overrides, and each marked area that no field or address overrides. A name that several parishes share is one area, and any of them will do.
 
-- **An address** is the parish or county, or one of each, written straight after the note's own place: "Ballybeg, Co. Kerry", "Ballybeg, Ventry, Kerry" or "Ballybeg in the parish of Ventry". It may be on the next line. Its county overrides every county that's named elsewhere in the text, and its parish every parish. That's so even if the area has no such place, or is marked but isn't on the list. With several addresses, the place may be in any of them.
-- **A marked area** is named wherever it stands: "Co. Kerry", "Contae Chiarraí", "parish of Ventry" or "Ventry parish". With no address, the place may be in any county that's named, and in any parish that's named.
+The broker doesn't understand sentences, and reads the text only by these rules.
+
+- **An address** is the parish or county, or one of each, written straight after the note's own place: "Ballybeg, Co. Kerry", "Ballybeg, Ventry, Kerry" or "Ballybeg in the parish of Ventry". It may be on the next line. Its county overrides every county that's named elsewhere in the text, and its parish every parish. That's so even if the area has no such place, or is marked but isn't on the list. With several addresses, the place has to be in all of them.
+- **A marked area** is named wherever it stands: "Co. Kerry", "Contae Chiarraí", "parish of Ventry" or "Ventry parish". So "near the border of Co. Cork and Co. Kerry" is a conflict, which goes to both.
 - **Capitals** aren't needed in an address, or for a listed area that's marked. But an unmarked area in lower case counts only if punctuation, a line break or the end of the text follows it, so "ballybeg, kerry" is an address and "Ballybeg, down by the river" isn't. Other names need their capitals.
 - **A heading,** which is a county followed by punctuation or a line break, is mentioned in passing: "Kerry: a holy well". A one-word county that opens a sentence and runs on into it is ignored, as in "Down by the well".
-- **An area that isn't on the list** is a word with a capital after a marker, as in "Co. Galway" on the sample list. It's never the word "I". In an address it needs no capital, and may come before its marker.
+- **An area that isn't on the list** is a word with a capital after a marker, as in "Co. Galway" on the sample list. No place is in it. It's never the word "I". In an address it needs no capital, and may come before its marker.
 
 These rules have limits:
 - With no address, "born in Co. Cork" and "not in Co. Cork" name Cork.
@@ -85,9 +87,9 @@ A note's text may have 16,000 bytes, a name 200, a ref 100, an id 64 and a line 
 
 ## What's proved
 **Named areas** ([src/placing.stet](src/placing.stet)). These hold for any text and wherever the collector has been, from the note that's published to the decision that's saved.
-- A note is never settled or offered outside the area in its `parish` or `county` field, unless it's a conflict. With both fields, and a place of that name in both, it's never a conflict.
-- With no field, the same holds of the addresses that were read: the place is in one of them, or the note is a conflict. An area that's named elsewhere can't cause that conflict if the address has one of the same kind. With no address, the marked areas hold in the same way.
-- A note is a conflict just when no place with its name is where it says. It then goes to the followers of the listed areas that it's held to: of each kind, its field, or else its addresses, or else its marked areas.
+- A note is never settled or offered outside any area that counts in it, unless it's a conflict. Those are its fields, and the parts of addresses and the marked areas that were read and aren't overridden.
+- A note is a conflict just when no place with its name is in all of them. So with both fields, and a place of that name in both, it's never a conflict.
+- A conflict goes to the followers of each listed area that counts in it. Which places it offers is only tested.
 
 Finding addresses, marked areas and other names in the text is only tested, and so are matching spellings and looking a name up in the list.
 

@@ -43,23 +43,10 @@ pub fn gather(list: Gazetteer, written: Written) -> Evidence {
   // Every place with the name is a candidate.
   claim if succeeds { result.places() == list.places_called(written.place) }
 
-  // A field holds for each of the note's addresses.
-  claim if succeeds { result.named.size >= 1 }
-  claim if succeeds and written.parish is some(name) {
-    every areas in result.named { areas.parishes == list.meanings(name).parishes }
-  }
-
-  claim if succeeds and written.county is some(name) {
-    every areas in result.named { areas.counties == list.meanings(name).counties }
-  }
-
-  // Otherwise an address holds, or failing that, what the rest of the text names.
+  // It's held to all the areas that count, and to no others.
   claim if succeeds
-      and named_in_fields(list, written) returns fields
       and mentions_in(list, list.places_called(written.place), written.text) returns found {
-    result.named.size == max(found.addresses.size, 1) and every at, areas in result.named {
-      areas == named_for(found.addresses.get(at) else Named {}, fields, found)
-    }
+    every area: Named { result.named.has(area) == counts(area, list, written, found) }
   }
 
   // Only the other names in the text speak for a place.
@@ -80,20 +67,21 @@ pub fn gather(list: Gazetteer, written: Written) -> Evidence {
       place,
       support: support_for(list, place, hints),
     }),
-    named: found.named().map(in_text => named_areas(fields, in_text)),
+    named: verdicts.overriding(fields, found.named()),
   }
 }
 
-// The areas that hold for one of a note's addresses. Of each kind, a field comes first, then the
-// addresses, and then the rest of the text.
-spec fn named_for(address: Named, fields: Named, found: Mentions) -> Named {
-  no_parish = every other in found.addresses { other.parishes is none }
-  no_county = every other in found.addresses { other.counties is none }
-  Named {
-    parishes: fields.parishes
-      else if no_parish { found.elsewhere.parishes } else { address.parishes },
-    counties: fields.counties
-      else if no_county { found.elsewhere.counties } else { address.counties },
+// An area counts if it's a field, or else if no field has its kind and it's part of an address, or
+// else if no address has its kind either and it's marked.
+spec fn counts(area: Named, list: Gazetteer, written: Written, found: Mentions) -> Bool {
+  if area.kind is :parish and written.parish is some(name) {
+    area.ids == list.meanings(name).parishes
+  } else if area.kind is :county and written.county is some(name) {
+    area.ids == list.meanings(name).counties
+  } else if any part in found.in_addresses { part.kind == area.kind } {
+    found.in_addresses.has(area)
+  } else {
+    found.elsewhere.has(area)
   }
 }
 
@@ -107,8 +95,8 @@ spec fn Evidence.places(self) -> [Place] { @candidates.map(candidate => candidat
 pub fn Evidence.verdict(self, list: Gazetteer, recent: [Id]) -> Verdict {
   require recent.size <= max_recent_locations
 
-  // Wherever the collector has been, the note is offered only where it says, unless that has no
-  // such place. Then it's a conflict, which is for the areas that it names too.
+  // Wherever the collector has been, the note is offered only in all the areas that it names,
+  // unless no such place is. Then it's a conflict, which is for the areas that it names too.
   claim every place in result.places { @places().has(place) }
   claim if result.reason is not :conflict {
     every place in result.places { is_where_named(place, @named) }
@@ -117,8 +105,8 @@ pub fn Evidence.verdict(self, list: Gazetteer, recent: [Id]) -> Verdict {
   claim (result.reason is :conflict)
     == every place in @places() { not is_where_named(place, @named) }
   claim if result.reason is :conflict {
-    every area: Id {
-      if any areas in @named { areas.has(area) } { result.is_for(area) }
+    every area in @named {
+      every id in area.ids { result.is_for(id) }
     }
   }
 
@@ -160,29 +148,21 @@ fn Evidence.scores(self, list: Gazetteer, recent: [Id]) -> List<Candidate> {
   })
 }
 
-fn named_in_fields(list: Gazetteer, written: Written) -> Named {
-  var named = Named {}
+fn named_in_fields(list: Gazetteer, written: Written) -> List<Named> {
+  var named = List<Named>()
   if written.parish is some(name) {
     parishes = list.meanings(name).parishes
     if parishes.is_empty() { fail Refusal.unknown_parish }
-    named.parishes = parishes
+    named.push(Named { kind: :parish, ids: parishes })
   }
 
   if written.county is some(name) {
     counties = list.meanings(name).counties
     if counties.is_empty() { fail Refusal.unknown_county }
-    named.counties = counties
+    named.push(Named { kind: :county, ids: counties })
   }
 
   named
-}
-
-// A field overrides the text, which may name an area for some other reason.
-fn named_areas(fields: Named, in_text: Named) -> Named {
-  Named {
-    parishes: fields.parishes else in_text.parishes,
-    counties: fields.counties else in_text.counties,
-  }
 }
 
 // ## Other names

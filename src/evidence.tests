@@ -116,18 +116,14 @@ test "an address overrides even if its area has no such place, or isn't on the l
   expect from_cork("Informant born in Co. Cork. Ballybeg, Co. {county}.") == "conflict {all_four}"
 }
 
-test "with several addresses, the place may be in any of them" {
+test "with several addresses, the place has to be in all of them" {
   expect from_cork("Ballybeg, Ventry, Kerry, or else Ballybeg, Co. Down. Born in Co. Cork.")
-    == "tie inishargy ventry"
-  expect from_cork("Ballybeg, Ventry, or else Ballybeg, Co. Cork.") == "recent buttevant"
+    == "conflict inishargy killarney ventry"
+  expect from_cork("Ballybeg, Ventry, or else Ballybeg, Co. Cork.") == "conflict buttevant ventry"
   expect from_cork("Ballybeg, Ventry, Cork. Ballybeg, Buttevant, Kerry.")
     == "conflict buttevant killarney ventry"
   expect locate(Written { ..ballybeg("Ballybeg, Ventry. Ballybeg, Co. Down."), county: "Down" })
-    == "named inishargy"
-}
-
-test "with no address, the place may be in any area that's named" {
-  expect from_cork("A well near the border of Co. Cork and Co. Kerry.") == "recent buttevant"
+    == "conflict inishargy ventry"
 }
 
 test "an address, or a name before a marker, counts in any case" {
@@ -295,10 +291,13 @@ test "a marked area gives the same in any case" (home: Home) {
   expect from_cork(each(unicode.lower(text), unicode.upper(text))) == from_cork(text)
 }
 
-test "with nothing else to go on, a note is offered to each of its addresses" (homes: Homes) {
-  expected = all_four.words().filter(parish => homes.any(home => home.ballybegs.contains(parish)))
-  text = homes.map(home => home.address()).join(". ")
-  places = locate(ballybeg(text)).cut(' ').1
+test "a note is offered where its addresses agree, or else to each of them" (homes: Homes) {
+  in_all = all_four.words().filter(parish => homes.all(home => home.ballybegs.contains(parish)))
+  in_any = all_four.words().filter(parish => homes.any(home => home.ballybegs.contains(parish)))
+  expected = if in_all.is_empty() { in_any } else { in_all }
+  outcome = locate(ballybeg(homes.map(home => home.address()).join(". ")))
+  (reason, places) = outcome.cut(' ')
+  expect (reason == "conflict") == in_all.is_empty()
   expect places == if expected.is_empty() { all_four } else { expected.join(" ") }
 }
 

@@ -3,15 +3,13 @@
 import ./gazetteer { Gazetteer, Meanings }
 import ./places { Id }
 import ./spelling { Word }
-import ./verdicts { Named }
+import ./verdicts { AreaKind, Named }
 
 pub data Mentions {
-  addresses: List<Named>,
-  elsewhere: Named,             // the marked areas that aren't in any address
+  in_addresses: List<Named>,    // the parts of all the addresses
+  elsewhere: List<Named>,       // the marked areas that aren't in any address
   others: Map<Text, Meanings>,  // by key, so a name counts once however often it's used
 }
-
-type AreaKind = parish | county
 
 // These follow "Parish", "County" or "Co-" with a capital, but aren't the names of areas.
 const institutions: List<Text> = keys("Priest Church Chapel Hall School Council Home Op Operative")
@@ -25,28 +23,31 @@ fn keys(text: Str) -> List<Text> { spelling.words(text).map(word => word.key) }
 data Span { end: Int, key: Text, meanings: Meanings }
 
 // An address or a part of one, and the position of the word after it.
-data Address { end: Int, named: Named }
+data Address { end: Int, parish: Named? = none, county: Named? = none }
 
 // `subject` is the places that the note's own place name could mean.
 pub fn find(list: Gazetteer, subject: [Id], text: Str) -> Mentions {
   // An address that has been read is never dropped.
   claim every address_after(_, _, _, _) returned address {
-    if address is some(found) { result.addresses.has(found.named) }
+    (if address?.parish is some(area) { result.in_addresses.has(area) })
+      and (if address?.county is some(area) { result.in_addresses.has(area) })
   }
 
   words = spelling.words(text)
-  var addresses = List<Named>(), elsewhere = Named {}, others = Map<Text, Meanings>(), at = 0
+  var in_addresses = List<Named>(), elsewhere = List<Named>()
+  var others = Map<Text, Meanings>(), at = 0
   while at < words.size {
     own_name = own_name_before_address(list, subject, words, at)
     name = own_name else any_name(list, words, at)
     if is_marker_above_address(list, subject, words, at) {
       at += 1
     } else if own_name is none and marked_area(list, words, at) is some((kind, span)) {
-      add_named(edit elsewhere, kind, areas(span.meanings, kind))
+      elsewhere.push_unique(Named { kind, ids: areas(span.meanings, kind) })
       at = span.end
     } else if name is some(span) and span.is_any_of(subject) {
       address = address_after(list, subject, words, span.end)
-      if address is some(found) { addresses.push_unique(found.named) }
+      if address?.parish is some(area) { in_addresses.push_unique(area) }
+      if address?.county is some(area) { in_addresses.push_unique(area) }
       at = address?.end else span.end
     } else if name is some(span) and words[at].is_capitalized {
       // Many places have names such as Hill or Glebe, so a passing name needs its capital.
@@ -54,7 +55,8 @@ pub fn find(list: Gazetteer, subject: [Id], text: Str) -> Mentions {
       at = span.end
     } else {
       if marker_then_word(words, at) is some((kind, word)) and words[word].is_capitalized {
-        add_named(edit elsewhere, kind, [])  // It isn't on the list, but context can't overrule it.
+        // It isn't on the list, but context can't overrule it.
+        elsewhere.push_unique(Named { kind, ids: [] })
       }
 
       // A name in lower case is passed whole, so that "little ballybeg" isn't read as "ballybeg".
@@ -63,35 +65,17 @@ pub fn find(list: Gazetteer, subject: [Id], text: Str) -> Mentions {
     }
   }
 
-  Mentions { addresses, elsewhere, others }
+  Mentions { in_addresses, elsewhere, others }
 }
 
-// Returns the areas that the text names for its place, once for each address, or just once if
-// there's none. The parishes that are named elsewhere count only if no address has one, and so do
-// the counties.
-pub fn Mentions.named(self) -> List<Named> {
-  if @addresses.is_empty() { return [@elsewhere] }
-
-  has_parish = @addresses.any(address => address.parishes is not none)
-  has_county = @addresses.any(address => address.counties is not none)
-  @addresses.map(address => Named {
-    parishes: if has_parish { address.parishes } else { @elsewhere.parishes },
-    counties: if has_county { address.counties } else { @elsewhere.counties },
-  })
-}
+// Returns the areas that the text names for its place.
+pub fn Mentions.named(self) -> List<Named> { verdicts.overriding(@in_addresses, @elsewhere) }
 
 fn Span.is_any_of(self, places: [Id]) -> Bool { @meanings.places.any(id => places.has(id)) }
 
 fn Span.is_area(self) -> Bool { @meanings.parishes.size + @meanings.counties.size > 0 }
 
 fn Span.runs_on(self, words: [Word]) -> Bool { words[@end - 1].ending is :runs_on }
-
-fn add_named(edit named: Named, kind: AreaKind, ids: [Id]) {
-  edit of_kind = if kind is :parish { named.parishes } else { named.counties }
-  var all = of_kind.take() else []
-  for id in ids { all.push_unique(id) }
-  of_kind = all
-}
 
 fn areas(meanings: Meanings, kind: AreaKind) -> [Id] {
   match kind {
@@ -129,17 +113,16 @@ fn is_marker_above_address(list: Gazetteer, subject: [Id], words: [Word], at: In
 fn address_after(list: Gazetteer, subject: [Id], words: [Word], end: Int) -> Address? {
   first = try address_part(list, subject, words, end)
   if address_part(list, subject, words, first.end) is some(second) {
-    for (parish, county) in [(first.named, second.named), (second.named, first.named)] {
-      if parish.parishes is not none and county.counties is not none {
-        named = Named { parishes: parish.parishes, counties: county.counties }
-        return Address { end: second.end, named }
+    for (parish, county) in [(first.parish, second.county), (second.parish, first.county)] {
+      if parish is not none and county is not none {
+        return Address { end: second.end, parish, county }
       }
     }
   }
 
   // On its own, a name that a county and a parish share is taken for the county.
-  if first.named.counties is none { return first }
-  Address { end: first.end, named: Named { counties: first.named.counties } }
+  if first.county is none { return first }
+  Address { end: first.end, county: first.county }
 }
 
 // Reads an area that follows `end`, with at most "in" and an article before it, in either language.
@@ -159,9 +142,8 @@ fn address_part(list: Gazetteer, subject: [Id], words: [Word], end: Int) -> Addr
 }
 
 fn one_area(kind: AreaKind, ids: [Id], end: Int) -> Address {
-  var named = Named {}
-  add_named(edit named, kind, ids)
-  Address { end, named }
+  area = Named { kind, ids }
+  if kind is :parish { Address { end, parish: area } } else { Address { end, county: area } }
 }
 
 // Reads plain "Kerry". If a county and a parish share the name, it gives both.
@@ -186,12 +168,11 @@ fn unmarked_part(list: Gazetteer, subject: [Id], words: [Word], end: Int, at: In
   if span.is_any_of(subject) and not has_link { return none }
 
   Meanings { parishes, counties, .. } = span.meanings
-  named = Named {
-    parishes: if parishes.is_empty() { none } else { parishes },
-    counties: if counties.is_empty() { none } else { counties },
+  Address {
+    end: span.end,
+    parish: if parishes.is_empty() { none } else { Named { kind: :parish, ids: parishes } },
+    county: if counties.is_empty() { none } else { Named { kind: :county, ids: counties } },
   }
-
-  Address { end: span.end, named }
 }
 
 // Reads "Co. Galway" or "Kilcrohane parish", where the list has neither.

@@ -7,6 +7,9 @@ fn about_ballybeg(text: Str) -> Mentions {
   find(list, list.meanings("Ballybeg").places, text)
 }
 
+fn parish_of(ids: [Id]) -> Named { Named { kind: :parish, ids } }
+fn county_of(ids: [Id]) -> Named { Named { kind: :county, ids } }
+
 fn other_keys(text: Str) -> List<Text> { about_ballybeg(text).others.keys() }
 
 test "a county is named by a marker or in an address" {
@@ -23,7 +26,7 @@ test "a county is named by a marker or in an address" {
     "Condae Chiarraí",
     "Conndae Ċiarraí",
   )
-  expect about_ballybeg(text).named() == [Named { counties: ["kerry"] }]
+  expect about_ballybeg(text).named() == [county_of(["kerry"])]
   expect other_keys(text).is_empty()
 }
 
@@ -37,7 +40,7 @@ test "a parish and a county can both be named" {
     "Ballybeg, Ventry, Kerry",
     "Ballybeg in the parish of Ventry, Kerry",
   )
-  expect about_ballybeg(text).named() == [Named { parishes: ["ventry"], counties: ["kerry"] }]
+  expect about_ballybeg(text).named() == [parish_of(["ventry"]), county_of(["kerry"])]
 }
 
 test "an address has one parish and one county, in either order" {
@@ -46,18 +49,17 @@ test "an address has one parish and one county, in either order" {
     "Ballybeg, Co. Kerry, parish of Ventry, parish of Buttevant",
     "Ballybeg\nVentry\nKerry\nInformant from the parish of Buttevant, Co. Cork",
   )
-  expect about_ballybeg(text).named() == [Named { parishes: ["ventry"], counties: ["kerry"] }]
+  expect about_ballybeg(text).named() == [parish_of(["ventry"]), county_of(["kerry"])]
 }
 
 test "an address may follow any form of the Irish word for in" {
   link = each("i", "in", "sa", "san")
-  expect about_ballybeg("Baile Beag {link} Dún atá sé. Co. Cork.").named()
-    == [Named { counties: ["down"] }]
+  expect about_ballybeg("Baile Beag {link} Dún atá sé. Co. Cork.").named() == [county_of(["down"])]
 }
 
 test "the end of a sentence keeps an area from being an address" {
   found = about_ballybeg("Ballybeg{each(".", ";", "!", "?")} Co. Kerry")
-  expect found.addresses.is_empty() and found.elsewhere == Named { counties: ["kerry"] }
+  expect found.in_addresses.is_empty() and found.elsewhere == [county_of(["kerry"])]
 }
 
 test "an area that's near the note's own place isn't always its address" {
@@ -67,13 +69,13 @@ test "an area that's near the note's own place isn't always its address" {
     "He left Ballybeg. Cork, he said, was dearer.",
     "Ballybeg East, Co. Cork, has one too.",
   )
-  expect about_ballybeg("Ballybeg, Co. Kerry. {remark}").named() == [Named { counties: ["kerry"] }]
+  expect about_ballybeg("Ballybeg, Co. Kerry. {remark}").named() == [county_of(["kerry"])]
 }
 
 test "an address goes on past a parish that isn't on the list" {
   parish = each("parish of Kilcrohane", "Kilcrohane parish")
   expect about_ballybeg("Ballybeg, {parish}, Kerry. Born in Ventry parish, Co. Cork.").named()
-    == [Named { parishes: [], counties: ["kerry"] }]
+    == [parish_of([]), county_of(["kerry"])]
 }
 
 test "a name that a county and a parish share is the parish if a county follows" {
@@ -81,20 +83,19 @@ test "a name that a county and a parish share is the parish if a county follows"
   list = Gazetteer(json.decode_strict<Listing>(listing))
   subject = list.meanings("Ballybeg").places
   expect find(list, subject, "Ballybeg, Down, Co. Kerry").named()
-    == [Named { parishes: ["ventry"], counties: ["kerry"] }]
-  expect find(list, subject, "Ballybeg, Down").named() == [Named { counties: ["down"] }]
+    == [parish_of(["ventry"]), county_of(["kerry"])]
+  expect find(list, subject, "Ballybeg, Down").named() == [county_of(["down"])]
 }
 
 test "a place whose name begins with a marker isn't an address" {
   list = Gazetteer(json.decode_strict<Listing>(sample.file.replace("Fahan", "County Bridge")))
-  expect find(list, list.meanings("Ballybeg").places, "Ballybeg, County Bridge").named()
-    == [Named {}]
+  expect find(list, list.meanings("Ballybeg").places, "Ballybeg, County Bridge").named().is_empty()
 }
 
 test "a place that's repeated under its heading isn't taken for its parish" {
   list = sample.places()
   expect find(list, ["buttevant-townland"], "Buttevant\nButtevant, Co. Cork").named()
-    == [Named { counties: ["cork"] }]
+    == [county_of(["cork"])]
 }
 
 test "a name in lower case is marked by the word after it" {
@@ -105,7 +106,7 @@ test "a name in lower case is marked by the word after it" {
     "ballybeg, kerry county down by the river",
     "ballybeg, kerry county - Cork people say",
   )
-  expect about_ballybeg(text).named() == [Named { counties: ["kerry"] }]
+  expect about_ballybeg(text).named() == [county_of(["kerry"])]
 }
 
 test "the word down isn't marked by a marker that belongs to something else" {
@@ -117,14 +118,14 @@ test "the word down isn't marked by a marker that belongs to something else" {
     "Co. Kerry. It's by the closed down co-op.",
     "The wall fell down\nCounty: Kerry",
   )
-  expect about_ballybeg(text).named() == [Named { counties: ["kerry"] }]
+  expect about_ballybeg(text).named() == [county_of(["kerry"])]
 }
 
 test "an address that isn't on the list needs no capital" {
   county = each("co galway", "galway county", "co. galway has a well", "county galway by the sea")
-  expect about_ballybeg("ballybeg, {county}").named() == [Named { counties: [] }]
+  expect about_ballybeg("ballybeg, {county}").named() == [county_of([])]
   parish = each("the parish of kilcrohane", "kilcrohane parish")
-  expect about_ballybeg("ballybeg in {parish}").named() == [Named { parishes: [] }]
+  expect about_ballybeg("ballybeg in {parish}").named() == [parish_of([])]
 }
 
 test "ordinary words after the note's own place aren't an address" {
@@ -141,16 +142,16 @@ test "ordinary words after the note's own place aren't an address" {
     "They burned Ballybeg down.",
     "ballybeg east, cork",
   )
-  expect about_ballybeg(text).named() == [Named {}]
+  expect about_ballybeg(text).named().is_empty()
 }
 
 test "the end of a longer name in lower case isn't the note's own place" {
   list = Gazetteer(json.decode_strict<Listing>(sample.file.replace("Fahan", "Little Ballybeg")))
-  expect find(list, list.meanings("Ballybeg").places, "little ballybeg, cork").named() == [Named {}]
+  expect find(list, list.meanings("Ballybeg").places, "little ballybeg, cork").named().is_empty()
 }
 
 test "a marker may be followed by an article" {
-  expect about_ballybeg("Contae an Dúin").named() == [Named { counties: ["down"] }]
+  expect about_ballybeg("Contae an Dúin").named() == [county_of(["down"])]
 }
 
 test "an area that's mentioned in passing isn't named" {
@@ -160,15 +161,15 @@ test "an area that's mentioned in passing isn't named" {
     "He left the county. Cork, he said, was dearer.",
     "The parish priest went to Cork.",
   )
-  expect about_ballybeg(text).named() == [Named {}]
+  expect about_ballybeg(text).named().is_empty()
   expect other_keys(text) == ["cork"]
 }
 
 test "an area that isn't on the list still counts as named, but an institution doesn't" {
-  expect about_ballybeg("Ballybeg, Co. Galway").named() == [Named { counties: [] }]
-  expect about_ballybeg("In the parish of the Rower").named() == [Named { parishes: [] }]
-  expect about_ballybeg("Co. Galway or Co. Kerry").named() == [Named { counties: ["kerry"] }]
-  expect about_ballybeg("The Parish Priest told the County Council.").named() == [Named {}]
+  expect about_ballybeg("Ballybeg, Co. Galway").named() == [county_of([])]
+  expect about_ballybeg("In the parish of the Rower").named() == [parish_of([])]
+  expect about_ballybeg("Co. Galway or Co. Kerry").named() == [county_of([]), county_of(["kerry"])]
+  expect about_ballybeg("The Parish Priest told the County Council.").named().is_empty()
 }
 
 test "ordinary words aren't names" {
@@ -187,5 +188,5 @@ test "the note's own place isn't another name, in any of its forms" {
 test "any text can be read" (parts: List<u8>, noise: Text) {
   pieces = ["Ballybeg", "Co.", "parish", "of", "in", "an", "Kerry", "Ventry", ",", ".", noise[..]]
   named = about_ballybeg(parts.map(part => pieces[Int(part) % pieces.size]).join(" ")).named()
-  expect named.all(areas => (areas.counties else []).count(id => id == "kerry") <= 1)
+  expect named.flat_map(area => area.ids).count(id => id == "kerry") <= 1
 }

@@ -2,6 +2,51 @@
 // is for any list of places, any text and any recent locations.
 part of evidence
 
+// **Areas that count.** A note is never settled or offered outside any of them, unless it's a
+// conflict. That's doubtful, and goes to each of them that's on the list.
+pub proof fn every_area_holds(list: Gazetteer, written: Written, recent: [Id], area: Named) {
+  require recent.size <= max_recent_locations
+
+  claim if gather(list, written) returns clues
+      and mentions_in(list, list.places_called(written.place), written.text) returns found
+      and counts(area, list, written, found)
+      and clues.verdict(list, recent) returns verdict {
+    if verdict.reason is :conflict {
+      every id in area.ids { verdict.is_for(id) }
+    } else {
+      every place in verdict.places {
+        list.places_called(written.place).has(place) and verdicts.is_inside(place, area)
+      }
+    }
+  }
+
+  if gather(list, written) returns clues
+      and mentions_in(list, list.places_called(written.place), written.text) returns found
+      and counts(area, list, written, found) {
+    prove clues.named.has(area)
+  }
+}
+
+// It's never a conflict if a place with its name is in them all. So an area that's overridden, or
+// only mentioned in passing, can't cause one.
+pub proof fn only_areas_that_count_conflict(
+  list: Gazetteer,
+  written: Written,
+  recent: [Id],
+  place: Place,
+) {
+  require recent.size <= max_recent_locations
+  require list.places_called(written.place).has(place)
+
+  claim if gather(list, written) returns clues
+      and mentions_in(list, list.places_called(written.place), written.text) returns found
+      and every area: Named {
+        if counts(area, list, written, found) { verdicts.is_inside(place, area) }
+      } {
+    clues.verdict(list, recent).reason is not :conflict
+  }
+}
+
 // **Fields.** A note is never settled or offered outside the parish in its `parish` field, unless
 // it's a conflict. That's doubtful, and goes to that parish's researchers.
 pub proof fn parish_field_holds(list: Gazetteer, written: Written, recent: [Id]) {
@@ -50,73 +95,24 @@ pub proof fn fields_override_the_text(
     clues.verdict(list, recent).reason is not :conflict
   }
 
-  if gather(list, written) returns clues {
-    prove verdicts.is_inside(place, clues.named[0])
-    prove is_where_named(place, clues.named)
-  }
+  if gather(list, written) returns clues { prove is_where_named(place, clues.named) }
 }
 
-// **Addresses.** With no fields, a note is never settled or offered outside all of its addresses,
-// whatever else the text names, unless it's a conflict. That goes to the areas of every address.
+// **Addresses.** With no fields, a note is never settled or offered outside any part of any
+// address, whatever else the text names, unless it's a conflict. That goes to every part.
 pub proof fn addresses_hold(list: Gazetteer, written: Written, recent: [Id]) {
   require recent.size <= max_recent_locations
   require written.parish is none and written.county is none
 
   claim if gather(list, written) returns clues
-      and mentions_in(list, list.places_called(written.place), written.text) returns found
-      and not found.addresses.is_empty() {
+      and mentions_in(list, list.places_called(written.place), written.text) returns found {
     verdict = clues.verdict(list, recent)
-    if verdict.reason is :conflict {
-      every address in found.addresses {
-        every area: Id {
-          if address.has(area) { verdict.is_for(area) }
-        }
+    every part in found.in_addresses {
+      if verdict.reason is :conflict {
+        every id in part.ids { verdict.is_for(id) }
+      } else {
+        every place in verdict.places { verdicts.is_inside(place, part) }
       }
-    } else {
-      every place in verdict.places { is_where_named(place, found.addresses) }
-    }
-  }
-}
-
-// Nothing that's named elsewhere can make a conflict of a note whose place is at one of its
-// addresses, except an area of a kind that the address lacks (see NOTES.md).
-pub proof fn address_overrides_its_kind(
-  list: Gazetteer,
-  written: Written,
-  recent: [Id],
-  place: Place,
-  at: Size,
-) {
-  require recent.size <= max_recent_locations
-  require written.parish is none and written.county is none
-  require list.places_called(written.place).has(place)
-
-  claim if gather(list, written) returns clues
-      and mentions_in(list, list.places_called(written.place), written.text) returns found
-      and found.addresses.get(at) is some(address)
-      and verdicts.is_inside(place, address)
-      and (address.parishes is not none or found.elsewhere.parishes is none)
-      and (address.counties is not none or found.elsewhere.counties is none) {
-    clues.verdict(list, recent).reason is not :conflict
-  }
-}
-
-// **Marked areas.** With no fields and no address, the areas that the text names hold in the same
-// way.
-pub proof fn marked_areas_hold(list: Gazetteer, written: Written, recent: [Id]) {
-  require recent.size <= max_recent_locations
-  require written.parish is none and written.county is none
-
-  claim if gather(list, written) returns clues
-      and mentions_in(list, list.places_called(written.place), written.text) returns found
-      and found.addresses.is_empty() {
-    verdict = clues.verdict(list, recent)
-    if verdict.reason is :conflict {
-      every area: Id {
-        if found.elsewhere.has(area) { verdict.is_for(area) }
-      }
-    } else {
-      every place in verdict.places { verdicts.is_inside(place, found.elsewhere) }
     }
   }
 }

@@ -4,7 +4,7 @@ import ./places { Id, Place }
 
 pub table Reason | is_certain: Bool {
   only           | true   // No other place has the name.
-  named          | true   // Only this one is in the parish or county that the note names.
+  named          | true   // Only this one is in all the areas that the note names.
   other_names    | true   // The other names in the note favor this one.
   recent         | true   // The collector's recent locations favor this one.
   researcher     | true   // A researcher chose it.
@@ -33,11 +33,16 @@ pub fn Verdict.areas(self) -> List<Id> {
   @places.map(place => place.parish.id) + @places.map(place => place.county.id) + @other_areas
 }
 
-// The areas that a note explicitly names. A field is none if it names no area of that kind, and
-// empty if it names one that isn't on the list. It has several ids if the note names several, or if
-// several share a name. A note with several addresses has one of these for each, and its place may
-// be in any of them.
-pub data Named { parishes: List<Id>? = none, counties: List<Id>? = none }
+pub type AreaKind = parish | county
+
+// One area that a note explicitly names. It has several ids if several share the name, and any of
+// them will do. It has none if it isn't on the list.
+pub data Named { kind: AreaKind, ids: List<Id> }
+
+// Returns all of `first`, and those of `rest` whose kind it lacks.
+pub fn overriding(first: [Named], rest: [Named]) -> List<Named> {
+  first + rest.filter(area => first.all(other => other.kind != area.kind))
+}
 
 // The context that speaks for a place. Each field outweighs any amount of those after it.
 pub data Support {
@@ -50,27 +55,13 @@ pub Support is Ordered
 
 pub data Candidate { place: Place, support: Support }
 
-pub spec fn Named.has(self, area: Id) -> Bool {
-  (@parishes is some(parishes) and parishes.has(area))
-    or (@counties is some(counties) and counties.has(area))
-}
-
-pub spec fn is_inside(place: Place, named: Named) -> Bool {
-  (if named.parishes is some(ids) {
-    any id in ids { id == place.parish.id }
-  } else {
-    true
-  })
-    and (if named.counties is some(ids) {
-      any id in ids { id == place.county.id }
-    } else {
-      true
-    })
+pub spec fn is_inside(place: Place, area: Named) -> Bool {
+  area.ids.has(if area.kind is :parish { place.parish.id } else { place.county.id })
 }
 
 pub spec fn is_where_named(place: Place, named: [Named]) -> Bool {
   opaque
-  any areas in named { is_inside(place, areas) }
+  every area in named { is_inside(place, area) }
 }
 
 pub spec fn is_best(candidate: Candidate, candidates: [Candidate], named: [Named]) -> Bool {
@@ -82,8 +73,8 @@ pub spec fn is_best(candidate: Candidate, candidates: [Candidate], named: [Named
 pub fn decide(candidates: [Candidate], named: [Named]) -> Verdict {
   require candidates.size >= 1
 
-  // **Named areas.** No amount of context settles a note outside the parish and county that it
-  // names. It isn't even offered outside them, unless they have no such place.
+  // **Named areas.** No amount of context settles a note outside any of the areas that it
+  // names. It isn't even offered outside them, unless no such place is in them all.
   claim if result.reason.is_certain { is_where_named(result.places[0], named) }
   claim (result.reason is :conflict)
     == every candidate in candidates { not is_where_named(candidate.place, named) }
@@ -96,9 +87,9 @@ pub fn decide(candidates: [Candidate], named: [Named]) -> Verdict {
   }
 
   // **Conflicts.** The note is also for every area that it names, and for no other.
-  claim every area: Id {
-    result.other_areas.has(area)
-      == (result.reason is :conflict and any areas in named { areas.has(area) })
+  claim every id: Id {
+    result.other_areas.has(id)
+      == (result.reason is :conflict and any area in named { area.ids.has(id) })
   }
 
   // **Ties.** If two places are level at the top, the note is doubtful, and both are offered.
@@ -147,25 +138,20 @@ fn Support.has_same_names(self, other: Support) -> Bool {
 fn is_allowed(place: Place, named: [Named]) -> Bool {
   claim result == is_where_named(place, named)
 
-  named.any(areas => areas.allows(place))
+  named.all(
+    area => area.ids.has(if area.kind is :parish { place.parish.id } else { place.county.id })
+  )
 }
 
-fn Named.allows(self, place: Place) -> Bool {
-  (@parishes?.has(place.parish.id) else true) and (@counties?.has(place.county.id) else true)
-}
-
-// Context plays no part here. It offers the places that match either the parish or the county, or
-// failing that, all of them.
+// Context plays no part here. It offers the places that are in any of the named areas, or failing
+// that, all of them.
 fn conflict(candidates: [Candidate], named: [Named]) -> Verdict {
-  claim every area: Id {
-    result.other_areas.has(area) == any areas in named { areas.has(area) }
+  claim every id: Id {
+    result.other_areas.has(id) == any area in named { area.ids.has(id) }
   }
 
   var areas = Set<Id>()
-  for each_named in named {
-    areas.extend(each_named.parishes else [])
-    areas.extend(each_named.counties else [])
-  }
+  for area in named { areas.extend(area.ids) }
 
   all = candidates.map(candidate => candidate.place)
   partial = all.filter(place => areas.has(place.parish.id) or areas.has(place.county.id))

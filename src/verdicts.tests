@@ -1,19 +1,22 @@
 import ./places { Area }
 
-fn candidate(parish: Id, county: Id, support: Support = Support {}) -> Candidate {
+fn parish(id: Id) -> Named { Named { kind: :parish, ids: [id] } }
+fn county(id: Id) -> Named { Named { kind: :county, ids: [id] } }
+
+fn candidate(parish_id: Id, county_id: Id, support: Support = Support {}) -> Candidate {
   place = Place {
     id: "ballybeg",
     name: "Ballybeg",
-    parish: Area { id: parish, name: "Parish" },
-    county: Area { id: county, name: "County" },
+    parish: Area { id: parish_id, name: "Parish" },
+    county: Area { id: county_id, name: "County" },
   }
 
   Candidate { place, support }
 }
 
 // Returns the reason, and then each place's parish.
-fn outcome(candidates: [Candidate], named: Named = Named {}) -> Text {
-  verdict = decide(candidates, [named])
+fn outcome(candidates: [Candidate], named: [Named] = []) -> Text {
+  verdict = decide(candidates, named)
   "{verdict.reason.name} {verdict.places.map(place => place.parish.id).join(" ")}"
 }
 
@@ -31,8 +34,8 @@ test "each kind of context outweighs the next" {
 test "a named area outweighs all context, which still chooses within it" {
   favorite = candidate("a", "cork", Support { areas: 9, nearby: 9, recent: 9 })
   all = [favorite, candidate("b", "kerry"), candidate("c", "kerry", Support { recent: 1 })]
-  expect outcome(all, Named { parishes: ["b"] }) == "named b"
-  expect outcome(all, Named { counties: ["kerry"] }) == "recent c"
+  expect outcome(all, [parish("b")]) == "named b"
+  expect outcome(all, [county("kerry")]) == "recent c"
 }
 
 test "a tie offers the leaders, and leaves out those behind" {
@@ -43,9 +46,9 @@ test "a tie offers the leaders, and leaves out those behind" {
 
 test "a note is doubtful if no such place is where it says" {
   all = [candidate("a", "cork", Support { nearby: 9 }), candidate("b", "kerry")]
-  expect outcome(all, Named { counties: ["mayo"] }) == "conflict a b"
-  expect outcome(all[..1], Named { counties: ["mayo"] }) == "conflict a"
-  expect outcome(all, Named { parishes: ["z"], counties: ["kerry"] }) == "conflict b"
-  expect outcome(all, Named { parishes: ["a"], counties: ["kerry"] }) == "conflict a b"
-  expect decide(all, [Named { counties: ["mayo"] }]).other_areas == ["mayo"]
+  expect outcome(all, [county("mayo")]) == "conflict a b"
+  expect outcome(all[..1], [county("mayo")]) == "conflict a"
+  expect outcome(all, [parish("z"), county("kerry")]) == "conflict b"
+  expect outcome(all, [parish("a"), county("kerry")]) == "conflict a b"
+  expect decide(all, [county("mayo")]).other_areas == ["mayo"]
 }
