@@ -23,6 +23,7 @@
 - In an address, a name that a county and a parish share is the parish if a county follows, and otherwise the county.
 - A marker between two listed names belongs to the second, as in "down County Kerry way". If the second may begin something else, as in "Kerry county down by the river", both are named, though only the first can be an address. With no address or field to override them, that's a conflict.
 - A marker that begins a new phrase, as "Parish: Ventry" does on a line of its own, doesn't mark the name before it. One that ends a line of words doesn't mark the note's own place on the next, if that has an address.
+- Outside an address, a marker that's repeated before a listed area names just that area, as in "County: Co. Kerry".
 - In an address, an unlisted name in lower case is passed over if it reads as ordinary words, as in "Ballybeg, parish records say" or "Ballybeg in the next parish".
 - A name counts once, however often and in however many forms it's given. So for each candidate, two names count as the better of them if something near it has both.
 - The longest name wins, so "Ballybeg East" isn't "Ballybeg".

@@ -189,6 +189,12 @@ test "areas that agree settle a note, and one that's mentioned in passing can't 
   expect from_cork("Ballybeg, Ventry. Informant born in Co. Cork.") == "conflict buttevant ventry"
 }
 
+test "a label doesn't disagree with the marked area that follows it" {
+  expect from_cork("A well.\nCounty: {each("Co.", "County", "Contae")} Kerry") == kerry_tie
+  expect from_cork("A well.\nParish: Parish of Ventry") == "named ventry"
+  expect from_cork("A well in Co. Kerry.\nCounty: Co. Galway") == "conflict killarney ventry"
+}
+
 // ## Drawn notes
 
 // The id of an area of the sample list, its names, and the parishes of its Ballybegs.

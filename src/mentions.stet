@@ -54,8 +54,11 @@ pub fn find(list: Gazetteer, subject: [Id], text: Str) -> Mentions {
       if not may_be_ordinary_word(words, at, span) { others[span.key] = span.meanings }
       at = span.end
     } else {
-      if marker_then_word(words, at) is some((kind, word)) and words[word].is_capitalized {
-        // It isn't on the list, but context can't overrule it.
+      // An area that isn't on the list still counts, but the "Co." of "County: Co. Kerry" isn't
+      // one.
+      if marker_then_word(words, at) is some((kind, word))
+          and words[word].is_capitalized
+          and marker_then_name(list, words, word)?.0 != kind {
         elsewhere.push_unique(Named { kind, ids: [] })
       }
 
