@@ -204,7 +204,7 @@ test "a certain note reaches its own area, and a doubtful one reaches each candi
 
 test "a note also reaches the area that it names, if that has no such place" {
   with_everyone(() => {
-    conflict = publish("nora", "Ballybeg, Co. Mayo")
+    conflict = publish("nora", each("Ballybeg, Co. Mayo", "Ballybeg, North Mayo."))
     expect conflict.starts_with("1.1 doubtful conflict")
     expect summaries(listen("dara")) == [conflict]
   })

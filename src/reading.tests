@@ -144,6 +144,21 @@ test "a marked area may be wrapped, or have its marker as a label above it" {
   expect locate(list, text.replace("Ventry", "Ballybeg")) == "named ventry"
 }
 
+// ## Directions
+
+test "West Kerry is an address" {
+  list = sample.places()
+  expect locate(list, "Ballybeg, West Kerry. Born in Co. Cork.") == kerry_tie
+  expect locate(list, "ballybeg, west kerry. Born in Co. Cork.") == kerry_tie
+  expect locate(list, "Ballybeg, North Mayo.") == "conflict buttevant inishargy killarney ventry"
+}
+
+test "a direction doesn't make an address of ordinary words, or of a passing name" {
+  list = sample.places()
+  expect locate(list, "Ballybeg, north down the road from Springfield.") == "other_names buttevant"
+  expect locate(list, "A well in Co. Kerry. Told by a West Cork man.") == kerry_tie
+}
+
 // ## Irish prefixes
 
 test "a prefix makes no difference when it's in another case, or has a hyphen" {
