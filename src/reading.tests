@@ -159,6 +159,76 @@ test "a direction doesn't make an address of ordinary words, or of a passing nam
   expect locate(list, "A well in Co. Kerry. Told by a West Cork man.") == kerry_tie
 }
 
+const directions: List<Text> = ["North", "South", "East", "West", "Mid"]
+
+test "an address means the same with a direction before its county" {
+  list = Gazetteer(json.decode_strict<Listing>(sample.file.replace("Ballybeg East", "Eastfield")))
+  lead =
+    "Ballybeg{each(", ", " in ", " in the ", " (", " ", "\n", ", Ventry, ", ", Ventry parish ")}"
+
+  // The # is where the direction goes.
+  county = each(
+    "#Kerry",
+    "#Maigh Eo",
+    "#An Dún",
+    "#Co. Kerry",
+    "#County Kerry",
+    "#Kerry county",
+    "Co. #Kerry",
+    "County: #Kerry",
+    "county of #Kerry",
+  )
+  for rest in [".", ", Killarney.", ", by Fahan."] {
+    note = "{lead}{county}{rest} Born in Co. Cork."
+    plain = locate(list, note.replace("#", ""))
+    for at, direction in directions {
+      text = note.replace("#", direction + [" ", "-", "\n"][at % 3])
+      for cased in [unicode.lower(text), unicode.upper(text), text] {
+        expect (cased, locate(list, cased)) == (cased, plain)
+      }
+    }
+  }
+}
+
+test "a county that runs on after a direction needs its capital and a link, as it does alone" {
+  note = "Ballybeg{each(", ", " in ", " ")}#{each("Kerry", "kerry", "down")} way. Born in Co. Cork."
+  expect locate(sample.places(), note.replace("#", each("West ", "west ")))
+    == locate(sample.places(), note.replace("#", ""))
+}
+
+test "a longer name on the list wins over a direction" {
+  (other, address) = each(
+    ("West Kerry", ", West Kerry"),
+    ("West Kerry Road", ", West Kerry Road"),
+    ("Kerry Head", ", West Kerry Head"),
+    ("Ballybeg West", " West Kerry"),
+    ("Ballybeg West", " West\nKerry"),
+    ("Ballybeg West", "\nWest\nKerry"),
+  )
+  expect locate(list_with("Binghamstown", other), "Ballybeg{address}. Born in Co. Cork.")
+    == "named buttevant"
+  expect locate(list_with("Kerry", "North Mayo"), "Ballybeg, North Mayo.") == kerry_tie
+}
+
+test "other words still break an address, and a direction counts nowhere else" {
+  text = each(
+    "Ballybeg, Upper Kerry",
+    "Ballybeg, South West Kerry",
+    "Ballybeg, west of Kerry",
+    "Ballybeg, west the Kerry road",
+    "Ballybeg, in the county west of Kerry",
+    "Ballybeg, West. Kerry",
+    "Ballybeg, West, Kerry",
+    "Ballybeg. West Kerry",
+    "Ballybeg, West Ventry",
+  )
+  expect locate(sample.places(), "{text}. Born in Co. Cork.") == "named buttevant"
+  expect locate(
+    sample.places(),
+    each("Ballybeg, West Co. Galway", "Born in Co. West Kerry") + ", Co. Cork",
+  ) == "conflict buttevant"
+}
+
 // ## Irish prefixes
 
 test "a prefix makes no difference when it's in another case, or has a hyphen" {
