@@ -21,6 +21,7 @@
 - A note is refused if its place's name isn't on the list, or if a field names an area that isn't.
 - Any researcher who has received a note may resolve it, even after it has left their area. They may choose any place on the list, even one with another name or outside the area that the note names.
 - In an address, a name that a county and a parish share is the parish if a county follows, and otherwise the county.
+- In an address, a direction may be joined to its county by a hyphen or a line break. Other punctuation after it breaks the address, as in "Ballybeg West, Kerry".
 - A marker between two listed names belongs to the second, as in "down County Kerry way". If the second may begin something else, as in "Kerry county down by the river", both are named, though only the first can be an address. With no address or field to override them, that's a conflict.
 - A marker that begins a new phrase, as "Parish: Ventry" does on a line of its own, doesn't mark the name before it. One that ends a line of words doesn't mark the note's own place on the next, if that has an address.
 - Outside an address, a marker that's repeated before a listed area names just that area, as in "County: Co. Kerry".

@@ -43,6 +43,7 @@ If one place is left, the note is `certain`, and its `reason` is `only`, `named`
 The broker doesn't understand sentences, and reads the text only by these rules.
 
 - **An address** is the parish or county, or one of each, written straight after the note's own place: "Ballybeg, Co. Kerry", "Ballybeg, Ventry, Kerry" or "Ballybeg in the parish of Ventry". It may be on the next line. Its county overrides every county that's named elsewhere in the text, and its parish every parish. That's so even if the area has no such place, or is marked but isn't on the list. With several addresses, the place has to be in all of them.
+- **A direction** before a listed county makes no difference in an address, in any case: "Ballybeg, West Kerry", "Ballybeg, Mid Co. Cork" or "Ballybeg, Co. North Mayo". It may be one of North, South, East, West and Mid. A longer name on the list still wins, so "Ballybeg East Cork" speaks of Ballybeg East.
 - **A marked area** is named wherever it stands: "Co. Kerry", "Contae Chiarraí", "parish of Ventry" or "Ventry parish". So "near the border of Co. Cork and Co. Kerry" is a conflict, which goes to both.
 - **Capitals** aren't needed in an address, or for a listed area that's marked. But an unmarked area in lower case counts only if punctuation, a line break or the end of the text follows it, so "ballybeg, kerry" is an address and "Ballybeg, down by the river" isn't. Other names need their capitals.
 - **A heading,** which is a county followed by punctuation or a line break, is mentioned in passing: "Kerry: a holy well". A one-word county that opens a sentence and runs on into it is ignored, as in "Down by the well".
@@ -50,7 +51,7 @@ The broker doesn't understand sentences, and reads the text only by these rules.
 
 These rules have limits:
 - With no address, "born in Co. Cork" and "not in Co. Cork" name Cork.
-- A full stop, a semicolon or another word keeps an area from being an address, as in "Ballybeg. Co. Kerry", "Ballybeg is in Co. Kerry" or "Ballybeg, West Kerry". "Ballybeg, Co. Cork or Co. Kerry" has the address Cork.
+- A full stop, a semicolon or another word keeps an area from being an address, as in "Ballybeg. Co. Kerry", "Ballybeg is in Co. Kerry", "Ballybeg, Upper Kerry" or "Ballybeg, South West Kerry". "Ballybeg, Co. Cork or Co. Kerry" has the address Cork.
 - With no comma or "in" before it, an unmarked area is an address only if punctuation, a line break or the end of the text follows it, even with its capital. "They burned Ballybeg down" has none.
 - An address overrides only its own kind, so "Ballybeg, Co. Kerry. Informant from the parish of Buttevant" is a conflict.
 - Ordinary words can be taken for an area. "Ballybeg, Cork people say" has the address Cork, and "In this parish Tom told me" and "Ballybeg, county roads are bad" are conflicts.

@@ -17,6 +17,8 @@ const institutions: List<Text> = keys("Priest Church Chapel Hall School Council 
 // These come before "parish" or "county", but aren't the names of areas either.
 const determiners: List<Text> = keys("a an the this that my our your his her their same another")
 
+const max_link_words = 2  // before a part of an address, as "in the" has
+
 fn keys(text: Str) -> List<Text> { spelling.words(text).map(word => word.key) }
 
 // A name in the text. `end` is the position of the word after it.
@@ -130,19 +132,59 @@ fn address_after(list: Gazetteer, subject: [Id], words: [Word], end: Int) -> Add
 
 // Reads an area that follows `end`, with at most "in" and an article before it, in either language.
 fn address_part(list: Gazetteer, subject: [Id], words: [Word], end: Int) -> Address? {
-  for at in end..min(end + 3, words.size) {
+  for at in end..min(end + max_link_words + 1, words.size) {
     if words[at].gap is :stop { break }
-    if marked_area(list, words, at) is some((kind, span)) {
-      return one_area(kind, areas(span.meanings, kind), span.end)
-    }
-
-    if unmarked_part(list, subject, words, end, at) is some(part) { return part }
+    if county_with_direction(list, subject, words, end, at) is some(part) { return part }
+    if listed_part(list, subject, words, end, at) is some(part) { return part }
     if unlisted_part(list, words, end, at) is some(part) { return part }
     if not (is_in(words[at]) or words[at].is_article()) { break }
   }
 
   none
 }
+
+fn listed_part(list: Gazetteer, subject: [Id], words: [Word], end: Int, at: Int) -> Address? {
+  (kind, span) =
+    marked_area(list, words, at) else return unmarked_part(list, subject, words, end, at)
+  one_area(kind, areas(span.meanings, kind), span.end)
+}
+
+// Reads "West Kerry", "West Co. Kerry" or "Co. West Kerry" as it would be read without "West".
+fn county_with_direction(
+  list: Gazetteer,
+  subject: [Id],
+  words: [Word],
+  end: Int,
+  at: Int,
+) -> Address? {
+  if marker_then_word(words, at) is some((:county, word)) {
+    span = try area_name(list, words, try past_direction(list, words, word), :county)
+    return one_area(:county, span.meanings.counties, span.end)
+  }
+
+  start = try past_direction(list, words, at)
+  if start - end - 1 > max_link_words { return none }
+  part = try listed_part(list, subject, words, end, start)
+  if part.county is none { none } else { part }
+}
+
+// If the word at `at` is a direction, returns where the name that it leads into would begin.
+fn past_direction(list: Gazetteer, words: [Word], at: Int) -> Int? {
+  if not is_direction(words[at]) or not words[at].marks.is_empty() { return none }
+
+  // A longer name wins, whether the direction begins it, or ends it on a line of its own.
+  earliest = if words[at].may_wrap() { max(at + 1 - list.max_name_words, 0) } else { at }
+  for start in earliest..=at {
+    if any_name(list, words, start) is some(span) and span.end > max(at, start + 1) { return none }
+  }
+
+  // "An Dún" begins with an article, but "west the Cork road" has no West Cork in it.
+  next = try words.get(at + 1)
+  start = if next.key is "an" | "na" { at + 2 } else { at + 1 }
+  if words.get(start)?.gap == :space { start } else { none }
+}
+
+fn is_direction(word: Word) -> Bool { word.key is "north" | "south" | "east" | "west" | "mid" }
 
 fn one_area(kind: AreaKind, ids: [Id], end: Int) -> Address {
   area = Named { kind, ids }
@@ -236,8 +278,7 @@ fn marker_then_name(list: Gazetteer, words: [Word], at: Int) -> (AreaKind, Span)
   kind = try marker(words[at].key)
   for start in at + 1..words.size {
     if words[start].gap is not :space { break }
-    span = longest_name(list, words, start, name => not areas(name.meanings, kind).is_empty())
-    if span is some(name) { return (kind, name) }
+    if area_name(list, words, start, kind) is some(name) { return (kind, name) }
     if not is_filler(words[start]) { break }
   }
 
@@ -312,6 +353,10 @@ fn is_institution(words: [Word], at: Int) -> Bool {
 
 fn any_name(list: Gazetteer, words: [Word], at: Int) -> Span? {
   longest_name(list, words, at, _ => true)
+}
+
+fn area_name(list: Gazetteer, words: [Word], at: Int, kind: AreaKind) -> Span? {
+  longest_name(list, words, at, name => not areas(name.meanings, kind).is_empty())
 }
 
 // Returns the longest name that starts at `at`, so that "Ballybeg East" isn't read as "Ballybeg".

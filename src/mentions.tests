@@ -186,7 +186,20 @@ test "the note's own place isn't another name, in any of its forms" {
 }
 
 test "any text can be read" (parts: List<u8>, noise: Text) {
-  pieces = ["Ballybeg", "Co.", "parish", "of", "in", "an", "Kerry", "Ventry", ",", ".", noise[..]]
+  pieces = [
+    "Ballybeg",
+    "Co.",
+    "parish",
+    "of",
+    "in",
+    "an",
+    "West",
+    "Kerry",
+    "Ventry",
+    ",",
+    ".",
+    noise[..],
+  ]
   named = about_ballybeg(parts.map(part => pieces[Int(part) % pieces.size]).join(" ")).named()
   expect named.flat_map(area => area.ids).count(id => id == "kerry") <= 1
 }

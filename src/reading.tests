@@ -161,6 +161,8 @@ test "a direction doesn't make an address of ordinary words, or of a passing nam
 
 const directions: List<Text> = ["North", "South", "East", "West", "Mid"]
 
+fn in_each_case(text: Str) -> List<Text> { [text, unicode.lower(text), unicode.upper(text)] }
+
 test "an address means the same with a direction before its county" {
   list = Gazetteer(json.decode_strict<Listing>(sample.file.replace("Ballybeg East", "Eastfield")))
   lead =
@@ -180,12 +182,10 @@ test "an address means the same with a direction before its county" {
   )
   for rest in [".", ", Killarney.", ", by Fahan."] {
     note = "{lead}{county}{rest} Born in Co. Cork."
-    plain = locate(list, note.replace("#", ""))
+    plain = in_each_case(note.replace("#", "")).map(text => locate(list, text))
     for at, direction in directions {
-      text = note.replace("#", direction + [" ", "-", "\n"][at % 3])
-      for cased in [unicode.lower(text), unicode.upper(text), text] {
-        expect (cased, locate(list, cased)) == (cased, plain)
-      }
+      texts = in_each_case(note.replace("#", direction + [" ", "-", "\n"][at % 3]))
+      expect texts.map(text => locate(list, text)) == plain
     }
   }
 }
