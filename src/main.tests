@@ -210,6 +210,32 @@ test "a note also reaches the area that it names, if that has no such place" {
   })
 }
 
+test "a conflict in a parish reaches its county's followers once, whenever they follow" {
+  with_everyone(() => {
+    for area in ["mayo", "kilmore"] { expect follow("colm", area) == ok }
+    expect send("colm", `{"op":"unfollow","area":"cork"}`) == ok
+    expect send("kate", `{"op":"unfollow","area":"kerry"}`) == ok
+    expect send("nora", `{"op":"check_in","at":"ballybeg-buttevant"}`) == ok
+    conflict = summary(
+      send(
+        "nora",
+        each(
+          `{"op":"publish","place":"Ballybeg","text":"Ballybeg, parish of Kilmore."}`,
+          `{"op":"publish","place":"Ballybeg","text":"A well.","parish":"Kilmore"}`,
+        ),
+      )
+    )
+    expect conflict == "1.1 doubtful conflict buttevant inishargy killarney ventry"
+    for name in ["dara", "colm"] { expect summaries(listen(name)) == [conflict] }
+
+    start([])
+    for connection in ["kate/2", "kate/3"] { sign_in(connection) }
+    expect listen("kate/2").is_empty()
+    expect follow("kate/3", "mayo") == ok
+    expect news("kate/2") == [conflict]
+  })
+}
+
 test "a note goes to its address, and not to its informant's county" {
   with_everyone(() => {
     for name in ["nora", "sean"] {
