@@ -27,6 +27,21 @@ pub proof fn every_area_holds(list: Gazetteer, written: Written, recent: [Id], a
   }
 }
 
+// A conflict also goes to the county that the list gives each such parish.
+pub proof fn counties_hear_of_conflicts(list: Gazetteer, written: Written, recent: [Id], area: Named) {
+  require recent.size <= max_recent_locations
+
+  claim if gather(list, written) returns clues
+      and mentions_in(list, list.places_called(written.place), written.text) returns found
+      and counts(area, list, written, found)
+      and clues.verdict(list, recent) returns verdict
+      and verdict.reason is :conflict {
+    every id in area.ids {
+      if list.parish(id) is some(parish) { verdict.is_for(parish.county.id) }
+    }
+  }
+}
+
 // It's never a conflict if a place with its name is in them all. So an area that's overridden, or
 // only mentioned in passing, can't cause one.
 pub proof fn only_areas_that_count_conflict(

@@ -123,7 +123,8 @@ fn World.expected(self) -> Text {
   if left.is_empty() {
     partly = all.filter(place => areas.any(area => area.holds(place)))
     named = areas.flat_map(area => area.spots)
-    return outcome("conflict", if partly.is_empty() { all } else { partly }, named)
+    counties = named.map(spot => Spot.county(spot.county_of()))
+    return outcome("conflict", if partly.is_empty() { all } else { partly }, named + counties)
   }
 
   if left.size == 1 {
