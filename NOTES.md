@@ -2,7 +2,6 @@
 
 ## Open questions
 - **Should a parish that's named elsewhere count against an address that has only a county, or the other way around?** For now it does, since each overrides only its own kind. So "Ballybeg, Co. Kerry. Informant from the parish of Buttevant" is a conflict, which goes to both. A lone `parish` or `county` field is treated in the same way.
-- **Should a conflict that names a parish reach the followers of that parish's county?** For now it doesn't. So Mayo's researcher never sees "Ballybeg, parish of Kilmore", unless they follow Kilmore too.
 - **Should a form of the note's own name choose among its candidates?** For now it doesn't, even if only one has it. So "Ballybeg (Ballybegg)" can be settled in Cork, though only Ventry's is called Ballybegg.
 - **Should a collector's quota be in bytes?** For now it's 100,000 notes. A tie among 320 places keeps about 75 KB in memory, so one collector could use over 7 GB.
 
@@ -15,6 +14,7 @@
 6. Once the broker has confirmed a note or a resolution, it isn't lost.
 7. If I write my place's county or parish as its one address, and give no field, the broker never settles the note anywhere else by itself, whatever other areas I mention and wherever I've been.
 8. If no place of that name is in all the areas that count in my note, the broker never calls it certain by itself, wherever I've been.
+9. A conflict reaches each listed area that counts in it, and the county of each such parish.
 
 ## Other rules
 - A tie's candidates are the places that are level at the top. The areas of those behind them don't get the note.
@@ -37,6 +37,6 @@
 - A resolution corrects the collector's recent locations for later notes. It doesn't reopen other notes.
 - Sending a `ref` again with the same note gives that note's latest decision. With a different note it's refused.
 - A `follow` that fails or gets no reply may have delivered only some of the earlier notes. If so, the area isn't yet listed in `following`.
-- Changing the list of places doesn't change earlier decisions, which keep the names and areas that they had.
+- Changing the list of places, or the broker's rules, doesn't change earlier decisions, which keep the names and areas that they had.
 - Someone who is changed from researcher to collector keeps the areas that they follow, until they unfollow them.
 - A bad first line, a wrong token or a line that's too long closes the connection. Other errors don't.

@@ -35,7 +35,7 @@ Each step below only chooses among those that the steps before it left level.
 3. **The other names in the text,** which need their capitals. A neighbor scores 3, a name in the same parish 2, and a name that's found only in the same county 1.
 4. **The collector's last ten locations in the past week,** latest first, by the same three degrees of nearness. Those are their check-ins, and the places of their notes that were settled by anything but this step.
 
-If one place is left, the note is `certain`, and its `reason` is `only`, `named`, `other_names` or `recent`. If several are, it's `doubtful` with the reason `tie`. If no candidate is in all the areas that count, it's `doubtful` with the reason `conflict`, and context isn't used. It offers the candidates that are in any of those areas, or failing that, all of them. Each of those areas that's on the list gets it too. A resolved note is `certain` with the reason `researcher`.
+If one place is left, the note is `certain`, and its `reason` is `only`, `named`, `other_names` or `recent`. If several are, it's `doubtful` with the reason `tie`. If no candidate is in all the areas that count, it's `doubtful` with the reason `conflict`, and context isn't used. It offers the candidates that are in any of those areas, or failing that, all of them. Each of those areas that's on the list gets it too, and so does the county of each such parish. A resolved note is `certain` with the reason `researcher`.
 
 ## Saying where a place is
 **Collectors: the `parish` and `county` fields are the sure way.** Each overrides whatever the text names of its kind. The areas that count are each field, each part of an address that no field overrides, and each marked area that no field or address overrides. A name that several parishes share is one area, and any of them will do.
@@ -90,7 +90,7 @@ A note's text may have 16,000 bytes, a name 200, a ref 100, an id 64 and a line 
 **Named areas** ([src/placing.stet](src/placing.stet)). These hold for any text and wherever the collector has been, from the note that's published to the decision that's saved.
 - A note is never settled or offered outside any area that counts in it, unless it's a conflict. Those are its fields, and the parts of addresses and the marked areas that were read and aren't overridden.
 - A note is a conflict just when no place with its name is in all of them. So with both fields, and a place of that name in both, it's never a conflict.
-- A conflict goes to the followers of each listed area that counts in it. Which places it offers is only tested.
+- A conflict goes to the followers of each listed area that counts in it, and of the county that the list gives each such parish. Which places it offers is only tested.
 
 Finding addresses, marked areas and other names in the text is only tested, and so are matching spellings and looking a name up in the list.
 

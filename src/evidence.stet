@@ -110,6 +110,15 @@ pub fn Evidence.verdict(self, list: Gazetteer, recent: [Id]) -> Verdict {
     }
   }
 
+  // A conflict is also for the county of each parish that it names.
+  claim if result.reason is :conflict {
+    every area in @named {
+      every id in area.ids {
+        if list.parish(id) is some(parish) { result.is_for(parish.county.id) }
+      }
+    }
+  }
+
   // Every place that's level at the top is offered, so a tie is never certain.
   claim if @scores(list, recent) returns scores {
     every candidate in scores {
@@ -120,7 +129,17 @@ pub fn Evidence.verdict(self, list: Gazetteer, recent: [Id]) -> Verdict {
     }
   }
 
-  verdicts.decide(@scores(list, recent), @named)
+  verdict = verdicts.decide(@scores(list, recent), @named)
+  Verdict { ..verdict, other_areas: with_counties(list, verdict.other_areas) }
+}
+
+// Adds the county of each parish.
+fn with_counties(list: Gazetteer, areas: [Id]) -> List<Id> {
+  claim every id in areas {
+    result.has(id) and if list.parish(id) is some(parish) { result.has(parish.county.id) }
+  }
+
+  Set.of(areas + areas.filter_map(id => list.parish(id)?.county.id)).keys()
 }
 
 fn Evidence.scores(self, list: Gazetteer, recent: [Id]) -> List<Candidate> {

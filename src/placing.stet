@@ -28,7 +28,12 @@ pub proof fn every_area_holds(list: Gazetteer, written: Written, recent: [Id], a
 }
 
 // A conflict also goes to the county that the list gives each such parish.
-pub proof fn counties_hear_of_conflicts(list: Gazetteer, written: Written, recent: [Id], area: Named) {
+pub proof fn counties_hear_of_conflicts(
+  list: Gazetteer,
+  written: Written,
+  recent: [Id],
+  area: Named,
+) {
   require recent.size <= max_recent_locations
 
   claim if gather(list, written) returns clues

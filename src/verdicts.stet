@@ -15,7 +15,7 @@ pub table Reason | is_certain: Bool {
 pub data Verdict {
   reason: Reason,
   places: List<Place>,
-  other_areas: List<Id> = [],  // In a conflict, the areas that the note names get it too.
+  other_areas: List<Id> = [],  // In a conflict, the named areas and their counties get it too.
 } where places.size >= 1 and (places.size == 1 or not reason.is_certain)
 
 // A note is for the parish and the county of every candidate, and for its other areas.
