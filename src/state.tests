@@ -76,6 +76,15 @@ test "a resolution takes the note's earlier place out of its collector's recent 
 
 // ## Limits
 
+test "a collector may publish 100,000 notes, and no more" {
+  set_time_limit(120s)
+  var state = state_with_note()
+  note = state.note(first) else panic("Nora has published it")
+  verdict = verdict_for("fahan", :recent)
+  for n in 2..=100_000 { expect state.publish(note, verdict) == NoteId(n) }
+  expect state.publish(note, verdict) fails Refusal.over_quota
+}
+
 test "one collector's quota doesn't limit another" {
   var state = state_with_note()
   note = state.note(first) else panic("Nora has published it")
