@@ -101,8 +101,10 @@ def publish_most_addresses(researchers):
     parishes = [0] + [n for n in range(PARISHES) if n % (PARISHES // NAMESAKES) != 0]
     text = "".join(f"glebe,p{n}." for n in parishes)[:MAX_TEXT_SIZE].rpartition(".")[0]
     reply = collector.ask("publish", place="Glebe", text=text)
-    assert reply["reason"] == "named" and reply["places"][0]["id"] == "t0", reply
-    assert researchers[0].receive()["written"]["text"] == text
+    assert reply["reason"] == "conflict", reply
+    assert [place["id"] for place in reply["places"]] == ["t0"], reply
+    for county in {n * COUNTIES // PARISHES for n in parishes[: text.count("glebe")]}:
+        assert researchers[county].receive()["written"]["text"] == text
 
 
 def publish_together(researchers):
