@@ -1,9 +1,7 @@
 # Notes
 
 ## Open questions
-- **Should a parish that's named elsewhere count against an address that has only a county, or the other way around?** For now it does, since each overrides only its own kind. So "Ballybeg, Co. Kerry. Informant from the parish of Buttevant" is a conflict, which goes to both. A lone `parish` or `county` field is treated in the same way.
-- **Should a form of the note's own name choose among its candidates?** For now it doesn't, even if only one has it. So "Ballybeg (Ballybegg)" can be settled in Cork, though only Ventry's is called Ballybegg.
-- **Should a collector's quota be in bytes?** For now it's 100,000 notes. A tie among 320 places keeps about 75 KB in memory, so one collector could use over 7 GB.
+- **Should a direction count if a comma follows it?** For now it doesn't, since "Ballybeg West" may be another townland. So "Ballybeg West, Kerry. Born in Co. Cork" has no address, and is certain in Cork. So is "Ballybeg, South West Kerry. Born in Co. Cork", which has two directions.
 
 ## Rules that must always hold
 1. If I name a parish or a county, context never settles my note anywhere else.
@@ -21,12 +19,13 @@
 - A note is refused if its place's name isn't on the list, or if a field names an area that isn't.
 - Any researcher who has received a note may resolve it, even after it has left their area. They may choose any place on the list, even one with another name or outside the area that the note names.
 - In an address, a name that a county and a parish share is the parish if a county follows, and otherwise the county.
-- In an address, a direction may be joined to its county by a hyphen or a line break. Other punctuation after it breaks the address, as in "Ballybeg West, Kerry".
+- In an address, a direction may be joined to its county by a hyphen or a line break. Any other punctuation after it breaks the address.
 - A marker between two listed names belongs to the second, as in "down County Kerry way". If the second may begin something else, as in "Kerry county down by the river", both are named, though only the first can be an address. With no address or field to override them, that's a conflict.
 - A marker that begins a new phrase, as "Parish: Ventry" does on a line of its own, doesn't mark the name before it. One that ends a line of words doesn't mark the note's own place on the next, if that has an address.
 - Outside an address, a marker that's repeated before a listed area names just that area, as in "County: Co. Kerry".
 - In an address, an unlisted name in lower case is passed over if it reads as ordinary words, as in "Ballybeg, parish records say" or "Ballybeg in the next parish".
 - A name counts once, however often and in however many forms it's given. So for each candidate, two names count as the better of them if something near it has both.
+- A form of the note's own name in the text doesn't choose among its candidates, even if only one has it, as in "Ballybeg (Ballybegg)".
 - The longest name wins, so "Ballybeg East" isn't "Ballybeg".
 - Since case makes no difference, "An Túr" may mean a place that's listed as "An tÚr".
 - In the text, a name has no punctuation inside it, or just what the list gives it, as in "Knockroe (Mason)". Hyphens, apostrophes and the dot of "St." don't count. An address comes first, so "Ballybeg (Ventry)" has one even if it's a name on the list.

@@ -44,7 +44,7 @@ The broker doesn't understand sentences, and reads the text only by these rules.
 
 - **An address** is the parish or county, or one of each, written straight after the note's own place: "Ballybeg, Co. Kerry", "Ballybeg, Ventry, Kerry" or "Ballybeg in the parish of Ventry". It may be on the next line. Its county overrides every county that's named elsewhere in the text, and its parish every parish. That's so even if the area has no such place, or is marked but isn't on the list. With several addresses, the place has to be in all of them.
 - **A direction** before a listed county makes no difference in an address, in any case: "Ballybeg, West Kerry", "Ballybeg, Mid Co. Cork" or "Ballybeg, Co. North Mayo". It may be one of North, South, East, West and Mid. A longer name on the list still wins, so "Ballybeg East Cork" speaks of Ballybeg East.
-- **A marked area** is named wherever it stands: "Co. Kerry", "Contae Chiarraí", "parish of Ventry" or "Ventry parish". So "near the border of Co. Cork and Co. Kerry" is a conflict, which goes to both.
+- **A marked area** is named wherever it stands: "Co. Kerry", "Contae Chiarraí", "parish of Ventry" or "Ventry parish". With no address, "near the border of Co. Cork and Co. Kerry" is a conflict, which goes to both.
 - **Capitals** aren't needed in an address, or for a listed area that's marked. But an unmarked area in lower case counts only if punctuation, a line break or the end of the text follows it, so "ballybeg, kerry" is an address and "Ballybeg, down by the river" isn't. Other names need their capitals.
 - **A heading,** which is a county followed by punctuation or a line break, is mentioned in passing: "Kerry: a holy well". A one-word county that opens a sentence and runs on into it is ignored, as in "Down by the well".
 - **An area that isn't on the list** is a word with a capital after a marker, as in "Co. Galway" on the sample list. No place is in it. It's never the word "I". In an address it needs no capital, and may come before its marker.
@@ -53,8 +53,8 @@ These rules have limits:
 - With no address, "born in Co. Cork" and "not in Co. Cork" name Cork.
 - A full stop, a semicolon or another word keeps an area from being an address, as in "Ballybeg. Co. Kerry", "Ballybeg is in Co. Kerry", "Ballybeg, Upper Kerry" or "Ballybeg, South West Kerry". "Ballybeg, Co. Cork or Co. Kerry" has the address Cork.
 - With no comma or "in" before it, an unmarked area is an address only if punctuation, a line break or the end of the text follows it, even with its capital. "They burned Ballybeg down" has none.
-- An address overrides only its own kind, so "Ballybeg, Co. Kerry. Informant from the parish of Buttevant" is a conflict.
-- Ordinary words can be taken for an area. "Ballybeg, Cork people say" has the address Cork, and "In this parish Tom told me" and "Ballybeg, county roads are bad" are conflicts.
+- An address or a field overrides only its own kind, so "Ballybeg, Co. Kerry. Informant from the parish of Buttevant" is a conflict.
+- Ordinary words can be taken for an area. "Ballybeg, Cork people say" has the address Cork, and "In this parish Tom told me" and "Ballybeg, county roads are bad" are conflicts. So is "A well in Co. Kerry. The County Library has a map".
 - So can ordinary words beside a marker or a name. "In the county down by the shore" names Down, "Dún Beag fort" mentions it, and "in Ballybeg east of the church" mentions Ballybeg East.
 - An area that's misspelled or isn't on the list is missed unless it's marked as above, as in "Ballybeg, Kery", "A well in Kilcrohane parish" or "Ballybeg, St. Mary's parish".
 - A comma or an em dash cuts a marker off from its area, as in "County — Kerry".
@@ -84,7 +84,9 @@ An `error` has a `code` and a `message`, and [src/refusals.stet](src/refusals.st
 
 Keep your side of the connection open while you listen. Closing it, as `nc -N` does, ends the session, even with messages still to come.
 
-A note's text may have 16,000 bytes, a name 200, a ref 100, an id 64 and a line 128 KB. A collector may publish 100,000 notes, and a note may have 1,000 revisions.
+A note's text may have 16,000 bytes, a name 200, a ref 100, an id 64 and a line 128 KB. A collector may publish 100,000 notes, and a note may have 1,000 revisions. When the broker has all the connections that it allows, one more gets `try_later` and is closed.
+
+The quota counts notes, and not their size. A tie among 320 places keeps 75 to 95 KB in memory, so one collector's 100,000 such notes would take over 7 GB.
 
 ## What's proved
 **Named areas** ([src/placing.stet](src/placing.stet)). These hold for any text and wherever the collector has been, from the note that's published to the decision that's saved.
@@ -109,4 +111,4 @@ The second of those, and the numbering, are proved for data that began empty and
 
 **Confirmations.** A note or a resolution is confirmed only after the store has reported it saved. That the store then keeps it through a crash or a power failure is only tested.
 
-The proofs assume that Stet's store and other libraries work as they say, and they don't rule out a panic. The rest is only tested, including the limits, `ref`s, recent locations, and that a valid request is saved and answered. test/whole_island.py runs the built broker on 64,000 places.
+The proofs assume that Stet's store and other libraries work as they say, and they don't rule out a panic. The rest is only tested, including the limits, `ref`s, recent locations, and that a valid request is saved and answered. test/whole_island.py runs the built broker on 64,000 places, and test/full_broker.py fills it with clients.
