@@ -19,12 +19,6 @@ pub proof fn every_area_holds(list: Gazetteer, written: Written, recent: [Id], a
       }
     }
   }
-
-  if gather(list, written) returns clues
-      and mentions_in(list, list.places_called(written.place), written.text) returns found
-      and counts(area, list, written, found) {
-    prove clues.named.has(area)
-  }
 }
 
 // A conflict also goes to the county that the list gives each such parish.
@@ -81,6 +75,14 @@ pub proof fn parish_field_holds(list: Gazetteer, written: Written, recent: [Id])
       every place in verdict.places { parishes.has(place.parish.id) }
     }
   }
+
+  // A field always counts.
+  if written.parish is some(name) {
+    every_area_holds(list, written, recent, Named {
+      kind: :parish,
+      ids: list.meanings(name).parishes,
+    })
+  }
 }
 
 // The same holds of its `county` field.
@@ -95,6 +97,14 @@ pub proof fn county_field_holds(list: Gazetteer, written: Written, recent: [Id])
     } else {
       every place in verdict.places { counties.has(place.county.id) }
     }
+  }
+
+  // A field always counts.
+  if written.county is some(name) {
+    every_area_holds(list, written, recent, Named {
+      kind: :county,
+      ids: list.meanings(name).counties,
+    })
   }
 }
 
