@@ -1,7 +1,7 @@
 # Notes
 
 ## Open questions
-- **Should a direction count if a comma follows it?** For now it doesn't, since "Ballybeg West" may be another townland. So "Ballybeg West, Kerry. Born in Co. Cork" has no address, and is certain in Cork. So is "Ballybeg, South West Kerry. Born in Co. Cork", which has two directions.
+None.
 
 ## Rules that must always hold
 1. If I name a parish or a county, context never settles my note anywhere else.
@@ -9,14 +9,24 @@
 3. A doubtful note reaches every candidate's area, and stays doubtful until a researcher resolves it.
 4. When a note is reassigned, everyone who received it is told.
 5. My note's spelling stays exactly as I wrote it.
-6. Once the broker has confirmed a note or a resolution, it isn't lost.
+6. Once the broker has confirmed a note, a resolution, a `teach` or a `forget`, it isn't lost.
 7. If I write my place's county or parish as its one address, and give no field, the broker never settles the note anywhere else by itself, whatever other areas I mention and wherever I've been.
-8. If no place of that name is in all the areas that count in my note, the broker never calls it certain by itself, wherever I've been.
-9. A conflict reaches each listed area that counts in it, and the county of each such parish.
+8. If none of its candidates is in all the areas that count in my note, the broker never calls it certain by itself, wherever I've been.
+9. A conflict, or a note with no candidate, reaches each listed area that counts in it, and the county of each such parish.
+10. The broker never calls my note certain by itself at a place for which my spelling is neither listed nor taught.
+11. A near or taught spelling never outweighs an area that counts in my note.
+12. Every note that's accepted goes to at least one listed area.
 
 ## Other rules
 - A tie's candidates are the places that are level at the top. The areas of those behind them don't get the note.
-- A note is refused if its place's name isn't on the list, or if a field names an area that isn't.
+- A note is refused if a field names an area that isn't on the list, and that error comes before the one that asks for a parish or county.
+- A field has one marker at most, before or after the name. If the whole field is a listed name of its kind, that comes first.
+- A bare prefix such as "h-", or an accent by itself, counts as a name with no letter. Nothing is near such a name.
+- In finding near places, a digit counts as a letter, and two letters that are swapped count as two changes.
+- In the text, a note's unlisted name is read as if the list had it, with the punctuation that its `place` gives it. A listed area that's marked after its first word still counts, as in a note whose `place` is "Tobar na Súl, Co. Kerry".
+- A note is decided by what's taught at the moment that it's saved.
+- `forget` removes every teaching of that place that a note with that name would match, however it was typed.
+- A taught place that has left the list counts again if it comes back. Meanwhile, forgetting it gets `unknown_place` if it isn't taught for that name, as on a second try.
 - Any researcher who has received a note may resolve it, even after it has left their area. They may choose any place on the list, even one with another name or outside the area that the note names.
 - In an address, a name that a county and a parish share is the parish if a county follows, and otherwise the county.
 - In an address, a direction may be joined to its county by a hyphen or a line break. Any other punctuation after it breaks the address.

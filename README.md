@@ -52,6 +52,7 @@ The broker doesn't understand sentences, and reads the text only by these rules.
 These rules have limits:
 - With no address, "born in Co. Cork" and "not in Co. Cork" name Cork.
 - A full stop, a semicolon or another word keeps an area from being an address, as in "Ballybeg. Co. Kerry", "Ballybeg is in Co. Kerry", "Ballybeg, Upper Kerry" or "Ballybeg, South West Kerry". "Ballybeg, Co. Cork or Co. Kerry" has the address Cork.
+- So does a direction with a comma after it, since "Ballybeg West" may be another townland. "Ballybeg West, Kerry. Born in Co. Cork" has no address, and is certain in Cork.
 - With no comma or "in" before it, an unmarked area is an address only if punctuation, a line break or the end of the text follows it, even with its capital. "They burned Ballybeg down" has none.
 - An address or a field overrides only its own kind, so "Ballybeg, Co. Kerry. Informant from the parish of Buttevant" is a conflict.
 - Ordinary words can be taken for an area. "Ballybeg, Cork people say" has the address Cork, and "In this parish Tom told me" and "Ballybeg, county roads are bad" are conflicts. So is "A well in Co. Kerry. The County Library has a map".
