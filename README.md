@@ -38,7 +38,7 @@ Each step below only chooses among those that the steps before it left level.
 If one place is left, the note is `certain`, and its `reason` is `only`, `named`, `other_names` or `recent`. If several are, it's `doubtful` with the reason `tie`. If no candidate is in all the areas that count, it's `doubtful` with the reason `conflict`, and context isn't used. It offers the candidates that are in any of those areas, or failing that, all of them. Each of those areas that's on the list gets it too, and so does the county of each such parish. A resolved note is `certain` with the reason `researcher`.
 
 ## Saying where a place is
-**Collectors: the `parish` and `county` fields are the sure way.** Each overrides whatever the text names of its kind. The areas that count are each field, each part of an address that no field overrides, and each marked area that no field or address overrides. A name that several parishes share is one area, and any of them will do.
+**Collectors: the `parish` and `county` fields are the sure way.** Each overrides whatever the text names of its kind, and may have a marker of that kind, as in "Co. Kerry" or "Ventry parish". The areas that count are each field, each part of an address that no field overrides, and each marked area that no field or address overrides. A name that several parishes share is one area, and any of them will do.
 
 The broker doesn't understand sentences, and reads the text only by these rules.
 

@@ -37,8 +37,8 @@ pub fn gather(list: Gazetteer, written: Written) -> Evidence {
   // A note is refused only for a name that isn't on the list.
   claim fails
     == (list.places_called(written.place).is_empty()
-      or (written.parish is some(parish) and list.meanings(parish).parishes.is_empty())
-      or (written.county is some(county) and list.meanings(county).counties.is_empty()))
+      or (written.parish is some(parish) and mentions.in_field(list, :parish, parish).is_empty())
+      or (written.county is some(county) and mentions.in_field(list, :county, county).is_empty()))
 
   // Every place with the name is a candidate.
   claim if succeeds { result.places() == list.places_called(written.place) }
@@ -75,9 +75,9 @@ pub fn gather(list: Gazetteer, written: Written) -> Evidence {
 // else if no address has its kind either and it's marked.
 spec fn counts(area: Named, list: Gazetteer, written: Written, found: Mentions) -> Bool {
   if area.kind is :parish and written.parish is some(name) {
-    area.ids == list.meanings(name).parishes
+    area.ids == mentions.in_field(list, :parish, name)
   } else if area.kind is :county and written.county is some(name) {
-    area.ids == list.meanings(name).counties
+    area.ids == mentions.in_field(list, :county, name)
   } else if any part in found.in_addresses { part.kind == area.kind } {
     found.in_addresses.has(area)
   } else {
@@ -170,13 +170,13 @@ fn Evidence.scores(self, list: Gazetteer, recent: [Id]) -> List<Candidate> {
 fn named_in_fields(list: Gazetteer, written: Written) -> List<Named> {
   var named = List<Named>()
   if written.parish is some(name) {
-    parishes = list.meanings(name).parishes
+    parishes = mentions.in_field(list, :parish, name)
     if parishes.is_empty() { fail Refusal.unknown_parish }
     named.push(Named { kind: :parish, ids: parishes })
   }
 
   if written.county is some(name) {
-    counties = list.meanings(name).counties
+    counties = mentions.in_field(list, :county, name)
     if counties.is_empty() { fail Refusal.unknown_county }
     named.push(Named { kind: :county, ids: counties })
   }

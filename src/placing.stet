@@ -68,7 +68,7 @@ pub proof fn parish_field_holds(list: Gazetteer, written: Written, recent: [Id])
 
   claim if written.parish is some(name) and gather(list, written) returns clues {
     verdict = clues.verdict(list, recent)
-    parishes = list.meanings(name).parishes
+    parishes = mentions.in_field(list, :parish, name)
     if verdict.reason is :conflict {
       every parish in parishes { verdict.is_for(parish) }
     } else {
@@ -80,7 +80,7 @@ pub proof fn parish_field_holds(list: Gazetteer, written: Written, recent: [Id])
   if written.parish is some(name) {
     every_area_holds(list, written, recent, Named {
       kind: :parish,
-      ids: list.meanings(name).parishes,
+      ids: mentions.in_field(list, :parish, name),
     })
   }
 }
@@ -91,7 +91,7 @@ pub proof fn county_field_holds(list: Gazetteer, written: Written, recent: [Id])
 
   claim if written.county is some(name) and gather(list, written) returns clues {
     verdict = clues.verdict(list, recent)
-    counties = list.meanings(name).counties
+    counties = mentions.in_field(list, :county, name)
     if verdict.reason is :conflict {
       every county in counties { verdict.is_for(county) }
     } else {
@@ -103,7 +103,7 @@ pub proof fn county_field_holds(list: Gazetteer, written: Written, recent: [Id])
   if written.county is some(name) {
     every_area_holds(list, written, recent, Named {
       kind: :county,
-      ids: list.meanings(name).counties,
+      ids: mentions.in_field(list, :county, name),
     })
   }
 }
@@ -118,8 +118,10 @@ pub proof fn fields_override_the_text(
   require recent.size <= max_recent_locations
 
   require list.places_called(written.place).has(place)
-  require written.parish is some(name) and list.meanings(name).parishes.has(place.parish.id)
-  require written.county is some(name) and list.meanings(name).counties.has(place.county.id)
+  require written.parish is some(name)
+    and mentions.in_field(list, :parish, name).has(place.parish.id)
+  require written.county is some(name)
+    and mentions.in_field(list, :county, name).has(place.county.id)
 
   claim if gather(list, written) returns clues {
     clues.verdict(list, recent).reason is not :conflict
