@@ -7,6 +7,7 @@ import ./feed { Feed }
 import ./gazetteer { Gazetteer }
 import ./notes { Note, NoteId, Written }
 import ./people { Person }
+import ./places { Place }
 import ./protocol { CheckIn, Find, Follow, Found, Listen, Publish, Reply, Resolve, SignedIn }
 import ./refusals { Refusal }
 import ./state { database, State }
@@ -24,10 +25,19 @@ pub fn welcome(person: Person) -> Reply {
 
 pub fn find(list: Gazetteer, request: Find) -> Reply {
   meanings = list.meanings(request.name)
+
+  // A listed name has no near places, so it needn't wait for a helper thread.
+  near: List<Place> = if meanings.places.is_empty() {
+    cores.compute(() => list.places_near(request.name)) else fail Refusal.try_later
+  } else {
+    []
+  }
+
   :found(Found {
     places: list.places_called(request.name),
     parishes: meanings.parishes.filter_map(id => list.parish(id)),
     counties: meanings.counties.filter_map(id => list.county(id)),
+    near,
   })
 }
 

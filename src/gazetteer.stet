@@ -158,3 +158,23 @@ pub fn Gazetteer.meanings(self, name: Str) -> Meanings {
 pub fn Gazetteer.places_called(self, name: Str) -> List<Place> {
   @meanings(name).places.map(id => @place(id) else panic("every indexed id is on the list"))
 }
+
+// Returns the places with a near spelling, unless a place is listed under the name itself. It reads
+// the whole list, so a server should call it inside `cores.compute`.
+pub fn Gazetteer.places_near(self, name: Str) -> List<Place> {
+  if not @meanings(name).places.is_empty() or spelling.is_blank(name) { return [] }
+
+  letters = spelling.letters_of(spelling.key(name))
+  var ids = List<Id>()
+  for key, meanings in @by_key {
+    if spelling.is_near(letters, spelling.letters_of(key)) { ids.extend(meanings.places) }
+  }
+
+  @places_among(ids)
+}
+
+// Returns each of these places once, in the list's order. Any other id is passed over.
+pub fn Gazetteer.places_among(self, ids: [Id]) -> List<Place> {
+  positions = Set.of(ids.filter_map(id => @places.position(id)))
+  positions.keys().sorted().map(at => @places.value_at(at))
+}

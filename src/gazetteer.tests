@@ -47,3 +47,38 @@ test "a list with a mistake in it is refused" {
   expect list_with(`{"id":"x","parish":"p","names":["?"]}`) fails ListingError.blank_name("x")
   expect list_with(`{"id":"x","parish":"p","names":[]}`) fails json.Error { .. }
 }
+
+fn near(list: Gazetteer, name: Str) -> Text {
+  list.places_near(name).map(place => place.id).join(" ")
+}
+
+test "near places are found by any of their names, once each and in the list's order" {
+  name = each("Ballybeag", "Bally beg", "Bailebeag", "Baile Bhig", "an BHALLYBEAG")
+  expect near(sample.places(), name)
+    == "ballybeg-buttevant ballybeg-inishargy ballybeg-killarney ballybeg-ventry"
+
+  // The first and the last of these share the name that's met first.
+  list = list_with(
+    `{"id":"z","parish":"p","names":["Glebe"]},{"id":"y","parish":"p","names":["Glibe"]},`
+      + `{"id":"x","parish":"p","names":["Glabe","Glebe"]}`
+  )
+  expect near(list, "Globe") == "z y x"
+}
+
+test "the note's own letters, without its spaces or article, say how near is near" {
+  list = sample.places()
+  expect near(list, each("Globe", "Globes", "Gleb", "Gl ob es")) == "glebe-dunquin glebe-kilmore"
+  expect near(list, each("Globs", "Gl obs", "An Globs", "Ghlobs", "Gelbe", "Ballybough")) == ""
+
+  // These letters take two bytes each.
+  other = list_with(`{"id":"x","parish":"p","names":["Горка"]}`)
+  expect near(other, "Гора") == "x" and near(other, "Гоха") == ""
+}
+
+test "nothing is near a listed place's name or a blank one, and an area is never near" {
+  expect near(sample.places(), each("Ballybegg", "Kery", "Ventrey")) == ""
+  expect near(list_with(`{"id":"x","parish":"p","names":["X"]}`), each("...", "\u{307}")) == ""
+
+  // A name that only an area has is no place's.
+  expect near(list_with(`{"id":"x","parish":"p","names":["X"]}`), "P") == "x"
+}

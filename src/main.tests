@@ -167,7 +167,25 @@ test "a name can be looked up" {
   with_server(() => {
     sign_in("nora")
     expect send("nora", `{"op":"find","name":"fionntra"}`)
-      == `{"type":"found","places":[],"parishes":[{"id":"ventry","name":"Ventry","county":{"id":"kerry","name":"Kerry"}}],"counties":[]}`
+      == `{"type":"found","places":[],"parishes":[{"id":"ventry","name":"Ventry","county":{"id":"kerry","name":"Kerry"}}],"counties":[],"near":[]}`
+  })
+}
+
+const all_four = "ballybeg-buttevant ballybeg-inishargy ballybeg-killarney ballybeg-ventry"
+
+// Looks a name up, and returns the ids in each of the reply's lists of places.
+fn find(connection: Str, name: Str) -> List<Text> {
+  line = send(connection, json.object().put("op", "find").put("name", name).finish())
+  ["places", "near"].map(
+    list => json.parse(line).at(list).items().map(place => place.at("id").text()).join(" ")
+  )
+}
+
+test "looking a name up gives the near places, unless a place is listed under it" {
+  with_server(() => {
+    sign_in("nora")
+    expect find("nora", "Ballybeag") == ["", all_four]
+    expect find("nora", "Ballybegg") == ["ballybeg-ventry", ""]
   })
 }
 

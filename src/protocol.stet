@@ -50,7 +50,13 @@ pub type Reply =
 pub Reply is Json { tag = :member("type") }
 
 pub data SignedIn { name: Text, role: Role, following: List<Id>, last_seq: Int }
-pub data Found { places: List<Place>, parishes: List<Parish>, counties: List<Area> }
+
+pub data Found {
+  places: List<Place>,
+  parishes: List<Parish>,
+  counties: List<Area>,
+  near: List<Place>,
+}
 
 pub type Status = certain | doubtful
 

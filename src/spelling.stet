@@ -29,6 +29,11 @@ const dot_above: Char = '\u{307}'
 // Returns "" for a name that has no letters or digits.
 pub fn key(name: Str) -> Text { key_of(name_words(name)) }
 
+// Whether a name has no letter or digit to compare.
+pub fn is_blank(name: Str) -> Bool {
+  not name.chars.any(c => is_in_word(c)) or letters_of(key(name)).is_empty()
+}
+
 // Leaves out a leading article.
 pub fn name_words(name: Str) -> List<Word> {
   var all = words(name)
@@ -191,4 +196,26 @@ fn without_lenition(word: Str) -> Text {
   } else {
     word
   }
+}
+
+// ## Near spellings
+
+// A name with fewer letters than this may be only one away from a listed name, and not two.
+const min_long_name = 6
+
+pub fn letters_of(key: Str) -> List<Char> { key.chars.filter(c => c != ' ') }
+
+pub fn is_near(written: [Char], listed: [Char]) -> Bool {
+  is_within(written, listed, if written.size < min_long_name { 1 } else { 2 })
+}
+
+// Whether adding, dropping or changing at most `edits` letters makes one into the other.
+fn is_within(a: [Char], b: [Char], edits: Int) -> Bool {
+  if (a.size - b.size).abs() > edits { return false }
+  if a.is_empty() or b.is_empty() { return true }
+  if a[0] == b[0] { return is_within(a[1..], b[1..], edits) }
+
+  is_within(a[1..], b[1..], edits - 1)
+    or is_within(a[1..], b, edits - 1)
+    or is_within(a, b[1..], edits - 1)
 }
