@@ -21,6 +21,9 @@ const max_link_words = 2  // before a part of an address, as "in the" has
 
 fn keys(text: Str) -> List<Text> { spelling.words(text).map(word => word.key) }
 
+// The names that a note's text may have. `subject` is the places that the note could concern.
+data Names { list: read Gazetteer, subject: Set<Id> }
+
 // A name in the text. `end` is the position of the word after it.
 data Span { end: Int, key: Text, meanings: Meanings }
 
@@ -30,24 +33,25 @@ data Address { end: Int, parish: Named? = none, county: Named? = none }
 // `subject` is the places that the note's own place name could mean.
 pub fn find(list: Gazetteer, subject: [Id], text: Str) -> Mentions {
   // An address that has been read is never dropped.
-  claim every address_after(_, _, _, _) returned address {
+  claim every address_after(_, _, _) returned address {
     (if address?.parish is some(area) { result.in_addresses.has(area) })
       and (if address?.county is some(area) { result.in_addresses.has(area) })
   }
 
+  names = Names { list, subject: Set.of(subject) }
   words = spelling.words(text)
   var in_addresses = List<Named>(), elsewhere = List<Named>()
   var others = Map<Text, Meanings>(), at = 0
   while at < words.size {
-    own_name = own_name_before_address(list, subject, words, at)
-    name = own_name else any_name(list, words, at)
-    if is_marker_above_address(list, subject, words, at) {
+    own_name = own_name_before_address(names, words, at)
+    name = own_name else any_name(names, words, at)
+    if is_marker_above_address(names, words, at) {
       at += 1
-    } else if own_name is none and marked_area(list, words, at) is some((kind, span)) {
+    } else if own_name is none and marked_area(names, words, at) is some((kind, span)) {
       elsewhere.push_unique(Named { kind, ids: areas(span.meanings, kind) })
       at = span.end
-    } else if name is some(span) and span.is_any_of(subject) {
-      address = address_after(list, subject, words, span.end)
+    } else if name is some(span) and span.is_own(names) {
+      address = address_after(names, words, span.end)
       if address?.parish is some(area) { in_addresses.push_unique(area) }
       if address?.county is some(area) { in_addresses.push_unique(area) }
       at = address?.end else span.end
@@ -60,7 +64,7 @@ pub fn find(list: Gazetteer, subject: [Id], text: Str) -> Mentions {
       // one.
       if marker_then_word(words, at) is some((kind, word))
           and words[word].is_capitalized
-          and marker_then_name(list, words, word)?.0 != kind {
+          and marker_then_name(names, words, word)?.0 != kind {
         elsewhere.push_unique(Named { kind, ids: [] })
       }
 
@@ -76,7 +80,7 @@ pub fn find(list: Gazetteer, subject: [Id], text: Str) -> Mentions {
 // Returns the areas that the text names for its place.
 pub fn Mentions.named(self) -> List<Named> { verdicts.overriding(@in_addresses, @elsewhere) }
 
-fn Span.is_any_of(self, places: [Id]) -> Bool { @meanings.places.any(id => places.has(id)) }
+fn Span.is_own(self, names: Names) -> Bool { @meanings.places.any(id => names.subject.has(id)) }
 
 fn Span.is_area(self) -> Bool { @meanings.parishes.size + @meanings.counties.size > 0 }
 
@@ -91,33 +95,32 @@ fn areas(meanings: Meanings, kind: AreaKind) -> [Id] {
 
 // ## Addresses
 
-fn Span.has_address(self, list: Gazetteer, subject: [Id], words: [Word]) -> Bool {
-  @is_any_of(subject) and address_part(list, subject, words, @end) is not none
+fn Span.has_address(self, names: Names, words: [Word]) -> Bool {
+  @is_own(names) and address_part(names, words, @end) is not none
 }
 
 // Finds the note's own place where it's plainly followed by its address. So "Ballybeg (Ventry)"
 // isn't read as a longer name, or "Kilmore parish of Ventry" as "Kilmore parish".
-fn own_name_before_address(list: Gazetteer, subject: [Id], words: [Word], at: Int) -> Span? {
-  longest_name(list, words, at, span => {
+fn own_name_before_address(names: Names, words: [Word], at: Int) -> Span? {
+  longest_name(names, words, at, span => {
     is_set_off = not span.runs_on(words) or words.get(span.end + 1)?.key == "of"
-    is_set_off and span.has_address(list, subject, words)
+    is_set_off and span.has_address(names, words)
   })
 }
 
 // In "Notes on the parish" above "Kilmore, Ventry", the marker only ends its own line.
-fn is_marker_above_address(list: Gazetteer, subject: [Id], words: [Word], at: Int) -> Bool {
+fn is_marker_above_address(names: Names, words: [Word], at: Int) -> Bool {
   marker(words[at].key) is not none
     and words[at].may_wrap()
     and words.get(at - 1)?.ending == :runs_on
-    and longest_name(list, words, at + 1, span => span.has_address(list, subject, words))
-      is not none
+    and longest_name(names, words, at + 1, span => span.has_address(names, words)) is not none
 }
 
 // Reads the address of the place whose name ends at `end`. It has at most one parish and one
 // county, so that in "Ballybeg, Kerry, Cork people say" it stops at Kerry.
-fn address_after(list: Gazetteer, subject: [Id], words: [Word], end: Int) -> Address? {
-  first = try address_part(list, subject, words, end)
-  if address_part(list, subject, words, first.end) is some(second) {
+fn address_after(names: Names, words: [Word], end: Int) -> Address? {
+  first = try address_part(names, words, end)
+  if address_part(names, words, first.end) is some(second) {
     for (parish, county) in [(first.parish, second.county), (second.parish, first.county)] {
       if parish is not none and county is not none {
         return Address { end: second.end, parish, county }
@@ -131,51 +134,44 @@ fn address_after(list: Gazetteer, subject: [Id], words: [Word], end: Int) -> Add
 }
 
 // Reads an area that follows `end`, with at most "in" and an article before it, in either language.
-fn address_part(list: Gazetteer, subject: [Id], words: [Word], end: Int) -> Address? {
+fn address_part(names: Names, words: [Word], end: Int) -> Address? {
   for at in end..min(end + max_link_words + 1, words.size) {
     if words[at].gap is :stop { break }
-    if county_with_direction(list, subject, words, end, at) is some(part) { return part }
-    if listed_part(list, subject, words, end, at) is some(part) { return part }
-    if unlisted_part(list, words, end, at) is some(part) { return part }
+    if county_with_direction(names, words, end, at) is some(part) { return part }
+    if listed_part(names, words, end, at) is some(part) { return part }
+    if unlisted_part(names, words, end, at) is some(part) { return part }
     if not (is_in(words[at]) or words[at].is_article()) { break }
   }
 
   none
 }
 
-fn listed_part(list: Gazetteer, subject: [Id], words: [Word], end: Int, at: Int) -> Address? {
-  (kind, span) =
-    marked_area(list, words, at) else return unmarked_part(list, subject, words, end, at)
+fn listed_part(names: Names, words: [Word], end: Int, at: Int) -> Address? {
+  (kind, span) = marked_area(names, words, at) else return unmarked_part(names, words, end, at)
   one_area(kind, areas(span.meanings, kind), span.end)
 }
 
 // Reads "West Kerry", "West Co. Kerry" or "Co. West Kerry" as it would be read without "West".
-fn county_with_direction(
-  list: Gazetteer,
-  subject: [Id],
-  words: [Word],
-  end: Int,
-  at: Int,
-) -> Address? {
+fn county_with_direction(names: Names, words: [Word], end: Int, at: Int) -> Address? {
   if marker_then_word(words, at) is some((:county, word)) {
-    span = try area_name(list, words, try past_direction(list, words, word), :county)
+    span = try area_name(names, words, try past_direction(names, words, word), :county)
     return one_area(:county, span.meanings.counties, span.end)
   }
 
-  start = try past_direction(list, words, at)
+  start = try past_direction(names, words, at)
   if start - end - 1 > max_link_words { return none }
-  part = try listed_part(list, subject, words, end, start)
+  part = try listed_part(names, words, end, start)
   if part.county is none { none } else { part }
 }
 
 // If the word at `at` is a direction, returns where the name that it leads into would begin.
-fn past_direction(list: Gazetteer, words: [Word], at: Int) -> Int? {
+fn past_direction(names: Names, words: [Word], at: Int) -> Int? {
   if not is_direction(words[at]) or not words[at].marks.is_empty() { return none }
 
   // A longer name wins, whether the direction begins it, or ends it on a line of its own.
-  earliest = if words[at].may_wrap() { max(at + 1 - list.max_name_words, 0) } else { at }
+  earliest = if words[at].may_wrap() { max(at + 1 - names.list.max_name_words, 0) } else { at }
   for start in earliest..=at {
-    if any_name(list, words, start) is some(span) and span.end > max(at, start + 1) { return none }
+    if any_name(names, words, start) is some(span) and span.end > max(at, start + 1) { return none }
   }
 
   // "An Dún" begins with an article, but "west the Cork road" has no West Cork in it.
@@ -192,11 +188,11 @@ fn one_area(kind: AreaKind, ids: [Id], end: Int) -> Address {
 }
 
 // Reads plain "Kerry". If a county and a parish share the name, it gives both.
-fn unmarked_part(list: Gazetteer, subject: [Id], words: [Word], end: Int, at: Int) -> Address? {
-  var span = try any_name(list, words, at)
+fn unmarked_part(names: Names, words: [Word], end: Int, at: Int) -> Address? {
+  var span = try any_name(names, words, at)
   if not span.is_area() {
     // "Kerry Head" has no area in it, but a place that's listed as "Ventry (Kerry)" does.
-    span = try longest_name(list, words, at, name => name.is_area() and not name.runs_on(words))
+    span = try longest_name(names, words, at, name => name.is_area() and not name.runs_on(words))
   }
 
   // A name that runs on needs both its capital and a link, which rules out "Ballybeg, down by the
@@ -210,7 +206,7 @@ fn unmarked_part(list: Gazetteer, subject: [Id], words: [Word], end: Int, at: In
   if is_adverb and not has_link { return none }
 
   // A place's name may head a note and then open it, and also be the name of a parish.
-  if span.is_any_of(subject) and not has_link { return none }
+  if span.is_own(names) and not has_link { return none }
 
   Meanings { parishes, counties, .. } = span.meanings
   Address {
@@ -221,9 +217,9 @@ fn unmarked_part(list: Gazetteer, subject: [Id], words: [Word], end: Int, at: In
 }
 
 // Reads "Co. Galway" or "Kilcrohane parish", where the list has neither.
-fn unlisted_part(list: Gazetteer, words: [Word], end: Int, at: Int) -> Address? {
+fn unlisted_part(names: Names, words: [Word], end: Int, at: Int) -> Address? {
   if marker_then_word(words, at) is some((kind, name)) {
-    is_place = any_name(list, words, at) is some(span) and span.end > name  // County Bridge
+    is_place = any_name(names, words, at) is some(span) and span.end > name  // County Bridge
     is_name = words[name].is_capitalized or not may_be_plain_nouns(words, at, name)
     return if is_name and not is_place { one_area(kind, [], name + 1) } else { none }
   }
@@ -236,7 +232,7 @@ fn unlisted_part(list: Gazetteer, words: [Word], end: Int, at: Int) -> Address? 
   is_marked = is_name
     and words[at].ending is :runs_on
     and is_linked(words, end, at)
-    and marker_then_name(list, words, at + 1) is none
+    and marker_then_name(names, words, at + 1) is none
     and not (marker_then_word(words, at + 1) is some((_, name)) and words[name].is_capitalized)
     and not is_institution(words, at + 2)
   if is_marked { one_area(kind, [], at + 2) } else { none }
@@ -264,8 +260,8 @@ fn is_linked(words: [Word], end: Int, start: Int) -> Bool {
 // ## Marked areas
 
 // Reads "Co. Kerry" or "Ventry parish".
-fn marked_area(list: Gazetteer, words: [Word], at: Int) -> (AreaKind, Span)? {
-  marker_then_name(list, words, at) else name_then_marker(list, words, at)
+fn marked_area(names: Names, words: [Word], at: Int) -> (AreaKind, Span)? {
+  marker_then_name(names, words, at) else name_then_marker(names, words, at)
 }
 
 table marker(key: Str) -> AreaKind? {
@@ -274,19 +270,19 @@ table marker(key: Str) -> AreaKind? {
   else                                 => none
 }
 
-fn marker_then_name(list: Gazetteer, words: [Word], at: Int) -> (AreaKind, Span)? {
+fn marker_then_name(names: Names, words: [Word], at: Int) -> (AreaKind, Span)? {
   kind = try marker(words[at].key)
   for start in at + 1..words.size {
     if words[start].gap is not :space { break }
-    if area_name(list, words, start, kind) is some(name) { return (kind, name) }
+    if area_name(names, words, start, kind) is some(name) { return (kind, name) }
     if not is_filler(words[start]) { break }
   }
 
   none
 }
 
-fn name_then_marker(list: Gazetteer, words: [Word], at: Int) -> (AreaKind, Span)? {
-  span = try any_name(list, words, at)
+fn name_then_marker(names: Names, words: [Word], at: Int) -> (AreaKind, Span)? {
+  span = try any_name(names, words, at)
   next = try words.get(span.end)
   kind = try marker(next.key)
   if next.gap is not :space or areas(span.meanings, kind).is_empty() { return none }
@@ -296,7 +292,7 @@ fn name_then_marker(list: Gazetteer, words: [Word], at: Int) -> (AreaKind, Span)
   if may_be_ordinary and not words[at].is_capitalized { return none }
 
   (_, later) =
-    marker_then_name(list, words, span.end) else return (kind, Span { ..span, end: span.end + 1 })
+    marker_then_name(names, words, span.end) else return (kind, Span { ..span, end: span.end + 1 })
 
   // A marker that has a name after it belongs to that one. But if that may begin something else, as
   // in "Kerry county down by the river", it may belong to either, so it's left to be read again.
@@ -387,26 +383,28 @@ fn areas_called(list: Gazetteer, kind: AreaKind, name: [Word]) -> List<Id>? {
 
 // ## Any names
 
-fn any_name(list: Gazetteer, words: [Word], at: Int) -> Span? {
-  longest_name(list, words, at, _ => true)
+fn any_name(names: Names, words: [Word], at: Int) -> Span? {
+  longest_name(names, words, at, _ => true)
 }
 
-fn area_name(list: Gazetteer, words: [Word], at: Int, kind: AreaKind) -> Span? {
-  longest_name(list, words, at, name => not areas(name.meanings, kind).is_empty())
+fn area_name(names: Names, words: [Word], at: Int, kind: AreaKind) -> Span? {
+  longest_name(names, words, at, name => not areas(name.meanings, kind).is_empty())
 }
 
 // Returns the longest name that starts at `at`, so that "Ballybeg East" isn't read as "Ballybeg".
-fn longest_name(list: Gazetteer, words: [Word], at: Int, is_wanted: fn(Span) -> Bool) -> Span? {
+fn longest_name(names: Names, words: [Word], at: Int, is_wanted: fn(Span) -> Bool) -> Span? {
   var longest: Span? = none
-  for end in at + 1..=min(at + list.max_name_words, words.size) {
+  for end in at + 1..=min(at + names.list.max_name_words, words.size) {
     key = spelling.key_of(words[at..end])
-    meanings = list.meanings_of_key(key) else continue
+    meanings = names.list.meanings_of_key(key) else continue
     span = Span { end, key, meanings }
 
     // After "Ballybeg" and a line break, "East of the church" is a new phrase.
     is_new_phrase =
       longest is some(shorter) and words[shorter.end - 1].may_wrap() and span.runs_on(words)
-    if list.may_join(words[at..end]) and not is_new_phrase and is_wanted(span) { longest = span }
+    if names.list.may_join(words[at..end]) and not is_new_phrase and is_wanted(span) {
+      longest = span
+    }
   }
 
   longest
