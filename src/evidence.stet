@@ -45,13 +45,13 @@ pub fn gather(list: Gazetteer, written: Written) -> Evidence {
 
   // It's held to all the areas that count, and to no others.
   claim if succeeds
-      and mentions_in(list, list.places_called(written.place), written.text) returns found {
+      and mentions_in(list, list.places_called(written.place), written) returns found {
     every area: Named { result.named.has(area) == counts(area, list, written, found) }
   }
 
   // Only the other names in the text speak for a place.
   claim if succeeds
-      and mentions_in(list, list.places_called(written.place), written.text) returns found
+      and mentions_in(list, list.places_called(written.place), written) returns found
       and found.others.is_empty() {
     every candidate in result.candidates { candidate.support == Support {} }
   }
@@ -60,7 +60,7 @@ pub fn gather(list: Gazetteer, written: Written) -> Evidence {
   if namesakes.is_empty() { fail Refusal.unknown_place }
 
   fields = named_in_fields(list, written)
-  found = mentions_in(list, namesakes, written.text)
+  found = mentions_in(list, namesakes, written)
   hints = found.others.map((_, meanings) => hint_from(list, meanings))
   Evidence {
     candidates: namesakes.map(place => Candidate {
@@ -85,8 +85,8 @@ spec fn counts(area: Named, list: Gazetteer, written: Written, found: Mentions) 
   }
 }
 
-fn mentions_in(list: Gazetteer, namesakes: [Place], text: Str) -> Mentions {
-  mentions.find(list, namesakes.map(place => place.id), text)
+fn mentions_in(list: Gazetteer, namesakes: [Place], written: Written) -> Mentions {
+  mentions.find(list, written.place, namesakes.map(place => place.id), written.text)
 }
 
 spec fn Evidence.places(self) -> [Place] { @candidates.map(candidate => candidate.place) }

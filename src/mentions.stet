@@ -21,24 +21,33 @@ const max_link_words = 2  // before a part of an address, as "in the" has
 
 fn keys(text: Str) -> List<Text> { spelling.words(text).map(word => word.key) }
 
-// The names that a note's text may have. `subject` is the places that the note could concern.
-data Names { list: read Gazetteer, subject: Set<Id> }
+// The names that a note's text may have.
+data Names {
+  list: read Gazetteer,
+  subject: Set<Id> = Set(),   // the places that the note could concern
+  unlisted: List<Word> = [],  // the note's own place name, if no place is listed under it
+}
 
 // A name in the text. `end` is the position of the word after it.
-data Span { end: Int, key: Text, meanings: Meanings }
+data Span { end: Int, key: Text, meanings: Meanings, is_unlisted_name: Bool }
 
 // An address or a part of one, and the position of the word after it.
 data Address { end: Int, parish: Named? = none, county: Named? = none }
 
-// `subject` is the places that the note's own place name could mean.
-pub fn find(list: Gazetteer, subject: [Id], text: Str) -> Mentions {
+// `place` is the note's own place name, and `subject` is the places that it could mean.
+pub fn find(list: Gazetteer, place: Str, subject: [Id], text: Str) -> Mentions {
   // An address that has been read is never dropped.
   claim every address_after(_, _, _) returned address {
     (if address?.parish is some(area) { result.in_addresses.has(area) })
       and (if address?.county is some(area) { result.in_addresses.has(area) })
   }
 
-  names = Names { list, subject: Set.of(subject) }
+  names = Names {
+    list,
+    subject: Set.of(subject),
+    unlisted: if list.meanings(place).places.is_empty() { spelling.name_words(place) } else { [] },
+  }
+
   words = spelling.words(text)
   var in_addresses = List<Named>(), elsewhere = List<Named>()
   var others = Map<Text, Meanings>(), at = 0
@@ -51,6 +60,10 @@ pub fn find(list: Gazetteer, subject: [Id], text: Str) -> Mentions {
       elsewhere.push_unique(Named { kind, ids: areas(span.meanings, kind) })
       at = span.end
     } else if name is some(span) and span.is_own(names) {
+      if span.is_unlisted_name {
+        for area in marked_inside(list, words[at..span.end]) { elsewhere.push_unique(area) }
+      }
+
       address = address_after(names, words, span.end)
       if address?.parish is some(area) { in_addresses.push_unique(area) }
       if address?.county is some(area) { in_addresses.push_unique(area) }
@@ -80,7 +93,9 @@ pub fn find(list: Gazetteer, subject: [Id], text: Str) -> Mentions {
 // Returns the areas that the text names for its place.
 pub fn Mentions.named(self) -> List<Named> { verdicts.overriding(@in_addresses, @elsewhere) }
 
-fn Span.is_own(self, names: Names) -> Bool { @meanings.places.any(id => names.subject.has(id)) }
+fn Span.is_own(self, names: Names) -> Bool {
+  @is_unlisted_name or @meanings.places.any(id => names.subject.has(id))
+}
 
 fn Span.is_area(self) -> Bool { @meanings.parishes.size + @meanings.counties.size > 0 }
 
@@ -169,7 +184,7 @@ fn past_direction(names: Names, words: [Word], at: Int) -> Int? {
   if not is_direction(words[at]) or not words[at].marks.is_empty() { return none }
 
   // A longer name wins, whether the direction begins it, or ends it on a line of its own.
-  earliest = if words[at].may_wrap() { max(at + 1 - names.list.max_name_words, 0) } else { at }
+  earliest = if words[at].may_wrap() { max(at + 1 - names.max_words(), 0) } else { at }
   for start in earliest..=at {
     if any_name(names, words, start) is some(span) and span.end > max(at, start + 1) { return none }
   }
@@ -262,6 +277,17 @@ fn is_linked(words: [Word], end: Int, start: Int) -> Bool {
 // Reads "Co. Kerry" or "Ventry parish".
 fn marked_area(names: Names, words: [Word], at: Int) -> (AreaKind, Span)? {
   marker_then_name(names, words, at) else name_then_marker(names, words, at)
+}
+
+// A collector who gives the place as "Tobar na Súl, Co. Kerry" has still named the county.
+fn marked_inside(list: Gazetteer, name: [Word]) -> List<Named> {
+  var marked = List<Named>()
+  for at in 0..name.size {
+    (kind, span) = marked_area(Names { list }, name, at) else continue
+    marked.push(Named { kind, ids: areas(span.meanings, kind) })
+  }
+
+  marked
 }
 
 table marker(key: Str) -> AreaKind? {
@@ -394,20 +420,33 @@ fn area_name(names: Names, words: [Word], at: Int, kind: AreaKind) -> Span? {
 // Returns the longest name that starts at `at`, so that "Ballybeg East" isn't read as "Ballybeg".
 fn longest_name(names: Names, words: [Word], at: Int, is_wanted: fn(Span) -> Bool) -> Span? {
   var longest: Span? = none
-  for end in at + 1..=min(at + names.list.max_name_words, words.size) {
-    key = spelling.key_of(words[at..end])
-    meanings = names.list.meanings_of_key(key) else continue
-    span = Span { end, key, meanings }
+  for end in at + 1..=min(at + names.max_words(), words.size) {
+    span = names.span_of(words[at..end], end) else continue
 
     // After "Ballybeg" and a line break, "East of the church" is a new phrase.
     is_new_phrase =
       longest is some(shorter) and words[shorter.end - 1].may_wrap() and span.runs_on(words)
-    if names.list.may_join(words[at..end]) and not is_new_phrase and is_wanted(span) {
-      longest = span
-    }
+    if not is_new_phrase and is_wanted(span) { longest = span }
   }
 
   longest
+}
+
+fn Names.max_words(self) -> Int { max(@list.max_name_words, @unlisted.size) }
+
+// Reads these words as one name, if they are one.
+fn Names.span_of(self, name: [Word], end: Int) -> Span? {
+  is_unlisted_name = spelling.repeats(name, @unlisted)
+
+  // A note's own name may have 100 words, and building a key for each shorter run would be slow.
+  if name.size > @list.max_name_words and not is_unlisted_name { return none }
+
+  key = spelling.key_of(name)
+  if @list.meanings_of_key(key) is some(meanings) and @list.may_join(name) {
+    return Span { end, key, meanings, is_unlisted_name }
+  }
+
+  if is_unlisted_name { Span { end, key, meanings: Meanings {}, is_unlisted_name } } else { none }
 }
 
 // At the start of a sentence a capital says nothing, and "Down by the well" isn't about a county.

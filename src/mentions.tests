@@ -4,7 +4,7 @@ import ./sample
 
 fn about_ballybeg(text: Str) -> Mentions {
   list = sample.places()
-  find(list, list.meanings("Ballybeg").places, text)
+  find(list, "Ballybeg", list.meanings("Ballybeg").places, text)
 }
 
 fn parish_of(ids: [Id]) -> Named { Named { kind: :parish, ids } }
@@ -82,19 +82,21 @@ test "a name that a county and a parish share is the parish if a county follows"
   listing = sample.file.replace(`["Ventry", `, `["Ventry", "Down", `)
   list = Gazetteer(json.decode_strict<Listing>(listing))
   subject = list.meanings("Ballybeg").places
-  expect find(list, subject, "Ballybeg, Down, Co. Kerry").named()
+  expect find(list, "Ballybeg", subject, "Ballybeg, Down, Co. Kerry").named()
     == [parish_of(["ventry"]), county_of(["kerry"])]
-  expect find(list, subject, "Ballybeg, Down").named() == [county_of(["down"])]
+  expect find(list, "Ballybeg", subject, "Ballybeg, Down").named() == [county_of(["down"])]
 }
 
 test "a place whose name begins with a marker isn't an address" {
   list = Gazetteer(json.decode_strict<Listing>(sample.file.replace("Fahan", "County Bridge")))
-  expect find(list, list.meanings("Ballybeg").places, "Ballybeg, County Bridge").named().is_empty()
+  expect find(list, "Ballybeg", list.meanings("Ballybeg").places, "Ballybeg, County Bridge")
+    .named()
+    .is_empty()
 }
 
 test "a place that's repeated under its heading isn't taken for its parish" {
   list = sample.places()
-  expect find(list, ["buttevant-townland"], "Buttevant\nButtevant, Co. Cork").named()
+  expect find(list, "Buttevant", ["buttevant-townland"], "Buttevant\nButtevant, Co. Cork").named()
     == [county_of(["cork"])]
 }
 
@@ -147,7 +149,9 @@ test "ordinary words after the note's own place aren't an address" {
 
 test "the end of a longer name in lower case isn't the note's own place" {
   list = Gazetteer(json.decode_strict<Listing>(sample.file.replace("Fahan", "Little Ballybeg")))
-  expect find(list, list.meanings("Ballybeg").places, "little ballybeg, cork").named().is_empty()
+  expect find(list, "Ballybeg", list.meanings("Ballybeg").places, "little ballybeg, cork")
+    .named()
+    .is_empty()
 }
 
 test "a marker may be followed by an article" {
@@ -202,4 +206,57 @@ test "any text can be read" (parts: List<u8>, noise: Text) {
   ]
   named = about_ballybeg(parts.map(part => pieces[Int(part) % pieces.size]).join(" ")).named()
   expect named.flat_map(area => area.ids).count(id => id == "kerry") <= 1
+}
+
+// ## A name that isn't on the list
+
+fn about(place: Str, text: Str) -> Mentions { find(sample.places(), place, [], text) }
+
+test "the note's own name has an address, even if it isn't on the list" {
+  (place, typed) = each(
+    ("Tobar na Súl", "Tobar na Súl"),
+    ("An Tobar", "at the tobar"),
+    ("Tobar na Súl", "i dTobar-na-\nSul"),
+    ("Tobar (Mason)", "Tobar (Mason)"),
+    ("Tobar (Mason)", "Tobar Mason"),
+    ("Baile na hAbha", "BAILE NA HABHA"),
+    ("BAILE NA HABHA", "Baile na hAbha"),
+    ("Well of the Seven Old Daughters", "Well of the Seven Old Daughters"),
+    ("Ventry", "Ventry"),
+  )
+  expect about(place, "{typed}, Kerry. Born in Co. Cork.").named() == [county_of(["kerry"])]
+}
+
+test "only the whole of that name has an address" {
+  text = each("Tobar", "Súl", "Tobar na Súil", "Tobar, na Súl", "Ballybeg")
+  expect about("Tobar na Súl", "{text}, Kerry.").named().is_empty()
+  expect about("Baile", "Baile Beag, Kerry.").named().is_empty()
+}
+
+test "the words of that name aren't other names, or areas that are missing from the list" {
+  place = each("Cork Hill", "Fahan Well", "Old County Road", "Parish Field")
+  found = about(place, "By {place}\n{place} is dry.")
+  expect found.named().is_empty() and found.others.is_empty()
+}
+
+test "a listed area that's marked inside that name still counts" {
+  place = each("Tobar na Súl, Co. Kerry", "Kerry County Well")
+  expect about(place, "{place}. A well.").named() == [county_of(["kerry"])]
+}
+
+test "a listed name is read only as the list has it, however the note's place is punctuated" {
+  list = sample.places()
+  subject = list.meanings("Baile, Beag").places
+  expect find(list, "Baile, Beag", subject, "Baile, Beag, Kerry.").named().is_empty()
+}
+
+test "a text means the same whether or not the list has the note's own name" (parts: List<u8>) {
+  pieces: List<Text> = [
+    "#", "#,", "Co.", "parish", "of", "in", "West", "Kerry", "Ventry", "Muckross", ",", ".", "\n",
+  ]
+  text = parts.map(part => pieces[Int(part) % pieces.size]).join(" ")
+  place = each("Tobar", "Tobar na Súl Mór Thuaidh", "Kerry Head", "County Bridge")
+  list = Gazetteer(json.decode_strict<Listing>(sample.file.replace("Fahan", place)))
+  expect about(place, text.replace("#", place))
+    == find(list, place, ["fahan"], text.replace("#", place))
 }

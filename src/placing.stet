@@ -8,7 +8,7 @@ pub proof fn every_area_holds(list: Gazetteer, written: Written, recent: [Id], a
   require recent.size <= max_recent_locations
 
   claim if gather(list, written) returns clues
-      and mentions_in(list, list.places_called(written.place), written.text) returns found
+      and mentions_in(list, list.places_called(written.place), written) returns found
       and counts(area, list, written, found)
       and clues.verdict(list, recent) returns verdict {
     if verdict.reason is :conflict {
@@ -31,7 +31,7 @@ pub proof fn counties_hear_of_conflicts(
   require recent.size <= max_recent_locations
 
   claim if gather(list, written) returns clues
-      and mentions_in(list, list.places_called(written.place), written.text) returns found
+      and mentions_in(list, list.places_called(written.place), written) returns found
       and counts(area, list, written, found)
       and clues.verdict(list, recent) returns verdict
       and verdict.reason is :conflict {
@@ -53,7 +53,7 @@ pub proof fn only_areas_that_count_conflict(
   require list.places_called(written.place).has(place)
 
   claim if gather(list, written) returns clues
-      and mentions_in(list, list.places_called(written.place), written.text) returns found
+      and mentions_in(list, list.places_called(written.place), written) returns found
       and every area: Named {
         if counts(area, list, written, found) { verdicts.is_inside(place, area) }
       } {
@@ -137,7 +137,7 @@ pub proof fn addresses_hold(list: Gazetteer, written: Written, recent: [Id]) {
   require written.parish is none and written.county is none
 
   claim if gather(list, written) returns clues
-      and mentions_in(list, list.places_called(written.place), written.text) returns found {
+      and mentions_in(list, list.places_called(written.place), written) returns found {
     verdict = clues.verdict(list, recent)
     every part in found.in_addresses {
       if verdict.reason is :conflict {
@@ -156,7 +156,7 @@ pub proof fn nothing_to_go_on_is_a_tie(list: Gazetteer, written: Written, a: Pla
   require list.places_called(written.place).has(a) and list.places_called(written.place).has(b)
 
   claim if gather(list, written) returns clues
-      and mentions_in(list, list.places_called(written.place), written.text) returns found
+      and mentions_in(list, list.places_called(written.place), written) returns found
       and found.others.is_empty()
       and is_where_named(a, clues.named)
       and is_where_named(b, clues.named) {

@@ -58,6 +58,20 @@ pub fn punctuation_of(name: [Word]) -> Text? {
   inner.map(word => word.marks).join(" ")
 }
 
+// Whether these words of a text are that name, with no punctuation inside or just what it has.
+pub fn repeats(words: [Word], name: [Word]) -> Bool {
+  require words.size >= 1
+
+  if words.size != name.size { return false }
+  for at, word in words {
+    other = name[at]
+    if word.key != other.key and word.prefix + word.key != other.prefix + other.key { return false }
+  }
+
+  marks = punctuation_of(words)
+  marks is none or marks == punctuation_of(name)
+}
+
 // Whether a line break follows it with no punctuation, as it does where a line has been wrapped.
 pub fn Word.may_wrap(self) -> Bool { @ending is :colon_or_line_break and @marks.is_empty() }
 
