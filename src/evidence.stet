@@ -6,12 +6,16 @@ import ./mentions { Mentions }
 import ./notes { Written }
 import ./places { Id, Place }
 import ./refusals { Refusal }
-import ./verdicts { Candidate, is_where_named, Named, Support, Verdict }
+import ./verdicts { Candidate, is_where_named, Named, Reason, Support, Verdict }
 
 pub const max_recent_locations = 10
 
 // What the note itself says, before the collector's recent locations are counted.
-pub type Evidence { candidates: List<Candidate>, named: List<Named> } where candidates.size >= 1
+pub type Evidence {
+  candidates: List<Candidate>,
+  named: List<Named>,
+  is_listed: Bool,  // whether any place is listed under the note's name
+} where candidates.size >= 1
 
 table Closeness | points: Int {
   far           | 0
@@ -34,29 +38,31 @@ data Hint {
 data Score { points: Int, near: List<Id> }
 
 pub fn gather(list: Gazetteer, written: Written) -> Evidence {
-  // A note is refused only for a name that isn't on the list.
+  // A note is refused only if it has no candidate, or a field that isn't on the list.
   claim fails
-    == (list.places_called(written.place).is_empty()
+    == (places_for(list, written.place).is_empty()
       or (written.parish is some(parish) and mentions.in_field(list, :parish, parish).is_empty())
       or (written.county is some(county) and mentions.in_field(list, :county, county).is_empty()))
 
-  // Every place with the name is a candidate.
-  claim if succeeds { result.places() == list.places_called(written.place) }
+  // Every place that the name could mean is a candidate.
+  claim if succeeds {
+    result.places() == places_for(list, written.place)
+      and result.is_listed == not list.places_called(written.place).is_empty()
+  }
 
   // It's held to all the areas that count, and to no others.
-  claim if succeeds
-      and mentions_in(list, list.places_called(written.place), written) returns found {
+  claim if succeeds and mentions_in(list, places_for(list, written.place), written) returns found {
     every area: Named { result.named.has(area) == counts(area, list, written, found) }
   }
 
   // Only the other names in the text speak for a place.
   claim if succeeds
-      and mentions_in(list, list.places_called(written.place), written) returns found
+      and mentions_in(list, places_for(list, written.place), written) returns found
       and found.others.is_empty() {
     every candidate in result.candidates { candidate.support == Support {} }
   }
 
-  namesakes = list.places_called(written.place)
+  namesakes = places_for(list, written.place)
   if namesakes.is_empty() { fail Refusal.unknown_place }
 
   fields = named_in_fields(list, written)
@@ -68,7 +74,14 @@ pub fn gather(list: Gazetteer, written: Written) -> Evidence {
       support: support_for(list, place, hints),
     }),
     named: verdicts.overriding(fields, found.named()),
+    is_listed: not list.meanings(written.place).places.is_empty(),
   }
+}
+
+// Returns the places that a name could mean.
+fn places_for(list: Gazetteer, name: Str) -> List<Place> {
+  listed = list.places_called(name)
+  if listed.is_empty() { list.places_near(name) } else { listed }
 }
 
 // An area counts if it's a field, or else if no field has its kind and it's part of an address, or
@@ -129,8 +142,25 @@ pub fn Evidence.verdict(self, list: Gazetteer, recent: [Id]) -> Verdict {
     }
   }
 
+  // A spelling that's only near is never certain, and a listed one is never doubted for its
+  // spelling.
+  claim if @is_listed {
+    result.reason is not :spelling
+  } else {
+    result.reason is :spelling | :conflict
+  }
+
   verdict = verdicts.decide(@scores(list, recent), @named)
-  Verdict { ..verdict, other_areas: with_counties(list, verdict.other_areas) }
+  Verdict {
+    reason: @reason_for(verdict),
+    places: verdict.places,
+    other_areas: with_counties(list, verdict.other_areas),
+  }
+}
+
+// The steps choose among near places as among any others, but can't make one certain.
+fn Evidence.reason_for(self, chosen: Verdict) -> Reason {
+  if @is_listed or chosen.reason is :conflict { chosen.reason } else { :spelling }
 }
 
 // Adds the county of each parish.

@@ -217,6 +217,36 @@ test "a label doesn't disagree with the marked area that follows it" {
   expect from_cork("A well in Co. Kerry.\nCounty: Co. Galway") == "conflict killarney ventry"
 }
 
+// ## Near spellings
+
+fn ballybeag(text: Str) -> Written { Written { place: "Ballybeag", text } }
+
+test "a near spelling is doubtful, and being nearer counts for nothing" {
+  place = each("Ballybeag", "Bally beg", "Bailebeag", "Baile Bhig", "Ballybeggs")
+  expect locate(Written { place, text: "A well." }) == "spelling {all_four}"
+  expect locate(Written { place: "Coumenole", text: "A well." }) == "spelling dunquin"
+}
+
+test "a short name has to be nearer" {
+  expect locate(Written { place: each("Globe", "Globes"), text: "A well." })
+    == "spelling dunquin kilmore"
+  far = Written { place: each("Globs", "Ballybough"), text: "A well." }
+  expect locate(far) fails Refusal.unknown_place
+}
+
+test "the four steps choose among near places, and even one that's left is doubtful" {
+  address = "{each("Ballybeag", "Ballybeg", "Baile Beag")}, Kerry. Born in Co. Cork."
+  expect locate(ballybeag(address), ["ballybeg-buttevant"]) == "spelling killarney ventry"
+  expect locate(ballybeag("Told by a Down man.")) == "spelling inishargy"
+  expect locate(ballybeag("Beside Springfield.")) == "spelling buttevant"
+  expect locate(ballybeag("A well."), ["ballybeg-killarney"]) == "spelling killarney"
+}
+
+test "a near spelling never outweighs an area that counts" {
+  expect locate(Written { ..ballybeag("A well."), county: "Co. Mayo" }) == "conflict {all_four}"
+  expect locate(Written { place: "Coumenole", text: "Coumenole, Cork." }) == "conflict dunquin"
+}
+
 // ## Drawn notes
 
 // The id of an area of the sample list, its names, and the parishes of its Ballybegs.

@@ -59,9 +59,9 @@ fn summary(line: Str) -> Text {
   "{version} {reply.at("status").text()} {reply.at("reason").text()} {parishes}"
 }
 
-// Publishes a note about Ballybeg, and returns the reply's summary.
-fn publish(connection: Str, text: Str) -> Text {
-  request = json.object().put("op", "publish").put("place", "Ballybeg").put("text", text).finish()
+// Publishes a note, and returns the reply's summary.
+fn publish(connection: Str, text: Str, place: Str = "Ballybeg") -> Text {
+  request = json.object().put("op", "publish").put("place", place).put("text", text).finish()
   summary(send(connection, request))
 }
 
@@ -635,5 +635,57 @@ test "a note whose save fails partway isn't said to be refused, and nobody is se
     set_disk_fault(:error)
     expect publish("nora", "A well.") == "outcome_unknown"
     expect news("kate").is_empty()
+  })
+}
+
+// ## Spellings that aren't on the list
+
+const four_near = "doubtful spelling buttevant inishargy killarney ventry"
+
+fn written(line: Str) -> Text { json.parse(line).at("written").json() }
+
+test "a near spelling reaches each candidate's area as it was written, and can be resolved" {
+  with_everyone(() => {
+    place = each("Ballybeag", "Bally beg", "Bailebeag", "Baile Bhig")
+    note = publish("nora", "A well.", place)
+    expect note == "1.1 {four_near}"
+    for name in ["kate", "colm"] { expect summaries(listen(name)) == [note] }
+    expect listen("dara").is_empty()
+
+    start([])
+    for connection in ["dara/2", "nora/2"] { sign_in(connection) }
+    expect follow("dara/2", "down") == ok
+    resolved = resolve("dara/2", 1, 1, "ballybeg-inishargy")
+    expect resolved == "1.2 certain researcher inishargy"
+    for connection in ["dara/2", "nora/2"] {
+      messages = listen(connection)
+      expect summaries(messages) == [note, resolved]
+      expect messages.all(line => json.parse(line).at("written").at("place").text() == place)
+    }
+  })
+}
+
+test "a near spelling goes to the areas that count in it, wherever the collector has been" {
+  with_everyone(() => {
+    expect send("nora", `{"op":"check_in","at":"ballybeg-buttevant"}`) == ok
+    text = "{each("Ballybeag", "Ballybeg")}, Kerry. Born in Co. Cork."
+    expect publish("nora", text, "Ballybeag") == "1.1 doubtful spelling killarney ventry"
+    expect listen("colm").is_empty()
+
+    in_mayo = `"place":"Ballybeag","text":"A well.","county":"Co. Mayo"}`
+    expect summary(send("nora", `{"op":"publish",` + in_mayo))
+      == "2.1 doubtful conflict buttevant inishargy killarney ventry"
+    expect listen("dara").map(line => written(line)) == ["\{{in_mayo}"]
+    for field in ["Co. Kery", "Ventry parish"] {
+      request = `{"op":"publish",` + in_mayo.replace("Co. Mayo", field)
+      expect summary(send("nora", request)) == "unknown_county"
+    }
+  })
+}
+
+test "a near spelling isn't one of the collector's recent locations" {
+  with_everyone(() => {
+    expect publish("nora", "Beside Springfield.", "Ballybeag") == "1.1 doubtful spelling buttevant"
+    expect publish("nora", "A well.") == "2.1 {four_way_tie}"
   })
 }

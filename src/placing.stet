@@ -8,14 +8,14 @@ pub proof fn every_area_holds(list: Gazetteer, written: Written, recent: [Id], a
   require recent.size <= max_recent_locations
 
   claim if gather(list, written) returns clues
-      and mentions_in(list, list.places_called(written.place), written) returns found
+      and mentions_in(list, places_for(list, written.place), written) returns found
       and counts(area, list, written, found)
       and clues.verdict(list, recent) returns verdict {
     if verdict.reason is :conflict {
       every id in area.ids { verdict.is_for(id) }
     } else {
       every place in verdict.places {
-        list.places_called(written.place).has(place) and verdicts.is_inside(place, area)
+        places_for(list, written.place).has(place) and verdicts.is_inside(place, area)
       }
     }
   }
@@ -31,7 +31,7 @@ pub proof fn counties_hear_of_conflicts(
   require recent.size <= max_recent_locations
 
   claim if gather(list, written) returns clues
-      and mentions_in(list, list.places_called(written.place), written) returns found
+      and mentions_in(list, places_for(list, written.place), written) returns found
       and counts(area, list, written, found)
       and clues.verdict(list, recent) returns verdict
       and verdict.reason is :conflict {
@@ -50,10 +50,10 @@ pub proof fn only_areas_that_count_conflict(
   place: Place,
 ) {
   require recent.size <= max_recent_locations
-  require list.places_called(written.place).has(place)
+  require places_for(list, written.place).has(place)
 
   claim if gather(list, written) returns clues
-      and mentions_in(list, list.places_called(written.place), written) returns found
+      and mentions_in(list, places_for(list, written.place), written) returns found
       and every area: Named {
         if counts(area, list, written, found) { verdicts.is_inside(place, area) }
       } {
@@ -117,7 +117,7 @@ pub proof fn fields_override_the_text(
 ) {
   require recent.size <= max_recent_locations
 
-  require list.places_called(written.place).has(place)
+  require places_for(list, written.place).has(place)
   require written.parish is some(name)
     and mentions.in_field(list, :parish, name).has(place.parish.id)
   require written.county is some(name)
@@ -137,7 +137,7 @@ pub proof fn addresses_hold(list: Gazetteer, written: Written, recent: [Id]) {
   require written.parish is none and written.county is none
 
   claim if gather(list, written) returns clues
-      and mentions_in(list, list.places_called(written.place), written) returns found {
+      and mentions_in(list, places_for(list, written.place), written) returns found {
     verdict = clues.verdict(list, recent)
     every part in found.in_addresses {
       if verdict.reason is :conflict {
@@ -150,17 +150,20 @@ pub proof fn addresses_hold(list: Gazetteer, written: Written, recent: [Id]) {
 }
 
 // **Ties.** With no other name in the text and no recent location, nothing may separate two
-// namesakes that are both where the note says. It's a tie, and both are offered.
+// namesakes that are both where the note says. It's a tie, or `spelling` if the name isn't
+// listed, and both are offered.
 pub proof fn nothing_to_go_on_is_a_tie(list: Gazetteer, written: Written, a: Place, b: Place) {
   require a != b
-  require list.places_called(written.place).has(a) and list.places_called(written.place).has(b)
+  require places_for(list, written.place).has(a) and places_for(list, written.place).has(b)
 
   claim if gather(list, written) returns clues
-      and mentions_in(list, list.places_called(written.place), written) returns found
+      and mentions_in(list, places_for(list, written.place), written) returns found
       and found.others.is_empty()
       and is_where_named(a, clues.named)
       and is_where_named(b, clues.named) {
     verdict = clues.verdict(list, [])
-    verdict.reason is :tie and verdict.places.has(a) and verdict.places.has(b)
+    verdict.reason == (if list.places_called(written.place).is_empty() { :spelling } else { :tie })
+      and verdict.places.has(a)
+      and verdict.places.has(b)
   }
 }

@@ -4,7 +4,6 @@ import unicode
 import ./evidence
 import ./gazetteer { Gazetteer, Listing }
 import ./notes { Written }
-import ./refusals { Refusal }
 import ./sample
 
 // The sample list, in which everything that's called `name` is also called `other`.
@@ -275,7 +274,8 @@ test "a listed name is found in any case, with or without a hyphen after its pre
 
 test "a name that only begins like a prefix keeps its first letter" {
   (listed, typed) = each(("Inch", "Hinch"), ("An Tobar", "Obar"), ("M-Road", "Road"))
-  expect locate(list_with("Fahan", listed), "", typed) fails Refusal.unknown_place
+  list = list_with("Fahan", listed)
+  expect list.places_called(typed).is_empty() and locate(list, "", typed) == "spelling ventry"
 }
 
 // ## Two forms of one name

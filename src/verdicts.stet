@@ -9,7 +9,8 @@ pub table Reason | is_certain: Bool {
   recent         | true   // The collector's recent locations favor this one.
   researcher     | true   // A researcher chose it.
   tie            | false  // Nothing separates these.
-  conflict       | false  // No place with the name is where the note says.
+  conflict       | false  // No candidate is where the note says.
+  spelling       | false  // These are left, but no place is listed under the note's spelling.
 }
 
 pub data Verdict {
@@ -107,7 +108,7 @@ pub fn decide(candidates: [Candidate], named: [Named]) -> Verdict {
 
   // A place that's alone at the top is certain, and the broker never speaks for a researcher.
   claim if result.reason is :tie { result.places.size >= 2 }
-  claim result.reason is not :researcher
+  claim result.reason is not :researcher | :spelling
 
   allowed = candidates.filter(candidate => is_allowed(candidate.place, named))
   best = allowed.max_by(candidate => candidate.support) else return conflict(candidates, named)
