@@ -100,7 +100,8 @@ fn standing(state: State, id: NoteId) -> Reply {
     and decision.note == id
     and state.revision(id, decision.revision) is some(revision)
     and decision.places == revision.verdict.places
-    and (decision.status is :doubtful) == (revision.verdict.reason is :tie | :conflict | :spelling)
+    and (decision.status is :doubtful)
+      == (revision.verdict.reason is :tie | :conflict | :spelling | :unlisted)
 
   number = state.revision_count(id)
   latest = state.revision(id, number) else panic("a note's revisions are numbered from 1")

@@ -5,7 +5,8 @@ import ./gazetteer { Gazetteer, Meanings }
 import ./mentions { Mentions }
 import ./notes { Written }
 import ./places { Id, Place }
-import ./refusals { Refusal }
+import ./refusals { NeedsArea, Refusal }
+import ./spelling
 import ./verdicts { Candidate, is_where_named, Named, Reason, Support, Verdict }
 
 pub const max_recent_locations = 10
@@ -15,7 +16,7 @@ pub type Evidence {
   candidates: List<Candidate>,
   named: List<Named>,
   is_listed: Bool,  // whether any place is listed under the note's name
-} where candidates.size >= 1
+} where candidates.size >= 1 or named.any(area => area.ids.size >= 1)
 
 table Closeness | points: Int {
   far           | 0
@@ -38,11 +39,16 @@ data Hint {
 data Score { points: Int, near: List<Id> }
 
 pub fn gather(list: Gazetteer, written: Written) -> Evidence {
-  // A note is refused only if it has no candidate, or a field that isn't on the list.
-  claim fails
-    == (places_for(list, written.place).is_empty()
-      or (written.parish is some(parish) and mentions.in_field(list, :parish, parish).is_empty())
-      or (written.county is some(county) and mentions.in_field(list, :county, county).is_empty()))
+  // A note is refused only for a blank name, a field that isn't on the list, or having nowhere to
+  // go.
+  claim if is_malformed(list, written) { fails }
+  claim if not is_malformed(list, written)
+      and mentions_in(list, places_for(list, written.place), written) returns found {
+    fails
+      == (places_for(list, written.place).is_empty() and every area: Named {
+        if counts(area, list, written, found) { area.ids.is_empty() }
+      })
+  }
 
   // Every place that the name could mean is a candidate.
   claim if succeeds {
@@ -62,18 +68,21 @@ pub fn gather(list: Gazetteer, written: Written) -> Evidence {
     every candidate in result.candidates { candidate.support == Support {} }
   }
 
-  namesakes = places_for(list, written.place)
-  if namesakes.is_empty() { fail Refusal.unknown_place }
+  if spelling.is_blank(written.place) { fail Refusal.unknown_place }
 
   fields = named_in_fields(list, written)
+  namesakes = places_for(list, written.place)
   found = mentions_in(list, namesakes, written)
+  named = verdicts.overriding(fields, found.named())
+  if namesakes.is_empty() and named.all(area => area.ids.is_empty()) { fail NeedsArea {} }
+
   hints = found.others.map((_, meanings) => hint_from(list, meanings))
   Evidence {
     candidates: namesakes.map(place => Candidate {
       place,
       support: support_for(list, place, hints),
     }),
-    named: verdicts.overriding(fields, found.named()),
+    named,
     is_listed: not list.meanings(written.place).places.is_empty(),
   }
 }
@@ -82,6 +91,12 @@ pub fn gather(list: Gazetteer, written: Written) -> Evidence {
 fn places_for(list: Gazetteer, name: Str) -> List<Place> {
   listed = list.places_called(name)
   if listed.is_empty() { list.places_near(name) } else { listed }
+}
+
+spec fn is_malformed(list: Gazetteer, written: Written) -> Bool {
+  spelling.is_blank(written.place)
+    or (written.parish is some(parish) and mentions.in_field(list, :parish, parish).is_empty())
+    or (written.county is some(county) and mentions.in_field(list, :county, county).is_empty())
 }
 
 // An area counts if it's a field, or else if no field has its kind and it's part of an address, or
@@ -109,22 +124,23 @@ pub fn Evidence.verdict(self, list: Gazetteer, recent: [Id]) -> Verdict {
   require recent.size <= max_recent_locations
 
   // Wherever the collector has been, the note is offered only in all the areas that it names,
-  // unless no such place is. Then it's a conflict, which is for the areas that it names too.
+  // unless no such place is. Then it's a conflict or unlisted, and is for the areas that it names.
   claim every place in result.places { @places().has(place) }
   claim if result.reason is not :conflict {
     every place in result.places { is_where_named(place, @named) }
   }
 
-  claim (result.reason is :conflict)
+  claim (result.reason is :unlisted) == @places().is_empty()
+  claim (result.reason is :conflict | :unlisted)
     == every place in @places() { not is_where_named(place, @named) }
-  claim if result.reason is :conflict {
+  claim if result.reason is :conflict | :unlisted {
     every area in @named {
       every id in area.ids { result.is_for(id) }
     }
   }
 
-  // A conflict is also for the county of each parish that it names.
-  claim if result.reason is :conflict {
+  // Either of those is also for the county of each parish that it names.
+  claim if result.reason is :conflict | :unlisted {
     every area in @named {
       every id in area.ids {
         if list.parish(id) is some(parish) { result.is_for(parish.county.id) }
@@ -147,7 +163,12 @@ pub fn Evidence.verdict(self, list: Gazetteer, recent: [Id]) -> Verdict {
   claim if @is_listed {
     result.reason is not :spelling
   } else {
-    result.reason is :spelling | :conflict
+    result.reason is :spelling | :conflict | :unlisted
+  }
+
+  if @candidates.is_empty() {
+    areas = with_counties(list, @named.flat_map(area => area.ids))
+    return Verdict { reason: :unlisted, places: [], other_areas: areas }
   }
 
   verdict = verdicts.decide(@scores(list, recent), @named)

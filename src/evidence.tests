@@ -88,9 +88,9 @@ test "the latest location counts most, and earlier ones break its ties" {
   expect locate(ballybeg("Beside Muckross."), ["ballybeg-ventry"]) == "other_names killarney"
 }
 
-test "a name that isn't on the list is refused" {
-  expect locate(Written { place: "Atlantis", text: "" }) fails Refusal.unknown_place
-  expect locate(Written { place: "Kerry", text: "" }) fails Refusal.unknown_place
+test "a note is refused if it has nowhere to go, or a field that isn't on the list" {
+  expect locate(Written { place: "Atlantis", text: "" }) fails NeedsArea {}
+  expect locate(Written { place: "Kerry", text: "" }) fails NeedsArea {}
   expect locate(Written { ..ballybeg(""), parish: "Kerry" }) fails Refusal.unknown_parish
   expect locate(Written { ..ballybeg(""), county: "Kery" }) fails Refusal.unknown_county
 }
@@ -231,7 +231,7 @@ test "a short name has to be nearer" {
   expect locate(Written { place: each("Globe", "Globes"), text: "A well." })
     == "spelling dunquin kilmore"
   far = Written { place: each("Globs", "Ballybough"), text: "A well." }
-  expect locate(far) fails Refusal.unknown_place
+  expect locate(far) fails NeedsArea {}
 }
 
 test "the four steps choose among near places, and even one that's left is doubtful" {
@@ -245,6 +245,51 @@ test "the four steps choose among near places, and even one that's left is doubt
 test "a near spelling never outweighs an area that counts" {
   expect locate(Written { ..ballybeag("A well."), county: "Co. Mayo" }) == "conflict {all_four}"
   expect locate(Written { place: "Coumenole", text: "Coumenole, Cork." }) == "conflict dunquin"
+}
+
+// ## No candidate
+
+fn holy_well(text: Str) -> Written { Written { place: "Tobar na Súl", text } }
+
+// Returns the areas that an unlisted note goes to, from a collector who has just been in Down.
+fn sent_to(written: Written) -> Text {
+  list = sample.places()
+  verdict = gather(list, written).verdict(list, ["ballybeg-inishargy"])
+  expect verdict.reason is :unlisted and verdict.places.is_empty()
+  verdict.areas().sorted().join(" ")
+}
+
+test "a note with no candidate goes to each listed area that counts, and each parish's county" {
+  expect sent_to(holy_well("Tobar na Súl, Ventry. A holy well.")) == "kerry ventry"
+  expect sent_to(Written { ..holy_well("A well."), parish: "Ventry parish" }) == "kerry ventry"
+  expect sent_to(holy_well("Tobar na Súl, Kerry. Born in Co. Cork, near Binghamstown.")) == "kerry"
+  expect sent_to(Written { ..holy_well("Tobar na Súl, Kerry."), county: "Mayo" }) == "mayo"
+  expect sent_to(holy_well("In Co. Galway, Co. Cork or Kilmore parish.")) == "cork kilmore mayo"
+}
+
+test "a note with no candidate is refused unless a listed area counts in it" {
+  text = each(
+    "A well.",
+    "A well in Kerry.",
+    "A well in Co. Galway.",
+    "Tobar na Súl, Co. Galway. Born in Co. Cork.",
+    "Beside Fahan.",
+  )
+  expect sent_to(holy_well(text)) fails NeedsArea {}
+  expect sent_to(Written { ..holy_well(text), county: "Kery" }) fails Refusal.unknown_county
+}
+
+test "a name with no letter or digit is always refused" {
+  written = Written { place: each("...", " ", "\u{307}"), text: "Co. Kerry", county: "Kerry" }
+  expect locate(written) fails Refusal.unknown_place
+}
+
+test "any name with a letter or a digit is taken, if the note has a field" (name: Text) {
+  place = name.first_bytes(198) + each(" a", " 7")
+  list = sample.places()
+  verdict =
+    gather(list, Written { place, text: "{place}, Cork", county: "Kerry" }).verdict(list, [])
+  expect verdict.areas().has("kerry") and verdict.areas().all(area => list.has_area(area))
 }
 
 // ## Drawn notes

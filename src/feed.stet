@@ -58,7 +58,8 @@ spec fn is_message_at(message: Message, state: State, person: Str, seq: Int) -> 
     and state.revision(message.note, message.revision) is some(revision)
     and message.places == revision.verdict.places
     and message.reason == revision.verdict.reason
-    and (message.status is :doubtful) == (revision.verdict.reason is :tie | :conflict | :spelling)
+    and (message.status is :doubtful)
+      == (revision.verdict.reason is :tie | :conflict | :spelling | :unlisted)
     and message.resolved_by == revision.resolved_by
     and says_where_it_was(message, state)
 }

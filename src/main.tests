@@ -689,3 +689,43 @@ test "a near spelling isn't one of the collector's recent locations" {
     expect publish("nora", "A well.") == "2.1 {four_way_tie}"
   })
 }
+
+const holy_well = "Tobar na Súl"
+
+test "a note with no candidate reaches its areas, whenever they're followed, and can be resolved" {
+  with_everyone(() => {
+    expect follow("dara", "ventry") == ok
+    note = publish("nora", "Tobar na Súl, Ventry. A holy well.", holy_well)
+    expect note == "1.1 doubtful unlisted "
+    for name in ["kate", "dara"] { expect summaries(listen(name)) == [note] }
+    expect listen("colm").is_empty()
+
+    power_loss()
+    start([])
+    connections = ["nora/2", "kate/2", "dara/2", "colm/2"]
+    for connection in connections { sign_in(connection) }
+    expect follow("colm/2", "kerry") == ok
+    resolved = resolve("colm/2", 1, 1, "fahan")
+    expect resolved == "1.2 certain researcher ventry"
+    for connection in connections {
+      messages = listen(connection)
+      expect summaries(messages) == [note, resolved]
+      expect messages[0].contains(`"places":[],`)
+      expect messages[1].contains(`"event":"resolved"`) and messages[1].contains(`"was":[],`)
+      for line in messages {
+        expect written(line)
+          == `{"place":"Tobar na Súl","text":"Tobar na Súl, Ventry. A holy well."}`
+      }
+    }
+  })
+}
+
+test "a note with nowhere to go is told to give a parish or county, unless that wouldn't help" {
+  with_everyone(() => {
+    expect send("nora", `{"op":"publish","place":"Tobar na Súl","text":"A well in Kerry."}`)
+      == `{"type":"error","code":"unknown_place","message":"the list has no such place, so give its parish or county"}`
+    expect send("nora", `{"op":"publish","place":"...","text":"A well.","county":"Kerry"}`)
+      == `{"type":"error","code":"unknown_place","message":"the list has no such place"}`
+    expect listen("nora").is_empty()
+  })
+}

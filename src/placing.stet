@@ -3,7 +3,7 @@
 part of evidence
 
 // **Areas that count.** A note is never settled or offered outside any of them, unless it's a
-// conflict. That's doubtful, and goes to each of them that's on the list.
+// conflict. That's doubtful, and goes to each of them that's on the list, as an unlisted note does.
 pub proof fn every_area_holds(list: Gazetteer, written: Written, recent: [Id], area: Named) {
   require recent.size <= max_recent_locations
 
@@ -11,7 +11,7 @@ pub proof fn every_area_holds(list: Gazetteer, written: Written, recent: [Id], a
       and mentions_in(list, places_for(list, written.place), written) returns found
       and counts(area, list, written, found)
       and clues.verdict(list, recent) returns verdict {
-    if verdict.reason is :conflict {
+    if verdict.reason is :conflict | :unlisted {
       every id in area.ids { verdict.is_for(id) }
     } else {
       every place in verdict.places {
@@ -21,7 +21,7 @@ pub proof fn every_area_holds(list: Gazetteer, written: Written, recent: [Id], a
   }
 }
 
-// A conflict also goes to the county that the list gives each such parish.
+// Both also go to the county that the list gives each such parish.
 pub proof fn counties_hear_of_conflicts(
   list: Gazetteer,
   written: Written,
@@ -34,7 +34,7 @@ pub proof fn counties_hear_of_conflicts(
       and mentions_in(list, places_for(list, written.place), written) returns found
       and counts(area, list, written, found)
       and clues.verdict(list, recent) returns verdict
-      and verdict.reason is :conflict {
+      and verdict.reason is :conflict | :unlisted {
     every id in area.ids {
       if list.parish(id) is some(parish) { verdict.is_for(parish.county.id) }
     }
@@ -69,7 +69,7 @@ pub proof fn parish_field_holds(list: Gazetteer, written: Written, recent: [Id])
   claim if written.parish is some(name) and gather(list, written) returns clues {
     verdict = clues.verdict(list, recent)
     parishes = mentions.in_field(list, :parish, name)
-    if verdict.reason is :conflict {
+    if verdict.reason is :conflict | :unlisted {
       every parish in parishes { verdict.is_for(parish) }
     } else {
       every place in verdict.places { parishes.has(place.parish.id) }
@@ -92,7 +92,7 @@ pub proof fn county_field_holds(list: Gazetteer, written: Written, recent: [Id])
   claim if written.county is some(name) and gather(list, written) returns clues {
     verdict = clues.verdict(list, recent)
     counties = mentions.in_field(list, :county, name)
-    if verdict.reason is :conflict {
+    if verdict.reason is :conflict | :unlisted {
       every county in counties { verdict.is_for(county) }
     } else {
       every place in verdict.places { counties.has(place.county.id) }
@@ -140,12 +140,21 @@ pub proof fn addresses_hold(list: Gazetteer, written: Written, recent: [Id]) {
       and mentions_in(list, places_for(list, written.place), written) returns found {
     verdict = clues.verdict(list, recent)
     every part in found.in_addresses {
-      if verdict.reason is :conflict {
+      if verdict.reason is :conflict | :unlisted {
         every id in part.ids { verdict.is_for(id) }
       } else {
         every place in verdict.places { verdicts.is_inside(place, part) }
       }
     }
+  }
+}
+
+// **Delivery.** Every note that's accepted is for at least one area.
+pub proof fn every_note_goes_somewhere(list: Gazetteer, written: Written, recent: [Id]) {
+  require recent.size <= max_recent_locations
+
+  claim if gather(list, written) returns clues and clues.verdict(list, recent) returns verdict {
+    not verdict.areas().is_empty()
   }
 }
 

@@ -100,7 +100,7 @@ pub fn parse(line: [u8]) -> Request {
 
 pub fn decision(note: NoteId, revision: Int, verdict: Verdict) -> Decision {
   // A tie is never presented as certain, and a note that's presented as certain has one place.
-  claim (result.status is :doubtful) == (verdict.reason is :tie | :conflict | :spelling)
+  claim (result.status is :doubtful) == (verdict.reason is :tie | :conflict | :spelling | :unlisted)
   claim result.places == verdict.places
   claim if result.status is :certain { result.places.size == 1 }
 

@@ -18,3 +18,8 @@ pub table Refusal   | message: Str {
   try_later         | "the broker can't do that now"
   outcome_unknown   | "that may or may not have been saved"
 }
+
+// A note has no candidate, and names no listed area to go to. Its code is `unknown_place`.
+pub data NeedsArea {}
+
+pub const needs_area_message = "the list has no such place, so give its parish or county"

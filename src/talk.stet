@@ -8,7 +8,7 @@ import ./feed { Feed }
 import ./gazetteer { Gazetteer }
 import ./people { Person, Roster }
 import ./protocol { Problem, Reply, SignIn }
-import ./refusals { Refusal }
+import ./refusals { needs_area_message, NeedsArea, Refusal }
 import ./state { State }
 
 const max_sign_in_size = 1024
@@ -88,6 +88,7 @@ fn respond(list: Gazetteer, person: Person, edit feed: Feed?, line: [u8]) -> Rep
   } catch e {
     match e {
       Refusal(refusal) => protocol.refuse(refusal)
+      NeedsArea(_) => :error(Problem { code: :unknown_place, message: needs_area_message })
       json.Error(why) => :error(Problem { code: :bad_request, message: "{why}" })
       error.Error(failure) => {
         Log.line("can't save a change: {failure}")

@@ -11,13 +11,17 @@ pub table Reason | is_certain: Bool {
   tie            | false  // Nothing separates these.
   conflict       | false  // No candidate is where the note says.
   spelling       | false  // These are left, but no place is listed under the note's spelling.
+  unlisted       | false  // There's no candidate at all.
 }
 
 pub data Verdict {
   reason: Reason,
   places: List<Place>,
-  other_areas: List<Id> = [],  // In a conflict, the named areas and their counties get it too.
-} where places.size >= 1 and (places.size == 1 or not reason.is_certain)
+  // In a conflict, or with no candidate, the named areas and their counties get it.
+  other_areas: List<Id> = [],
+}
+  where (places.size >= 1 or (reason is :unlisted and other_areas.size >= 1))
+    and (places.size == 1 or not reason.is_certain)
 
 // A note is for the parish and the county of every candidate, and for its other areas.
 pub spec fn Verdict.is_for(self, area: Id) -> Bool {
@@ -108,7 +112,7 @@ pub fn decide(candidates: [Candidate], named: [Named]) -> Verdict {
 
   // A place that's alone at the top is certain, and the broker never speaks for a researcher.
   claim if result.reason is :tie { result.places.size >= 2 }
-  claim result.reason is not :researcher | :spelling
+  claim result.reason is not :researcher | :spelling | :unlisted
 
   allowed = candidates.filter(candidate => is_allowed(candidate.place, named))
   best = allowed.max_by(candidate => candidate.support) else return conflict(candidates, named)
