@@ -8,7 +8,7 @@ import ./gazetteer { Gazetteer }
 import ./notes { Note, NoteId, Written }
 import ./people { Person }
 import ./places { Place }
-import ./protocol { CheckIn, Find, Follow, Found, Listen, Publish, Reply, Resolve, SignedIn }
+import ./protocol { CheckIn, Find, Follow, Found, Listen, Publish, Reply, Resolve, SignedIn, Teach }
 import ./refusals { Refusal }
 import ./state { database, State }
 import ./trails { Visit }
@@ -38,6 +38,7 @@ pub fn find(list: Gazetteer, request: Find) -> Reply {
     parishes: meanings.parishes.filter_map(id => list.parish(id)),
     counties: meanings.counties.filter_map(id => list.county(id)),
     near,
+    taught: list.places_among(database.state().taught(request.name)),
   })
 }
 
@@ -156,6 +157,36 @@ pub fn unfollow(list: Gazetteer, person: Person, request: Follow) -> Reply {
   })
 
   :ok
+}
+
+pub fn teach(list: Gazetteer, person: Person, request: Teach) -> Reply {
+  claim before State.teach(_, name, place) { name == request.name and place == request.place }
+  claim if succeeds { State.teach returned _ and was_saved(result) }
+
+  if person.role is not :researcher { fail Refusal.researchers_only }
+  if list.place(request.place) is none { fail Refusal.unknown_place }
+
+  database.change(rules.no_caller(), (state, _) => {
+    state.teach(request.name, request.place)
+    Reply.ok
+  })
+}
+
+// This works for a taught place that has left the list, too.
+pub fn forget(list: Gazetteer, person: Person, request: Teach) -> Reply {
+  claim before State.forget(_, name, place) { name == request.name and place == request.place }
+  claim if succeeds { State.forget returned _ and was_saved(result) }
+
+  if person.role is not :researcher { fail Refusal.researchers_only }
+
+  database.change(rules.no_caller(), (state, _) => {
+    if list.place(request.place) is none and not state.taught(request.name).has(request.place) {
+      fail Refusal.unknown_place
+    }
+
+    state.forget(request.name, request.place)
+    Reply.ok
+  })
 }
 
 pub fn listen(person: Person, request: Listen, edit feed: Feed?) -> Reply {

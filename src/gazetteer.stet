@@ -108,7 +108,7 @@ fn Gazetteer.add_names(edit self, id: Id, names: [Name], add: fn(edit Meanings))
   for name in names {
     words = spelling.name_words(name)
     @max_name_words = max(@max_name_words, words.size)
-    for key in [spelling.key_of(words), spelling.key_with_prefixes(words)] {
+    for key in spelling.keys_of(words) {
       if key.is_empty() { fail ListingError.blank_name(id) }
       keys.add(key)
       if spelling.punctuation_of(words) is some(marks) { @punctuated.add((key, marks)) }

@@ -26,6 +26,10 @@ fn with_server(scenario: fn()) {
     files: [
       ("places.json", sample.file),
       ("empty.json", empty_list),
+      (
+        "no_fahan.json",
+        sample.file.replace("fahan", "glanfahan").replace(`"Fahan", "Fán"`, `"Glen"`),
+      ),
       ("people", roster),
       ("demoted", roster.replace("kate 2", "kate 1")),
     ],
@@ -167,7 +171,7 @@ test "a name can be looked up" {
   with_server(() => {
     sign_in("nora")
     expect send("nora", `{"op":"find","name":"fionntra"}`)
-      == `{"type":"found","places":[],"parishes":[{"id":"ventry","name":"Ventry","county":{"id":"kerry","name":"Kerry"}}],"counties":[],"near":[]}`
+      == `{"type":"found","places":[],"parishes":[{"id":"ventry","name":"Ventry","county":{"id":"kerry","name":"Kerry"}}],"counties":[],"near":[],"taught":[]}`
   })
 }
 
@@ -176,7 +180,7 @@ const all_four = "ballybeg-buttevant ballybeg-inishargy ballybeg-killarney bally
 // Looks a name up, and returns the ids in each of the reply's lists of places.
 fn find(connection: Str, name: Str) -> List<Text> {
   line = send(connection, json.object().put("op", "find").put("name", name).finish())
-  ["places", "near"].map(
+  ["places", "near", "taught"].map(
     list => json.parse(line).at(list).items().map(place => place.at("id").text()).join(" ")
   )
 }
@@ -184,8 +188,8 @@ fn find(connection: Str, name: Str) -> List<Text> {
 test "looking a name up gives the near places, unless a place is listed under it" {
   with_server(() => {
     sign_in("nora")
-    expect find("nora", "Ballybeag") == ["", all_four]
-    expect find("nora", "Ballybegg") == ["ballybeg-ventry", ""]
+    expect find("nora", "Ballybeag") == ["", all_four, ""]
+    expect find("nora", "Ballybegg") == ["ballybeg-ventry", "", ""]
   })
 }
 
@@ -727,5 +731,87 @@ test "a note with nowhere to go is told to give a parish or county, unless that 
     expect send("nora", `{"op":"publish","place":"...","text":"A well.","county":"Kerry"}`)
       == `{"type":"error","code":"unknown_place","message":"the list has no such place"}`
     expect listen("nora").is_empty()
+  })
+}
+
+// ## Teaching
+
+// Sends a `teach` or a `forget`, and returns "ok" or the error's code.
+fn instruct(connection: Str, op: Str, name: Str, place: Str) -> Text {
+  reply =
+    send(connection, json.object().put("op", op).put("name", name).put("place", place).finish())
+  if reply == ok { "ok" } else { summary(reply) }
+}
+
+fn teach(connection: Str, name: Str, place: Str) {
+  expect instruct(connection, "teach", name, place) == "ok"
+}
+
+fn forget(connection: Str, name: Str, place: Str) {
+  expect instruct(connection, "forget", name, place) == "ok"
+}
+
+fn taught(connection: Str, name: Str) -> Text { find(connection, name)[2] }
+
+test "only a researcher teaches or forgets, and only a name for a place" {
+  with_everyone(() => {
+    op = each("teach", "forget")
+    expect instruct("nora", op, holy_well, "fahan") == "researchers_only"
+    for id in ["kerry", "ventry", "atlantis"] {
+      expect instruct("kate", op, holy_well, id) == "unknown_place"
+    }
+
+    for name in ["...", "", "x".repeat(201)[..]] {
+      expect instruct("kate", op, name, "fahan") == "bad_request"
+    }
+
+    expect taught("nora", holy_well) == ""
+  })
+}
+
+test "taught places are found in the list's order, and forgotten one by one" {
+  with_everyone(() => {
+    for place in ["fahan", "springfield", "fahan", "muckross"] { teach("kate", holy_well, place) }
+    teach("kate", "an TOBAR-NA-SUL", "fahan")
+    teach("kate", "Tobar", "fahan")
+    expect find("nora", "tobar na sul") == ["", "", "springfield muckross fahan"]
+
+    for _ in 0..2 { forget("colm", "Thobar na Súl", "fahan") }
+    expect taught("nora", holy_well) == "springfield muckross"
+      and taught("nora", "Tobar") == "fahan"
+    expect find("nora", "Tobar na Súil") == ["", "", ""]
+  })
+}
+
+test "a taught name is compared as a listed one is" {
+  with_everyone(() => {
+    teach("kate", "Na hInse", "fahan")
+    forms: List<Text> = ["Inse", "na h-inse", "NA HINSE"]
+    for form in forms { expect taught("nora", form) == "fahan" }
+    forget("kate", forms[each(0..3)], "fahan")
+    for form in forms { expect taught("nora", form) == "" }
+  })
+}
+
+test "the longest names can be taught, however their keys grow" {
+  with_everyone(() => {
+    name = each("x".repeat(200), "각".repeat(66), "ﷺ".repeat(66), "a ".repeat(100))
+    teach("kate", name, "fahan")
+    expect taught("nora", name) == "fahan"
+  })
+}
+
+test "whatever fails, a confirmed teach or forget is kept" {
+  with_everyone(() => {
+    teach("kate", holy_well, "fahan")
+    (op, place, changed) = each(("teach", "muckross", "muckross fahan"), ("forget", "fahan", ""))
+    reply = simulate(() => instruct("colm", op, holy_well, place))
+
+    power_loss()
+    start([])
+    sign_in("nora/2")
+    now = taught("nora/2", holy_well)
+    expect now == changed or (now == "fahan" and reply != "ok")
+    expect now == "fahan" or reply == "ok" or is_unsure(reply)
   })
 }

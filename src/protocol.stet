@@ -5,6 +5,7 @@ import ./notes { NoteId, NoteText, Ref, Written }
 import ./people { Role }
 import ./places { Area, Id, Name, Place }
 import ./refusals { Refusal }
+import ./spelling
 import ./verdicts { Reason, Verdict }
 
 // A note of the largest size fits even if each of its bytes is written as a \u escape.
@@ -19,6 +20,8 @@ pub type Request =
   | unfollow(Follow)
   | listen(Listen)
   | resolve(Resolve)
+  | teach(Teach)
+  | forget(Teach)
 
 pub Request is Json { tag = :member("op") }
 
@@ -37,6 +40,9 @@ pub data Publish {
 pub data Follow { area: Id }
 pub data Listen { after: Int = 0 }
 pub data Resolve { note: NoteId, revision: Int, place: Id }
+pub data Teach { name: Spelling, place: Id }
+
+pub type Spelling = Name where not spelling.is_blank(it), "needs a letter or a digit"
 
 // Each request gets one reply, in order. A `note` isn't a reply to any, and may come between them.
 pub type Reply =
@@ -56,6 +62,7 @@ pub data Found {
   parishes: List<Parish>,
   counties: List<Area>,
   near: List<Place>,
+  taught: List<Place>,
 }
 
 pub type Status = certain | doubtful

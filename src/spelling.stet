@@ -43,10 +43,10 @@ pub fn name_words(name: Str) -> List<Word> {
 
 pub fn key_of(name: [Word]) -> Text { name.map(word => word.key).join(" ") }
 
-// Once "Na hInse" is typed all in one case, nothing shows that its h is a prefix. So a listed name
-// also has this key, which keeps it.
-pub fn key_with_prefixes(name: [Word]) -> Text {
-  name.map(word => word.prefix + word.key).join(" ")
+// Returns the keys that a listed or taught name is found by. Once "Na hInse" is typed all in one
+// case, nothing shows that its h is a prefix, so it has a second key, which keeps it.
+pub fn keys_of(name: [Word]) -> Set<Text> {
+  Set.of([key_of(name), name.map(word => word.prefix + word.key).join(" ")])
 }
 
 // Returns the punctuation inside a name, with a space for each word, or none if it has none.

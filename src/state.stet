@@ -3,8 +3,9 @@ import server/saved_state
 import server/store
 import ./inboxes { Inboxes }
 import ./notes { Note, NoteId, Ref, Revision, Written }
-import ./places { Id, Place }
+import ./places { Id, Name, Place }
 import ./refusals { Refusal }
+import ./spelling
 import ./trails { Trail, Visit }
 import ./verdicts { Verdict }
 
@@ -42,11 +43,25 @@ FollowIndexes is store.Indexes<FollowKey, Follow> {
   fn add_keys(edit self, key: FollowKey, _follow: Follow) { @researcher.add(key.1) }
 }
 
+// A name as a researcher wrote it, and the place that they taught it for. Its keys are only in the
+// index, so the rules for comparing names can change.
+type TeachingKey = (Name, Id)
+
+data Teaching {}
+data TeachingIndexes { key: store.Index<Text> }
+
+TeachingIndexes is store.Indexes<TeachingKey, Teaching> {
+  fn add_keys(edit self, taught: TeachingKey, _teaching: Teaching) {
+    for key in spelling.keys_of(spelling.name_words(taught.0)) { @key.add(key) }
+  }
+}
+
 pub type State {
   notes: store.Table<NoteId, Note, store.InMemory, NoteIndexes> = store.Table(),
   revisions: store.Table<RevisionKey, Revision, store.InMemory, RevisionIndexes> = store.Table(),
   trails: store.Table<Text, Trail> = store.Table(),  // by collector
   follows: store.Table<FollowKey, Follow, store.InMemory, FollowIndexes> = store.Table(),
+  teachings: store.Table<TeachingKey, Teaching, store.InMemory, TeachingIndexes> = store.Table(),
   pub readonly inboxes: Inboxes = Inboxes(),
 }
 
@@ -301,6 +316,24 @@ pub fn State.unfollow(edit self, researcher: Str, area: Id) { @follows.remove((a
 
 pub fn State.areas_followed(self, researcher: Str) -> List<Id> {
   @follows.all_with_key(it => it.researcher, researcher).keys().map(key => key.0)
+}
+
+// ## Taught spellings
+
+// Returns the ids that have been taught for a name. Some may be repeated, or have left the list.
+pub fn State.taught(self, name: Str) -> List<Id> { @teachings_of(name).map(taught => taught.1) }
+
+fn State.teachings_of(self, name: Str) -> List<TeachingKey> {
+  @teachings.all_with_key(it => it.key, spelling.key(name)).keys()
+}
+
+pub fn State.teach(edit self, name: Name, place: Id) { @teachings.put((name, place), Teaching {}) }
+
+// The name may have been taught more than once, and typed differently each time.
+pub fn State.forget(edit self, name: Str, place: Id) {
+  for taught in @teachings_of(name) {
+    if taught.1 == place { @teachings.remove(taught) }
+  }
 }
 
 // ## Recent locations

@@ -36,6 +36,15 @@ pub fn handle_connection(edit connection: listener.Connection, list: Gazetteer, 
     }
   }
 
+  // Only a researcher changes what's taught.
+  claim before State.teach(_, _, _) {
+    any Roster.sign_in(_, _, _) returned person { person.role is :researcher }
+  }
+
+  claim before State.forget(_, _, _) {
+    any Roster.sign_in(_, _, _) returned person { person.role is :researcher }
+  }
+
   // What's published is the latest request, as the person who signed in here.
   claim before commands.publish(_, collector, request) {
     last Roster.sign_in returned person
@@ -83,6 +92,8 @@ fn respond(list: Gazetteer, person: Person, edit feed: Feed?, line: [u8]) -> Rep
       :resolve(request) => commands.resolve(list, person, request)
       :follow(request) => commands.follow(list, person, request)
       :unfollow(request) => commands.unfollow(list, person, request)
+      :teach(request) => commands.teach(list, person, request)
+      :forget(request) => commands.forget(list, person, request)
       :listen(request) => commands.listen(person, request, edit feed)
     }
   } catch e {
