@@ -7,7 +7,7 @@ import ./feed { Feed }
 import ./gazetteer { Gazetteer }
 import ./notes { Note, NoteId, Written }
 import ./people { Person }
-import ./places { Place }
+import ./places { Id, Place }
 import ./protocol { CheckIn, Find, Follow, Found, Listen, Publish, Reply, Resolve, SignedIn, Teach }
 import ./refusals { Refusal }
 import ./state { database, State }
@@ -52,6 +52,9 @@ pub fn check_in(list: Gazetteer, collector: Person, request: CheckIn) -> Reply {
   :ok
 }
 
+// What's taught for a note's name has changed since the note was weighed.
+data Retaught { taught: List<Id> }
+
 pub fn publish(list: Gazetteer, collector: Person, request: Publish) -> Reply {
   // What's saved is what this collector sent, letter for letter.
   claim before State.publish(_, note, _, _) {
@@ -62,9 +65,9 @@ pub fn publish(list: Gazetteer, collector: Person, request: Publish) -> Reply {
       and note.written.county == request.county
   }
 
-  // Its verdict is the one that placing.stet describes.
+  // Its verdict is the one that placing.stet describes, for what's taught as it's saved.
   claim before State.publish(state, note, verdict, _) {
-    if evidence.gather(list, note.written) returns clues {
+    if evidence.gather(list, note.written, state.taught(note.written.place)) returns clues {
       verdict == clues.verdict(list, state.trail(note.collector).recent_locations(note.published))
     }
   }
@@ -79,15 +82,25 @@ pub fn publish(list: Gazetteer, collector: Person, request: Publish) -> Reply {
   saved = database.state()
   if saved.find_repeat(collector.name, ref, written) is some(id) { return standing(saved, id) }
 
-  // A long note about a common name can take a second to weigh, and other clients shouldn't wait.
-  clues = cores.compute(() => evidence.gather(list, written)) else fail Refusal.try_later
-  database.change(rules.no_caller(), (state, tx) => {
-    if state.find_repeat(collector.name, ref, written) is some(id) { return standing(state, id) }
+  var taught = saved.taught(place)
+  loop {
+    // A long note about a common name can take a second to weigh, and other clients shouldn't wait.
+    clues = cores.compute(() => evidence.gather(list, written, taught)) else fail Refusal.try_later
+    return database.change(rules.no_caller(), (state, tx) => {
+      if state.find_repeat(collector.name, ref, written) is some(id) { return standing(state, id) }
+      if state.taught(place) != taught { fail Retaught { taught: state.taught(place) } }
 
-    verdict = clues.verdict(list, state.trail(collector.name).recent_locations(tx.now))
-    id = state.publish(Note { collector: collector.name, published: tx.now, written, ref }, verdict)
-    standing(state, id)
-  })
+      verdict = clues.verdict(list, state.trail(collector.name).recent_locations(tx.now))
+      id = state.publish(
+        Note { collector: collector.name, published: tx.now, written, ref },
+        verdict,
+      )
+      standing(state, id)
+    }) catch Retaught(latest) {
+      taught = latest.taught
+      continue
+    }
+  }
 }
 
 // Whether the reply came from a change that's on disk.

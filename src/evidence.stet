@@ -15,7 +15,8 @@ pub const max_recent_locations = 10
 pub type Evidence {
   candidates: List<Candidate>,
   named: List<Named>,
-  is_listed: Bool,  // whether any place is listed under the note's name
+  is_listed: Bool,   // whether any place is listed under the note's name
+  taught: List<Id>,  // the places that it has been taught for
 } where candidates.size >= 1 or named.any(area => area.ids.size >= 1)
 
 table Closeness | points: Int {
@@ -38,32 +39,35 @@ data Hint {
 // What one of those names is worth to a candidate, and everything near it that has the name.
 data Score { points: Int, near: List<Id> }
 
-pub fn gather(list: Gazetteer, written: Written) -> Evidence {
+// `taught` is the places that researchers have taught for the note's name.
+pub fn gather(list: Gazetteer, written: Written, taught: [Id] = []) -> Evidence {
   // A note is refused only for a blank name, a field that isn't on the list, or having nowhere to
   // go.
   claim if is_malformed(list, written) { fails }
   claim if not is_malformed(list, written)
-      and mentions_in(list, places_for(list, written.place), written) returns found {
+      and mentions_in(list, places_for(list, written.place, taught), written) returns found {
     fails
-      == (places_for(list, written.place).is_empty() and every area: Named {
+      == (places_for(list, written.place, taught).is_empty() and every area: Named {
         if counts(area, list, written, found) { area.ids.is_empty() }
       })
   }
 
   // Every place that the name could mean is a candidate.
   claim if succeeds {
-    result.places() == places_for(list, written.place)
+    result.places() == places_for(list, written.place, taught)
+      and result.taught == taught
       and result.is_listed == not list.places_called(written.place).is_empty()
   }
 
   // It's held to all the areas that count, and to no others.
-  claim if succeeds and mentions_in(list, places_for(list, written.place), written) returns found {
+  claim if succeeds
+      and mentions_in(list, places_for(list, written.place, taught), written) returns found {
     every area: Named { result.named.has(area) == counts(area, list, written, found) }
   }
 
   // Only the other names in the text speak for a place.
   claim if succeeds
-      and mentions_in(list, places_for(list, written.place), written) returns found
+      and mentions_in(list, places_for(list, written.place, taught), written) returns found
       and found.others.is_empty() {
     every candidate in result.candidates { candidate.support == Support {} }
   }
@@ -71,7 +75,7 @@ pub fn gather(list: Gazetteer, written: Written) -> Evidence {
   if spelling.is_blank(written.place) { fail Refusal.unknown_place }
 
   fields = named_in_fields(list, written)
-  namesakes = places_for(list, written.place)
+  namesakes = places_for(list, written.place, taught)
   found = mentions_in(list, namesakes, written)
   named = verdicts.overriding(fields, found.named())
   if namesakes.is_empty() and named.all(area => area.ids.is_empty()) { fail NeedsArea {} }
@@ -84,13 +88,19 @@ pub fn gather(list: Gazetteer, written: Written) -> Evidence {
     }),
     named,
     is_listed: not list.meanings(written.place).places.is_empty(),
+    taught,
   }
 }
 
 // Returns the places that a name could mean.
-fn places_for(list: Gazetteer, name: Str) -> List<Place> {
+fn places_for(list: Gazetteer, name: Str, taught: [Id]) -> List<Place> {
   listed = list.places_called(name)
-  if listed.is_empty() { list.places_near(name) } else { listed }
+  spelled = if listed.is_empty() { list.places_near(name) } else { listed }
+  if taught.is_empty() {
+    spelled
+  } else {
+    list.places_among(spelled.map(place => place.id) + taught)
+  }
 }
 
 spec fn is_malformed(list: Gazetteer, written: Written) -> Bool {
@@ -158,12 +168,12 @@ pub fn Evidence.verdict(self, list: Gazetteer, recent: [Id]) -> Verdict {
     }
   }
 
-  // A spelling that's only near is never certain, and a listed one is never doubted for its
-  // spelling.
+  // A name that isn't listed is certain just when one place is left, and it's taught for that one.
   claim if @is_listed {
     result.reason is not :spelling
-  } else {
-    result.reason is :spelling | :conflict | :unlisted
+  } else if result.reason is not :conflict | :unlisted {
+    result.reason is not :tie
+      and result.reason.is_certain == (result.places.size == 1 and @taught.has(result.places[0].id))
   }
 
   if @candidates.is_empty() {
@@ -179,9 +189,10 @@ pub fn Evidence.verdict(self, list: Gazetteer, recent: [Id]) -> Verdict {
   }
 }
 
-// The steps choose among near places as among any others, but can't make one certain.
+// The steps choose among near places as among any others, but one has to be taught to be certain.
 fn Evidence.reason_for(self, chosen: Verdict) -> Reason {
-  if @is_listed or chosen.reason is :conflict { chosen.reason } else { :spelling }
+  is_taught = chosen.reason.is_certain and @taught.has(chosen.places[0].id)
+  if @is_listed or is_taught or chosen.reason is :conflict { chosen.reason } else { :spelling }
 }
 
 // Adds the county of each parish.

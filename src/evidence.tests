@@ -5,9 +5,9 @@ import ./gazetteer { ListedPlace, Listing }
 import ./sample
 
 // Returns the reason, and then each place's parish.
-fn locate(written: Written, recent: [Id] = []) -> Text {
+fn locate(written: Written, recent: [Id] = [], taught: [Id] = []) -> Text {
   list = sample.places()
-  verdict = gather(list, written).verdict(list, recent)
+  verdict = gather(list, written, taught).verdict(list, recent)
   "{verdict.reason.name} {verdict.places.map(place => place.parish.id).join(" ")}"
 }
 
@@ -290,6 +290,35 @@ test "any name with a letter or a digit is taken, if the note has a field" (name
   verdict =
     gather(list, Written { place, text: "{place}, Cork", county: "Kerry" }).verdict(list, [])
   expect verdict.areas().has("kerry") and verdict.areas().all(area => list.has_area(area))
+}
+
+// ## Taught spellings
+
+test "a taught place has no advantage over near ones, but is certain if it's left alone" {
+  taught: List<Id> = ["ballybeg-ventry"]
+  expect locate(ballybeag("A well."), [], taught) == "spelling {all_four}"
+  expect locate(ballybeag("Ballybeag, Ventry."), [], taught) == "named ventry"
+  expect locate(ballybeag("Ballybeag, Co. Cork."), [], taught) == "spelling buttevant"
+  expect locate(ballybeag("Beside Fahan."), [], taught) == "other_names ventry"
+  expect locate(ballybeag("A well."), ["ballybeg-ventry"], taught) == "recent ventry"
+}
+
+test "several that are left are a tie only if the name is listed" {
+  ballybegg = Written { place: "Ballybegg", text: "A well." }
+  expect locate(ballybegg, [], ["ballybeg-buttevant"]) == "tie buttevant ventry"
+  expect locate(ballybegg, ["cork"], ["ballybeg-buttevant"]) == "recent buttevant"
+  expect locate(ballybegg, ["kerry"], ["ballybeg-buttevant"]) == "recent ventry"
+  expect locate(holy_well("A well."), [], ["fahan", "springfield"]) == "spelling buttevant ventry"
+}
+
+test "a taught spelling never outweighs an area that counts, under any of its place's names" {
+  expect locate(holy_well("A well."), [], ["fahan", "fahan", "gone", "kerry"]) == "only ventry"
+  written = each(
+    Written { ..holy_well("A well."), county: "Mayo" },
+    holy_well("Tobar na Súl, Mayo."),
+    holy_well("Fán, Mayo."),
+  )
+  expect locate(written, ["fahan"], ["fahan"]) == "conflict ventry"
 }
 
 // ## Drawn notes

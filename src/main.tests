@@ -815,3 +815,81 @@ test "whatever fails, a confirmed teach or forget is kept" {
     expect now == "fahan" or reply == "ok" or is_unsure(reply)
   })
 }
+
+test "teaching settles later notes, and neither it nor forgetting changes an earlier one" {
+  with_everyone(() => {
+    doubtful = publish("nora", "A well.", "Coumenole")
+    expect doubtful == "1.1 doubtful spelling dunquin"
+    for name in ["nora", "kate"] { expect summaries(listen(name)) == [doubtful] }
+    for _ in 0..2 { teach("kate", "Coumenole", "coumeenoole") }
+    for name in ["nora", "kate"] { expect news(name).is_empty() }
+
+    start([])
+    for connection in ["sean/2", "kate/2", "colm/2"] { sign_in(connection) }
+    certain = publish("sean/2", "A well.", "COUMENOLE")
+    expect certain == "2.1 certain only dunquin"
+    expect find("sean/2", "COUMENOLE") == ["", "coumeenoole", "coumeenoole"]
+
+    forget("colm/2", "Coumenole", "coumeenoole")
+    again = publish("sean/2", "A well.", "COUMENOLE")
+    expect again == "3.1 doubtful spelling dunquin"
+    expect summaries(listen("kate/2")) == [doubtful, certain, again]
+  })
+}
+
+test "a taught place joins the listed ones, and forgetting doesn't touch the list" {
+  with_everyone(() => {
+    expect publish("nora", "A well.", "Ballybegg") == "1.1 certain only ventry"
+    teach("kate", "Ballybegg", "ballybeg-buttevant")
+    expect publish("sean", "A well.", "Ballybegg") == "2.1 doubtful tie buttevant ventry"
+    forget("kate", "Fahan", "fahan")
+    expect publish("sean", "A well.", "Fahan") == "3.1 certain only ventry"
+  })
+}
+
+test "a taught name isn't used for finding near places, or as another name in a text" {
+  with_everyone(() => {
+    teach("kate", holy_well, "fahan")
+    expect publish("nora", "A well.", holy_well) == "1.1 certain only ventry"
+    expect publish("sean", "A well.", "Tobar na Súil") == "unknown_place"
+    expect publish("sean", "Beside Tobar na Súl.") == "2.1 {four_way_tie}"
+  })
+}
+
+test "a taught place that has left the list is ignored, and can still be forgotten" {
+  with_everyone(() => {
+    for name in [holy_well, "Tobar Mór"] { teach("kate", name, "fahan") }
+    start(["--listen", "127.0.0.1:8090", "--places", "no_fahan.json", "--people", "people"])
+    sign_in("kate/2")
+    note = `{"op":"publish","place":"Tobar na Súl","text":"A well.","county":"Kerry"}`
+    expect summary(send("kate/2", note)) == "1.1 doubtful unlisted "
+    expect taught("kate/2", holy_well) == ""
+    expect instruct("kate/2", "teach", holy_well, "fahan") == "unknown_place"
+    forget("kate/2", holy_well, "fahan")
+    expect instruct("kate/2", "forget", holy_well, "fahan") == "unknown_place"
+
+    start(["--listen", "127.0.0.1:8090", "--places", "places.json", "--people", "people"])
+    sign_in("kate/3")
+    expect taught("kate/3", holy_well) == "" and taught("kate/3", "Tobar Mór") == "fahan"
+  })
+}
+
+test "a note that's published as its spelling is forgotten or taught is decided as it's saved" {
+  with_everyone(() => {
+    (certain, doubtful) = ("1.1 certain only dunquin", "1.1 doubtful spelling dunquin")
+    (op, before, after) = each(("forget", certain, doubtful), ("teach", doubtful, certain))
+    if op == "forget" { teach("kate", "Coumenole", "coumeenoole") }
+    expect listen("kate").is_empty()
+
+    // Kate is sent any note that was saved before her request, ahead of the reply to her next.
+    requests = "\{\"op\":\"{op}\",\"name\":\"Coumenole\",\"place\":\"coumeenoole\"}\n"
+      + `{"op":"check_in","at":"kerry"}`
+    (note, seen) = simulate(
+      only: [],
+      () => tasks.all(() => publish("nora", "A well.", "Coumenole"), () => send("kate", requests)),
+    )
+    lines = seen.lines()
+    expect lines.count(line => line == ok) == 2
+    expect note == after or (note == before and lines[..2].any(line => line != ok))
+  })
+}

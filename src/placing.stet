@@ -1,21 +1,27 @@
 // What holds of the broker's own decision, all the way from the note as it was written. Each lemma
-// is for any list of places, any text and any recent locations.
+// is for any list of places, any text, any taught places and any recent locations.
 part of evidence
 
 // **Areas that count.** A note is never settled or offered outside any of them, unless it's a
 // conflict. That's doubtful, and goes to each of them that's on the list, as an unlisted note does.
-pub proof fn every_area_holds(list: Gazetteer, written: Written, recent: [Id], area: Named) {
+pub proof fn every_area_holds(
+  list: Gazetteer,
+  written: Written,
+  taught: [Id],
+  recent: [Id],
+  area: Named,
+) {
   require recent.size <= max_recent_locations
 
-  claim if gather(list, written) returns clues
-      and mentions_in(list, places_for(list, written.place), written) returns found
+  claim if gather(list, written, taught) returns clues
+      and mentions_in(list, places_for(list, written.place, taught), written) returns found
       and counts(area, list, written, found)
       and clues.verdict(list, recent) returns verdict {
     if verdict.reason is :conflict | :unlisted {
       every id in area.ids { verdict.is_for(id) }
     } else {
       every place in verdict.places {
-        places_for(list, written.place).has(place) and verdicts.is_inside(place, area)
+        places_for(list, written.place, taught).has(place) and verdicts.is_inside(place, area)
       }
     }
   }
@@ -25,13 +31,14 @@ pub proof fn every_area_holds(list: Gazetteer, written: Written, recent: [Id], a
 pub proof fn counties_hear_of_conflicts(
   list: Gazetteer,
   written: Written,
+  taught: [Id],
   recent: [Id],
   area: Named,
 ) {
   require recent.size <= max_recent_locations
 
-  claim if gather(list, written) returns clues
-      and mentions_in(list, places_for(list, written.place), written) returns found
+  claim if gather(list, written, taught) returns clues
+      and mentions_in(list, places_for(list, written.place, taught), written) returns found
       and counts(area, list, written, found)
       and clues.verdict(list, recent) returns verdict
       and verdict.reason is :conflict | :unlisted {
@@ -41,19 +48,20 @@ pub proof fn counties_hear_of_conflicts(
   }
 }
 
-// It's never a conflict if a place with its name is in them all. So an area that's overridden, or
+// It's never a conflict if one of its candidates is in them all. So an area that's overridden, or
 // only mentioned in passing, can't cause one.
 pub proof fn only_areas_that_count_conflict(
   list: Gazetteer,
   written: Written,
+  taught: [Id],
   recent: [Id],
   place: Place,
 ) {
   require recent.size <= max_recent_locations
-  require places_for(list, written.place).has(place)
+  require places_for(list, written.place, taught).has(place)
 
-  claim if gather(list, written) returns clues
-      and mentions_in(list, places_for(list, written.place), written) returns found
+  claim if gather(list, written, taught) returns clues
+      and mentions_in(list, places_for(list, written.place, taught), written) returns found
       and every area: Named {
         if counts(area, list, written, found) { verdicts.is_inside(place, area) }
       } {
@@ -63,10 +71,10 @@ pub proof fn only_areas_that_count_conflict(
 
 // **Fields.** A note is never settled or offered outside the parish in its `parish` field, unless
 // it's a conflict. That's doubtful, and goes to that parish's researchers.
-pub proof fn parish_field_holds(list: Gazetteer, written: Written, recent: [Id]) {
+pub proof fn parish_field_holds(list: Gazetteer, written: Written, taught: [Id], recent: [Id]) {
   require recent.size <= max_recent_locations
 
-  claim if written.parish is some(name) and gather(list, written) returns clues {
+  claim if written.parish is some(name) and gather(list, written, taught) returns clues {
     verdict = clues.verdict(list, recent)
     parishes = mentions.in_field(list, :parish, name)
     if verdict.reason is :conflict | :unlisted {
@@ -78,7 +86,7 @@ pub proof fn parish_field_holds(list: Gazetteer, written: Written, recent: [Id])
 
   // A field always counts.
   if written.parish is some(name) {
-    every_area_holds(list, written, recent, Named {
+    every_area_holds(list, written, taught, recent, Named {
       kind: :parish,
       ids: mentions.in_field(list, :parish, name),
     })
@@ -86,10 +94,10 @@ pub proof fn parish_field_holds(list: Gazetteer, written: Written, recent: [Id])
 }
 
 // The same holds of its `county` field.
-pub proof fn county_field_holds(list: Gazetteer, written: Written, recent: [Id]) {
+pub proof fn county_field_holds(list: Gazetteer, written: Written, taught: [Id], recent: [Id]) {
   require recent.size <= max_recent_locations
 
-  claim if written.county is some(name) and gather(list, written) returns clues {
+  claim if written.county is some(name) and gather(list, written, taught) returns clues {
     verdict = clues.verdict(list, recent)
     counties = mentions.in_field(list, :county, name)
     if verdict.reason is :conflict | :unlisted {
@@ -101,7 +109,7 @@ pub proof fn county_field_holds(list: Gazetteer, written: Written, recent: [Id])
 
   // A field always counts.
   if written.county is some(name) {
-    every_area_holds(list, written, recent, Named {
+    every_area_holds(list, written, taught, recent, Named {
       kind: :county,
       ids: mentions.in_field(list, :county, name),
     })
@@ -112,32 +120,33 @@ pub proof fn county_field_holds(list: Gazetteer, written: Written, recent: [Id])
 pub proof fn fields_override_the_text(
   list: Gazetteer,
   written: Written,
+  taught: [Id],
   recent: [Id],
   place: Place,
 ) {
   require recent.size <= max_recent_locations
 
-  require places_for(list, written.place).has(place)
+  require places_for(list, written.place, taught).has(place)
   require written.parish is some(name)
     and mentions.in_field(list, :parish, name).has(place.parish.id)
   require written.county is some(name)
     and mentions.in_field(list, :county, name).has(place.county.id)
 
-  claim if gather(list, written) returns clues {
+  claim if gather(list, written, taught) returns clues {
     clues.verdict(list, recent).reason is not :conflict
   }
 
-  if gather(list, written) returns clues { prove is_where_named(place, clues.named) }
+  if gather(list, written, taught) returns clues { prove is_where_named(place, clues.named) }
 }
 
 // **Addresses.** With no fields, a note is never settled or offered outside any part of any
 // address, whatever else the text names, unless it's a conflict. That goes to every part.
-pub proof fn addresses_hold(list: Gazetteer, written: Written, recent: [Id]) {
+pub proof fn addresses_hold(list: Gazetteer, written: Written, taught: [Id], recent: [Id]) {
   require recent.size <= max_recent_locations
   require written.parish is none and written.county is none
 
-  claim if gather(list, written) returns clues
-      and mentions_in(list, places_for(list, written.place), written) returns found {
+  claim if gather(list, written, taught) returns clues
+      and mentions_in(list, places_for(list, written.place, taught), written) returns found {
     verdict = clues.verdict(list, recent)
     every part in found.in_addresses {
       if verdict.reason is :conflict | :unlisted {
@@ -149,11 +158,36 @@ pub proof fn addresses_hold(list: Gazetteer, written: Written, recent: [Id]) {
   }
 }
 
-// **Delivery.** Every note that's accepted is for at least one area.
-pub proof fn every_note_goes_somewhere(list: Gazetteer, written: Written, recent: [Id]) {
+// **Spellings.** A note is never certain at a place for which its spelling is neither listed nor
+// taught.
+pub proof fn only_known_spellings_are_certain(
+  list: Gazetteer,
+  written: Written,
+  taught: [Id],
+  recent: [Id],
+) {
   require recent.size <= max_recent_locations
 
-  claim if gather(list, written) returns clues and clues.verdict(list, recent) returns verdict {
+  claim if gather(list, written, taught) returns clues
+      and clues.verdict(list, recent) returns verdict
+      and verdict.reason.is_certain {
+    every place in verdict.places {
+      list.places_called(written.place).has(place) or taught.has(place.id)
+    }
+  }
+}
+
+// **Delivery.** Every note that's accepted is for at least one area.
+pub proof fn every_note_goes_somewhere(
+  list: Gazetteer,
+  written: Written,
+  taught: [Id],
+  recent: [Id],
+) {
+  require recent.size <= max_recent_locations
+
+  claim if gather(list, written, taught) returns clues
+      and clues.verdict(list, recent) returns verdict {
     not verdict.areas().is_empty()
   }
 }
@@ -161,12 +195,19 @@ pub proof fn every_note_goes_somewhere(list: Gazetteer, written: Written, recent
 // **Ties.** With no other name in the text and no recent location, nothing may separate two
 // namesakes that are both where the note says. It's a tie, or `spelling` if the name isn't
 // listed, and both are offered.
-pub proof fn nothing_to_go_on_is_a_tie(list: Gazetteer, written: Written, a: Place, b: Place) {
+pub proof fn nothing_to_go_on_is_a_tie(
+  list: Gazetteer,
+  written: Written,
+  taught: [Id],
+  a: Place,
+  b: Place,
+) {
   require a != b
-  require places_for(list, written.place).has(a) and places_for(list, written.place).has(b)
+  require places_for(list, written.place, taught).has(a)
+    and places_for(list, written.place, taught).has(b)
 
-  claim if gather(list, written) returns clues
-      and mentions_in(list, places_for(list, written.place), written) returns found
+  claim if gather(list, written, taught) returns clues
+      and mentions_in(list, places_for(list, written.place, taught), written) returns found
       and found.others.is_empty()
       and is_where_named(a, clues.named)
       and is_where_named(b, clues.named) {

@@ -3,14 +3,14 @@
 import ./places { Id, Place }
 
 pub table Reason | is_certain: Bool {
-  only           | true   // No other place has the name.
+  only           | true   // There's no other candidate.
   named          | true   // Only this one is in all the areas that the note names.
   other_names    | true   // The other names in the note favor this one.
   recent         | true   // The collector's recent locations favor this one.
   researcher     | true   // A researcher chose it.
   tie            | false  // Nothing separates these.
   conflict       | false  // No candidate is where the note says.
-  spelling       | false  // These are left, but no place is listed under the note's spelling.
+  spelling       | false  // The name isn't listed, and doesn't lead to just one taught place.
   unlisted       | false  // There's no candidate at all.
 }
 
