@@ -5,6 +5,7 @@ import ./evidence
 import ./gazetteer { Gazetteer, ListedCounty, ListedParish, ListedPlace, Listing }
 import ./notes { Written }
 import ./places { Id }
+import ./refusals { NeedsArea }
 
 table County | title: Text {
   cork       | "Cork"
@@ -36,6 +37,14 @@ table Title | english: Text | irish: Text {
   fahan     | "Fahan"       | "Fán"
 }
 
+// How a note may spell its place, and the titles that it's listed under or else near.
+table Spelling | text: Text     | is_listed: Bool | titles: List<Title> {
+  ballybeg     | "Ballybeg"     | true            | [:ballybeg]
+  ballybeag    | "Bally beag"   | false           | [:ballybeg]
+  globe        | "Globe"        | false           | [:glebe]
+  tobar        | "Tobar na Súl" | false           | []
+}
+
 data Townland { id: Id, title: Title, parish: Parish, county: County, neighbors: List<Id> }
 
 // Something on the list.
@@ -62,6 +71,8 @@ data Mention { forms: Text, spots: List<Spot> }
 
 data World {
   townlands: List<Townland>,
+  spelling: Spelling = :ballybeg,
+  taught: List<Id> = [],
   fields: List<Area>,           // at most one of each kind
   addresses: List<List<Area>>,  // and so is each of these
   marked: List<Area>,
@@ -116,27 +127,42 @@ fn outcome(reason: Str, places: [Townland], also_for: [Spot] = []) -> Text {
   "{reason} {places.map(place => place.id).join(" ")}, for {areas.join(" ")}"
 }
 
+fn World.candidates(self) -> List<Townland> {
+  @townlands.filter(place => @spelling.titles.has(place.title) or @taught.has(place.id))
+}
+
+fn World.settled(self, reason: Str, left: [Townland]) -> Text {
+  is_known = @spelling.is_listed or (left.size == 1 and @taught.has(left[0].id))
+  outcome(if is_known { reason } else { "spelling" }, left)
+}
+
 fn World.expected(self) -> Text {
-  all = @townlands.filter(place => place.title is :ballybeg)
+  all = @candidates()
   areas = @areas_that_count()
   var left = all.filter(place => areas.all(area => area.holds(place)))
   if left.is_empty() {
     partly = all.filter(place => areas.any(area => area.holds(place)))
     named = areas.flat_map(area => area.spots)
     counties = named.map(spot => Spot.county(spot.county_of()))
+    if all.is_empty() {
+      return if named.is_empty() { "refused" } else { outcome("unlisted", [], named + counties) }
+    }
+
     return outcome("conflict", if partly.is_empty() { all } else { partly }, named + counties)
   }
 
   if left.size == 1 {
-    return outcome(if all.size == 1 { "only" } else { "named" }, left)
+    return @settled(if all.size == 1 { "only" } else { "named" }, left)
   }
 
-  left = leaders(left, place => @mentions.count(mention => mention.is_area_of(place)))
-  left = leaders(left, place => @mentions.sum(mention => mention.points(place)))
-  if left.size == 1 { return outcome("other_names", left) }
+  // A candidate's name is the note's own place, and not another name.
+  others = @mentions.filter(mention => not all.any(place => mention.spots.has(:townland(place))))
+  left = leaders(left, place => others.count(mention => mention.is_area_of(place)))
+  left = leaders(left, place => others.sum(mention => mention.points(place)))
+  if left.size == 1 { return @settled("other_names", left) }
 
   for visit in @visits { left = leaders(left, place => nearness(place, visit)) }
-  outcome(if left.size == 1 { "recent" } else { "tie" }, left)
+  @settled(if left.size == 1 { "recent" } else { "tie" }, left)
 }
 
 // ## The broker
@@ -156,8 +182,10 @@ fn World.text(self) -> Text {
   var sentences: List<Text> = [
     "Seen from {@mentions.map(mention => mention.forms).join(" and ")} today.",
   ]
-  addresses =
-    @addresses.map(parts => "Ballybeg, {parts.map(part => part.in_address()).join(", ")}.")
+  own_names = @candidates().map(place => place.title.irish) + [@spelling.text]
+  addresses = @addresses.map(
+    parts => "{sim.one_of(own_names)}, {parts.map(part => part.in_address()).join(", ")}."
+  )
   for sentence in addresses + @marked.map(area => "Born in {area.with_marker()}.") {
     sentences.insert(Sim.below(sentences.size + 1), sentence)
   }
@@ -183,13 +211,14 @@ fn World.actual(self) -> Text {
   })
 
   written = Written {
-    place: "Ballybeg",
+    place: @spelling.text,
     text: @text(),
     parish: @fields.first_where(area => not area.is_county)?.title,
     county: @fields.first_where(area => area.is_county)?.title,
   }
 
-  verdict = evidence.gather(list, written).verdict(list, @visits.map(visit => visit.id()))
+  clues = evidence.gather(list, written, @taught) catch NeedsArea(_) { return "refused" }
+  verdict = clues.verdict(list, @visits.map(visit => visit.id()))
   areas = Set.of(verdict.areas()).keys().sorted()
   "{verdict.reason.name} {verdict.places.map(place => place.id).join(" ")}, for {areas.join(" ")}"
 }
@@ -281,6 +310,24 @@ test "a note is held to all the areas that count, and a conflict reaches each" (
       ..draw_world(namesakes, others),
       addresses: List.filled_by(Sim.below(3), _ => draw_address(Area.all)),
       marked: List.filled_by(Sim.below(4), _ => sim.one_of(Area.all)),
+    }
+
+    expect world.actual() == world.expected()
+  }
+}
+
+test "near, taught and unlisted names are decided as README.md says" (
+  namesakes: Namesakes,
+  others: Others,
+) {
+  for _ in 0..20 {
+    world = World {
+      ..draw_world(namesakes, others),
+      spelling: sim.one_of(Spelling.all),
+      // Some of these have left the list.
+      taught: List.filled_by(Sim.below(3), _ => "t{Sim.below(namesakes + others + 1)}"),
+      addresses: List.filled_by(sim.one_of([0, 0, 1, 2]), _ => draw_address(Area.all)),
+      marked: List.filled_by(sim.one_of([0, 0, 1, 2]), _ => sim.one_of(Area.all)),
     }
 
     expect world.actual() == world.expected()
