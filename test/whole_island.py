@@ -137,6 +137,40 @@ def catch_up():
     assert sorted(newcomer.receive()["note"] for _ in range(count)) == list(range(1, count + 1))
 
 
+def publish_unlisted_names():
+    """Each has to take under a second, though the last is near some 1,700 places."""
+    collector = Client("researcher0")  # who may teach, and has no recent locations
+    replies = []
+    for place, text in [("Tobar", "Tobar, P3."), ("Globe", "A well."), ("Baile1234", "A well.")]:
+        began = time.monotonic()
+        replies.append(collector.ask("publish", place=place, text=text))
+        assert time.monotonic() - began < 1, place
+    assert [reply["reason"] for reply in replies] == ["unlisted", "spelling", "spelling"]
+    assert len(replies[1]["places"]) == NAMESAKES
+    assert replies[2]["places"] == collector.ask("find", name="Baile1234")["near"]
+
+    longest = "a " * 99 + "bc"
+    assert collector.ask("teach", name=longest, place="t7") == {"type": "ok"}
+    reply = collector.ask("publish", place=longest, text="a " * (MAX_TEXT_SIZE // 2))
+    assert reply["reason"] == "only", reply
+
+
+def publish_slowest_note():
+    """Other clients are answered while all those places are weighed against the most names."""
+    collector, other = Client("collector0"), Client("collector1")
+    names = " ".join(f"B{n}" for n in range(2_999))[:MAX_TEXT_SIZE]
+    with ThreadPoolExecutor(1) as pool:
+        began = time.monotonic()
+        job = pool.submit(collector.ask, "publish", place="Baile1234", text=names)
+        longest_wait = 0
+        while not job.done():
+            asked = time.monotonic()
+            assert len(other.ask("find", name="Baile 7")["places"]) == 1
+            longest_wait = max(longest_wait, time.monotonic() - asked)
+    assert job.result()["reason"] == "spelling"
+    assert longest_wait < (time.monotonic() - began) / 2, longest_wait
+
+
 write_files()
 server = timed(start)
 try:
@@ -149,6 +183,8 @@ try:
 
     server = timed(start)
     timed(catch_up)
+    timed(publish_unlisted_names)
+    timed(publish_slowest_note)
     server.terminate()
     assert server.wait(timeout=30) == 0
 finally:
