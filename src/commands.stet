@@ -86,9 +86,14 @@ pub fn publish(list: Gazetteer, collector: Person, request: Publish) -> Reply {
   loop {
     // A long note about a common name can take a second to weigh, and other clients shouldn't wait.
     clues = cores.compute(() => evidence.gather(list, written, taught)) else fail Refusal.try_later
+    prove if evidence.gather(list, written, taught) returns again { identical(again, clues) }
     return database.change(rules.no_caller(), (state, tx) => {
       if state.find_repeat(collector.name, ref, written) is some(id) { return standing(state, id) }
       if state.taught(place) != taught { fail Retaught { taught: state.taught(place) } }
+      prove identical(state.taught(place), taught)
+      prove if evidence.gather(list, written, state.taught(place)) returns again {
+        identical(again, clues)
+      }
 
       verdict = clues.verdict(list, state.trail(collector.name).recent_locations(tx.now))
       id = state.publish(

@@ -94,6 +94,16 @@ pub fn gather(list: Gazetteer, written: Written, taught: [Id] = []) -> Evidence 
 
 // Returns the places that a name could mean.
 fn places_for(list: Gazetteer, name: Str, taught: [Id]) -> List<Place> {
+  // A name's listed places are always candidates, and only its taught ones join them.
+  claim every place in list.places_called(name) { result.has(place) }
+  claim if not list.places_called(name).is_empty() {
+    every place in result { list.places_called(name).has(place) or taught.has(place.id) }
+  }
+
+  claim every id in taught {
+    if list.place(id) is some(place) { result.has(place) }
+  }
+
   listed = list.places_called(name)
   spelled = if listed.is_empty() { list.places_near(name) } else { listed }
   if taught.is_empty() {
@@ -168,6 +178,14 @@ pub fn Evidence.verdict(self, list: Gazetteer, recent: [Id]) -> Verdict {
     }
   }
 
+  // With nothing to go on, that's every place that's where the note says.
+  claim if recent.is_empty()
+      and every candidate in @candidates { candidate.support == Support {} } {
+    every place in @places() {
+      if is_where_named(place, @named) { result.places.has(place) }
+    }
+  }
+
   // A name that isn't listed is certain just when one place is left, and it's taught for that one.
   claim if @is_listed {
     result.reason is not :spelling
@@ -181,7 +199,12 @@ pub fn Evidence.verdict(self, list: Gazetteer, recent: [Id]) -> Verdict {
     return Verdict { reason: :unlisted, places: [], other_areas: areas }
   }
 
-  verdict = verdicts.decide(@scores(list, recent), @named)
+  scored = @scores(list, recent)
+  verdict = verdicts.decide(scored, @named)
+  prove every place in verdict.places {
+    any candidate in scored { candidate.place == place }
+  }
+
   Verdict {
     reason: @reason_for(verdict),
     places: verdict.places,

@@ -60,6 +60,7 @@ pub type Gazetteer {
   punctuated: Set<(Text, Text)> = Set(),  // the key and the punctuation of each name that has any
   pub readonly max_name_words: Int = 0,
 }
+  claim every id, place in @places { place.id == id }
 
 pub fn Gazetteer.new(listing: Listing) -> Gazetteer {
   var gazetteer = Gazetteer {}
@@ -156,6 +157,9 @@ pub fn Gazetteer.meanings(self, name: Str) -> Meanings {
 }
 
 pub fn Gazetteer.places_called(self, name: Str) -> List<Place> {
+  claim every place in result { @place(place.id) == place }
+  claim result.size == @meanings(name).places.size
+
   @meanings(name).places.map(id => @place(id) else panic("every indexed id is on the list"))
 }
 
@@ -175,6 +179,11 @@ pub fn Gazetteer.places_near(self, name: Str) -> List<Place> {
 
 // Returns each of these places once, in the list's order. Any other id is passed over.
 pub fn Gazetteer.places_among(self, ids: [Id]) -> List<Place> {
+  claim every place in result { ids.has(place.id) and @place(place.id) == place }
+  claim every id in ids {
+    if @place(id) is some(place) { result.has(place) }
+  }
+
   positions = Set.of(ids.filter_map(id => @places.position(id)))
   positions.keys().sorted().map(at => @places.value_at(at))
 }

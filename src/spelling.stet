@@ -224,7 +224,10 @@ pub fn is_near(written: [Char], listed: [Char]) -> Bool {
 }
 
 // Whether adding, dropping or changing at most `edits` letters makes one into the other.
+// allow(deep-input): Each call drops a letter, and a name has at most 200 bytes.
 fn is_within(a: [Char], b: [Char], edits: Int) -> Bool {
+  claim terminates
+
   if (a.size - b.size).abs() > edits { return false }
   if a.is_empty() or b.is_empty() { return true }
   if a[0] == b[0] { return is_within(a[1..], b[1..], edits) }
