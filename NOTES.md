@@ -23,7 +23,7 @@ None.
 - A field has one marker at most, before or after the name. If the whole field is a listed name of its kind, that comes first.
 - A bare prefix such as "h-", or an accent by itself, counts as a name with no letter. Nothing is near such a name.
 - In finding near places, a digit counts as a letter, and two letters that are swapped count as two changes.
-- In the text, a note's unlisted name is read as if the list had it, with the punctuation that its `place` gives it. A listed area that's marked after its first word still counts, as in a note whose `place` is "Tobar na Súl, Co. Kerry".
+- In the text, a note's unlisted name is read as if the list had it, with the punctuation that its `place` gives it. A listed area that's marked inside it still counts, as in a note whose `place` is "Tobar na Súl, Co. Kerry".
 - A note is decided by what's taught at the moment that it's saved.
 - `forget` removes every teaching of that place that a note with that name would match, however it was typed.
 - A taught place that has left the list counts again if it comes back. Meanwhile, forgetting it gets `unknown_place` if it isn't taught for that name, as on a second try.

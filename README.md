@@ -21,12 +21,12 @@ Nora publishes a note, and Kate follows Kerry, reads it and resolves it:
 
 - **`--people`** has a line for each person: a name, a role (1 for a collector, 2 for a researcher, who may publish too) and a token. Use 16 or more random bytes for a real token. There's no TLS, so use a tunnel on a network that you don't trust.
 - **`--places`** lists `counties`, `parishes` and `places`, as in [sample/places.json](sample/places.json), whose geography is partly invented. Each has its own `id`, and `names`, of which the first is shown and the rest are other forms. A place may give `neighbors`, and its own `county` if its parish crosses a border.
-- **`--data`** is where notes and inboxes are saved. They're also all kept in memory.
+- **`--data`** is where notes, inboxes and taught spellings are saved. They're also all kept in memory.
 
 Both files are read when the broker starts.
 
 ## How a place is chosen
-The candidates are the places that have the note's `place` among their names. Case, fadas, hyphens, a leading article, Irish initial mutations and the dots of Gaelic script make no difference. A hyphen counts as a space, except after a mutation. An h, n or t before a vowel has to stand out on the list, as in "Na hInse" or "An t-Inbhear", and so it does in a note if the list doesn't have it.
+The candidates are the places that have the note's `place` among their names, and any that the next section adds. Case, fadas, hyphens, a leading article, Irish initial mutations and the dots of Gaelic script make no difference. A hyphen counts as a space, except after a mutation. An h, n or t before a vowel has to stand out on the list, as in "Na hInse" or "An t-Inbhear", and so it does in a note if the list doesn't have it.
 
 Each step below only chooses among those that the steps before it left level.
 
@@ -37,12 +37,19 @@ Each step below only chooses among those that the steps before it left level.
 
 If one place is left, the note is `certain`, and its `reason` is `only`, `named`, `other_names` or `recent`. If several are, it's `doubtful` with the reason `tie`. If no candidate is in all the areas that count, it's `doubtful` with the reason `conflict`, and context isn't used. It offers the candidates that are in any of those areas, or failing that, all of them. Each of those areas that's on the list gets it too, and so does the county of each such parish. A resolved note is `certain` with the reason `researcher`.
 
+## Spellings that aren't on the list
+- **Near spellings.** If no place is listed under the note's name, the near places are its candidates. Names are compared as above, and then without their spaces. A place is near if one of its listed names is at most two letters from the note's, each added, dropped or changed, or one if the note's has under six. The four steps choose among them, and being nearer counts for nothing. Whatever is left, even one place, is `doubtful` with the reason `spelling`. A conflict is still a `conflict`.
+- **Taught spellings.** A researcher may `teach` a name for a place, and any researcher may `forget` it. That place joins the name's listed or near ones, with no advantage. If it's the only one left, the note is `certain`. Several that are left are a `tie` only if the name is listed. Taught names aren't used for finding near places, or as other names in a text. Neither request changes an earlier decision or sends a message. A taught place that leaves the list is ignored, and can still be forgotten.
+- **No candidate at all.** The note is `doubtful` with the reason `unlisted`, and has no `places`. It goes to each listed area that counts in it, and the county of each such parish. If there's none, it's refused with `unknown_place`, as a name with no letter or digit always is.
+
+Places come in the list's order. These notes are saved, sent and resolved like any other.
+
 ## Saying where a place is
 **Collectors: the `parish` and `county` fields are the sure way.** Each overrides whatever the text names of its kind, and may have a marker of that kind, as in "Co. Kerry" or "Ventry parish". The areas that count are each field, each part of an address that no field overrides, and each marked area that no field or address overrides. A name that several parishes share is one area, and any of them will do.
 
 The broker doesn't understand sentences, and reads the text only by these rules.
 
-- **An address** is the parish or county, or one of each, written straight after the note's own place: "Ballybeg, Co. Kerry", "Ballybeg, Ventry, Kerry" or "Ballybeg in the parish of Ventry". It may be on the next line. Its county overrides every county that's named elsewhere in the text, and its parish every parish. That's so even if the area has no such place, or is marked but isn't on the list. With several addresses, the place has to be in all of them.
+- **An address** is the parish or county, or one of each, written straight after the note's own place: "Ballybeg, Co. Kerry", "Ballybeg, Ventry, Kerry" or "Ballybeg in the parish of Ventry". The note's own place is its name as written, or any listed name of a candidate, so "Ballybeag, Kerry" has one too. An address may be on the next line. Its county overrides every county that's named elsewhere in the text, and its parish every parish. That's so even if the area has no such place, or is marked but isn't on the list. With several addresses, the place has to be in all of them.
 - **A direction** before a listed county makes no difference in an address, in any case: "Ballybeg, West Kerry", "Ballybeg, Mid Co. Cork" or "Ballybeg, Co. North Mayo". It may be one of North, South, East, West and Mid. A longer name on the list still wins, so "Ballybeg East Cork" speaks of Ballybeg East.
 - **A marked area** is named wherever it stands: "Co. Kerry", "Contae Chiarraí", "parish of Ventry" or "Ventry parish". With no address, "near the border of Co. Cork and Co. Kerry" is a conflict, which goes to both.
 - **Capitals** aren't needed in an address, or for a listed area that's marked. But an unmarked area in lower case counts only if punctuation, a line break or the end of the text follows it, so "ballybeg, kerry" is an address and "Ballybeg, down by the river" isn't. Other names need their capitals.
@@ -67,12 +74,13 @@ Each line is one JSON object. A request has an `op`, and gets one reply, which h
 | `op` | Fields | Reply | |
 |-|-|-|-|
 | `sign_in` | `token` | `signed_in`: `name`, `role`, `following`, `last_seq` | Has to come first |
-| `find` | `name` | `found`: `places`, `parishes`, `counties` | Gives the ids for a name |
+| `find` | `name` | `found`: `places`, `parishes`, `counties`, `near`, `taught` | Gives the ids for a name. `near` and `taught` are places, and `near` is empty if `places` isn't |
 | `check_in` | `at` | `ok` | `at` is the id of the place, parish or county where you are |
 | `publish` | `place`, `text`, and optionally `parish`, `county`, `ref` | `decided` | These are names, not ids. With a `ref` of your choosing, it's safe to send again |
 | `follow`, `unfollow` | `area` | `ok` | For researchers. `area` is a parish's or a county's id. You also get the notes that are already there |
 | `listen` | optionally `after` | `ok` | Sends your inbox from the message after that `seq`, and then each new one |
 | `resolve` | `note`, `revision`, `place` | `decided` | For researchers. Settles or reassigns a note. `revision` is the one that you're replacing, and `place` is an id |
+| `teach`, `forget` | `name`, `place` | `ok` | For researchers. `place` is an id, and `name` needs a letter or a digit |
 
 `decided` has `note`, `revision`, `status`, `reason` and `places`. After `listen`, lines of type `note` may come between replies. They have those fields too, and:
 - `seq`, which counts your messages from 1. Pass the last one that you handled as `after` when you reconnect.
@@ -81,23 +89,26 @@ Each line is one JSON object. A request has an `op`, and gets one reply, which h
 
 Your inbox gets the notes in your areas, the notes that you publish, and every later revision of any of them, whether or not you're connected or still follow the area.
 
-An `error` has a `code` and a `message`, and [src/refusals.stet](src/refusals.stet) lists them. After `try_later`, `outcome_unknown` or no reply, send the request again. Any other code means that it was refused, and nothing changed. If the first try had been saved after all, a `publish` with no `ref` makes a second note, and a `resolve` gets `out_of_date`.
+An `error` has a `code` and a `message`, and [src/refusals.stet](src/refusals.stet) lists them. After `try_later`, `outcome_unknown` or no reply, send the request again. Any other code means that it was refused, and nothing changed. If the first try had been saved after all, a `publish` with no `ref` makes a second note, a `resolve` gets `out_of_date`, and a `forget` of a place that has left the list gets `unknown_place`.
 
 Keep your side of the connection open while you listen. Closing it, as `nc -N` does, ends the session, even with messages still to come.
 
 A note's text may have 16,000 bytes, a name 200, a ref 100, an id 64 and a line 128 KB. A collector may publish 100,000 notes, and a note may have 1,000 revisions. When the broker has all the connections that it allows, one more gets `try_later` and is closed.
 
-The quota counts notes, and not their size. A tie among 320 places keeps 75 to 95 KB in memory, so one collector's 100,000 such notes would take over 7 GB.
+The quota counts notes, and not their size. A tie among 320 places keeps 75 to 95 KB in memory, so one collector's 100,000 such notes would take over 7 GB. A near or taught spelling may have more candidates than any listed name, and there's no limit on how many spellings are taught.
 
 ## What's proved
-**Named areas** ([src/placing.stet](src/placing.stet)). These hold for any text and wherever the collector has been, from the note that's published to the decision that's saved.
+**Named areas** ([src/placing.stet](src/placing.stet)). These hold for any text, whatever is near or taught and wherever the collector has been, from the note that's published to the decision that's saved.
 - A note is never settled or offered outside any area that counts in it, unless it's a conflict. Those are its fields, and the parts of addresses and the marked areas that were read and aren't overridden.
-- A note is a conflict just when no place with its name is in all of them. So with both fields, and a place of that name in both, it's never a conflict.
-- A conflict goes to the followers of each listed area that counts in it, and of the county that the list gives each such parish. Which places it offers is only tested.
+- A note is a conflict just when it has candidates, and none is in all of them. So with both fields, and a candidate in both, it's never a conflict.
+- A conflict or an unlisted note goes to the followers of each listed area that counts in it, and of the county that the list gives each such parish. Which places a conflict offers is only tested.
+- Every note that's accepted is for at least one area. That its areas are on the list is only tested.
 
-Finding addresses, marked areas and other names in the text is only tested, and so are matching spellings and looking a name up in the list.
+Finding addresses, marked areas and other names in the text is only tested, and so are reading a field's marker, matching spellings and looking a name up in the list.
 
-**Ties.** Every place that's level at the top is offered, and then the note isn't certain. If no other name is found in the text and there's no recent location, two namesakes that are both where the note says always tie. No reply or message calls a tie or a conflict `certain`. The scores are only tested, against a plain model on drawn lists.
+**Unlisted spellings.** The broker never calls a note certain at a place for which its spelling is neither listed nor taught, going by what's taught as the note is saved. A name's listed places are always candidates, and so are its taught ones that are on the list. Finding the near places, and looking up or removing what was taught for a name, are only tested.
+
+**Ties.** Every place that's level at the top is offered, and then the note isn't certain. If no other name is found in the text and there's no recent location, two candidates that are both where the note says are always both offered. No reply or message calls a `tie`, a `conflict`, a `spelling` or an `unlisted` note `certain`. The scores are only tested, against a plain model on drawn lists.
 
 **Who is told.**
 - Saving a decision puts it in the inbox of everyone who follows the parish or county of any of its places. The first goes to its collector too.
@@ -108,8 +119,8 @@ The second of those, and the numbering, are proved for data that began empty and
 
 **Spelling.** A note's place, text, parish and county are saved exactly as the request's JSON gives them. A saved note, decision or inbox entry is never changed or removed. The bytes that are handed to a listener's connection are JSON for exactly the saved note. Reading a request's line from the socket is only tested.
 
-**Who may resolve.** A note is resolved, or an area followed, only in the name of a researcher who signed in on that connection. It has to replace the note's latest revision, which they must have received. Whatever code saves it, a decision after a note's first has the reason `researcher`, and names someone who had the one before. The role is proved only for the existing ways to save a decision, so new code that wrote to that table directly would need a claim of its own. Checking a token is left to the library, and reading roles from the people file is only tested.
+**Who may resolve.** A note is resolved, or an area followed, only in the name of a researcher who signed in on that connection, and only such a researcher teaches or forgets. A resolution has to replace the note's latest revision, which they must have received. Whatever code saves it, a decision after a note's first has the reason `researcher`, and names someone who had the one before. The role is proved only for the existing ways to save a decision or a teaching, so new code that wrote to those tables directly would need a claim of its own. Checking a token is left to the library, and reading roles from the people file is only tested.
 
-**Confirmations.** A note or a resolution is confirmed only after the store has reported it saved. That the store then keeps it through a crash or a power failure is only tested.
+**Confirmations.** A note, a resolution, a `teach` or a `forget` is confirmed only after the store has reported it saved. That the store then keeps it through a crash or a power failure is only tested.
 
 The proofs assume that Stet's store and other libraries work as they say, and they don't rule out a panic. The rest is only tested, including the limits, `ref`s, recent locations, and that a valid request is saved and answered. test/whole_island.py runs the built broker on 64,000 places, and test/full_broker.py fills it with clients.
