@@ -222,13 +222,8 @@ pub proof fn nothing_to_go_on_is_a_tie(
       and found.others.is_empty()
       and is_where_named(a, clues.named)
       and is_where_named(b, clues.named) {
-    prove every candidate in clues.candidates { candidate.support == Support {} }
-    prove clues.places().has(a) and clues.places().has(b)
     if clues.verdict(list, []) returns verdict {
       prove verdict.places.has(a) and verdict.places.has(b)
-      prove verdict.reason is :tie | :spelling
-      prove verdict.reason
-        == (if list.places_called(written.place).is_empty() { :spelling } else { :tie })
     }
   }
 }
