@@ -1,7 +1,9 @@
 # Notes
 
 ## Open questions
-None.
+- **Should being on site outweigh a named area, or make a near spelling certain?** The ticket for `on_site` says that any note with that place among its candidates is certain there. That would break rules 1, 7, 8, 10 and 11, which it doesn't name, so they win where they clash:
+  - If the place is outside an area that counts, the note is decided as after a plain check-in. On site at ballybeg-ventry, "Ballybeg, Co. Cork" is certain in Cork, and "Ballybeg, Co. Mayo" is a conflict.
+  - If the spelling is only near the place's, and isn't taught for it, that place alone is offered, but as `doubtful` with the reason `spelling`.
 
 ## Rules that must always hold
 1. If I name a parish or a county, context never settles my note anywhere else.
@@ -16,6 +18,8 @@ None.
 10. The broker never calls my note certain by itself at a place for which my spelling is neither listed nor taught.
 11. A near or taught spelling never outweighs an area that counts in my note.
 12. Every note that's accepted goes to at least one listed area.
+13. The reason `on_site` is only ever given for the place where my own latest check-in said that I was on site.
+14. Being on site changes nothing for a note that doesn't have that place among its candidates, beyond what a plain check-in would.
 
 ## Other rules
 - A tie's candidates are the places that are level at the top. The areas of those behind them don't get the note.
@@ -43,7 +47,10 @@ None.
 - A passing name isn't taken for a parish or a county if a place outside that area has it too.
 - "Parish Priest", "County Council" and a few like them don't name an area by themselves, though "Cork County Council" names Cork.
 - A parish or county that's mentioned in passing also scores as one of the other names. A place whose parish and county are both mentioned is ahead of one that has only one of them.
-- A resolution corrects the collector's recent locations for later notes. It doesn't reopen other notes.
+- A note is `on_site` and not `named`, even if the areas that it names would have left just that place.
+- Being on site is over at exactly six hours, by the broker's clock as the note is saved. Going on site again starts another six.
+- If a collector's site leaves the list and comes back within their six hours, it counts again.
+- A resolution corrects the collector's recent locations for later notes, and adds one if the note hadn't, as for an `on_site` note. It doesn't reopen other notes.
 - Sending a `ref` again with the same note gives that note's latest decision. With a different note it's refused.
 - A `follow` that fails or gets no reply may have delivered only some of the earlier notes. If so, the area isn't yet listed in `following`.
 - Changing the list of places, or the broker's rules, doesn't change earlier decisions, which keep the names and areas that they had.
