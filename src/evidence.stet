@@ -11,7 +11,7 @@ import ./verdicts { Candidate, is_where_named, Named, Reason, Support, Verdict }
 
 pub const max_recent_locations = 10
 
-// What the note itself says, before the collector's recent locations are counted.
+// What the note itself says, before the collector's site and recent locations are counted.
 pub type Evidence {
   candidates: List<Candidate>,
   named: List<Named>,
@@ -139,8 +139,8 @@ fn mentions_in(list: Gazetteer, namesakes: [Place], written: Written) -> Mention
 
 spec fn Evidence.places(self) -> [Place] { @candidates.map(candidate => candidate.place) }
 
-// `recent` is where the collector has been, latest first.
-pub fn Evidence.verdict(self, list: Gazetteer, recent: [Id]) -> Verdict {
+// `recent` is where the collector has been, latest first, and `site` is where they're on site.
+pub fn Evidence.verdict(self, list: Gazetteer, recent: [Id], site: Id? = none) -> Verdict {
   require recent.size <= max_recent_locations
 
   // Wherever the collector has been, the note is offered only in all the areas that it names,
@@ -169,7 +169,7 @@ pub fn Evidence.verdict(self, list: Gazetteer, recent: [Id]) -> Verdict {
   }
 
   // Every place that's level at the top is offered, so a tie is never certain.
-  claim if @scores(list, recent) returns scores {
+  claim if @scores(list, recent, site) returns scores {
     every candidate in scores {
       if verdicts.is_best(candidate, scores, @named) {
         result.places.has(candidate.place)
@@ -180,6 +180,7 @@ pub fn Evidence.verdict(self, list: Gazetteer, recent: [Id]) -> Verdict {
 
   // With nothing to go on, that's every place that's where the note says.
   claim if recent.is_empty()
+      and site is none
       and every candidate in @candidates { candidate.support == Support {} } {
     every place in @places() {
       if is_where_named(place, @named) { result.places.has(place) }
@@ -199,7 +200,7 @@ pub fn Evidence.verdict(self, list: Gazetteer, recent: [Id]) -> Verdict {
     return Verdict { reason: :unlisted, places: [], other_areas: areas }
   }
 
-  scored = @scores(list, recent)
+  scored = @scores(list, recent, site)
   verdict = verdicts.decide(scored, @named)
   prove every place in verdict.places {
     any candidate in scored { candidate.place == place }
@@ -227,14 +228,18 @@ fn with_counties(list: Gazetteer, areas: [Id]) -> List<Id> {
   Set.of(areas + areas.filter_map(id => list.parish(id)?.county.id)).keys()
 }
 
-fn Evidence.scores(self, list: Gazetteer, recent: [Id]) -> List<Candidate> {
+fn Evidence.scores(self, list: Gazetteer, recent: [Id], site: Id?) -> List<Candidate> {
   require recent.size <= max_recent_locations
 
-  // No candidate is left out, and recent locations add only to the part of the score that counts
-  // least.
+  // No candidate is left out, only the site is marked as one, and recent locations add only to the
+  // part of the score that counts least.
   claim result.size == @candidates.size and every at, candidate in @candidates {
     result[at].place == candidate.place
-      and result[at].support == Support { ..candidate.support, recent: result[at].support.recent }
+      and result[at].support == Support {
+        ..candidate.support,
+        is_site: site == candidate.place.id,
+        recent: result[at].support.recent,
+      }
   }
 
   claim if recent.is_empty() {
@@ -247,6 +252,7 @@ fn Evidence.scores(self, list: Gazetteer, recent: [Id]) -> List<Candidate> {
     place: candidate.place,
     support: Support {
       ..candidate.support,
+      is_site: site == candidate.place.id,
       recent: recent_points(list, candidate.place, positions),
     },
   })

@@ -5,9 +5,9 @@ import ./gazetteer { ListedPlace, Listing }
 import ./sample
 
 // Returns the reason, and then each place's parish.
-fn locate(written: Written, recent: [Id] = [], taught: [Id] = []) -> Text {
+fn locate(written: Written, recent: [Id] = [], taught: [Id] = [], site: Id? = none) -> Text {
   list = sample.places()
-  verdict = gather(list, written, taught).verdict(list, recent)
+  verdict = gather(list, written, taught).verdict(list, recent, site)
   "{verdict.reason.name} {verdict.places.map(place => place.parish.id).join(" ")}"
 }
 
@@ -481,4 +481,42 @@ test "both forms of a nearby place's name score what the better one does alone" 
     expect points_for(list, "By {english} ({irish})") == better
     expect points_for(list, "By {irish}, or {english}") == better
   }
+}
+
+// ## Being on site
+
+fn on_site_in_ventry(written: Written, taught: [Id] = []) -> Text {
+  locate(written, ["ballybeg-ventry"], taught, site: "ballybeg-ventry")
+}
+
+test "a site outweighs passing areas, other names and recent locations" {
+  text = each(
+    "A well.",
+    "Told by a Down man.",
+    "By Springfield.",
+    "Ballybeg, Kerry.",
+    "Ballybeg, Ventry.",
+  )
+  expect locate(ballybeg(text), ["muckross"], site: "ballybeg-ventry") == "on_site ventry"
+}
+
+test "a site never outweighs an area that counts" {
+  (written, expected) = each(
+    (ballybeg("Ballybeg, Cork."), "named buttevant"),
+    (ballybeg("Born in Co. Down."), "named inishargy"),
+    (Written { ..ballybeg(""), parish: "Killarney" }, "named killarney"),
+    (Written { ..ballybeg(""), county: "Mayo" }, "conflict {all_four}"),
+    (ballybeg("Near the border of Co. Cork and Co. Kerry."), "conflict buttevant killarney ventry"),
+    (Written { place: "Ballybegg", text: "Ballybegg, Co. Cork." }, "conflict ventry"),
+  )
+  expect on_site_in_ventry(written) == expected
+}
+
+test "a site chooses among near places, and is certain only if the spelling is taught for it" {
+  written = Written { place: "Ballybeag", text: "Beside Springfield." }
+  expect on_site_in_ventry(written) == "spelling ventry"
+  expect on_site_in_ventry(written, ["ballybeg-buttevant"]) == "spelling ventry"
+  expect on_site_in_ventry(written, ["ballybeg-ventry"]) == "on_site ventry"
+  expect on_site_in_ventry(Written { ..written, place: "Glebe" }, ["ballybeg-ventry"])
+    == "on_site ventry"
 }

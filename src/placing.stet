@@ -1,5 +1,5 @@
 // What holds of the broker's own decision, all the way from the note as it was written. Each lemma
-// is for any list of places, any text, any taught places and any recent locations.
+// is for any list of places, any text, any taught places, any recent locations and any site.
 part of evidence
 
 // **Areas that count.** A note is never settled or offered outside any of them, unless it's a
@@ -9,6 +9,7 @@ pub proof fn every_area_holds(
   written: Written,
   taught: [Id],
   recent: [Id],
+  site: Id?,
   area: Named,
 ) {
   require recent.size <= max_recent_locations
@@ -16,7 +17,7 @@ pub proof fn every_area_holds(
   claim if gather(list, written, taught) returns clues
       and mentions_in(list, places_for(list, written.place, taught), written) returns found
       and counts(area, list, written, found)
-      and clues.verdict(list, recent) returns verdict {
+      and clues.verdict(list, recent, site) returns verdict {
     if verdict.reason is :conflict | :unlisted {
       every id in area.ids { verdict.is_for(id) }
     } else {
@@ -33,6 +34,7 @@ pub proof fn counties_hear_of_conflicts(
   written: Written,
   taught: [Id],
   recent: [Id],
+  site: Id?,
   area: Named,
 ) {
   require recent.size <= max_recent_locations
@@ -40,7 +42,7 @@ pub proof fn counties_hear_of_conflicts(
   claim if gather(list, written, taught) returns clues
       and mentions_in(list, places_for(list, written.place, taught), written) returns found
       and counts(area, list, written, found)
-      and clues.verdict(list, recent) returns verdict
+      and clues.verdict(list, recent, site) returns verdict
       and verdict.reason is :conflict | :unlisted {
     every id in area.ids {
       if list.parish(id) is some(parish) { verdict.is_for(parish.county.id) }
@@ -55,6 +57,7 @@ pub proof fn only_areas_that_count_conflict(
   written: Written,
   taught: [Id],
   recent: [Id],
+  site: Id?,
   place: Place,
 ) {
   require recent.size <= max_recent_locations
@@ -65,17 +68,23 @@ pub proof fn only_areas_that_count_conflict(
       and every area: Named {
         if counts(area, list, written, found) { verdicts.is_inside(place, area) }
       } {
-    clues.verdict(list, recent).reason is not :conflict
+    clues.verdict(list, recent, site).reason is not :conflict
   }
 }
 
 // **Fields.** A note is never settled or offered outside the parish in its `parish` field, unless
 // it's a conflict. That's doubtful, and goes to that parish's researchers.
-pub proof fn parish_field_holds(list: Gazetteer, written: Written, taught: [Id], recent: [Id]) {
+pub proof fn parish_field_holds(
+  list: Gazetteer,
+  written: Written,
+  taught: [Id],
+  recent: [Id],
+  site: Id?,
+) {
   require recent.size <= max_recent_locations
 
   claim if written.parish is some(name) and gather(list, written, taught) returns clues {
-    verdict = clues.verdict(list, recent)
+    verdict = clues.verdict(list, recent, site)
     parishes = mentions.in_field(list, :parish, name)
     if verdict.reason is :conflict | :unlisted {
       every parish in parishes { verdict.is_for(parish) }
@@ -86,7 +95,7 @@ pub proof fn parish_field_holds(list: Gazetteer, written: Written, taught: [Id],
 
   // A field always counts.
   if written.parish is some(name) {
-    every_area_holds(list, written, taught, recent, Named {
+    every_area_holds(list, written, taught, recent, site, Named {
       kind: :parish,
       ids: mentions.in_field(list, :parish, name),
     })
@@ -94,11 +103,17 @@ pub proof fn parish_field_holds(list: Gazetteer, written: Written, taught: [Id],
 }
 
 // The same holds of its `county` field.
-pub proof fn county_field_holds(list: Gazetteer, written: Written, taught: [Id], recent: [Id]) {
+pub proof fn county_field_holds(
+  list: Gazetteer,
+  written: Written,
+  taught: [Id],
+  recent: [Id],
+  site: Id?,
+) {
   require recent.size <= max_recent_locations
 
   claim if written.county is some(name) and gather(list, written, taught) returns clues {
-    verdict = clues.verdict(list, recent)
+    verdict = clues.verdict(list, recent, site)
     counties = mentions.in_field(list, :county, name)
     if verdict.reason is :conflict | :unlisted {
       every county in counties { verdict.is_for(county) }
@@ -109,7 +124,7 @@ pub proof fn county_field_holds(list: Gazetteer, written: Written, taught: [Id],
 
   // A field always counts.
   if written.county is some(name) {
-    every_area_holds(list, written, taught, recent, Named {
+    every_area_holds(list, written, taught, recent, site, Named {
       kind: :county,
       ids: mentions.in_field(list, :county, name),
     })
@@ -122,6 +137,7 @@ pub proof fn fields_override_the_text(
   written: Written,
   taught: [Id],
   recent: [Id],
+  site: Id?,
   place: Place,
 ) {
   require recent.size <= max_recent_locations
@@ -133,7 +149,7 @@ pub proof fn fields_override_the_text(
     and mentions.in_field(list, :county, name).has(place.county.id)
 
   claim if gather(list, written, taught) returns clues {
-    clues.verdict(list, recent).reason is not :conflict
+    clues.verdict(list, recent, site).reason is not :conflict
   }
 
   if gather(list, written, taught) returns clues { prove is_where_named(place, clues.named) }
@@ -141,13 +157,19 @@ pub proof fn fields_override_the_text(
 
 // **Addresses.** With no fields, a note is never settled or offered outside any part of any
 // address, whatever else the text names, unless it's a conflict. That goes to every part.
-pub proof fn addresses_hold(list: Gazetteer, written: Written, taught: [Id], recent: [Id]) {
+pub proof fn addresses_hold(
+  list: Gazetteer,
+  written: Written,
+  taught: [Id],
+  recent: [Id],
+  site: Id?,
+) {
   require recent.size <= max_recent_locations
   require written.parish is none and written.county is none
 
   claim if gather(list, written, taught) returns clues
       and mentions_in(list, places_for(list, written.place, taught), written) returns found {
-    verdict = clues.verdict(list, recent)
+    verdict = clues.verdict(list, recent, site)
     every part in found.in_addresses {
       if verdict.reason is :conflict | :unlisted {
         every id in part.ids { verdict.is_for(id) }
@@ -165,11 +187,12 @@ pub proof fn only_known_spellings_are_certain(
   written: Written,
   taught: [Id],
   recent: [Id],
+  site: Id?,
 ) {
   require recent.size <= max_recent_locations
 
   claim if gather(list, written, taught) returns clues
-      and clues.verdict(list, recent) returns verdict
+      and clues.verdict(list, recent, site) returns verdict
       and verdict.reason.is_certain {
     every place in verdict.places {
       list.places_called(written.place).has(place) or taught.has(place.id)
@@ -183,17 +206,18 @@ pub proof fn every_note_goes_somewhere(
   written: Written,
   taught: [Id],
   recent: [Id],
+  site: Id?,
 ) {
   require recent.size <= max_recent_locations
 
   claim if gather(list, written, taught) returns clues
-      and clues.verdict(list, recent) returns verdict {
+      and clues.verdict(list, recent, site) returns verdict {
     not verdict.areas().is_empty()
   }
 }
 
-// **Ties.** With no other name in the text and no recent location, nothing may separate two
-// namesakes that are both where the note says. It's a tie, or `spelling` if the name isn't
+// **Ties.** With no other name in the text, no recent location and no site, nothing may separate
+// two namesakes that are both where the note says. It's a tie, or `spelling` if the name isn't
 // listed, and both are offered.
 pub proof fn nothing_to_go_on_is_a_tie(
   list: Gazetteer,

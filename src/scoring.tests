@@ -1,4 +1,4 @@
-// A plain model of the four steps in README.md, which the broker has to match on drawn lists of
+// A plain model of the steps in README.md, which the broker has to match on drawn lists of
 // places. It shares no code with the broker, so keep it that way.
 import sim
 import ./evidence
@@ -78,6 +78,7 @@ data World {
   marked: List<Area>,
   mentions: List<Mention>,
   visits: List<Spot>,  // latest first
+  site: Id? = none,
 }
 
 // ## The model
@@ -151,9 +152,12 @@ fn World.expected(self) -> Text {
     return outcome("conflict", if partly.is_empty() { all } else { partly }, named + counties)
   }
 
-  if left.size == 1 {
-    return @settled(if all.size == 1 { "only" } else { "named" }, left)
+  if all.size == 1 { return @settled("only", left) }
+  if left.first_where(place => @site == place.id) is some(site) {
+    return @settled("on_site", [site])
   }
+
+  if left.size == 1 { return @settled("named", left) }
 
   // A candidate's name is the note's own place, and not another name.
   others = @mentions.filter(mention => not all.any(place => mention.spots.has(:townland(place))))
@@ -218,7 +222,7 @@ fn World.actual(self) -> Text {
   }
 
   clues = evidence.gather(list, written, @taught) catch NeedsArea(_) { return "refused" }
-  verdict = clues.verdict(list, @visits.map(visit => visit.id()))
+  verdict = clues.verdict(list, @visits.map(visit => visit.id()), @site)
   areas = Set.of(verdict.areas()).keys().sorted()
   "{verdict.reason.name} {verdict.places.map(place => place.id).join(" ")}, for {areas.join(" ")}"
 }
@@ -328,6 +332,22 @@ test "near, taught and unlisted names are decided as README.md says" (
       taught: List.filled_by(Sim.below(3), _ => "t{Sim.below(namesakes + others + 1)}"),
       addresses: List.filled_by(sim.one_of([0, 0, 1, 2]), _ => draw_address(Area.all)),
       marked: List.filled_by(sim.one_of([0, 0, 1, 2]), _ => sim.one_of(Area.all)),
+    }
+
+    expect world.actual() == world.expected()
+  }
+}
+
+test "a collector's site is weighed as README.md says" (namesakes: Namesakes, others: Others) {
+  for _ in 0..20 {
+    world = World {
+      ..draw_world(namesakes, others),
+      spelling: sim.one_of(Spelling.all),
+      taught: List.filled_by(Sim.below(3), _ => "t{Sim.below(namesakes + others + 1)}"),
+      addresses: List.filled_by(sim.one_of([0, 0, 0, 1]), _ => draw_address(Area.all)),
+      marked: List.filled_by(sim.one_of([0, 0, 0, 1]), _ => sim.one_of(Area.all)),
+      // It may have another name, or have left the list.
+      site: "t{Sim.below(namesakes + others + 1)}",
     }
 
     expect world.actual() == world.expected()

@@ -4,6 +4,7 @@ import ./places { Id, Place }
 
 pub table Reason | is_certain: Bool {
   only           | true   // There's no other candidate.
+  on_site        | true   // The collector is on site at this one.
   named          | true   // Only this one is in all the areas that the note names.
   other_names    | true   // The other names in the note favor this one.
   recent         | true   // The collector's recent locations favor this one.
@@ -51,9 +52,10 @@ pub fn overriding(first: [Named], rest: [Named]) -> List<Named> {
 
 // The context that speaks for a place. Each field outweighs any amount of those after it.
 pub data Support {
-  areas: Int = 0,   // its parish or county, mentioned in passing
-  nearby: Int = 0,  // the names of places near it
-  recent: Int = 0,  // the collector's recent locations
+  is_site: Bool = false,  // whether the collector is on site there
+  areas: Int = 0,         // its parish or county, mentioned in passing
+  nearby: Int = 0,        // the names of places near it
+  recent: Int = 0,        // the collector's recent locations
 }
 
 pub Support is Ordered
@@ -125,6 +127,8 @@ pub fn decide(candidates: [Candidate], named: [Named]) -> Verdict {
     :tie
   } else if candidates.size == 1 {
     :only
+  } else if best.support.is_site {
+    :on_site
   } else if allowed.size == 1 {
     :named
   } else if allowed.count(candidate => candidate.support.has_same_names(best.support)) == 1 {
