@@ -11,7 +11,6 @@ import ./places { Id, Place }
 import ./protocol { CheckIn, Find, Follow, Found, Listen, Publish, Reply, Resolve, SignedIn, Teach }
 import ./refusals { Refusal }
 import ./state { database, State }
-import ./trails { Visit }
 
 pub fn welcome(person: Person) -> Reply {
   state = database.state()
@@ -44,9 +43,10 @@ pub fn find(list: Gazetteer, request: Find) -> Reply {
 
 pub fn check_in(list: Gazetteer, collector: Person, request: CheckIn) -> Reply {
   if not list.has(request.at) { fail Refusal.unknown_place }
+  if request.on_site and list.place(request.at) is none { fail Refusal.unknown_place }
 
   database.change(rules.no_caller(), (state, tx) => {
-    state.add_visit(collector.name, Visit { location: request.at, time: tx.now })
+    state.check_in(collector.name, request.at, request.on_site, tx.now)
   })
 
   :ok
@@ -65,10 +65,12 @@ pub fn publish(list: Gazetteer, collector: Person, request: Publish) -> Reply {
       and note.written.county == request.county
   }
 
-  // Its verdict is the one that placing.stet describes, for what's taught as it's saved.
+  // Its verdict is the one that placing.stet describes, for what's taught and where its collector
+  // is on site as it's saved.
   claim before State.publish(state, note, verdict, _) {
     if evidence.gather(list, note.written, state.taught(note.written.place)) returns clues {
-      verdict == clues.verdict(list, state.trail(note.collector).recent_locations(note.published))
+      recent = state.trail(note.collector).recent_locations(note.published)
+      verdict == clues.verdict(list, recent, state.site(note.collector, note.published))
     }
   }
 
@@ -95,7 +97,8 @@ pub fn publish(list: Gazetteer, collector: Person, request: Publish) -> Reply {
         identical(again, clues)
       }
 
-      verdict = clues.verdict(list, state.trail(collector.name).recent_locations(tx.now))
+      recent = state.trail(collector.name).recent_locations(tx.now)
+      verdict = clues.verdict(list, recent, state.site(collector.name, tx.now))
       id = state.publish(
         Note { collector: collector.name, published: tx.now, written, ref },
         verdict,

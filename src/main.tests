@@ -19,6 +19,11 @@ const roster = """
 
 const empty_list = `{"counties":[],"parishes":[],"places":[]}`
 
+// The sample list has a line for each place.
+fn without_place(id: Str) -> Text {
+  sample.file.utf8_lossy().lines().filter(line => not line.contains(id)).join("\n")
+}
+
 fn with_server(scenario: fn()) {
   scenarios.run(
     main,
@@ -30,6 +35,7 @@ fn with_server(scenario: fn()) {
         "no_fahan.json",
         sample.file.replace("fahan", "glanfahan").replace(`"Fahan", "Fán"`, `"Glen"`),
       ),
+      ("no_inishargy.json", without_place("ballybeg-inishargy")),
       ("people", roster),
       ("demoted", roster.replace("kate 2", "kate 1")),
     ],
@@ -891,5 +897,165 @@ test "a note that's published as its spelling is forgotten or taught is decided 
     lines = seen.lines()
     expect lines.count(line => line == ok) == 2
     expect note == after or (note == before and lines[..2].any(line => line != ok))
+  })
+}
+
+// ## Being on site
+
+fn check_in(connection: Str, at: Str, on_site: Bool) -> Text {
+  request = json.object().put("op", "check_in").put("at", at).put("on_site", on_site).finish()
+  reply = send(connection, request)
+  if reply == ok { "ok" } else { summary(reply) }
+}
+
+fn go_on_site(connection: Str, place: Str) {
+  expect check_in(connection, place, on_site: true) == "ok"
+}
+
+test "a note reaches the site's area, whatever other names it has, until a plain check-in" {
+  with_everyone(() => {
+    expect follow("dara", "down") == ok
+    text = "Told by a Down man. It bounds Springfield and Ballybeg East."
+    go_on_site("nora", "ballybeg-buttevant")
+    note = publish("nora", text)
+    expect note == "1.1 certain on_site buttevant"
+    expect summaries(listen("colm")) == [note] and listen("dara").is_empty()
+
+    plain = `{"op":"check_in","at":"ballybeg-buttevant"` + each(`,"on_site":false}`, "}")
+    expect send("nora", plain) == ok
+    expect publish("nora", text) == "2.1 certain other_names inishargy"
+  })
+}
+
+test "a site settles any of its names, and other names are decided as after a plain check-in" {
+  with_everyone(() => {
+    go_on_site("nora", "ballybeg-ventry")
+    expect publish("nora", "You can see Muckross from it.") == "1.1 certain on_site ventry"
+    expect publish("nora", "Ballybeg, Kerry. A well.") == "2.1 certain on_site ventry"
+    expect publish("nora", "A well.", "An Baile Beag") == "3.1 certain on_site ventry"
+    expect publish("nora", "A well.", "Ballybegg") == "4.1 certain only ventry"
+    expect publish("nora", "A well.", "Knockroe") == "5.1 certain recent ventry"
+    expect publish("nora", "Beside Springfield.", "Knockroe") == "6.1 certain other_names buttevant"
+  })
+}
+
+test "on site, a named area still gets its note, and a near spelling is still doubtful" {
+  with_everyone(() => {
+    go_on_site("nora", "ballybeg-ventry")
+    in_cork = publish("nora", "Ballybeg, Co. Cork.")
+    in_mayo = publish("nora", "Ballybeg, Co. Mayo.")
+    near = publish("nora", "Beside Springfield.", "Ballybeag")
+    expect in_cork == "1.1 certain named buttevant"
+    expect in_mayo == "2.1 doubtful conflict buttevant inishargy killarney ventry"
+    expect near == "3.1 doubtful spelling ventry"
+    expect summaries(listen("colm")) == [in_cork, in_mayo]
+    expect summaries(listen("dara")) == [in_mayo]
+    expect summaries(listen("kate")) == [in_mayo, near]
+  })
+}
+
+test "a site outlasts other notes, a connection and a restart, and is that collector's alone" {
+  with_everyone(() => {
+    go_on_site("nora", "ballybeg-ventry")
+    for n in 1..=11 {
+      expect publish("nora", "A well.", "Springfield") == "{n}.1 certain only buttevant"
+    }
+
+    expect publish("nora", "A well.") == "12.1 certain on_site ventry"
+    sign_in("nora/2")
+    expect publish("nora/2", "A well.") == "13.1 certain on_site ventry"
+    power_loss()
+    start([])
+    for connection in ["nora/3", "sean/2"] { sign_in(connection) }
+    expect publish("nora/3", "A well.") == "14.1 certain on_site ventry"
+    expect publish("sean/2", "A well.") == "15.1 {four_way_tie}"
+  })
+}
+
+test "each check-in replaces the site, and changes no earlier decision" {
+  with_everyone(() => {
+    tie = summary(send("nora", note_with_ref))
+    expect tie == "1.1 {four_way_tie}" and summaries(listen("kate")) == [tie]
+    go_on_site("nora", "ballybeg-ventry")
+    expect summary(send("nora", note_with_ref)) == tie and news("kate").is_empty()
+
+    go_on_site("nora", "ballybeg-killarney")
+    expect publish("nora", "Beside Springfield.") == "2.1 certain on_site killarney"
+    expect check_in("nora", each("ballybeg-killarney", "kerry"), on_site: false) == "ok"
+    expect publish("nora", "Beside Springfield.") == "3.1 certain other_names buttevant"
+  })
+}
+
+test "being on site lasts for six hours, and is then a recent location" {
+  with_everyone(() => {
+    go_on_site("nora", "ballybeg-ventry")
+    move_clock(5h + 59m)
+    expect publish("nora", "A well.") == "1.1 certain on_site ventry"
+    move_clock(2m)
+    expect publish("nora", "A well.") == "2.1 certain recent ventry"
+    expect publish("nora", "Beside Springfield.") == "3.1 certain other_names buttevant"
+  })
+}
+
+test "going on site again starts another six hours" {
+  with_everyone(() => {
+    for _ in 0..2 {
+      go_on_site("nora", "ballybeg-ventry")
+      move_clock(5h)
+    }
+
+    expect publish("nora", "A well.") == "1.1 certain on_site ventry"
+  })
+}
+
+test "a refused check-in or a resolution doesn't end being on site" {
+  with_everyone(() => {
+    go_on_site("nora", "ballybeg-ventry")
+    for id in ["ventry", "kerry", "nowhere"] {
+      expect check_in("nora", id, on_site: true) == "unknown_place"
+    }
+
+    expect check_in("nora", "nowhere", on_site: false) == "unknown_place"
+    for value in [`"yes"`, `"true"`, "1", "null"] {
+      request = `{"op":"check_in","at":"fahan","on_site":#}`.replace("#", value)
+      expect summary(send("nora", request)) == "bad_request"
+    }
+
+    note = publish("nora", "A well.")
+    expect note == "1.1 certain on_site ventry"
+    moved = resolve("kate", 1, 1, "ballybeg-killarney")
+    expect moved == "1.2 certain researcher killarney"
+    for name in ["nora", "kate"] {
+      messages = listen(name)
+      expect summaries(messages) == [note, moved] and messages[1].contains(`"event":"reassigned"`)
+    }
+
+    sign_in("nora/2")
+    expect publish("nora/2", "A well.") == "2.1 certain on_site ventry"
+  })
+}
+
+test "notes that a site settles don't push out the collector's other recent locations" {
+  with_everyone(() => {
+    expect check_in("nora", "glebe-kilmore", on_site: false) == "ok"
+    go_on_site("nora", "ballybeg-buttevant")
+    for n in 1..=10 {
+      expect publish("nora", "A well.") == "{n}.1 certain on_site buttevant"
+    }
+
+    expect publish("nora", "A well.", "Glebe") == "11.1 certain recent kilmore"
+  })
+}
+
+test "a site is ignored while its place is off the list" {
+  with_everyone(() => {
+    go_on_site("nora", "ballybeg-inishargy")
+    start(["--listen", "127.0.0.1:8090", "--places", "no_inishargy.json", "--people", "people"])
+    sign_in("nora/2")
+    expect publish("nora/2", "A well.") == "1.1 doubtful tie buttevant killarney ventry"
+
+    start(["--listen", "127.0.0.1:8090", "--places", "places.json", "--people", "people"])
+    sign_in("nora/3")
+    expect publish("nora/3", "A well.") == "2.1 certain on_site inishargy"
   })
 }

@@ -27,7 +27,7 @@ pub Request is Json { tag = :member("op") }
 
 pub data SignIn { token: Text }
 pub data Find { name: Name }
-pub data CheckIn { at: Id }
+pub data CheckIn { at: Id, on_site: Bool = false }
 
 pub data Publish {
   place: Name,

@@ -6,7 +6,7 @@ import ./notes { Note, NoteId, Ref, Revision, Written }
 import ./places { Id, Name, Place }
 import ./refusals { Refusal }
 import ./spelling
-import ./trails { Trail, Visit }
+import ./trails { Site, Trail, Visit }
 import ./verdicts { Verdict }
 
 // These quotas are this broker's choices.
@@ -60,6 +60,7 @@ pub type State {
   notes: store.Table<NoteId, Note, store.InMemory, NoteIndexes> = store.Table(),
   revisions: store.Table<RevisionKey, Revision, store.InMemory, RevisionIndexes> = store.Table(),
   trails: store.Table<Text, Trail> = store.Table(),  // by collector
+  sites: store.Table<Text, Site> = store.Table(),    // by collector
   follows: store.Table<FollowKey, Follow, store.InMemory, FollowIndexes> = store.Table(),
   teachings: store.Table<TeachingKey, Teaching, store.InMemory, TeachingIndexes> = store.Table(),
   pub readonly inboxes: Inboxes = Inboxes(),
@@ -182,7 +183,8 @@ pub fn State.publish(
   @add_revision(id, 1, verdict, none, also_to: [note.collector])
 
   // A note that was settled by earlier visits isn't one itself, or a guess would keep itself alive.
-  if verdict.reason.is_certain and verdict.reason is not :recent {
+  // Nor is one that was settled by the site, whose check-in already counts.
+  if verdict.reason.is_certain and verdict.reason is not :recent | :on_site {
     @add_visit(note.collector, Visit {
       location: verdict.places[0].id,
       time: note.published,
@@ -336,11 +338,25 @@ pub fn State.forget(edit self, name: Str, place: Id) {
   }
 }
 
-// ## Recent locations
+// ## Sites and recent locations
+
+// Returns the place where the collector is on site, which may have left the list.
+pub fn State.site(self, collector: Str, now: Moment) -> Id? {
+  (try @sites.get(collector)).place_at(now)
+}
+
+pub fn State.check_in(edit self, collector: Str, at: Id, on_site: Bool, now: Moment) {
+  @add_visit(collector, Visit { location: at, time: now })
+  if on_site {
+    @sites.put(collector, Site { place: at, since: now })
+  } else {
+    @sites.remove(collector)
+  }
+}
 
 pub fn State.trail(self, collector: Str) -> Trail { @trails.get(collector) else Trail() }
 
-pub fn State.add_visit(edit self, collector: Str, visit: Visit) {
+fn State.add_visit(edit self, collector: Str, visit: Visit) {
   var trail = @trail(collector)
   trail.add(visit)
   @trails.put(collector, trail)

@@ -5,6 +5,7 @@ import ./notes { NoteId }
 import ./places { Id }
 
 const max_age = 7 * 24h
+const time_on_site = 6h
 
 // The collector checked in at `location`, or wrote `note` about it.
 pub data Visit { location: Id, time: Moment, note: NoteId? = none }
@@ -28,4 +29,14 @@ pub fn Trail.add(edit self, visit: Visit) {
 
 pub fn Trail.recent_locations(self, now: Moment) -> List<Id> {
   @visits.filter(visit => now - visit.time <= max_age).map(visit => visit.location)
+}
+
+// The collector said that they were standing in `place`. It's kept apart from their trail, since
+// later visits don't push it out.
+pub data Site { place: Id, since: Moment }
+
+pub Site is store.Row
+
+pub fn Site.place_at(self, now: Moment) -> Id? {
+  if now - @since < time_on_site { @place } else { none }
 }

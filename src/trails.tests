@@ -22,3 +22,9 @@ test "of two visits at the same time, the one that was added later comes first" 
 
   expect trail.recent_locations(hour(1)) == ["second", "first"]
 }
+
+test "being on site is over at exactly six hours" {
+  site = Site { place: "fahan", since: hour(1) }
+  expect site.place_at(each(hour(1), hour(7) - 1ms)) == "fahan"
+  expect site.place_at(each(hour(7), hour(1_000_000))) is none
+}
