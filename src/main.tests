@@ -1059,3 +1059,48 @@ test "a site is ignored while its place is off the list" {
     expect publish("nora/3", "A well.") == "2.1 certain on_site inishargy"
   })
 }
+
+test "whatever fails, a check-in's site and location are kept together, and a confirmed one is kept" {
+  with_everyone(() => {
+    go_on_site("nora", "ballybeg-ventry")
+    (on_site, reason) = each((true, "on_site"), (false, "recent"))
+    reply = simulate(() => check_in("nora", "ballybeg-buttevant", on_site))
+
+    power_loss()
+    start([])
+    sign_in("nora/2")
+    notes = ["Ballybeg", "Knockroe"].map(place => publish("nora/2", "A well.", place))
+    was_saved = notes == ["1.1 certain {reason} buttevant", "2.1 certain recent buttevant"]
+    was_dropped = notes == ["1.1 certain on_site ventry", "2.1 certain recent ventry"]
+    expect was_saved or (was_dropped and reply != "ok")
+    expect was_dropped or reply == "ok" or is_unsure(reply)
+  })
+}
+
+test "a note that's published as its collector checks in elsewhere is decided as it's saved" {
+  with_everyone(() => {
+    for name in ["nora", "sean"] { go_on_site(name, "ballybeg-ventry") }
+    sign_in("nora/2")
+    expect listen("nora/2").is_empty()
+    (on_site, after) = each(("true", "on_site killarney"), ("false", "other_names buttevant"))
+
+    // Nora is sent any note that was saved before her check-in, ahead of the reply to her next
+    // request.
+    requests = `{"op":"check_in","at":"ballybeg-killarney","on_site":#}`.replace("#", on_site)
+      + "\n"
+      + `{"op":"unfollow","area":"kerry"}`
+    (note, seen, others) = simulate(
+      only: [],
+      () => tasks.all(
+        () => publish("nora", "Beside Springfield."),
+        () => send("nora/2", requests),
+        () => publish("sean", "Beside Springfield."),
+      ),
+    )
+    lines = seen.lines()
+    expect lines.count(line => line == ok) == 2
+    expect note.ends_with(after)
+      or (note.ends_with("on_site ventry") and lines[..2].any(line => line != ok))
+    expect others.ends_with("on_site ventry")
+  })
+}
