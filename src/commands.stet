@@ -42,14 +42,20 @@ pub fn find(list: Gazetteer, request: Find) -> Reply {
 }
 
 pub fn check_in(list: Gazetteer, collector: Person, request: CheckIn) -> Reply {
+  // It saves what this collector said, and confirms that only once it has been saved.
+  claim before State.check_in(_, name, at, on_site, _) {
+    name == collector.name and at == request.at and on_site == request.on_site
+  }
+
+  claim if succeeds { State.check_in returned _ and was_saved(result) }
+
   if not list.has(request.at) { fail Refusal.unknown_place }
   if request.on_site and list.place(request.at) is none { fail Refusal.unknown_place }
 
   database.change(rules.no_caller(), (state, tx) => {
     state.check_in(collector.name, request.at, request.on_site, tx.now)
+    Reply.ok
   })
-
-  :ok
 }
 
 // What's taught for a note's name has changed since the note was weighed.
@@ -71,6 +77,13 @@ pub fn publish(list: Gazetteer, collector: Person, request: Publish) -> Reply {
     if evidence.gather(list, note.written, state.taught(note.written.place)) returns clues {
       recent = state.trail(note.collector).recent_locations(note.published)
       verdict == clues.verdict(list, recent, state.site(note.collector, note.published))
+    }
+  }
+
+  // The reason `on_site` is only for the place where this collector is on site.
+  claim before State.publish(state, note, verdict, _) {
+    if verdict.reason is :on_site {
+      state.site(collector.name, note.published) == verdict.places[0].id
     }
   }
 

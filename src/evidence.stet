@@ -187,6 +187,18 @@ pub fn Evidence.verdict(self, list: Gazetteer, recent: [Id], site: Id? = none) -
     }
   }
 
+  // The reason `on_site` is only for the site.
+  claim if result.reason is :on_site { site == result.places[0].id }
+
+  // If the site is where the note says, no other place is offered, and no other step gets credit.
+  // (A tie would need two candidates with one id, which no list gives.)
+  claim every place in @places() {
+    if site == place.id and is_where_named(place, @named) {
+      result.reason is :only | :on_site | :tie | :spelling
+        and every offered in result.places { site == offered.id }
+    }
+  }
+
   // A name that isn't listed is certain just when one place is left, and it's taught for that one.
   claim if @is_listed {
     result.reason is not :spelling

@@ -14,13 +14,15 @@ import ./people { Roster }
 import ./state { database, State }
 import ./talk
 
-// The claims on the functions after `except` say who may publish, resolve, teach or forget, and
-// what's saved. A new caller would escape those claims.
+// The claims on the functions after `except` say who may publish, check in, resolve, teach or
+// forget, and what's saved. A new caller would escape those claims.
 claim never uses State.resolve except [talk.handle_connection]
 claim never uses State.teach except [talk.handle_connection]
 claim never uses State.forget except [talk.handle_connection]
 claim never uses State.publish except [commands.publish]
 claim never uses commands.publish except [talk.handle_connection]
+claim never uses State.check_in except [commands.check_in]
+claim never uses commands.check_in except [talk.handle_connection]
 claim never uses State.add_revision except [State.publish, State.resolve]
 
 data Options is cli.Cli {

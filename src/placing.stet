@@ -200,6 +200,23 @@ pub proof fn only_known_spellings_are_certain(
   }
 }
 
+// **Sites.** Being on site changes nothing for a note that doesn't have that place among its
+// candidates.
+pub proof fn other_names_ignore_the_site(
+  list: Gazetteer,
+  written: Written,
+  taught: [Id],
+  recent: [Id],
+  site: Id,
+) {
+  require recent.size <= max_recent_locations
+  require every place in places_for(list, written.place, taught) { place.id != site }
+
+  claim if gather(list, written, taught) returns clues {
+    clues.verdict(list, recent, site) == clues.verdict(list, recent, none)
+  }
+}
+
 // **Delivery.** Every note that's accepted is for at least one area.
 pub proof fn every_note_goes_somewhere(
   list: Gazetteer,
@@ -213,6 +230,15 @@ pub proof fn every_note_goes_somewhere(
   claim if gather(list, written, taught) returns clues
       and clues.verdict(list, recent, site) returns verdict {
     not verdict.areas().is_empty()
+  }
+
+  if gather(list, written, taught) returns clues
+      and clues.verdict(list, recent, site) returns verdict {
+    if verdict.places.is_empty() {
+      prove verdict.is_for(verdict.other_areas[0])
+    } else {
+      prove verdict.is_for(verdict.places[0].parish.id)
+    }
   }
 }
 

@@ -168,6 +168,7 @@ pub fn State.publish(
   quota: Int = max_notes_per_collector,
 ) -> NoteId {
   claim if succeeds { @notes.row(result) == note }
+  claim identical(@sites, old @sites)
 
   // The verdict is saved as it is, and reaches the collector and everyone who follows its areas.
   claim if succeeds {
@@ -219,6 +220,8 @@ pub fn State.resolve(edit self, researcher: Str, id: NoteId, seen: Int, place: P
       and revision.resolved_by == researcher
       and @has_told_followers(id, seen + 1, revision.verdict)
   }
+
+  claim identical(@sites, old @sites)
 
   if not @inboxes.has(id, seen, researcher) { fail Refusal.not_received }
   if seen >= max_revisions { fail Refusal.over_quota }
@@ -303,6 +306,8 @@ pub fn State.follow(
 ) -> Int? {
   require batch_size >= 1
 
+  claim identical(@sites, old @sites)
+
   batch =
     @revisions.all_by(it => it.area).under(area).after((area, after)).limit(batch_size).to_list()
   for ((id, number), _) in batch {
@@ -314,7 +319,11 @@ pub fn State.follow(
   none
 }
 
-pub fn State.unfollow(edit self, researcher: Str, area: Id) { @follows.remove((area, researcher)) }
+pub fn State.unfollow(edit self, researcher: Str, area: Id) {
+  claim identical(@sites, old @sites)
+
+  @follows.remove((area, researcher))
+}
 
 pub fn State.areas_followed(self, researcher: Str) -> List<Id> {
   @follows.all_with_key(it => it.researcher, researcher).keys().map(key => key.0)
@@ -329,10 +338,16 @@ fn State.teachings_of(self, name: Str) -> List<TeachingKey> {
   @teachings.all_with_key(it => it.key, spelling.key(name)).keys()
 }
 
-pub fn State.teach(edit self, name: Name, place: Id) { @teachings.put((name, place), Teaching {}) }
+pub fn State.teach(edit self, name: Name, place: Id) {
+  claim identical(@sites, old @sites)
+
+  @teachings.put((name, place), Teaching {})
+}
 
 // The name may have been taught more than once, and typed differently each time.
 pub fn State.forget(edit self, name: Str, place: Id) {
+  claim identical(@sites, old @sites)
+
   for taught in @teachings_of(name) {
     if taught.1 == place { @teachings.remove(taught) }
   }
@@ -345,7 +360,17 @@ pub fn State.site(self, collector: Str, now: Moment) -> Id? {
   (try @sites.get(collector)).place_at(now)
 }
 
+// This is the only change that touches a site, and each of the others claims as much.
 pub fn State.check_in(edit self, collector: Str, at: Id, on_site: Bool, now: Moment) {
+  // It replaces this collector's site, for six hours, and nobody else's.
+  claim every later: Moment {
+    @site(collector, later) == if on_site and later - now < 6h { at } else { none }
+  }
+
+  claim every other: Text {
+    if other != collector { @sites.row(other) == (old @sites).row(other) }
+  }
+
   @add_visit(collector, Visit { location: at, time: now })
   if on_site {
     @sites.put(collector, Site { place: at, since: now })

@@ -53,6 +53,14 @@ pub fn handle_connection(edit connection: listener.Connection, list: Gazetteer, 
       and sent == request
   }
 
+  // So is a check-in.
+  claim before commands.check_in(_, collector, request) {
+    last Roster.sign_in returned person
+      and person == collector
+      and last protocol.parse returned :check_in(sent)
+      and sent == request
+  }
+
   connection.mark_idle()  // A shutdown doesn't wait for a connection that is between requests.
   first_line = connection.read_line(max_sign_in_size)
 

@@ -112,6 +112,12 @@ pub fn decide(candidates: [Candidate], named: [Named]) -> Verdict {
     }
   }
 
+  // **Sites.** The reason is `on_site` just when the site is chosen from among several candidates.
+  claim (result.reason is :on_site)
+    == (result.reason.is_certain and candidates.size > 1 and any candidate in candidates {
+      candidate.support.is_site and is_best(candidate, candidates, named)
+    })
+
   // A place that's alone at the top is certain, and the broker never speaks for a researcher.
   claim if result.reason is :tie { result.places.size >= 2 }
   claim result.reason is not :researcher | :spelling | :unlisted
