@@ -155,6 +155,18 @@ def publish_unlisted_names():
     assert reply["reason"] == "only", reply
 
 
+def go_on_site():
+    assert Client("collector2").ask("check_in", at="t63800", on_site=True) == {"type": "ok"}
+
+
+def publish_on_site():
+    """The site has outlasted a kill, and outweighs as many other names as fit."""
+    names = " ".join(f"B{n}" for n in range(2_999))[:MAX_TEXT_SIZE]
+    reply = Client("collector2").ask("publish", place="Glebe", text=names)
+    assert reply["reason"] == "on_site", reply
+    assert [place["id"] for place in reply["places"]] == ["t63800"], reply
+
+
 def publish_slowest_note():
     """Other clients are answered while all those places are weighed against the most names."""
     collector, other = Client("collector0"), Client("collector1")
@@ -178,12 +190,14 @@ try:
     timed(publish_largest_notes, researchers)
     timed(publish_most_addresses, researchers)
     timed(publish_together, researchers)
+    go_on_site()
     server.kill()
     server.wait()
 
     server = timed(start)
     timed(catch_up)
     timed(publish_unlisted_names)
+    timed(publish_on_site)
     timed(publish_slowest_note)
     server.terminate()
     assert server.wait(timeout=30) == 0
