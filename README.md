@@ -21,7 +21,7 @@ Nora publishes a note, and Kate follows Kerry, reads it and resolves it:
 
 - **`--people`** has a line for each person: a name, a role (1 for a collector, 2 for a researcher, who may publish too) and a token. Use 16 or more random bytes for a real token. There's no TLS, so use a tunnel on a network that you don't trust.
 - **`--places`** lists `counties`, `parishes` and `places`, as in [sample/places.json](sample/places.json), whose geography is partly invented. Each has its own `id`, and `names`, of which the first is shown and the rest are other forms. A place may give `neighbors`, and its own `county` if its parish crosses a border.
-- **`--data`** is where notes, inboxes and taught spellings are saved. They're also all kept in memory.
+- **`--data`** is where notes, inboxes, check-ins and taught spellings are saved. They're also all kept in memory.
 
 Both files are read when the broker starts.
 
@@ -31,14 +31,26 @@ The candidates are the places that have the note's `place` among their names, an
 Each step below only chooses among those that the steps before it left level.
 
 1. **The parishes and counties that the note names.** The place has to be in all the areas that count, as described below.
-2. **A parish or county that's mentioned in passing,** as in "a Kerry man". It's ignored if it has no candidate.
-3. **The other names in the text,** which need their capitals. A neighbor scores 3, a name in the same parish 2, and a name that's found only in the same county 1.
-4. **The collector's last ten locations in the past week,** latest first, by the same three degrees of nearness. Those are their check-ins, and the places of their notes that were settled by anything but this step.
+2. **The place where the collector is on site,** if it's among those left.
+3. **A parish or county that's mentioned in passing,** as in "a Kerry man". It's ignored if it has no candidate.
+4. **The other names in the text,** which need their capitals. A neighbor scores 3, a name in the same parish 2, and a name that's found only in the same county 1.
+5. **The collector's last ten locations in the past week,** latest first, by the same three degrees of nearness. Those are their check-ins, and the places of their notes that were settled by anything but this step or step 2.
 
-If one place is left, the note is `certain`, and its `reason` is `only`, `named`, `other_names` or `recent`. If several are, it's `doubtful` with the reason `tie`. If no candidate is in all the areas that count, it's `doubtful` with the reason `conflict`, and context isn't used. It offers the candidates that are in any of those areas, or failing that, all of them. Each of those areas that's on the list gets it too, and so does the county of each such parish. A resolved note is `certain` with the reason `researcher`.
+If one place is left, the note is `certain`, and its `reason` is `only`, `on_site`, `named`, `other_names` or `recent`. If several are, it's `doubtful` with the reason `tie`. If no candidate is in all the areas that count, it's `doubtful` with the reason `conflict`, and context isn't used. It offers the candidates that are in any of those areas, or failing that, all of them. Each of those areas that's on the list gets it too, and so does the county of each such parish. A resolved note is `certain` with the reason `researcher`.
+
+## Being on site
+A collector who is standing in a place can say so once:
+
+    {"op":"check_in","at":"ballybeg-buttevant","on_site":true}
+
+A note of theirs that has that place among its candidates is then `certain` there, with the reason `on_site`, or `only` if it's the one candidate. Their notes about other names are decided as after a plain check-in. There are two exceptions:
+- **The areas that count still come first.** If the place is outside one, being on site is ignored, so "Ballybeg, Co. Kerry" goes to Kerry.
+- **A near spelling is still doubtful.** "Ballybeag" offers just that place, with the reason `spelling`, unless it has been taught for it.
+
+It lasts for six hours, or until that collector's next accepted check-in of either kind, on any connection and through a restart. It's ignored if the place has left the list, and changes no earlier decision.
 
 ## Spellings that aren't on the list
-- **Near spellings.** If no place is listed under the note's name, the near places are its candidates. Names are compared as above, and then without their spaces. A place is near if one of its listed names is at most two letters from the note's, each added, dropped or changed, or one if the note's has under six. The four steps choose among them, and being nearer counts for nothing. Whatever is left, even one place, is `doubtful` with the reason `spelling`. A conflict is still a `conflict`.
+- **Near spellings.** If no place is listed under the note's name, the near places are its candidates. Names are compared as above, and then without their spaces. A place is near if one of its listed names is at most two letters from the note's, each added, dropped or changed, or one if the note's has under six. The five steps choose among them, and being nearer counts for nothing. Whatever is left, even one place, is `doubtful` with the reason `spelling`. A conflict is still a `conflict`.
 - **Taught spellings.** A researcher may `teach` a name for a place, and any researcher may `forget` it. That place joins the name's listed or near ones, with no advantage. If it's the only one left, the note is `certain`. Several that are left are a `tie` only if the name is listed. Taught names aren't used for finding near places, or as other names in a text. Neither request changes an earlier decision or sends a message. A taught place that leaves the list is ignored, and can still be forgotten.
 - **No candidate at all.** The note is `doubtful` with the reason `unlisted`, and has no `places`. It goes to each listed area that counts in it, and the county of each such parish. If there's none, it's refused with `unknown_place`, as a name with no letter or digit always is.
 
@@ -75,7 +87,7 @@ Each line is one JSON object. A request has an `op`, and gets one reply, which h
 |-|-|-|-|
 | `sign_in` | `token` | `signed_in`: `name`, `role`, `following`, `last_seq` | Has to come first |
 | `find` | `name` | `found`: `places`, `parishes`, `counties`, `near`, `taught` | Gives the ids for a name. `near` and `taught` are places, and `near` is empty if `places` isn't |
-| `check_in` | `at` | `ok` | `at` is the id of the place, parish or county where you are |
+| `check_in` | `at`, and optionally `on_site` | `ok` | `at` is the id of the place, parish or county where you are. `on_site` is `true` or `false`, and with `true`, `at` has to be a place |
 | `publish` | `place`, `text`, and optionally `parish`, `county`, `ref` | `decided` | These are names, not ids. With a `ref` of your choosing, it's safe to send again |
 | `follow`, `unfollow` | `area` | `ok` | For researchers. `area` is a parish's or a county's id. You also get the notes that are already there |
 | `listen` | optionally `after` | `ok` | Sends your inbox from the message after that `seq`, and then each new one |
@@ -98,7 +110,7 @@ A note's text may have 16,000 bytes, a name 200, a ref 100, an id 64 and a line 
 The quota counts notes, and not their size. A tie among 320 places keeps 75 to 95 KB in memory, so one collector's 100,000 such notes would take over 7 GB. A near or taught spelling may have more candidates than any listed name, and there's no limit on how many spellings are taught.
 
 ## What's proved
-**Named areas** ([src/placing.stet](src/placing.stet)). These hold for any text, whatever is near or taught and wherever the collector has been, from the note that's published to the decision that's saved.
+**Named areas** ([src/placing.stet](src/placing.stet)). These hold for any text, whatever is near or taught and wherever the collector is on site or has been, from the note that's published to the decision that's saved.
 - A note is never settled or offered outside any area that counts in it, unless it's a conflict. Those are its fields, and the parts of addresses and the marked areas that were read and aren't overridden.
 - A note is a conflict just when it has candidates, and none is in all of them. So with both fields, and a candidate in both, it's never a conflict.
 - A conflict or an unlisted note goes to the followers of each listed area that counts in it, and of the county that the list gives each such parish. Which places a conflict offers is only tested.
@@ -108,7 +120,14 @@ Finding addresses, marked areas and other names in the text is only tested, and 
 
 **Unlisted spellings.** The broker never calls a note certain at a place for which its spelling is neither listed nor taught, going by what's taught as the note is saved. A name's listed places are always candidates, and so are its taught ones that are on the list. Finding the near places, and looking up or removing what was taught for a name, are only tested.
 
-**Ties.** Every place that's level at the top is offered, and then the note isn't certain. If no other name is found in the text and there's no recent location, two candidates that are both where the note says are always both offered. No reply or message calls a `tie`, a `conflict`, a `spelling` or an `unlisted` note `certain`. The scores are only tested, against a plain model on drawn lists.
+**Ties.** Every place that's level at the top is offered, and then the note isn't certain. If no other name is found in the text, there's no recent location and the collector isn't on site, two candidates that are both where the note says are always both offered. No reply or message calls a `tie`, a `conflict`, a `spelling` or an `unlisted` note `certain`. The scores are only tested, against a plain model on drawn lists.
+
+**Being on site.**
+- A note is saved with the reason `on_site` only at its own collector's site. A check-in sets that collector's site for six hours, or clears it, as their request says, and touches nobody else's. None of the other existing changes touches a site.
+- If the site is a candidate, and is in all the areas that count, no other place is offered.
+- A note that doesn't have the site among its candidates gets the same decision as it would with the same recent locations and no site.
+
+It's only tested that a note is then certain at the site, that a site outside a named area is ignored, that the six hours go by the broker's clock, and that both kinds of check-in add the same recent location.
 
 **Who is told.**
 - Saving a decision puts it in the inbox of everyone who follows the parish or county of any of its places. The first goes to its collector too.
@@ -121,6 +140,6 @@ The second of those, and the numbering, are proved for data that began empty and
 
 **Who may resolve.** A note is resolved, or an area followed, only in the name of a researcher who signed in on that connection, and only such a researcher teaches or forgets. A resolution has to replace the note's latest revision, which they must have received. Whatever code saves it, a decision after a note's first has the reason `researcher`, and names someone who had the one before. The role is proved only for the existing ways to save a decision or a teaching, so new code that wrote to those tables directly would need a claim of its own. Checking a token is left to the library, and reading roles from the people file is only tested.
 
-**Confirmations.** A note, a resolution, a `teach` or a `forget` is confirmed only after the store has reported it saved. That the store then keeps it through a crash or a power failure is only tested.
+**Confirmations.** A note, a check-in, a resolution, a `teach` or a `forget` is confirmed only after the store has reported it saved. That the store then keeps it through a crash or a power failure is only tested.
 
 The proofs assume that Stet's store and other libraries work as they say, and they don't rule out a panic. The rest is only tested, including the limits, `ref`s, recent locations, and that a valid request is saved and answered. test/whole_island.py runs the built broker on 64,000 places, and test/full_broker.py fills it with clients.
