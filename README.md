@@ -110,15 +110,15 @@ A note's text may have 16,000 bytes, a name 200, a ref 100, an id 64 and a line 
 The quota counts notes, and not their size. A tie among 320 places keeps 75 to 95 KB in memory, so one collector's 100,000 such notes would take over 7 GB. A near or taught spelling may have more candidates than any listed name, and there's no limit on how many spellings are taught.
 
 ## What's proved
-**Named areas** ([src/placing.stet](src/placing.stet)). These hold for any text, whatever is near or taught and wherever the collector is on site or has been, from the note that's published to the decision that's saved.
-- A note is never settled or offered outside any area that counts in it, unless it's a conflict. Those are its fields, and the parts of addresses and the marked areas that were read and aren't overridden.
-- A note is a conflict just when it has candidates, and none is in all of them. So with both fields, and a candidate in both, it's never a conflict.
+**Named areas** ([src/placing.stet](src/placing.stet)). These rules are about the areas that count in a note: its fields, and the addresses and marked areas that the broker found in its text and that aren't overridden. They hold whatever is near or taught, and wherever the collector is on site or has been. They don't cover an area that's only mentioned in passing.
+- The broker never settles or offers a note outside an area that counts, unless it's a conflict. A researcher may still resolve it anywhere.
+- A note is a conflict just when it has candidates, and none is in all the areas that count. So with both fields, and a candidate in both, it's never a conflict.
 - A conflict or an unlisted note goes to the followers of each listed area that counts in it, and of the county that the list gives each such parish. Which places a conflict offers is only tested.
 - Every note that's accepted is for at least one area. That its areas are on the list is only tested.
 
-Finding addresses, marked areas and other names in the text is only tested, and so are reading a field's marker, matching spellings and looking a name up in the list.
+Finding addresses, marked areas and other names in the text is only tested. If the broker misses an area there, the note can be certain somewhere else, as [REVIEWS.md](REVIEWS.md) shows. Also only tested are reading a field's marker, matching spellings and looking a name up in the list.
 
-**Unlisted spellings.** The broker never calls a note certain at a place for which its spelling is neither listed nor taught, going by what's taught as the note is saved. A name's listed places are always candidates, and so are its taught ones that are on the list. Finding the near places, and looking up or removing what was taught for a name, are only tested.
+**Unlisted spellings.** The broker never calls a note certain at a place for which its spelling is neither listed nor taught, going by what's taught as the note is saved. A name's listed places are always candidates, and so are its taught ones that are on the list. Finding the near places is only tested, and so are recording, looking up and removing what's taught.
 
 **Ties.** Every place that's level at the top is offered, and then the note isn't certain. If no other name is found in the text, there's no recent location and the collector isn't on site, two candidates that are both where the note says are always both offered. No reply or message calls a `tie`, a `conflict`, a `spelling` or an `unlisted` note `certain`. The scores are only tested, against a plain model on drawn lists.
 
@@ -132,14 +132,18 @@ It's only tested that a note is then certain at the site, that a site outside a 
 **Who is told.**
 - Saving a decision puts it in the inbox of everyone who follows the parish or county of any of its places. The first goes to its collector too.
 - Everyone who has had any revision of a note gets the next, and nobody's inbox is given a decision that has been replaced. These two are also checked on every change, and nothing is saved if one is broken.
-- An inbox is numbered with no gaps, and a listener is sent its messages in order, with none skipped or repeated. A message says where the note was before, and is `reassigned` just when a certain note has moved.
+- An inbox is numbered with no gaps. A listener is sent it in batches, and each batch has its messages in order, with none skipped or repeated.
+- A message says where the note was before, and is `reassigned` just when a certain note has moved.
 
-The second of those, and the numbering, are proved for data that began empty and was changed only by this code. Sending a new follower the earlier notes, waking a listener, and starting it at the right place in the right inbox are only tested. So is that nobody else gets a note.
+The rule on revisions and the numbering assume data that began empty and was changed only by this code. These are only tested:
+- Recording who follows an area, and sending a new follower the earlier notes.
+- Starting a listener at the right place in the right inbox, waking it, and sending it every batch just once.
+- That nobody else gets a note.
 
 **Spelling.** A note's place, text, parish and county are saved exactly as the request's JSON gives them. A saved note, decision or inbox entry is never changed or removed. The bytes that are handed to a listener's connection are JSON for exactly the saved note. Reading a request's line from the socket is only tested.
 
 **Who may resolve.** A note is resolved, or an area followed, only in the name of a researcher who signed in on that connection, and only such a researcher teaches or forgets. A resolution has to replace the note's latest revision, which they must have received. Whatever code saves it, a decision after a note's first has the reason `researcher`, and names someone who had the one before. The role is proved only for the existing ways to save a decision or a teaching, so new code that wrote to those tables directly would need a claim of its own. Checking a token is left to the library, and reading roles from the people file is only tested.
 
-**Confirmations.** A note, a check-in, a resolution, a `teach` or a `forget` is confirmed only after the store has reported it saved. That the store then keeps it through a crash or a power failure is only tested.
+**Confirmations.** The code that carries out a `publish`, `check_in`, `resolve`, `teach` or `forget` confirms it only after the store has reported it saved. It's only tested that the client is sent that answer, that a failed save is answered with an error, and that the store keeps a saved change through a crash or a power failure.
 
 The proofs assume that Stet's store and other libraries work as they say, and they don't rule out a panic. The rest is only tested, including the limits, `ref`s, recent locations, and that a valid request is saved and answered. test/whole_island.py runs the built broker on 64,000 places, and test/full_broker.py fills it with clients.
