@@ -1,9 +1,7 @@
 # Notes
 
 ## Open questions
-- **Should being on site outweigh a named area, or make a near spelling certain?** The ticket for `on_site` says that any note with that place among its candidates is certain there. That would break rules 1, 7, 8, 10 and 11, which it doesn't name, so they win where they clash:
-  - If the place is outside an area that counts, the note is decided as after a plain check-in. On site at ballybeg-ventry, "Ballybeg, Co. Cork" is certain in Cork, and "Ballybeg, Co. Mayo" is a conflict.
-  - If the spelling is only near the place's, and isn't taught for it, that place alone is offered, but as `doubtful` with the reason `spelling`.
+None.
 
 ## Rules that must always hold
 1. If I name a parish or a county, context never settles my note anywhere else.
@@ -20,6 +18,7 @@
 12. Every note that's accepted goes to at least one listed area.
 13. The reason `on_site` is only ever given for the place where my own latest check-in said that I was on site.
 14. Being on site changes nothing for a note that doesn't have that place among its candidates, beyond what a plain check-in would.
+15. Being on site never outweighs an area that counts in my note, and never makes an untaught near spelling certain.
 
 ## Other rules
 - A tie's candidates are the places that are level at the top. The areas of those behind them don't get the note.

@@ -47,6 +47,8 @@ A note of theirs that has that place among its candidates is then `certain` ther
 - **The areas that count still come first.** If the place is outside one, being on site is ignored, so "Ballybeg, Co. Kerry" goes to Kerry.
 - **A near spelling is still doubtful.** "Ballybeag" offers just that place, with the reason `spelling`, unless it has been taught for it.
 
+A county that's only mentioned in passing doesn't count, however plainly it's given. On site in Cork, even "Ballybeg is in Kerry." is certain in Cork, and Kerry isn't told.
+
 It lasts for six hours, or until that collector's next accepted check-in of either kind, on any connection and through a restart. It's ignored if the place has left the list, and changes no earlier decision.
 
 ## Spellings that aren't on the list

@@ -493,6 +493,7 @@ test "a site outweighs passing areas, other names and recent locations" {
   text = each(
     "A well.",
     "Told by a Down man.",
+    "Ballybeg is in Cork.",
     "By Springfield.",
     "Ballybeg, Kerry.",
     "Ballybeg, Ventry.",
