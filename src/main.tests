@@ -305,6 +305,15 @@ test "a note whose counties disagree reaches each that counts, and no other" {
   })
 }
 
+test "a note that cites the Down Survey reaches its own county, and not Down" {
+  with_everyone(() => {
+    expect follow("dara", "down") == ok
+    tie = publish("nora", "A well in Co. Kerry. It is spelled Ballybeg in the Down Survey.")
+    expect tie == "1.1 doubtful tie killarney ventry"
+    expect summaries(listen("kate")) == [tie] and listen("dara").is_empty()
+  })
+}
+
 test "a researcher who was away carries on from their last message" {
   with_everyone(() => {
     sent = ["Co. Cork", "By Springfield.", "A well."].map(text => publish("nora", text))

@@ -4,6 +4,7 @@ import unicode
 import ./evidence
 import ./gazetteer { Gazetteer, Listing }
 import ./notes { Written }
+import ./places { Id }
 import ./sample
 
 // The sample list, in which everything that's called `name` is also called `other`.
@@ -13,8 +14,14 @@ fn list_with(name: Str, other: Str) -> Gazetteer {
 }
 
 // Returns the reason, and then each place's parish.
-fn locate(list: Gazetteer, text: Str, place: Str = "Ballybeg") -> Text {
-  verdict = evidence.gather(list, Written { place, text }).verdict(list, ["ballybeg-buttevant"])
+fn locate(
+  list: Gazetteer,
+  text: Str,
+  place: Str = "Ballybeg",
+  recent: [Id] = ["ballybeg-buttevant"],
+  site: Id? = none,
+) -> Text {
+  verdict = evidence.gather(list, Written { place, text }).verdict(list, recent, site)
   "{verdict.reason.name} {verdict.places.map(found => found.parish.id).join(" ")}"
 }
 
@@ -294,4 +301,30 @@ test "a place's Irish form adds nothing, when its English one is shared with ano
 test "a county that opens a note is mentioned, whatever punctuation follows it" {
   text = "{each("Kerry", "Ciarraí")}{any_punctuation()}a holy well."
   expect locate(sample.places(), text) == kerry_tie
+}
+
+// ## The Down Survey
+
+test "the Down Survey isn't County Down" {
+  for text in [
+    "A well in Co. Kerry. It is spelled Ballybeg in the Down Survey.",
+    "Ballybeg (Down Survey, 1656), Co. Kerry",
+  ] {
+    expect locate(sample.places(), text, recent: []) == kerry_tie
+  }
+
+  cited = "It is on the Down{each(" ", "\n")}Survey."
+  expect locate(sample.places(), cited, recent: ["ventry"]) == "recent ventry"
+}
+
+test "Down is still the county beside the Survey, above a new phrase, or straight after a marker" {
+  text = each(
+    "Ballybeg, Down. It is on the Down Survey.",
+    "Ballybeg, Down\nSurvey of the well.",
+    "Ballybeg, Down: Survey.",
+    "From the County Down Survey.",
+    "From the County of Down Survey.",
+    "From the Co. Down\nSurvey.",
+  )
+  expect locate(sample.places(), text, recent: []) == "named inishargy"
 }
