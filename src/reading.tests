@@ -1,5 +1,6 @@
 // Reads notes against lists with awkward names, from a collector who has just been in Cork.
 import json
+import sim
 import unicode
 import ./evidence
 import ./gazetteer { Gazetteer, Listing }
@@ -327,4 +328,38 @@ test "Down is still the county beside the Survey, above a new phrase, or straigh
     "From the Co. Down\nSurvey.",
   )
   expect locate(sample.places(), text, recent: []) == "named inishargy"
+}
+
+// Wherever it's cited, and however it's typed, with no marker straight before it.
+test "a note that cites the Down Survey is decided as if it cited any old map" (_seed: Int) {
+  list = list_with("Inishargy", sim.one_of(["Down", "Inis"]))
+  for _ in 0..20 {
+    before = sim.one_of(["", "A well in Co. Kerry. ", "Born in Ventry parish. ", "By Muckross\n"])
+    lead = sim.one_of([
+      "",
+      "The ",
+      "It is on the ",
+      "Ballybeg ",
+      "Ballybeg, ",
+      "Ballybeg (",
+      "Ballybeg\n",
+      "Ballybeg in the ",
+      "Ballybeg, Kerry, ",
+      "Ballybeg, Ventry, ",
+      "Ballybeg, north ",
+      "Source: ",
+      "In this county the ",
+      "In Kerry county the ",
+      "It is in a parish of the ",
+    ])
+    gap = sim.one_of([" ", "-", "\n", " \r\n"])
+
+    // A wrapped name has to end its phrase, if its first line is a name too.
+    ends: List<Text> = ["", ".", ", 1656), Co. Kerry", "\nA well.", ": a well"]
+    runs_on: List<Text> = [" of 1656", " parish maps", "'s map"]
+    after = sim.one_of(if gap.has('\n') { ends } else { ends + runs_on })
+    cited = sim.one_of(in_each_case("Down{gap}Survey"))
+    note = "{before}{lead}#{after}"
+    expect locate(list, note.replace("#", cited)) == locate(list, note.replace("#", "old map"))
+  }
 }
