@@ -44,6 +44,7 @@ None.
 - In the text, a name has no punctuation inside it, or just what the list gives it, as in "Knockroe (Mason)". Hyphens, apostrophes and the dot of "St." don't count. An address comes first, so "Ballybeg (Ventry)" has one even if it's a name on the list.
 - A name may be wrapped over a line break. If the part before the break is a name too, the whole counts only if it ends its phrase, so "Ballybeg", a line break and "East of the church" isn't "Ballybeg East".
 - A passing name isn't taken for a parish or a county if a place outside that area has it too.
+- "Down Survey" is read in any case. "County of" counts as a marker straight before it, but a marker with an article after it doesn't, as in "In this county the Down Survey".
 - "Parish Priest", "County Council" and a few like them don't name an area by themselves, though "Cork County Council" names Cork.
 - A parish or county that's mentioned in passing also scores as one of the other names. A place whose parish and county are both mentioned is ahead of one that has only one of them.
 - A note is `on_site` and not `named`, even if the areas that it names would have left just that place.

@@ -68,6 +68,7 @@ The broker doesn't understand sentences, and reads the text only by these rules.
 - **A marked area** is named wherever it stands: "Co. Kerry", "Contae Chiarraí", "parish of Ventry" or "Ventry parish". With no address, "near the border of Co. Cork and Co. Kerry" is a conflict, which goes to both.
 - **Capitals** aren't needed in an address, or for a listed area that's marked. But an unmarked area in lower case counts only if punctuation, a line break or the end of the text follows it, so "ballybeg, kerry" is an address and "Ballybeg, down by the river" isn't. Other names need their capitals.
 - **A heading,** which is a county followed by punctuation or a line break, is mentioned in passing: "Kerry: a holy well". A one-word county that opens a sentence and runs on into it is ignored, as in "Down by the well".
+- **The Down Survey** names and mentions no area, unless a marker comes straight before it, as in "the County Down Survey".
 - **An area that isn't on the list** is a word with a capital after a marker, as in "Co. Galway" on the sample list. No place is in it. It's never the word "I". In an address it needs no capital, and may come before its marker.
 
 These rules have limits:
@@ -79,6 +80,7 @@ These rules have limits:
 - Ordinary words can be taken for an area. "Ballybeg, Cork people say" has the address Cork, and "In this parish Tom told me" and "Ballybeg, county roads are bad" are conflicts. So is "A well in Co. Kerry. The County Library has a map".
 - So can ordinary words beside a marker or a name. "In the county down by the shore" names Down, "Dún Beag fort" mentions it, and "in Ballybeg east of the church" mentions Ballybeg East.
 - An area that's misspelled or isn't on the list is missed unless it's marked as above, as in "Ballybeg, Kery", "A well in Kilcrohane parish" or "Ballybeg, St. Mary's parish".
+- If "Down Survey" is wrapped after "Down", it has to end its phrase. Above "Survey of 1656", "Down" is the county.
 - A comma or an em dash cuts a marker off from its area, as in "County — Kerry".
 - "kerry: a holy well" has no heading, since it has no capital.
 

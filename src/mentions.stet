@@ -17,6 +17,9 @@ const institutions: List<Text> = keys("Priest Church Chapel Hall School Council 
 // These come before "parish" or "county", but aren't the names of areas either.
 const determiners: List<Text> = keys("a an the this that my our your his her their same another")
 
+// This source is cited all over Ireland.
+const down_survey: List<Word> = spelling.words("Down Survey")
+
 const max_link_words = 2  // before a part of an address, as "in the" has
 
 fn keys(text: Str) -> List<Text> { spelling.words(text).map(word => word.key) }
@@ -299,7 +302,7 @@ table marker(key: Str) -> AreaKind? {
 fn marker_then_name(names: Names, words: [Word], at: Int) -> (AreaKind, Span)? {
   kind = try marker(words[at].key)
   for start in at + 1..words.size {
-    if words[start].gap is not :space { break }
+    if words[start].gap is not :space or is_the_down_survey(words, start) { break }
     if area_name(names, words, start, kind) is some(name) { return (kind, name) }
     if not is_filler(words[start]) { break }
   }
@@ -356,6 +359,7 @@ fn marker_then_word(words: [Word], at: Int) -> (AreaKind, Int)? {
   for name in at + 1..words.size {
     word = words[name]
     if word.gap is not :space or is_i(word) or is_institution(words, name) { break }
+    if is_the_down_survey(words, name) { break }
     if not is_filler(word) { return (kind, name) }
   }
 
@@ -369,6 +373,11 @@ fn is_i(word: Word) -> Bool { word.key == "i" }
 
 fn is_institution(words: [Word], at: Int) -> Bool {
   words.get(at) is some(word) and word.gap is :space and institutions.has(word.key)
+}
+
+// A marker reaches past an article to a name, but not in "In this county the Down Survey has it".
+fn is_the_down_survey(words: [Word], at: Int) -> Bool {
+  words[at].is_article() and is_down_survey(words, at + 1)
 }
 
 // ## Fields
@@ -409,8 +418,16 @@ fn areas_called(list: Gazetteer, kind: AreaKind, name: [Word]) -> List<Id>? {
 
 // ## Any names
 
+// The "Down" of "Down Survey" isn't a name here, though a marker still finds it by `area_name`.
 fn any_name(names: Names, words: [Word], at: Int) -> Span? {
-  longest_name(names, words, at, _ => true)
+  longest_name(names, words, at, name => name.end > at + 1 or not is_down_survey(words, at))
+}
+
+// It may be wrapped as a name may, so above "Survey of the well" it's just "Down".
+fn is_down_survey(words: [Word], at: Int) -> Bool {
+  at + down_survey.size <= words.size
+    and spelling.repeats(words[at..at + down_survey.size], down_survey)
+    and not (words[at].may_wrap() and words[at + 1].ending is :runs_on)
 }
 
 fn area_name(names: Names, words: [Word], at: Int, kind: AreaKind) -> Span? {
