@@ -36,6 +36,7 @@ fn with_server(scenario: fn()) {
         sample.file.replace("fahan", "glanfahan").replace(`"Fahan", "Fán"`, `"Glen"`),
       ),
       ("no_inishargy.json", without_place("ballybeg-inishargy")),
+      ("markers.json", sample.with_markers()),
       ("people", roster),
       ("demoted", roster.replace("kate 2", "kate 1")),
     ],
@@ -311,6 +312,31 @@ test "a note that cites the Down Survey reaches its own county, and not Down" {
     tie = publish("nora", "A well in Co. Kerry. It is spelled Ballybeg in the Down Survey.")
     expect tie == "1.1 doubtful tie killarney ventry"
     expect summaries(listen("kate")) == [tie] and listen("dara").is_empty()
+  })
+}
+
+// Starts again with another list, and gives everyone a second connection.
+fn restart_with(list: Str) {
+  start(["--listen", "127.0.0.1:8090", "--places", list, "--people", "people"])
+  for name in ["nora", "sean", "kate", "colm", "dara"] { sign_in("{name}/2") }
+}
+
+test "a note reaches an area that's listed with its marker" {
+  with_everyone(() => {
+    restart_with("markers.json")
+    in_ventry = publish("sean/2", "A well in Ventry Parish.", "Springfield")
+    expect in_ventry == "1.1 doubtful conflict buttevant"
+    for name in ["kate/2", "colm/2"] { expect summaries(listen(name)) == [in_ventry] }
+
+    (county, on_site, text) = each(
+      ("galway", false, "Tobar i gContae na Gaillimhe."),
+      ("laois", true, "A well in Queen's County."),
+    )
+    expect follow("dara/2", county) == ok
+    expect check_in("nora/2", "ballybeg-buttevant", on_site) == "ok"
+    conflict = publish("nora/2", text)
+    expect conflict == "2.1 doubtful conflict buttevant inishargy killarney ventry"
+    expect summaries(listen("dara/2")) == [conflict]
   })
 }
 

@@ -363,3 +363,22 @@ test "a note that cites the Down Survey is decided as if it cited any old map" (
     expect locate(list, note.replace("#", cited)) == locate(list, note.replace("#", "old map"))
   }
 }
+
+// ## Names that are listed with their markers
+
+const all_four = "buttevant inishargy killarney ventry"
+
+test "a parish that's listed with its marker outweighs context" {
+  list = sample.places(sample.with_markers())
+  told = "A well in Ventry Parish, told by a Cork man from Buttevant."
+  expect locate(list, told, recent: []) == "named ventry"
+  expect locate(list, "A well in Ventry Parish.", site: "ballybeg-buttevant") == "named ventry"
+  expect locate(list, "a well in ventry parish.") == "named ventry"
+}
+
+test "a county that's listed with its marker outweighs context, but not an address" {
+  list = sample.places(sample.with_markers())
+  text = each("Tobar i gContae na Gaillimhe.", "A well in Queen's County.")
+  expect locate(list, text, site: each(none, "ballybeg-buttevant")) == "conflict {all_four}"
+  expect locate(list, "Ballybeg, Co. Kerry. Born in Queen's County.") == kerry_tie
+}
