@@ -423,6 +423,52 @@ test "a marked area gives the same in any case" (home: Home) {
   expect from_cork(each(unicode.lower(text), unicode.upper(text))) == from_cork(text)
 }
 
+// A name for this area that has a marker in it. It may be built on none of its other names.
+fn Home.name_with_marker(self) -> Text {
+  form = if @is_county {
+    pick([
+      "Co. #", "County of #", "Contae na #", "# County", "# Co.", "# (County)", "# County East",
+    ])
+  } else {
+    pick(["Parish of #", "Paróiste #", "# Parish", "The # Parish", "# (Parish)", "# Parish East"])
+  }
+
+  form.replace("#", pick(@names + ["Queen's", "Gaillimhe Móire", "West Mayo"]))
+}
+
+test "a marked area is told, and its note settled nowhere else, whichever listed name it's given" (
+  home: Home,
+  others: Homes,
+  visits: Homes,
+) {
+  name = home.name_with_marker()
+  var listing = json.decode_strict<Listing>(sample.file)
+  for edit county in listing.counties {
+    if county.id == home.name { county.names.push(name) }
+  }
+
+  for edit parish in listing.parishes {
+    if parish.id == home.name { parish.names.push(name) }
+  }
+
+  list = Gazetteer(listing)
+
+  texts = List.filled_by(wordings, _ => {
+    marked = pick([name, unicode.lower(name), unicode.upper(name), home.marked()])
+    text = pick(["A well in {marked}", "A well in {marked} is dry", "Ballybeg, {marked}"])
+    "{text}. {others.map(other => other.remark()).join(". ")}"
+  })
+
+  site = sim.one_of(list.meanings("Ballybeg").places)
+  missed = texts.filter(text => {
+    verdict = gather(list, ballybeg(text)).verdict(list, visits.map(at => "{at.name}"), site)
+    is_inside = verdict.places.all(place => home.ballybegs.contains(place.parish.id))
+    not (verdict.areas().has(home.name) and (is_inside or verdict.reason is :conflict))
+  })
+
+  expect missed.join(" | ") == ""
+}
+
 test "a note is offered where its addresses agree, or else to each of them" (homes: Homes) {
   in_all = all_four.words().filter(parish => homes.all(home => home.ballybegs.contains(parish)))
   in_any = all_four.words().filter(parish => homes.any(home => home.ballybegs.contains(parish)))

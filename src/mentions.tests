@@ -208,6 +208,72 @@ test "any text can be read" (parts: List<u8>, noise: Text) {
   expect named.flat_map(area => area.ids).count(id => id == "kerry") <= 1
 }
 
+// ## Names that are listed with their markers
+
+// The sample list, in which these names also go with each of their markers.
+fn list_with_markers() -> Gazetteer {
+  var listing: List<u8> = sample.file
+  for name in ["Cork", "Down", "Kerry"] {
+    forms = `"#", "# County", "# Co.", "County #", "Co. #"`.replace("#", name)
+    listing = listing.replace("\"{name}\"", forms)
+  }
+
+  listing = listing.replace(`"Ventry"`, `"Ventry", "Ventry Parish", "Parish of Ventry"`)
+
+  // This one goes to a place, and not to the parish.
+  sample.places(listing.replace(`"Fahan"`, `"Fahan", "Killarney Parish"`))
+}
+
+fn named_on(list: Gazetteer, text: Str) -> List<Named> {
+  find(list, "Ballybeg", list.meanings("Ballybeg").places, text).named()
+}
+
+test "a marked area is never lost because the list has names with markers" (parts: List<u8>) {
+  pieces: List<Text> = [
+    "Cork", "Kerry", "Down", "down", "Ventry", "Killarney", "County", "county", "Co.", "Parish",
+    "parish", "of", "by", ",", ":", "-", "\n",
+  ]
+  text = parts.map(part => pieces[Int(part) % pieces.size]).join(" ")
+  named = named_on(list_with_markers(), text)
+  expect about_ballybeg(text).named().all(area => area.ids.is_empty() or named.has(area))
+}
+
+test "a listed name doesn't take a marker that plainly belongs to what follows" {
+  text = each(
+    "Co. Kerry. It's by the closed down co-op.",
+    "Informant from Cork\nCounty: Kerry",
+    "Informant from Cork\nCounty - Galway",
+    "Co. Cork Co. Kerry",
+    "A well in Ventry Parish\nKillarney people come to it.",
+    "A well in Killarney Parish.",
+  )
+  expect named_on(list_with_markers(), text) == about_ballybeg(text).named()
+}
+
+test "a listed name that may be the word down is named, but overrides no other county" {
+  text = each(
+    "Ballybeg, down County Kerry way",
+    "Ballybeg, down co. kerry way",
+    "A well in down co. Informant born in Co. Kerry",
+  )
+  expect named_on(list_with_markers(), text) == [county_of(["down"]), county_of(["kerry"])]
+}
+
+test "a listed name is a marked area only if it has a marker of its own kind, and more" {
+  (name, other) = each(("Ventry", "Old County"), ("Kerry", "Old Parish"), ("Ventry", "Parish"))
+  list = sample.places(sample.file.replace(name, other))
+  expect named_on(list, "A well in {other}.").is_empty()
+}
+
+test "a name that's listed with its marker means what the list says, unless a longer one wins" {
+  name = each("Ventry Parish", "Parish of Ventry")
+  listing = sample.file.replace("Cill Airne", name).replace("Dún Chaoin", "Ventry Upper")
+  list = sample.places(listing.replace("Fahan", "Ventry Parish Hall"))
+  expect named_on(list, "A well in {name}.") == [parish_of(["killarney"])]
+  expect named_on(list, "A well in the parish of Ventry Upper.") == [parish_of(["dunquin"])]
+  expect named_on(list, "A well by Ventry Parish Hall.").is_empty()
+}
+
 // ## A name that isn't on the list
 
 fn about(place: Str, text: Str) -> Mentions { find(sample.places(), place, [], text) }
