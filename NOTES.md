@@ -19,6 +19,7 @@ None.
 13. The reason `on_site` is only ever given for the place where my own latest check-in said that I was on site.
 14. Being on site changes nothing for a note that doesn't have that place among its candidates, beyond what a plain check-in would.
 15. Being on site never outweighs an area that counts in my note, and never makes an untaught near spelling certain.
+16. If I mark a listed area, and no field or address overrides it, the broker never settles my note anywhere else by itself, whichever of its listed names I use.
 
 ## Other rules
 - A tie's candidates are the places that are level at the top. The areas of those behind them don't get the note.
@@ -34,6 +35,9 @@ None.
 - In an address, a name that a county and a parish share is the parish if a county follows, and otherwise the county.
 - In an address, a direction may be joined to its county by a hyphen or a line break. Any other punctuation after it breaks the address.
 - A marker between two listed names belongs to the second, as in "down County Kerry way". If the second may begin something else, as in "Kerry county down by the river", both are named, though only the first can be an address. With no address or field to override them, that's a conflict.
+- A name that's listed with its marker means just the areas that are listed so. If one Kilmore is also listed as "Kilmore Parish", those words mean that one, as they do in a field.
+- If a marker ends a listed name and another listed area follows, both are named. So with "Down County" listed, "Ballybeg, down County Kerry way" is a conflict, and has no address. The marker isn't part of the name in a label, as in "County: Kerry" below "Cork", or in "closed down co-op".
+- A place that's listed as "Ventry Parish" doesn't keep those words from naming the parish, unless it's the note's own place. A longer name such as "Ventry Parish Hall" does.
 - A marker that begins a new phrase, as "Parish: Ventry" does on a line of its own, doesn't mark the name before it. One that ends a line of words doesn't mark the note's own place on the next, if that has an address.
 - Outside an address, a marker that's repeated before a listed area names just that area, as in "County: Co. Kerry".
 - In an address, an unlisted name in lower case is passed over if it reads as ordinary words, as in "Ballybeg, parish records say" or "Ballybeg in the next parish".

@@ -65,7 +65,7 @@ The broker doesn't understand sentences, and reads the text only by these rules.
 
 - **An address** is the parish or county, or one of each, written straight after the note's own place: "Ballybeg, Co. Kerry", "Ballybeg, Ventry, Kerry" or "Ballybeg in the parish of Ventry". The note's own place is its name as written, or any listed name of a candidate, so "Ballybeag, Kerry" has one too. An address may be on the next line. Its county overrides every county that's named elsewhere in the text, and its parish every parish. That's so even if the area has no such place, or is marked but isn't on the list. With several addresses, the place has to be in all of them.
 - **A direction** before a listed county makes no difference in an address, in any case: "Ballybeg, West Kerry", "Ballybeg, Mid Co. Cork" or "Ballybeg, Co. North Mayo". It may be one of North, South, East, West and Mid. A longer name on the list still wins, so "Ballybeg East Cork" speaks of Ballybeg East.
-- **A marked area** is named wherever it stands: "Co. Kerry", "Contae Chiarraí", "parish of Ventry" or "Ventry parish". With no address, "near the border of Co. Cork and Co. Kerry" is a conflict, which goes to both.
+- **A marked area** is named wherever it stands: "Co. Kerry", "Contae Chiarraí", "parish of Ventry" or "Ventry parish". So is a parish's or a county's listed name that has a marker of its kind, such as "Queen's County" or "Contae na Gaillimhe". With no address, "near the border of Co. Cork and Co. Kerry" is a conflict, which goes to both.
 - **Capitals** aren't needed in an address, or for a listed area that's marked. But an unmarked area in lower case counts only if punctuation, a line break or the end of the text follows it, so "ballybeg, kerry" is an address and "Ballybeg, down by the river" isn't. Other names need their capitals.
 - **A heading,** which is a county followed by punctuation or a line break, is mentioned in passing: "Kerry: a holy well". A one-word county that opens a sentence and runs on into it is ignored, as in "Down by the well".
 - **The Down Survey** names and mentions no area, unless a marker comes straight before it, as in "the County Down Survey".

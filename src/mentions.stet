@@ -102,6 +102,8 @@ fn Span.is_own(self, names: Names) -> Bool {
 
 fn Span.is_area(self) -> Bool { @meanings.parishes.size + @meanings.counties.size > 0 }
 
+fn Span.is_a(self, kind: AreaKind) -> Bool { not areas(@meanings, kind).is_empty() }
+
 fn Span.runs_on(self, words: [Word]) -> Bool { words[@end - 1].ending is :runs_on }
 
 fn areas(meanings: Meanings, kind: AreaKind) -> [Id] {
@@ -154,7 +156,7 @@ fn address_after(names: Names, words: [Word], end: Int) -> Address? {
 // Reads an area that follows `end`, with at most "in" and an article before it, in either language.
 fn address_part(names: Names, words: [Word], end: Int) -> Address? {
   for at in end..min(end + max_link_words + 1, words.size) {
-    if words[at].gap is :stop { break }
+    if words[at].gap is :stop or is_down_before_area(names, words, at) { break }
     if county_with_direction(names, words, end, at) is some(part) { return part }
     if listed_part(names, words, end, at) is some(part) { return part }
     if unlisted_part(names, words, end, at) is some(part) { return part }
@@ -162,6 +164,15 @@ fn address_part(names: Names, words: [Word], end: Int) -> Address? {
   }
 
   none
+}
+
+// "Ballybeg, down County Kerry way" has no address in Down, even if the list has "Down County".
+fn is_down_before_area(names: Names, words: [Word], at: Int) -> Bool {
+  words[at].key == "down"
+    and not words[at].is_capitalized
+    and words[at].ending is :runs_on
+    and begins_title(words, at + 1)
+    and marks_what_follows(names, words, at + 1)
 }
 
 fn listed_part(names: Names, words: [Word], end: Int, at: Int) -> Address? {
@@ -172,6 +183,7 @@ fn listed_part(names: Names, words: [Word], end: Int, at: Int) -> Address? {
 // Reads "West Kerry", "West Co. Kerry" or "Co. West Kerry" as it would be read without "West".
 fn county_with_direction(names: Names, words: [Word], end: Int, at: Int) -> Address? {
   if marker_then_word(words, at) is some((:county, word)) {
+    if marker_then_name(names, words, at) is not none { return none }  // as "Co. West Meath" may be
     span = try area_name(names, words, try past_direction(names, words, word), :county)
     return one_area(:county, span.meanings.counties, span.end)
   }
@@ -250,8 +262,7 @@ fn unlisted_part(names: Names, words: [Word], end: Int, at: Int) -> Address? {
   is_marked = is_name
     and words[at].ending is :runs_on
     and is_linked(words, end, at)
-    and marker_then_name(names, words, at + 1) is none
-    and not (marker_then_word(words, at + 1) is some((_, name)) and words[name].is_capitalized)
+    and not marks_what_follows(names, words, at + 1)
     and not is_institution(words, at + 2)
   if is_marked { one_area(kind, [], at + 2) } else { none }
 }
@@ -277,9 +288,29 @@ fn is_linked(words: [Word], end: Int, start: Int) -> Bool {
 
 // ## Marked areas
 
-// Reads "Co. Kerry" or "Ventry parish".
+// Reads "Co. Kerry", "Ventry parish", or a name that's listed with its marker, as "Queen's County".
 fn marked_area(names: Names, words: [Word], at: Int) -> (AreaKind, Span)? {
-  marker_then_name(names, words, at) else name_then_marker(names, words, at)
+  (kind, span) = marker_then_name(names, words, at) else {
+    name = try any_name(names, words, at)
+    name_then_marker(names, words, at, name) else (try name.own_marker(words, at), name)
+  }
+
+  // A marker that ends a listed name may mark the next name too, so it's left to be read again.
+  last = span.end - 1
+  (
+    kind,
+    if marker_then_name(names, words, last) is none { span } else { Span { ..span, end: last } },
+  )
+}
+
+// Returns the kind of area that's listed under this name, if the name has a marker of that kind.
+fn Span.own_marker(self, words: [Word], at: Int) -> AreaKind? {
+  if @end == at + 1 { return none }
+  for word in words[at..@end] {
+    if marker(word.key) is some(kind) and @is_a(kind) { return kind }
+  }
+
+  none
 }
 
 // A collector who gives the place as "Tobar na Súl, Co. Kerry" has still named the county.
@@ -301,20 +332,26 @@ table marker(key: Str) -> AreaKind? {
 
 fn marker_then_name(names: Names, words: [Word], at: Int) -> (AreaKind, Span)? {
   kind = try marker(words[at].key)
+
+  // The list may have the name with its marker, as in "Contae na Gaillimhe". The longer one wins.
+  whole = longest_name(names, words, at, name => name.own_marker(words, at) == kind)
   for start in at + 1..words.size {
     if words[start].gap is not :space or is_the_down_survey(words, start) { break }
-    if area_name(names, words, start, kind) is some(name) { return (kind, name) }
+    if area_name(names, words, start, kind) is some(name) and name.end > (whole?.end else at) {
+      return (kind, name)
+    }
+
     if not is_filler(words[start]) { break }
   }
 
-  none
+  (kind, try whole)
 }
 
-fn name_then_marker(names: Names, words: [Word], at: Int) -> (AreaKind, Span)? {
-  span = try any_name(names, words, at)
+// `span` is the name that starts at `at`.
+fn name_then_marker(names: Names, words: [Word], at: Int, span: Span) -> (AreaKind, Span)? {
   next = try words.get(span.end)
   kind = try marker(next.key)
-  if next.gap is not :space or areas(span.meanings, kind).is_empty() { return none }
+  if next.gap is not :space or not span.is_a(kind) { return none }
   if not span.runs_on(words) and may_begin_phrase(words, span.end) { return none }
 
   may_be_ordinary = not span.runs_on(words) or begins_title(words, span.end)
@@ -364,6 +401,12 @@ fn marker_then_word(words: [Word], at: Int) -> (AreaKind, Int)? {
   }
 
   none
+}
+
+// Returns whether there's a marker at `at` with an area after it, whether or not that's listed.
+fn marks_what_follows(names: Names, words: [Word], at: Int) -> Bool {
+  marker_then_name(names, words, at) is not none
+    or (marker_then_word(words, at) is some((_, name)) and words[name].is_capitalized)
 }
 
 fn is_filler(word: Word) -> Bool { word.key == "of" or word.is_article() }
@@ -431,7 +474,7 @@ fn is_down_survey(words: [Word], at: Int) -> Bool {
 }
 
 fn area_name(names: Names, words: [Word], at: Int, kind: AreaKind) -> Span? {
-  longest_name(names, words, at, name => not areas(name.meanings, kind).is_empty())
+  longest_name(names, words, at, name => name.is_a(kind))
 }
 
 // Returns the longest name that starts at `at`, so that "Ballybeg East" isn't read as "Ballybeg".
@@ -440,13 +483,30 @@ fn longest_name(names: Names, words: [Word], at: Int, is_wanted: fn(Span) -> Boo
   for end in at + 1..=min(at + names.max_words(), words.size) {
     span = names.span_of(words[at..end], end) else continue
 
-    // After "Ballybeg" and a line break, "East of the church" is a new phrase.
-    is_new_phrase =
-      longest is some(shorter) and words[shorter.end - 1].may_wrap() and span.runs_on(words)
-    if not is_new_phrase and is_wanted(span) { longest = span }
+    if longest is some(shorter) {
+      // After "Ballybeg" and a line break, "East of the church" is a new phrase.
+      is_new_phrase = words[shorter.end - 1].may_wrap() and span.runs_on(words)
+      if is_new_phrase or would_hide_marker(names, words, shorter, span) { continue }
+    }
+
+    if is_wanted(span) { longest = span }
   }
 
   longest
+}
+
+// Returns whether `longer` is just an area and a marker, and the marker has to be read by itself.
+fn would_hide_marker(names: Names, words: [Word], area: Span, longer: Span) -> Bool {
+  (last, next) = (words[area.end - 1], words[area.end])
+  kind = marker(next.key) else return false
+  if longer.end > area.end + 1 or next.gap is not :space or not area.is_a(kind) { return false }
+
+  // A townland that's called "Ventry Parish" mustn't hide the parish, unless the note is about it.
+  if not longer.is_a(kind) { return not longer.is_own(names) }
+
+  // The marker belongs to what follows in "County: Kerry" below "Cork", or "closed down co-op".
+  is_label = last.may_wrap() and not next.marks.is_empty() and may_begin_phrase(words, area.end)
+  is_label or is_institution(words, longer.end)
 }
 
 fn Names.max_words(self) -> Int { max(@list.max_name_words, @unlisted.size) }
