@@ -37,6 +37,7 @@ fn with_server(scenario: fn()) {
       ),
       ("no_inishargy.json", without_place("ballybeg-inishargy")),
       ("markers.json", sample.with_markers()),
+      ("kilmores.json", sample.with_two_kilmores()),
       ("people", roster),
       ("demoted", roster.replace("kate 2", "kate 1")),
     ],
@@ -337,6 +338,17 @@ test "a note reaches an area that's listed with its marker" {
     conflict = publish("nora/2", text)
     expect conflict == "2.1 doubtful conflict buttevant inishargy killarney ventry"
     expect summaries(listen("dara/2")) == [conflict]
+  })
+}
+
+test "a note reaches its address's county, though a parish has that name too" {
+  with_everyone(() => {
+    restart_with("kilmores.json")
+    expect follow("colm/2", "down") == ok
+    expect check_in("nora/2", "ballybeg-down", on_site: each(false, true)) == "ok"
+    note = publish("nora/2", "Ballybeg\nKilmore Parish\nMayo")
+    expect note == "1.1 certain named kilmore"
+    expect summaries(listen("dara/2")) == [note] and listen("colm/2").is_empty()
   })
 }
 

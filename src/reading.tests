@@ -382,3 +382,34 @@ test "a county that's listed with its marker outweighs context, but not an addre
   expect locate(list, text, site: each(none, "ballybeg-buttevant")) == "conflict {all_four}"
   expect locate(list, "Ballybeg, Co. Kerry. Born in Queen's County.") == kerry_tie
 }
+
+// ## A marker between two names
+
+test "an address keeps its county, though a parish has that name too" {
+  list = sample.places(sample.with_two_kilmores())
+  site: Id? = each(none, "ballybeg-down")
+  for text in [
+    "Ballybeg\nKilmore Parish\nMayo",
+    "Ballybeg, Kilmore parish - Mayo County",
+    "Ballybeg in Kilmore parish Mayo",
+  ] {
+    expect locate(list, text, recent: ["ballybeg-down"], site: site) == "named kilmore"
+  }
+
+  expect locate(list, "Ballybeg\nVentry Parish\nMayo") == "conflict kilmore ventry"
+}
+
+test "a dash doesn't take a marker from the area before it" {
+  dash = each("-", "–")
+  expect locate(sample.places(), "A well in Kerry County {dash} Down by the shore.")
+    == "conflict inishargy killarney ventry"
+  expect locate(sample.places(), "A well in Ventry Parish {dash} Buttevant people come to it.")
+    == "conflict buttevant ventry"
+}
+
+test "a label with a dash, or a marker after the word down, still marks just what follows" {
+  list = sample.places()
+  expect locate(list, each("Ballybeg\nCounty - Kerry", "A well down County Kerry way."))
+    == kerry_tie
+  expect locate(list, "Ballybeg\nParish - Ventry\nCounty - Kerry") == "named ventry"
+}

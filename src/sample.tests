@@ -19,3 +19,15 @@ pub fn with_markers() -> List<u8> {
     `{"id": "laois", "names": ["Laois", "Queen's County"]}`,
   ])
 }
+
+// The sample, with a Ballybeg in a Kilmore in both Mayo and Down, and a parish called Mayo.
+pub fn with_two_kilmores() -> List<u8> {
+  parishes = adding(file, "parishes", [
+    `{"id": "mayo-parish", "county": "mayo", "names": ["Mayo"]}`,
+    `{"id": "kilmore-down", "county": "down", "names": ["Kilmore"]}`,
+  ])
+  adding(parishes, "places", [
+    `{"id": "ballybeg-mayo", "parish": "kilmore", "names": ["Ballybeg"]}`,
+    `{"id": "ballybeg-down", "parish": "kilmore-down", "names": ["Ballybeg"]}`,
+  ])
+}
