@@ -413,3 +413,45 @@ test "a label with a dash, or a marker after the word down, still marks just wha
     == kerry_tie
   expect locate(list, "Ballybeg\nParish - Ventry\nCounty - Kerry") == "named ventry"
 }
+
+test "a parish, its marker and a county are that address, whatever the parishes are called" (
+  _seed: Int,
+) {
+  (county, id) = sim.one_of([("Kerry", "kerry"), ("Maigh Eo", "mayo"), ("An Dún", "down")])
+  listing = sample.with_markers().replace("Cill Airne", sim.one_of([county, "Cill Airne"]))
+  list = sample.places(listing)
+  parish = sim.one_of(["Ventry", "Fionntrá", "Dunquin"])
+  expected = locate(list, "Ballybeg, {parish} parish, Co. {county}")
+  for _ in 0..20 {
+    link = sim.one_of([", ", " in ", " ", "\n", " - ", " ("])
+    marker = sim.one_of([" Parish", " parish", "\nParish", "\nparish"])
+    gap = sim.one_of(if marker.has('\n') { [" ", "\n"][..] } else { [" ", "\n", " - ", ": "][..] })
+    text = "Ballybeg{link}{parish}{marker}{gap}{county}{sim.one_of(["", " County"])}"
+    written = Written {
+      place: "Ballybeg",
+      text: sim.one_of(in_each_case("{text}. Born in Co. Cork.")),
+    }
+
+    expect locate(list, written.text) == expected
+    expect evidence.gather(list, written).verdict(list, []).areas().has(id)
+  }
+}
+
+test "a marked area is told, whatever punctuation and other area come after its marker" {
+  list = sample.places()
+  (area, other, id) = each(
+    ("Kerry County", "Down", "kerry"),
+    ("kerry County", "Cork", "kerry"),
+    ("Mayo Co.", "Down", "mayo"),
+    ("mayo co", "down", "mayo"),
+    ("Ventry Parish", "Buttevant", "ventry"),
+    ("dunquin parish", "Buttevant", "dunquin"),
+  )
+  lead = each("A well in ", "Ballybeg\n")
+  gap = each(" - ", " – ", "–", " -- ", "- ", " -\n", "—", ": ", ", ", " & ", " [", " “", "… ")
+  for rest in ["", " by the shore.", " People Come"] {
+    written = Written { place: "Ballybeg", text: "{lead}{area}{gap}{other}{rest}" }
+    verdict = evidence.gather(list, written).verdict(list, [], "ballybeg-buttevant")
+    expect verdict.areas().has(id)
+  }
+}
