@@ -34,7 +34,8 @@ None.
 - Any researcher who has received a note may resolve it, even after it has left their area. They may choose any place on the list, even one with another name or outside the area that the note names.
 - In an address, a name that a county and a parish share is the parish if a county follows, and otherwise the county.
 - In an address, a direction may be joined to its county by a hyphen or a line break. Any other punctuation after it breaks the address.
-- A marker between two listed names belongs to the second, as in "down County Kerry way". If the second may begin something else, as in "Kerry county down by the river", both are named, though only the first can be an address. With no address or field to override them, that's a conflict.
+- In an address, a parish, its marker and then a county are that parish and that county, even if some parish has the county's name. "Parish: Mayo" or "Parish of Mayo" at the start of a line is still a parish.
+- Otherwise, a marker between two listed names belongs to the second, as in "down County Kerry way". If a dash, other punctuation or a line break follows the marker, or the second may begin something else, as in "Kerry county down by the river", both are named, though only the first can be an address. With no address or field to override them, that's a conflict.
 - A name that's listed with its marker means just the areas that are listed so. If one Kilmore is also listed as "Kilmore Parish", those words mean that one, as they do in a field.
 - If a marker ends a listed name and another listed area follows, both are named. So with "Down County" listed, "Ballybeg, down County Kerry way" is a conflict, and has no address. The marker isn't part of the name in a label, as in "County: Kerry" below "Cork", or in "closed down co-op".
 - A place that's listed as "Ventry Parish" doesn't keep those words from naming the parish, unless it's the note's own place. A longer name such as "Ventry Parish Hall" does.

@@ -63,7 +63,7 @@ Places come in the list's order. These notes are saved, sent and resolved like a
 
 The broker doesn't understand sentences, and reads the text only by these rules.
 
-- **An address** is the parish or county, or one of each, written straight after the note's own place: "Ballybeg, Co. Kerry", "Ballybeg, Ventry, Kerry" or "Ballybeg in the parish of Ventry". The note's own place is its name as written, or any listed name of a candidate, so "Ballybeag, Kerry" has one too. An address may be on the next line. Its county overrides every county that's named elsewhere in the text, and its parish every parish. That's so even if the area has no such place, or is marked but isn't on the list. With several addresses, the place has to be in all of them.
+- **An address** is the parish or county, or one of each, written straight after the note's own place: "Ballybeg, Co. Kerry", "Ballybeg, Ventry, Kerry", "Ballybeg in Kilmore parish Mayo" or "Ballybeg in the parish of Ventry". The note's own place is its name as written, or any listed name of a candidate, so "Ballybeag, Kerry" has one too. An address may be on the next line. Its county overrides every county that's named elsewhere in the text, and its parish every parish. That's so even if the area has no such place, or is marked but isn't on the list. With several addresses, the place has to be in all of them.
 - **A direction** before a listed county makes no difference in an address, in any case: "Ballybeg, West Kerry", "Ballybeg, Mid Co. Cork" or "Ballybeg, Co. North Mayo". It may be one of North, South, East, West and Mid. A longer name on the list still wins, so "Ballybeg East Cork" speaks of Ballybeg East.
 - **A marked area** is named wherever it stands: "Co. Kerry", "Contae Chiarraí", "parish of Ventry" or "Ventry parish". So is a parish's or a county's listed name that has a marker of its kind, such as "Queen's County" or "Contae na Gaillimhe". With no address, "near the border of Co. Cork and Co. Kerry" is a conflict, which goes to both.
 - **Capitals** aren't needed in an address, or for a listed area that's marked. But an unmarked area in lower case counts only if punctuation, a line break or the end of the text follows it, so "ballybeg, kerry" is an address and "Ballybeg, down by the river" isn't. Other names need their capitals.
@@ -80,6 +80,7 @@ These rules have limits:
 - Ordinary words can be taken for an area. "Ballybeg, Cork people say" has the address Cork, and "In this parish Tom told me" and "Ballybeg, county roads are bad" are conflicts. So is "A well in Co. Kerry. The County Library has a map".
 - So can ordinary words beside a marker or a name. "In the county down by the shore" names Down, "Dún Beag fort" mentions it, and "in Ballybeg east of the church" mentions Ballybeg East.
 - An area that's misspelled or isn't on the list is missed unless it's marked as above, as in "Ballybeg, Kery", "A well in Kilcrohane parish" or "Ballybeg, St. Mary's parish".
+- A marker between two areas may be read as the second's alone. "A well in Kerry County Down by the shore" names just Down, though with a dash after "County" it's a conflict that goes to both.
 - If "Down Survey" is wrapped after "Down", it has to end its phrase. Above "Survey of 1656", "Down" is the county.
 - A comma or an em dash cuts a marker off from its area, as in "County — Kerry".
 - "kerry: a holy well" has no heading, since it has no capital.

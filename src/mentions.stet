@@ -158,6 +158,7 @@ fn address_part(names: Names, words: [Word], end: Int) -> Address? {
   for at in end..min(end + max_link_words + 1, words.size) {
     if words[at].gap is :stop or is_down_before_area(names, words, at) { break }
     if county_with_direction(names, words, end, at) is some(part) { return part }
+    if parish_before_county(names, words, at) is some(part) { return part }
     if listed_part(names, words, end, at) is some(part) { return part }
     if unlisted_part(names, words, end, at) is some(part) { return part }
     if not (is_in(words[at]) or words[at].is_article()) { break }
@@ -178,6 +179,22 @@ fn is_down_before_area(names: Names, words: [Word], at: Int) -> Bool {
 fn listed_part(names: Names, words: [Word], end: Int, at: Int) -> Address? {
   (kind, span) = marked_area(names, words, at) else return unmarked_part(names, words, end, at)
   one_area(kind, areas(span.meanings, kind), span.end)
+}
+
+// Reads "Kilmore parish" before "Mayo". The marker is Kilmore's, even if Mayo is a parish too.
+fn parish_before_county(names: Names, words: [Word], at: Int) -> Address? {
+  span = try area_name(names, words, at, :parish)
+  is_in_name = span.end > at + 1 and marker(words[span.end - 1].key) == :parish
+  position = if is_in_name { span.end - 1 } else { span.end }
+  if (try words.get(position)).gap is not :space and not is_in_name { return none }
+
+  (kind, county) = try marker_then_word(words, position)
+  if kind is not :parish or not (try any_name(names, words, county)).is_a(:county) { return none }
+
+  // On a line of its own, "Parish: Mayo" or "Parish of Mayo" is still a parish.
+  is_label = not words[position].marks.is_empty() or words[position + 1].key == "of"
+  if is_label and words[position - 1].may_wrap() { return none }
+  one_area(:parish, span.meanings.parishes, position + 1)
 }
 
 // Reads "West Kerry", "West Co. Kerry" or "Co. West Kerry" as it would be read without "West".
@@ -380,11 +397,12 @@ fn may_begin_phrase(words: [Word], at: Int) -> Bool {
 }
 
 // Returns whether the marker at `at` goes with what follows it, as in "down County Galway way" or
-// "closed down co-op".
+// "closed down co-op". It doesn't across a dash or other punctuation.
 fn begins_title(words: [Word], at: Int) -> Bool {
   next = words.get(at + 1) else return false
   next.gap is :space
     and words[at].ending is not :colon_or_line_break
+    and words[at].marks.is_empty()
     and (words[at].key == "co"
       or (words[at].is_capitalized and next.is_capitalized and not is_i(next)))
 }

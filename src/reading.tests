@@ -455,3 +455,9 @@ test "a marked area is told, whatever punctuation and other area come after its 
     expect verdict.areas().has(id)
   }
 }
+
+test "a label on a line of its own marks a parish, though a county has that name too" {
+  list = sample.places(sample.file.replace("Fionntrá", "Mayo").replace("Cill Airne", "Kerry"))
+  label = each("Parish:", "Parish -", "Parish of")
+  expect locate(list, "Ballybeg\nKerry\n{label} Mayo") == "named ventry"
+}
