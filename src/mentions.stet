@@ -374,8 +374,9 @@ fn name_then_marker(names: Names, words: [Word], at: Int, span: Span) -> (AreaKi
   may_be_ordinary = not span.runs_on(words) or begins_title(words, span.end)
   if may_be_ordinary and not words[at].is_capitalized { return none }
 
-  (_, later) =
-    marker_then_name(names, words, span.end) else return (kind, Span { ..span, end: span.end + 1 })
+  with_marker = Span { ..span, end: span.end + 1 }
+  (_, later) = marker_then_name(names, words, span.end) else return (kind, with_marker)
+  if later.own_marker(words, with_marker.end) is not none { return (kind, with_marker) }
 
   // A marker that has a name after it belongs to that one. But if that may begin something else, as
   // in "Kerry county down by the river", it may belong to either, so it's left to be read again.

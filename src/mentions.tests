@@ -250,6 +250,11 @@ test "a listed name doesn't take a marker that plainly belongs to what follows" 
   expect named_on(list_with_markers(), text) == about_ballybeg(text).named()
 }
 
+test "a name that's listed with its marker leaves another marker to the area before it" {
+  text = each("Cork: county county Kerry", "Mayo County County Kerry", "Mayo County Kerry Co.")
+  expect named_on(list_with_markers(), text).size == 2
+}
+
 test "a listed name that may be the word down is named, but overrides no other county" {
   text = each(
     "Ballybeg, down County Kerry way",
