@@ -461,3 +461,32 @@ test "a label on a line of its own marks a parish, though a county has that name
   label = each("Parish:", "Parish -", "Parish of")
   expect locate(list, "Ballybeg\nKerry\n{label} Mayo") == "named ventry"
 }
+
+// ## A county that may be an ordinary word
+
+const by_the_well = "Down by the well there is a stone."
+
+test "Down by the well isn't the county where it opens a line, a quotation or an item" {
+  text = each(
+    "Ballybeg\n\n{by_the_well}",
+    "The holy well\n{by_the_well}",
+    "Ballybeg: {by_the_well}",
+    "1) {by_the_well}",
+    "He said, \"{by_the_well}\"",
+    "He said, “{by_the_well}”",
+    "Told by a\nDown man.",
+  )
+  expect locate(sample.places(), text, recent: []) == "tie {all_four}"
+  expect locate(sample.places(), text, recent: ["ballybeg-ventry"]) == "recent ventry"
+}
+
+test "a county still counts inside a sentence, in an address, after a marker or as a heading" {
+  (text, expected) = each(
+    ("Told by a Down man.", "other_names inishargy"),
+    ("Ballybeg\nDown\nA well.", "named inishargy"),
+    ("Ballybeg, Co.\nDown by the sea", "named inishargy"),
+    ("Ballybeg\nKerry 1938", kerry_tie),
+    ("The holy well\nKerry: by the shore", kerry_tie),
+  )
+  expect locate(sample.places(), text, recent: []) == expected
+}
