@@ -490,3 +490,65 @@ test "a county still counts inside a sentence, in an address, after a marker or 
   )
   expect locate(sample.places(), text, recent: []) == expected
 }
+
+// Each of these opens what follows it, though it isn't a full stop.
+fn any_opening() -> Text {
+  each(
+    "\n",
+    "\r\n\r\n",
+    "\u{2028}",
+    "\n  - ",
+    ": ",
+    ":",
+    " \"",
+    ", \"",
+    ",\"",
+    " “",
+    ", ‘",
+    " '",
+    ", \" ",
+    " (“",
+    " \"…",
+    " «",
+    " „",
+    " 2) ",
+    "\n12) ",
+    ". (3) ",
+    ", [4] ",
+    "\n5 - ",
+    ": b) ",
+    "\n(iv) ",
+    " (a field) 1) ",
+  )
+}
+
+test "a sentence means the same after any opening as after a full stop" {
+  before = "{each("The holy well", "By Muckross")}{any_opening()}"
+  for rest in ["Down by the well", "Down-river", "Cork floats", "Kerry's finest", "Kerry, 1938"] {
+    expect locate(sample.places(), "{before}{rest}") == locate(sample.places(), "{before}. {rest}")
+  }
+}
+
+test "after an opening, a county is still mentioned unless a word in lower case follows it" {
+  rest = each("Kerry 1930s", "Kerry Holy Wells", "Kerry's Holy Wells", "KERRY WELLS", "Kerry")
+  expect locate(sample.places(), "Notebook{any_opening()}{rest}") == kerry_tie
+}
+
+test "a county is still mentioned after what only looks like an opening" {
+  before = each(
+    "Told by a \"true\" ",
+    "Told by a “true” ",
+    "\"It's old,\" ",
+    "Told by the Murphys' ",
+    "Told by Tom O'",
+    "Told by Tom, ",
+    "Told by Tom - ",
+    "Told by Tom (",
+    "Told by Tom (farmer) ",
+    "Told by Tom (aged 80) ",
+    "In the census (1901) ",
+    "Told by 2 ",
+    "Page 2 - ",
+  )
+  expect locate(sample.places(), "{before}Kerry folk") == kerry_tie
+}
