@@ -48,6 +48,7 @@ None.
 - Since case makes no difference, "An Túr" may mean a place that's listed as "An tÚr".
 - In the text, a name has no punctuation inside it, or just what the list gives it, as in "Knockroe (Mason)". Hyphens, apostrophes and the dot of "St." don't count. An address comes first, so "Ballybeg (Ventry)" has one even if it's a name on the list.
 - A name may be wrapped over a line break. If the part before the break is a name too, the whole counts only if it ends its phrase, so "Ballybeg", a line break and "East of the church" isn't "Ballybeg East".
+- An item's number has up to three digits, or is a letter or a Roman numeral. It has a closing bracket after it, as in "1)" or "(b)", or opens a line or a sentence and has a dash, as in "1 -". The end of "(aged 80)" isn't one.
 - A passing name isn't taken for a parish or a county if a place outside that area has it too.
 - "Down Survey" is read in any case. "County of" counts as a marker straight before it, but a marker with an article after it doesn't, as in "In this county the Down Survey".
 - "Parish Priest", "County Council" and a few like them don't name an area by themselves, though "Cork County Council" names Cork.

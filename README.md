@@ -67,7 +67,7 @@ The broker doesn't understand sentences, and reads the text only by these rules.
 - **A direction** before a listed county makes no difference in an address, in any case: "Ballybeg, West Kerry", "Ballybeg, Mid Co. Cork" or "Ballybeg, Co. North Mayo". It may be one of North, South, East, West and Mid. A longer name on the list still wins, so "Ballybeg East Cork" speaks of Ballybeg East.
 - **A marked area** is named wherever it stands: "Co. Kerry", "Contae Chiarraí", "parish of Ventry" or "Ventry parish". So is a parish's or a county's listed name that has a marker of its kind, such as "Queen's County" or "Contae na Gaillimhe". With no address, "near the border of Co. Cork and Co. Kerry" is a conflict, which goes to both.
 - **Capitals** aren't needed in an address, or for a listed area that's marked. But an unmarked area in lower case counts only if punctuation, a line break or the end of the text follows it, so "ballybeg, kerry" is an address and "Ballybeg, down by the river" isn't. Other names need their capitals.
-- **A heading,** which is a county followed by punctuation or a line break, is mentioned in passing: "Kerry: a holy well". A one-word county that opens a sentence and runs on into it is ignored, as in "Down by the well".
+- **A heading,** which is a county followed by punctuation or a line break, is mentioned in passing: "Kerry: a holy well". A one-word county that opens a sentence and runs on into it is ignored, as in "Down by the well". So is one that runs on into a word in lower case, where it opens a line, a quotation, a numbered item or what follows a colon.
 - **The Down Survey** names and mentions no area, unless a marker comes straight before it, as in "the County Down Survey".
 - **An area that isn't on the list** is a word with a capital after a marker, as in "Co. Galway" on the sample list. No place is in it. It's never the word "I". In an address it needs no capital, and may come before its marker.
 
@@ -81,6 +81,7 @@ These rules have limits:
 - So can ordinary words beside a marker or a name. "In the county down by the shore" names Down, "Dún Beag fort" mentions it, and "in Ballybeg east of the church" mentions Ballybeg East.
 - An area that's misspelled or isn't on the list is missed unless it's marked as above, as in "Ballybeg, Kery", "A well in Kilcrohane parish" or "Ballybeg, St. Mary's parish".
 - A marker between two areas may be read as the second's alone. "A well in Kerry County Down by the shore" names just Down, though with a dash after "County" it's a conflict that goes to both.
+- No rule can tell "Down by the well" under a title from "Told by a Down man" that's wrapped before "Down", so that county is ignored too.
 - If "Down Survey" is wrapped after "Down", it has to end its phrase. Above "Survey of 1656", "Down" is the county.
 - A comma or an em dash cuts a marker off from its area, as in "County — Kerry".
 - "kerry: a holy well" has no heading, since it has no capital.

@@ -20,7 +20,10 @@ const determiners: List<Text> = keys("a an the this that my our your his her the
 // This source is cited all over Ireland.
 const down_survey: List<Word> = spelling.words("Down Survey")
 
-const max_link_words = 2  // before a part of an address, as "in the" has
+const brackets = ascii_set("()[]")
+
+const max_link_words = 2   // before a part of an address, as "in the" has
+const max_item_digits = 3  // so that a year isn't taken for an item's number
 
 fn keys(text: Str) -> List<Text> { spelling.words(text).map(word => word.key) }
 
@@ -545,11 +548,51 @@ fn Names.span_of(self, name: [Word], end: Int) -> Span? {
   if is_unlisted_name { Span { end, key, meanings: Meanings {}, is_unlisted_name } } else { none }
 }
 
+// ## Ordinary words
+
 // At the start of a sentence a capital says nothing, and "Down by the well" isn't about a county.
-// A heading, as in "Kerry: a holy well", doesn't run on into a sentence.
+// A heading, as in "Kerry: a holy well", doesn't run on into a sentence. Without a full stop, it
+// takes a word in lower case to show that a sentence has begun, which "Kerry 1938" doesn't have.
 fn may_be_ordinary_word(words: [Word], at: Int, span: Span) -> Bool {
-  not span.meanings.counties.is_empty()
+  span.is_a(:county)
     and span.end == at + 1
-    and words[at].gap is :stop
     and span.runs_on(words)
+    and (words[at].gap is :stop or (is_opening(words, at) and runs_into_lower_case(words, at)))
 }
+
+// Returns whether a word opens a line, a quotation, a numbered item or what follows a colon.
+fn is_opening(words: [Word], at: Int) -> Bool {
+  before = words.get(at - 1) else return true
+  before.ending is :colon_or_line_break
+    or before.is_before_quotation
+    or is_item_number(words, at - 1)
+}
+
+// Tells "1)", "(b)", or "1 -" at the start of a line, from "(1901)", "(aged 80)" or "page 1 -".
+fn is_item_number(words: [Word], at: Int) -> Bool {
+  Word { key, marks, gap, .. } = words[at]
+  is_number = (is_numeral(words[at]) and key.size <= max_item_digits)
+    or key.size == 1
+    or key.bytes.all(letter => letter is 'i' | 'v' | 'x')
+  if not is_number { return false }
+  if marks is "-" | "–" | "—" {
+    return gap is :stop or words[at - 1].ending is :colon_or_line_break
+  }
+
+  marks is ")" | "]" and not ends_aside(words, at)
+}
+
+// Returns whether a bracket is still open that was opened before the word ahead of this one.
+fn ends_aside(words: [Word], at: Int) -> Bool {
+  last = words[..at].find_last_where(word => word.marks.find_in(brackets) is not none)
+  last is some(before) and before < at - 1 and words[before].marks.bytes is [.., '(' | '[']
+}
+
+fn runs_into_lower_case(words: [Word], at: Int) -> Bool {
+  // The s of "Kerry's" isn't a word.
+  last = if words.get(at + 1)?.key == "s" { at + 1 } else { at }
+  next = words.get(last + 1) else return false
+  words[last].ending is :runs_on and not next.is_capitalized and not is_numeral(next)
+}
+
+fn is_numeral(word: Word) -> Bool { word.key.bytes is ['0'..='9', ..] }

@@ -17,6 +17,7 @@ pub data Word {
   gap: Gap,
   ending: Ending,
   marks: Text,  // the punctuation after it, apart from any that a name may be written without
+  is_before_quotation: Bool,
 }
 
 // Each letter that can be eclipsed, with the prefix that eclipses it. "ts" isn't eclipsis, but the
@@ -115,6 +116,7 @@ fn new_word(letters: Str, gap: Gap, rest: [Char]) -> Word {
     gap,
     ending: ending(between),
     marks: marks_after(folded, between),
+    is_before_quotation: opens_quotation(between),
   }
 }
 
@@ -176,6 +178,19 @@ fn ending(between: [Char]) -> Ending {
   } else {
     :runs_on
   }
+}
+
+// A quotation mark opens if a space comes before it, or the next word comes straight after it.
+fn opens_quotation(between: [Char]) -> Bool {
+  if between is [c] and is_apostrophe(c) { return false }
+  for at, c in between {
+    is_quote = c is '"' | '\'' | '“' | '‘' | '„' | '«'
+    if is_quote and (at == between.size - 1 or between.get(at - 1)?.is_space() == true) {
+      return true
+    }
+  }
+
+  false
 }
 
 // A hyphen, an apostrophe or the dot of "St." makes no difference to a name, but a dash does.
