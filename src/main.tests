@@ -1151,3 +1151,62 @@ test "a note that's published as its collector checks in elsewhere is decided as
     expect others.ends_with("on_site ventry")
   })
 }
+
+// ## The order of recent locations
+
+const plain_note = `{"op":"publish","place":"Ballybeg","text":"A well."}`
+
+fn check_in_line(at: Str) -> Text { json.object().put("op", "check_in").put("at", at).finish() }
+
+// Sends the requests in one write, and has the broker accept them all at the same time by its
+// clock, which stands still through a short step back.
+fn send_together(connection: Str, requests: [Text]) {
+  move_clock(-50s)
+  var replies = send(connection, requests.join("\n"))
+  replies.add("\n" + write_bytes(connection, "", 1s).bytes().utf8_lossy())
+  expect replies.count(`"type":"ok"`) + replies.count(`"type":"decided"`) == requests.size
+}
+
+test "a resolved note stays behind a check-in or a note that was sent straight after it" {
+  with_everyone(() => {
+    springfield = plain_note.replace("Ballybeg", "Springfield")
+    send_together("nora", [plain_note, each(check_in_line("ballybeg-buttevant"), springfield)])
+    if each(false, true) { start([]) }
+    for connection in ["nora/2", "kate/2"] { sign_in(connection) }
+    expect resolve("kate/2", 1, 1, "ballybeg-ventry") == "1.2 certain researcher ventry"
+    expect publish("nora/2", "A well.").ends_with(" certain recent buttevant")
+  })
+}
+
+test "a resolved note stands where it was published in counting the last ten" {
+  with_everyone(() => {
+    (count, expected) = each((9, "certain recent ventry"), (10, four_way_tie))
+    send_together("nora", [plain_note] + List.filled(count, check_in_line("mayo")))
+    _ = resolve("kate", 1, 1, "ballybeg-ventry")
+    expect publish("nora", "A well.") == "2.1 {expected}"
+  })
+}
+
+test "a resolved note stays ahead of a check-in that was sent straight before it" {
+  with_everyone(() => {
+    in_kerry = plain_note.replace("A well.", "Ballybeg, Kerry.")
+    send_together("nora", [check_in_line("ballybeg-buttevant"), in_kerry])
+    _ = resolve("kate", 1, 1, "ballybeg-ventry")
+    expect publish("nora", "A well.") == "2.1 certain recent ventry"
+  })
+}
+
+test "a note that's resolved as its collector checks in stays behind that check-in" {
+  with_everyone(() => {
+    send_together("nora", [plain_note])
+    replies = simulate(
+      only: [],
+      () => tasks.all(
+        () => resolve("kate", 1, 1, "ballybeg-ventry"),
+        () => check_in("nora", "ballybeg-buttevant", on_site: false),
+      ),
+    )
+    expect replies == ("1.2 certain researcher ventry", "ok")
+    expect publish("nora", "A well.") == "2.1 certain recent buttevant"
+  })
+}
