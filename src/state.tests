@@ -74,6 +74,58 @@ test "a resolution takes the note's earlier place out of its collector's recent 
   expect state.trail("kate").recent_locations(Moment.epoch()).is_empty()
 }
 
+type Collector = nora | sean
+
+type Move =
+  | check_in(Collector, Spot)
+  | publish(Collector, Spot, is_visit: Bool)
+  | resolve(note: u8, Spot)
+  | set_clock(days: u8)  // It may go back, and stands still between these.
+
+// A check-in or a note. A doubtful note or a guess has no location until it's resolved.
+data Sent { collector: Collector, time: Moment, note: NoteId?, location: Spot? }
+
+test "recent locations are in the order that they were accepted, whatever the clock says" (
+  moves: List<Move>,
+) {
+  place_of = Spot.all.map(spot => verdict_for(spot.name, :only).places[0])
+  written = Written { place: "X", text: "" }
+  var state = State {}, sent = List<Sent>(), notes = List<Int>(), now = Moment.epoch()
+
+  // The second round reaches past the last ten.
+  for move in moves + moves {
+    match move {
+      :check_in(collector, spot) => {
+        state.check_in(collector.name, spot.name, false, now)
+        sent.push(Sent { collector, time: now, note: none, location: spot })
+      }
+      :publish(collector, spot, is_visit) => {
+        note = state.publish(
+          Note { collector: collector.name, published: now, written },
+          Verdict { reason: if is_visit { :only } else { :recent }, places: [place_of[Int(spot)]] },
+        )
+        notes.push(sent.size)
+        sent.push(Sent { collector, time: now, note, location: if is_visit { spot } else { none } })
+      }
+      :resolve(pick, spot) => {
+        if notes.is_empty() { continue }
+        edit entry = sent[notes[Int(pick) % notes.size]]
+        id = entry.note else panic("it's a note")
+        state.resolve(entry.collector.name, id, state.revision_count(id), place_of[Int(spot)])
+        entry.location = spot
+      }
+      :set_clock(days) => now = Moment.epoch() + 24h * (Int(days) % 10)
+    }
+
+    for collector in Collector.all {
+      visits = sent.filter(entry => entry.collector == collector and entry.location is not none)
+      expected = visits.reversed().first_items(10).filter(entry => now - entry.time <= 7 * 24h)
+      expect state.trail(collector.name).recent_locations(now).map(id => Spot.from_name(id))
+        == expected.map(entry => entry.location)
+    }
+  }
+}
+
 // ## Limits
 
 test "a collector may publish 100,000 notes, and no more" {
