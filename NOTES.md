@@ -20,6 +20,7 @@ None.
 14. Being on site changes nothing for a note that doesn't have that place among its candidates, beyond what a plain check-in would.
 15. Being on site never outweighs an area that counts in my note, and never makes an untaught near spelling certain.
 16. If I mark a listed area, and no field or address overrides it, the broker never settles my note anywhere else by itself, whichever of its listed names I use.
+17. Resolving one of my notes never puts it ahead of a check-in or a note that I sent after it.
 
 ## Other rules
 - A tie's candidates are the places that are level at the top. The areas of those behind them don't get the note.
@@ -57,6 +58,7 @@ None.
 - Being on site is over at exactly six hours, by the broker's clock as the note is saved. Going on site again starts another six.
 - If a collector's site leaves the list and comes back within their six hours, it counts again.
 - A resolution corrects the collector's recent locations for later notes, and adds one if the note hadn't, as for an `on_site` note. It doesn't reopen other notes.
+- The clock only says when a recent location is over a week old, so putting it back doesn't change their order. But if an older broker saved both a check-in and a note that isn't yet a location, resolving the note goes by their times, and puts it behind the check-in if they're equal.
 - Sending a `ref` again with the same note gives that note's latest decision. With a different note it's refused.
 - A `follow` that fails or gets no reply may have delivered only some of the earlier notes. If so, the area isn't yet listed in `following`.
 - Changing the list of places, or the broker's rules, doesn't change earlier decisions, which keep the names and areas that they had.

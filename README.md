@@ -34,7 +34,7 @@ Each step below only chooses among those that the steps before it left level.
 2. **The place where the collector is on site,** if it's among those left.
 3. **A parish or county that's mentioned in passing,** as in "a Kerry man". It's ignored if it has no candidate.
 4. **The other names in the text,** which need their capitals. A neighbor scores 3, a name in the same parish 2, and a name that's found only in the same county 1.
-5. **The collector's last ten locations in the past week,** latest first, by the same three degrees of nearness. Those are their check-ins, and the places of their notes that were settled by anything but this step or step 2.
+5. **The collector's last ten locations in the past week,** latest first, by the same three degrees of nearness. Those are their check-ins, and the places of their notes that were settled by anything but this step or step 2. They go in the order in which the broker accepted them, however quickly they came. A resolved note stands where it was published, also in counting the last ten.
 
 If one place is left, the note is `certain`, and its `reason` is `only`, `on_site`, `named`, `other_names` or `recent`. If several are, it's `doubtful` with the reason `tie`. If no candidate is in all the areas that count, it's `doubtful` with the reason `conflict`, and context isn't used. It offers the candidates that are in any of those areas, or failing that, all of them. Each of those areas that's on the list gets it too, and so does the county of each such parish. A resolved note is `certain` with the reason `researcher`.
 

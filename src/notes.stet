@@ -21,7 +21,13 @@ pub data Written is Json {
   county: Name? = none,
 }
 
-pub data Note { collector: Text, published: Moment, written: Written, ref: Ref? = none }
+pub data Note {
+  collector: Text,
+  published: Moment,
+  written: Written,
+  ref: Ref? = none,
+  turn: Int = 0,  // where it stands in its collector's trail, which is set as it's saved
+}
 
 // One decision about a note. Revision 1 is the broker's own, and each later one is a researcher's.
 pub data Revision {

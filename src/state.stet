@@ -167,7 +167,10 @@ pub fn State.publish(
   verdict: Verdict,
   quota: Int = max_notes_per_collector,
 ) -> NoteId {
-  claim if succeeds { @notes.row(result) == note }
+  claim if succeeds {
+    @notes.row(result) is some(saved) and saved == Note { ..note, turn: saved.turn }
+  }
+
   claim identical(@sites, old @sites)
 
   // The verdict is saved as it is, and reaches the collector and everyone who follows its areas.
@@ -180,19 +183,18 @@ pub fn State.publish(
   if @notes.count_by(it => it.collector, note.collector) >= quota { fail Refusal.over_quota }
 
   id = NoteId(@notes.size() + 1)
-  @notes.insert(id, note)
+  var trail = @trail(note.collector)
+  turn = trail.take_turn()
+  @notes.insert(id, Note { ..note, turn })
   @add_revision(id, 1, verdict, none, also_to: [note.collector])
 
   // A note that was settled by earlier visits isn't one itself, or a guess would keep itself alive.
   // Nor is one that was settled by the site, whose check-in already counts.
   if verdict.reason.is_certain and verdict.reason is not :recent | :on_site {
-    @add_visit(note.collector, Visit {
-      location: verdict.places[0].id,
-      time: note.published,
-      note: id,
-    })
+    trail.add(Visit { location: verdict.places[0].id, time: note.published, note: id, turn })
   }
 
+  @trails.put(note.collector, trail)
   id
 }
 
@@ -231,7 +233,9 @@ pub fn State.resolve(edit self, researcher: Str, id: NoteId, seen: Int, place: P
   @add_revision(id, seen + 1, verdict, researcher, also_to: @inboxes.recipients(id, seen))
 
   note = @notes.get(id) else panic("a delivered note is never removed")
-  @add_visit(note.collector, Visit { location: place.id, time: note.published, note: id })
+  var trail = @trail(note.collector)
+  trail.add(Visit { location: place.id, time: note.published, note: id, turn: note.turn })
+  @trails.put(note.collector, trail)
 }
 
 // Saves a revision, and delivers it to `also_to` and to the researchers for its areas.
@@ -371,7 +375,10 @@ pub fn State.check_in(edit self, collector: Str, at: Id, on_site: Bool, now: Mom
     if other != collector { @sites.row(other) == (old @sites).row(other) }
   }
 
-  @add_visit(collector, Visit { location: at, time: now })
+  var trail = @trail(collector)
+  turn = trail.take_turn()
+  trail.add(Visit { location: at, time: now, turn })
+  @trails.put(collector, trail)
   if on_site {
     @sites.put(collector, Site { place: at, since: now })
   } else {
@@ -380,9 +387,3 @@ pub fn State.check_in(edit self, collector: Str, at: Id, on_site: Bool, now: Mom
 }
 
 pub fn State.trail(self, collector: Str) -> Trail { @trails.get(collector) else Trail() }
-
-fn State.add_visit(edit self, collector: Str, visit: Visit) {
-  var trail = @trail(collector)
-  trail.add(visit)
-  @trails.put(collector, trail)
-}
