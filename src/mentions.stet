@@ -203,7 +203,8 @@ fn parish_before_county(names: Names, words: [Word], at: Int) -> Address? {
 // Reads "West Kerry", "West Co. Kerry" or "Co. West Kerry" as it would be read without "West".
 fn county_with_direction(names: Names, words: [Word], end: Int, at: Int) -> Address? {
   if marker_then_word(words, at) is some((:county, word)) {
-    if marker_then_name(names, words, at) is not none { return none }  // as "Co. West Meath" may be
+    // A listed name wins, as "Co. West Meath" may be one.
+    if marker_then_name(names, words, at) is not none { return none }
     span = try area_name(names, words, try past_direction(names, words, word), :county)
     return one_area(:county, span.meanings.counties, span.end)
   }
@@ -316,11 +317,8 @@ fn marked_area(names: Names, words: [Word], at: Int) -> (AreaKind, Span)? {
   }
 
   // A marker that ends a listed name may mark the next name too, so it's left to be read again.
-  last = span.end - 1
-  (
-    kind,
-    if marker_then_name(names, words, last) is none { span } else { Span { ..span, end: last } },
-  )
+  if marker_then_name(names, words, span.end - 1) is none { return (kind, span) }
+  (kind, Span { ..span, end: span.end - 1 })
 }
 
 // Returns the kind of area that's listed under this name, if the name has a marker of that kind.
