@@ -1,7 +1,8 @@
 # Notes
 
 ## Open questions
-None.
+- **Should rule 16 also cover a marker that today's rules give to the words after it?** In "Kerry County Down by the shore", and in "Ventry" above "Parish is dry", the first area doesn't count as marked, so the note can be certain elsewhere. They look like "down County Kerry way", or a line that begins "Parish maps show", so they're read as before. Naming both areas would be safe, but would make more conflicts.
+- **Should "the Down" above "Survey of 1656" be the Survey?** It's wrapped as a name is, so it has to end its phrase, and there it's still County Down.
 
 ## Rules that must always hold
 1. If I name a parish or a county, context never settles my note anywhere else.

@@ -82,6 +82,7 @@ These rules have limits:
 - An area that's misspelled or isn't on the list is missed unless it's marked as above, as in "Ballybeg, Kery", "A well in Kilcrohane parish" or "Ballybeg, St. Mary's parish".
 - A marker between two areas may be read as the second's alone. "A well in Kerry County Down by the shore" names just Down, though with a dash after "County" it's a conflict that goes to both.
 - No rule can tell "Down by the well" under a title from "Told by a Down man" that's wrapped before "Down", so that county is ignored too.
+- A marker with a capital at the start of a line may be read as a new phrase. "A well in Ventry" above "Parish is dry" only mentions Ventry.
 - If "Down Survey" is wrapped after "Down", it has to end its phrase. Above "Survey of 1656", "Down" is the county.
 - A comma or an em dash cuts a marker off from its area, as in "County — Kerry".
 - "kerry: a holy well" has no heading, since it has no capital.
@@ -122,7 +123,7 @@ The quota counts notes, and not their size. A tie among 320 places keeps 75 to 9
 - A conflict or an unlisted note goes to the followers of each listed area that counts in it, and of the county that the list gives each such parish. Which places a conflict offers is only tested.
 - Every note that's accepted is for at least one area. That its areas are on the list is only tested.
 
-Finding addresses, marked areas and other names in the text is only tested. If the broker misses an area there, the note can be certain somewhere else, as [REVIEWS.md](REVIEWS.md) shows. Also only tested are reading a field's marker, matching spellings and looking a name up in the list.
+Finding addresses, marked areas and other names in the text is only tested. If the broker misses an area there, the note can be certain somewhere else, as the limits above show. Also only tested are reading a field's marker, matching spellings and looking a name up in the list.
 
 **Unlisted spellings.** The broker never calls a note certain at a place for which its spelling is neither listed nor taught, going by what's taught as the note is saved. A name's listed places are always candidates, and so are its taught ones that are on the list. Finding the near places is only tested, and so are recording, looking up and removing what's taught.
 
@@ -134,6 +135,8 @@ Finding addresses, marked areas and other names in the text is only tested. If t
 - A note that doesn't have the site among its candidates gets the same decision as it would with the same recent locations and no site.
 
 It's only tested that a note is then certain at the site, that a site outside a named area is ignored, that the six hours go by the broker's clock, and that both kinds of check-in add the same recent location.
+
+**Recent locations.** Each check-in and note is numbered as it's accepted. If a collector's locations are in the order of those numbers, they still are after one is added or corrected. It's only tested, against a plain list, that each gets the right number, that a resolution uses its note's, and that the last ten are kept. So is the order of those that an older broker saved without numbers.
 
 **Who is told.**
 - Saving a decision puts it in the inbox of everyone who follows the parish or county of any of its places. The first goes to its collector too.
@@ -152,4 +155,4 @@ The rule on revisions and the numbering assume data that began empty and was cha
 
 **Confirmations.** The code that carries out a `publish`, `check_in`, `resolve`, `teach` or `forget` confirms it only after the store has reported it saved. It's only tested that the client is sent that answer, that a failed save is answered with an error, and that the store keeps a saved change through a crash or a power failure.
 
-The proofs assume that Stet's store and other libraries work as they say, and they don't rule out a panic. The rest is only tested, including the limits, `ref`s, recent locations, and that a valid request is saved and answered. test/whole_island.py runs the built broker on 64,000 places, and test/full_broker.py fills it with clients.
+The proofs assume that Stet's store and other libraries work as they say, and they don't rule out a panic. The rest is only tested, including the limits, `ref`s, the week that a location lasts, and that a valid request is saved and answered. test/whole_island.py runs the built broker on 64,000 places, and test/full_broker.py fills it with clients.

@@ -1,4 +1,5 @@
 # Reviews
+Bugs 1 to 5 below have since been fixed. Of the points for the owner, 1 is settled as it was, 3 is fixed, and so is the order of locations in 11.
 
 ## 2027-01-09, at cefb0cb
 Two bugs, both in reading a note's text. Each makes a note certain outside an area that it names, and that area is never told. Unless it says otherwise, each note below has the place "Ballybeg", no fields, a new collector and the sample list.
