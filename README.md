@@ -47,7 +47,7 @@ A note of theirs that has that place among its candidates is then `certain` ther
 - **The areas that count still come first.** If the place is outside one, being on site is ignored, so "Ballybeg, Co. Kerry" goes to Kerry.
 - **A near spelling is still doubtful.** "Ballybeag" offers just that place, with the reason `spelling`, unless it has been taught for it.
 
-A county that's only mentioned in passing doesn't count, however plainly it's given. On site in Cork, even "Ballybeg is in Kerry." is certain in Cork, and Kerry isn't told.
+A county that's only mentioned in passing doesn't count, however plainly it's given. On site in Cork, "Ballybeg is in Kerry.", "Ballybeg townland, Kerry.", "Ballybeg, Corkaguiny, Kerry" and "Kerry: a holy well" are all certain in Cork, and Kerry isn't told.
 
 It lasts for six hours, or until that collector's next accepted check-in of either kind, on any connection and through a restart. It's ignored if the place has left the list, and changes no earlier decision.
 
@@ -72,13 +72,17 @@ The broker doesn't understand sentences, and reads the text only by these rules.
 - **An area that isn't on the list** is a word with a capital after a marker, as in "Co. Galway" on the sample list. No place is in it. It's never the word "I". In an address it needs no capital, and may come before its marker.
 
 These rules have limits:
-- With no address, "born in Co. Cork" and "not in Co. Cork" name Cork.
+- With no address, "born in Co. Cork" and "not in Co. Cork" name Cork. That outweighs a site, so on site in Ventry, "Told by a man born in Co. Cork." is certain in Cork.
+- An area in the `place` field isn't read, unless the text repeats it. The place "Ballybeg, Co. Kerry" is refused with the text "A well.", and with "Told by a man from Co. Cork." it's `unlisted`, and goes only to Cork.
 - A full stop, a semicolon or another word keeps an area from being an address, as in "Ballybeg. Co. Kerry", "Ballybeg is in Co. Kerry", "Ballybeg, Upper Kerry" or "Ballybeg, South West Kerry". "Ballybeg, Co. Cork or Co. Kerry" has the address Cork.
 - So does a direction with a comma after it, since "Ballybeg West" may be another townland. "Ballybeg West, Kerry. Born in Co. Cork" has no address, and is certain in Cork.
 - With no comma or "in" before it, an unmarked area is an address only if punctuation, a line break or the end of the text follows it, even with its capital. "They burned Ballybeg down" has none.
 - An address or a field overrides only its own kind, so "Ballybeg, Co. Kerry. Informant from the parish of Buttevant" is a conflict.
 - Ordinary words can be taken for an area. "Ballybeg, Cork people say" has the address Cork, and "In this parish Tom told me" and "Ballybeg, county roads are bad" are conflicts. So is "A well in Co. Kerry. The County Library has a map".
-- So can ordinary words beside a marker or a name. "In the county down by the shore" names Down, "Dún Beag fort" mentions it, and "in Ballybeg east of the church" mentions Ballybeg East.
+- An accidental address overrides a marked county without warning. "Ballybeg, Dún Beag fort is near. Co. Kerry" is certain in Down, and so is "Tá tobar sa Bhaile Beag, sa dún. Contae Chiarraí.", where "sa dún" means "in the fort". On a list with a County Derry, "Ballybeg, Derry, Co. Cork" has the address Derry, even if Cork has a townland of that name.
+- A line break can make such an address. "Ballybeg, down" above "by the river" has the address Down, and so does "An Baile Beag i nDún" above "Chaoin i gContae Chiarraí".
+- "Ballybeg, Co. West Meath" has the address Meath, on a list that has Meath and Westmeath but not that form.
+- Ordinary words can also be misread beside a marker or a name. "In the county down by the shore" names Down, "Dún Beag fort" mentions it, and "in Ballybeg east of the church" mentions Ballybeg East.
 - An area that's misspelled or isn't on the list is missed unless it's marked as above, as in "Ballybeg, Kery", "A well in Kilcrohane parish" or "Ballybeg, St. Mary's parish".
 - A marker between two areas may be read as the second's alone. "A well in Kerry County Down by the shore" names just Down, though with a dash after "County" it's a conflict that goes to both.
 - No rule can tell "Down by the well" under a title from "Told by a Down man" that's wrapped before "Down", so that county is ignored too.
@@ -86,6 +90,10 @@ These rules have limits:
 - If "Down Survey" is wrapped after "Down", it has to end its phrase. Above "Survey of 1656", "Down" is the county.
 - A comma or an em dash cuts a marker off from its area, as in "County — Kerry".
 - "kerry: a holy well" has no heading, since it has no capital.
+- One townland with a county's name keeps that county from counting in passing. If Cork has a place called Mayo, "Ballybeg is in Mayo." and "Mayo: a holy well" can be certain in Cork.
+- Teaching a name for a place keeps that place from being a clue in notes with that name. Once "Ballybeg" is taught for Ballybeg East, "It bounds Ballybeg East." no longer points to its neighbor.
+- An English "Sh" is taken for a mutation, so on a list with both, "Sheskin" can be certain at Seskin. But an apostrophe makes a different name, so a note about "Kings Hill" can be `only` at a Kings Hill, and a King's Hill isn't offered.
+- If the broker's clock was fast and is put right, a site or a recent location from that time lasts longer by as much.
 
 ## The protocol
 Each line is one JSON object. A request has an `op`, and gets one reply, which has a `type`.
