@@ -6,6 +6,11 @@ import server/scenarios {
   write_bytes,
 }
 import ./sample
+import ./scenes/client {
+  ask, check_in, find, follow, instruct, is_unsure, listen, news, publish, resolve, send,
+  send_together, sign_in, summaries, summary, unfollow, written,
+}
+import ./scenes/requests
 
 with scenarios
 
@@ -24,10 +29,19 @@ fn without_place(id: Str) -> Text {
   sample.file.utf8_lossy().lines().filter(line => not line.contains(id)).join("\n")
 }
 
+fn options(places: Str = "places.json", people: Str = "people") -> List<Text> {
+  ["--listen", "127.0.0.1:8090", "--places", places, "--people", people]
+}
+
+// Starts the broker again, on the same data, with these of the files that `with_server` gives it.
+fn restart_with(places: Str = "places.json", people: Str = "people") {
+  start(options(places, people))
+}
+
 fn with_server(scenario: fn()) {
   scenarios.run(
     main,
-    settings: ["--listen", "127.0.0.1:8090", "--places", "places.json", "--people", "people"],
+    settings: options().map(word => word[..]),
     files: [
       ("places.json", sample.file),
       ("empty.json", empty_list),
@@ -45,73 +59,14 @@ fn with_server(scenario: fn()) {
   )
 }
 
-// Sends a line on the named connection, which stays open, and returns what comes back.
-fn send(connection: Str, line: Str) -> Text {
-  write_bytes(connection, "{line}\n", 10s).bytes().utf8_lossy().trim_end()
-}
-
-// Signs in on a new connection. Its name is the person's, or for a later one, such as "nora/2".
-fn sign_in(connection: Str) {
-  (name, _) = connection.cut('/')
-  request = json.object().put("op", "sign_in").put("token", "{name}-0123456789abcdef").finish()
-  expect send(connection, request).contains("signed_in")
-}
-
-const ok = `{"type":"ok"}`
 const four_way_tie = "doubtful tie buttevant inishargy killarney ventry"
-
-// Shortens a line to its error code, or to its note and revision, status, reason and parishes.
-fn summary(line: Str) -> Text {
-  if line.is_empty() { return "no reply" }
-  reply = json.parse(line)
-  if reply.at("code").opt_text() is some(code) { return code }
-
-  parishes = reply.at("places").items().map(place => place.at("parish").at("id").text()).join(" ")
-  version = "{reply.at("note").int()}.{reply.at("revision").int()}"
-  "{version} {reply.at("status").text()} {reply.at("reason").text()} {parishes}"
-}
-
-// Publishes a note, and returns the reply's summary.
-fn publish(connection: Str, text: Str, place: Str = "Ballybeg") -> Text {
-  request = json.object().put("op", "publish").put("place", place).put("text", text).finish()
-  summary(send(connection, request))
-}
-
-fn resolve(connection: Str, note: Int, revision: Int, place: Str) -> Text {
-  request = json.object()
-    .put("op", "resolve")
-    .put("note", note)
-    .put("revision", revision)
-    .put("place", place)
-    .finish()
-  summary(send(connection, request))
-}
-
-fn follow(connection: Str, area: Str) -> Text {
-  send(connection, json.object().put("op", "follow").put("area", area).finish())
-}
-
-// Starts listening, and returns the messages that were waiting.
-fn listen(connection: Str, after: Int = 0) -> List<Text> {
-  reply = send(connection, json.object().put("op", "listen").put("after", after).finish())
-  lines = reply.lines()
-  expect lines[0] == ok
-  lines[1..].map(line => "{line}")
-}
-
-fn summaries(lines: [Text]) -> List<Text> { lines.map(line => summary(line)) }
-
-// Returns the summaries of the messages that have come to a connection that's listening.
-fn news(connection: Str) -> List<Text> {
-  write_bytes(connection, "", 1s).bytes().utf8_lossy().lines().map(line => summary(line))
-}
 
 // Kate follows Kerry, Colm follows Cork and Dara follows Mayo. Nora and Seán collect.
 fn with_everyone(scenario: fn()) {
   with_server(() => {
     for name in ["nora", "sean", "kate", "colm", "dara"] { sign_in(name) }
     for (name, area) in [("kate", "kerry"), ("colm", "cork"), ("dara", "mayo")] {
-      expect follow(name, area) == ok
+      expect follow(name, area) == "ok"
     }
 
     scenario()
@@ -121,11 +76,11 @@ fn with_everyone(scenario: fn()) {
 test "nothing is done for a client that hasn't signed in" {
   with_server(() => {
     (line, code) = each(
-      (`{"op":"find","name":"Ballybeg"}`, "sign_in_first"),
+      (requests.find("Ballybeg"), "sign_in_first"),
       (`{"op":"sign_in","token":"nora"}`, "bad_token"),
       ("HELLO", "sign_in_first"),
     )
-    reply = write_bytes("stranger", "{line}\n" + `{"op":"find","name":"Ballybeg"}` + "\n", 1s)
+    reply = write_bytes("stranger", "{line}\n{requests.find("Ballybeg")}\n", 1s)
     expect reply.bytes().contains(code) and not reply.bytes().contains("found")
     expect reply.is_closed()
   })
@@ -143,7 +98,7 @@ test "a mistaken request is refused, and the connection stays open" {
 test "a confirmed note and its collector's whereabouts outlast a power failure" {
   with_server(() => {
     sign_in("nora")
-    expect send("nora", `{"op":"publish","place":"Baile Beag","text":"By Knockroe."}`)
+    expect send("nora", requests.publish("By Knockroe.", "Baile Beag"))
       == `{"type":"decided","note":1,"revision":1,"status":"certain","reason":"other_names","places":[{"id":"ballybeg-ventry","name":"Ballybeg","parish":{"id":"ventry","name":"Ventry"},"county":{"id":"kerry","name":"Kerry"}}]}`
     power_loss()
     start([])
@@ -155,8 +110,8 @@ test "a confirmed note and its collector's whereabouts outlast a power failure" 
 test "a check-in guides that collector's notes for a week, and a guess doesn't renew it" {
   with_server(() => {
     for name in ["nora", "sean"] { sign_in(name) }
-    expect send("nora", `{"op":"check_in","at":"atlantis"}`).contains("unknown_place")
-    expect send("nora", `{"op":"check_in","at":"buttevant"}`) == ok
+    expect check_in("nora", "atlantis") == "unknown_place"
+    expect check_in("nora", "buttevant") == "ok"
     expect publish("sean", "A well.") == "1.1 {four_way_tie}"
 
     move_clock(day * 6)
@@ -178,20 +133,12 @@ test "a line that's too long closes the connection" {
 test "a name can be looked up" {
   with_server(() => {
     sign_in("nora")
-    expect send("nora", `{"op":"find","name":"fionntra"}`)
+    expect send("nora", requests.find("fionntra"))
       == `{"type":"found","places":[],"parishes":[{"id":"ventry","name":"Ventry","county":{"id":"kerry","name":"Kerry"}}],"counties":[],"near":[],"taught":[]}`
   })
 }
 
 const all_four = "ballybeg-buttevant ballybeg-inishargy ballybeg-killarney ballybeg-ventry"
-
-// Looks a name up, and returns the ids in each of the reply's lists of places.
-fn find(connection: Str, name: Str) -> List<Text> {
-  line = send(connection, json.object().put("op", "find").put("name", name).finish())
-  ["places", "near", "taught"].map(
-    list => json.parse(line).at(list).items().map(place => place.at("id").text()).join(" ")
-  )
-}
 
 test "looking a name up gives the near places, unless a place is listed under it" {
   with_server(() => {
@@ -204,7 +151,7 @@ test "looking a name up gives the near places, unless a place is listed under it
 test "the broker doesn't start with a list that's wrong" {
   list = `{"counties":[],"parishes":[{"id":"p","names":["P"],"county":"nowhere"}],"places":[]}`
   scenarios.run(main, autostart: false, files: [("bad.json", list), ("people", roster)], () => {
-    result = run_command("--listen 127.0.0.1:8090 --places bad.json --people people")
+    result = run_command(options("bad.json").join(" "))
     expect result.exit_code == 2 and result.stderr.contains("no county with the id nowhere")
   })
 }
@@ -212,14 +159,14 @@ test "the broker doesn't start with a list that's wrong" {
 test "the broker doesn't start if someone's role is unclear" {
   bad = each("nora 3 nora-0123456789abcdef\n", "{roster}\nnora 2 another-0123456789abcdef\n")
   scenarios.run(main, autostart: false, files: [("places", sample.file), ("bad", bad)], () => {
-    result = run_command("--listen 127.0.0.1:8090 --places places --people bad")
+    result = run_command(options("places", "bad").join(" "))
     expect result.exit_code == 2 and result.stderr.contains("nora")
   })
 }
 
 test "a certain note reaches its own area, and a doubtful one reaches each candidate's" {
   with_everyone(() => {
-    expect follow("kate", "ventry") == ok  // She still gets each note just once.
+    expect follow("kate", "ventry") == "ok"  // She still gets each note just once.
     for name in ["kate", "colm", "dara"] { expect listen(name).is_empty() }
 
     certain = publish("nora", "By Knockroe.")
@@ -242,18 +189,13 @@ test "a note also reaches the area that it names, if that has no such place" {
 
 test "a conflict in a parish reaches its county's followers once, whenever they follow" {
   with_everyone(() => {
-    for area in ["mayo", "kilmore"] { expect follow("colm", area) == ok }
-    expect send("colm", `{"op":"unfollow","area":"cork"}`) == ok
-    expect send("kate", `{"op":"unfollow","area":"kerry"}`) == ok
-    expect send("nora", `{"op":"check_in","at":"ballybeg-buttevant"}`) == ok
-    conflict = summary(
-      send(
-        "nora",
-        each(
-          `{"op":"publish","place":"Ballybeg","text":"Ballybeg, parish of Kilmore."}`,
-          `{"op":"publish","place":"Ballybeg","text":"A well.","parish":"Kilmore"}`,
-        ),
-      )
+    for area in ["mayo", "kilmore"] { expect follow("colm", area) == "ok" }
+    expect unfollow("colm", "cork") == "ok"
+    expect unfollow("kate", "kerry") == "ok"
+    expect check_in("nora", "ballybeg-buttevant") == "ok"
+    conflict = each(
+      publish("nora", "Ballybeg, parish of Kilmore."),
+      publish("nora", "A well.", parish: "Kilmore"),
     )
     expect conflict == "1.1 doubtful conflict buttevant inishargy killarney ventry"
     for name in ["dara", "colm"] { expect summaries(listen(name)) == [conflict] }
@@ -261,16 +203,14 @@ test "a conflict in a parish reaches its county's followers once, whenever they 
     start([])
     for connection in ["kate/2", "kate/3"] { sign_in(connection) }
     expect listen("kate/2").is_empty()
-    expect follow("kate/3", "mayo") == ok
+    expect follow("kate/3", "mayo") == "ok"
     expect news("kate/2") == [conflict]
   })
 }
 
 test "a note goes to its address, and not to its informant's county" {
   with_everyone(() => {
-    for name in ["nora", "sean"] {
-      expect send(name, `{"op":"check_in","at":"ballybeg-buttevant"}`) == ok
-    }
+    for name in ["nora", "sean"] { expect check_in(name, "ballybeg-buttevant") == "ok" }
 
     text = "Ballybeg, Co. Kerry. Informant born in Co. Cork."
     tie = publish("nora", text)
@@ -287,18 +227,13 @@ test "a note goes to its address, and not to its informant's county" {
 
 test "a note whose counties disagree reaches each that counts, and no other" {
   with_everyone(() => {
-    expect follow("dara", "down") == ok
-    expect send("nora", `{"op":"check_in","at":"ballybeg-buttevant"}`) == ok
+    expect follow("dara", "down") == "ok"
+    expect check_in("nora", "ballybeg-buttevant") == "ok"
     border = publish("nora", "Ballybeg townland, Co. Kerry. Born in Co. Cork.")
     expect border == "1.1 doubtful conflict buttevant killarney ventry"
     in_mayo = publish("nora", "A well in Co. Mayo. Born in Co. Cork.")
     expect in_mayo == "2.1 doubtful conflict buttevant"
-    overridden = summary(
-      send(
-        "nora",
-        `{"op":"publish","place":"Ballybeg","text":"Ballybeg, Co. Kerry, not Ballybeg, Co. Cork.","county":"Kerry"}`,
-      )
-    )
+    overridden = publish("nora", "Ballybeg, Co. Kerry, not Ballybeg, Co. Cork.", county: "Kerry")
     expect overridden == "3.1 doubtful tie killarney ventry"
 
     expect summaries(listen("kate")) == [border, overridden]
@@ -309,22 +244,17 @@ test "a note whose counties disagree reaches each that counts, and no other" {
 
 test "a note that cites the Down Survey reaches its own county, and not Down" {
   with_everyone(() => {
-    expect follow("dara", "down") == ok
+    expect follow("dara", "down") == "ok"
     tie = publish("nora", "A well in Co. Kerry. It is spelled Ballybeg in the Down Survey.")
     expect tie == "1.1 doubtful tie killarney ventry"
     expect summaries(listen("kate")) == [tie] and listen("dara").is_empty()
   })
 }
 
-// Starts again with another list, and gives everyone a second connection.
-fn restart_with(list: Str) {
-  start(["--listen", "127.0.0.1:8090", "--places", list, "--people", "people"])
-  for name in ["nora", "sean", "kate", "colm", "dara"] { sign_in("{name}/2") }
-}
-
 test "a note reaches an area that's listed with its marker" {
   with_everyone(() => {
     restart_with("markers.json")
+    for name in ["nora", "sean", "kate", "colm", "dara"] { sign_in("{name}/2") }
     in_ventry = publish("sean/2", "A well in Ventry Parish.", "Springfield")
     expect in_ventry == "1.1 doubtful conflict buttevant"
     for name in ["kate/2", "colm/2"] { expect summaries(listen(name)) == [in_ventry] }
@@ -333,7 +263,7 @@ test "a note reaches an area that's listed with its marker" {
       ("galway", false, "Tobar i gContae na Gaillimhe."),
       ("laois", true, "A well in Queen's County."),
     )
-    expect follow("dara/2", county) == ok
+    expect follow("dara/2", county) == "ok"
     expect check_in("nora/2", "ballybeg-buttevant", on_site) == "ok"
     conflict = publish("nora/2", text)
     expect conflict == "2.1 doubtful conflict buttevant inishargy killarney ventry"
@@ -344,7 +274,8 @@ test "a note reaches an area that's listed with its marker" {
 test "a note reaches its address's county, though a parish has that name too" {
   with_everyone(() => {
     restart_with("kilmores.json")
-    expect follow("colm/2", "down") == ok
+    for name in ["nora", "colm", "dara"] { sign_in("{name}/2") }
+    expect follow("colm/2", "down") == "ok"
     expect check_in("nora/2", "ballybeg-down", on_site: each(false, true)) == "ok"
     note = publish("nora/2", "Ballybeg\nKilmore Parish\nMayo")
     expect note == "1.1 certain named kilmore"
@@ -357,10 +288,10 @@ test "a researcher who was away carries on from their last message" {
     sent = ["Co. Cork", "By Springfield.", "A well."].map(text => publish("nora", text))
     power_loss()
     start([])
-    expect send("colm/2", `{"op":"sign_in","token":"colm-0123456789abcdef"}`)
+    expect send("colm/2", requests.sign_in("colm"))
       == `{"type":"signed_in","name":"colm","role":"researcher","following":["cork"],"last_seq":3}`
-    expect summary(send("colm/2", `{"op":"listen","after":4}`)) == "unknown_seq"
-    expect summary(send("colm/2", `{"op":"listen","after":-1}`)) == "unknown_seq"
+    expect ask("colm/2", requests.listen(4)) == "unknown_seq"
+    expect ask("colm/2", requests.listen(-1)) == "unknown_seq"
     messages = listen("colm/2", after: 1)
     expect summaries(messages) == sent[1..]
     expect messages.map(line => json.parse(line).at("seq").int()) == [2, 3]
@@ -369,10 +300,10 @@ test "a researcher who was away carries on from their last message" {
 
 test "only a researcher follows, and only a parish or a county" {
   with_everyone(() => {
-    expect summary(follow("nora", "kerry")) == "researchers_only"
-    expect summary(follow("kate", "muckross")) == "unknown_area"
-    expect summary(send("kate", `{"op":"unfollow","area":"kery"}`)) == "unknown_area"
-    expect send("kate", `{"op":"unfollow","area":"kerry"}`) == ok
+    expect follow("nora", "kerry") == "researchers_only"
+    expect follow("kate", "muckross") == "unknown_area"
+    expect unfollow("kate", "kery") == "unknown_area"
+    expect unfollow("kate", "kerry") == "ok"
     _ = publish("nora", "By Knockroe.")
     expect listen("kate").is_empty()
   })
@@ -401,8 +332,8 @@ test "a researcher who only listens is still told a month later" {
 
 test "unfollowing one area leaves the others, and other people's" {
   with_everyone(() => {
-    expect follow("kate", "cork") == ok
-    expect send("kate", `{"op":"unfollow","area":"cork"}`) == ok
+    expect follow("kate", "cork") == "ok"
+    expect unfollow("kate", "cork") == "ok"
     (in_cork, in_kerry) = (publish("nora", "Co. Cork"), publish("nora", "Co. Kerry"))
     expect summaries(listen("kate")) == [in_kerry] and summaries(listen("colm")) == [in_cork]
   })
@@ -420,7 +351,7 @@ test "a shutdown doesn't wait for a listener" {
 test "everyone who received a note is told when it moves, even if they've stopped following" {
   with_everyone(() => {
     doubtful = publish("nora", "A well.")
-    expect send("colm", `{"op":"unfollow","area":"cork"}`) == ok
+    expect unfollow("colm", "cork") == "ok"
     resolved = resolve("kate", 1, 1, "ballybeg-ventry")
     reassigned = resolve("colm", 1, 2, "binghamstown")
     expect resolved == "1.2 certain researcher ventry"
@@ -444,8 +375,7 @@ test "a note keeps its spelling through a reassignment and a restart" {
   with_everyone(() => {
     written =
       `"place":" an BHAILE  ḃeag","text":"Fa\u0301n\r\n\t\"Fán\" \u0000 \\ ","county":"Chiarrai"`
-    expect summary(send("nora", "\{\"op\":\"publish\",{written}}"))
-      == "1.1 certain other_names ventry"
+    expect ask("nora", "\{\"op\":\"publish\",{written}}") == "1.1 certain other_names ventry"
     expect resolve("kate", 1, 1, "springfield") == "1.2 certain researcher buttevant"
     start([])
     sign_in("kate/2")
@@ -459,7 +389,7 @@ test "a note keeps its spelling through a reassignment and a restart" {
 
 test "a message has exactly these fields" {
   with_everyone(() => {
-    _ = send("nora", `{"op":"publish","place":"fán","text":"A well.","parish":"Ventry","ref":"1"}`)
+    _ = publish("nora", "A well.", "fán", parish: "Ventry", ref: "1")
     _ = resolve("kate", 1, 1, "muckross")
     kerry = `"county":{"id":"kerry","name":"Kerry"}`
     fahan = `[{"id":"fahan","name":"Fahan","parish":{"id":"ventry","name":"Ventry"},` + kerry + "}]"
@@ -506,7 +436,7 @@ test "a note is resolved only by a researcher who has its latest revision" {
 
 test "someone who's no longer a researcher still gets their areas' notes, but can't resolve them" {
   with_everyone(() => {
-    start(["--listen", "127.0.0.1:8090", "--places", "places.json", "--people", "demoted"])
+    restart_with(people: "demoted")
     for connection in ["nora/2", "kate/2"] { sign_in(connection) }
     doubtful = publish("nora/2", "A well.")
     expect resolve("kate/2", 1, 1, "ballybeg-ventry") == "researchers_only"
@@ -534,9 +464,6 @@ test "of two researchers who resolve a note at once, one is told that it's out o
     for name in ["kate", "colm"] { expect summaries(listen(name)) == [doubtful, replies[0]] }
   })
 }
-
-// A change that was saved is never said to have been refused.
-fn is_unsure(reply: Str) -> Bool { reply is "outcome_unknown" | "no reply" }
 
 // This runs many times, with a crash, a power loss or a bad disk at each step in turn.
 test "whatever fails, a resolution reaches everyone or nobody, and a confirmed one is kept" {
@@ -567,7 +494,7 @@ test "a new follower gets the area's notes as they now stand, and no doubt that 
     (_, open) = (publish("nora", "Soon settled."), publish("nora", "Still open."))
     _ = resolve("kate", 1, 1, "ballybeg-ventry")
     certain = publish("nora", "Co. Down")
-    for _ in 0..2 { expect follow("dara", "down") == ok }
+    for _ in 0..2 { expect follow("dara", "down") == "ok" }
     expect summaries(listen("dara")) == [open, certain]
   })
 }
@@ -589,7 +516,7 @@ test "someone who starts to follow as a note is resolved has its doubt settled, 
       only: [],
       () => tasks.all(() => follow("dara", "down"), () => resolve("kate", 1, 1, "ballybeg-ventry")),
     )
-    expect followed == ok and resolved == "1.2 certain researcher ventry"
+    expect followed == "ok" and resolved == "1.2 certain researcher ventry"
     inbox = summaries(listen("dara"))
     expect inbox.is_empty() or inbox == [doubtful, resolved]
   })
@@ -600,80 +527,80 @@ test "whatever fails, a confirmed follow is kept, and one that's kept has the ea
     earlier = publish("nora", "Co. Down")
     reply = simulate(() => follow("dara", "down"))
 
-    welcome = send("dara/2", `{"op":"sign_in","token":"dara-0123456789abcdef"}`)
+    welcome = send("dara/2", requests.sign_in("dara"))
     is_following = json.parse(welcome).at("following").items().any(area => area.text() == "down")
-    expect is_following or reply != ok
+    expect is_following or reply != "ok"
     inbox = summaries(listen("dara/2"))
     expect inbox == [earlier] or (inbox.is_empty() and not is_following)
   })
 }
 
-const note_with_ref = `{"op":"publish","place":"Ballybeg","text":"A well.","ref":"book 1, page 4"}`
+const ref = "book 1, page 4"
 
 test "a note that's sent again with its ref isn't published twice" {
   with_everyone(() => {
     sign_in("nora/2")
     replies = simulate(
       only: [],
-      () => tasks.map(["nora", "nora/2"], name => summary(send(name, note_with_ref))),
+      () => tasks.map(["nora", "nora/2"], name => publish(name, "A well.", ref: ref)),
     )
     expect replies == ["1.1 {four_way_tie}", "1.1 {four_way_tie}"]
 
     resolved = resolve("kate", 1, 1, "ballybeg-ventry")
-    expect summary(send("nora", note_with_ref)) == resolved
-    expect summary(send("nora", note_with_ref.replace("well", "fort"))) == "ref_reused"
-    expect summary(send("sean", note_with_ref)) == "2.1 {four_way_tie}"
+    expect publish("nora", "A well.", ref: ref) == resolved
+    expect publish("nora", "A fort.", ref: ref) == "ref_reused"
+    expect publish("sean", "A well.", ref: ref) == "2.1 {four_way_tie}"
   })
 }
 
 test "a ref isn't answered for a note that differs in any way, even in its spelling" {
   with_everyone(() => {
-    expect summary(send("nora", note_with_ref)) == "1.1 {four_way_tie}"
-    (was, now) = each(
-      ("Ballybeg", "ballybeg"),
-      ("A well.", "A well. "),
-      (`"ref"`, `"parish":"Ventry","ref"`),
-      (`"ref"`, `"county":"Kerry","ref"`),
+    expect publish("nora", "A well.", ref: ref) == "1.1 {four_way_tie}"
+    reply = each(
+      publish("nora", "A well.", "ballybeg", ref: ref),
+      publish("nora", "A well. ", ref: ref),
+      publish("nora", "A well.", parish: "Ventry", ref: ref),
+      publish("nora", "A well.", county: "Kerry", ref: ref),
     )
-    expect summary(send("nora", note_with_ref.replace(was, now))) == "ref_reused"
+    expect reply == "ref_reused"
   })
 }
 
 test "a name, an id and a ref may be as long as README.md says, and no longer" {
   with_everyone(() => {
     (request, limit, at_limit) = each(
-      (`{"op":"publish","place":"#","text":""}`, 200, "unknown_place"),
-      (`{"op":"check_in","at":"#"}`, 64, "unknown_place"),
-      (`{"op":"publish","place":"Fahan","text":"","ref":"#"}`, 100, "1.1 certain only ventry"),
+      (requests.publish("", "#"), 200, "unknown_place"),
+      (requests.check_in("#"), 64, "unknown_place"),
+      (requests.publish("", "Fahan", ref: "#"), 100, "1.1 certain only ventry"),
     )
-    expect summary(send("nora", request.replace("#", "x".repeat(limit + 1)))) == "bad_request"
-    expect summary(send("nora", request.replace("#", "x".repeat(limit)))) == at_limit
+    expect ask("nora", request.replace("#", "x".repeat(limit + 1))) == "bad_request"
+    expect ask("nora", request.replace("#", "x".repeat(limit))) == at_limit
   })
 }
 
 test "whatever fails, a confirmed note is kept, and one that's sent again arrives once" {
   with_everyone(() => {
-    reply = simulate(() => summary(send("nora", note_with_ref)))
+    reply = simulate(() => publish("nora", "A well.", ref: ref))
 
     for connection in ["nora/2", "kate/2"] { sign_in(connection) }
     note = "1.1 {four_way_tie}"
     inbox = summaries(listen("kate/2"))
     expect inbox == [note] or (inbox.is_empty() and reply != note)
     expect inbox.is_empty() or reply == note or is_unsure(reply)
-    expect summary(send("nora/2", note_with_ref)) == note
+    expect publish("nora/2", "A well.", ref: ref) == note
     expect inbox + news("kate/2") == [note]
   })
 }
 
 test "notes outlast their places, when the broker starts with another list" {
   with_everyone(() => {
-    note = summary(send("nora", note_with_ref))
-    start(["--listen", "127.0.0.1:8090", "--places", "empty.json", "--people", "people"])
+    note = publish("nora", "A well.", ref: ref)
+    restart_with("empty.json")
     for connection in ["nora/2", "kate/2"] { sign_in(connection) }
     expect summaries(listen("kate/2")) == [note]
-    expect summary(send("nora/2", note_with_ref)) == note
+    expect publish("nora/2", "A well.", ref: ref) == note
     expect publish("nora/2", "A new note.") == "unknown_place"
-    expect send("kate/2", `{"op":"unfollow","area":"kerry"}`) == ok
+    expect unfollow("kate/2", "kerry") == "ok"
   })
 }
 
@@ -699,8 +626,6 @@ test "a note whose save fails partway isn't said to be refused, and nobody is se
 
 const four_near = "doubtful spelling buttevant inishargy killarney ventry"
 
-fn written(line: Str) -> Text { json.parse(line).at("written").json() }
-
 test "a near spelling reaches each candidate's area as it was written, and can be resolved" {
   with_everyone(() => {
     place = each("Ballybeag", "Bally beg", "Bailebeag", "Baile Bhig")
@@ -711,7 +636,7 @@ test "a near spelling reaches each candidate's area as it was written, and can b
 
     start([])
     for connection in ["dara/2", "nora/2"] { sign_in(connection) }
-    expect follow("dara/2", "down") == ok
+    expect follow("dara/2", "down") == "ok"
     resolved = resolve("dara/2", 1, 1, "ballybeg-inishargy")
     expect resolved == "1.2 certain researcher inishargy"
     for connection in ["dara/2", "nora/2"] {
@@ -724,18 +649,17 @@ test "a near spelling reaches each candidate's area as it was written, and can b
 
 test "a near spelling goes to the areas that count in it, wherever the collector has been" {
   with_everyone(() => {
-    expect send("nora", `{"op":"check_in","at":"ballybeg-buttevant"}`) == ok
+    expect check_in("nora", "ballybeg-buttevant") == "ok"
     text = "{each("Ballybeag", "Ballybeg")}, Kerry. Born in Co. Cork."
     expect publish("nora", text, "Ballybeag") == "1.1 doubtful spelling killarney ventry"
     expect listen("colm").is_empty()
 
-    in_mayo = `"place":"Ballybeag","text":"A well.","county":"Co. Mayo"}`
-    expect summary(send("nora", `{"op":"publish",` + in_mayo))
+    expect publish("nora", "A well.", "Ballybeag", county: "Co. Mayo")
       == "2.1 doubtful conflict buttevant inishargy killarney ventry"
-    expect listen("dara").map(line => written(line)) == ["\{{in_mayo}"]
-    for field in ["Co. Kery", "Ventry parish"] {
-      request = `{"op":"publish",` + in_mayo.replace("Co. Mayo", field)
-      expect summary(send("nora", request)) == "unknown_county"
+    expect listen("dara").map(line => written(line))
+      == [`{"place":"Ballybeag","text":"A well.","county":"Co. Mayo"}`]
+    for county in ["Co. Kery", "Ventry parish"] {
+      expect publish("nora", "A well.", "Ballybeag", county: county) == "unknown_county"
     }
   })
 }
@@ -751,7 +675,7 @@ const holy_well = "Tobar na Súl"
 
 test "a note with no candidate reaches its areas, whenever they're followed, and can be resolved" {
   with_everyone(() => {
-    expect follow("dara", "ventry") == ok
+    expect follow("dara", "ventry") == "ok"
     note = publish("nora", "Tobar na Súl, Ventry. A holy well.", holy_well)
     expect note == "1.1 doubtful unlisted "
     for name in ["kate", "dara"] { expect summaries(listen(name)) == [note] }
@@ -761,7 +685,7 @@ test "a note with no candidate reaches its areas, whenever they're followed, and
     start([])
     connections = ["nora/2", "kate/2", "dara/2", "colm/2"]
     for connection in connections { sign_in(connection) }
-    expect follow("colm/2", "kerry") == ok
+    expect follow("colm/2", "kerry") == "ok"
     resolved = resolve("colm/2", 1, 1, "fahan")
     expect resolved == "1.2 certain researcher ventry"
     for connection in connections {
@@ -779,22 +703,15 @@ test "a note with no candidate reaches its areas, whenever they're followed, and
 
 test "a note with nowhere to go is told to give a parish or county, unless that wouldn't help" {
   with_everyone(() => {
-    expect send("nora", `{"op":"publish","place":"Tobar na Súl","text":"A well in Kerry."}`)
+    expect send("nora", requests.publish("A well in Kerry.", holy_well))
       == `{"type":"error","code":"unknown_place","message":"the list has no such place, so give its parish or county"}`
-    expect send("nora", `{"op":"publish","place":"...","text":"A well.","county":"Kerry"}`)
+    expect send("nora", requests.publish("A well.", "...", county: "Kerry"))
       == `{"type":"error","code":"unknown_place","message":"the list has no such place"}`
     expect listen("nora").is_empty()
   })
 }
 
 // ## Teaching
-
-// Sends a `teach` or a `forget`, and returns "ok" or the error's code.
-fn instruct(connection: Str, op: Str, name: Str, place: Str) -> Text {
-  reply =
-    send(connection, json.object().put("op", op).put("name", name).put("place", place).finish())
-  if reply == ok { "ok" } else { summary(reply) }
-}
 
 fn teach(connection: Str, name: Str, place: Str) {
   expect instruct(connection, "teach", name, place) == "ok"
@@ -912,16 +829,15 @@ test "a taught name isn't used for finding near places, or as another name in a 
 test "a taught place that has left the list is ignored, and can still be forgotten" {
   with_everyone(() => {
     for name in [holy_well, "Tobar Mór"] { teach("kate", name, "fahan") }
-    start(["--listen", "127.0.0.1:8090", "--places", "no_fahan.json", "--people", "people"])
+    restart_with("no_fahan.json")
     sign_in("kate/2")
-    note = `{"op":"publish","place":"Tobar na Súl","text":"A well.","county":"Kerry"}`
-    expect summary(send("kate/2", note)) == "1.1 doubtful unlisted "
+    expect publish("kate/2", "A well.", holy_well, county: "Kerry") == "1.1 doubtful unlisted "
     expect taught("kate/2", holy_well) == ""
     expect instruct("kate/2", "teach", holy_well, "fahan") == "unknown_place"
     forget("kate/2", holy_well, "fahan")
     expect instruct("kate/2", "forget", holy_well, "fahan") == "unknown_place"
 
-    start(["--listen", "127.0.0.1:8090", "--places", "places.json", "--people", "people"])
+    restart_with("places.json")
     sign_in("kate/3")
     expect taught("kate/3", holy_well) == "" and taught("kate/3", "Tobar Mór") == "fahan"
   })
@@ -935,25 +851,19 @@ test "a note that's published as its spelling is forgotten or taught is decided 
     expect listen("kate").is_empty()
 
     // Kate is sent any note that was saved before her request, ahead of the reply to her next.
-    requests = "\{\"op\":\"{op}\",\"name\":\"Coumenole\",\"place\":\"coumeenoole\"}\n"
-      + `{"op":"check_in","at":"kerry"}`
+    batch =
+      [requests.instruct(op, "Coumenole", "coumeenoole"), requests.check_in("kerry")].join("\n")
     (note, seen) = simulate(
       only: [],
-      () => tasks.all(() => publish("nora", "A well.", "Coumenole"), () => send("kate", requests)),
+      () => tasks.all(() => publish("nora", "A well.", "Coumenole"), () => send("kate", batch)),
     )
-    lines = seen.lines()
-    expect lines.count(line => line == ok) == 2
-    expect note == after or (note == before and lines[..2].any(line => line != ok))
+    lines = seen.lines().map(line => summary(line))
+    expect lines.count(line => line == "ok") == 2
+    expect note == after or (note == before and lines[..2].any(line => line != "ok"))
   })
 }
 
 // ## Being on site
-
-fn check_in(connection: Str, at: Str, on_site: Bool) -> Text {
-  request = json.object().put("op", "check_in").put("at", at).put("on_site", on_site).finish()
-  reply = send(connection, request)
-  if reply == ok { "ok" } else { summary(reply) }
-}
 
 fn go_on_site(connection: Str, place: Str) {
   expect check_in(connection, place, on_site: true) == "ok"
@@ -961,15 +871,14 @@ fn go_on_site(connection: Str, place: Str) {
 
 test "a note reaches the site's area, whatever other names it has, until a plain check-in" {
   with_everyone(() => {
-    expect follow("dara", "down") == ok
+    expect follow("dara", "down") == "ok"
     text = "Told by a Down man. It bounds Springfield and Ballybeg East."
     go_on_site("nora", "ballybeg-buttevant")
     note = publish("nora", text)
     expect note == "1.1 certain on_site buttevant"
     expect summaries(listen("colm")) == [note] and listen("dara").is_empty()
 
-    plain = `{"op":"check_in","at":"ballybeg-buttevant"` + each(`,"on_site":false}`, "}")
-    expect send("nora", plain) == ok
+    expect check_in("nora", "ballybeg-buttevant", on_site: each(false, none)) == "ok"
     expect publish("nora", text) == "2.1 certain other_names inishargy"
   })
 }
@@ -1021,10 +930,10 @@ test "a site outlasts other notes, a connection and a restart, and is that colle
 
 test "each check-in replaces the site, and changes no earlier decision" {
   with_everyone(() => {
-    tie = summary(send("nora", note_with_ref))
+    tie = publish("nora", "A well.", ref: ref)
     expect tie == "1.1 {four_way_tie}" and summaries(listen("kate")) == [tie]
     go_on_site("nora", "ballybeg-ventry")
-    expect summary(send("nora", note_with_ref)) == tie and news("kate").is_empty()
+    expect publish("nora", "A well.", ref: ref) == tie and news("kate").is_empty()
 
     go_on_site("nora", "ballybeg-killarney")
     expect publish("nora", "Beside Springfield.") == "2.1 certain on_site killarney"
@@ -1065,7 +974,7 @@ test "a refused check-in or a resolution doesn't end being on site" {
     expect check_in("nora", "nowhere", on_site: false) == "unknown_place"
     for value in [`"yes"`, `"true"`, "1", "null"] {
       request = `{"op":"check_in","at":"fahan","on_site":#}`.replace("#", value)
-      expect summary(send("nora", request)) == "bad_request"
+      expect ask("nora", request) == "bad_request"
     }
 
     note = publish("nora", "A well.")
@@ -1097,11 +1006,11 @@ test "notes that a site settles don't push out the collector's other recent loca
 test "a site is ignored while its place is off the list" {
   with_everyone(() => {
     go_on_site("nora", "ballybeg-inishargy")
-    start(["--listen", "127.0.0.1:8090", "--places", "no_inishargy.json", "--people", "people"])
+    restart_with("no_inishargy.json")
     sign_in("nora/2")
     expect publish("nora/2", "A well.") == "1.1 doubtful tie buttevant killarney ventry"
 
-    start(["--listen", "127.0.0.1:8090", "--places", "places.json", "--people", "people"])
+    restart_with("places.json")
     sign_in("nora/3")
     expect publish("nora/3", "A well.") == "2.1 certain on_site inishargy"
   })
@@ -1129,48 +1038,37 @@ test "a note that's published as its collector checks in elsewhere is decided as
     for name in ["nora", "sean"] { go_on_site(name, "ballybeg-ventry") }
     sign_in("nora/2")
     expect listen("nora/2").is_empty()
-    (on_site, after) = each(("true", "on_site killarney"), ("false", "other_names buttevant"))
+    (on_site, after) = each((true, "on_site killarney"), (false, "other_names buttevant"))
 
     // Nora is sent any note that was saved before her check-in, ahead of the reply to her next
     // request.
-    requests = `{"op":"check_in","at":"ballybeg-killarney","on_site":#}`.replace("#", on_site)
-      + "\n"
-      + `{"op":"unfollow","area":"kerry"}`
+    batch =
+      [requests.check_in("ballybeg-killarney", on_site), requests.unfollow("kerry")].join("\n")
     (note, seen, others) = simulate(
       only: [],
       () => tasks.all(
         () => publish("nora", "Beside Springfield."),
-        () => send("nora/2", requests),
+        () => send("nora/2", batch),
         () => publish("sean", "Beside Springfield."),
       ),
     )
-    lines = seen.lines()
-    expect lines.count(line => line == ok) == 2
+    lines = seen.lines().map(line => summary(line))
+    expect lines.count(line => line == "ok") == 2
     expect note.ends_with(after)
-      or (note.ends_with("on_site ventry") and lines[..2].any(line => line != ok))
+      or (note.ends_with("on_site ventry") and lines[..2].any(line => line != "ok"))
     expect others.ends_with("on_site ventry")
   })
 }
 
 // ## The order of recent locations
 
-const plain_note = `{"op":"publish","place":"Ballybeg","text":"A well."}`
-
-fn check_in_line(at: Str) -> Text { json.object().put("op", "check_in").put("at", at).finish() }
-
-// Sends the requests in one write, and has the broker accept them all at the same time by its
-// clock, which stands still through a short step back.
-fn send_together(connection: Str, requests: [Text]) {
-  move_clock(-50s)
-  var replies = send(connection, requests.join("\n"))
-  replies.add("\n" + write_bytes(connection, "", 1s).bytes().utf8_lossy())
-  expect replies.count(`"type":"ok"`) + replies.count(`"type":"decided"`) == requests.size
-}
-
 test "a resolved note stays behind a check-in or a note that was sent straight after it" {
   with_everyone(() => {
-    springfield = plain_note.replace("Ballybeg", "Springfield")
-    send_together("nora", [plain_note, each(check_in_line("ballybeg-buttevant"), springfield)])
+    springfield = requests.publish("A well.", "Springfield")
+    send_together("nora", [
+      requests.publish("A well."),
+      each(requests.check_in("ballybeg-buttevant"), springfield),
+    ])
     if each(false, true) { start([]) }
     for connection in ["nora/2", "kate/2"] { sign_in(connection) }
     expect resolve("kate/2", 1, 1, "ballybeg-ventry") == "1.2 certain researcher ventry"
@@ -1181,7 +1079,10 @@ test "a resolved note stays behind a check-in or a note that was sent straight a
 test "a resolved note stands where it was published in counting the last ten" {
   with_everyone(() => {
     (count, expected) = each((9, "certain recent ventry"), (10, four_way_tie))
-    send_together("nora", [plain_note] + List.filled(count, check_in_line("mayo")))
+    send_together(
+      "nora",
+      [requests.publish("A well.")] + List.filled(count, requests.check_in("mayo")),
+    )
     _ = resolve("kate", 1, 1, "ballybeg-ventry")
     expect publish("nora", "A well.") == "2.1 {expected}"
   })
@@ -1189,8 +1090,8 @@ test "a resolved note stands where it was published in counting the last ten" {
 
 test "a resolved note stays ahead of a check-in that was sent straight before it" {
   with_everyone(() => {
-    in_kerry = plain_note.replace("A well.", "Ballybeg, Kerry.")
-    send_together("nora", [check_in_line("ballybeg-buttevant"), in_kerry])
+    in_kerry = requests.publish("Ballybeg, Kerry.")
+    send_together("nora", [requests.check_in("ballybeg-buttevant"), in_kerry])
     _ = resolve("kate", 1, 1, "ballybeg-ventry")
     expect publish("nora", "A well.") == "2.1 certain recent ventry"
   })
@@ -1198,7 +1099,7 @@ test "a resolved note stays ahead of a check-in that was sent straight before it
 
 test "a note that's resolved as its collector checks in stays behind that check-in" {
   with_everyone(() => {
-    send_together("nora", [plain_note])
+    send_together("nora", [requests.publish("A well.")])
     replies = simulate(
       only: [],
       () => tasks.all(
