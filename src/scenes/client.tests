@@ -34,6 +34,9 @@ pub fn summary(line: Str) -> Text {
   "{version} {reply.at("status").text()} {reply.at("reason").text()} {parishes}"
 }
 
+// How the summary ends for a note about Ballybeg with nothing to go on.
+pub const four_way_tie = "doubtful tie buttevant inishargy killarney ventry"
+
 pub fn summaries(lines: [Text]) -> List<Text> { lines.map(line => summary(line)) }
 
 // Returns the JSON of a message's note.
@@ -60,6 +63,10 @@ pub fn find(connection: Str, name: Str) -> List<Text> {
 
 pub fn check_in(connection: Str, at: Str, on_site: Bool? = none) -> Text {
   ask(connection, requests.check_in(at, on_site))
+}
+
+pub fn go_on_site(connection: Str, place: Str) {
+  expect check_in(connection, place, on_site: true) == "ok"
 }
 
 pub fn publish(
