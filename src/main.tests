@@ -2,7 +2,7 @@
 // starting, stopping and connections. scenes/ has a file for each other subject, and the clients.
 import server/scenarios { checkpoint, run_command, send_sigterm, start, write_bytes }
 import ./sample
-import ./scenes/client { ask, follow, listen, send, sign_in }
+import ./scenes/client { ask, follow, four_way_tie, listen, publish, resolve, send, sign_in }
 import ./scenes/requests
 
 with scenarios
@@ -82,6 +82,13 @@ test "the broker doesn't start if someone's role is unclear" {
   })
 }
 
+test "a second broker doesn't start on data that's in use" {
+  with_everyone(() => {
+    expect run_command(options().join(" ").replace("8090", "8091")).exit_code == 3
+    expect publish("nora", "A well.") == "1.1 {four_way_tie}"
+  })
+}
+
 test "a shutdown doesn't wait for a listener" {
   with_everyone(() => {
     expect listen("kate").is_empty()
@@ -112,6 +119,16 @@ test "a mistaken request is refused, and the connection stays open" {
     misspelled = `{"op":"publish","place":"Ballybeg","text":"","conty":"Kerry"}`
     expect send("nora", misspelled).contains("bad_request")
     expect send("nora", `{"op":"sign_in","token":"x"}`).contains("signed_in_already")
+  })
+}
+
+test "a request with several mistakes is refused for the first, and uses up no note's number" {
+  with_everyone(() => {
+    expect publish("nora", "A well.", "...", parish: "Ventrey") == "unknown_place"
+    expect publish("nora", "A well.", parish: "Ventrey", county: "Kery") == "unknown_parish"
+    expect publish("nora", "A well.") == "1.1 {four_way_tie}"
+    expect resolve("nora", 9, 1, "nowhere") == "researchers_only"
+    expect resolve("kate", 9, 1, "nowhere") == "unknown_place"
   })
 }
 

@@ -552,3 +552,53 @@ test "a county is still mentioned after what only looks like an opening" {
   )
   expect locate(sample.places(), "{before}Kerry folk") == kerry_tie
 }
+
+// ## The limits that README.md gives
+
+test "only the first of two counties is an address" {
+  expect locate(sample.places(), "Ballybeg, Co. Cork or Co. Kerry", recent: []) == "named buttevant"
+}
+
+test "an institution doesn't take the marker from the county before it" {
+  expect locate(sample.places(), "Cork County Council", recent: []) == "named buttevant"
+}
+
+test "an ordinary word with a capital after a marker is taken for an area that isn't on the list" {
+  library = "A well in Co. Kerry. The County Library has a map"
+  expect locate(sample.places(), library, recent: []) == "conflict killarney ventry"
+  expect locate(sample.places(), "In this parish Tom told me", recent: []) == "conflict {all_four}"
+}
+
+test "a misspelled area is missed unless it's marked" {
+  expect locate(sample.places(), "Ballybeg, Kery", recent: []) == "tie {all_four}"
+}
+
+test "a heading needs its capital" {
+  expect locate(sample.places(), "kerry: a holy well", recent: []) == "tie {all_four}"
+}
+
+test "a marker between two areas is the second's alone, if nothing sets that apart" {
+  text = "A well in Kerry County Down by the shore"
+  expect locate(sample.places(), text, recent: []) == "named inishargy"
+}
+
+test "Down is the county if the Survey is wrapped and runs on" {
+  text = "It is on the Down\nSurvey of 1656"
+  expect locate(sample.places(), text, recent: []) == "other_names inishargy"
+}
+
+test "a marker with a capital that opens a line leaves the area above it only mentioned" {
+  text = "A well in Ventry\nParish is dry"
+  expect locate(sample.places(), text, recent: []) == "other_names ventry"
+  expect locate(sample.places(), text, site: "ballybeg-buttevant") == "on_site buttevant"
+}
+
+test "a comma or an em dash cuts a marker off from its area, but a shorter dash doesn't" {
+  (gap, expected) = each(
+    (" - ", kerry_tie),
+    (" – ", kerry_tie),
+    (" — ", "on_site buttevant"),
+    (", ", "on_site buttevant"),
+  )
+  expect locate(sample.places(), "A well. County{gap}Kerry", site: "ballybeg-buttevant") == expected
+}

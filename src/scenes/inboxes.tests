@@ -4,7 +4,7 @@ import tasks
 import server/scenarios { day, power_loss, start, wait }
 import ../main { with_everyone }
 import ./client {
-  ask, follow, four_way_tie, listen, news, publish, resolve, send, summaries, unfollow,
+  ask, follow, four_way_tie, listen, news, publish, resolve, send, summaries, summary, unfollow,
 }
 import ./requests
 
@@ -80,6 +80,8 @@ test "whatever fails, a confirmed follow is kept, and one that's kept has the ea
 
 // ## Listening
 
+fn seqs(lines: [Text]) -> List<Int> { lines.map(line => json.parse(line).at("seq").int()) }
+
 test "a message has exactly these fields" {
   with_everyone(() => {
     _ = publish("nora", "A well.", "fán", parish: "Ventry", ref: "1")
@@ -114,7 +116,20 @@ test "a researcher who was away carries on from their last message" {
     expect ask("colm/2", requests.listen(-1)) == "unknown_seq"
     messages = listen("colm/2", after: 1)
     expect summaries(messages) == sent[1..]
-    expect messages.map(line => json.parse(line).at("seq").int()) == [2, 3]
+    expect seqs(messages) == [2, 3]
+  })
+}
+
+test "listening again starts from another message, and a refusal leaves the listener as it was" {
+  with_everyone(() => {
+    for _ in 0..3 { _ = publish("nora", "A well.") }
+    expect seqs(listen("nora")) == [1, 2, 3]
+    expect seqs(listen("nora", after: 1)) == [2, 3]
+    expect ask("nora", requests.listen(99)) == "unknown_seq"
+
+    lines = send("nora", requests.publish("A well."))
+    [reply, message] = lines.lines() else panic("she gets the reply and the note")
+    expect summary(reply) == "4.1 {four_way_tie}" and seqs([message]) == [4]
   })
 }
 

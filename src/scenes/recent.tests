@@ -46,6 +46,15 @@ test "a reassignment corrects the collector's recent locations" {
   })
 }
 
+test "a researcher who follows nothing may resolve their own note, which is then a location" {
+  with_server(() => {
+    sign_in("kate")
+    expect publish("kate", "A well.") == "1.1 {four_way_tie}"
+    expect resolve("kate", 1, 1, "ballybeg-buttevant") == "1.2 certain researcher buttevant"
+    expect publish("kate", "A well.") == "2.1 certain recent buttevant"
+  })
+}
+
 test "a near spelling isn't one of the collector's recent locations" {
   with_everyone(() => {
     expect publish("nora", "Beside Springfield.", "Ballybeag") == "1.1 doubtful spelling buttevant"

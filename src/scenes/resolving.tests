@@ -57,6 +57,22 @@ test "everyone who received a note is told when it moves, even if they've stoppe
   })
 }
 
+test "a certain note that's confirmed where it is counts as resolved, and not as reassigned" {
+  with_everyone(() => {
+    certain = publish("nora", "By Knockroe.")
+    confirmed = resolve("kate", 1, 1, "ballybeg-ventry")
+    expect certain == "1.1 certain other_names ventry"
+    expect confirmed == "1.2 certain researcher ventry"
+    for name in ["kate", "nora"] {
+      messages = listen(name)
+      expect summaries(messages) == [certain, confirmed]
+      message = json.parse(messages[1])
+      expect message.at("event").text() == "resolved"
+      expect message.at("was").items().map(place => place.at("id").text()) == ["ballybeg-ventry"]
+    }
+  })
+}
+
 test "a note keeps its spelling through a reassignment and a restart" {
   with_everyone(() => {
     written =
