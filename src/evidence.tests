@@ -1,19 +1,8 @@
-import json
 import sim
 import unicode
 import ./gazetteer { ListedPlace, Listing }
+import ./locating { all_four, ballybeg, from_cork, kerry_tie, locate }
 import ./sample
-
-// Returns the reason, and then each place's parish.
-fn locate(written: Written, recent: [Id] = [], taught: [Id] = [], site: Id? = none) -> Text {
-  list = sample.places()
-  verdict = gather(list, written, taught).verdict(list, recent, site)
-  "{verdict.reason.name} {verdict.places.map(place => place.parish.id).join(" ")}"
-}
-
-fn ballybeg(text: Str) -> Written { Written { place: "Ballybeg", text } }
-
-const all_four = "buttevant inishargy killarney ventry"
 
 test "with nothing to go on, every namesake ties" {
   expect locate(ballybeg("A holy well.")) == "tie {all_four}"
@@ -45,7 +34,7 @@ test "an area that's mentioned in passing outweighs neighbors, unless it has no 
 
 test "a passing name isn't taken for a parish if a place outside it has that name too" {
   listing = sample.file.replace(`"Binghamstown"`, `"Ventry"`)
-  list = Gazetteer(json.decode_strict<Listing>(listing))
+  list = sample.places(listing)
   text = "Seen from Ventry and Springfield."
   expect gather(list, ballybeg(text)).verdict(list, []).places.map(place => place.id)
     == ["ballybeg-buttevant"]
@@ -112,16 +101,12 @@ test "a field is refused if it has the other kind's marker, a misspelling or any
 }
 
 test "a field that's a listed name as it stands keeps its marker" {
-  list = Gazetteer(json.decode_strict<Listing>(sample.file.replace("Cill Airne", "Ventry Parish")))
+  list = sample.places(sample.file.replace("Cill Airne", "Ventry Parish"))
   verdict = gather(list, Written { ..ballybeg(""), parish: "Ventry parish" }).verdict(list, [])
   expect verdict.places.map(place => place.id) == ["ballybeg-killarney"]
 }
 
 // ## What the text says, against a collector who has just been in Cork
-
-fn from_cork(text: Str) -> Text { locate(ballybeg(text), ["ballybeg-buttevant"]) }
-
-const kerry_tie = "tie killarney ventry"
 
 test "an address overrides the areas that are named elsewhere, and a field overrides it" {
   born_in_cork = "Ballybeg, Co. Kerry. Informant born in Co. Cork."
@@ -234,7 +219,7 @@ test "a short name has to be nearer" {
   expect locate(far) fails NeedsArea {}
 }
 
-test "the four steps choose among near places, and even one that's left is doubtful" {
+test "the five steps choose among near places, and even one that's left is doubtful" {
   address = "{each("Ballybeag", "Ballybeg", "Baile Beag")}, Kerry. Born in Co. Cork."
   expect locate(ballybeag(address), ["ballybeg-buttevant"]) == "spelling killarney ventry"
   expect locate(ballybeag("Told by a Down man.")) == "spelling inishargy"
@@ -442,7 +427,7 @@ test "a marked area is told, and its note settled nowhere else, whichever listed
   visits: Homes,
 ) {
   name = home.name_with_marker()
-  var listing = json.decode_strict<Listing>(sample.file)
+  var listing = sample.listing()
   for edit county in listing.counties {
     if county.id == home.name { county.names.push(name) }
   }
@@ -508,7 +493,7 @@ fn draw_listing() -> (Listing, List<ListedPlace>) {
     neighbors: [pick(["ballybeg-ventry", "ballybeg-killarney", "fahan", "muckross"])],
   })
 
-  var listing = json.decode_strict<Listing>(sample.file)
+  var listing = sample.listing()
   listing.places.extend(added)
   (listing, added)
 }

@@ -22,7 +22,7 @@ test "neighbors go both ways" {
 fn list_with(place: Str) -> Gazetteer {
   counties = `"counties":[{"id":"c","names":["C"]},{"id":"d","names":["D"]}]`
   parishes = `"parishes":[{"id":"p","names":["P"],"county":"c"}]`
-  Gazetteer(json.decode_strict<Listing>("\{{counties},{parishes},\"places\":[{place}]}"))
+  sample.places("\{{counties},{parishes},\"places\":[{place}]}")
 }
 
 test "a place isn't its own namesake" {

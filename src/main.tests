@@ -38,7 +38,7 @@ pub fn with_server(scenario: fn()) {
         sample.file.replace("fahan", "glanfahan").replace(`"Fahan", "Fán"`, `"Glen"`),
       ),
       ("no_inishargy.json", without_place("ballybeg-inishargy")),
-      ("markers.json", sample.with_markers()),
+      ("galway_and_laois.json", sample.with_galway_and_laois()),
       ("kilmores.json", sample.with_two_kilmores()),
       ("people", roster),
       ("demoted", roster.replace("kate 2", "kate 1")),

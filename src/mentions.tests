@@ -1,5 +1,3 @@
-import json
-import ./gazetteer { Listing }
 import ./sample
 
 fn about_ballybeg(text: Str) -> Mentions {
@@ -80,7 +78,7 @@ test "an address goes on past a parish that isn't on the list" {
 
 test "a name that a county and a parish share is the parish if a county follows" {
   listing = sample.file.replace(`["Ventry", `, `["Ventry", "Down", `)
-  list = Gazetteer(json.decode_strict<Listing>(listing))
+  list = sample.places(listing)
   subject = list.meanings("Ballybeg").places
   expect find(list, "Ballybeg", subject, "Ballybeg, Down, Co. Kerry").named()
     == [parish_of(["ventry"]), county_of(["kerry"])]
@@ -88,7 +86,7 @@ test "a name that a county and a parish share is the parish if a county follows"
 }
 
 test "a place whose name begins with a marker isn't an address" {
-  list = Gazetteer(json.decode_strict<Listing>(sample.file.replace("Fahan", "County Bridge")))
+  list = sample.places(sample.file.replace("Fahan", "County Bridge"))
   expect find(list, "Ballybeg", list.meanings("Ballybeg").places, "Ballybeg, County Bridge")
     .named()
     .is_empty()
@@ -148,7 +146,7 @@ test "ordinary words after the note's own place aren't an address" {
 }
 
 test "the end of a longer name in lower case isn't the note's own place" {
-  list = Gazetteer(json.decode_strict<Listing>(sample.file.replace("Fahan", "Little Ballybeg")))
+  list = sample.places(sample.file.replace("Fahan", "Little Ballybeg"))
   expect find(list, "Ballybeg", list.meanings("Ballybeg").places, "little ballybeg, cork")
     .named()
     .is_empty()
@@ -210,20 +208,6 @@ test "any text can be read" (parts: List<u8>, noise: Text) {
 
 // ## Names that are listed with their markers
 
-// The sample list, in which these names also go with each of their markers.
-fn list_with_markers() -> Gazetteer {
-  var listing: List<u8> = sample.file
-  for name in ["Cork", "Down", "Kerry"] {
-    forms = `"#", "# County", "# Co.", "County #", "Co. #"`.replace("#", name)
-    listing = listing.replace("\"{name}\"", forms)
-  }
-
-  listing = listing.replace(`"Ventry"`, `"Ventry", "Ventry Parish", "Parish of Ventry"`)
-
-  // This one goes to a place, and not to the parish.
-  sample.places(listing.replace(`"Fahan"`, `"Fahan", "Killarney Parish"`))
-}
-
 fn named_on(list: Gazetteer, text: Str) -> List<Named> {
   find(list, "Ballybeg", list.meanings("Ballybeg").places, text).named()
 }
@@ -234,7 +218,7 @@ test "a marked area is never lost because the list has names with markers" (part
     "parish", "of", "by", ",", ":", "-", "\n",
   ]
   text = parts.map(part => pieces[Int(part) % pieces.size]).join(" ")
-  named = named_on(list_with_markers(), text)
+  named = named_on(sample.with_every_marker(), text)
   expect about_ballybeg(text).named().all(area => area.ids.is_empty() or named.has(area))
 }
 
@@ -247,12 +231,12 @@ test "a listed name doesn't take a marker that plainly belongs to what follows" 
     "A well in Ventry Parish\nKillarney people come to it.",
     "A well in Killarney Parish.",
   )
-  expect named_on(list_with_markers(), text) == about_ballybeg(text).named()
+  expect named_on(sample.with_every_marker(), text) == about_ballybeg(text).named()
 }
 
 test "a name that's listed with its marker leaves another marker to the area before it" {
   text = each("Cork: county county Kerry", "Mayo County County Kerry", "Mayo County Kerry Co.")
-  expect named_on(list_with_markers(), text).size == 2
+  expect named_on(sample.with_every_marker(), text).size == 2
 }
 
 test "a listed name that may be the word down is named, but overrides no other county" {
@@ -261,7 +245,7 @@ test "a listed name that may be the word down is named, but overrides no other c
     "Ballybeg, down co. kerry way",
     "A well in down co. Informant born in Co. Kerry",
   )
-  expect named_on(list_with_markers(), text) == [county_of(["down"]), county_of(["kerry"])]
+  expect named_on(sample.with_every_marker(), text) == [county_of(["down"]), county_of(["kerry"])]
 }
 
 test "a listed name is a marked area only if it has a marker of its own kind, and more" {
@@ -327,7 +311,7 @@ test "a text means the same whether or not the list has the note's own name" (pa
   ]
   text = parts.map(part => pieces[Int(part) % pieces.size]).join(" ")
   place = each("Tobar", "Tobar na Súl Mór Thuaidh", "Kerry Head", "County Bridge")
-  list = Gazetteer(json.decode_strict<Listing>(sample.file.replace("Fahan", place)))
+  list = sample.places(sample.file.replace("Fahan", place))
   expect about(place, text.replace("#", place))
     == find(list, place, ["fahan"], text.replace("#", place))
 }

@@ -101,7 +101,7 @@ test "a note that cites the Down Survey reaches its own county, and not Down" {
 
 test "a note reaches an area that's listed with its marker" {
   with_everyone(() => {
-    restart_with("markers.json")
+    restart_with("galway_and_laois.json")
     for name in ["nora", "sean", "kate", "colm", "dara"] { sign_in("{name}/2") }
     in_ventry = publish("sean/2", "A well in Ventry Parish.", "Springfield")
     expect in_ventry == "1.1 doubtful conflict buttevant"
