@@ -107,7 +107,16 @@ fn Span.is_area(self) -> Bool { @meanings.parishes.size + @meanings.counties.siz
 
 fn Span.is_a(self, kind: AreaKind) -> Bool { not areas(@meanings, kind).is_empty() }
 
-fn Span.runs_on(self, words: [Word]) -> Bool { words[@end - 1].ending is :runs_on }
+fn Span.runs_on(self, words: [Word]) -> Bool { words[@end - 1].after.runs_on() }
+
+fn begins_sentence(words: [Word], at: Int) -> Bool {
+  at == 0 or words[at - 1].after.ends_sentence()
+}
+
+// Returns the word at `at`, if the one before it can lead into it.
+fn joined_word(words: [Word], at: Int) -> read Word? {
+  if at < words.size and words[at - 1].after.joins() { words[at] } else { none }
+}
 
 fn areas(meanings: Meanings, kind: AreaKind) -> [Id] {
   match kind {
@@ -134,8 +143,8 @@ fn own_name_before_address(names: Names, words: [Word], at: Int) -> Span? {
 // In "Notes on the parish" above "Kilmore, Ventry", the marker only ends its own line.
 fn is_marker_above_address(names: Names, words: [Word], at: Int) -> Bool {
   marker(words[at].key) is not none
-    and words[at].may_wrap()
-    and words.get(at - 1)?.ending == :runs_on
+    and words[at].after.may_wrap()
+    and words.get(at - 1)?.after.runs_on() == true
     and longest_name(names, words, at + 1, span => span.has_address(names, words)) is not none
 }
 
@@ -159,7 +168,7 @@ fn address_after(names: Names, words: [Word], end: Int) -> Address? {
 // Reads an area that follows `end`, with at most "in" and an article before it, in either language.
 fn address_part(names: Names, words: [Word], end: Int) -> Address? {
   for at in end..min(end + max_link_words + 1, words.size) {
-    if words[at].gap is :stop or is_down_before_area(names, words, at) { break }
+    if words[at - 1].after.ends_sentence() or is_down_before_area(names, words, at) { break }
     if county_with_direction(names, words, end, at) is some(part) { return part }
     if parish_before_county(names, words, at) is some(part) { return part }
     if listed_part(names, words, end, at) is some(part) { return part }
@@ -174,7 +183,7 @@ fn address_part(names: Names, words: [Word], end: Int) -> Address? {
 fn is_down_before_area(names: Names, words: [Word], at: Int) -> Bool {
   words[at].key == "down"
     and not words[at].is_capitalized
-    and words[at].ending is :runs_on
+    and words[at].after.runs_on()
     and begins_title(words, at + 1)
     and marks_what_follows(names, words, at + 1)
 }
@@ -189,14 +198,14 @@ fn parish_before_county(names: Names, words: [Word], at: Int) -> Address? {
   span = try area_name(names, words, at, :parish)
   is_in_name = span.end > at + 1 and marker(words[span.end - 1].key) == :parish
   position = if is_in_name { span.end - 1 } else { span.end }
-  if (try words.get(position)).gap is not :space and not is_in_name { return none }
+  if joined_word(words, position) is none and not is_in_name { return none }
 
   (kind, county) = try marker_then_word(words, position)
   if kind is not :parish or not (try any_name(names, words, county)).is_a(:county) { return none }
 
   // On a line of its own, "Parish: Mayo" or "Parish of Mayo" is still a parish.
-  is_label = not words[position].marks.is_empty() or words[position + 1].key == "of"
-  if is_label and words[position - 1].may_wrap() { return none }
+  is_label = words[position].after.has_marks() or words[position + 1].key == "of"
+  if is_label and words[position - 1].after.may_wrap() { return none }
   one_area(:parish, span.meanings.parishes, position + 1)
 }
 
@@ -217,10 +226,10 @@ fn county_with_direction(names: Names, words: [Word], end: Int, at: Int) -> Addr
 
 // If the word at `at` is a direction, returns where the name that it leads into would begin.
 fn past_direction(names: Names, words: [Word], at: Int) -> Int? {
-  if not is_direction(words[at]) or not words[at].marks.is_empty() { return none }
+  if not is_direction(words[at]) or words[at].after.has_marks() { return none }
 
   // A longer name wins, whether the direction begins it, or ends it on a line of its own.
-  earliest = if words[at].may_wrap() { max(at + 1 - names.max_words(), 0) } else { at }
+  earliest = if words[at].after.may_wrap() { max(at + 1 - names.max_words(), 0) } else { at }
   for start in earliest..=at {
     if any_name(names, words, start) is some(span) and span.end > max(at, start + 1) { return none }
   }
@@ -228,7 +237,7 @@ fn past_direction(names: Names, words: [Word], at: Int) -> Int? {
   // "An Dún" begins with an article, but "west the Cork road" has no West Cork in it.
   next = try words.get(at + 1)
   start = if next.key is "an" | "na" { at + 2 } else { at + 1 }
-  if words.get(start)?.gap == :space { start } else { none }
+  if joined_word(words, start) is not none { start } else { none }
 }
 
 fn is_direction(word: Word) -> Bool { word.key is "north" | "south" | "east" | "west" | "mid" }
@@ -252,7 +261,7 @@ fn unmarked_part(names: Names, words: [Word], end: Int, at: Int) -> Address? {
   if span.runs_on(words) and not (has_link and words[at].is_capitalized) { return none }
 
   // Someone who writes "They burned Ballybeg down" would have given the county its capital.
-  follows_capital = words[end - 1].is_capitalized and words[end - 1].ending is :runs_on
+  follows_capital = words[end - 1].is_capitalized and words[end - 1].after.runs_on()
   is_adverb = span.key == "down" and not words[at].is_capitalized and follows_capital
   if is_adverb and not has_link { return none }
 
@@ -278,10 +287,9 @@ fn unlisted_part(names: Names, words: [Word], end: Int, at: Int) -> Address? {
   next = try words.get(at + 1)
   kind = try marker(next.key)
   is_name = not determiners.has(words[at].key)
-    and (words[at].is_capitalized
-      or (next.ending is not :runs_on and not words[at - 1].is_article()))
+    and (words[at].is_capitalized or (not next.after.runs_on() and not words[at - 1].is_article()))
   is_marked = is_name
-    and words[at].ending is :runs_on
+    and words[at].after.runs_on()
     and is_linked(words, end, at)
     and not marks_what_follows(names, words, at + 1)
     and not is_institution(words, at + 2)
@@ -294,7 +302,7 @@ fn may_be_plain_nouns(words: [Word], at: Int, name: Int) -> Bool {
   if name > at + 1 { return false }
   if words[at - 1].is_article() { return true }
 
-  words[name].ending is :runs_on
+  words[name].after.runs_on()
     and (words[at].key == "parish" or (words[at].key == "county" and words[at].is_capitalized))
 }
 
@@ -304,7 +312,7 @@ fn is_in(word: Word) -> Bool { word.key is "in" | "i" | "sa" | "san" }
 // "the" with no "in" begins something else, as in "At Ballybeg, the Cork road bends".
 fn is_linked(words: [Word], end: Int, start: Int) -> Bool {
   words[end..start].any(word => is_in(word))
-    or (words[end].gap is :comma and words[end].key != "the")
+    or (words[end - 1].after.sets_off() and words[end].key != "the")
 }
 
 // ## Marked areas
@@ -354,7 +362,7 @@ fn marker_then_name(names: Names, words: [Word], at: Int) -> (AreaKind, Span)? {
   // The list may have the name with its marker, as in "Contae na Gaillimhe". The longer one wins.
   whole = longest_name(names, words, at, name => name.own_marker(words, at) == kind)
   for start in at + 1..words.size {
-    if words[start].gap is not :space or is_the_down_survey(words, start) { break }
+    if not words[start - 1].after.joins() or is_the_down_survey(words, start) { break }
     if area_name(names, words, start, kind) is some(name) and name.end > (whole?.end else at) {
       return (kind, name)
     }
@@ -367,9 +375,9 @@ fn marker_then_name(names: Names, words: [Word], at: Int) -> (AreaKind, Span)? {
 
 // `span` is the name that starts at `at`.
 fn name_then_marker(names: Names, words: [Word], at: Int, span: Span) -> (AreaKind, Span)? {
-  next = try words.get(span.end)
+  next = try joined_word(words, span.end)
   kind = try marker(next.key)
-  if next.gap is not :space or not span.is_a(kind) { return none }
+  if not span.is_a(kind) { return none }
   if not span.runs_on(words) and may_begin_phrase(words, span.end) { return none }
 
   may_be_ordinary = not span.runs_on(words) or begins_title(words, span.end)
@@ -382,7 +390,7 @@ fn name_then_marker(names: Names, words: [Word], at: Int, span: Span) -> (AreaKi
   // A marker that has a name after it belongs to that one. But if that may begin something else, as
   // in "Kerry county down by the river", it may belong to either, so it's left to be read again.
   after = words[span.end + 1]
-  is_loose = next.ending is not :runs_on
+  is_loose = not next.after.runs_on()
     or (later.runs_on(words) and not after.is_capitalized and not is_filler(after))
   if is_loose and not may_be_ordinary { (kind, span) } else { none }
 }
@@ -390,21 +398,19 @@ fn name_then_marker(names: Names, words: [Word], at: Int, span: Span) -> (AreaKi
 // Tells "Parish: Ventry" or "Parish maps show" from the rest of a line that was wrapped before the
 // marker at `at`.
 fn may_begin_phrase(words: [Word], at: Int) -> Bool {
-  next = words.get(at + 1) else return false
-  next.gap is :space
-    and (words[at].is_capitalized
-      or words[at].marks == ":"
-      or next.key == "of"
-      or (next.is_capitalized and not is_i(next)))
+  next = joined_word(words, at + 1) else return false
+  (words[at].is_capitalized
+    or words[at].after.marks() == ":"
+    or next.key == "of"
+    or (next.is_capitalized and not is_i(next)))
 }
 
 // Returns whether the marker at `at` goes with what follows it, as in "down County Galway way" or
 // "closed down co-op". It doesn't across a dash or other punctuation.
 fn begins_title(words: [Word], at: Int) -> Bool {
-  next = words.get(at + 1) else return false
-  next.gap is :space
-    and words[at].ending is not :colon_or_line_break
-    and words[at].marks.is_empty()
+  next = joined_word(words, at + 1) else return false
+  not words[at].after.has_colon_or_line_break()
+    and not words[at].after.has_marks()
     and (words[at].key == "co"
       or (words[at].is_capitalized and next.is_capitalized and not is_i(next)))
 }
@@ -415,7 +421,7 @@ fn marker_then_word(words: [Word], at: Int) -> (AreaKind, Int)? {
   kind = try marker(words[at].key)
   for name in at + 1..words.size {
     word = words[name]
-    if word.gap is not :space or is_i(word) or is_institution(words, name) { break }
+    if not words[name - 1].after.joins() or is_i(word) or is_institution(words, name) { break }
     if is_the_down_survey(words, name) { break }
     if not is_filler(word) { return (kind, name) }
   }
@@ -435,7 +441,7 @@ fn is_filler(word: Word) -> Bool { word.key == "of" or word.is_article() }
 fn is_i(word: Word) -> Bool { word.key == "i" }
 
 fn is_institution(words: [Word], at: Int) -> Bool {
-  words.get(at) is some(word) and word.gap is :space and institutions.has(word.key)
+  joined_word(words, at) is some(word) and institutions.has(word.key)
 }
 
 // A marker reaches past an article to a name, but not in "In this county the Down Survey has it".
@@ -490,7 +496,7 @@ fn any_name(names: Names, words: [Word], at: Int) -> Span? {
 fn is_down_survey(words: [Word], at: Int) -> Bool {
   at + down_survey.size <= words.size
     and spelling.repeats(words[at..at + down_survey.size], down_survey)
-    and not (words[at].may_wrap() and words[at + 1].ending is :runs_on)
+    and not (words[at].after.may_wrap() and words[at + 1].after.runs_on())
 }
 
 fn area_name(names: Names, words: [Word], at: Int, kind: AreaKind) -> Span? {
@@ -505,7 +511,7 @@ fn longest_name(names: Names, words: [Word], at: Int, is_wanted: fn(Span) -> Boo
 
     if longest is some(shorter) {
       // After "Ballybeg" and a line break, "East of the church" is a new phrase.
-      is_new_phrase = words[shorter.end - 1].may_wrap() and span.runs_on(words)
+      is_new_phrase = words[shorter.end - 1].after.may_wrap() and span.runs_on(words)
       if is_new_phrase or would_hide_marker(names, words, shorter, span) { continue }
     }
 
@@ -519,13 +525,13 @@ fn longest_name(names: Names, words: [Word], at: Int, is_wanted: fn(Span) -> Boo
 fn would_hide_marker(names: Names, words: [Word], area: Span, longer: Span) -> Bool {
   (last, next) = (words[area.end - 1], words[area.end])
   kind = marker(next.key) else return false
-  if longer.end > area.end + 1 or next.gap is not :space or not area.is_a(kind) { return false }
+  if longer.end > area.end + 1 or not last.after.joins() or not area.is_a(kind) { return false }
 
   // A townland that's called "Ventry Parish" mustn't hide the parish, unless the note is about it.
   if not longer.is_a(kind) { return not longer.is_own(names) }
 
   // The marker belongs to what follows in "County: Kerry" below "Cork", or "closed down co-op".
-  is_label = last.may_wrap() and not next.marks.is_empty() and may_begin_phrase(words, area.end)
+  is_label = last.after.may_wrap() and next.after.has_marks() and may_begin_phrase(words, area.end)
   is_label or is_institution(words, longer.end)
 }
 
@@ -555,26 +561,26 @@ fn may_be_ordinary_word(words: [Word], at: Int, span: Span) -> Bool {
   span.is_a(:county)
     and span.end == at + 1
     and span.runs_on(words)
-    and (words[at].gap is :stop or (is_opening(words, at) and runs_into_lower_case(words, at)))
+    and (begins_sentence(words, at) or (is_opening(words, at) and runs_into_lower_case(words, at)))
 }
 
 // Returns whether a word opens a line, a quotation, a numbered item or what follows a colon.
 fn is_opening(words: [Word], at: Int) -> Bool {
   before = words.get(at - 1) else return true
-  before.ending is :colon_or_line_break
-    or before.is_before_quotation
+  before.after.has_colon_or_line_break()
+    or before.after.opens_quotation()
     or is_item_number(words, at - 1)
 }
 
 // Tells "1)", "(b)", or "1 -" at the start of a line, from "(1901)", "(aged 80)" or "page 1 -".
 fn is_item_number(words: [Word], at: Int) -> Bool {
-  Word { key, marks, gap, .. } = words[at]
+  (key, marks) = (words[at].key[..], words[at].after.marks())
   is_number = (is_numeral(words[at]) and key.size <= max_item_digits)
     or key.size == 1
     or key.bytes.all(letter => letter is 'i' | 'v' | 'x')
   if not is_number { return false }
   if marks is "-" | "–" | "—" {
-    return gap is :stop or words[at - 1].ending is :colon_or_line_break
+    return begins_sentence(words, at) or words[at - 1].after.has_colon_or_line_break()
   }
 
   marks is ")" | "]" and not ends_aside(words, at)
@@ -582,15 +588,15 @@ fn is_item_number(words: [Word], at: Int) -> Bool {
 
 // Returns whether a bracket is still open that was opened before the word ahead of this one.
 fn ends_aside(words: [Word], at: Int) -> Bool {
-  last = words[..at].find_last_where(word => word.marks.find_in(brackets) is not none)
-  last is some(before) and before < at - 1 and words[before].marks.bytes is [.., '(' | '[']
+  last = words[..at].find_last_where(word => word.after.marks().find_in(brackets) is not none)
+  last is some(before) and before < at - 1 and words[before].after.marks().bytes is [.., '(' | '[']
 }
 
 fn runs_into_lower_case(words: [Word], at: Int) -> Bool {
   // The s of "Kerry's" isn't a word.
   last = if words.get(at + 1)?.key == "s" { at + 1 } else { at }
   next = words.get(last + 1) else return false
-  words[last].ending is :runs_on and not next.is_capitalized and not is_numeral(next)
+  words[last].after.runs_on() and not next.is_capitalized and not is_numeral(next)
 }
 
 fn is_numeral(word: Word) -> Bool { word.key.bytes is ['0'..='9', ..] }

@@ -187,6 +187,11 @@ test "the note's own place isn't another name, in any of its forms" {
   expect other_keys("Ballybeg, or An Baile Beag, once Ballybegg").is_empty()
 }
 
+test "the last word may run on, into a prefix that has no word after it" {
+  text = "Ballybeg, {each("down", "west", "Co.", "parish of")} h-"
+  expect about_ballybeg(text).named().is_empty()
+}
+
 test "any text can be read" (parts: List<u8>, noise: Text) {
   pieces = [
     "Ballybeg",

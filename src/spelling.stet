@@ -2,22 +2,13 @@
 // "mBAILE BEAG" can be compared. Keys are only for finding places, and are never saved or shown.
 import text_search
 import unicode
-
-// What separates a word from the one before it.
-pub type Gap = space | comma | stop
-
-// What follows a word. A line break or a dash ends a phrase, though as a gap it's only a space.
-// The end of the text counts as a line break.
-pub type Ending = runs_on | punctuation | colon_or_line_break
+import ./gaps { Gap, is_hyphen }
 
 pub data Word {
   key: Text,             // in lower case, with no accents and no initial mutation
   prefix: Text,          // the h, n or t that was taken from before a vowel, if any
   is_capitalized: Bool,  // as "Baile" and "mBaile" both are
-  gap: Gap,
-  ending: Ending,
-  marks: Text,  // the punctuation after it, apart from any that a name may be written without
-  is_before_quotation: Bool,
+  after: Gap,            // The end of the text counts as a line break.
 }
 
 // Each letter that can be eclipsed, with the prefix that eclipses it. "ts" isn't eclipsis, but the
@@ -55,8 +46,8 @@ pub fn punctuation_of(name: [Word]) -> Text? {
   require name.size >= 1
 
   inner = name[..name.size - 1]
-  if inner.all(word => word.marks.is_empty()) { return none }
-  inner.map(word => word.marks).join(" ")
+  if inner.all(word => not word.after.has_marks()) { return none }
+  inner.map(word => word.after.marks()).join(" ")
 }
 
 // Whether these words of a text are that name, with no punctuation inside or just what it has.
@@ -73,13 +64,10 @@ pub fn repeats(words: [Word], name: [Word]) -> Bool {
   marks is none or marks == punctuation_of(name)
 }
 
-// Whether a line break follows it with no punctuation, as it does where a line has been wrapped.
-pub fn Word.may_wrap(self) -> Bool { @ending is :colon_or_line_break and @marks.is_empty() }
-
 pub fn Word.is_article(self) -> Bool { @key is "an" | "na" | "the" }
 
 pub fn words(text: Str) -> List<Word> {
-  var found = List<Word>(), letters = "", gap = Gap.stop
+  var found = List<Word>(), letters = ""
   chars = unicode.nfd("{text}\n").char_list()
   for at, c in chars {
     if c == dot_above {
@@ -92,12 +80,11 @@ pub fn words(text: Str) -> List<Word> {
       letters.clear()  // It's a prefix still, if a space or a line break has come after it.
     } else if not is_ignored(c) {
       if not letters.is_empty() {
-        found.push(new_word(letters, gap, chars[at..]))
+        found.push(new_word(letters, chars[at..]))
         letters.clear()
-        gap = :space
       }
 
-      gap = widen(gap, c, found.last()?.key else "")
+      if edit found.last() is some(word) { word.after.widen(word.key, c) }
     }
   }
 
@@ -105,7 +92,7 @@ pub fn words(text: Str) -> List<Word> {
 }
 
 // `rest` is all the text after the word.
-fn new_word(letters: Str, gap: Gap, rest: [Char]) -> Word {
+fn new_word(letters: Str, rest: [Char]) -> Word {
   (prefix, stem) = split_prefix(letters)
   folded = word_key(stem)
   between = rest[..rest.find_where(c => is_in_word(c)) else rest.size]
@@ -113,20 +100,9 @@ fn new_word(letters: Str, gap: Gap, rest: [Char]) -> Word {
     key: folded,
     prefix,
     is_capitalized: letters.chars.any(letter => unicode.is_upper(letter)),
-    gap,
-    ending: ending(between),
-    marks: marks_after(folded, between),
-    is_before_quotation: opens_quotation(between),
+    after: Gap(folded, between),
   }
 }
-
-fn is_hyphen(c: Char) -> Bool { c is '-' | '‐' | '‑' }
-
-fn is_apostrophe(c: Char) -> Bool { c is '\'' | '’' }
-
-fn is_line_break(c: Char) -> Bool { c is '\n'..='\r' | '\u{85}' | '\u{2028}' | '\u{2029}' }
-
-fn is_abbreviation(word: Str) -> Bool { word is "co" | "st" | "mt" }
 
 fn is_in_word(c: Char) -> Bool { unicode.is_letter(c) or unicode.is_digit(c) }
 
@@ -155,55 +131,6 @@ fn split_prefix(letters: Str) -> (Text, Text) {
 // Accents, and invisible characters such as a soft hyphen, are part of a word but not of its key.
 fn is_ignored(c: Char) -> Bool {
   unicode.category(c) is :nonspacing_mark or unicode.is_default_ignorable(c)
-}
-
-// Returns the gap after `previous`, now that `c` is in it too.
-fn widen(gap: Gap, c: Char, previous: Str) -> Gap {
-  match c {
-    '.' if is_abbreviation(previous) => gap
-    '.' | ';' | '!' | '?' => :stop
-    ',' | '(' | ')' | '/' | '—' if gap is :space => :comma
-    else => gap
-  }
-}
-
-// `between` is what separates a word from the next.
-fn ending(between: [Char]) -> Ending {
-  if between.any(c => c == ':' or is_line_break(c)) {
-    :colon_or_line_break
-  } else if between is [c] and (is_hyphen(c) or is_apostrophe(c)) {
-    :runs_on  // as in "down-river" or "Kerry's"
-  } else if between.any(c => unicode.is_punctuation_or_symbol(c)) {
-    :punctuation
-  } else {
-    :runs_on
-  }
-}
-
-// A quotation mark opens if a space comes before it, or the next word comes straight after it.
-fn opens_quotation(between: [Char]) -> Bool {
-  if between is [c] and is_apostrophe(c) { return false }
-  for at, c in between {
-    is_quote = c is '"' | '\'' | '“' | '‘' | '„' | '«'
-    if is_quote and (at == between.size - 1 or between.get(at - 1)?.is_space() == true) {
-      return true
-    }
-  }
-
-  false
-}
-
-// A hyphen, an apostrophe or the dot of "St." makes no difference to a name, but a dash does.
-fn marks_after(word: Str, between: [Char]) -> Text {
-  if between.filter(c => not is_line_break(c)) is [c] and is_hyphen(c) { return "" }
-
-  var marks = ""
-  for c in between {
-    is_optional = is_apostrophe(c) or (c == '.' and is_abbreviation(word))
-    if unicode.is_punctuation_or_symbol(c) and not is_optional { marks.push_char(c) }
-  }
-
-  marks
 }
 
 fn word_key(letters: Str) -> Text {

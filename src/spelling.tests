@@ -21,28 +21,12 @@ test "different names have different keys" {
 
 expect key("") == "" and key(" ?! ") == ""
 
-test "a word knows its capital and the punctuation before it" {
+test "a word knows its capital and the gap after it" {
   found = words("i mBaile Beag, Co. Kerry. na hInse")
   expect found.map(word => word.key) == ["i", "baile", "beag", "co", "kerry", "na", "inse"]
   expect found.map(word => word.is_capitalized) == [false, true, true, true, true, false, true]
-  expect found.map(word => word.gap) == [:stop, :space, :space, :comma, :space, :stop, :space]
-}
-
-test "a word knows whether it runs on into the next" {
-  (text, expected) = each(
-    ("down by", Ending.runs_on),
-    ("down-river", :runs_on),
-    ("Kerry’s", :runs_on),
-    ("Ciarraí\u{a0}Thiar", :runs_on),
-    ("Kerry, by", :punctuation),
-    ("Kerry - by", :punctuation),
-    ("Kerry” by", :punctuation),
-    ("Kerry: by", :colon_or_line_break),
-    ("Kerry \r\nby", :colon_or_line_break),
-    ("Kerry\u{2028}by", :colon_or_line_break),
-    ("Kerry", :colon_or_line_break),
-  )
-  expect words(text)[0].ending == expected
+  expect found.map(word => word.after.joins()) == [true, true, false, true, false, true, true]
+  expect found[2].after.sets_off() and found[4].after.ends_sentence()
 }
 
 test "a name's key doesn't depend on how its accents were typed" (name: Text) {
