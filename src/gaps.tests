@@ -1,8 +1,8 @@
-import ./spelling
+import ./splitting
 
 // Returns the questions to which the gap after the first word says yes.
 fn answers(text: Str) -> Text {
-  gap = spelling.words(text)[0].after
+  gap = splitting.words(text)[0].after
   questions = [
     ("joins", gap.joins()),
     ("sets_off", gap.sets_off()),

@@ -1,7 +1,8 @@
 // The supplied list of counties, parishes and places, indexed by id and by name.
 import json { Json }
 import ./places { Area, Id, Name, Place }
-import ./spelling { Word }
+import ./spelling
+import ./splitting { Word }
 
 // ## The file
 

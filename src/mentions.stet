@@ -2,7 +2,8 @@
 // are only mentioned.
 import ./gazetteer { Gazetteer, Meanings }
 import ./places { Id }
-import ./spelling { Word }
+import ./spelling
+import ./splitting { Word }
 import ./verdicts { AreaKind, Named }
 
 pub data Mentions {
@@ -18,14 +19,14 @@ const institutions: List<Text> = keys("Priest Church Chapel Hall School Council 
 const determiners: List<Text> = keys("a an the this that my our your his her their same another")
 
 // This source is cited all over Ireland.
-const down_survey: List<Word> = spelling.words("Down Survey")
+const down_survey: List<Word> = splitting.words("Down Survey")
 
 const brackets = ascii_set("()[]")
 
 const max_link_words = 2   // before a part of an address, as "in the" has
 const max_item_digits = 3  // so that a year isn't taken for an item's number
 
-fn keys(text: Str) -> List<Text> { spelling.words(text).map(word => word.key) }
+fn keys(text: Str) -> List<Text> { splitting.words(text).map(word => word.key) }
 
 // The names that a note's text may have.
 data Names {
@@ -54,7 +55,7 @@ pub fn find(list: Gazetteer, place: Str, subject: [Id], text: Str) -> Mentions {
     unlisted: if list.meanings(place).places.is_empty() { spelling.name_words(place) } else { [] },
   }
 
-  words = spelling.words(text)
+  words = splitting.words(text)
   var in_addresses = List<Named>(), elsewhere = List<Named>()
   var others = Map<Text, Meanings>(), at = 0
   while at < words.size {

@@ -1,3 +1,5 @@
+import unicode
+
 test "the ways of writing one name have one key" {
   for spellings in [
     "Baile Beag|An Baile Beag|BAILE BEAG|baile-beag|  Bhaile   Bheag |mBaile Beag|Ḃaile Ḃeag",
@@ -20,14 +22,6 @@ test "different names have different keys" {
 }
 
 expect key("") == "" and key(" ?! ") == ""
-
-test "a word knows its capital and the gap after it" {
-  found = words("i mBaile Beag, Co. Kerry. na hInse")
-  expect found.map(word => word.key) == ["i", "baile", "beag", "co", "kerry", "na", "inse"]
-  expect found.map(word => word.is_capitalized) == [false, true, true, true, true, false, true]
-  expect found.map(word => word.after.joins()) == [true, true, false, true, false, true, true]
-  expect found[2].after.sets_off() and found[4].after.ends_sentence()
-}
 
 test "a name's key doesn't depend on how its accents were typed" (name: Text) {
   expect key(unicode.nfc(name)) == key(name)
