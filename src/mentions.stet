@@ -5,6 +5,7 @@ part mentions/directions
 part mentions/down
 part mentions/fields
 part mentions/marked_areas
+part mentions/marker_owners
 part mentions/markers
 part mentions/names
 part mentions/passing
@@ -42,11 +43,11 @@ pub fn find(list: Gazetteer, place: Str, subject: [Id], text: Str) -> Mentions {
   while at < words.size {
     own_name = own_name_before_address(names, words, at)
     name = own_name else any_name(names, words, at)
-    if is_marker_above_address(names, words, at) {
+    if marker_at(words, at)?.only_ends_line(names, words) == true {
       at += 1
-    } else if own_name is none and marked_area(names, words, at) is some((kind, span)) {
-      elsewhere.push_unique(Named { kind, ids: areas(span.meanings, kind) })
-      at = span.end
+    } else if own_name is none and marked_area(names, words, at) is some(found) {
+      elsewhere.push_unique(found.area)
+      at = found.end
     } else if name is some(span) and span.is_own(names) {
       if span.is_unlisted_name {
         for area in marked_inside(list, words[at..span.end]) { elsewhere.push_unique(area) }
@@ -63,10 +64,11 @@ pub fn find(list: Gazetteer, place: Str, subject: [Id], text: Str) -> Mentions {
     } else {
       // An area that isn't on the list still counts, but the "Co." of "County: Co. Kerry" isn't
       // one.
-      if marker_then_word(words, at) is some((kind, word))
+      if marker_at(words, at) is some(marker)
+          and marker.named_word(words) is some(word)
           and words[word].is_capitalized
-          and marker_then_name(names, words, word)?.0 != kind {
-        elsewhere.push_unique(Named { kind, ids: [] })
+          and marker_then_area(names, words, word)?.area.kind != marker.kind {
+        elsewhere.push_unique(Named { kind: marker.kind, ids: [] })
       }
 
       // A name in lower case is passed whole, so that "little ballybeg" isn't read as "ballybeg".

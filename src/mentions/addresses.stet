@@ -56,8 +56,18 @@ fn address_part(names: Names, words: [Word], end: Int) -> Address? {
 }
 
 fn listed_part(names: Names, words: [Word], end: Int, at: Int) -> Address? {
-  (kind, span) = marked_area(names, words, at) else return unmarked_part(names, words, end, at)
-  one_area(kind, areas(span.meanings, kind), span.end)
+  found = marked_area(names, words, at) else return unmarked_part(names, words, end, at)
+  one_area(found.area.kind, found.area.ids, found.end)
+}
+
+// Reads "Kilmore parish" before "Mayo", whether or not the list has the name with its marker.
+fn parish_before_county(names: Names, words: [Word], at: Int) -> Address? {
+  parish = try area_name(names, words, at, :parish)
+  is_in_name = parish.end > at + 1 and marker_kind(words[parish.end - 1].key) == :parish
+  marker =
+    try (if is_in_name { marker_at(words, parish.end - 1) } else { marker_after(words, parish) })
+  if marker.kind is not :parish or not marker.ends_parish(names, words) { return none }
+  one_area(:parish, parish.meanings.parishes, marker.at + 1)
 }
 
 // Reads plain "Kerry". If a county and a parish share the name, it gives both.

@@ -3,9 +3,11 @@ part of mentions
 
 // Reads "West Kerry", "West Co. Kerry" or "Co. West Kerry" as it would be read without "West".
 fn county_with_direction(names: Names, words: [Word], end: Int, at: Int) -> Address? {
-  if marker_then_word(words, at) is some((:county, word)) {
+  if marker_at(words, at) is some(marker)
+      and marker.kind is :county
+      and marker.named_word(words) is some(word) {
     // A listed name wins, as "Co. West Meath" may be one.
-    if marker_then_name(names, words, at) is not none { return none }
+    if marker.listed_area(names, words) is not none { return none }
     span = try area_name(names, words, try past_direction(names, words, word), :county)
     return one_area(:county, span.meanings.counties, span.end)
   }

@@ -21,6 +21,7 @@ fn is_down_before_area(names: Names, words: [Word], at: Int) -> Bool {
   words[at].key == "down"
     and not words[at].is_capitalized
     and words[at].after.runs_on()
-    and begins_title(words, at + 1)
-    and marks_what_follows(names, words, at + 1)
+    and marker_at(words, at + 1) is some(marker)
+    and marker.may_begin_phrase(words)
+    and marker.has_area_after(names, words)
 }

@@ -19,7 +19,7 @@ pub fn in_field(list: Gazetteer, kind: AreaKind, field: Str) -> List<Id> {
 }
 
 fn beside_marker(list: Gazetteer, kind: AreaKind, words: [Word]) -> List<Id>? {
-  if marker((try words.first()).key) == kind {
+  if marker_kind((try words.first()).key) == kind {
     for start in 1..words.size {
       if areas_called(list, kind, words[start..]) is some(ids) { return ids }
       if not is_filler(words[start]) { break }
@@ -27,7 +27,7 @@ fn beside_marker(list: Gazetteer, kind: AreaKind, words: [Word]) -> List<Id>? {
   }
 
   last = words.size - 1
-  if marker(words[last].key) == kind { areas_called(list, kind, words[..last]) } else { none }
+  if marker_kind(words[last].key) == kind { areas_called(list, kind, words[..last]) } else { none }
 }
 
 fn areas_called(list: Gazetteer, kind: AreaKind, name: [Word]) -> List<Id>? {

@@ -1,34 +1,46 @@
-// A marked area is named wherever it stands. markers.stet says which name a marker belongs to.
+// A marked area is named wherever it stands. marker_owners.stet says which name a marker belongs
+// to.
 part of mentions
 
-// Reads "Co. Kerry", "Ventry parish", or a name that's listed with its marker, as "Queen's County".
-fn marked_area(names: Names, words: [Word], at: Int) -> (AreaKind, Span)? {
-  (kind, span) = marker_then_name(names, words, at) else {
-    name = try any_name(names, words, at)
-    name_then_marker(names, words, at, name) else (try name.own_marker(words, at), name)
-  }
+// `end` is where reading goes on. A marker that two areas share is left to be read again.
+data Marked { area: Named, end: Int }
 
-  // A marker that ends a listed name may mark the next name too, so it's left to be read again.
-  if marker_then_name(names, words, span.end - 1) is none { return (kind, span) }
-  (kind, Span { ..span, end: span.end - 1 })
+fn Span.marked_as(self, kind: AreaKind, end: Int) -> Marked {
+  Marked { area: Named { kind, ids: areas(@meanings, kind) }, end }
 }
 
-// Returns the kind of area that's listed under this name, if the name has a marker of that kind.
-fn Span.own_marker(self, words: [Word], at: Int) -> AreaKind? {
-  if @end == at + 1 { return none }
-  for word in words[at..@end] {
-    if marker(word.key) is some(kind) and @is_a(kind) { return kind }
+// Reads "Co. Kerry", "Ventry parish", or a name that's listed with its marker, as "Queen's County".
+fn marked_area(names: Names, words: [Word], at: Int) -> Marked? {
+  found = marker_then_area(names, words, at) else {
+    name = try any_name(names, words, at)
+    area_then_marker(names, words, name)
+      else name.marked_as(try name.own_marker(words, at), name.end)
   }
 
-  none
+  last = marker_at(words, found.end - 1) else return found
+  if last.is_shared(names, words) { Marked { ..found, end: last.at } } else { found }
+}
+
+fn marker_then_area(names: Names, words: [Word], at: Int) -> Marked? {
+  marker = try marker_at(words, at)
+  area = try marker.listed_area(names, words)
+  area.marked_as(marker.kind, area.end)
+}
+
+fn area_then_marker(names: Names, words: [Word], area: Span) -> Marked? {
+  marker = try marker_after(words, area)
+  match marker.owner(names, words, area) {
+    :area_before => area.marked_as(marker.kind, marker.at + 1)
+    :both => area.marked_as(marker.kind, marker.at)
+    :what_follows => none
+  }
 }
 
 // A collector who gives the place as "Tobar na Súl, Co. Kerry" has still named the county.
 fn marked_inside(list: Gazetteer, name: [Word]) -> List<Named> {
   var marked = List<Named>()
   for at in 0..name.size {
-    (kind, span) = marked_area(Names { list }, name, at) else continue
-    marked.push(Named { kind, ids: areas(span.meanings, kind) })
+    if marked_area(Names { list }, name, at) is some(found) { marked.push(found.area) }
   }
 
   marked

@@ -8,8 +8,9 @@ data Names {
   unlisted: List<Word> = [],  // the note's own place name, if no place is listed under it
 }
 
-// A name in the text. `end` is the position of the word after it.
-data Span { end: Int, key: Text, meanings: Meanings, is_unlisted_name: Bool }
+// A name in the text. `start` is the position of its first word, and `end` that of the word after
+// it.
+data Span { start: Int, end: Int, key: Text, meanings: Meanings, is_unlisted_name: Bool }
 
 fn Span.is_own(self, names: Names) -> Bool {
   @is_unlisted_name or @meanings.places.any(id => names.subject.has(id))
@@ -41,24 +42,28 @@ fn area_name(names: Names, words: [Word], at: Int, kind: AreaKind) -> Span? {
 fn longest_name(names: Names, words: [Word], at: Int, is_wanted: fn(Span) -> Bool) -> Span? {
   var longest: Span? = none
   for end in at + 1..=min(at + names.max_words(), words.size) {
-    span = names.span_of(words[at..end], end) else continue
+    span = names.span_of(words, at, end) else continue
 
-    if longest is some(shorter) {
-      // After "Ballybeg" and a line break, "East of the church" is a new phrase.
-      is_new_phrase = words[shorter.end - 1].after.may_wrap() and span.runs_on(words)
-      if is_new_phrase or would_hide_marker(names, words, shorter, span) { continue }
-    }
-
+    if longest is some(shorter) and not span.may_replace(names, words, shorter) { continue }
     if is_wanted(span) { longest = span }
   }
 
   longest
 }
 
+fn Span.may_replace(self, names: Names, words: [Word], shorter: Span) -> Bool {
+  // After "Ballybeg" and a line break, "East of the church" is a new phrase.
+  if words[shorter.end - 1].after.may_wrap() and @runs_on(words) { return false }
+
+  marker = marker_after(words, shorter) else return true
+  @end > marker.at + 1 or marker.is_part_of(names, words, self)
+}
+
 fn Names.max_words(self) -> Int { max(@list.max_name_words, @unlisted.size) }
 
 // Reads these words as one name, if they are one.
-fn Names.span_of(self, name: [Word], end: Int) -> Span? {
+fn Names.span_of(self, words: [Word], start: Int, end: Int) -> Span? {
+  name = words[start..end]
   is_unlisted_name = spelling.repeats(name, @unlisted)
 
   // A note's own name may have 100 words, and building a key for each shorter run would be slow.
@@ -66,10 +71,14 @@ fn Names.span_of(self, name: [Word], end: Int) -> Span? {
 
   key = spelling.key_of(name)
   if @list.meanings_of_key(key) is some(meanings) and @list.may_join(name) {
-    return Span { end, key, meanings, is_unlisted_name }
+    return Span { start, end, key, meanings, is_unlisted_name }
   }
 
-  if is_unlisted_name { Span { end, key, meanings: Meanings {}, is_unlisted_name } } else { none }
+  if is_unlisted_name {
+    Span { start, end, key, meanings: Meanings {}, is_unlisted_name }
+  } else {
+    none
+  }
 }
 
 // Returns the word at `at`, if the one before it can lead into it.

@@ -6,22 +6,22 @@ const determiners: List<Text> = keys("a an the this that my our your his her the
 
 // Reads "Co. Galway" or "Kilcrohane parish", where the list has neither.
 fn unlisted_part(names: Names, words: [Word], end: Int, at: Int) -> Address? {
-  if marker_then_word(words, at) is some((kind, name)) {
+  if marker_at(words, at) is some(marker) and marker.named_word(words) is some(name) {
     is_place = any_name(names, words, at) is some(span) and span.end > name  // County Bridge
     is_name = words[name].is_capitalized or not may_be_plain_nouns(words, at, name)
-    return if is_name and not is_place { one_area(kind, [], name + 1) } else { none }
+    return if is_name and not is_place { one_area(marker.kind, [], name + 1) } else { none }
   }
 
-  next = try words.get(at + 1)
-  kind = try marker(next.key)
+  marker = try marker_at(words, at + 1)
   is_name = not determiners.has(words[at].key)
-    and (words[at].is_capitalized or (not next.after.runs_on() and not words[at - 1].is_article()))
+    and (words[at].is_capitalized
+      or (not words[marker.at].after.runs_on() and not words[at - 1].is_article()))
   is_marked = is_name
     and words[at].after.runs_on()
     and is_linked(words, end, at)
-    and not marks_what_follows(names, words, at + 1)
+    and not marker.has_area_after(names, words)
     and not is_institution(words, at + 2)
-  if is_marked { one_area(kind, [], at + 2) } else { none }
+  if is_marked { one_area(marker.kind, [], at + 2) } else { none }
 }
 
 // Tells "in the parish graveyard" and "parish records say" from "co. galway" and "parish of
