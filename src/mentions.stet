@@ -42,7 +42,7 @@ pub fn find(list: Gazetteer, place: Str, subject: [Id], text: Str) -> Mentions {
   var others = Map<Text, Meanings>(), at = 0
   while at < words.size {
     own_name = own_name_before_address(names, words, at)
-    name = own_name else any_name(names, words, at)
+    name = own_name else name_at(names, words, at)
     if marker_at(words, at)?.only_ends_line(names, words) == true {
       at += 1
     } else if own_name is none and marked_area(names, words, at) is some(found) {

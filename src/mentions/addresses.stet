@@ -72,7 +72,7 @@ fn parish_before_county(names: Names, words: [Word], at: Int) -> Address? {
 
 // Reads plain "Kerry". If a county and a parish share the name, it gives both.
 fn unmarked_part(names: Names, words: [Word], end: Int, at: Int) -> Address? {
-  var span = try any_name(names, words, at)
+  var span = try name_at(names, words, at)
   if not span.is_area() {
     // "Kerry Head" has no area in it, but a place that's listed as "Ventry (Kerry)" does.
     span = try longest_name(names, words, at, name => name.is_area() and not name.runs_on(words))
@@ -83,13 +83,11 @@ fn unmarked_part(names: Names, words: [Word], end: Int, at: Int) -> Address? {
   has_link = is_linked(words, end, at)
   if span.runs_on(words) and not (has_link and words[at].is_capitalized) { return none }
 
-  // Someone who writes "They burned Ballybeg down" would have given the county its capital.
-  follows_capital = words[end - 1].is_capitalized and words[end - 1].after.runs_on()
-  is_adverb = span.key == "down" and not words[at].is_capitalized and follows_capital
-  if is_adverb and not has_link { return none }
-
-  // A place's name may head a note and then open it, and also be the name of a parish.
-  if span.is_own(names) and not has_link { return none }
+  // With no link, it's neither the ordinary word "down" nor the note's own name, which may head a
+  // note and then open it, and also be the name of a parish.
+  if not has_link and (span.is_down_after_capital(words, words[end - 1]) or span.is_own(names)) {
+    return none
+  }
 
   Meanings { parishes, counties, .. } = span.meanings
   Address {

@@ -25,7 +25,7 @@ fn past_direction(names: Names, words: [Word], at: Int) -> Int? {
   // A longer name wins, whether the direction begins it, or ends it on a line of its own.
   earliest = if words[at].after.may_wrap() { max(at + 1 - names.max_words(), 0) } else { at }
   for start in earliest..=at {
-    if any_name(names, words, start) is some(span) and span.end > max(at, start + 1) { return none }
+    if name_at(names, words, start) is some(span) and span.end > max(at, start + 1) { return none }
   }
 
   // "An Dún" begins with an article, but "west the Cork road" has no West Cork in it.

@@ -12,7 +12,7 @@ fn Span.marked_as(self, kind: AreaKind, end: Int) -> Marked {
 // Reads "Co. Kerry", "Ventry parish", or a name that's listed with its marker, as "Queen's County".
 fn marked_area(names: Names, words: [Word], at: Int) -> Marked? {
   found = marker_then_area(names, words, at) else {
-    name = try any_name(names, words, at)
+    name = try name_at(names, words, at)
     area_then_marker(names, words, name)
       else name.marked_as(try name.own_marker(words, at), name.end)
   }

@@ -54,7 +54,7 @@ fn Marker.may_begin_phrase(self, words: [Word]) -> Bool {
 // if Mayo is a parish too, but not in "Parish: Mayo" or "Parish of Mayo" at the start of a line.
 fn Marker.ends_parish(self, names: Names, words: [Word]) -> Bool {
   county = @named_word(words) else return false
-  any_name(names, words, county)?.is_a(:county) == true
+  name_at(names, words, county)?.is_a(:county) == true
     and not (@opens_line(words) and (words[@at].after.has_marks() or words[@at + 1].key == "of"))
 }
 

@@ -39,7 +39,7 @@ fn Span.own_marker(self, words: [Word], start: Int) -> AreaKind? {
 // and is the marker's own position if it leads into nothing.
 fn Marker.reach(self, words: [Word]) -> Int {
   var last = @at
-  while joined_word(words, last + 1) is some(word) and not is_the_down_survey(words, last + 1) {
+  while joined_word(words, last + 1) is some(word) and not is_article_of_survey(words, last + 1) {
     last += 1
     if not is_filler(word) { break }
   }

@@ -29,9 +29,9 @@ fn areas(meanings: Meanings, kind: AreaKind) -> [Id] {
   }
 }
 
-// The "Down" of "Down Survey" isn't a name here, though a marker still finds it by `area_name`.
-fn any_name(names: Names, words: [Word], at: Int) -> Span? {
-  longest_name(names, words, at, name => name.end > at + 1 or not is_down_survey(words, at))
+// Returns the name that starts at `at`, read without regard to any marker before it.
+fn name_at(names: Names, words: [Word], at: Int) -> Span? {
+  longest_name(names, words, at, name => not name.is_down_of_survey(words))
 }
 
 fn area_name(names: Names, words: [Word], at: Int, kind: AreaKind) -> Span? {

@@ -7,7 +7,7 @@ const determiners: List<Text> = keys("a an the this that my our your his her the
 // Reads "Co. Galway" or "Kilcrohane parish", where the list has neither.
 fn unlisted_part(names: Names, words: [Word], end: Int, at: Int) -> Address? {
   if marker_at(words, at) is some(marker) and marker.named_word(words) is some(name) {
-    is_place = any_name(names, words, at) is some(span) and span.end > name  // County Bridge
+    is_place = name_at(names, words, at) is some(span) and span.end > name  // County Bridge
     is_name = words[name].is_capitalized or not may_be_plain_nouns(words, at, name)
     return if is_name and not is_place { one_area(marker.kind, [], name + 1) } else { none }
   }
