@@ -1,15 +1,15 @@
 // Finds the names in a note's text, and tells those that say where its place is from those that
-// are only mentioned.
-part mentions/addresses
-part mentions/directions
-part mentions/down
-part mentions/fields
-part mentions/marked_areas
-part mentions/marker_owners
-part mentions/markers
-part mentions/names
-part mentions/passing
-part mentions/unlisted_areas
+// are only mentioned. Each of README.md's rules for reading has a part, with its tests beside it.
+part mentions/addresses       // "Ballybeg, Ventry, Kerry"
+part mentions/directions      // "Ballybeg, West Kerry"
+part mentions/down            // "the Down Survey", "They burned Ballybeg down"
+part mentions/fields          // the `parish` and `county` fields
+part mentions/marked_areas    // "Co. Kerry", "Ventry parish", "Queen's County"
+part mentions/marker_owners   // "Kerry County - Down"
+part mentions/markers         // "Co.", "parish of"
+part mentions/names           // "Ballybeg East", and not "Ballybeg"
+part mentions/passing         // "a Kerry man", "Kerry: a holy well", "Down by the well"
+part mentions/unlisted_areas  // "Co. Galway", if the list has no Galway
 
 import ./gazetteer { Gazetteer, Meanings }
 import ./places { Id }
@@ -22,6 +22,12 @@ pub data Mentions {
   elsewhere: List<Named>,       // the marked areas that aren't in any address
   others: Map<Text, Meanings>,  // by key, so a name counts once however often it's used
 }
+
+// Returns the areas that the text names for its place.
+pub fn Mentions.named(self) -> List<Named> { verdicts.overriding(@in_addresses, @elsewhere) }
+
+// What some words of the text say, and the position at which reading goes on.
+data Reading { end: Int, address: Address? = none, marked: List<Named> = [], passing: Span? = none }
 
 // `place` is the note's own place name, and `subject` is the places that it could mean.
 pub fn find(list: Gazetteer, place: Str, subject: [Id], text: Str) -> Mentions {
@@ -41,44 +47,50 @@ pub fn find(list: Gazetteer, place: Str, subject: [Id], text: Str) -> Mentions {
   var in_addresses = List<Named>(), elsewhere = List<Named>()
   var others = Map<Text, Meanings>(), at = 0
   while at < words.size {
-    own_name = own_name_before_address(names, words, at)
-    name = own_name else name_at(names, words, at)
-    if marker_at(words, at)?.only_ends_line(names, words) == true {
-      at += 1
-    } else if own_name is none and marked_area(names, words, at) is some(found) {
-      elsewhere.push_unique(found.area)
-      at = found.end
-    } else if name is some(span) and span.is_own(names) {
-      if span.is_unlisted_name {
-        for area in marked_inside(list, words[at..span.end]) { elsewhere.push_unique(area) }
-      }
-
-      address = address_after(names, words, span.end)
-      if address?.parish is some(area) { in_addresses.push_unique(area) }
-      if address?.county is some(area) { in_addresses.push_unique(area) }
-      at = address?.end else span.end
-    } else if name is some(span) and words[at].is_capitalized {
-      // Many places have names such as Hill or Glebe, so a passing name needs its capital.
-      if not may_be_ordinary_word(words, at, span) { others[span.key] = span.meanings }
-      at = span.end
-    } else {
-      // An area that isn't on the list still counts, but the "Co." of "County: Co. Kerry" isn't
-      // one.
-      if marker_at(words, at) is some(marker)
-          and marker.named_word(words) is some(word)
-          and words[word].is_capitalized
-          and marker_then_area(names, words, word)?.area.kind != marker.kind {
-        elsewhere.push_unique(Named { kind: marker.kind, ids: [] })
-      }
-
-      // A name in lower case is passed whole, so that "little ballybeg" isn't read as "ballybeg".
-      end = name?.end else (at + 1)
-      at = if words[at..end].any(word => word.is_capitalized) { at + 1 } else { end }
-    }
+    reading = read_at(names, words, at)
+    if reading.address?.parish is some(area) { in_addresses.push_unique(area) }
+    if reading.address?.county is some(area) { in_addresses.push_unique(area) }
+    for area in reading.marked { elsewhere.push_unique(area) }
+    if reading.passing is some(name) { others[name.key] = name.meanings }
+    at = reading.end
   }
 
   Mentions { in_addresses, elsewhere, others }
 }
 
-// Returns the areas that the text names for its place.
-pub fn Mentions.named(self) -> List<Named> { verdicts.overriding(@in_addresses, @elsewhere) }
+// Reads whatever starts at `at`. The first of these rules that fits takes the words.
+fn read_at(names: Names, words: [Word], at: Int) -> Reading {
+  if marker_at(words, at) is some(marker) and marker.only_ends_line(names, words) {
+    return Reading { end: at + 1 }
+  }
+
+  if own_name_before_address(names, words, at) is some(name) {
+    return read_own_name(names, words, name)
+  }
+
+  if marked_area(names, words, at) is some(found) {
+    return Reading { end: found.end, marked: [found.area] }
+  }
+
+  name = name_at(names, words, at) else return read_other_words(names, words, at, at + 1)
+  if name.is_own(names) { return read_own_name(names, words, name) }
+  read_passing_name(words, name) else read_other_words(names, words, at, name.end)
+}
+
+fn read_own_name(names: Names, words: [Word], name: Span) -> Reading {
+  address = address_after(names, words, name.end)
+  Reading {
+    end: address?.end else name.end,
+    address,
+    marked: marked_inside(names.list, words, name),
+  }
+}
+
+// Passes a word that starts no name, or a name in lower case. Such a name is passed whole, so that
+// "little ballybeg" isn't read as "ballybeg".
+fn read_other_words(names: Names, words: [Word], start: Int, end: Int) -> Reading {
+  Reading {
+    end: if words[start..end].any(word => word.is_capitalized) { start + 1 } else { end },
+    marked: if unlisted_area(names, words, start) is some(area) { [area] } else { [] },
+  }
+}

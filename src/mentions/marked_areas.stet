@@ -36,11 +36,15 @@ fn area_then_marker(names: Names, words: [Word], area: Span) -> Marked? {
   }
 }
 
-// A collector who gives the place as "Tobar na Súl, Co. Kerry" has still named the county.
-fn marked_inside(list: Gazetteer, name: [Word]) -> List<Named> {
+// Returns the areas that are marked inside the note's own name, if that isn't on the list. A
+// collector who calls their place "Tobar na Súl, Co. Kerry" has still named the county.
+fn marked_inside(list: Gazetteer, words: [Word], name: Span) -> List<Named> {
+  if not name.is_unlisted_name { return [] }
+
   var marked = List<Named>()
-  for at in 0..name.size {
-    if marked_area(Names { list }, name, at) is some(found) { marked.push(found.area) }
+  inside = words[name.start..name.end]
+  for at in 0..inside.size {
+    if marked_area(Names { list }, inside, at) is some(found) { marked.push(found.area) }
   }
 
   marked

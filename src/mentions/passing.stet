@@ -5,10 +5,17 @@ const brackets = ascii_set("()[]")
 
 const max_item_digits = 3  // so that a year isn't taken for an item's number
 
+// Many places have names such as Hill or Glebe, so a passing name needs its capital.
+fn read_passing_name(words: [Word], name: Span) -> Reading? {
+  if not words[name.start].is_capitalized { return none }
+  Reading { end: name.end, passing: if may_be_ordinary_word(words, name) { none } else { name } }
+}
+
 // At the start of a sentence a capital says nothing, and "Down by the well" isn't about a county.
 // A heading, as in "Kerry: a holy well", doesn't run on into a sentence. Without a full stop, it
 // takes a word in lower case to show that a sentence has begun, which "Kerry 1938" doesn't have.
-fn may_be_ordinary_word(words: [Word], at: Int, span: Span) -> Bool {
+fn may_be_ordinary_word(words: [Word], span: Span) -> Bool {
+  at = span.start
   span.is_a(:county)
     and span.end == at + 1
     and span.runs_on(words)

@@ -4,7 +4,17 @@ part of mentions
 // These come before "parish" or "county", but aren't the names of areas either.
 const determiners: List<Text> = keys("a an the this that my our your his her their same another")
 
-// Reads "Co. Galway" or "Kilcrohane parish", where the list has neither.
+// Reads "Co. Galway" outside an address, where it needs its capital. The "Co." of "County: Co.
+// Kerry" isn't such an area.
+fn unlisted_area(names: Names, words: [Word], at: Int) -> Named? {
+  marker = try marker_at(words, at)
+  name = try marker.named_word(words)
+  is_area =
+    words[name].is_capitalized and marker_then_area(names, words, name)?.area.kind != marker.kind
+  if is_area { Named { kind: marker.kind, ids: [] } } else { none }
+}
+
+// Reads "Co. Galway" or "Kilcrohane parish" in an address, where it may be in lower case.
 fn unlisted_part(names: Names, words: [Word], end: Int, at: Int) -> Address? {
   if marker_at(words, at) is some(marker) and marker.named_word(words) is some(name) {
     is_place = name_at(names, words, at) is some(span) and span.end > name  // County Bridge
