@@ -1,5 +1,6 @@
+// Tests how what a note says is weighed. How its text and its fields are read is tested in
+// mentions/.
 import sim
-import unicode
 import ./gazetteer { ListedPlace, Listing }
 import ./locating { all_four, ballybeg, from_cork, kerry_tie, locate }
 import ./sample
@@ -8,6 +9,15 @@ test "with nothing to go on, every namesake ties" {
   expect locate(ballybeg("A holy well.")) == "tie {all_four}"
   expect locate(Written { place: "ballybegg", text: "" }) == "only ventry"
 }
+
+test "a note is refused if it has nowhere to go, or a field that isn't on the list" {
+  expect locate(Written { place: "Atlantis", text: "" }) fails NeedsArea {}
+  expect locate(Written { place: "Kerry", text: "" }) fails NeedsArea {}
+  expect locate(Written { ..ballybeg(""), parish: "Kerry" }) fails Refusal.unknown_parish
+  expect locate(Written { ..ballybeg(""), county: "Kery" }) fails Refusal.unknown_county
+}
+
+// ## Other names
 
 test "the nearer name wins" {
   expect locate(ballybeg("Beside Knockroe.")) == "other_names ventry"
@@ -41,6 +51,62 @@ test "a passing name isn't taken for a parish if a place outside it has that nam
   expect locate(ballybeg(text)) == "other_names ventry"
 }
 
+test "a place's Irish form adds nothing, when its English one is shared with another nearby" {
+  listing = sample.file
+    .replace(`["Fahan", "Fán"]`, `["Newtown", "An Baile Úr"]`)
+    .replace(`"ventry", "names": ["Knockroe"`, `"ventry", "names": ["Newtown"`)
+  list = sample.places(listing)
+  expect from_cork("Between Muckross and Newtown.", list) == kerry_tie
+  expect from_cork("Between Muckross and Newtown (Baile Úr).", list) == kerry_tie
+}
+
+// Adds places to Kerry whose English and Irish forms are drawn apart, so that two may share just
+// one. Some are called after a parish.
+fn draw_listing() -> (Listing, List<ListedPlace>) {
+  added = List.filled_by(5, n => ListedPlace {
+    id: "t{n}",
+    names: [
+      sim.one_of(["Newtown", "Milltown", "Ventry"]),
+      sim.one_of(["Baile Nua", "Baile Úr", "Fionntrá"]),
+    ],
+    parish: sim.one_of(["ventry", "killarney", "dunquin"]),
+    neighbors: [sim.one_of(["ballybeg-ventry", "ballybeg-killarney", "fahan", "muckross"])],
+  })
+
+  var listing = sample.listing()
+  listing.places.extend(added)
+  (listing, added)
+}
+
+fn points_for(list: Gazetteer, text: Str) -> List<Int> {
+  gather(list, ballybeg(text)).candidates.map(candidate => candidate.support.nearby)
+}
+
+test "both forms of a nearby place's name score what the better one does alone" (_seed: Int) {
+  (listing, added) = draw_listing()
+  list = Gazetteer(listing)
+  for place in added {
+    [english, irish] = place.names else panic("each has two")
+    (first, second) = (points_for(list, "By {english}"), points_for(list, "By {irish}"))
+    better = List.filled_by(first.size, at => max(first[at], second[at]))
+    expect points_for(list, "By {english} ({irish})") == better
+    expect points_for(list, "By {irish}, or {english}") == better
+  }
+}
+
+// ## Recent locations
+
+test "the latest location counts most, and earlier ones break its ties" {
+  well = ballybeg("A holy well.")
+  expect locate(well, ["down", "ballybeg-ventry", "ballybeg-ventry"]) == "recent inishargy"
+  expect locate(well, ["dunquin"]) == "tie killarney ventry"
+  expect locate(well, ["dunquin", "springfield", "killarney"]) == "recent killarney"
+  expect locate(well, ["binghamstown", "no-longer-listed", "cork"]) == "recent buttevant"
+  expect locate(ballybeg("Beside Muckross."), ["ballybeg-ventry"]) == "other_names killarney"
+}
+
+// ## The areas that count
+
 test "a named area outweighs every neighbor and every visit" {
   context = "By Muckross, Knockroe and Fahan, said a Kerry man."
   written = each(
@@ -68,46 +134,6 @@ test "context can't settle a note whose named area has no such place" {
   expect locate(ballybeg("Parish of Dunquin, Co. Kerry, by Fahan")) == "conflict killarney ventry"
 }
 
-test "the latest location counts most, and earlier ones break its ties" {
-  well = ballybeg("A holy well.")
-  expect locate(well, ["down", "ballybeg-ventry", "ballybeg-ventry"]) == "recent inishargy"
-  expect locate(well, ["dunquin"]) == "tie killarney ventry"
-  expect locate(well, ["dunquin", "springfield", "killarney"]) == "recent killarney"
-  expect locate(well, ["binghamstown", "no-longer-listed", "cork"]) == "recent buttevant"
-  expect locate(ballybeg("Beside Muckross."), ["ballybeg-ventry"]) == "other_names killarney"
-}
-
-test "a note is refused if it has nowhere to go, or a field that isn't on the list" {
-  expect locate(Written { place: "Atlantis", text: "" }) fails NeedsArea {}
-  expect locate(Written { place: "Kerry", text: "" }) fails NeedsArea {}
-  expect locate(Written { ..ballybeg(""), parish: "Kerry" }) fails Refusal.unknown_parish
-  expect locate(Written { ..ballybeg(""), county: "Kery" }) fails Refusal.unknown_county
-}
-
-test "a field may have a marker of its own kind" {
-  county =
-    each("Co. Down", "co down", "County: Down", "Contae an Dúin", "An Dún county", "Down Co.")
-  expect locate(Written { ..ballybeg("Born in Co. Cork."), county }) == "named inishargy"
-  parish = each("Ventry parish", "the parish of Ventry", "Paróiste Fionntrá", "Ventry (parish)")
-  expect locate(Written { ..ballybeg(""), parish }) == "named ventry"
-}
-
-test "a field is refused if it has the other kind's marker, a misspelling or any other word" {
-  field = each("Co. Kery", "Ventrey parish", "Co. Ventry", "Kerry parish", "Co.", "parish of", "?")
-  expect locate(Written { ..ballybeg(""), county: field }) fails Refusal.unknown_county
-  expect locate(Written { ..ballybeg(""), parish: field }) fails Refusal.unknown_parish
-  county = each("Ventry parish", "Co. Kerry, Co. Cork", "Co. West Kerry", "not Co. Kerry")
-  expect locate(Written { ..ballybeg(""), county }) fails Refusal.unknown_county
-}
-
-test "a field that's a listed name as it stands keeps its marker" {
-  list = sample.places(sample.file.replace("Cill Airne", "Ventry Parish"))
-  verdict = gather(list, Written { ..ballybeg(""), parish: "Ventry parish" }).verdict(list, [])
-  expect verdict.places.map(place => place.id) == ["ballybeg-killarney"]
-}
-
-// ## What the text says, against a collector who has just been in Cork
-
 test "an address overrides the areas that are named elsewhere, and a field overrides it" {
   born_in_cork = "Ballybeg, Co. Kerry. Informant born in Co. Cork."
   expect from_cork(born_in_cork) == kerry_tie
@@ -133,31 +159,7 @@ test "with several addresses, the place has to be in all of them" {
     == "conflict inishargy ventry"
 }
 
-test "an address, or a name before a marker, counts in any case" {
-  expect from_cork("ballybeg, kerry") == kerry_tie
-  expect from_cork("ballybeg, ventry parish") == "named ventry"
-  expect from_cork("a well in ventry parish") == "named ventry"
-  expect from_cork("ballybeg, co. galway. informant born in co. cork") == "conflict {all_four}"
-}
-
-test "an unmarked word in lower case isn't an address if it runs on" {
-  expect from_cork("Ballybeg, down by the river, beside Springfield.") == "other_names buttevant"
-}
-
-test "a county that heads a note is mentioned in passing" {
-  expect from_cork("Kerry: a holy well.") == kerry_tie
-  expect from_cork("Kerry\nA holy well.") == kerry_tie
-  expect from_cork("Kerry - a holy well.") == kerry_tie
-  expect from_cork("Down by the well.") == "recent buttevant"
-}
-
-test "the word I isn't an area that's missing from the list" {
-  expect from_cork("By Springfield. In this parish I was told of a well.")
-    == "other_names buttevant"
-  expect from_cork("By Springfield, Co. Galway.") == "conflict {all_four}"
-}
-
-// ## Several areas
+// ## Areas that disagree
 
 const border_conflict = "conflict buttevant killarney ventry"
 
@@ -194,12 +196,6 @@ test "areas that agree settle a note, and one that's mentioned in passing can't 
   expect from_cork("A well in Ventry parish, Co. Kerry, or Contae Chiarraí. Told by a Cork man.")
     == "named ventry"
   expect from_cork("Ballybeg, Ventry. Informant born in Co. Cork.") == "conflict buttevant ventry"
-}
-
-test "a label doesn't disagree with the marked area that follows it" {
-  expect from_cork("A well.\nCounty: {each("Co.", "County", "Contae")} Kerry") == kerry_tie
-  expect from_cork("A well.\nParish: Parish of Ventry") == "named ventry"
-  expect from_cork("A well in Co. Kerry.\nCounty: Co. Galway") == "conflict killarney ventry"
 }
 
 // ## Near spellings
@@ -304,214 +300,6 @@ test "a taught spelling never outweighs an area that counts, under any of its pl
     holy_well("Fán, Mayo."),
   )
   expect locate(written, ["fahan"], ["fahan"]) == "conflict ventry"
-}
-
-// ## Drawn notes
-
-// The id of an area of the sample list, its names, and the parishes of its Ballybegs.
-table Home  | names: List<Text>                | is_county: Bool | ballybegs: Text {
-  cork      | ["Cork", "Corcaigh"]             | true            | "buttevant"
-  down      | ["Down", "An Dún"]               | true            | "inishargy"
-  kerry     | ["Kerry", "Ciarraí"]             | true            | "killarney ventry"
-  mayo      | ["Mayo", "Maigh Eo"]             | true            | ""
-  buttevant | ["Buttevant", "Cill na Mallach"] | false           | "buttevant"
-  killarney | ["Killarney", "Cill Airne"]      | false           | "killarney"
-  ventry    | ["Ventry", "Fionntrá"]           | false           | "ventry"
-  dunquin   | ["Dunquin", "Dún Chaoin"]        | false           | ""
-}
-
-fn pick(choices: [Text]) -> Text { sim.one_of(choices) }
-
-fn Home.marked(self) -> Text {
-  name = pick(@names)
-  if @is_county {
-    pick(["Co. {name}", "County {name}", "the county of {name}", "{name} county", "Contae {name}"])
-  } else {
-    pick(["the parish of {name}", "Parish: {name}", "{name} parish", "Paróiste {name}"])
-  }
-}
-
-fn Home.address(self) -> Text {
-  place = pick(["Ballybeg", "A well at Ballybeg", "An Baile Beag"])
-  link = pick([", ", " in ", ", in ", " (", " ", " - ", ": ", "\n", ",\r\n"])
-  "{place}{link}{pick([@marked(), pick(@names)])}"
-}
-
-// Something else that a note might say about an area.
-fn Home.remark(self) -> Text {
-  pick([
-    "Informant born in {@marked()}",
-    "{@marked()} has one too",
-    "{pick(@names)} people came",
-    "Seen from Springfield, Muckross and Fahan by a {pick(@names)} man",
-  ])
-}
-
-// Puts `address` among remarks about `others`.
-fn note_around(address: Str, others: [Home]) -> Text {
-  var text: Text = address
-  for other in others {
-    gap = pick([". ", "; ", ", ", "\n"])
-    text = pick(["{text}{gap}{other.remark()}", "{other.remark()}{gap}{text}"])
-  }
-
-  text
-}
-
-type Homes = List<Home> where it.size <= 4
-
-// Each drawn case is written in this many ways.
-const wordings = 20
-
-// Returns the texts that, with `home` as their address, miss it or are placed outside it.
-fn misplaced(texts: [Text], home: Home, others: Homes, visits: Homes) -> List<Text> {
-  list = sample.places()
-
-  // Only an area of the other kind can contradict an address.
-  may_clash = others.any(other => other.is_county != home.is_county)
-  texts.filter(text => {
-    verdict = gather(list, ballybeg(text)).verdict(list, visits.map(visit => "{visit.name}"))
-    is_right = if verdict.reason is :conflict {
-      may_clash or home.ballybegs.is_empty()
-    } else {
-      verdict.places.all(place => home.ballybegs.contains(place.parish.id))
-    }
-
-    not (is_right and verdict.areas().has(home.name))
-  })
-}
-
-test "a note reaches its one address, and is never settled anywhere else" (
-  home: Home,
-  others: Homes,
-  visits: Homes,
-) {
-  texts = List.filled_by(wordings, _ => note_around(home.address(), others))
-  expect misplaced(texts, home, others, visits).join(" | ") == ""
-}
-
-test "an address holds in lower case and in capitals too" (
-  home: Home,
-  others: Homes,
-  visits: Homes,
-) {
-  texts = List.filled_by(wordings, _ => {
-    text = note_around(home.address(), others)
-    pick([unicode.lower(text), unicode.upper(text)])
-  })
-
-  expect misplaced(texts, home, others, visits).join(" | ") == ""
-}
-
-test "a marked area gives the same in any case" (home: Home) {
-  text = "A well in {home.marked()}{pick(["", ".", " by the sea"])}"
-  expect from_cork(each(unicode.lower(text), unicode.upper(text))) == from_cork(text)
-}
-
-// A name for this area that has a marker in it. It may be built on none of its other names.
-fn Home.name_with_marker(self) -> Text {
-  form = if @is_county {
-    pick([
-      "Co. #", "County of #", "Contae na #", "# County", "# Co.", "# (County)", "# County East",
-    ])
-  } else {
-    pick(["Parish of #", "Paróiste #", "# Parish", "The # Parish", "# (Parish)", "# Parish East"])
-  }
-
-  form.replace("#", pick(@names + ["Queen's", "Gaillimhe Móire", "West Mayo"]))
-}
-
-test "a marked area is told, and its note settled nowhere else, whichever listed name it's given" (
-  home: Home,
-  others: Homes,
-  visits: Homes,
-) {
-  name = home.name_with_marker()
-  var listing = sample.listing()
-  for edit county in listing.counties {
-    if county.id == home.name { county.names.push(name) }
-  }
-
-  for edit parish in listing.parishes {
-    if parish.id == home.name { parish.names.push(name) }
-  }
-
-  list = Gazetteer(listing)
-
-  texts = List.filled_by(wordings, _ => {
-    marked = pick([name, unicode.lower(name), unicode.upper(name), home.marked()])
-    text = pick(["A well in {marked}", "A well in {marked} is dry", "Ballybeg, {marked}"])
-    "{text}. {others.map(other => other.remark()).join(". ")}"
-  })
-
-  site = sim.one_of(list.meanings("Ballybeg").places)
-  missed = texts.filter(text => {
-    verdict = gather(list, ballybeg(text)).verdict(list, visits.map(at => "{at.name}"), site)
-    is_inside = verdict.places.all(place => home.ballybegs.contains(place.parish.id))
-    not (verdict.areas().has(home.name) and (is_inside or verdict.reason is :conflict))
-  })
-
-  expect missed.join(" | ") == ""
-}
-
-test "a note is offered where its addresses agree, or else to each of them" (homes: Homes) {
-  in_all = all_four.words().filter(parish => homes.all(home => home.ballybegs.contains(parish)))
-  in_any = all_four.words().filter(parish => homes.any(home => home.ballybegs.contains(parish)))
-  expected = if in_all.is_empty() { in_any } else { in_all }
-  outcome = locate(ballybeg(homes.map(home => home.address()).join(". ")))
-  (reason, places) = outcome.cut(' ')
-  expect (reason == "conflict") == in_all.is_empty()
-  expect places == if expected.is_empty() { all_four } else { expected.join(" ") }
-}
-
-test "an area that stands by itself outweighs wherever the collector has been" (
-  home: Home,
-  visits: Homes,
-) {
-  before = pick(["", "Notebook 4. ", "Notebook 4\n"])
-  after = pick([": ", " : ", ":\n", "\n", "\r\n", " \n\n", "\r", "\u{2028}", ". ", ", "])
-  text = "{before}{pick(home.names)}{after}{pick(["a", "A"])} holy well."
-  places = locate(ballybeg(text), visits.map(visit => "{visit.name}")).words().list()[1..]
-  expect home.ballybegs.is_empty() or places.all(parish => home.ballybegs.contains(parish))
-}
-
-test "a note means the same in the first person as in the third" {
-  lead = each("In this", "Ballybeg, in this", "At Ballybeg, in the", "In Ventry", "in ventry")
-  marker = each("parish", "Parish", "county", "County")
-  (first, third) = each((" I was", " he was"), (" I'm", " he's"), ("\nI was", "\nhe was"))
-  expect from_cork("By Springfield. {lead} {marker}{first} told of a well.")
-    == from_cork("By Springfield. {lead} {marker}{third} told of a well.")
-}
-
-// Adds places to Kerry whose English and Irish forms are drawn apart, so that two may share just
-// one. Some are called after a parish.
-fn draw_listing() -> (Listing, List<ListedPlace>) {
-  added = List.filled_by(5, n => ListedPlace {
-    id: "t{n}",
-    names: [pick(["Newtown", "Milltown", "Ventry"]), pick(["Baile Nua", "Baile Úr", "Fionntrá"])],
-    parish: pick(["ventry", "killarney", "dunquin"]),
-    neighbors: [pick(["ballybeg-ventry", "ballybeg-killarney", "fahan", "muckross"])],
-  })
-
-  var listing = sample.listing()
-  listing.places.extend(added)
-  (listing, added)
-}
-
-fn points_for(list: Gazetteer, text: Str) -> List<Int> {
-  gather(list, ballybeg(text)).candidates.map(candidate => candidate.support.nearby)
-}
-
-test "both forms of a nearby place's name score what the better one does alone" (_seed: Int) {
-  (listing, added) = draw_listing()
-  list = Gazetteer(listing)
-  for place in added {
-    [english, irish] = place.names else panic("each has two")
-    (first, second) = (points_for(list, "By {english}"), points_for(list, "By {irish}"))
-    better = List.filled_by(first.size, at => max(first[at], second[at]))
-    expect points_for(list, "By {english} ({irish})") == better
-    expect points_for(list, "By {irish}, or {english}") == better
-  }
 }
 
 // ## Being on site
