@@ -5,7 +5,7 @@ import ./gazetteer { Gazetteer, Meanings }
 import ./mentions { Mentions }
 import ./notes { Written }
 import ./places { Id, Place }
-import ./refusals { NeedsArea, Refusal }
+import ./refusals { Refusal }
 import ./spelling
 import ./verdicts { Candidate, is_where_named, Named, Reason, Support, Verdict }
 
@@ -78,7 +78,7 @@ pub fn gather(list: Gazetteer, written: Written, taught: [Id] = []) -> Evidence 
   namesakes = places_for(list, written.place, taught)
   found = mentions_in(list, namesakes, written)
   named = verdicts.overriding(fields, found.named())
-  if namesakes.is_empty() and named.all(area => area.ids.is_empty()) { fail NeedsArea {} }
+  if namesakes.is_empty() and named.all(area => area.ids.is_empty()) { fail Refusal.needs_area }
 
   hints = found.others.map((_, meanings) => hint_from(list, meanings))
   Evidence {

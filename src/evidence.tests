@@ -11,8 +11,8 @@ test "with nothing to go on, every namesake ties" {
 }
 
 test "a note is refused if it has nowhere to go, or a field that isn't on the list" {
-  expect locate(Written { place: "Atlantis", text: "" }) fails NeedsArea {}
-  expect locate(Written { place: "Kerry", text: "" }) fails NeedsArea {}
+  expect locate(Written { place: "Atlantis", text: "" }) fails Refusal.needs_area
+  expect locate(Written { place: "Kerry", text: "" }) fails Refusal.needs_area
   expect locate(Written { ..ballybeg(""), parish: "Kerry" }) fails Refusal.unknown_parish
   expect locate(Written { ..ballybeg(""), county: "Kery" }) fails Refusal.unknown_county
 }
@@ -212,7 +212,7 @@ test "a short name has to be nearer" {
   expect locate(Written { place: each("Globe", "Globes"), text: "A well." })
     == "spelling dunquin kilmore"
   far = Written { place: each("Globs", "Ballybough"), text: "A well." }
-  expect locate(far) fails NeedsArea {}
+  expect locate(far) fails Refusal.needs_area
 }
 
 test "the five steps choose among near places, and even one that's left is doubtful" {
@@ -256,7 +256,7 @@ test "a note with no candidate is refused unless a listed area counts in it" {
     "Tobar na Súl, Co. Galway. Born in Co. Cork.",
     "Beside Fahan.",
   )
-  expect sent_to(holy_well(text)) fails NeedsArea {}
+  expect sent_to(holy_well(text)) fails Refusal.needs_area
   expect sent_to(Written { ..holy_well(text), county: "Kery" }) fails Refusal.unknown_county
 }
 

@@ -97,7 +97,7 @@ pub data Message {
   written: Written,
 }
 
-pub data Problem { code: Refusal, message: Text }
+pub data Problem { code: Text, message: Text }
 
 pub fn parse(line: [u8]) -> Request {
   claim if succeeds { json.means_strictly(json.unmarked(line), result) }
@@ -115,7 +115,11 @@ pub fn decision(note: NoteId, revision: Int, verdict: Verdict) -> Decision {
   Decision { note, revision, status, reason: verdict.reason, places: verdict.places }
 }
 
-pub fn refuse(code: Refusal) -> Reply { :error(Problem { code, message: code.message }) }
+pub fn refuse(refusal: Refusal) -> Reply { refuse_with(refusal, refusal.message) }
+
+pub fn refuse_with(refusal: Refusal, message: Str) -> Reply {
+  :error(Problem { code: refusal.code(), message })
+}
 
 pub spec fn Reply.is_written_as(self, line: [u8]) -> Bool {
   line.last() == '\n' and json.spells(line[..line.size - 1], self)

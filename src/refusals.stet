@@ -1,4 +1,4 @@
-// Why a request wasn't carried out. The client gets the case's name and its message.
+// Why a request wasn't carried out. The client gets its code and its message.
 pub table Refusal   | message: Str {
   bad_request       | "that line isn't a request"
   too_long          | "that line is too long"
@@ -9,6 +9,7 @@ pub table Refusal   | message: Str {
   unknown_seq       | "your inbox has no such message"
   unknown_area      | "the list has no parish or county with that id"
   unknown_place     | "the list has no such place"
+  needs_area        | "the list has no such place, so give its parish or county"
   unknown_parish    | "the list has no such parish"
   unknown_county    | "the list has no such county"
   ref_reused        | "you've published a different note with that ref"
@@ -19,7 +20,7 @@ pub table Refusal   | message: Str {
   outcome_unknown   | "that may or may not have been saved"
 }
 
-// A note has no candidate, and names no listed area to go to. Its code is `unknown_place`.
-pub data NeedsArea {}
-
-pub const needs_area_message = "the list has no such place, so give its parish or county"
+// A refusal's code is its name, except that `needs_area` is `unknown_place` with some advice.
+pub fn Refusal.code(self) -> Str {
+  if self is :needs_area { Refusal.unknown_place.name } else { @name }
+}

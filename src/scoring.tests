@@ -5,7 +5,6 @@ import ./evidence
 import ./gazetteer { Gazetteer, ListedCounty, ListedParish, ListedPlace, Listing }
 import ./notes { Written }
 import ./places { Id }
-import ./refusals { NeedsArea }
 
 table County | title: Text {
   cork       | "Cork"
@@ -221,7 +220,7 @@ fn World.actual(self) -> Text {
     county: @fields.first_where(area => area.is_county)?.title,
   }
 
-  clues = evidence.gather(list, written, @taught) catch NeedsArea(_) { return "refused" }
+  clues = evidence.gather(list, written, @taught) catch :needs_area { return "refused" }
   verdict = clues.verdict(list, @visits.map(visit => visit.id()), @site)
   areas = Set.of(verdict.areas()).keys().sorted()
   "{verdict.reason.name} {verdict.places.map(place => place.id).join(" ")}, for {areas.join(" ")}"

@@ -7,8 +7,8 @@ import ./commands
 import ./feed { Feed }
 import ./gazetteer { Gazetteer }
 import ./people { Person, Roster }
-import ./protocol { Problem, Reply, SignIn }
-import ./refusals { needs_area_message, NeedsArea, Refusal }
+import ./protocol { Reply, SignIn }
+import ./refusals { Refusal }
 import ./state { State }
 
 const max_sign_in_size = 1024
@@ -107,8 +107,7 @@ fn respond(list: Gazetteer, person: Person, edit feed: Feed?, line: [u8]) -> Rep
   } catch e {
     match e {
       Refusal(refusal) => protocol.refuse(refusal)
-      NeedsArea(_) => :error(Problem { code: :unknown_place, message: needs_area_message })
-      json.Error(why) => :error(Problem { code: :bad_request, message: "{why}" })
+      json.Error(why) => protocol.refuse_with(:bad_request, "{why}")
       error.Error(failure) => {
         Log.line("can't save a change: {failure}")
         protocol.refuse(if failure.had_no_effect() { :try_later } else { :outcome_unknown })
