@@ -5,7 +5,7 @@ import server/saved_state
 import ./evidence
 import ./feed { Feed }
 import ./gazetteer { Gazetteer }
-import ./notes { Note, NoteId, Written }
+import ./notes { NoteId, Written }
 import ./people { Person }
 import ./places { Id, Place }
 import ./protocol { CheckIn, Find, Follow, Found, Listen, Publish, Reply, Resolve, SignedIn, Teach }
@@ -63,28 +63,26 @@ data Retaught { taught: List<Id> }
 
 pub fn publish(list: Gazetteer, collector: Person, request: Publish) -> Reply {
   // What's saved is what this collector sent, letter for letter.
-  claim before State.publish(_, note, _, _) {
-    note.collector == collector.name
-      and note.written.place == request.place
-      and note.written.text == request.text
-      and note.written.parish == request.parish
-      and note.written.county == request.county
+  claim before State.publish(_, name, note, _, _, _) {
+    name == collector.name
+      and note.place == request.place
+      and note.text == request.text
+      and note.parish == request.parish
+      and note.county == request.county
   }
 
   // Its verdict is the one that placing.stet describes, for what's taught and where its collector
   // is on site as it's saved.
-  claim before State.publish(state, note, verdict, _) {
-    if evidence.gather(list, note.written, state.taught(note.written.place)) returns clues {
-      recent = state.trail(note.collector).recent_locations(note.published)
-      verdict == clues.verdict(list, recent, state.site(note.collector, note.published))
+  claim before State.publish(state, name, note, _, verdict, now) {
+    if evidence.gather(list, note, state.taught(note.place)) returns clues {
+      recent = state.trail(name).recent_locations(now)
+      verdict == clues.verdict(list, recent, state.site(name, now))
     }
   }
 
   // The reason `on_site` is only for the place where this collector is on site.
-  claim before State.publish(state, note, verdict, _) {
-    if verdict.reason is :on_site {
-      state.site(collector.name, note.published) == verdict.places[0].id
-    }
+  claim before State.publish(state, _, _, _, verdict, now) {
+    if verdict.reason is :on_site { state.site(collector.name, now) == verdict.places[0].id }
   }
 
   // It's confirmed only once its change has been saved, or if it was saved before.
@@ -97,14 +95,21 @@ pub fn publish(list: Gazetteer, collector: Person, request: Publish) -> Reply {
   saved = database.state()
   if saved.find_repeat(collector.name, ref, written) is some(id) { return standing(saved, id) }
 
+  // A long note about a common name can take a second to weigh, so that's done outside the change,
+  // where other clients needn't wait for it. But a note is decided by what's taught as it's saved.
+  // So if its name is taught or forgotten meanwhile, the change gives up, and it's weighed again.
   var taught = saved.taught(place)
   loop {
-    // A long note about a common name can take a second to weigh, and other clients shouldn't wait.
     clues = cores.compute(() => evidence.gather(list, written, taught)) else fail Refusal.try_later
+
+    // The three `prove` lines lead to the claim about the verdict. First, the helper thread's clues
+    // are those that `gather` would give here.
     prove if evidence.gather(list, written, taught) returns again { identical(again, clues) }
     return database.change(rules.no_caller(), (state, tx) => {
       if state.find_repeat(collector.name, ref, written) is some(id) { return standing(state, id) }
       if state.taught(place) != taught { fail Retaught { taught: state.taught(place) } }
+
+      // What's taught hasn't changed, so they're also those that it would give now.
       prove identical(state.taught(place), taught)
       prove if evidence.gather(list, written, state.taught(place)) returns again {
         identical(again, clues)
@@ -112,10 +117,7 @@ pub fn publish(list: Gazetteer, collector: Person, request: Publish) -> Reply {
 
       recent = state.trail(collector.name).recent_locations(tx.now)
       verdict = clues.verdict(list, recent, state.site(collector.name, tx.now))
-      id = state.publish(
-        Note { collector: collector.name, published: tx.now, written, ref },
-        verdict,
-      )
+      id = state.publish(collector.name, written, ref, verdict, tx.now)
       standing(state, id)
     }) catch Retaught(latest) {
       taught = latest.taught

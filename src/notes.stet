@@ -26,7 +26,7 @@ pub data Note {
   published: Moment,
   written: Written,
   ref: Ref? = none,
-  turn: Int = 0,  // where it stands in its collector's trail, which is set as it's saved
+  turn: Int = 0,  // where it stands in its collector's trail, or 0 if an older broker saved it
 }
 
 // One decision about a note. Revision 1 is the broker's own, and each later one is a researcher's.

@@ -163,12 +163,15 @@ pub fn State.find_repeat(self, collector: Str, ref: Ref?, written: Written) -> N
 
 pub fn State.publish(
   edit self,
-  note: Note,
+  collector: Str,
+  written: Written,
+  ref: Ref?,
   verdict: Verdict,
-  quota: Int = max_notes_per_collector,
+  now: Moment,
 ) -> NoteId {
   claim if succeeds {
-    @notes.row(result) is some(saved) and saved == Note { ..note, turn: saved.turn }
+    @notes.row(result) is some(saved)
+      and saved == Note { collector, published: now, written, ref, turn: saved.turn }
   }
 
   claim identical(@sites, old @sites)
@@ -176,25 +179,27 @@ pub fn State.publish(
   // The verdict is saved as it is, and reaches the collector and everyone who follows its areas.
   claim if succeeds {
     @revisions.row((result, 1))?.verdict == verdict
-      and @inboxes.has(result, 1, note.collector)
+      and @inboxes.has(result, 1, collector)
       and @has_told_followers(result, 1, verdict)
   }
 
-  if @notes.count_by(it => it.collector, note.collector) >= quota { fail Refusal.over_quota }
+  if @notes.count_by(it => it.collector, collector) >= max_notes_per_collector {
+    fail Refusal.over_quota
+  }
 
   id = NoteId(@notes.size() + 1)
-  var trail = @trail(note.collector)
+  var trail = @trail(collector)
   turn = trail.take_turn()
-  @notes.insert(id, Note { ..note, turn })
-  @add_revision(id, 1, verdict, none, also_to: [note.collector])
+  @notes.insert(id, Note { collector, published: now, written, ref, turn })
+  @add_revision(id, 1, verdict, none, also_to: [collector])
 
   // A note that was settled by earlier visits isn't one itself, or a guess would keep itself alive.
   // Nor is one that was settled by the site, whose check-in already counts.
   if verdict.reason.is_certain and verdict.reason is not :recent | :on_site {
-    trail.add(Visit { location: verdict.places[0].id, time: note.published, note: id, turn })
+    trail.add(Visit { location: verdict.places[0].id, time: now, note: id, turn })
   }
 
-  @trails.put(note.collector, trail)
+  @trails.put(collector, trail)
   id
 }
 

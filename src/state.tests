@@ -8,13 +8,21 @@ fn verdict_for(id: Id, reason: verdicts.Reason) -> Verdict {
   Verdict { reason, places: [list.place(id) else panic("it's in the sample")] }
 }
 
+fn State.publish_for(
+  edit self,
+  collector: Str,
+  verdict: Verdict,
+  now: Moment = Moment.epoch(),
+) -> NoteId {
+  @publish(collector, Written { place: "Fán", text: "" }, none, verdict, now)
+}
+
 // Kate has been sent Nora's note, and has resolved it.
 fn state_with_note() -> State {
   var state = State {}
   _ = state.follow("kate", "kerry")
-  written = Written { place: "Fán", text: "" }
   verdict = verdict_for("fahan", :only)
-  _ = state.publish(Note { collector: "nora", published: Moment.epoch(), written }, verdict)
+  _ = state.publish_for("nora", verdict)
   state.resolve("kate", first, 1, verdict.places[0])
   state
 }
@@ -89,7 +97,6 @@ test "recent locations are in the order that they were accepted, whatever the cl
   moves: List<Move>,
 ) {
   place_of = Spot.all.map(spot => verdict_for(spot.name, :only).places[0])
-  written = Written { place: "X", text: "" }
   var state = State {}, sent = List<Sent>(), notes = List<Int>(), now = Moment.epoch()
 
   // The second round reaches past the last ten.
@@ -100,9 +107,10 @@ test "recent locations are in the order that they were accepted, whatever the cl
         sent.push(Sent { collector, time: now, note: none, location: spot })
       }
       :publish(collector, spot, is_visit) => {
-        note = state.publish(
-          Note { collector: collector.name, published: now, written },
+        note = state.publish_for(
+          collector.name,
           Verdict { reason: if is_visit { :only } else { :recent }, places: [place_of[Int(spot)]] },
+          now,
         )
         notes.push(sent.size)
         sent.push(Sent { collector, time: now, note, location: if is_visit { spot } else { none } })
@@ -128,21 +136,13 @@ test "recent locations are in the order that they were accepted, whatever the cl
 
 // ## Limits
 
-test "a collector may publish 100,000 notes, and no more" {
+test "a collector may publish 100,000 notes, and no more, which doesn't limit another" {
   set_time_limit(120s)
   var state = state_with_note()
-  note = state.note(first) else panic("Nora has published it")
   verdict = verdict_for("fahan", :recent)
-  for n in 2..=100_000 { expect state.publish(note, verdict) == NoteId(n) }
-  expect state.publish(note, verdict) fails Refusal.over_quota
-}
-
-test "one collector's quota doesn't limit another" {
-  var state = state_with_note()
-  note = state.note(first) else panic("Nora has published it")
-  verdict = verdict_for("fahan", :only)
-  expect state.publish(note, verdict, quota: 1) fails Refusal.over_quota
-  expect state.publish(Note { ..note, collector: "sean" }, verdict, quota: 1) == NoteId(2)
+  for n in 2..=100_000 { expect state.publish_for("nora", verdict) == NoteId(n) }
+  expect state.publish_for("nora", verdict) fails Refusal.over_quota
+  expect state.publish_for("sean", verdict) == NoteId(100_001)
 }
 
 test "a note has 1,000 revisions at most" {
@@ -190,12 +190,6 @@ test "a researcher has the latest word on each note that's in their areas, or th
   steps: List<Step>,
 ) {
   place_of = Spot.all.map(spot => verdict_for(spot.name, :only).places[0])
-  note = Note {
-    collector: "nora",
-    published: Moment.epoch(),
-    written: Written { place: "X", text: "" },
-  }
-
   var state = State {}, history = History(), following = List<(Researcher, Area)>()
   var cursors = Map<(Researcher, Area), Int>()
   for step in steps {
@@ -204,12 +198,21 @@ test "a researcher has the latest word on each note that's in their areas, or th
       :publish(spot, rival) => {
         spots: List<Spot> = if spot == rival { [spot] } else { [spot, rival] }
         reason: verdicts.Reason = if spot == rival { :only } else { :tie }
-        _ = state.publish(note, Verdict { reason, places: spots.map(it => place_of[Int(it)]) })
+        _ = state.publish_for("nora", Verdict {
+          reason,
+          places: spots.map(it => place_of[Int(it)]),
+        })
+
         history.push([areas_of(spots)])
       }
       :publish_conflict(spot, named) => {
         places: List<Place> = [place_of[Int(spot)]]
-        _ = state.publish(note, Verdict { reason: :conflict, places, other_areas: [named.name] })
+        _ = state.publish_for("nora", Verdict {
+          reason: :conflict,
+          places,
+          other_areas: [named.name],
+        })
+
         history.push([areas_of([spot]) + [named]])
       }
       :resolve(who, pick, spot) => {
