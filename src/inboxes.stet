@@ -67,7 +67,6 @@ pub fn Inboxes.deliver(edit self, note: NoteId, revision: Int, person: Str) {
 }
 
 pub fn Inboxes.deliver_to_all(edit self, note: NoteId, revision: Int, people: [Text]) {
-  claim every person in people { @has(note, revision, person) }
   claim every id: NoteId, number: Int, person: Text {
     @has(id, number, person)
       == ((old self).has(id, number, person)

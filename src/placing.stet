@@ -72,62 +72,33 @@ pub proof fn only_areas_that_count_conflict(
   }
 }
 
-// **Fields.** A note is never settled or offered outside the parish in its `parish` field, unless
-// it's a conflict. That's doubtful, and goes to that parish's researchers.
-pub proof fn parish_field_holds(
-  list: Gazetteer,
-  written: Written,
-  taught: [Id],
-  recent: [Id],
-  site: Id?,
-) {
-  require recent.size <= max_recent_locations
-
-  claim if written.parish is some(name) and gather(list, written, taught) returns clues {
-    verdict = clues.verdict(list, recent, site)
-    parishes = mentions.in_field(list, :parish, name)
-    if verdict.reason is :conflict | :unlisted {
-      every parish in parishes { verdict.is_for(parish) }
-    } else {
-      every place in verdict.places { parishes.has(place.parish.id) }
-    }
+// **Fields and addresses.** A field always counts, whatever was found in the text, so the lemmas
+// above hold of it.
+pub proof fn fields_count(list: Gazetteer, written: Written, found: Mentions) {
+  claim if written.parish is some(name) {
+    counts(
+      Named { kind: :parish, ids: mentions.in_field(list, :parish, name) },
+      list,
+      written,
+      found,
+    )
   }
 
-  // A field always counts.
-  if written.parish is some(name) {
-    every_area_holds(list, written, taught, recent, site, Named {
-      kind: :parish,
-      ids: mentions.in_field(list, :parish, name),
-    })
+  claim if written.county is some(name) {
+    counts(
+      Named { kind: :county, ids: mentions.in_field(list, :county, name) },
+      list,
+      written,
+      found,
+    )
   }
 }
 
-// The same holds of its `county` field.
-pub proof fn county_field_holds(
-  list: Gazetteer,
-  written: Written,
-  taught: [Id],
-  recent: [Id],
-  site: Id?,
-) {
-  require recent.size <= max_recent_locations
-
-  claim if written.county is some(name) and gather(list, written, taught) returns clues {
-    verdict = clues.verdict(list, recent, site)
-    counties = mentions.in_field(list, :county, name)
-    if verdict.reason is :conflict | :unlisted {
-      every county in counties { verdict.is_for(county) }
-    } else {
-      every place in verdict.places { counties.has(place.county.id) }
-    }
-  }
-
-  // A field always counts.
-  if written.county is some(name) {
-    every_area_holds(list, written, taught, recent, site, Named {
-      kind: :county,
-      ids: mentions.in_field(list, :county, name),
-    })
+// So does each part of each address, unless there's a field of its kind.
+pub proof fn addresses_count(list: Gazetteer, written: Written, found: Mentions) {
+  claim every part in found.in_addresses {
+    field = if part.kind is :parish { written.parish } else { written.county }
+    if field is none { counts(part, list, written, found) }
   }
 }
 
@@ -153,31 +124,6 @@ pub proof fn fields_override_the_text(
   }
 
   if gather(list, written, taught) returns clues { prove is_where_named(place, clues.named) }
-}
-
-// **Addresses.** With no fields, a note is never settled or offered outside any part of any
-// address, whatever else the text names, unless it's a conflict. That goes to every part.
-pub proof fn addresses_hold(
-  list: Gazetteer,
-  written: Written,
-  taught: [Id],
-  recent: [Id],
-  site: Id?,
-) {
-  require recent.size <= max_recent_locations
-  require written.parish is none and written.county is none
-
-  claim if gather(list, written, taught) returns clues
-      and mentions_in(list, places_for(list, written.place, taught), written) returns found {
-    verdict = clues.verdict(list, recent, site)
-    every part in found.in_addresses {
-      if verdict.reason is :conflict | :unlisted {
-        every id in part.ids { verdict.is_for(id) }
-      } else {
-        every place in verdict.places { verdicts.is_inside(place, part) }
-      }
-    }
-  }
 }
 
 // **Spellings.** A note is never certain at a place for which its spelling is neither listed nor

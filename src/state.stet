@@ -254,15 +254,9 @@ fn State.add_revision(
 ) {
   claim every person in also_to { @inboxes.has(id, number, person) }
 
-  // A note reaches everyone who follows the parish or the county of any of its candidates.
-  claim every place in verdict.places {
-    every researcher: Text {
-      if (old self).follows_place(researcher, place) { @inboxes.has(id, number, researcher) }
-    }
-  }
-
-  // That includes the area that a conflict names.
-  claim @has_told_followers(id, number, verdict)
+  // A note reaches everyone who follows the parish or the county of any of its candidates, or an
+  // area that a conflict names. Nobody stops following on the way.
+  claim @has_told_followers(id, number, verdict) and identical(@follows, old @follows)
 
   people = also_to + @followers(verdict.areas())
   @revisions.insert((id, number), Revision { serial: @revisions.size() + 1, verdict, resolved_by })
@@ -270,10 +264,6 @@ fn State.add_revision(
 }
 
 // ## Following
-
-spec fn State.follows_place(self, researcher: Text, place: Place) -> Bool {
-  @follows.has((place.parish.id, researcher)) or @follows.has((place.county.id, researcher))
-}
 
 spec fn State.has_told_followers(self, id: NoteId, number: Int, verdict: Verdict) -> Bool {
   every area: Id, researcher: Text {

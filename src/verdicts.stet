@@ -32,8 +32,6 @@ pub spec fn Verdict.is_for(self, area: Id) -> Bool {
 
 // Returns the areas whose researchers get a note with this verdict.
 pub fn Verdict.areas(self) -> List<Id> {
-  // A note reaches the parish and the county of every candidate.
-  claim every place in @places { result.has(place.parish.id) and result.has(place.county.id) }
   claim every area: Id { result.has(area) == @is_for(area) }
 
   @places.map(place => place.parish.id) + @places.map(place => place.county.id) + @other_areas
@@ -82,7 +80,6 @@ pub fn decide(candidates: [Candidate], named: [Named]) -> Verdict {
 
   // **Named areas.** No amount of context settles a note outside any of the areas that it
   // names. It isn't even offered outside them, unless no such place is in them all.
-  claim if result.reason.is_certain { is_where_named(result.places[0], named) }
   claim (result.reason is :conflict)
     == every candidate in candidates { not is_where_named(candidate.place, named) }
   claim if result.reason is not :conflict {
