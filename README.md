@@ -1,23 +1,17 @@
 # Which Ballybeg Is Meant
 
-A broker for field notes about Irish places. Collectors publish notes over TCP. The broker works out which of the places with that name each note concerns, and sends it to the researchers who follow that parish or county. If it can't tell, the note goes to every candidate's area marked as doubtful, until a researcher resolves it.
+This is a broker for field notes about Irish places. Many small places share a name and have both an Irish and an English form, so a note about "Ballybeg" could belong to any of several counties.
+
+Collectors publish their notes to the broker over TCP. It works out which place each note concerns, from the areas and other names that the note gives and from where the collector has been. It then sends the note to the researchers who follow that parish or county. If it can't tell, the note goes to every candidate's area marked as doubtful, until a researcher resolves it.
 
 ## Running it
-    stet build
-    printf 'nora 1 nora-example-token\nkate 2 kate-example-token\n' > tmp/people
-    tmp/main --listen 127.0.0.1:7000 --places sample/places.json --people tmp/people --data data
+These commands build the broker, give it a collector called Nora and a researcher called Kate, and start it on the sample list of places.
 
-Nora publishes a note, and Kate follows Kerry, reads it and resolves it:
-
-    nc 127.0.0.1 7000
-    {"op":"sign_in","token":"nora-example-token"}
-    {"op":"publish","place":"Baile Beag","text":"A holy well, seen from Coumeenoole."}
-
-    nc 127.0.0.1 7000
-    {"op":"sign_in","token":"kate-example-token"}
-    {"op":"follow","area":"kerry"}
-    {"op":"listen"}
-    {"op":"resolve","note":1,"revision":1,"place":"ballybeg-ventry"}
+```bash
+stet build
+printf 'nora 1 nora-example-token\nkate 2 kate-example-token\n' > tmp/people
+tmp/main --listen 127.0.0.1:7000 --places sample/places.json --people tmp/people --data data
+```
 
 - **`--people`** has a line for each person: a name, a role (1 for a collector, 2 for a researcher, who may publish too) and a token. Use 16 or more random bytes for a real token. There's no TLS, so use a tunnel on a network that you don't trust.
 - **`--places`** lists `counties`, `parishes` and `places`, as in [sample/places.json](sample/places.json), whose geography is partly invented. Each has its own `id`, and `names`, of which the first is shown and the rest are other forms. A place may give `neighbors`, and its own `county` if its parish crosses a border.
@@ -25,12 +19,101 @@ Nora publishes a note, and Kate follows Kerry, reads it and resolves it:
 
 Both files are read when the broker starts.
 
+## An example
+Any TCP client will do, such as `nc 127.0.0.1 7000`. To follow along with nothing but bash, define this function in a second terminal. It sends each argument as a line, and prints what comes back until the broker has been quiet for a second.
+
+```bash
+session() {
+  exec 3<>/dev/tcp/127.0.0.1/7000
+  printf '%s\n' "$@" >&3
+  while read -r -t 1 reply <&3; do printf '%s\n' "$reply"; done
+  exec 3>&-
+}
+```
+
+Nora publishes a note about Baile Beag, which is the Irish for Ballybeg.
+
+```bash
+session '{"op":"sign_in","token":"nora-example-token"}' \
+  '{"op":"publish","place":"Baile Beag","text":"A holy well, seen from Coumeenoole."}'
+```
+
+The sample list has four Ballybegs. Coumeenoole is in Kerry, which leaves two, so the note is `doubtful`.
+
+```json
+{"type":"signed_in","name":"nora","role":"collector","following":[],"last_seq":0}
+{"type":"decided","note":1,"revision":1,"status":"doubtful","reason":"tie","places":[{"id":"ballybeg-killarney","name":"Ballybeg","parish":{"id":"killarney","name":"Killarney"},"county":{"id":"kerry","name":"Kerry"}},{"id":"ballybeg-ventry","name":"Ballybeg","parish":{"id":"ventry","name":"Ventry"},"county":{"id":"kerry","name":"Kerry"}}]}
+```
+
+Kate follows Kerry, listens to her inbox, and resolves the note to the Ballybeg in Ventry.
+
+```bash
+session '{"op":"sign_in","token":"kate-example-token"}' \
+  '{"op":"follow","area":"kerry"}' \
+  '{"op":"listen"}' \
+  '{"op":"resolve","note":1,"revision":1,"place":"ballybeg-ventry"}'
+```
+
+She's sent the doubtful note, and then its second revision, which is `certain`. Your run will differ only in the time at which it was `published`.
+
+```json
+{"type":"signed_in","name":"kate","role":"researcher","following":[],"last_seq":0}
+{"type":"ok"}
+{"type":"ok"}
+{"type":"note","seq":1,"event":"published","note":1,"revision":1,"status":"doubtful","reason":"tie","places":[{"id":"ballybeg-killarney","name":"Ballybeg","parish":{"id":"killarney","name":"Killarney"},"county":{"id":"kerry","name":"Kerry"}},{"id":"ballybeg-ventry","name":"Ballybeg","parish":{"id":"ventry","name":"Ventry"},"county":{"id":"kerry","name":"Kerry"}}],"collector":"nora","published":"2027-01-09T03:03:21.179Z","written":{"place":"Baile Beag","text":"A holy well, seen from Coumeenoole."}}
+{"type":"decided","note":1,"revision":2,"status":"certain","reason":"researcher","places":[{"id":"ballybeg-ventry","name":"Ballybeg","parish":{"id":"ventry","name":"Ventry"},"county":{"id":"kerry","name":"Kerry"}}]}
+{"type":"note","seq":2,"event":"resolved","note":1,"revision":2,"status":"certain","reason":"researcher","places":[{"id":"ballybeg-ventry","name":"Ballybeg","parish":{"id":"ventry","name":"Ventry"},"county":{"id":"kerry","name":"Kerry"}}],"was":[{"id":"ballybeg-killarney","name":"Ballybeg","parish":{"id":"killarney","name":"Killarney"},"county":{"id":"kerry","name":"Kerry"}},{"id":"ballybeg-ventry","name":"Ballybeg","parish":{"id":"ventry","name":"Ventry"},"county":{"id":"kerry","name":"Kerry"}}],"resolved_by":"kate","collector":"nora","published":"2027-01-09T03:03:21.179Z","written":{"place":"Baile Beag","text":"A holy well, seen from Coumeenoole."}}
+```
+
+Everyone who had the note is told. Nora finds the resolution in her inbox, after her own note, and her spelling is still as she wrote it.
+
+```bash
+session '{"op":"sign_in","token":"nora-example-token"}' \
+  '{"op":"listen","after":1}'
+```
+
+```json
+{"type":"signed_in","name":"nora","role":"collector","following":[],"last_seq":2}
+{"type":"ok"}
+{"type":"note","seq":2,"event":"resolved","note":1,"revision":2,"status":"certain","reason":"researcher","places":[{"id":"ballybeg-ventry","name":"Ballybeg","parish":{"id":"ventry","name":"Ventry"},"county":{"id":"kerry","name":"Kerry"}}],"was":[{"id":"ballybeg-killarney","name":"Ballybeg","parish":{"id":"killarney","name":"Killarney"},"county":{"id":"kerry","name":"Kerry"}},{"id":"ballybeg-ventry","name":"Ballybeg","parish":{"id":"ventry","name":"Ventry"},"county":{"id":"kerry","name":"Kerry"}}],"resolved_by":"kate","collector":"nora","published":"2027-01-09T03:03:21.179Z","written":{"place":"Baile Beag","text":"A holy well, seen from Coumeenoole."}}
+```
+
+## The protocol
+Each line is one JSON object. A request has an `op`, and gets one reply, which has a `type`.
+
+| `op` | Fields | Reply | Notes |
+|-|-|-|-|
+| `sign_in` | `token` | `signed_in`: `name`, `role`, `following`, `last_seq` | It has to come first. |
+| `find` | `name` | `found`: `places`, `parishes`, `counties`, `near`, `taught` | It gives the ids for a name. `near` and `taught` are places, and `near` is empty if `places` isn't. |
+| `check_in` | `at`, and optionally `on_site` | `ok` | `at` is the id of the place, parish or county where you are. `on_site` is `true` or `false`, and with `true`, `at` has to be a place. |
+| `publish` | `place`, `text`, and optionally `parish`, `county`, `ref` | `decided` | These are names, not ids. With a `ref` of your choosing, it's safe to send again. |
+| `follow`, `unfollow` | `area` | `ok` | It's for researchers. `area` is a parish's or a county's id. You also get the notes that are already there. |
+| `listen` | optionally `after` | `ok` | It sends your inbox from the message after that `seq`, and then each new one. |
+| `resolve` | `note`, `revision`, `place` | `decided` | It's for researchers. It settles or reassigns a note. `revision` is the one that you're replacing, and `place` is an id. |
+| `teach`, `forget` | `name`, `place` | `ok` | It's for researchers. `place` is an id, and `name` needs a letter or a digit. |
+
+`decided` has `note`, `revision`, `status`, `reason` and `places`. After `listen`, lines of type `note` may come between replies. They have those fields too, and:
+- `seq`, which counts your messages from 1. Pass the last one that you handled as `after` when you reconnect.
+- `event`, which is `published`, `resolved` or `reassigned`. The last two come with `resolved_by`, and `was`, the places before.
+- `collector`, `published` and `written`, which is the note exactly as it was sent.
+
+Your inbox gets the notes in your areas, the notes that you publish, and every later revision of any of them, whether or not you're connected or still follow the area.
+
+An `error` has a `code` and a `message`, and [src/refusals.stet](src/refusals.stet) lists them. After `try_later`, `outcome_unknown` or no reply, send the request again. Any other code means that it was refused, and nothing changed. If the first try had been saved after all, a `publish` with no `ref` makes a second note, a `resolve` gets `out_of_date`, and a `forget` of a place that has left the list gets `unknown_place`.
+
+Keep your side of the connection open while you listen. Closing it, as `nc -N` does, ends the session, even with messages still to come.
+
+### Sizes and quotas
+A note's text may have 16,000 bytes, a name 200, a ref 100, an id 64 and a line 128 KB. A collector may publish 100,000 notes, and a note may have 1,000 revisions. When the broker has all the connections that it allows, one more gets `try_later` and is closed.
+
+The quota counts notes, and not their size. A tie among 320 places keeps 75 to 95 KB in memory, so one collector's 100,000 such notes would take over 7 GB. A near or taught spelling may have more candidates than any listed name, and there's no limit on how many spellings are taught.
+
 ## How a place is chosen
-The candidates are the places that have the note's `place` among their names, and any that the next section adds. Case, fadas, hyphens, a leading article, Irish initial mutations and the dots of Gaelic script make no difference. A hyphen counts as a space, except after a mutation. An h, n or t before a vowel has to stand out on the list, as in "Na hInse" or "An t-Inbhear", and so it does in a note if the list doesn't have it.
+The candidates are the places that have the note's `place` among their names, and any that a [near or taught spelling](#spellings-that-arent-on-the-list) adds. Case, fadas, hyphens, a leading article, Irish initial mutations and the dots of Gaelic script make no difference. A hyphen counts as a space, except after a mutation. An h, n or t before a vowel has to stand out on the list, as in "Na hInse" or "An t-Inbhear", and so it does in a note if the list doesn't have it.
 
 Each step below only chooses among those that the steps before it left level.
 
-1. **The parishes and counties that the note names.** The place has to be in all the areas that count, as described below.
+1. **The parishes and counties that the note names.** The place has to be in all the [areas that count](#saying-where-a-place-is).
 2. **The place where the collector is on site,** if it's among those left.
 3. **A parish or county that's mentioned in passing,** as in "a Kerry man". It's ignored if it has no candidate.
 4. **The other names in the text,** which need their capitals. A neighbor scores 3, a name in the same parish 2, and a name that's found only in the same county 1.
@@ -71,9 +154,11 @@ The broker doesn't understand sentences, and reads the text only by these rules.
 - **The Down Survey** names and mentions no area, unless a marker comes straight before it, as in "the County Down Survey".
 - **An area that isn't on the list** is a word with a capital after a marker, as in "Co. Galway" on the sample list. No place is in it. It's never the word "I". In an address it needs no capital, and may come before its marker.
 
-These rules have limits:
+## Limits of choosing a place
+The rules above can miss an area or find the wrong one, and a note can then be certain in the wrong place. With both the `parish` and `county` fields, nothing in the text can settle a note outside them.
+
 - With no address, "born in Co. Cork" and "not in Co. Cork" name Cork. That outweighs a site, so on site in Ventry, "Told by a man born in Co. Cork." is certain in Cork.
-- An area in the `place` field isn't read, unless the text repeats it. The place "Ballybeg, Co. Kerry" is refused with the text "A well.", and with "Told by a man from Co. Cork." it's `unlisted`, and goes only to Cork.
+- An area in the `place` field doesn't count by itself. The place "Ballybeg, Co. Kerry" is refused with the text "A well.", and with "Told by a man from Co. Cork." it's `unlisted`, and goes only to Cork.
 - A full stop, a semicolon or another word keeps an area from being an address, as in "Ballybeg. Co. Kerry", "Ballybeg is in Co. Kerry", "Ballybeg, Upper Kerry" or "Ballybeg, South West Kerry". "Ballybeg, Co. Cork or Co. Kerry" has the address Cork.
 - So does a direction with a comma after it, since "Ballybeg West" may be another townland. "Ballybeg West, Kerry. Born in Co. Cork" has no address, and is certain in Cork.
 - With no comma or "in" before it, an unmarked area is an address only if punctuation, a line break or the end of the text follows it, even with its capital. "They burned Ballybeg down" has none.
@@ -95,36 +180,15 @@ These rules have limits:
 - An English "Sh" is taken for a mutation, so on a list with both, "Sheskin" can be certain at Seskin. But an apostrophe makes a different name, so a note about "Kings Hill" can be `only` at a Kings Hill, and a King's Hill isn't offered.
 - If the broker's clock was fast and is put right, a site or a recent location from that time lasts longer by as much.
 
-## The protocol
-Each line is one JSON object. A request has an `op`, and gets one reply, which has a `type`.
+## What's proved and what's only tested
+In short, these things are proved:
+- By itself, the broker never settles a note outside a parish or county that counts in it, and never calls a tie certain.
+- When a note is resolved or reassigned, everyone who received it gets the new decision in their inbox.
+- A note is saved exactly as it was written, and never changes.
+- Only a researcher resolves a note or teaches a spelling.
 
-| `op` | Fields | Reply | |
-|-|-|-|-|
-| `sign_in` | `token` | `signed_in`: `name`, `role`, `following`, `last_seq` | Has to come first |
-| `find` | `name` | `found`: `places`, `parishes`, `counties`, `near`, `taught` | Gives the ids for a name. `near` and `taught` are places, and `near` is empty if `places` isn't |
-| `check_in` | `at`, and optionally `on_site` | `ok` | `at` is the id of the place, parish or county where you are. `on_site` is `true` or `false`, and with `true`, `at` has to be a place |
-| `publish` | `place`, `text`, and optionally `parish`, `county`, `ref` | `decided` | These are names, not ids. With a `ref` of your choosing, it's safe to send again |
-| `follow`, `unfollow` | `area` | `ok` | For researchers. `area` is a parish's or a county's id. You also get the notes that are already there |
-| `listen` | optionally `after` | `ok` | Sends your inbox from the message after that `seq`, and then each new one |
-| `resolve` | `note`, `revision`, `place` | `decided` | For researchers. Settles or reassigns a note. `revision` is the one that you're replacing, and `place` is an id |
-| `teach`, `forget` | `name`, `place` | `ok` | For researchers. `place` is an id, and `name` needs a letter or a digit |
+Reading a note's text is only tested, so the first of those covers the note's fields and just the areas that the broker finds in its text. Matching spellings, scoring the candidates, waking a listener and surviving a crash are only tested too. `stet prove` checks the proofs, and `stet test --scripts` runs the tests. The rest of this section gives the details.
 
-`decided` has `note`, `revision`, `status`, `reason` and `places`. After `listen`, lines of type `note` may come between replies. They have those fields too, and:
-- `seq`, which counts your messages from 1. Pass the last one that you handled as `after` when you reconnect.
-- `event`, which is `published`, `resolved` or `reassigned`. The last two come with `resolved_by`, and `was`, the places before.
-- `collector`, `published` and `written`, which is the note exactly as it was sent.
-
-Your inbox gets the notes in your areas, the notes that you publish, and every later revision of any of them, whether or not you're connected or still follow the area.
-
-An `error` has a `code` and a `message`, and [src/refusals.stet](src/refusals.stet) lists them. After `try_later`, `outcome_unknown` or no reply, send the request again. Any other code means that it was refused, and nothing changed. If the first try had been saved after all, a `publish` with no `ref` makes a second note, a `resolve` gets `out_of_date`, and a `forget` of a place that has left the list gets `unknown_place`.
-
-Keep your side of the connection open while you listen. Closing it, as `nc -N` does, ends the session, even with messages still to come.
-
-A note's text may have 16,000 bytes, a name 200, a ref 100, an id 64 and a line 128 KB. A collector may publish 100,000 notes, and a note may have 1,000 revisions. When the broker has all the connections that it allows, one more gets `try_later` and is closed.
-
-The quota counts notes, and not their size. A tie among 320 places keeps 75 to 95 KB in memory, so one collector's 100,000 such notes would take over 7 GB. A near or taught spelling may have more candidates than any listed name, and there's no limit on how many spellings are taught.
-
-## What's proved
 **Named areas** ([src/placing.stet](src/placing.stet)). These rules are about the areas that count in a note: its fields, and the addresses and marked areas that the broker found in its text and that aren't overridden. They hold whatever is near or taught, and wherever the collector is on site or has been. They don't cover an area that's only mentioned in passing.
 - The broker never settles or offers a note outside an area that counts, unless it's a conflict. A researcher may still resolve it anywhere.
 - A note is a conflict just when it has candidates, and none is in all the areas that count. So with both fields, and a candidate in both, it's never a conflict.
@@ -164,3 +228,6 @@ The rule on revisions and the numbering assume data that began empty and was cha
 **Confirmations.** The code that carries out a `publish`, `check_in`, `resolve`, `teach` or `forget` confirms it only after the store has reported it saved. It's only tested that the client is sent that answer, that a failed save is answered with an error, and that the store keeps a saved change through a crash or a power failure.
 
 The proofs assume that Stet's store and other libraries work as they say, and they don't rule out a panic. The rest is only tested, including the limits, `ref`s, the week that a location lasts, and that a valid request is saved and answered. test/whole_island.py runs the built broker on 64,000 places, and test/full_broker.py fills it with clients.
+
+## Finding your way in the code
+[NOTES.md](NOTES.md) has the rules that must always hold, and the finer rules that this page leaves out. A request comes in through src/talk.stet, is carried out by src/commands.stet, and is saved by src/state.stet. src/mentions.stet reads a note's text, and has a part in src/mentions/ for each rule. src/evidence.stet scores the candidates, and src/verdicts.stet chooses among them. A file's tests are beside it, and src/scenes/ has those that run the whole broker.
